@@ -1,0 +1,51 @@
+// What a network is, which ones are accepted, and the order of their weights.
+
+import parallel
+
+// Nodes and links are numbered in 32 bits, since memory traffic is what limits the speed.
+pub const max_count = 0xffff_ffff
+
+// A link has no direction, so `from` and `to` can be either way around.
+pub data Link { from: u32, to: u32, weight: F64 }
+
+// `link` is a position in the list of links.
+pub type Problem =
+  | too_many_nodes
+  | too_many_links
+  | unknown_node(link: Size)
+  | nan_weight(link: Size)
+
+Problem is Shown {
+  fn text(self) -> Text {
+    match self {
+      :too_many_nodes => "a network can have at most {max_count} nodes"
+      :too_many_links => "a network can have at most {max_count} links"
+      :unknown_node(link) => "link {link} names a node that isn't in the network"
+      :nan_weight(link) => "the weight of link {link} isn't a number"
+    }
+  }
+}
+
+// Fails with the network's first problem, if it has one.
+pub fn check(node_count: Size, links: [Link]) fails Problem {
+  claim succeeds
+    == (node_count <= max_count and links.size <= max_count and every link in links {
+      link.from < node_count and link.to < node_count and not link.weight.is_nan()
+    })
+
+  if node_count > max_count { fail :too_many_nodes }
+  if links.size > max_count { fail :too_many_links }
+  bad = parallel.find_where(links, link => not link.is_within(node_count) or link.weight.is_nan())
+  if bad is some(at) {
+    fail if links[at].is_within(node_count) { :nan_weight(at) } else { :unknown_node(at) }
+  }
+}
+
+fn Link.is_within(self, node_count: Size) -> Bool { max(@from, @to) < node_count }
+
+// Returns an integer that's in the same order as the weights. Unlike with `ordered_bits`, 0.0 and
+// -0.0 get the same one, since they're equal weights and position has to settle them.
+pub fn key_of(weight: F64) -> Int {
+  magnitude = Int(weight.bits() & 0x7fff_ffff_ffff_ffff)
+  if weight < 0.0 { -magnitude } else { magnitude }
+}
