@@ -1,0 +1,41 @@
+import ../tests/plain
+import ../tests/samples { Shape, SmallLink, Weights, small_count }
+
+type BlockSize = Int where 1 <= it <= 40
+type RangeBits = Int where 0 <= it <= 6
+
+test "small networks get Kruskal's links, however the work is divided" (
+  drawn: List<SmallLink>,
+  block_size: BlockSize,
+  range_bits: RangeBits,
+) {
+  links = samples.small(drawn)
+  chosen = choose_links(small_count, links, Grain { block_size, range_bits })
+  expect chosen.sorted() == plain.chosen_links(small_count, links).sorted()
+}
+
+test "networks of every shape and density get Kruskal's links" {
+  links = samples.shaped(each(Shape.all), each(Weights.all), 150, each(100, 400, 3000), 1)
+  chosen = choose_links(150, links, Grain { block_size: 64, range_bits: 3 })
+  expect chosen.sorted() == plain.chosen_links(150, links).sorted()
+}
+
+type TinyNode = u32 where it < 5
+type TinyWeight = Int where -2 <= it <= 3
+type TinyLinks = List<(TinyNode, TinyNode, TinyWeight)> where it.size <= 8
+
+// This tries every set of links, so it doesn't rely on Kruskal's algorithm being right.
+test "no other forest that joins the same nodes is lighter" (drawn: TinyLinks) {
+  links = drawn.map(((from, to, weight)) => Link { from, to, weight: F64(weight) })
+  chosen = choose_links(5, links, Grain {}).map(at => links[at])
+  trees = plain.lowest_joined(5, links)
+  expect plain.lowest_joined(5, chosen) == trees and not plain.has_cycle(5, chosen)
+
+  for mask in 0..1 << links.size {
+    other =
+      List.filled_by(links.size, at => at).filter(at => (mask >> at) % 2 == 1).map(at => links[at])
+    if plain.lowest_joined(5, other) == trees and not plain.has_cycle(5, other) {
+      expect chosen.sum(link => link.weight) <= other.sum(link => link.weight)
+    }
+  }
+}

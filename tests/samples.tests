@@ -1,0 +1,58 @@
+// Networks for the tests.
+
+import random
+import ../core/network { Link }
+
+pub const odd_weights: List<F64> = [
+  -F64.infinity(),
+  -2.5,
+  -0.0,
+  0.0,
+  F64.from_bits(1),
+  1.0,
+  1.0 + F64.epsilon(),
+  F64.max_value(),
+  F64.infinity(),
+]
+
+// With so few nodes and weights, loops, repeats and ties are common.
+pub const small_count = 8
+pub type SmallNode = u32 where it < small_count
+pub type OddWeight = Int where 0 <= it < 9
+pub type SmallLink = (SmallNode, SmallNode, OddWeight)
+
+pub fn small(drawn: [SmallLink]) -> List<Link> {
+  drawn.map(((from, to, weight)) => Link { from, to, weight: odd_weights[weight] })
+}
+
+pub type Shape = scattered | chain | star | islands | dense_core
+pub type Weights = distinct | few | equal | rising | falling | odd
+
+pub fn shaped(shape: Shape, weights: Weights, nodes: Size, count: Size, seed: Int) -> List<Link> {
+  var rng = random.new(seed)
+  List.filled_by(count, at => {
+    node = rng.below(nodes)
+    (from, to) = match shape {
+      :scattered => (node, rng.below(nodes))
+      :chain => (at % nodes, (at + 1) % nodes)
+      :star => (node, nodes / 2)
+      :islands => (node, min(node / 5 * 5 + rng.below(5), nodes - 1))
+      :dense_core => if 8 * at < 7 * count {
+        (node / 8, rng.below(nodes) / 8)
+      } else {
+        (node, rng.below(nodes))
+      }
+    }
+
+    weight = match weights {
+      :distinct => rng.normal()
+      :few => F64(rng.below(3))
+      :equal => 0.1
+      :rising => F64(at)
+      :falling => F64(-at)
+      :odd => odd_weights[rng.below(odd_weights.size)]
+    }
+
+    Link { from: u32(from), to: u32(to), weight }
+  })
+}
