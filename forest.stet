@@ -1,8 +1,40 @@
 // Finds the cheapest links that join a network, and turns them into a hierarchy of clusters.
+//
+//     found = forest.connect(3, [Link { from: 0, to: 2, weight: 4.5 }])
+//     positions = found.links()
 
 pub module
 
+import math
+import ./core/boruvka
+import ./core/edges { Grain }
+import ./core/history
 import ./core/network
 
 pub type Link = network.Link
 pub type Problem = network.Problem
+pub type Merge = history.Merge
+
+// `merges` has one merge for each chosen link, cheapest first, and by position among equal weights.
+pub type Forest { pub readonly node_count: Size, pub readonly merges: List<Merge> }
+
+// Finds the lightest links that connect all that can be connected, among nodes numbered from 0 to
+// `node_count - 1`. It uses every core, and gives the same answer on any number of them.
+pub fn connect(node_count: Size, links: [Link]) -> Forest fails Problem {
+  network.check(node_count, links)
+  chosen = boruvka.choose_links(node_count, links, Grain {})
+  Forest { node_count, merges: history.merges_of(node_count, links, chosen) }
+}
+
+// The chosen links' positions in the input, in the order of `merges`.
+pub fn Forest.links(self) -> List<u32> { @merges.map(merge => merge.link) }
+
+// The exact sum of the chosen links' weights, rounded once.
+pub fn Forest.total_weight(self) -> F64 {
+  var total = math.ExactSum.new()
+  for merge in @merges { total.add(merge.weight) }
+  total.value()
+}
+
+// How many separate parts the network has. A node with no link is a part by itself.
+pub fn Forest.tree_count(self) -> Size { @node_count - @merges.size }

@@ -1,0 +1,76 @@
+import ./tests/plain
+import ./tests/samples { Shape, SmallLink, Weights, small_count }
+
+fn links_of(rows: [(u32, u32, F64)]) -> List<Link> {
+  rows.map(((from, to, weight)) => Link { from, to, weight })
+}
+
+// Node 5 has no link.
+fn villages() -> Forest {
+  connect(6, links_of([(0, 1, 4.0), (1, 2, 1.0), (0, 2, 3.0), (4, 3, 2.0), (2, 3, 7.0)]))
+}
+
+test "it returns the chosen links and their history" {
+  found = villages()
+  expect found.links() == [1, 3, 2, 4] and found.total_weight() == 13.0 and found.tree_count() == 2
+  expect found.merges == [
+    Merge { weight: 1.0, link: 1, kept: 1, absorbed: 2, size: 2 },
+    Merge { weight: 2.0, link: 3, kept: 3, absorbed: 4, size: 2 },
+    Merge { weight: 3.0, link: 2, kept: 0, absorbed: 1, size: 3 },
+    Merge { weight: 7.0, link: 4, kept: 0, absorbed: 3, size: 5 },
+  ]
+}
+
+test "a network may have no links, or no nodes" {
+  node_count = each(0, 1, 3)
+  found = connect(node_count, [])
+  expect found.merges == [] and found.total_weight() == 0.0 and found.tree_count() == node_count
+}
+
+test "the earlier of equal links wins, and zero equals negative zero" {
+  expect connect(3, links_of([(2, 1, 5.0), (0, 2, 5.0), (0, 1, 5.0)])).links() == [0, 1]
+  expect connect(2, links_of([(0, 1, 0.0), (1, 0, -0.0)])).links() == [0]
+  expect connect(3, links_of([(0, 1, 0.0), (1, 2, -0.0)])).links() == [0, 1]
+}
+
+test "a bad link is refused, even if it wouldn't have been chosen" {
+  expect connect(2, links_of([(0, 1, 1.0), (2, 2, 9.0)])) fails :unknown_node(1)
+  expect connect(2, links_of([(0, 1, 1.0), (1, 1, F64.nan())])) fails :nan_weight(1)
+  expect connect(1 << 32, []) fails :too_many_nodes
+}
+
+test "the total doesn't lose small weights beside large ones" {
+  expect connect(4, links_of([(0, 1, 1e30), (1, 2, 1.0), (2, 3, -1e30)])).total_weight() == 1.0
+}
+
+test "the total is infinite if a chosen weight is" {
+  infinite = F64.infinity()
+  expect connect(3, links_of([(0, 1, infinite), (1, 2, 1.0)])).total_weight() == infinite
+  expect connect(3, links_of([(0, 1, infinite), (1, 2, -infinite)])).total_weight().is_nan()
+}
+
+fn expect_true_history(node_count: Size, links: [Link]) {
+  found = connect(node_count, links)
+  expect found.links() == plain.chosen_links(node_count, links)
+
+  var names = List.filled_by(node_count, node => node)
+  for merge in found.merges {
+    link = links[merge.link]
+    expect merge.weight.bits() == link.weight.bits()
+    expect merge.kept == min(names[link.from], names[link.to])
+    expect merge.absorbed == max(names[link.from], names[link.to])
+    names = names.map(name => if name == merge.absorbed { Int(merge.kept) } else { name })
+    expect merge.size == names.count(name => name == merge.kept)
+  }
+
+  expect found.tree_count() == Set.of(plain.lowest_joined(node_count, links)).size
+}
+
+test "a small network's history is true" (drawn: List<SmallLink>) {
+  expect_true_history(small_count, samples.small(drawn))
+}
+
+test "the history is true for networks of every shape" {
+  links = samples.shaped(each(Shape.all), each(Weights.all), 300, each(250, 2500), 2)
+  expect_true_history(300, links)
+}
