@@ -2,11 +2,13 @@
 //
 //     found = forest.connect(3, [Link { from: 0, to: 2, weight: 4.5 }])
 //     positions = found.links()
+//     labels = found.cut(5.0).labels
 
 pub module
 
 import math
 import ./core/boruvka
+import ./core/clusters
 import ./core/edges { Grain }
 import ./core/history
 import ./core/network
@@ -14,6 +16,7 @@ import ./core/network
 pub type Link = network.Link
 pub type Problem = network.Problem
 pub type Merge = history.Merge
+pub type Clusters = clusters.Clusters
 
 // `merges` has one merge for each chosen link, cheapest first, and by position among equal weights.
 pub type Forest { pub readonly node_count: Size, pub readonly merges: List<Merge> }
@@ -38,3 +41,23 @@ pub fn Forest.total_weight(self) -> F64 {
 
 // How many separate parts the network has. A node with no link is a part by itself.
 pub fn Forest.tree_count(self) -> Size { @node_count - @merges.size }
+
+pub data NanThreshold {}
+
+NanThreshold is Shown {
+  fn text(self) -> Text { "the threshold isn't a number" }
+}
+
+// Groups exactly the nodes that are joined by links no heavier than `threshold`.
+pub fn Forest.cut(self, threshold: F64) -> Clusters fails NanThreshold {
+  if threshold.is_nan() { fail NanThreshold {} }
+  merge_count = @merges.partition_point(merge => merge.weight <= threshold)
+  clusters.after(@node_count, @merges[..merge_count])
+}
+
+// Stops the history where it has `count` clusters, which may be between two links of equal weight.
+// Returns none unless `count` is from `tree_count()` to `node_count`.
+pub fn Forest.cut_into(self, count: Int) -> Clusters? {
+  if not @tree_count() <= count <= @node_count { return none }
+  clusters.after(@node_count, @merges[..@node_count - count])
+}

@@ -74,3 +74,53 @@ test "the history is true for networks of every shape" {
   links = samples.shaped(each(Shape.all), each(Weights.all), 300, each(250, 2500), 2)
   expect_true_history(300, links)
 }
+
+test "a cut includes the links that weigh just as much as the threshold" {
+  expect villages().cut(3.0).members() == [[0, 1, 2], [3, 4], [5]]
+  expect villages().cut(2.999).members() == [[0], [1, 2], [3, 4], [5]]
+  expect villages().cut(0.0).labels == [0, 1, 2, 3, 4, 5]
+  expect villages().cut(F64.infinity()).labels == [0, 0, 0, 0, 0, 1]
+  expect connect(0, []).cut(1.0).count == 0
+}
+
+test "a threshold has to be a number" {
+  expect villages().cut(F64.nan()) fails NanThreshold {}
+  expect "{NanThreshold {}}" == "the threshold isn't a number"
+}
+
+// The model is given all of the input's links, and not just the chosen ones.
+fn expect_exact_cut(found: Forest, links: [Link], threshold: F64) {
+  lowest = plain.lowest_joined(found.node_count, links.filter(link => link.weight <= threshold))
+  names = Set.of(lowest).keys()
+  cut = found.cut(threshold)
+  expect cut.count == names.size
+  expect cut.labels.map(label => names[label]) == lowest
+}
+
+test "a cut groups exactly the nodes that light enough links join" (drawn: List<SmallLink>) {
+  links = samples.small(drawn)
+  found = connect(small_count, links)
+  for threshold in samples.odd_weights + [-7.0, 0.5] { expect_exact_cut(found, links, threshold) }
+}
+
+test "cuts are exact for networks of every shape" {
+  links = samples.shaped(each(Shape.all), each(Weights.all), 120, 300, 3)
+  found = connect(120, links)
+  for at in 0..links.size by 30 { expect_exact_cut(found, links, links[at].weight) }
+}
+
+test "a cut into a count of clusters uses the cheapest links" (drawn: List<SmallLink>) {
+  links = samples.small(drawn)
+  found = connect(small_count, links)
+  chosen = plain.chosen_links(small_count, links).map(at => links[at])
+  for used in 0..=chosen.size {
+    cut = found.cut_into(small_count - used) else panic("the history has this many clusters")
+    lowest = plain.lowest_joined(small_count, chosen[..used])
+    names = Set.of(lowest).keys()
+    expect cut.count == small_count - used and cut.labels.map(label => names[label]) == lowest
+  }
+
+  for count in [Int.min_value(), small_count - chosen.size - 1, small_count + 1, Int.max_value()] {
+    expect found.cut_into(count) is none
+  }
+}
