@@ -1,0 +1,19 @@
+#!/bin/sh
+# Runs each shape of network through the built benchmark, since only a real build has threads. The
+# answers have to agree with Kruskal's algorithm, and be the same on any number of threads.
+set -e
+
+work=$(mktemp -d)
+trap 'rm -rf "$work"' EXIT
+stet build bench/main.stet -o "$work/bench"
+
+for shape in scattered tied mesh chain star dense_core; do
+  for size in "600000 500000" "200000 2000000"; do
+    echo "$shape $size"
+    STET_CORES=4 "$work/bench" $shape $size check > "$work/expected"
+    for threads in 1 2 3 8; do
+      STET_CORES=$threads "$work/bench" $shape $size > "$work/actual"
+      diff "$work/expected" "$work/actual"
+    done
+  done
+done
