@@ -1,6 +1,12 @@
 # Notes
 
 ## Open questions
+- SPEC.md has every group pick in every round, and each round be quicker than the last. Here, while
+  there are more than three links for each group, the heavier links wait and rounds run on the
+  lightest. A group that has only heavy links picks later, and the round that takes up what's left
+  of them can be longer than the one before. The answers are the same, and a dense random network
+  takes a quarter of the time. If the rounds have to be exactly as described, have `is_crowded` in
+  core/boruvka.stet return false.
 - SPEC.md doesn't say what a weight is. It's an F64 here, which holds distances, and whole numbers
   up to 2^53 exactly.
 - SPEC.md doesn't say how large "huge" is. Nodes and links are numbered in 32 bits, which allows

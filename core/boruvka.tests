@@ -39,3 +39,16 @@ test "no other forest that joins the same nodes is lighter" (drawn: TinyLinks) {
     }
   }
 }
+
+test "light links that all repeat each other don't hide the heavy ones" {
+  repeats = List.filled_by(20_000, at => Link { from: 0, to: 1, weight: -F64(at) })
+  links = repeats + samples.shaped(:scattered, :rising, 40, 100, 1)
+  chosen = choose_links(40, links, Grain { block_size: 500 })
+  expect chosen.sorted() == plain.chosen_links(40, links).sorted()
+}
+
+test "links from nodes to themselves may be all of the light ones" {
+  loops = List.filled(100, Link { from: 1, to: 1, weight: 0.0 })
+  expect choose_links(2, loops, Grain {}) == []
+  expect choose_links(2, loops + [Link { from: 0, to: 1, weight: 1.0 }], Grain {}) == [100]
+}

@@ -1,7 +1,7 @@
 // Sorts one thread's edges into buckets, so that another thread can collect each bucket. That's how
 // threads write to places that the data picks, with no locks or atomics.
 
-import ./edges { Edge }
+import ./edges { Edge, blank }
 
 pub type Buckets { pub readonly edges: List<Edge>, starts: List<u32> }
 
@@ -12,7 +12,7 @@ pub fn Buckets.of(edges: [Edge], count: Size, bucket_of: fn(Edge) -> Int) -> Buc
 
   // Each entry becomes its bucket's end, and then moves down to its start as the bucket fills.
   for bucket in 1..=count { starts[bucket] += starts[bucket - 1] }
-  var sorted = List.filled(edges.size, Edge { key: 0, position: 0, from: 0, to: 0 })
+  var sorted = List.filled(edges.size, blank)
   for edge in edges {
     edit start = starts[bucket_of(edge)]
     start -= 1

@@ -2,9 +2,13 @@
 
 import parallel
 import ./network { Link, key_of }
+import ./sampling
 
 // A link between two groups. `key` stands for its weight, and `position` is its place in the input.
 pub data Edge { key: Int, position: u32, from: u32, to: u32 }
+
+// Fills space that's about to be written.
+pub const blank = Edge { key: 0, position: 0, from: 0, to: 0 }
 
 // Lighter edges go first, and equal ones go by position, so no two links ever tie.
 pub fn Edge.is_before(self, other: Edge) -> Bool {
@@ -25,35 +29,111 @@ pub data Grain {
 // No edge has both ends in one group. The order of the edges means nothing.
 pub data Edges { blocks: List<List<Edge>> }
 
-// Each node starts as a group of its own, so only links from a node to itself are left out.
+// Each node starts as a group of its own.
+pub fn Edge.of(links: [Link], position: Size) -> Edge {
+  link = links[position]
+  Edge { key: key_of(link.weight), position: u32(position), from: link.from, to: link.to }
+}
+
+fn Edge.is_outgoing(self) -> Bool { @from != @to }
+
+fn Edge.relabeled(self, labels: [u32]) -> Edge {
+  Edge { ..self, from: labels[@from], to: labels[@to] }
+}
+
+// All of the links, apart from any from a node to itself.
 pub fn Edges.of(links: [Link], grain: Grain) -> Edges {
+  select_links(links, grain, at => Edge.of(links, at), edge => edge.is_outgoing())
+}
+
+// Those of them that don't come after `pivot`.
+pub fn Edges.of_lightest(links: [Link], pivot: Edge, grain: Grain) -> Edges {
+  select_links(
+    links,
+    grain,
+    at => Edge.of(links, at),
+    edge => edge.is_outgoing() & (not pivot.is_before(edge)),
+  )
+}
+
+// Those that are between two groups, where `labels` has each node's group.
+pub fn Edges.between(links: [Link], labels: [u32], grain: Grain) -> Edges {
+  select_links(links, grain, at => Edge.of(links, at).relabeled(labels), edge => edge.is_outgoing())
+}
+
+inline fn select_links(
+  links: [Link],
+  grain: Grain,
+  edge_at: pure fn(Int) -> Edge,
+  should_keep: pure fn(Edge) -> Bool,
+) -> Edges {
   blocks = parallel.filled_by(links.size.ceil_div(grain.block_size), block => {
     first = block * grain.block_size
-    var edges = List<Edge>()
-    for at, link in links.chunk_up_to(block, grain.block_size) {
-      if link.from != link.to { edges.push(edge_of(link, first + at)) }
-    }
-
-    edges
+    select(min(grain.block_size, links.size - first), at => edge_at(first + at), should_keep)
   })
 
   Edges { blocks }
 }
 
-fn edge_of(link: Link, position: Size) -> Edge {
-  Edge { key: key_of(link.weight), position: u32(position), from: link.from, to: link.to }
+const batch_size = 256
+
+// Returns those of `edge_at(0..count)` that pass a test. A batch is made before any of it is
+// tested, so that its cache misses overlap, and the test is no branch, since it's hard to predict.
+inline fn select(
+  count: Size,
+  edge_at: fn(Int) -> Edge,
+  should_keep: fn(Edge) -> Bool,
+) -> List<Edge> {
+  var selected = List<Edge>(), batch = [blank; batch_size]
+  for first in 0..count by batch_size {
+    size = min(batch_size, count - first)
+    for at in 0..size { batch[at] = edge_at(first + at) }
+
+    var kept = 0
+    for at in 0..size {
+      edge = batch[at]
+      batch[kept] = edge
+      kept += Int(should_keep(edge))
+    }
+
+    selected.extend(batch[..kept])
+  }
+
+  selected
 }
 
 pub fn Edges.count(self) -> Size { @blocks.sum(block => block.size) }
 
+// Returns a copy of about the `wanted` lightest edges, and at least one.
+pub fn Edges.lightest(self, wanted: Size) -> Edges {
+  var starts = List<Int>(), total = 0
+  for block in @blocks {
+    starts.push(total)
+    total += block.size
+  }
+
+  pivot = sampling.pivot(total, wanted, at => {
+    block = starts.partition_point(start => start <= at) - 1
+    @blocks[block][at - starts[block]]
+  })
+
+  blocks = parallel.map(
+    @blocks,
+    block => select(block.size, at => block[at], edge => not pivot.is_before(edge)),
+  )
+  Edges { blocks }
+}
+
 // Moves each edge's ends to their new groups, and discards the edges that are then inside one.
 pub fn Edges.relabel(edit self, labels: [u32]) {
   @blocks.parallel_each((_, edit block) => {
+    for edit edge in block { edge = edge.relabeled(labels) }
+
     var kept = 0
     for at in 0..block.size {
-      edge = Edge { ..block[at], from: labels[block[at].from], to: labels[block[at].to] }
+      edge = block[at]
       block[kept] = edge
-      kept += Int(edge.from != edge.to)
+      kept += Int(edge.is_outgoing())
     }
 
     block.truncate(kept)

@@ -26,3 +26,14 @@ test "blocks that have shrunk are joined, and no edge is lost" {
   positions = edges.map_full_blocks(fine, block => block.map(edge => edge.position))
   expect positions == [[3, 7, 11], [15, 19]]
 }
+
+test "the lightest edges are the first by position when their weights are equal" {
+  links = chain(10)
+  expect ends(Edges.of(links, fine).lightest(2)) == [(0, 0, 1), (1, 1, 2), (2, 2, 3)]
+  expect ends(Edges.of_lightest(links, Edge.of(links, 1), fine)) == [(0, 0, 1), (1, 1, 2)]
+}
+
+test "only the links between groups are copied" {
+  edges = Edges.between(chain(6), [1, 1, 0, 0, 0, 2, 1], fine)
+  expect ends(edges) == [(1, 1, 0), (4, 0, 2), (5, 2, 1)]
+}

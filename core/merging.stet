@@ -96,3 +96,24 @@ fn number_roots(targets: [u32], roots: [u32]) -> (List<u32>, RootCounts) {
 
   (numbers, total)
 }
+
+// Returns what a series of merges did to the groups that there were at first. Each merge is of the
+// active groups that the one before it left.
+pub fn combine(take first: Merged, take later: List<Merged>) -> Grouping {
+  // This goes backward, so that each pass is only as long as its own step.
+  last = later.pop() else return take first.grouping
+  var combined = take last.grouping
+  while later.pop() is some(step) { combined = (take step.grouping).then(combined) }
+  (take first.grouping).then(combined)
+}
+
+// The groups that `next` left out are numbered after those that it made.
+fn Grouping.then(take self, next: Grouping) -> Grouping {
+  merged_away = next.labels.size - next.count
+  @labels.parallel_each((_, edit label) => {
+    label = next.labels.get(label) else u32(label - merged_away)
+  })
+
+  @count -= merged_away
+  self
+}

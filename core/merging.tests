@@ -30,3 +30,12 @@ test "numbers carry on from one chunk to the next" {
     expect label == group / 3 + if group % 3 == 2 { triples } else { 0 }
   }
 }
+
+test "combined merges keep apart the groups that dropped out along the way" {
+  // These make {0, 1}, {2, 3} and {5, 6} and leave out 4, and then join the first and the third.
+  first = merged([1, 0, 3, 2, 4, 6, 5])
+  second = merged([2, 1, 0])
+  expect combine(first, []) == first.grouping
+  expect combine(first, [second]) == Grouping { labels: [0, 0, 1, 1, 2, 0, 0], count: 3 }
+  expect combine(first, [second, merged([0])]) == combine(first, [second])
+}
