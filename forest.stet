@@ -26,7 +26,7 @@ pub type Forest { pub readonly node_count: Size, pub readonly merges: List<Merge
 pub fn connect(node_count: Size, links: [Link]) -> Forest fails Problem {
   network.check(node_count, links)
   chosen = boruvka.choose_links(node_count, links, Grain {})
-  Forest { node_count, merges: history.merges_of(node_count, links, chosen) }
+  Forest { node_count, merges: history.merges_of(node_count, links, chosen, Grain {}) }
 }
 
 // The chosen links' positions in the input, in the order of `merges`.

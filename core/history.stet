@@ -1,28 +1,33 @@
 // Turns the chosen links into a history of merges.
 
 import parallel
-import ./network { Link, key_of }
+import ./edges { Edge, Grain }
+import ./network { Link, weight_of }
+import ./sorting
 
 // The link at position `link` joined two clusters into one of `size` nodes. A cluster is named by
 // its lowest node, so the new one keeps the lower name, `kept`, and `absorbed` is never used again.
 pub data Merge { weight: F64, link: u32, kept: u32, absorbed: u32, size: u32 }
 
 // Returns one merge for each chosen link, cheapest first, and by position where weights are equal.
-pub fn merges_of(node_count: Size, links: [Link], chosen: [u32]) -> List<Merge> {
-  // Till they're replayed, these have their link's ends in place of the clusters' names.
-  var merges = parallel.map(chosen, link => {
-    Merge {
-      weight: links[link].weight,
-      link,
-      kept: links[link].from,
-      absorbed: links[link].to,
-      size: 0,
-    }
-  })
+pub fn merges_of(node_count: Size, links: [Link], chosen: [u32], grain: Grain) -> List<Merge> {
+  var merges = sorting.sorted(
+    chosen.size,
+    at => Edge.of(links, chosen[at]),
+    grain,
+    Merge { weight: 0.0, link: 0, kept: 0, absorbed: 0, size: 0 },
+    edge => unreplayed(edge, links),
+  )
 
-  parallel.sort_by(edit merges, merge => (key_of(merge.weight), merge.link))
   replay(node_count, edit merges)
   merges
+}
+
+// Till it's replayed, a merge has its link's ends in place of the clusters' names.
+fn unreplayed(edge: Edge, links: [Link]) -> Merge {
+  // Reading the link again would miss the cache, so that's only done for a zero's sign.
+  weight = if edge.key == 0 { links[edge.position].weight } else { weight_of(edge.key) }
+  Merge { weight, link: edge.position, kept: edge.from, absorbed: edge.to, size: 0 }
 }
 
 fn replay(node_count: Size, edit merges: [Merge]) {

@@ -49,3 +49,9 @@ pub fn key_of(weight: F64) -> Int {
   magnitude = Int(weight.bits() & 0x7fff_ffff_ffff_ffff)
   if weight < 0.0 { -magnitude } else { magnitude }
 }
+
+// Undoes `key_of`, apart from the sign of a zero.
+pub fn weight_of(key: Int) -> F64 {
+  magnitude = F64.from_bits(u64(key.abs()))
+  if key < 0 { -magnitude } else { magnitude }
+}

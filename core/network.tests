@@ -37,3 +37,7 @@ test "keys compare as their weights do at the extremes" {
   b = sizes[each(0..6)] * each(1.0, -1.0)
   expect (key_of(a) < key_of(b)) == (a < b)
 }
+
+test "a key gives back its weight" (weight: F64) {
+  if not weight.is_nan() { expect weight_of(key_of(weight)) == weight }
+}

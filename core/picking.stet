@@ -48,8 +48,8 @@ fn file(block: [Edge], shift: Size, range_count: Size) -> FiledBlock {
   }
 
   FiledBlock {
-    forward: Buckets.of(block, range_count, edge => Int(edge.from) >> shift),
-    backward: Buckets.of(reversed, range_count, edge => Int(edge.from) >> shift),
+    forward: Buckets.of(block, range_count, at => Int(block[at].from) >> shift),
+    backward: Buckets.of(reversed, range_count, at => Int(reversed[at].from) >> shift),
   }
 }
 
