@@ -30,9 +30,21 @@ fn unreplayed(edge: Edge, links: [Link]) -> Merge {
   Merge { weight, link: edge.position, kept: edge.from, absorbed: edge.to, size: 0 }
 }
 
+// How many merges apart the steps of prefetching are.
+const lead = 12
+
 fn replay(node_count: Size, edit merges: [Merge]) {
   var sets = DisjointSets.new(node_count)
-  for edit merge in merges {
+  for at in 0..merges.size {
+    // This loop can't be shared among threads, and would spend its time waiting for memory. So it
+    // asks early for the entries of later merges' ends, and then for their parents' and so on.
+    if at + 3 * lead < merges.size {
+      sets.prefetch(merges[at + 3 * lead], 0)
+      sets.prefetch(merges[at + 2 * lead], 1)
+      sets.prefetch(merges[at + lead], 2)
+    }
+
+    edit merge = merges[at]
     one = sets.find(merge.kept)
     other = sets.find(merge.absorbed)
     (merge.kept, merge.absorbed) = (min(one, other), max(one, other))
@@ -50,6 +62,13 @@ fn DisjointSets.new(node_count: Size) -> DisjointSets {
 }
 
 fn DisjointSets.parent(self, node: u32) -> u32 { min(@entries[node], node) }
+
+inline fn DisjointSets.prefetch(self, merge: Merge, hops: Size) {
+  var one = merge.kept, other = merge.absorbed
+  for _ in 0..hops { (one, other) = (@parent(one), @parent(other)) }
+  @entries.prefetch(one)
+  @entries.prefetch(other)
+}
 
 // Halves the path as it goes, which keeps a find to O(log n) on average for any input.
 fn DisjointSets.find(edit self, start: u32) -> u32 {
