@@ -1,6 +1,7 @@
 // The links that are still in play, kept in blocks that each thread can filter by itself.
 
 import parallel
+import ./giant { Giant }
 import ./network { Link, key_of }
 import ./sampling
 
@@ -37,69 +38,61 @@ pub fn Edge.of(links: [Link], position: Size) -> Edge {
 
 fn Edge.is_outgoing(self) -> Bool { @from != @to }
 
-fn Edge.relabeled(self, labels: [u32]) -> Edge {
-  Edge { ..self, from: labels[@from], to: labels[@to] }
-}
-
 // All of the links, apart from any from a node to itself.
 pub fn Edges.of(links: [Link], grain: Grain) -> Edges {
-  select_links(links, grain, at => Edge.of(links, at), edge => edge.is_outgoing())
-}
-
-// Those of them that don't come after `pivot`.
-pub fn Edges.of_lightest(links: [Link], pivot: Edge, grain: Grain) -> Edges {
-  select_links(
-    links,
-    grain,
-    at => Edge.of(links, at),
-    edge => edge.is_outgoing() & (not pivot.is_before(edge)),
-  )
-}
-
-// Those that are between two groups, where `labels` has each node's group.
-pub fn Edges.between(links: [Link], labels: [u32], grain: Grain) -> Edges {
-  select_links(links, grain, at => Edge.of(links, at).relabeled(labels), edge => edge.is_outgoing())
-}
-
-inline fn select_links(
-  links: [Link],
-  grain: Grain,
-  edge_at: pure fn(Int) -> Edge,
-  should_keep: pure fn(Edge) -> Bool,
-) -> Edges {
   blocks = parallel.filled_by(links.size.ceil_div(grain.block_size), block => {
-    first = block * grain.block_size
-    select(min(grain.block_size, links.size - first), at => edge_at(first + at), should_keep)
+    select_links(links, block, grain, edge => edge.is_outgoing())
   })
 
   Edges { blocks }
 }
 
-const batch_size = 256
+// Those of them that don't come after `pivot`.
+pub fn Edges.of_lightest(links: [Link], pivot: Edge, grain: Grain) -> Edges {
+  blocks = parallel.filled_by(links.size.ceil_div(grain.block_size), block => {
+    select_links(links, block, grain, edge => edge.is_outgoing() & (not pivot.is_before(edge)))
+  })
 
-// Returns those of `edge_at(0..count)` that pass a test. A batch is made before any of it is
-// tested, so that its cache misses overlap, and the test is no branch, since it's hard to predict.
+  Edges { blocks }
+}
+
+// Those that are between two groups, where `labels` has each node's group.
+pub fn Edges.between(links: [Link], labels: [u32], grain: Grain) -> Edges {
+  largest = Giant.of(labels)
+  blocks = parallel.filled_by(links.size.ceil_div(grain.block_size), block => {
+    var edges =
+      select_links(links, block, grain, edge => not (largest.has(edge.from) & largest.has(edge.to)))
+    relabel_block(edit edges, labels)
+    edges
+  })
+
+  Edges { blocks }
+}
+
+inline fn select_links(
+  links: [Link],
+  block: Size,
+  grain: Grain,
+  should_keep: fn(Edge) -> Bool,
+) -> List<Edge> {
+  first = block * grain.block_size
+  select(min(grain.block_size, links.size - first), at => Edge.of(links, first + at), should_keep)
+}
+
+// Returns those of `edge_at(0..count)` that pass a test. The test is hard to predict, so its
+// results are collected without a branch.
 inline fn select(
   count: Size,
   edge_at: fn(Int) -> Edge,
   should_keep: fn(Edge) -> Bool,
 ) -> List<Edge> {
-  var selected = List<Edge>(), batch = [blank; batch_size]
-  for first in 0..count by batch_size {
-    size = min(batch_size, count - first)
-    for at in 0..size { batch[at] = edge_at(first + at) }
-
-    var kept = 0
-    for at in 0..size {
-      edge = batch[at]
-      batch[kept] = edge
-      kept += Int(should_keep(edge))
-    }
-
-    selected.extend(batch[..kept])
+  var passed = List<u32>.filled(count, 0), kept = 0
+  for at in 0..count {
+    passed[kept] = u32(at)
+    kept += Int(should_keep(edge_at(at)))
   }
 
-  selected
+  passed[..kept].map(at => edge_at(at))
 }
 
 pub fn Edges.count(self) -> Size { @blocks.sum(block => block.size) }
@@ -126,18 +119,23 @@ pub fn Edges.lightest(self, wanted: Size) -> Edges {
 
 // Moves each edge's ends to their new groups, and discards the edges that are then inside one.
 pub fn Edges.relabel(edit self, labels: [u32]) {
-  @blocks.parallel_each((_, edit block) => {
-    for edit edge in block { edge = edge.relabeled(labels) }
+  @blocks.parallel_each((_, edit block) => relabel_block(edit block, labels))
+}
 
-    var kept = 0
-    for at in 0..block.size {
-      edge = block[at]
-      block[kept] = edge
-      kept += Int(edge.is_outgoing())
-    }
+fn relabel_block(edit block: List<Edge>, labels: [u32]) {
+  // The lookups have a short loop to themselves, so that many cache misses overlap.
+  for edit edge in block { (edge.from, edge.to) = (labels[edge.from], labels[edge.to]) }
 
-    block.truncate(kept)
-  })
+  var kept = 0
+  for at in 0..block.size {
+    edge = block[at]
+    block[kept] = edge
+    kept += Int(edge.is_outgoing())
+  }
+
+  should_shrink = kept < block.size / 2
+  block.truncate(kept)
+  if should_shrink { block.shrink_to_fit() }
 }
 
 // Hands the edges to `f` in blocks that are full again, on all threads, and returns its results.
