@@ -16,6 +16,7 @@ import ./core/network
 pub type Link = network.Link
 pub type Problem = network.Problem
 pub type Merge = history.Merge
+pub type Branch = history.Branch
 pub type Clusters = clusters.Clusters
 
 // `merges` has one merge for each chosen link, cheapest first, and by position among equal weights.
@@ -41,6 +42,10 @@ pub fn Forest.total_weight(self) -> F64 {
 
 // How many separate parts the network has. A node with no link is a part by itself.
 pub fn Forest.tree_count(self) -> Size { @node_count - @merges.size }
+
+// The history as a tree, for drawing or walking it. Each merge has its two sides, the kept one
+// first, and a side that's `:merge(at)` is the cluster that `merges[at]` made.
+pub fn Forest.branches(self) -> List<(Branch, Branch)> { history.branches_of(@node_count, @merges) }
 
 pub data NanThreshold {}
 

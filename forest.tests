@@ -124,3 +124,32 @@ test "a cut into a count of clusters uses the cheapest links" (drawn: List<Small
     expect found.cut_into(count) is none
   }
 }
+
+test "the history can be read as a tree" {
+  expect villages().branches()
+    == [(:node(1), :node(2)), (:node(3), :node(4)), (:node(0), :merge(0)), (:merge(2), :merge(1))]
+}
+
+test "each merge's sides hold just the nodes of the clusters it joined" (drawn: List<SmallLink>) {
+  links = samples.small(drawn)
+  found = connect(small_count, links)
+  chosen = found.links().map(at => links[at])
+  var made = List<List<Int>>()
+  for at, (kept, absorbed) in found.branches() {
+    lowest = plain.lowest_joined(small_count, chosen[..at])
+    nodes = List.filled_by(small_count, node => node)
+    expect nodes_under(kept, made) == nodes.filter(node => lowest[node] == found.merges[at].kept)
+    expect nodes_under(absorbed, made)
+      == nodes.filter(node => lowest[node] == found.merges[at].absorbed)
+    made.push((nodes_under(kept, made) + nodes_under(absorbed, made)).sorted())
+  }
+
+  expect made.size == found.merges.size
+}
+
+fn nodes_under(branch: Branch, made: [List<Int>]) -> List<Int> {
+  match branch {
+    :node(node) => [Int(node)]
+    :merge(at) => made[at]
+  }
+}

@@ -52,6 +52,21 @@ fn replay(node_count: Size, edit merges: [Merge]) {
   }
 }
 
+// One side of a merge, which is either a single node or what an earlier merge made.
+pub type Branch = node(u32) | merge(u32)
+
+// For each merge, the clusters that it kept and absorbed.
+pub fn branches_of(node_count: Size, merges: [Merge]) -> List<(Branch, Branch)> {
+  var latest = List.filled_by(node_count, node => Branch.node(u32(node)))
+  var branches = List<(Branch, Branch)>()
+  for at, merge in merges {
+    branches.push((latest[merge.kept], latest[merge.absorbed]))
+    latest[merge.kept] = :merge(u32(at))
+  }
+
+  branches
+}
+
 // A union-find in four bytes a node, whose roots are their sets' lowest nodes. An entry below its
 // own index is a parent. Any other marks a root, and exceeds the index by the count of its set's
 // other nodes. That always fits, since those nodes all come after it.
