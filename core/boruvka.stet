@@ -48,6 +48,7 @@ fn contract(
     wanted = scale * light_count(group_count)
     should_wait = is_crowded(edge_count, wanted)
     step = if should_wait {
+      // allow(may-not-terminate): `settle` at least halves the groups before it calls back.
       grouping = settle(edges.lightest(wanted), group_count, grain, edit chosen)
       Merged { active_count: grouping.count, grouping }
     } else {
