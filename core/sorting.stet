@@ -84,6 +84,7 @@ fn radix_sort(edit edges: [Edge]) {
   edges.copy_from(buckets.edges)
   for bucket in 0..bucket_count {
     edit inside = edges[buckets.count_before(bucket)..buckets.count_before(bucket + 1)]
+
     // allow(may-not-terminate): a bucket's edges differ in fewer bits than these do.
     if inside.size > few { radix_sort(edit inside) }
   }
