@@ -26,12 +26,16 @@ Problem is Shown {
   }
 }
 
+// The limits are written out, so that this doesn't share a slip with the code.
+pub spec fn is_acceptable(node_count: Int, links: [Link]) -> Bool {
+  node_count < 1 << 32 and links.size < 1 << 32 and every link in links {
+    link.from < node_count and link.to < node_count and not link.weight.is_nan()
+  }
+}
+
 // Fails with the network's first problem, if it has one.
 pub fn check(node_count: Size, links: [Link]) fails Problem {
-  claim succeeds
-    == (node_count <= max_count and links.size <= max_count and every link in links {
-      link.from < node_count and link.to < node_count and not link.weight.is_nan()
-    })
+  claim succeeds == is_acceptable(node_count, links)
 
   if node_count > max_count { fail :too_many_nodes }
   if links.size > max_count { fail :too_many_links }

@@ -1,0 +1,21 @@
+// Laws of the order that every choice is made by. This file is only here for its proofs.
+
+import ./edges { Edge }
+import ./network { key_of }
+
+// Of two different links, just one goes first. If they could tie, groups could pick a cycle, and
+// the answer could depend on which thread saw which link first.
+pub proof fn no_two_links_tie(a: Edge, b: Edge) {
+  require a.position != b.position
+  claim a.is_before(b) != b.is_before(a)
+}
+
+pub proof fn order_is_transitive(a: Edge, b: Edge, c: Edge) {
+  require a.is_before(b), b.is_before(c)
+  claim a.is_before(c)
+}
+
+pub proof fn keys_compare_as_weights_do(a: F64, b: F64) {
+  require not a.is_nan(), not b.is_nan()
+  claim (key_of(a) < key_of(b)) == (a < b)
+}
