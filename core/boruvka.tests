@@ -52,3 +52,14 @@ test "links from nodes to themselves may be all of the light ones" {
   expect choose_links(2, loops, Grain {}) == []
   expect choose_links(2, loops + [Link { from: 0, to: 1, weight: 1.0 }], Grain {}) == [100]
 }
+
+test "the answer is right when each batch of light links joins just one pair" {
+  links = List.filled_by(20_000, at => Link {
+    from: u32(at / 500),
+    to: u32(at / 500 + 1),
+    weight: F64(at),
+  })
+
+  expect choose_links(41, links, Grain { block_size: 500 }).sorted()
+    == List.filled_by(40, pair => u32(500 * pair))
+}
