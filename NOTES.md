@@ -22,3 +22,10 @@
 6. The history has one merge for each chosen link, cheapest first, and each says truly which two
    clusters it joined.
 7. A link that makes no sense is refused by its position, and is never skipped or guessed at.
+
+## Other rules
+- A link from a node to itself is accepted, and is never chosen.
+- 0.0 and -0.0 are equal weights, so position settles them. A merge has its link's weight unchanged.
+- A link of infinite weight is chosen if nothing lighter connects its ends. The total is then
+  infinite, or NaN if the forest has infinite weights of both signs.
+- `cut_into` may stop between links of equal weight, and then uses the ones that were listed first.

@@ -1,4 +1,92 @@
 # forest
 
 A parallel Borůvka package that finds the cheapest links joining a huge network, and turns them into
-a hierarchy of clusters.
+a hierarchy of clusters. In other words, it finds a minimum spanning forest and its single-linkage
+dendrogram.
+
+## Using it
+Add this folder to your program with `stet add DIR local/forest`.
+
+```stet
+import local/forest { Link }
+
+fn main() {
+  // Nodes are numbered from 0. There are four here.
+  found = forest.connect(4, [
+    Link { from: 0, to: 1, weight: 4.0 },
+    Link { from: 1, to: 2, weight: 1.0 },
+    Link { from: 0, to: 2, weight: 3.0 },
+    Link { from: 2, to: 3, weight: 7.5 },
+  ])
+
+  Console.print("{found.links()}")  // [1, 2, 3]
+  Console.print("{found.total_weight()}")  // 11.5
+  Console.print("{found.cut(3.0).members()}")  // [[0, 1, 2], [3]]
+}
+```
+
+| Call | What it gives |
+|-|-|
+| `connect(node_count, links)` | The `Forest`. It fails at the first link that names an unknown node or has a NaN weight, and says which that is. |
+| `found.links()` | The chosen links' positions in your list, cheapest first. |
+| `found.total_weight()` | Their exact sum, rounded once. |
+| `found.tree_count()` | How many separate parts the network has. |
+| `found.merges` | The history, in the same order. Each merge has its `link` and `weight`, the clusters that it `kept` and `absorbed`, and the new cluster's `size`. A cluster is named by its lowest node. |
+| `found.branches()` | The history as a tree. Each merge has two sides, which are nodes or earlier merges. |
+| `found.cut(threshold)` | The `Clusters` that links no heavier than the threshold make. It fails if the threshold is NaN. |
+| `found.cut_into(count)` | Exactly that many clusters, or none unless `count` is from `tree_count()` to `node_count`. |
+| `clusters.labels`, `.count`, `.members()` | Each node's cluster, how many there are, and each one's nodes. They're numbered from 0, in order of their lowest nodes. |
+
+Links have no direction, and may repeat. Weights may be negative or infinite. Among equal weights,
+the link that's listed first wins. There can be up to 4,294,967,295 nodes, and as many links.
+
+`connect` uses every core, unless `STET_CORES` sets a number. Inside a server's request, Stet runs
+parallel loops on one thread, and the answer is the same.
+
+The demo lays cable between six villages, and draws their hierarchy:
+
+    stet build demo/main.stet -o tmp/demo && tmp/demo
+
+## How it works
+In each round every group picks its cheapest outgoing link (core/picking.stet), groups merge by
+pointer jumping (core/merging.stet), and threads discard the links that have become internal
+(core/edges.stet). There are no locks or atomics. In a dense network the rounds run on the lightest
+links first, so most of the others are discarded without entering a round (core/boruvka.stet). The
+chosen links are then sorted on all threads, and replayed on one to make the history.
+
+## Speed
+These are times for `connect`, with its history, on a virtual machine with four 2 GHz cores. Each
+network has 10 million nodes and 100 million links. The plain Kruskal's algorithm beside it uses the
+standard library's sort and union-find, and makes no history.
+
+| Network | 4 threads | 1 thread | Kruskal, 1 thread |
+|-|-:|-:|-:|
+| `scattered`: random ends | 2.2 s | 6.1 s | 14 s |
+| `mesh`: neighbors on a grid | 1.7 s | 3.7 s | 15 s |
+| `dense_core`: most links among a few nodes | 3.2 s | 8.9 s | 15 s |
+
+A cut of one of those takes about 0.1 s. The first peaks at 2.4 GB, of which 1.6 GB is the input.
+Allow up to about 50 bytes for each link and 30 for each node, besides the input. The largest
+network that has been run had 100 million nodes and 700 million links, and took 26 s and 20 GB.
+
+    stet build bench/main.stet -o tmp/bench && tmp/bench scattered 10000000 100000000
+
+Add `check` to that to time Kruskal's algorithm too, and compare the answers. That takes 6.5 GB.
+
+## What's proved, and what's tested
+These are proved, for calls that return:
+- `connect` refuses a network exactly when it's over the limits, or a link names an unknown node or
+  has a NaN weight. `cut` refuses only a NaN threshold.
+- The comparison that picks and sorts links goes by weight and then by position. It's transitive,
+  and no two links tie. That the rounds and the sort use it correctly is only tested.
+
+The rest is only tested:
+- **The least weight, no cycle, and ties by position.** The links are compared with Kruskal's, on
+  generated networks and on one of 10 million nodes. Tiny networks are compared with every subset of
+  their links.
+- **The same answer on any number of threads.** test/threads.sh compares 1, 2, 3, 4 and 8 threads on
+  six shapes of network. Other tests vary how the work is divided.
+- **Exact cuts and a true history.** Both are compared with slow, obvious versions.
+- **Which bad link is reported.**
+
+Indexes and arithmetic that the compiler can't show to be safe are checked at run time.
