@@ -7,6 +7,7 @@
 pub module
 
 import math
+import parallel
 import ./core/boruvka
 import ./core/clusters
 import ./core/edges { Grain }
@@ -33,12 +34,20 @@ pub fn connect(node_count: Size, links: [Link]) -> Forest fails Problem {
 }
 
 // The chosen links' positions in the input, in the order of `merges`.
-pub fn Forest.links(self) -> List<u32> { @merges.map(merge => merge.link) }
+pub fn Forest.links(self) -> List<u32> { parallel.map(@merges, merge => merge.link) }
 
 // The exact sum of the chosen links' weights, rounded once.
 pub fn Forest.total_weight(self) -> F64 {
-  var total = math.ExactSum.new()
-  for merge in @merges { total.add(merge.weight) }
+  // The weights are added in batches, which is quicker than one at a time.
+  batch_size = 2048
+  total = parallel.fold(
+    @merges.size.ceil_div(batch_size),
+    256,
+    math.ExactSum.new(),
+    (edit sum, batch) => sum.add_all(@merges.chunk_up_to(batch, batch_size).map(m => m.weight)),
+    (edit sum, take later) => sum.merge(later),
+  )
+
   total.value()
 }
 

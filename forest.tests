@@ -43,6 +43,12 @@ test "the total doesn't lose small weights beside large ones" {
   expect connect(4, links_of([(0, 1, 1e30), (1, 2, 1.0), (2, 3, -1e30)])).total_weight() == 1.0
 }
 
+test "the total is exact over many batches" {
+  weights = List.filled_by(6000, at => [1e30, 0.25, -1e30][at % 3])
+  links = List.filled_by(6000, at => Link { from: u32(at), to: u32(at + 1), weight: weights[at] })
+  expect connect(6001, links).total_weight() == 500.0
+}
+
 test "the total is infinite if a chosen weight is" {
   infinite = F64.infinity()
   expect connect(3, links_of([(0, 1, infinite), (1, 2, 1.0)])).total_weight() == infinite

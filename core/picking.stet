@@ -14,7 +14,7 @@ pub data Picks { targets: List<u32>, positions: List<u32> }
 
 // `forward` has all of a block's edges, by the range of `from`. `backward` has a reversed copy of
 // each one whose other end is in another range. On a road map or a mesh, few are.
-data FiledBlock { forward: Buckets, backward: Buckets }
+data FiledBlock { forward: Buckets<Edge>, backward: Buckets<Edge> }
 
 // The edges are only put in another order.
 pub fn pick_cheapest(edit edges: Edges, group_count: Size, grain: Grain) -> Picks {
@@ -34,7 +34,7 @@ pub fn pick_cheapest(edit edges: Edges, group_count: Size, grain: Grain) -> Pick
     }
   })
 
-  for block in take filed { edges.blocks.push((take block.forward).into_edges()) }
+  for block in take filed { edges.blocks.push((take block.forward).into_items()) }
   Picks { targets, positions }
 }
 
@@ -48,8 +48,18 @@ fn file(block: [Edge], shift: Size, range_count: Size) -> FiledBlock {
   }
 
   FiledBlock {
-    forward: Buckets.of(block, range_count, at => Int(block[at].from) >> shift),
-    backward: Buckets.of(reversed, range_count, at => Int(reversed[at].from) >> shift),
+    forward: Buckets.of(
+      block.size,
+      at => block[at],
+      range_count,
+      at => Int(block[at].from) >> shift,
+    ),
+    backward: Buckets.of(
+      reversed.size,
+      at => reversed[at],
+      range_count,
+      at => Int(reversed[at].from) >> shift,
+    ),
   }
 }
 

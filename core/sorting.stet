@@ -26,7 +26,7 @@ pub fn sorted<T: Plain>(
     first = block * grain.block_size
     edges = List.filled_by(min(grain.block_size, count - first), at => edge_at(first + at))
     parts = parts_of(edges, splitters, bits)
-    Buckets.of(edges, part_count, at => parts[at])
+    Buckets.of(edges.size, at => edges[at], part_count, at => parts[at])
   })
 
   bounds = parallel.filled_by(part_count + 1, part => filed.sum(block => block.count_before(part)))
@@ -77,11 +77,12 @@ fn radix_sort(edit edges: [Edge]) {
   shift = max(span.bit_width() - edges.size.bit_width() + 1, 0)
   bucket_count = Int(span >> shift) + 1
   buckets = Buckets.of(
-    edges,
+    edges.size,
+    at => edges[at],
     bucket_count,
     at => Int(u64.wrap(radix_key(edges[at], is_tied) -% lowest) >> shift),
   )
-  edges.copy_from(buckets.edges)
+  edges.copy_from(buckets.items)
   for bucket in 0..bucket_count {
     edit inside = edges[buckets.count_before(bucket)..buckets.count_before(bucket + 1)]
 
