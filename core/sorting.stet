@@ -1,112 +1,115 @@
-// Puts the chosen links in order on all threads. It's a sample sort, so each link goes through
-// memory twice, where a merge sort would take it through once for each pass.
+// Sorts a batch of links on one thread. Each link's key, position and index are packed into one
+// number, so that the work is done by a vector sort of plain numbers.
 
-import parallel
-import ./buckets { Buckets }
-import ./edges { Edge, Grain }
-import ./sampling
+import sorted/numbers
 
-// Returns `convert(edge)` for each of the edges `edge_at(0..count)`, lightest first. No two may
-// have the same position. `filler` is only used to make the list.
-pub fn sorted<T: Plain>(
-  count: Size,
-  edge_at: pure fn(Int) -> Edge,
-  grain: Grain,
-  filler: T,
-  convert: pure fn(Edge) -> T,
-) -> List<T> {
-  if count == 0 { return [] }
+// Returns the indexes of `keys` in order of key, and then of position. No two positions may be
+// equal.
+pub fn order_of(keys: [Int], positions: [u32]) -> List<u32> {
+  require keys.size == positions.size, keys.size < 1 << 32
 
-  // Each part is at most about half a block, till there are so many that filing them gets slow.
-  bits = min((2 * count / grain.block_size).bit_width(), max_part_bits)
-  part_count = 1 << bits
-  sample = sampling.sorted_sample(count, 16 * part_count, edge_at)
-  splitters = List.filled_by(part_count, part => sample[part * sample.size / part_count])
-  filed = parallel.filled_by(count.ceil_div(grain.block_size), block => {
-    first = block * grain.block_size
-    edges = List.filled_by(min(grain.block_size, count - first), at => edge_at(first + at))
-    parts = parts_of(edges, splitters, bits)
-    Buckets.of(edges.size, at => edges[at], part_count, at => parts[at])
-  })
+  if keys.size <= few { return order_of_few(keys, positions) }
+  packing = Packing.of(keys, positions)
+  var codes = packing.codes(keys, positions)
+  numbers.sort_u64s(edit codes)
+  var order = indexes_in(codes, packing.index_bits)
+  if packing.is_exact or not has_ties(codes, packing.index_bits) { return order }
 
-  bounds = parallel.filled_by(part_count + 1, part => filed.sum(block => block.count_before(part)))
-  var all = List.filled(count, filler)
-  parallel.parts(edit all, bounds, (part, edit out) => {
-    var edges = List<Edge>()
-    edges.reserve(out.size)
-    for block in filed { edges.extend(block.get(part)) }
-    radix_sort(edit edges)
-    for at, edge in edges { out[at] = convert(edge) }
-  })
+  // Links that differ only in the bits that didn't fit are sorted again, by themselves.
+  var start = 0
+  for end in 1..=codes.size {
+    if end < codes.size and (codes[start] ^ codes[end]) >> packing.index_bits == 0 { continue }
+    if end - start > 1 {
+      tied = copy order[start..end]
 
-  all
-}
-
-const max_part_bits = 9
-
-// Finds the last splitter that each edge isn't before, or else the first. The binary searches all
-// take one step at a time, so that none has to wait for its own loads.
-fn parts_of(edges: [Edge], splitters: [Edge], bits: Size) -> List<u16> {
-  var parts = List<u16>.filled(edges.size, 0)
-  for bit in reverse 0..bits {
-    step = u16(1 << bit)
-    for at, edge in edges {
-      parts[at] += step * u16(not edge.is_before(splitters[parts[at] + step]))
-    }
-  }
-
-  parts
-}
-
-const few = 16
-
-// Buckets the edges by the highest bits in which they differ, and then sorts each bucket. Each
-// level uses up at least four bits of the key or the position, so there are at most 24.
-fn radix_sort(edit edges: [Edge]) {
-  if edges.size <= few { return insertion_sort(edit edges) }
-
-  // A key's distance from the lowest can need all 64 bits, and wrapping gives it exactly.
-  is_tied = edges.all(edge => edge.key == edges[0].key)
-  var lowest = Int.max_value(), highest = Int.min_value()
-  for edge in edges {
-    lowest = min(lowest, radix_key(edge, is_tied))
-    highest = max(highest, radix_key(edge, is_tied))
-  }
-
-  span = u64.wrap(highest -% lowest)
-  shift = max(span.bit_width() - edges.size.bit_width() + 1, 0)
-  bucket_count = Int(span >> shift) + 1
-  buckets = Buckets.of(
-    edges.size,
-    at => edges[at],
-    bucket_count,
-    at => Int(u64.wrap(radix_key(edges[at], is_tied) -% lowest) >> shift),
-  )
-  edges.copy_from(buckets.items)
-  for bucket in 0..bucket_count {
-    edit inside = edges[buckets.count_before(bucket)..buckets.count_before(bucket + 1)]
-
-    // allow(may-not-terminate): a bucket's edges differ in fewer bits than these do.
-    if inside.size > few { radix_sort(edit inside) }
-  }
-
-  // This finishes all of the small buckets in one pass.
-  insertion_sort(edit edges)
-}
-
-fn radix_key(edge: Edge, is_tied: Bool) -> Int {
-  if is_tied { Int(edge.position) } else { edge.key }
-}
-
-fn insertion_sort(edit edges: [Edge]) {
-  for next in 1..edges.size {
-    edge = edges[next]
-    var at = next
-    while at > 0 and edge.is_before(edges[at - 1]) {
-      edges[at] = edges[at - 1]
-      at -= 1
+      // allow(may-not-terminate): these agree in at least 32 more of their 96 bits.
+      within = order_of(tied.map(at => keys[at]), tied.map(at => positions[at]))
+      for at, index in within { order[start + at] = tied[index] }
     }
 
-    edges[at] = edge
+    start = end
   }
+
+  order
+}
+
+const few = 12
+
+fn order_of_few(keys: [Int], positions: [u32]) -> List<u32> {
+  var order = List.filled_by(keys.size, at => u32(at))
+  order.sort_by(at => (keys[at], positions[at]))
+  order
+}
+
+type Bits = Int where 0 <= it < 64
+
+// From its top, a code has the key, the position and the index. The first two are measured from the
+// batch's lowest, and lose their low bits if there isn't room. Whole-number weights take few bits,
+// since their keys all end in the same zeros.
+data Packing {
+  lowest_key: Int,
+  key_shift: Bits,
+  lowest_position: u32,
+  position_shift: Bits,
+  position_bits: Bits,
+  index_bits: Bits,
+  is_exact: Bool,
+}
+
+simd fn Packing.of(keys: [Int], positions: [u32]) -> Packing {
+  require keys.size > 0
+
+  first = keys[0]
+  var lowest_key = first, highest_key = first, differing = 0
+  for key in keys {
+    (lowest_key, highest_key) = (min(lowest_key, key), max(highest_key, key))
+    differing |= key ^ first
+  }
+
+  var lowest_position = u32.max_value(), highest_position: u32 = 0
+  for position in positions {
+    lowest_position = min(lowest_position, position)
+    highest_position = max(highest_position, position)
+  }
+
+  shared_zeros = if differing == 0 { 0 } else { u64.wrap(differing).trailing_zeros() }
+  key_bits = (distance(lowest_key, highest_key) >> shared_zeros).bit_width()
+  position_bits = (highest_position - lowest_position).bit_width()
+  index_bits = keys.size.bit_width()
+  excess = max(key_bits + position_bits + index_bits - 64, 0)
+  position_shift = min(excess, position_bits)
+  Packing {
+    lowest_key,
+    key_shift: shared_zeros + excess - position_shift,
+    lowest_position,
+    position_shift,
+    position_bits: position_bits - position_shift,
+    index_bits,
+    is_exact: excess == 0,
+  }
+}
+
+// This can need all 64 bits, and wrapping gives it exactly.
+fn distance(low: Int, high: Int) -> u64 { u64.wrap(high -% low) }
+
+// Nothing here can overflow, and the operators only wrap so that the loop is vectorized.
+simd fn Packing.codes(self, keys: [Int], positions: [u32]) -> List<u64> {
+  require keys.size == positions.size
+
+  List.filled_by(keys.size, at => {
+    key = distance(@lowest_key, keys[at]) >> @key_shift
+    position = u64(positions[at] -% @lowest_position) >> @position_shift
+    (((key <<% @position_bits) | position) <<% @index_bits) | u64(at)
+  })
+}
+
+simd fn indexes_in(codes: [u64], index_bits: Bits) -> List<u32> {
+  mask = (u64(1) << index_bits) - 1
+  codes.map(code => u32.wrap(code & mask))
+}
+
+simd fn has_ties(codes: [u64], index_bits: Bits) -> Bool {
+  var ties = 0
+  for at in 1..codes.size { ties |= Int((codes[at - 1] ^ codes[at]) >> index_bits == 0) }
+  ties != 0
 }

@@ -17,6 +17,20 @@ pub fn chosen_links(node_count: Size, links: [Link]) -> List<u32> {
   chosen
 }
 
+// For each chosen link, its position, the lowest nodes of the two clusters that it joined, and the
+// size of the new one.
+pub fn history(node_count: Size, links: [Link]) -> List<(u32, u32, u32, u32)> {
+  var names = List.filled_by(node_count, node => node), merges = List<(u32, u32, u32, u32)>()
+  for at in chosen_links(node_count, links) {
+    low = min(names[links[at].from], names[links[at].to])
+    high = max(names[links[at].from], names[links[at].to])
+    _ = join(edit names, links[at])
+    merges.push((at, u32(low), u32(high), u32(names.count(name => name == low))))
+  }
+
+  merges
+}
+
 // For each node, the lowest node that the links join it to.
 pub fn lowest_joined(node_count: Size, links: [Link]) -> List<Int> {
   var names = List.filled_by(node_count, node => node)
