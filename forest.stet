@@ -21,6 +21,7 @@ pub type Branch = history.Branch
 pub type Clusters = clusters.Clusters
 
 // `merges` has one merge for each chosen link, cheapest first, and by position among equal weights.
+// Callers may take a Forest apart by a pattern, which another field would break.
 pub type Forest { pub readonly node_count: Size, pub readonly merges: List<Merge> }
 
 // Finds the lightest links that connect all that can be connected, among nodes numbered from 0 to
@@ -70,12 +71,12 @@ pub fn Forest.cut(self, threshold: F64) -> Clusters fails NanThreshold {
 
   if threshold.is_nan() { fail NanThreshold {} }
   merge_count = @merges.partition_point(merge => merge.weight <= threshold)
-  clusters.after(@node_count, @merges[..merge_count])
+  clusters.after(@node_count, @merges[..merge_count], Grain {})
 }
 
 // Stops the history where it has `count` clusters, which may be between two links of equal weight.
 // Returns none unless `count` is from `tree_count()` to `node_count`.
 pub fn Forest.cut_into(self, count: Int) -> Clusters? {
   if not @tree_count() <= count <= @node_count { return none }
-  clusters.after(@node_count, @merges[..@node_count - count])
+  clusters.after(@node_count, @merges[..@node_count - count], Grain {})
 }

@@ -21,6 +21,11 @@ test "it returns the chosen links and their history" {
   ]
 }
 
+test "a caller can compare forests, and take one apart" {
+  Forest { node_count, merges } = villages()
+  expect node_count == 6 and merges.size == 4 and villages() == villages()
+}
+
 test "a network may have no links, or no nodes" {
   node_count = each(0, 1, 3)
   found = connect(node_count, [])

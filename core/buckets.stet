@@ -31,6 +31,12 @@ pub inline fn Buckets.of(
 
 pub fn Buckets.get(self, bucket: Size) -> [T] { @items[@starts[bucket]..@starts[bucket + 1]] }
 
+// Asks early for the start of a bucket, since a short one ends before the processor would notice
+// it.
+pub inline fn Buckets.prefetch(self, bucket: Size) {
+  for at in 0..8 { @items.prefetch(@starts[bucket] + 4 * at) }
+}
+
 // How many items are in the buckets before this one.
 pub fn Buckets.count_before(self, bucket: Size) -> Size { @starts[bucket] }
 

@@ -1,3 +1,7 @@
+import ./network { Link }
+import ../tests/plain
+import ../tests/samples { Shape, Weights }
+
 type Label = u32 where it < 11
 type Bits = Int where 0 <= it <= 4
 
@@ -9,4 +13,28 @@ test "each cluster lists its nodes in order, however the work is divided" (
   var expected = List.filled(11, List<u32>())
   for node, label in labels { expected[label].push(u32(node)) }
   expect members_of(labels, 11, bits) == expected
+}
+
+fn expect_exact_cuts(node_count: Size, links: [Link]) {
+  grain = Grain { block_size: 50, tile_bits: 6 }
+  chosen = plain.chosen_links(node_count, links)
+  merges = history.merges_of(node_count, links, chosen, grain)
+  for used in [0, 1, chosen.size / 2, chosen.size - 1, chosen.size] {
+    lowest = plain.lowest_joined(node_count, chosen[..used].map(at => links[at]))
+    names = Set.of(lowest).keys()
+    cut = after(node_count, merges[..used], grain)
+    expect cut.count == names.size and cut.labels.map(label => names[label]) == lowest
+  }
+}
+
+test "cuts are exact when the nodes make several spans" {
+  expect_exact_cuts(600, samples.shaped(each(Shape.all), each(Weights.few, :falling), 600, 700, 7))
+}
+
+test "a cut is exact when many nodes hang from the end of a long chain" {
+  expect_exact_cuts(600, List.filled_by(599, at => Link {
+    from: u32(min(at, 200)),
+    to: u32(at + 1),
+    weight: F64(-at),
+  }))
 }

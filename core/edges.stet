@@ -1,7 +1,7 @@
 // The links that are still in play, kept in blocks that each thread can filter by itself.
 
 import parallel
-import ./giant { Giant }
+import ./giant
 import ./network { Link, key_of }
 import ./sampling
 
@@ -25,6 +25,13 @@ pub data Grain {
   block_size: Int where 1 <= it <= 1 << 20 = 1 << 15,
   // Groups are divided into at most 2^range_bits ranges, and one thread picks for each.
   range_bits: Int where 0 <= it <= 10 = 8,
+  // A tile is a range of 2^tile_bits nodes, whose tables fit in one core's cache.
+  tile_bits: Int where 0 <= it <= 20 = 17,
+}
+
+// Tiles are made larger if there would be over a thousand, since work is filed by tile.
+pub fn Grain.tile_shift(self, node_count: Size) -> Size {
+  max(@tile_bits, node_count.bit_width() - 10)
 }
 
 // No edge has both ends in one group. The order of the edges means nothing.
@@ -58,7 +65,7 @@ pub fn Edges.of_lightest(links: [Link], pivot: Edge, grain: Grain) -> Edges {
 
 // Those that are between two groups, where `labels` has each node's group.
 pub fn Edges.between(links: [Link], labels: [u32], grain: Grain) -> Edges {
-  largest = Giant.of(labels)
+  largest = giant.largest_group(labels)
   blocks = parallel.filled_by(links.size.ceil_div(grain.block_size), block => {
     var edges =
       select_links(links, block, grain, edge => not (largest.has(edge.from) & largest.has(edge.to)))

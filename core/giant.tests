@@ -1,5 +1,5 @@
 test "just the nodes of the largest group are marked" {
   labels = List.filled_by(each(1, 64, 65, 1000), node => u32(if node % 3 == 1 { node } else { 0 }))
-  giant = Giant.of(labels)
+  giant = largest_group(labels)
   for node, label in labels { expect giant.has(u32(node)) == (label == 0) }
 }

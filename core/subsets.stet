@@ -1,0 +1,53 @@
+// A subset of the numbers below some count, in one bit for each. That fits in the cache where a
+// table of numbers wouldn't.
+
+import masks
+
+pub type Subset { pub readonly words: List<u64> }
+
+// How many words a thread takes at a time.
+const chunk_size = 1 << 9
+
+// Those indexes of `items` whose item passes a test.
+pub inline fn Subset.of<T: Plain>(items: [T], has: pure fn(T) -> Bool) -> Subset {
+  var words = List<u64>.filled(items.size.ceil_div(64), 0)
+  words.parallel_chunks(
+    chunk_size,
+    (start, edit chunk) => fill(edit chunk, items[64 * start..], has),
+  )
+  Subset { words }
+}
+
+simd fn fill<T: Plain>(edit words: [u64], items: [T], has: pure fn(T) -> Bool) {
+  for at in 0..words.size {
+    words[at] = word_of(items[64 * at..], (_, item) => has(item))
+  }
+}
+
+// A bit for each of the first 64 items, which is set if it passes a test.
+pub inline fn word_of<T: Plain>(items: [T], has: fn(Int, T) -> Bool) -> u64 {
+  if items.size >= 64 { return masks.bitmask_x64(at => has(at, items[at])) }
+  var word: u64 = 0
+  for at, item in items { word |= u64(has(at, item)) << at }
+  word
+}
+
+pub fn Subset.has(self, number: u32) -> Bool { (@words[number / 64] >> (number % 64)) & 1 == 1 }
+
+// A subset that can say at once how many of its members are below a number.
+pub type Ranked { pub readonly members: Subset, pub readonly count: Size, before: List<u32> }
+
+pub simd fn Subset.ranked(take self) -> Ranked {
+  var before = List<u32>.filled(@words.size, 0), count = 0
+  for at, word in @words {
+    before[at] = u32(count)
+    count += word.count_ones()
+  }
+
+  Ranked { members: self, count, before }
+}
+
+pub inline fn Ranked.rank(self, number: u32) -> u32 {
+  below = @members.words[number / 64] & ((u64(1) << (number % 64)) - 1)
+  @before[number / 64] + u32(below.count_ones())
+}
