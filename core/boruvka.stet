@@ -8,25 +8,74 @@
 import parallel
 import ./edges { Edge, Edges, Grain }
 import ./merging { Grouping, Merged }
-import ./network { Link }
+import ./network { Link, Problem, weight_of }
 import ./picking
 import ./sampling
+import ./scanning { Limit, no_limit }
 
-// Returns the positions of the forest's links, in no particular order. The network has to have
-// passed `network.check`.
-pub fn choose_links(node_count: Size, links: [Link], grain: Grain) -> List<u32> {
+// Returns the positions of the forest's links, in no particular order, or fails with the network's
+// first problem.
+pub fn choose_links(node_count: Size, links: [Link], grain: Grain) -> List<u32> fails Problem {
+  network.check_counts(node_count, links.size)
   var chosen = List<u32>()
-  wanted = light_count(node_count)
+  chosen.reserve_exact(min(node_count, links.size))
+  wanted = stage_size(node_count, links.size)
   if not is_crowded(links.size, wanted) {
-    _ = contract(Edges.of(links, grain), node_count, grain, edit chosen)
+    _ = contract(
+      scanning.checked(node_count, links, no_limit, grain),
+      node_count,
+      grain,
+      edit chosen,
+    )
     return chosen
   }
 
-  // This is `contract`'s first step, but it reads the input itself, so most links are never copied.
-  pivot = sampling.pivot(links.size, wanted, at => Edge.of(links, at))
-  groups = settle(Edges.of_lightest(links, pivot, grain), node_count, grain, edit chosen)
-  _ = contract(Edges.between(links, groups.labels, grain), groups.count, grain, edit chosen)
+  // These stages are `contract`'s steps, but they read the input, so most links are never copied.
+  sample = sampling.sorted_sample(links.size, 4096, at => Edge.of(links, at))
+  pivot = sample[wanted * sample.size / links.size]
+  light = scanning.checked(node_count, links, Limit { last: pivot }, grain)
+  var groups = settle(light, node_count, grain, edit chosen)
+  last = run_stages(links, sample, pivot, edit groups, grain, edit chosen)
+  _ = contract(last, groups.count, grain, edit chosen)
   chosen
+}
+
+// Settles the lightest links that are left until the rest are few, and returns those.
+// `groups` are what the links up to `settled` join.
+fn run_stages(
+  links: [Link],
+  sample: [Edge],
+  settled: Edge,
+  edit groups: Grouping,
+  grain: Grain,
+  edit chosen: List<u32>,
+) -> Edges {
+  stride = links.size / sample.size
+  var lightest = weight_of(settled.key), left_before = links.size, scale = 1
+  loop {
+    outgoing = sample.filter(edge => groups.labels[edge.from] != groups.labels[edge.to])
+    left = outgoing.size * stride
+    if left > left_before / 2 and left_before < links.size { scale *= 2 }
+    wanted = scale * stage_size(groups.count, links.size)
+    if not is_crowded(left, wanted) {
+      return scanning.between(links, groups, lightest, no_limit, grain)
+    }
+
+    if scanning.has_few_pairs(links.size, groups.count) {
+      return scanning.cheapest_by_pair(links, groups)
+    }
+
+    pivot = outgoing[wanted / stride]
+    light = scanning.between(links, groups, lightest, Limit { last: pivot }, grain)
+    next = settle(light, groups.count, grain, edit chosen)
+    groups = groups.then(next)
+    (lightest, left_before) = (weight_of(pivot.key), left)
+  }
+}
+
+// A stage takes a pass over all the links, so it takes enough of them to be worth that.
+fn stage_size(group_count: Size, link_count: Size) -> Size {
+  max(light_count(group_count), min(link_count / 8, 64 * group_count))
 }
 
 // How many of the lightest edges to start with. If their ends are random, this many make one group

@@ -20,6 +20,21 @@ test "networks of every shape and density get Kruskal's links" {
   expect chosen.sorted() == plain.chosen_links(150, links).sorted()
 }
 
+// Each clump takes in all of the light links, so the heavy ones are left for later stages.
+test "every pair of some points in clumps gets Kruskal's links" {
+  clump_count = each(2, 9, 30)
+  xs = List.filled_by(90, at => F64(at % clump_count * 1000 + at * at % 97))
+  var links = List<Link>()
+  for to in 0..xs.size {
+    for from in 0..to {
+      links.push(Link { from: u32(from), to: u32(to), weight: (xs[to] - xs[from]).abs() })
+    }
+  }
+
+  chosen = choose_links(90, links, Grain { block_size: 100 })
+  expect chosen.sorted() == plain.chosen_links(90, links).sorted()
+}
+
 type TinyNode = u32 where it < 5
 type TinyWeight = Int where -2 <= it <= 3
 type TinyLinks = List<(TinyNode, TinyNode, TinyWeight)> where it.size <= 8

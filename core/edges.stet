@@ -1,9 +1,9 @@
 // The links that are still in play, kept in blocks that each thread can filter by itself.
 
 import parallel
-import ./giant
 import ./network { Link, key_of }
 import ./sampling
+import ./sorting
 
 // A link between two groups. `key` stands for its weight, and `position` is its place in the input.
 pub data Edge { key: Int, position: u32, from: u32, to: u32 }
@@ -16,6 +16,11 @@ pub fn Edge.is_before(self, other: Edge) -> Bool {
   claim result == (@key < other.key or (@key == other.key and @position < other.position))
 
   (@key < other.key) | ((@key == other.key) & (@position < other.position))
+}
+
+pub fn sorted(edges: [Edge]) -> List<Edge> {
+  sorting.order_of(edges.map(edge => edge.key), edges.map(edge => edge.position))
+    .map(at => edges[at])
 }
 
 // How finely the work is divided, which never changes an answer. Tests make it fine, so that small
@@ -44,47 +49,6 @@ pub fn Edge.of(links: [Link], position: Size) -> Edge {
 }
 
 fn Edge.is_outgoing(self) -> Bool { @from != @to }
-
-// All of the links, apart from any from a node to itself.
-pub fn Edges.of(links: [Link], grain: Grain) -> Edges {
-  blocks = parallel.filled_by(links.size.ceil_div(grain.block_size), block => {
-    select_links(links, block, grain, edge => edge.is_outgoing())
-  })
-
-  Edges { blocks }
-}
-
-// Those of them that don't come after `pivot`.
-pub fn Edges.of_lightest(links: [Link], pivot: Edge, grain: Grain) -> Edges {
-  blocks = parallel.filled_by(links.size.ceil_div(grain.block_size), block => {
-    select_links(links, block, grain, edge => edge.is_outgoing() & (not pivot.is_before(edge)))
-  })
-
-  Edges { blocks }
-}
-
-// Those that are between two groups, where `labels` has each node's group.
-pub fn Edges.between(links: [Link], labels: [u32], grain: Grain) -> Edges {
-  largest = giant.largest_group(labels)
-  blocks = parallel.filled_by(links.size.ceil_div(grain.block_size), block => {
-    var edges =
-      select_links(links, block, grain, edge => not (largest.has(edge.from) & largest.has(edge.to)))
-    relabel_block(edit edges, labels)
-    edges
-  })
-
-  Edges { blocks }
-}
-
-inline fn select_links(
-  links: [Link],
-  block: Size,
-  grain: Grain,
-  should_keep: fn(Edge) -> Bool,
-) -> List<Edge> {
-  first = block * grain.block_size
-  select(min(grain.block_size, links.size - first), at => Edge.of(links, first + at), should_keep)
-}
 
 // Returns those of `edge_at(0..count)` that pass a test. The test is hard to predict, so its
 // results are collected without a branch.

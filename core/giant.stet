@@ -4,12 +4,13 @@
 
 import ./subsets { Subset }
 
-// The group is chosen from a sample of `labels`. Any other would do too, only more slowly.
-pub fn largest_group(labels: [u32]) -> Subset {
+// Returns none unless a sample says that the group has a good share of the nodes.
+pub fn largest_group(labels: [u32]) -> Subset? {
   require labels.size > 0
 
   sample = List.filled_by(101, at => labels[at * labels.size / 101])
   commonest =
     sample.max_by(label => sample.count(other => other == label)) else panic("a sample isn't empty")
+  if 2 * sample.count(label => label == commonest) < sample.size { return none }
   Subset.of(labels, label => label == commonest)
 }

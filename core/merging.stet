@@ -108,7 +108,7 @@ pub fn combine(take first: Merged, take later: List<Merged>) -> Grouping {
 }
 
 // The groups that `next` left out are numbered after those that it made.
-fn Grouping.then(take self, next: Grouping) -> Grouping {
+pub fn Grouping.then(take self, next: Grouping) -> Grouping {
   merged_away = next.labels.size - next.count
   @labels.parallel_each((_, edit label) => {
     label = next.labels.get(label) else u32(label - merged_away)

@@ -1,7 +1,5 @@
 // What a network is, which ones are accepted, and the order of their weights.
 
-import parallel
-
 // Nodes and links are numbered in 32 bits, since memory traffic is what limits the speed.
 pub const max_count = 0xffff_ffff
 
@@ -33,19 +31,19 @@ pub spec fn is_acceptable(node_count: Int, links: [Link]) -> Bool {
   }
 }
 
-// Fails with the network's first problem, if it has one.
-pub fn check(node_count: Size, links: [Link]) fails Problem {
-  claim succeeds == is_acceptable(node_count, links)
+pub fn check_counts(node_count: Size, link_count: Size) fails Problem {
+  claim succeeds == (node_count < 1 << 32 and link_count < 1 << 32)
 
   if node_count > max_count { fail :too_many_nodes }
-  if links.size > max_count { fail :too_many_links }
-  bad = parallel.find_where(links, link => not link.is_within(node_count) or link.weight.is_nan())
-  if bad is some(at) {
-    fail if links[at].is_within(node_count) { :nan_weight(at) } else { :unknown_node(at) }
-  }
+  if link_count > max_count { fail :too_many_links }
 }
 
-fn Link.is_within(self, node_count: Size) -> Bool { max(@from, @to) < node_count }
+pub inline fn Link.check(self, node_count: Size, position: Size) fails Problem {
+  claim succeeds == (@from < node_count and @to < node_count and not @weight.is_nan())
+
+  if @from >= node_count or @to >= node_count { fail :unknown_node(position) }
+  if @weight.is_nan() { fail :nan_weight(position) }
+}
 
 // Returns an integer that's in the same order as the weights. Unlike with `ordered_bits`, 0.0 and
 // -0.0 get the same one, since they're equal weights and position has to settle them.

@@ -1,3 +1,8 @@
+import ./boruvka
+import ./edges { Grain }
+
+fn check(node_count: Size, links: [Link]) { _ = boruvka.choose_links(node_count, links, Grain {}) }
+
 const good = Link { from: 0, to: 2, weight: 1.0 }
 
 test "loops, repeats and infinite or negative weights are accepted" {
@@ -14,9 +19,10 @@ test "the first bad link is the one that's reported" {
   expect check(0, [Link { from: 0, to: 0, weight: 0.0 }]) fails :unknown_node(0)
 }
 
-test "there can be as many nodes as 32 bits can count" {
-  expect check(4_294_967_295, [good]) succeeds
+test "there can be as many nodes and links as 32 bits can count" {
+  expect check_counts(4_294_967_295, 4_294_967_295) succeeds
   expect check(4_294_967_296, [good]) fails :too_many_nodes
+  expect check_counts(3, 4_294_967_296) fails :too_many_links
 }
 
 test "a problem says what's wrong" {

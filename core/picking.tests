@@ -1,4 +1,5 @@
 import ./network { Link }
+import ./scanning { no_limit }
 
 type Node = u32 where it < 9
 type Weight = Int where -1 <= it <= 1
@@ -12,7 +13,7 @@ test "each group picks the first of its cheapest links, however the work is divi
 ) {
   links = drawn.map(((from, to, weight)) => Link { from, to, weight: F64(weight) })
   grain = Grain { block_size, range_bits }
-  var edges = Edges.of(links, grain)
+  var edges = scanning.checked(9, links, no_limit, grain)
   before = edges.blocks.flatten()
   picks = pick_cheapest(edit edges, 9, grain)
   expect edges.blocks.flatten().sorted_by(edge => edge.position) == before
@@ -35,6 +36,7 @@ test "each group picks the first of its cheapest links, however the work is divi
 }
 
 test "an infinite weight is still picked" {
-  var edges = Edges.of([Link { from: 2, to: 0, weight: F64.infinity() }], Grain {})
+  var edges =
+    scanning.checked(3, [Link { from: 2, to: 0, weight: F64.infinity() }], no_limit, Grain {})
   expect pick_cheapest(edit edges, 3, Grain {}).targets == [2, 1, 0]
 }

@@ -14,22 +14,22 @@ pub const max_part_count = 2048
 // Each part after the first begins at one of these edges.
 pub data Splitters { edges: List<Edge> }
 
-// Which links are sampled doesn't depend on how they're batched or ordered.
 pub fn Splitters.of(links: [Link], chosen: [[u32]], grain: Grain) -> Splitters {
   count = chosen.sum(batch => batch.size)
   wanted = min(2 * count / grain.block_size, max_part_count)
   if wanted < 2 { return Splitters { edges: [] } }
 
   limit = (min(8 * wanted, count) << 32) / count
-  sample = parallel
-    .map(chosen, batch => batch.filter(at => scrambled(at) < limit).map(at => Edge.of(links, at)))
-    .flatten()
-  order = sorting.order_of(sample.map(edge => edge.key), sample.map(edge => edge.position))
+  sampled = parallel.map(chosen, batch => {
+    batch.filter(at => scrambled(at) < limit).map(at => Edge.of(links, at))
+  })
+
+  sample = edges.sorted(sampled.flatten())
   part_count = min(wanted, sample.size)
   Splitters {
     edges: List.filled_by(
       max(part_count - 1, 0),
-      part => sample[order[(part + 1) * sample.size / part_count]],
+      part => sample[(part + 1) * sample.size / part_count],
     ),
   }
 }

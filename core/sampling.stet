@@ -15,10 +15,9 @@ pub fn pivot(count: Size, wanted: Size, edge_at: fn(Int) -> Edge) -> Edge {
 pub fn sorted_sample(count: Size, most: Size, edge_at: fn(Int) -> Edge) -> List<Edge> {
   // One edge comes from each stretch, at an irregular place, in case the input has a pattern.
   size = min(most, count)
-  var sample = List.filled_by(size, at => {
+  sample = List.filled_by(size, at => {
     edge_at(at * count / size + Int(splitmix.mix(u64(at)) % u64(count / size)))
   })
 
-  sample.sort_with((a, b) => a.is_before(b))
-  sample
+  edges.sorted(sample)
 }
