@@ -101,7 +101,7 @@ fn contract(
       grouping = settle(edges.lightest(wanted), group_count, grain, edit chosen)
       Merged { active_count: grouping.count, grouping }
     } else {
-      run_round(edit edges, group_count, grain, edit chosen)
+      run_round(edges, group_count, grain, edit chosen)
     }
 
     edges.relabel(step.grouping.labels)
@@ -119,17 +119,19 @@ fn contract(
 // Returns the groups that some light edges join. It always begins with a round, which at least
 // halves the groups that have an edge, so the recursion is at most 32 deep whatever was sampled.
 fn settle(take light: Edges, group_count: Size, grain: Grain, edit chosen: List<u32>) -> Grouping {
-  first = run_round(edit light, group_count, grain, edit chosen)
+  first = run_round(light, group_count, grain, edit chosen)
   light.relabel(first.grouping.labels)
   later = contract(light, first.active_count, grain, edit chosen)
   merging.combine(first, later)
 }
 
-fn run_round(edit edges: Edges, group_count: Size, grain: Grain, edit chosen: List<u32>) -> Merged {
-  picks = picking.pick_cheapest(edit edges, group_count, grain)
-  parents = merging.parents_from(picks.targets)
-  chosen.append(links_to_parents(parents, picks.positions, grain.block_size))
-  merging.merge(picks.targets, parents)
+fn run_round(edges: Edges, group_count: Size, grain: Grain, edit chosen: List<u32>) -> Merged {
+  picks = picking.pick_cheapest(edges, group_count, grain)
+  targets = parallel.map(picks, pick => pick.target)
+  positions = parallel.map(picks, pick => pick.position)
+  parents = merging.parents_from(targets)
+  chosen.append(links_to_parents(parents, positions, grain.block_size()))
+  merging.merge(targets, parents)
 }
 
 // A root either has no link or picked the same one as its child, so its pick is left out.

@@ -1,22 +1,21 @@
 import ../tests/plain
 import ../tests/samples { Shape, SmallLink, Weights, small_count }
 
-type BlockSize = Int where 1 <= it <= 40
-type RangeBits = Int where 0 <= it <= 6
+type Bits = Int where 0 <= it <= 6
 
 test "small networks get Kruskal's links, however the work is divided" (
   drawn: List<SmallLink>,
-  block_size: BlockSize,
-  range_bits: RangeBits,
+  block_bits: Bits,
+  table_bits: Bits,
 ) {
   links = samples.small(drawn)
-  chosen = choose_links(small_count, links, Grain { block_size, range_bits })
+  chosen = choose_links(small_count, links, Grain { block_bits, table_bits })
   expect chosen.sorted() == plain.chosen_links(small_count, links).sorted()
 }
 
 test "networks of every shape and density get Kruskal's links" {
   links = samples.shaped(each(Shape.all), each(Weights.all), 150, each(100, 400, 3000), 1)
-  chosen = choose_links(150, links, Grain { block_size: 64, range_bits: 3 })
+  chosen = choose_links(150, links, Grain { block_bits: 6, table_bits: 3 })
   expect chosen.sorted() == plain.chosen_links(150, links).sorted()
 }
 
@@ -31,7 +30,7 @@ test "every pair of some points in clumps gets Kruskal's links" {
     }
   }
 
-  chosen = choose_links(90, links, Grain { block_size: 100 })
+  chosen = choose_links(90, links, Grain { block_bits: 7 })
   expect chosen.sorted() == plain.chosen_links(90, links).sorted()
 }
 
@@ -58,7 +57,7 @@ test "no other forest that joins the same nodes is lighter" (drawn: TinyLinks) {
 test "light links that all repeat each other don't hide the heavy ones" {
   repeats = List.filled_by(20_000, at => Link { from: 0, to: 1, weight: -F64(at) })
   links = repeats + samples.shaped(:scattered, :rising, 40, 100, 1)
-  chosen = choose_links(40, links, Grain { block_size: 500 })
+  chosen = choose_links(40, links, Grain { block_bits: 9 })
   expect chosen.sorted() == plain.chosen_links(40, links).sorted()
 }
 
@@ -75,6 +74,6 @@ test "the answer is right when each batch of light links joins just one pair" {
     weight: F64(at),
   })
 
-  expect choose_links(41, links, Grain { block_size: 500 }).sorted()
+  expect choose_links(41, links, Grain { block_bits: 9 }).sorted()
     == List.filled_by(40, pair => u32(500 * pair))
 }

@@ -1,30 +1,23 @@
 // Sorts one thread's items into buckets, so that another thread can collect each bucket. That's how
 // threads write to places that the data picks, with no locks or atomics.
 
-pub type Buckets<T: Plain> { pub readonly items: List<T>, starts: List<u32> }
+pub type Buckets<T: Plain> { items: List<T>, starts: List<u32> }
 
-// A counting sort of `item_at(0..size)`, which keeps their order within each bucket. `bucket_of` is
-// given an item's index, and has to return a number below `count`.
-pub inline fn Buckets.of(
-  size: Size,
-  item_at: fn(Int) -> T,
-  count: Size,
-  bucket_of: fn(Int) -> Int,
-) -> Buckets<T> {
-  require size < 1 << 32
-
-  var starts = List<u32>.filled(count + 1, 0)
-  if size == 0 { return Buckets { items: [], starts } }
-
-  // Each entry becomes its bucket's end, and then moves down to its start as the bucket fills.
-  for at in 0..size { starts[bucket_of(at)] += 1 }
-  for bucket in 1..=count { starts[bucket] += starts[bucket - 1] }
-  var items = List.filled(size, item_at(0))
-  for at in reverse 0..size {
-    edit start = starts[bucket_of(at)]
-    start -= 1
-    items[start] = item_at(at)
-  }
+// A counting sort, which keeps the items' order within each bucket. `visit` is called twice, and
+// has to pass its function the same items both times, each with a bucket below `count`. There have
+// to be fewer than 2^32 of them. `filler` is only used to make the list.
+pub inline fn Buckets.of(count: Size, filler: T, visit: fn(fn(Int, T))) -> Buckets<T> {
+  // The entry after a bucket's own becomes its start, and then moves to its end as the bucket
+  // fills.
+  var starts = List<u32>.filled(count + 2, 0)
+  visit((bucket, _) => { starts[bucket + 2] += 1 })
+  for at in 2..starts.size { starts[at] += starts[at - 1] }
+  var items = List.filled(starts[count + 1], filler)
+  visit((bucket, item) => {
+    edit next = starts[bucket + 1]
+    items[next] = item
+    next += 1
+  })
 
   Buckets { items, starts }
 }
@@ -36,8 +29,3 @@ pub fn Buckets.get(self, bucket: Size) -> [T] { @items[@starts[bucket]..@starts[
 pub inline fn Buckets.prefetch(self, bucket: Size) {
   for at in 0..8 { @items.prefetch(@starts[bucket] + 4 * at) }
 }
-
-// How many items are in the buckets before this one.
-pub fn Buckets.count_before(self, bucket: Size) -> Size { @starts[bucket] }
-
-pub fn Buckets.into_items(take self) -> List<T> { take @items }

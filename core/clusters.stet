@@ -24,12 +24,11 @@ inline fn members_of(labels: [u32], count: Size, bits: Int) -> List<List<u32>> {
   span = 1 << bits
   filed = parallel.filled_by(labels.size.ceil_div(span), chunk => {
     part = labels.chunk_up_to(chunk, span)
-    Buckets.of(
-      part.size,
-      at => Member { node: u16(at), cluster: u16(Int(part[at]) % span) },
-      count.ceil_div(span),
-      at => Int(part[at]) >> bits,
-    )
+    Buckets.of(count.ceil_div(span), Member { node: 0, cluster: 0 }, add => {
+      for at, label in part {
+        add(Int(label) >> bits, Member { node: u16(at), cluster: u16(Int(label) % span) })
+      }
+    })
   })
 
   var members = parallel.filled_by(count, _ => List<u32>())
@@ -60,7 +59,7 @@ pub fn after(node_count: Size, merges: [Merge], grain: Grain) -> Clusters {
   shift = max(grain.tile_shift(node_count), 6)
   chunk_size = 1 << shift
   filed = parallel.map(
-    merges.chunks(grain.block_size / 2 + 1).list(),
+    merges.chunks(grain.block_size().ceil_div(4)).list(),
     block => file(block, shift, node_count.ceil_div(chunk_size)),
   )
 
@@ -97,15 +96,13 @@ fn span_size(start: Size, chunk_size: Size) -> Size {
 simd fn file(merges: [Merge], shift: Int, count: Size) -> Buckets<Absorption> {
   require 0 <= shift < 32
 
-  Buckets.of(
-    merges.size,
-    at => Absorption { node: merges[at].absorbed, gap: merges[at].absorbed - merges[at].kept },
-    count,
-    at => {
+  Buckets.of(count, Absorption { node: 0, gap: 0 }, add => {
+    for at, merge in merges {
       merges.prefetch(at + 96)
-      Int(merges[at].absorbed) >> shift
-    },
-  )
+      gap = merge.absorbed - merge.kept
+      add(Int(merge.absorbed) >> shift, Absorption { node: merge.absorbed, gap })
+    }
+  })
 }
 
 fn collect_gaps(filed: [Buckets<Absorption>], bucket: Size, first: Size, edit gaps: [u32]) {

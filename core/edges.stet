@@ -8,9 +8,6 @@ import ./sorting
 // A link between two groups. `key` stands for its weight, and `position` is its place in the input.
 pub data Edge { key: Int, position: u32, from: u32, to: u32 }
 
-// Fills space that's about to be written.
-pub const blank = Edge { key: 0, position: 0, from: 0, to: 0 }
-
 // Lighter edges go first, and equal ones go by position, so no two links ever tie.
 pub fn Edge.is_before(self, other: Edge) -> Bool {
   claim result == (@key < other.key or (@key == other.key and @position < other.position))
@@ -26,21 +23,29 @@ pub fn sorted(edges: [Edge]) -> List<Edge> {
 // How finely the work is divided, which never changes an answer. Tests make it fine, so that small
 // networks are divided as large ones are.
 pub data Grain {
-  // A block of this many edges and a sorted copy of it fit in one core's cache together.
-  block_size: Int where 1 <= it <= 1 << 20 = 1 << 15,
-  // Groups are divided into at most 2^range_bits ranges, and one thread picks for each.
-  range_bits: Int where 0 <= it <= 10 = 8,
+  // The input is read in blocks of 2^block_bits links, which fit in one core's cache.
+  block_bits: Int where 0 <= it <= 16 = 16,
+  // A table of picks for 2^table_bits groups fits there too.
+  table_bits: Int where 0 <= it <= 16 = 16,
   // A tile is a range of 2^tile_bits nodes, whose tables fit in one core's cache.
   tile_bits: Int where 0 <= it <= 20 = 17,
 }
+
+pub fn Grain.block_size(self) -> Size { 1 << @block_bits }
 
 // Tiles are made larger if there would be over a thousand, since work is filed by tile.
 pub fn Grain.tile_shift(self, node_count: Size) -> Size {
   max(@tile_bits, node_count.bit_width() - 10)
 }
 
-// No edge has both ends in one group. The order of the edges means nothing.
+// No edge has both ends in one group. The order of the edges means nothing, but those of a block
+// have to share the high 16 bits of their positions.
 pub data Edges { blocks: List<List<Edge>> }
+
+// Divides edges into such blocks, which are few if the edges are in order of position.
+pub fn blocks_of(edges: [Edge]) -> List<List<Edge>> {
+  edges.chunks_by(edge => edge.position >> 16).map(block => copy block)
+}
 
 // Each node starts as a group of its own.
 pub fn Edge.of(links: [Link], position: Size) -> Edge {
@@ -91,6 +96,7 @@ pub fn Edges.lightest(self, wanted: Size) -> Edges {
 // Moves each edge's ends to their new groups, and discards the edges that are then inside one.
 pub fn Edges.relabel(edit self, labels: [u32]) {
   @blocks.parallel_each((_, edit block) => relabel_block(edit block, labels))
+  @blocks.retain(block => not block.is_empty())
 }
 
 fn relabel_block(edit block: List<Edge>, labels: [u32]) {
@@ -107,31 +113,4 @@ fn relabel_block(edit block: List<Edge>, labels: [u32]) {
   should_shrink = kept < block.size / 2
   block.truncate(kept)
   if should_shrink { block.shrink_to_fit() }
-}
-
-// Hands the edges to `f` in blocks that are full again, on all threads, and returns its results.
-// Without this, blocks that had nearly emptied would cost more than the edges in them.
-pub fn Edges.map_full_blocks<T: Owned>(
-  take self,
-  grain: Grain,
-  f: pure fn(take List<Edge>) -> T,
-) -> List<T> {
-  var runs = List<List<List<Edge>>>(), run = List<List<Edge>>(), run_size = 0
-  for block in take @blocks {
-    run_size += block.size
-    run.push(block)
-    if 4 * run_size >= 3 * grain.block_size {
-      runs.push(run.take())
-      run_size = 0
-    }
-  }
-
-  if run_size > 0 { runs.push(run) }
-  parallel.map_parts(edit runs, List.filled_by(runs.size + 1, at => at), (_, edit part) => {
-    f(joined(part[0].take()))
-  })
-}
-
-fn joined(take blocks: List<List<Edge>>) -> List<Edge> {
-  if blocks.size == 1 { blocks.remove(0) } else { blocks.flatten() }
 }

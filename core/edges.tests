@@ -1,6 +1,6 @@
 import ./scanning { no_limit }
 
-const fine = Grain { block_size: 4 }
+const fine = Grain { block_bits: 2 }
 
 fn chain(size: Size) -> Edges {
   links = List.filled_by(size, at => Link { from: u32(at), to: u32(at + 1), weight: 1.0 })
@@ -17,11 +17,11 @@ test "relabeling discards just the edges inside a group" {
   expect ends(edges) == [(1, 1, 0), (4, 0, 2), (5, 2, 1)] and edges.count() == 3
 }
 
-test "blocks that have shrunk are joined, and no edge is lost" {
-  var edges = chain(20)
-  edges.relabel(List.filled_by(21, node => u32(node / 4)))
-  positions = edges.map_full_blocks(fine, block => block.map(edge => edge.position))
-  expect positions == [[3, 7, 11], [15, 19]]
+test "edges are divided where the high bits of their positions change" {
+  positions: List<u32> = [3, 65_535, 65_536, 70_000, 200_000]
+  blocks = blocks_of(positions.map(position => Edge { key: 0, position, from: 0, to: 1 }))
+  expect blocks.map(block => block.map(edge => edge.position))
+    == [[3, 65_535], [65_536, 70_000], [200_000]]
 }
 
 test "the lightest edges are the first by position when their weights are equal" {

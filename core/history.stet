@@ -23,7 +23,7 @@ const parts_in_wave = 16
 
 // Returns one merge for each chosen link, cheapest first, and by position where weights are equal.
 pub fn merges_of(node_count: Size, links: [Link], chosen: [u32], grain: Grain) -> List<Merge> {
-  batches = chosen.chunks(2 * grain.block_size).list()
+  batches = chosen.chunks(grain.block_size()).list()
   splitters = Splitters.of(links, batches, grain)
   sorted_runs = parallel.map(batches, batch => Run.of(links, batch, splitters))
   part_starts = runs.part_starts(sorted_runs, splitters)

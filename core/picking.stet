@@ -1,90 +1,117 @@
 // Has every group pick its cheapest edge at once.
 //
-// The groups are divided into ranges. First each thread files a block of edges under the ranges of
-// their ends. Then each thread takes a range, and reads what every block filed under it. So one
-// thread alone writes each group's pick, and its table is small enough to stay in the cache.
+// The groups are divided into ranges. First each thread makes an offer to both ends of each edge in
+// a block, and files them by range. Then each thread takes a range, and reads what every block
+// filed under it. So one thread alone writes each group's pick, and its table stays in the cache.
 
 import parallel
 import ./buckets { Buckets }
 import ./edges { Edge, Edges, Grain }
 
-// For each group, the group at the other end of its cheapest edge, and that edge's position.
-// A group with no edge is its own target, and its position means nothing.
-pub data Picks { targets: List<u32>, positions: List<u32> }
+// The group at the other end of a group's cheapest edge, and that edge's position. A group with no
+// edge is its own target, and its position means nothing.
+pub data Pick { target: u32, position: u32 }
 
-// `forward` has all of a block's edges, by the range of `from`. `backward` has a reversed copy of
-// each one whose other end is in another range. On a road map or a mesh, few are.
-data FiledBlock { forward: Buckets<Edge>, backward: Buckets<Edge> }
+pub fn pick_cheapest(edges: Edges, group_count: Size, grain: Grain) -> List<Pick> {
+  if group_count <= 1 << grain.table_bits { return pick_among_few(edges, group_count, grain) }
 
-// The edges are only put in another order.
-pub fn pick_cheapest(edit edges: Edges, group_count: Size, grain: Grain) -> Picks {
-  shift = max(group_count.bit_width() - grain.range_bits, 0)
-  range_size = 1 << shift
-  range_count = group_count.ceil_div(range_size)
-  unfiled = replace(edit edges, Edges { blocks: [] })
-  filed = unfiled.map_full_blocks(grain, block => file(block, shift, range_count))
-
-  var targets = List<u32>.filled(group_count, 0), positions = List<u32>.filled(group_count, 0)
-  parallel.each_index(range_count, range => {
-    edit range_targets = targets.chunk_up_to(range, range_size)
-    edit range_positions = positions.chunk_up_to(range, range_size)
-    for at, best in cheapest_in_range(filed, range, range * range_size, range_targets.size) {
-      range_targets[at] = best.target
-      range_positions[at] = best.position
-    }
+  // There are at least 32 ranges, so that the threads can share them evenly.
+  shift = (group_count.bit_width() - 6).clamp(0, grain.table_bits)
+  range_count = group_count.ceil_div(1 << shift)
+  filed = parallel.map(edges.blocks, block => Offers.of(block, shift, range_count))
+  var picks = parallel.filled_by(group_count, group => Pick { target: u32(group), position: 0 })
+  picks.parallel_chunks(1 << shift, (first, edit range) => {
+    var table = empty_table(first, range.size)
+    accept(filed, first >> shift, edit table)
+    for at, best in table { range[at] = best.pick() }
   })
 
-  for block in take filed { edges.blocks.push((take block.forward).into_items()) }
-  Picks { targets, positions }
+  picks
 }
 
-fn file(block: [Edge], shift: Size, range_count: Size) -> FiledBlock {
-  var reversed = List<Edge>()
-  reversed.reserve(block.size)
+// With few groups, it's quicker for each thread to have a table of them all.
+fn pick_among_few(edges: Edges, group_count: Size, grain: Grain) -> List<Pick> {
+  part_count = (edges.count() / max(2 * group_count, grain.block_size().ceil_div(4))).clamp(1, 16)
+  tables = parallel.filled_by(part_count, part => {
+    var table = empty_table(0, group_count)
+    for at in part..edges.blocks.size by part_count { offer_all(edges.blocks[at], edit table) }
+    table
+  })
+
+  parallel.filled_by(group_count, group => {
+    var best = copy tables[0][group]
+    for table in tables[1..] { best.keep_lower(table[group]) }
+    best.pick()
+  })
+}
+
+simd fn offer_all(block: [Edge], edit table: [Best]) {
   for edge in block {
-    if Int(edge.from ^ edge.to) >> shift != 0 {
-      reversed.push(Edge { ..edge, from: edge.to, to: edge.from })
-    }
-  }
-
-  FiledBlock {
-    forward: Buckets.of(
-      block.size,
-      at => block[at],
-      range_count,
-      at => Int(block[at].from) >> shift,
-    ),
-    backward: Buckets.of(
-      reversed.size,
-      at => reversed[at],
-      range_count,
-      at => Int(reversed[at].from) >> shift,
-    ),
+    table[edge.from].keep_lower(Best.of(edge.key, edge.position, edge.to))
+    table[edge.to].keep_lower(Best.of(edge.key, edge.position, edge.from))
   }
 }
 
-// The cheapest edge that a group has been offered so far.
-data Best { key: Int, position: u32, target: u32 }
+// The cheapest edge that a group has been offered so far. `rest` has its position above its target,
+// so these compare as their edges do.
+pub data Best { key: Int, rest: u64 }
 
-fn cheapest_in_range(filed: [FiledBlock], range: Size, first: Size, size: Size) -> List<Best> {
-  // Any edge beats this key, since even an infinite weight has a lower one.
-  var table = List.filled_by(size, at => {
-    Best { key: Int.max_value(), position: 0, target: u32(first + at) }
+pub fn Best.of(key: Int, position: u32, target: u32) -> Best {
+  Best { key, rest: (u64(position) << 32) | u64(target) }
+}
+
+fn Best.pick(self) -> Pick { Pick { target: u32.wrap(@rest), position: u32(@rest >> 32) } }
+
+// No key is the highest Int, so this can't wrap. It compiles to an add with carry and no branch.
+pub inline fn Best.is_before(self, other: Best) -> Bool {
+  @key < other.key +% Int(@rest < other.rest)
+}
+
+inline fn Best.keep_lower(edit self, other: Best) {
+  self = if other.is_before(self) { other } else { self }
+}
+
+// Any edge beats this key, since even an infinite weight has a lower one.
+const no_key = Int.max_value() - 1
+
+fn empty_table(first: Size, size: Size) -> List<Best> {
+  List.filled_by(size, at => Best.of(no_key, 0, u32(first + at)))
+}
+
+// An offer is a `Best` whose top 16 bits say which group of the range it's for. Those would be the
+// position's high bits, which all the edges of a block share.
+data Offers { high_bits: u64, by_range: Buckets<Best> }
+
+const low_bits: u64 = (1 << 48) - 1
+
+simd fn Offers.of(block: [Edge], shift: Int, range_count: Size) -> Offers {
+  require 0 <= shift <= 16
+
+  mask = (u32(1) << shift) - 1
+  by_range = Buckets.of(range_count, Best { key: no_key, rest: 0 }, add => {
+    for at, edge in block {
+      block.prefetch(at + 64)
+      add(Int(edge.from) >> shift, offer(edge, edge.from & mask, edge.to))
+      add(Int(edge.to) >> shift, offer(edge, edge.to & mask, edge.from))
+    }
   })
 
-  for block in filed {
-    for edge in block.forward.get(range) {
-      table[edge.from - first].offer(edge, edge.to)
-      if first <= edge.to < first + size { table[edge.to - first].offer(edge, edge.from) }
-    }
-
-    for edge in block.backward.get(range) { table[edge.from - first].offer(edge, edge.to) }
-  }
-
-  table
+  Offers { high_bits: u64((block.first()?.position else 0) >> 16) << 48, by_range }
 }
 
-fn Best.offer(edit self, edge: Edge, target: u32) {
-  is_better = edge.is_before(Edge { ..edge, key: @key, position: @position })
-  self = if is_better { Best { key: edge.key, position: edge.position, target } } else { self }
+inline fn offer(edge: Edge, place: u32, target: u32) -> Best {
+  rest = (u64(place) <<% 48) | (u64(u16.wrap(edge.position)) << 32) | u64(target)
+  Best { key: edge.key, rest }
+}
+
+simd fn accept(filed: [Offers], range: Size, edit table: [Best]) {
+  for block, offers in filed {
+    // A bucket is too short for the processor to read ahead, so the next one is asked for here.
+    next = filed[min(block + 1, filed.size - 1)].by_range.get(range)
+    for at, offered in offers.by_range.get(range) {
+      next.prefetch(at)
+      rest = (offered.rest & low_bits) | offers.high_bits
+      table[offered.rest >> 48].keep_lower(Best { key: offered.key, rest })
+    }
+  }
 }

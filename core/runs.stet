@@ -16,7 +16,7 @@ pub data Splitters { edges: List<Edge> }
 
 pub fn Splitters.of(links: [Link], chosen: [[u32]], grain: Grain) -> Splitters {
   count = chosen.sum(batch => batch.size)
-  wanted = min(2 * count / grain.block_size, max_part_count)
+  wanted = min(4 * count / grain.block_size(), max_part_count)
   if wanted < 2 { return Splitters { edges: [] } }
 
   limit = (min(8 * wanted, count) << 32) / count

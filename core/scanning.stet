@@ -31,9 +31,9 @@ fn Limit.heaviest(self, first: Size) -> F64 {
 // The links within a limit, apart from any from a node to itself. This is the first pass, so it
 // checks every link too.
 pub fn checked(node_count: Size, links: [Link], limit: Limit, grain: Grain) -> Edges fails Problem {
-  blocks = parallel.filled_by(links.size.ceil_div(grain.block_size), block => {
-    first = block * grain.block_size
-    part = links.chunk_up_to(block, grain.block_size)
+  blocks = parallel.filled_by(links.size.ceil_div(grain.block_size()), block => {
+    first = block * grain.block_size()
+    part = links.chunk_up_to(block, grain.block_size())
     heaviest = limit.heaviest(first)
     var passed = List<u32>.filled(part.size, 0), count = 0
     for at, link in part {
@@ -60,9 +60,9 @@ pub fn between(
 ) -> Edges {
   labels = groups.labels[..]
   largest = if limit.last is none { giant.largest_group(labels) } else { none }
-  blocks = parallel.filled_by(links.size.ceil_div(grain.block_size), block => {
-    first = block * grain.block_size
-    part = links.chunk_up_to(block, grain.block_size)
+  blocks = parallel.filled_by(links.size.ceil_div(grain.block_size()), block => {
+    first = block * grain.block_size()
+    part = links.chunk_up_to(block, grain.block_size())
     heaviest = limit.heaviest(first)
     passed = if largest is some(inside) {
       select(part, link => not (inside.has(link.from) & inside.has(link.to)))
@@ -125,12 +125,12 @@ pub fn has_few_pairs(link_count: Size, group_count: Size) -> Bool {
 // others, since each part of the input keeps its own cheapest in each direction.
 pub fn cheapest_by_pair(links: [Link], groups: Grouping) -> Edges {
   part_size = links.size.ceil_div(part_count)
-  blocks = parallel.map(
+  parts = parallel.map(
     List.filled_by(links.size.ceil_div(part_size), part => part * part_size),
     first => cheapest_in(links[first..].first_items(part_size), first, groups.labels, groups.count),
   )
 
-  Edges { blocks }
+  Edges { blocks: parts.flat_map(part => edges.blocks_of(part)) }
 }
 
 simd fn cheapest_in(links: [Link], first: Size, labels: [u32], count: Size) -> List<Edge> {
@@ -151,5 +151,6 @@ simd fn cheapest_in(links: [Link], first: Size, labels: [u32], count: Size) -> L
     if not weight.is_nan() { cheapest.push(indexes[pair]) }
   }
 
+  cheapest.sort()
   outgoing(links, first, cheapest, node => labels[node])
 }

@@ -1,4 +1,4 @@
-const fine = Grain { block_size: 4 }
+const fine = Grain { block_bits: 2 }
 
 fn chain(size: Size, weight: F64) -> List<Link> {
   List.filled_by(size, at => Link { from: u32(at), to: u32(at + 1), weight })
