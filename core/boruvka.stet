@@ -5,7 +5,6 @@
 // change a pick, since every link that waits comes after every link that doesn't. By the time the
 // heavier links get their turn, most are inside a group, and one pass discards them.
 
-import parallel
 import ./edges { Edge, Edges, Grain }
 import ./merging { Grouping, Merged }
 import ./network { Link, Problem, weight_of }
@@ -13,12 +12,12 @@ import ./picking
 import ./sampling
 import ./scanning { Limit, no_limit }
 
-// Returns the positions of the forest's links, in no particular order, or fails with the network's
-// first problem.
-pub fn choose_links(node_count: Size, links: [Link], grain: Grain) -> List<u32> fails Problem {
+// Returns the positions of the forest's links, in batches and in no particular order, or fails with
+// the network's first problem.
+pub fn choose_links(node_count: Size, links: [Link], grain: Grain) -> List<List<u32>>
+    fails Problem {
   network.check_counts(node_count, links.size)
-  var chosen = List<u32>()
-  chosen.reserve_exact(min(node_count, links.size))
+  var chosen = List<List<u32>>()
   wanted = stage_size(node_count, links.size)
   if not is_crowded(links.size, wanted) {
     _ = contract(
@@ -48,7 +47,7 @@ fn run_stages(
   settled: Edge,
   edit groups: Grouping,
   grain: Grain,
-  edit chosen: List<u32>,
+  edit chosen: List<List<u32>>,
 ) -> Edges {
   stride = links.size / sample.size
   var lightest = weight_of(settled.key), left_before = links.size, scale = 1
@@ -89,7 +88,7 @@ fn contract(
   take edges: Edges,
   start_count: Size,
   grain: Grain,
-  edit chosen: List<u32>,
+  edit chosen: List<List<u32>>,
 ) -> List<Merged> {
   var steps = List<Merged>(), group_count = start_count, scale = 1
   while edges.count() > 0 {
@@ -118,34 +117,23 @@ fn contract(
 
 // Returns the groups that some light edges join. It always begins with a round, which at least
 // halves the groups that have an edge, so the recursion is at most 32 deep whatever was sampled.
-fn settle(take light: Edges, group_count: Size, grain: Grain, edit chosen: List<u32>) -> Grouping {
+fn settle(
+  take light: Edges,
+  group_count: Size,
+  grain: Grain,
+  edit chosen: List<List<u32>>,
+) -> Grouping {
   first = run_round(light, group_count, grain, edit chosen)
   light.relabel(first.grouping.labels)
   later = contract(light, first.active_count, grain, edit chosen)
   merging.combine(first, later)
 }
 
-fn run_round(edges: Edges, group_count: Size, grain: Grain, edit chosen: List<u32>) -> Merged {
-  picks = picking.pick_cheapest(edges, group_count, grain)
-  targets = parallel.map(picks, pick => pick.target)
-  positions = parallel.map(picks, pick => pick.position)
-  parents = merging.parents_from(targets)
-  chosen.append(links_to_parents(parents, positions, grain.block_size()))
-  merging.merge(targets, parents)
-}
-
-// A root either has no link or picked the same one as its child, so its pick is left out.
-fn links_to_parents(parents: [u32], positions: [u32], chunk_size: Size) -> List<u32> {
-  parallel
-    .filled_by(parents.size.ceil_div(chunk_size), chunk => {
-      var kept = copy positions.chunk_up_to(chunk, chunk_size), count = 0
-      for at, parent in parents.chunk_up_to(chunk, chunk_size) {
-        kept[count] = kept[at]
-        count += Int(parent != chunk * chunk_size + at)
-      }
-
-      kept.truncate(count)
-      kept
-    })
-    .flatten()
+fn run_round(
+  edges: Edges,
+  group_count: Size,
+  grain: Grain,
+  edit chosen: List<List<u32>>,
+) -> Merged {
+  merging.merge(picking.pick_cheapest(edges, group_count, grain), edit chosen)
 }

@@ -1,6 +1,10 @@
 import ../tests/plain
 import ../tests/samples { Shape, SmallLink, Weights, small_count }
 
+fn chosen_links(node_count: Size, links: [Link], grain: Grain) -> List<u32> {
+  choose_links(node_count, links, grain).flatten()
+}
+
 type Bits = Int where 0 <= it <= 6
 
 test "small networks get Kruskal's links, however the work is divided" (
@@ -9,13 +13,13 @@ test "small networks get Kruskal's links, however the work is divided" (
   table_bits: Bits,
 ) {
   links = samples.small(drawn)
-  chosen = choose_links(small_count, links, Grain { block_bits, table_bits })
+  chosen = chosen_links(small_count, links, Grain { block_bits, table_bits })
   expect chosen.sorted() == plain.chosen_links(small_count, links).sorted()
 }
 
 test "networks of every shape and density get Kruskal's links" {
   links = samples.shaped(each(Shape.all), each(Weights.all), 150, each(100, 400, 3000), 1)
-  chosen = choose_links(150, links, Grain { block_bits: 6, table_bits: 3 })
+  chosen = chosen_links(150, links, Grain { block_bits: 6, table_bits: 3 })
   expect chosen.sorted() == plain.chosen_links(150, links).sorted()
 }
 
@@ -30,7 +34,7 @@ test "every pair of some points in clumps gets Kruskal's links" {
     }
   }
 
-  chosen = choose_links(90, links, Grain { block_bits: 7 })
+  chosen = chosen_links(90, links, Grain { block_bits: 7 })
   expect chosen.sorted() == plain.chosen_links(90, links).sorted()
 }
 
@@ -41,7 +45,7 @@ type TinyLinks = List<(TinyNode, TinyNode, TinyWeight)> where it.size <= 8
 // This tries every set of links, so it doesn't rely on Kruskal's algorithm being right.
 test "no other forest that joins the same nodes is lighter" (drawn: TinyLinks) {
   links = drawn.map(((from, to, weight)) => Link { from, to, weight: F64(weight) })
-  chosen = choose_links(5, links, Grain {}).map(at => links[at])
+  chosen = chosen_links(5, links, Grain {}).map(at => links[at])
   trees = plain.lowest_joined(5, links)
   expect plain.lowest_joined(5, chosen) == trees and not plain.has_cycle(5, chosen)
 
@@ -57,14 +61,14 @@ test "no other forest that joins the same nodes is lighter" (drawn: TinyLinks) {
 test "light links that all repeat each other don't hide the heavy ones" {
   repeats = List.filled_by(20_000, at => Link { from: 0, to: 1, weight: -F64(at) })
   links = repeats + samples.shaped(:scattered, :rising, 40, 100, 1)
-  chosen = choose_links(40, links, Grain { block_bits: 9 })
+  chosen = chosen_links(40, links, Grain { block_bits: 9 })
   expect chosen.sorted() == plain.chosen_links(40, links).sorted()
 }
 
 test "links from nodes to themselves may be all of the light ones" {
   loops = List.filled(100, Link { from: 1, to: 1, weight: 0.0 })
-  expect choose_links(2, loops, Grain {}) == []
-  expect choose_links(2, loops + [Link { from: 0, to: 1, weight: 1.0 }], Grain {}) == [100]
+  expect chosen_links(2, loops, Grain {}) == []
+  expect chosen_links(2, loops + [Link { from: 0, to: 1, weight: 1.0 }], Grain {}) == [100]
 }
 
 test "the answer is right when each batch of light links joins just one pair" {
@@ -74,6 +78,6 @@ test "the answer is right when each batch of light links joins just one pair" {
     weight: F64(at),
   })
 
-  expect choose_links(41, links, Grain { block_bits: 9 }).sorted()
+  expect chosen_links(41, links, Grain { block_bits: 9 }).sorted()
     == List.filled_by(40, pair => u32(500 * pair))
 }

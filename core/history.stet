@@ -22,13 +22,21 @@ const blank = Merge { weight: 0.0, link: 0, kept: 0, absorbed: 0, size: 0 }
 const parts_in_wave = 16
 
 // Returns one merge for each chosen link, cheapest first, and by position where weights are equal.
-pub fn merges_of(node_count: Size, links: [Link], chosen: [u32], grain: Grain) -> List<Merge> {
-  batches = chosen.chunks(grain.block_size()).list()
-  splitters = Splitters.of(links, batches, grain)
-  sorted_runs = parallel.map(batches, batch => Run.of(links, batch, splitters))
+pub fn merges_of(
+  node_count: Size,
+  links: [Link],
+  chosen: [List<u32>],
+  grain: Grain,
+) -> List<Merge> {
+  splitters = Splitters.of(links, chosen, grain)
+  sorted_runs = parallel.map(
+    joined(chosen, grain.block_size()),
+    batches => Run.of(links, batches.flatten(), splitters),
+  )
   part_starts = runs.part_starts(sorted_runs, splitters)
 
-  var merges = List.filled(chosen.size, blank), sets = DisjointSets.new(node_count)
+  var merges = List.filled(chosen.sum(batch => batch.size), blank)
+  var sets = DisjointSets.new(node_count)
   var sorted = List<List<Pending>>(), replayed = List<List<Pending>>()
   for wave in 0..splitters.part_count().ceil_div(parts_in_wave) + 2 {
     first = min(wave * parts_in_wave, splitters.part_count())
@@ -51,6 +59,20 @@ pub fn merges_of(node_count: Size, links: [Link], chosen: [u32], grain: Grain) -
   }
 
   merges
+}
+
+// Divides the batches into groups that each have about `size` links.
+fn joined(batches: [List<u32>], size: Size) -> List<[List<u32>]> {
+  var groups = List<[List<u32>]>(), start = 0, count = 0
+  for at, batch in batches {
+    count += batch.size
+    if 8 * count >= 7 * size or at == batches.size - 1 {
+      groups.push(batches[start..=at])
+      (start, count) = (at + 1, 0)
+    }
+  }
+
+  groups
 }
 
 // Sorts the parts from `first` on, and returns each one's pending merges. `bounds` are places in

@@ -1,6 +1,9 @@
 // Merges groups by pointer jumping, once each has picked the neighbor that it will join.
 
+import masks
 import parallel
+import ./picking { Pick }
+import ./subsets { Ranked, Subset }
 
 // How many groups a thread takes at a time.
 const chunk_size = 1 << 14
@@ -12,89 +15,136 @@ pub data Grouping { labels: List<u32>, count: Size }
 // rounds can leave them out.
 pub data Merged { grouping: Grouping, active_count: Size }
 
-// `targets[group]` is the group at the other end of the link that it picked, or itself if it has no
-// link. Since no two links tie, the only cycles are pairs of groups that picked the same link. The
-// lower group of each pair becomes a root, so that the result is a forest.
-pub fn parents_from(targets: [u32]) -> List<u32> {
-  parallel.filled_by(targets.size, group => {
-    target = targets[group]
-    if (targets[target] == group) & (group < target) { u32(group) } else { target }
+// Makes one new group of each tree that the picks form, and adds the picked links to `chosen`.
+pub fn merge(picks: [Pick], edit chosen: List<List<u32>>) -> Merged {
+  var parents = parallel.filled_by(picks.size, group => u32(group))
+  var active = List<u64>.filled(picks.size.ceil_div(64), 0)
+  var links = List.filled(picks.size.ceil_div(chunk_size), List<u32>())
+  parallel.each_index(links.size, at => {
+    edit chunk = parents.chunk_up_to(at, chunk_size)
+    edit words = active.chunk_up_to(at, chunk_size / 64)
+    links[at] = hook(picks, at * chunk_size, edit chunk, edit words)
   })
+
+  chosen.append(links)
+  roots = Subset { words: active }.ranked()
+  jump_to_roots(edit parents, roots.members)
+  number(parents, roots)
 }
 
-// Makes one new group of each tree in `parents`, which is what `parents_from(targets)` returned.
-pub fn merge(targets: [u32], take parents: List<u32>) -> Merged {
-  roots = jump_to_roots(parents)
-  (numbers, counts) = number_roots(targets, roots)
-  labels = parallel.map(roots, root => numbers[root])
-  grouping = Grouping { labels, count: counts.active + counts.idle }
-  Merged { grouping, active_count: counts.active }
+// Gives a parent to each group from `first` on, and returns the links that lead to them. Since no
+// two links tie, the only cycles are pairs of groups that picked the same link. The lower group of
+// each pair becomes a root, and is marked in `active`. A group with no link is a root too.
+simd fn hook(picks: [Pick], first: Size, edit parents: [u32], edit active: [u64]) -> List<u32> {
+  own = picks[first..first + parents.size]
+
+  // The lookups have a short loop to themselves, so that many cache misses overlap.
+  returns = own.map(pick => picks[pick.target].target)
+  for at in 0..parents.size {
+    group = u32.wrap(first + at)
+    parents[at] = if returns[at] == group { min(group, own[at].target) } else { own[at].target }
+  }
+
+  var links = List<u32>.filled(own.size, 0), count = 0
+  for at, pick in own {
+    links[count] = pick.position
+    count += Int(parents[at] != first + at)
+  }
+
+  for word in 0..active.size {
+    start = 64 * word
+    active[word] = subsets.word_of(parents[start..], (at, parent) => parent == first + start + at)
+      & subsets.word_of(own[start..], (at, pick) => pick.target != first + start + at)
+  }
+
+  copy links[..count]
 }
 
-// Each pass moves every pointer four times as far up its tree, so even one long chain takes at most
-// 16 passes. A fixed number of hops has no branch, which lets the processor overlap the cache
-// misses.
-fn jump_to_roots(take start: List<u32>) -> List<u32> {
-  var parents = start, jumped = List<u32>.filled(parents.size, 0)
-  var is_done = List.filled(parents.size.ceil_div(chunk_size), false)
-  while is_done.has(false) {
-    parallel.each_index(is_done.size, chunk => {
-      is_done[chunk] = jump(parents, chunk * chunk_size, edit jumped.chunk_up_to(chunk, chunk_size))
+// A group that doesn't point to its root yet, and a group further up its tree.
+data Climber { group: u32, ancestor: u32 }
+
+// Each pass moves every such pointer three times as far up its tree, so even one long chain takes
+// at most 21 passes. Most groups start next to their roots, and take part in none.
+fn jump_to_roots(edit parents: [u32], roots: Subset) {
+  var climbers = parallel.filled_by(parents.size.ceil_div(chunk_size), at => {
+    climbers_in(parents.chunk_up_to(at, chunk_size), at * chunk_size, roots)
+  })
+
+  while climbers.any(chunk => not chunk.is_empty()) {
+    climbers.parallel_each((_, edit chunk) => {
+      for _ in 0..2 {
+        for edit climber in chunk { climber.ancestor = parents[climber.ancestor] }
+      }
     })
 
-    swap(edit parents, edit jumped)
+    parallel.each_index(climbers.size, at => {
+      edit chunk = parents.chunk_up_to(at, chunk_size)
+      land(edit climbers[at], edit chunk, roots)
+    })
   }
-
-  parents
 }
 
-// Jumps from the groups that begin at `first`, and returns whether all are known to be at a root.
-fn jump(parents: [u32], first: Size, edit jumped: [u32]) -> Bool {
-  var moved: u32 = 0
-  for at in 0..jumped.size {
-    third = parents[parents[parents[first + at]]]
-    jumped[at] = parents[third]
-    moved |= jumped[at] ^ third
+simd fn climbers_in(parents: [u32], first: Size, roots: Subset) -> List<Climber> {
+  var found = List<u32>.filled(parents.size, 0), count = 0
+  for at, parent in parents {
+    found[count] = u32(at)
+    count += Int((parent != first + at) & (not roots.has(parent)))
   }
 
-  moved == 0
+  found[..count].map(at => Climber { group: u32(first + at), ancestor: parents[at] })
 }
 
-data RootCounts { active: Size = 0, idle: Size = 0 }
-
-// Numbers the roots in order, with the active ones first. Other groups' numbers mean nothing.
-fn number_roots(targets: [u32], roots: [u32]) -> (List<u32>, RootCounts) {
-  in_chunks = parallel.filled_by(roots.size.ceil_div(chunk_size), chunk => {
-    var all = 0, idle = 0
-    for group in chunk * chunk_size..min((chunk + 1) * chunk_size, roots.size) {
-      all += Int(roots[group] == group)
-      idle += Int(targets[group] == group)
-    }
-
-    RootCounts { active: all - idle, idle }
-  })
-
-  var total = RootCounts {}, before = List<RootCounts>()
-  for counts in in_chunks {
-    before.push(total)
-    total.active += counts.active
-    total.idle += counts.idle
+// Stores one chunk's new pointers, and keeps the climbers that have further to go.
+simd fn land(edit climbers: List<Climber>, edit parents: [u32], roots: Subset) {
+  var kept = 0
+  for at in 0..climbers.size {
+    climber = climbers[at]
+    parents[climber.group % chunk_size] = climber.ancestor
+    climbers[kept] = climber
+    kept += Int(not roots.has(climber.ancestor))
   }
 
-  var numbers = List<u32>.filled(roots.size, 0)
-  numbers.parallel_chunks(chunk_size, (first, edit chunk) => {
-    earlier = before[first / chunk_size]
-    var next_active: Int = earlier.active, next_idle: Int = total.active + earlier.idle
-    for at in 0..chunk.size {
-      group = first + at
-      is_idle = targets[group] == group
-      chunk[at] = u32(if is_idle { next_idle } else { next_active })
-      next_active += Int(roots[group] == group) - Int(is_idle)
-      next_idle += Int(is_idle)
-    }
+  climbers.truncate(kept)
+}
+
+// Turns each group's root into a number. The roots are numbered in order, the active ones first.
+fn number(take labels: List<u32>, active: Ranked) -> Merged {
+  idle = parallel.map_parts(edit labels, chunk_bounds(labels.size), (at, edit chunk) => {
+    number_active(edit chunk, at * chunk_size, active)
   })
 
-  (numbers, total)
+  var starts = List<Int>(), count = active.count
+  for places in idle {
+    starts.push(count)
+    count += places.size
+  }
+
+  labels.parallel_chunks(chunk_size, (first, edit chunk) => {
+    start = starts[first / chunk_size]
+    for at, place in idle[first / chunk_size] { chunk[place] = u32(start + at) }
+  })
+
+  Merged { grouping: Grouping { labels, count }, active_count: active.count }
+}
+
+fn chunk_bounds(size: Size) -> List<Int> {
+  List.filled_by(size.ceil_div(chunk_size) + 1, at => min(at * chunk_size, size))
+}
+
+// Returns the places of the groups that had no link, whose numbers are still to be set.
+simd fn number_active(edit roots: [u32], first: Size, active: Ranked) -> List<u16> {
+  var idle = List<u16>()
+  for start in 0..roots.size by 64 {
+    var word = subsets.word_of(roots[start..], (at, root) => root == first + start + at)
+      & ~active.members.words[(first + start) / 64]
+    while word != 0 {
+      idle.push(u16(start + masks.first_set_bit(word)))
+      word = masks.clear_first_set_bit(word)
+    }
+  }
+
+  for edit root in roots { root = active.rank(root) }
+  idle
 }
 
 // Returns what a series of merges did to the groups that there were at first. Each merge is of the
@@ -109,9 +159,14 @@ pub fn combine(take first: Merged, take later: List<Merged>) -> Grouping {
 
 // The groups that `next` left out are numbered after those that it made.
 pub fn Grouping.then(take self, next: Grouping) -> Grouping {
-  merged_away = next.labels.size - next.count
-  @labels.parallel_each((_, edit label) => {
-    label = next.labels.get(label) else u32(label - merged_away)
+  merged_away = u32(next.labels.size - next.count)
+  if next.labels.is_empty() { return self }
+  @labels.parallel_chunks(chunk_size, (_, edit chunk) => {
+    // The lookup is made either way, which is quicker than a branch.
+    for edit label in chunk {
+      found = next.labels[min(label, next.labels.size - 1)]
+      label = if label < next.labels.size { found } else { label -% merged_away }
+    }
   })
 
   @count -= merged_away

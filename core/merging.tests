@@ -1,7 +1,17 @@
-fn merged(targets: [u32]) -> Merged { merge(targets, parents_from(targets)) }
+// Each group's link has the group's own number as its position.
+fn picks_of(targets: [u32]) -> List<Pick> {
+  List.filled_by(targets.size, group => Pick { target: targets[group], position: u32(group) })
+}
 
-test "the lower of two groups that picked each other is the root" {
-  expect parents_from([2, 3, 0, 2, 4]) == [0, 3, 0, 2, 4]
+fn merged(targets: [u32]) -> Merged {
+  var chosen = List<List<u32>>()
+  merge(picks_of(targets), edit chosen)
+}
+
+test "the lower of two groups that picked each other is the root, and its pick is left out" {
+  var chosen = List<List<u32>>()
+  _ = merge(picks_of([2, 3, 0, 2, 4]), edit chosen)
+  expect chosen.flatten() == [1, 2, 3]
 }
 
 test "groups with no link are numbered after those that merged" {

@@ -3,7 +3,7 @@
 
 import masks
 
-pub type Subset { pub readonly words: List<u64> }
+pub data Subset { words: List<u64> }
 
 // How many words a thread takes at a time.
 const chunk_size = 1 << 9
