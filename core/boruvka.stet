@@ -11,12 +11,21 @@ import ./network { Link, Problem, weight_of }
 import ./picking
 import ./sampling
 import ./scanning { Limit, no_limit }
+import ./tiling { Remainder, Tiling }
 
 // Returns the positions of the forest's links, in batches and in no particular order, or fails with
 // the network's first problem.
 pub fn choose_links(node_count: Size, links: [Link], grain: Grain) -> List<List<u32>>
     fails Problem {
   network.check_counts(node_count, links.size)
+  if Tiling.of(node_count, links, grain) is some(tiling) {
+    Remainder { edges: left, group_count, chosen: in_tiles } =
+      tiling.contract(node_count, links, grain)
+    var all = in_tiles
+    _ = contract(left, group_count, grain, edit all)
+    return all
+  }
+
   var chosen = List<List<u32>>()
   wanted = stage_size(node_count, links.size)
   if not is_crowded(links.size, wanted) {

@@ -94,14 +94,18 @@ pub fn Edges.lightest(self, wanted: Size) -> Edges {
 }
 
 // Moves each edge's ends to their new groups, and discards the edges that are then inside one.
-pub fn Edges.relabel(edit self, labels: [u32]) {
-  @blocks.parallel_each((_, edit block) => relabel_block(edit block, labels))
+pub fn Edges.relabel(edit self, labels: [u32]) { @regroup(group => labels[group]) }
+
+pub inline fn Edges.regroup(edit self, group_of: pure fn(u32) -> u32) {
+  @blocks.parallel_each((_, edit block) => regroup_block(edit block, group_of))
   @blocks.retain(block => not block.is_empty())
 }
 
-fn relabel_block(edit block: List<Edge>, labels: [u32]) {
+simd fn regroup_block(edit block: List<Edge>, group_of: fn(u32) -> u32) {
   // The lookups have a short loop to themselves, so that many cache misses overlap.
-  for edit edge in block { (edge.from, edge.to) = (labels[edge.from], labels[edge.to]) }
+  for edit edge in block {
+    (edge.from, edge.to) = (group_of(edge.from), group_of(edge.to))
+  }
 
   var kept = 0
   for at in 0..block.size {

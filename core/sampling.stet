@@ -13,11 +13,12 @@ pub fn pivot(count: Size, wanted: Size, edge_at: fn(Int) -> Edge) -> Edge {
 
 // Returns up to `most` of the edges `edge_at(0..count)`, lightest first.
 pub fn sorted_sample(count: Size, most: Size, edge_at: fn(Int) -> Edge) -> List<Edge> {
-  // One edge comes from each stretch, at an irregular place, in case the input has a pattern.
-  size = min(most, count)
-  sample = List.filled_by(size, at => {
-    edge_at(at * count / size + Int(splitmix.mix(u64(at)) % u64(count / size)))
-  })
+  edges.sorted(indexes(count, most).map(at => edge_at(at)))
+}
 
-  edges.sorted(sample)
+// Returns up to `most` different numbers below `count`. One comes from each stretch, at an
+// irregular place, in case the input has a pattern.
+pub fn indexes(count: Size, most: Size) -> List<Int> {
+  size = min(most, count)
+  List.filled_by(size, at => at * count / size + Int(splitmix.mix(u64(at)) % u64(count / size)))
 }

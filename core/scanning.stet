@@ -32,21 +32,46 @@ fn Limit.heaviest(self, first: Size) -> F64 {
 // checks every link too.
 pub fn checked(node_count: Size, links: [Link], limit: Limit, grain: Grain) -> Edges fails Problem {
   blocks = parallel.filled_by(links.size.ceil_div(grain.block_size()), block => {
-    first = block * grain.block_size()
-    part = links.chunk_up_to(block, grain.block_size())
-    heaviest = limit.heaviest(first)
-    var passed = List<u32>.filled(part.size, 0), count = 0
-    for at, link in part {
-      part.prefetch(at + lead)
-      link.check(node_count, first + at)
-      passed[count] = u32(at)
-      count += Int(link.weight <= heaviest)
-    }
-
-    outgoing(part, first, passed[..count], node => node)
+    heaviest = limit.heaviest(block * grain.block_size())
+    check_block(node_count, links, block, grain, (_, link) => link.weight <= heaviest)
   })
 
   Edges { blocks }
+}
+
+// The same, for the links that pass a test, which is given each one's position too.
+pub inline fn checked_where(
+  node_count: Size,
+  links: [Link],
+  grain: Grain,
+  should_keep: pure fn(Size, Link) -> Bool,
+) -> Edges fails Problem {
+  blocks = parallel.filled_by(
+    links.size.ceil_div(grain.block_size()),
+    block => check_block(node_count, links, block, grain, should_keep),
+  )
+
+  Edges { blocks }
+}
+
+simd fn check_block(
+  node_count: Size,
+  links: [Link],
+  block: Size,
+  grain: Grain,
+  should_keep: fn(Size, Link) -> Bool,
+) -> List<Edge> fails Problem {
+  first = block * grain.block_size()
+  part = links.chunk_up_to(block, grain.block_size())
+  var passed = List<u32>.filled(part.size, 0), count = 0
+  for at, link in part {
+    part.prefetch(at + lead)
+    link.check(node_count, first + at)
+    passed[count] = u32(at)
+    count += Int(should_keep(first + at, link))
+  }
+
+  outgoing(part, first, passed[..count], node => node)
 }
 
 // The links within a limit that are between two groups. None of those may be lighter than

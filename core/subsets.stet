@@ -32,6 +32,10 @@ pub inline fn word_of<T: Plain>(items: [T], has: fn(Int, T) -> Bool) -> u64 {
   word
 }
 
+pub fn Subset.empty(count: Size) -> Subset { Subset { words: List.filled(count.ceil_div(64), 0) } }
+
+pub fn Subset.add(edit self, number: u32) { @words[number / 64] |= u64(1) << (number % 64) }
+
 pub fn Subset.has(self, number: u32) -> Bool { (@words[number / 64] >> (number % 64)) & 1 == 1 }
 
 // A subset that can say at once how many of its members are below a number.

@@ -25,7 +25,7 @@ pub fn small(drawn: [SmallLink]) -> List<Link> {
   drawn.map(((from, to, weight)) => Link { from, to, weight: odd_weights[weight] })
 }
 
-pub type Shape = scattered | chain | star | islands | dense_core
+pub type Shape = scattered | chain | star | islands | dense_core | grid
 pub type Weights = distinct | few | equal | rising | falling | odd
 
 pub fn shaped(shape: Shape, weights: Weights, nodes: Size, count: Size, seed: Int) -> List<Link> {
@@ -35,6 +35,11 @@ pub fn shaped(shape: Shape, weights: Weights, nodes: Size, count: Size, seed: In
     (from, to) = match shape {
       :scattered => (node, rng.below(nodes))
       :chain => (at % nodes, (at + 1) % nodes)
+      // Links are listed by node, on a grid four nodes wide, and a few lead anywhere.
+      :grid => {
+        site = at * nodes / count
+        (site, if at % 37 == 0 { node } else { min(site + [1, 4, 5][at % 3], nodes - 1) })
+      }
       :star => (node, nodes / 2)
       :islands => (node, min(node / 5 * 5 + rng.below(5), nodes - 1))
       :dense_core => if 8 * at < 7 * count {
