@@ -13,19 +13,25 @@ import ./sampling
 import ./scanning { Limit, no_limit }
 import ./tiling { Remainder, Tiling }
 
-// Returns the positions of the forest's links, in batches and in no particular order, or fails with
-// the network's first problem.
-pub fn choose_links(node_count: Size, links: [Link], grain: Grain) -> List<List<u32>>
-    fails Problem {
-  network.check_counts(node_count, links.size)
-  if Tiling.of(node_count, links, grain) is some(tiling) {
-    Remainder { edges: left, group_count, chosen: in_tiles } =
-      tiling.contract(node_count, links, grain)
-    var all = in_tiles
-    _ = contract(left, group_count, grain, edit all)
-    return all
-  }
+// The positions of the forest's links, in batches and in no particular order. If the network is
+// local, `in_tiles` has a batch for each tile, of links that have both ends in it.
+pub data Chosen { in_tiles: List<List<u32>> = [], others: List<List<u32>> }
 
+// Fails with the network's first problem, if it has one.
+pub fn choose_links(node_count: Size, links: [Link], grain: Grain) -> Chosen fails Problem {
+  network.check_counts(node_count, links.size)
+  tiled = Tiling.of(node_count, links, grain)
+    else return Chosen { others: choose_in_stages(node_count, links, grain) }
+
+  Remainder { edges: left, group_count, chosen: in_tiles } =
+    tiled.contract(node_count, links, grain)
+  var others = List<List<u32>>()
+  _ = contract(left, group_count, grain, edit others)
+  Chosen { in_tiles, others }
+}
+
+fn choose_in_stages(node_count: Size, links: [Link], grain: Grain) -> List<List<u32>>
+    fails Problem {
   var chosen = List<List<u32>>()
   wanted = stage_size(node_count, links.size)
   if not is_crowded(links.size, wanted) {

@@ -2,7 +2,8 @@ import ../tests/plain
 import ../tests/samples { Shape, SmallLink, Weights, small_count }
 
 fn chosen_links(node_count: Size, links: [Link], grain: Grain) -> List<u32> {
-  choose_links(node_count, links, grain).flatten()
+  chosen = choose_links(node_count, links, grain)
+  (chosen.in_tiles + chosen.others).flatten()
 }
 
 type Bits = Int where 0 <= it <= 6

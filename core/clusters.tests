@@ -1,3 +1,4 @@
+import ./boruvka { Chosen }
 import ./network { Link }
 import ../tests/plain
 import ../tests/samples { Shape, Weights }
@@ -18,7 +19,7 @@ test "each cluster lists its nodes in order, however the work is divided" (
 fn expect_exact_cuts(node_count: Size, links: [Link]) {
   grain = Grain { block_bits: 7, tile_bits: 6 }
   chosen = plain.chosen_links(node_count, links)
-  merges = history.merges_of(node_count, links, [chosen], grain)
+  merges = history.merges_of(node_count, links, Chosen { others: [chosen] }, grain)
   for used in [0, 1, chosen.size / 2, chosen.size - 1, chosen.size] {
     lowest = plain.lowest_joined(node_count, chosen[..used].map(at => links[at]))
     names = Set.of(lowest).keys()

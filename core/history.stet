@@ -4,6 +4,8 @@
 // meanwhile another records the wave before it, and the rest sort the wave after it.
 
 import parallel
+import ./boruvka { Chosen }
+import ./buckets { Buckets }
 import ./edges { Grain }
 import ./network { Link }
 import ./replay { DisjointSets, Pending }
@@ -22,21 +24,19 @@ const blank = Merge { weight: 0.0, link: 0, kept: 0, absorbed: 0, size: 0 }
 const parts_in_wave = 16
 
 // Returns one merge for each chosen link, cheapest first, and by position where weights are equal.
-pub fn merges_of(
-  node_count: Size,
-  links: [Link],
-  chosen: [List<u32>],
-  grain: Grain,
-) -> List<Merge> {
-  splitters = Splitters.of(links, chosen, grain)
-  sorted_runs = parallel.map(
-    joined(chosen, grain.block_size()),
-    batches => Run.of(links, batches.flatten(), splitters),
-  )
-  part_starts = runs.part_starts(sorted_runs, splitters)
-
-  var merges = List.filled(chosen.sum(batch => batch.size), blank)
+pub fn merges_of(node_count: Size, links: [Link], chosen: Chosen, grain: Grain) -> List<Merge> {
+  batches = chosen.in_tiles.map(batch => batch[..]) + chosen.others.map(batch => batch[..])
+  splitters = Splitters.of(links, batches, grain)
   var sets = DisjointSets.new(node_count)
+  sorted_runs = if chosen.in_tiles.is_empty() {
+    groups = joined(chosen.others, grain.block_size())
+    parallel.map(groups, group => Run.of(links, group.flatten(), splitters))
+  } else {
+    replay_tiles(links, chosen, splitters, grain.tile_shift(node_count), edit sets.entries)
+  }
+
+  part_starts = runs.part_starts(sorted_runs, splitters)
+  var merges = List.filled(batches.sum(batch => batch.size), blank)
   var sorted = List<List<Pending>>(), replayed = List<List<Pending>>()
   for wave in 0..splitters.part_count().ceil_div(parts_in_wave) + 2 {
     first = min(wave * parts_in_wave, splitters.part_count())
@@ -60,6 +60,52 @@ pub fn merges_of(
 
   merges
 }
+
+// Returns a run for each tile, and makes in `entries` those of its merges that no other tile can
+// affect. A link between two tiles goes in the run of its `from`.
+fn replay_tiles(
+  links: [Link],
+  chosen: Chosen,
+  splitters: Splitters,
+  shift: Size,
+  edit entries: [u32],
+) -> List<Run> {
+  tile_count = chosen.in_tiles.size
+  filed = parallel.map(chosen.others, batch => {
+    ends = batch.map(at => (links[at].from, links[at].to))
+    Buckets.of(
+      tile_count,
+      Touch { position: 0, node: 0, is_from: false, is_border: false },
+      add => {
+        for at, (from, to) in ends {
+          is_border = from >> shift != to >> shift
+          add(from >> shift, Touch { position: batch[at], node: from, is_from: true, is_border })
+          if is_border {
+            add(to >> shift, Touch { position: batch[at], node: to, is_from: false, is_border })
+          }
+        }
+      },
+    )
+  })
+
+  bounds = List.filled_by(tile_count + 1, tile => min(tile << shift, entries.size))
+  parallel.map_parts(edit entries, bounds, (tile, edit own) => {
+    var positions = copy chosen.in_tiles[tile], border = List<u32>()
+    for buckets in filed {
+      for touch in buckets.get(tile) {
+        if touch.is_from { positions.push(touch.position) }
+        if touch.is_border { border.push(touch.node) }
+      }
+    }
+
+    var run = Run.of(links, positions, splitters)
+    replay.within_tile(edit run.merges, border, u32(bounds[tile]), edit own)
+    run
+  })
+}
+
+// One end of a chosen link. `is_border` says that the other end is in another tile.
+data Touch { position: u32, node: u32, is_from: Bool, is_border: Bool }
 
 // Divides the batches into groups that each have about `size` links.
 fn joined(batches: [List<u32>], size: Size) -> List<[List<u32>]> {
@@ -89,8 +135,14 @@ fn sort_wave(
   })
 }
 
-fn pending_in(merges: [Merge], start: Size) -> List<Pending> {
-  List.filled_by(merges.size, at => Pending {
+simd fn pending_in(merges: [Merge], start: Size) -> List<Pending> {
+  var found = List<u32>.filled(merges.size, 0), count = 0
+  for at, merge in merges {
+    found[count] = u32(at)
+    count += Int(merge.size == 0)
+  }
+
+  found[..count].map(at => Pending {
     at: u32(start + at),
     kept: merges[at].kept,
     absorbed: merges[at].absorbed,

@@ -1,6 +1,7 @@
 // Works out which clusters each merge joined, by making the merges in order in a union-find.
 
 import parallel
+import ./history { Merge }
 
 // A merge whose clusters aren't known yet. `at` is its place in the history. Till it's replayed,
 // `kept` and `absorbed` are any two nodes of those clusters.
@@ -36,6 +37,34 @@ pub fn DisjointSets.replay(edit self, edit merges: [Pending]) {
     (merge.kept, merge.absorbed) = (min(one, other), max(one, other))
     merge.size = join(edit entries, merge.kept, merge.absorbed)
   }
+}
+
+// Replays what it can of one tile's pending merges, which are in order. `entries` are the tile's
+// part of a new DisjointSets, from node `first` on.
+//
+// A cluster with a node on the `border` may have merged with another tile's, so its merges have to
+// stay pending. Then so do all the later merges of a cluster that was to join it. Those clusters
+// are left as they stand, and replaying the pending merges later will find them so.
+pub simd fn within_tile(edit merges: [Merge], border: [u32], first: u32, edit entries: [u32]) {
+  var own = List.filled_by(entries.size, node => u32(node))
+  var is_held = List.filled(entries.size, false)
+  for node in border { is_held[node - first] = true }
+  for edit merge in merges {
+    if not first <= merge.absorbed < first + own.size { continue }
+
+    // Two steps without a branch reach most roots.
+    one = find(edit own, parent(own, parent(own, merge.kept - first)))
+    other = find(edit own, parent(own, parent(own, merge.absorbed - first)))
+    (low, high) = (min(one, other), max(one, other))
+    (merge.kept, merge.absorbed) = (first + low, first + high)
+    if is_held[low] | is_held[high] {
+      (is_held[low], is_held[high]) = (true, true)
+    } else {
+      merge.size = join(edit own, low, high)
+    }
+  }
+
+  for node, entry in own { entries[node] = first + entry }
 }
 
 fn parent(entries: [u32], node: u32) -> u32 { min(entries[node], node) }

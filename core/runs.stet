@@ -14,7 +14,7 @@ pub const max_part_count = 2048
 // Each part after the first begins at one of these edges.
 pub data Splitters { edges: List<Edge> }
 
-pub fn Splitters.of(links: [Link], chosen: [List<u32>], grain: Grain) -> Splitters {
+pub fn Splitters.of(links: [Link], chosen: [[u32]], grain: Grain) -> Splitters {
   count = chosen.sum(batch => batch.size)
   wanted = min(4 * count / grain.block_size(), max_part_count)
   if wanted < 2 { return Splitters { edges: [] } }

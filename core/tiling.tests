@@ -6,7 +6,8 @@ const fine = Grain { block_bits: 6, table_bits: 3, tile_bits: 6 }
 
 fn expect_tiles_choose_rightly(node_count: Size, links: [Link], grain: Grain) {
   expect Tiling.of(node_count, links, grain) is not none
-  expect boruvka.choose_links(node_count, links, grain).flatten().sorted()
+  chosen = boruvka.choose_links(node_count, links, grain)
+  expect (chosen.in_tiles + chosen.others).flatten().sorted()
     == plain.chosen_links(node_count, links).sorted()
 }
 
