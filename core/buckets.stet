@@ -24,8 +24,15 @@ pub inline fn Buckets.of(count: Size, filler: T, visit: fn(fn(Int, T))) -> Bucke
 
 pub fn Buckets.get(self, bucket: Size) -> [T] { @items[@starts[bucket]..@starts[bucket + 1]] }
 
-// Asks early for the start of a bucket, since a short one ends before the processor would notice
-// it.
-pub inline fn Buckets.prefetch(self, bucket: Size) {
-  for at in 0..8 { @items.prefetch(@starts[bucket] + 4 * at) }
+// Visits the items that every one of `filed` has in a bucket, each with the index of its Buckets.
+pub inline fn each_in<T: Plain>(filed: [Buckets<T>], bucket: Size, visit: fn(Int, T)) {
+  for index, own in filed {
+    // A bucket is too short for the processor to read ahead, so the next one is asked for here.
+    next = filed[min(index + 1, filed.size - 1)].get(bucket)
+    filed[min(index + 4, filed.size - 1)].starts.prefetch(bucket)
+    for at, item in own.get(bucket) {
+      next.prefetch(at)
+      visit(index, item)
+    }
+  }
 }
