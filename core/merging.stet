@@ -39,22 +39,22 @@ simd fn hook(picks: [Pick], first: Size, edit parents: [u32], edit active: [u64]
   own = picks[first..first + parents.size]
 
   // The lookups have a short loop to themselves, so that many cache misses overlap.
-  returns = own.map(pick => picks[pick.target].target)
+  returns = own.map(pick => picks[pick.target()].target())
   for at in 0..parents.size {
     group = u32.wrap(first + at)
-    parents[at] = if returns[at] == group { min(group, own[at].target) } else { own[at].target }
+    parents[at] = if returns[at] == group { min(group, own[at].target()) } else { own[at].target() }
   }
 
   var links = List<u32>.filled(own.size, 0), count = 0
   for at, pick in own {
-    links[count] = pick.position
+    links[count] = pick.position()
     count += Int(parents[at] != first + at)
   }
 
   for word in 0..active.size {
     start = 64 * word
     active[word] = subsets.word_of(parents[start..], (at, parent) => parent == first + start + at)
-      & subsets.word_of(own[start..], (at, pick) => pick.target != first + start + at)
+      & subsets.word_of(own[start..], (at, pick) => pick.target() != first + start + at)
   }
 
   copy links[..count]

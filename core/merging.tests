@@ -1,6 +1,6 @@
 // Each group's link has the group's own number as its position.
 fn picks_of(targets: [u32]) -> List<Pick> {
-  List.filled_by(targets.size, group => Pick { target: targets[group], position: u32(group) })
+  List.filled_by(targets.size, group => Pick.of(0, u32(group), targets[group]))
 }
 
 fn merged(targets: [u32]) -> Merged {

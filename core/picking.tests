@@ -23,17 +23,17 @@ test "each group picks the first of its cheapest links, however the work is divi
     }
 
     if cheapest is some(best) {
-      expect picks[group].position == best
-      expect picks[group].target == Int(links[best].from) + links[best].to - group
+      expect picks[group].position() == best
+      expect picks[group].target() == Int(links[best].from) + links[best].to - group
     } else {
-      expect picks[group].target == group
+      expect picks[group].target() == group
     }
   }
 }
 
 test "an infinite weight is still picked" {
   edges = scanning.checked(3, [Link { from: 2, to: 0, weight: F64.infinity() }], no_limit, Grain {})
-  expect pick_cheapest(edges, 3, Grain {}).map(pick => pick.target) == [2, 1, 0]
+  expect pick_cheapest(edges, 3, Grain {}).map(pick => pick.target()) == [2, 1, 0]
 }
 
 test "a pick has all of its position, and ties go by all of it" {
@@ -45,6 +45,6 @@ test "a pick has all of its position, and ties go by all of it" {
   }
 
   picks = pick_cheapest(edges, 200, Grain { table_bits: each(2, 16) })
-  expect picks[..4].map(pick => pick.position) == positions
-  expect picks[199] == Pick { target: 2, position: 65_535 }
+  expect picks[..4].map(pick => pick.position()) == positions
+  expect picks[199] == Pick.of(7, 65_535, 2)
 }
