@@ -48,9 +48,12 @@ pub fn blocks_of(edges: [Edge]) -> List<List<Edge>> {
 }
 
 // Each node starts as a group of its own.
+pub inline fn Edge.from_link(link: Link, position: u32) -> Edge {
+  Edge { key: key_of(link.weight), position, from: link.from, to: link.to }
+}
+
 pub fn Edge.of(links: [Link], position: Size) -> Edge {
-  link = links[position]
-  Edge { key: key_of(link.weight), position: u32(position), from: link.from, to: link.to }
+  Edge.from_link(links[position], u32(position))
 }
 
 fn Edge.is_outgoing(self) -> Bool { @from != @to }
@@ -101,7 +104,7 @@ pub inline fn Edges.regroup(edit self, group_of: pure fn(u32) -> u32) {
   @blocks.retain(block => not block.is_empty())
 }
 
-simd fn regroup_block(edit block: List<Edge>, group_of: fn(u32) -> u32) {
+pub simd fn regroup_block(edit block: List<Edge>, group_of: fn(u32) -> u32) {
   // The lookups have a short loop to themselves, so that many cache misses overlap.
   for edit edge in block {
     (edge.from, edge.to) = (group_of(edge.from), group_of(edge.to))

@@ -1,5 +1,7 @@
 // What a network is, which ones are accepted, and the order of their weights.
 
+import masks
+
 // Nodes and links are numbered in 32 bits, since memory traffic is what limits the speed.
 pub const max_count = 0xffff_ffff
 
@@ -38,11 +40,26 @@ pub fn check_counts(node_count: Size, link_count: Size) fails Problem {
   if link_count > max_count { fail :too_many_links }
 }
 
-pub inline fn Link.check(self, node_count: Size, position: Size) fails Problem {
-  claim succeeds == (@from < node_count and @to < node_count and not @weight.is_nan())
+// Fails with the first problem in some links, which start at position `first`.
+pub inline fn check_links(node_count: Size, links: [Link], first: Size) fails Problem {
+  if links.size == 64 and is_sound_row(node_count, links) { return }
+  for at, link in links {
+    if link.from >= node_count or link.to >= node_count { fail :unknown_node(first + at) }
+    if link.weight.is_nan() { fail :nan_weight(first + at) }
+  }
+}
 
-  if @from >= node_count or @to >= node_count { fail :unknown_node(position) }
-  if @weight.is_nan() { fail :nan_weight(position) }
+// The inner loop is unrolled, and the weights are tested by vector instructions.
+inline fn is_sound_row(node_count: Size, row: [Link]) -> Bool {
+  require row.size == 64
+
+  for start in 0..64 by 8 {
+    for at in 0..8 {
+      if row[start + at].from >= node_count or row[start + at].to >= node_count { return false }
+    }
+  }
+
+  masks.bitmask_x64(at => row[at].weight.is_nan()) == 0
 }
 
 // Returns an integer that's in the same order as the weights. Unlike with `ordered_bits`, 0.0 and

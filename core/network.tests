@@ -19,6 +19,15 @@ test "the first bad link is the one that's reported" {
   expect check(0, [Link { from: 0, to: 0, weight: 0.0 }]) fails :unknown_node(0)
 }
 
+test "a bad link is found at any place among many" {
+  var links = List.filled(130, good)
+  at = each(0..130)
+  links[at] = each(Link { ..good, from: 3 }, Link { ..good, to: 3 })
+  expect check(3, links) fails :unknown_node(at)
+  links[at] = Link { ..good, weight: F64.nan() }
+  expect check(3, links) fails :nan_weight(at)
+}
+
 test "there can be as many nodes and links as 32 bits can count" {
   expect check_counts(4_294_967_295, 4_294_967_295) succeeds
   expect check(4_294_967_296, [good]) fails :too_many_nodes

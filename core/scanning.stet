@@ -1,13 +1,13 @@
 // Passes over the input, each of which copies just the links that the next rounds need.
 
+import hint
+import masks
 import parallel
 import ./edges { Edge, Edges, Grain }
 import ./giant
 import ./merging { Grouping }
 import ./network { Link, Problem, weight_of }
-
-// How many links ahead a pass asks for memory.
-const lead = 128
+import ./subsets { Subset }
 
 // The links up to `last` in the order of edges, and any that tie with it in its block. Going to the
 // block's end lets each link be tested by its weight alone.
@@ -63,15 +63,10 @@ simd fn check_block(
 ) -> List<Edge> fails Problem {
   first = block * grain.block_size()
   part = links.chunk_up_to(block, grain.block_size())
-  var passed = List<u32>.filled(part.size, 0), count = 0
-  for at, link in part {
-    part.prefetch(at + lead)
-    link.check(node_count, first + at)
-    passed[count] = u32(at)
-    count += Int(should_keep(first + at, link))
-  }
-
-  outgoing(part, first, passed[..count], node => node)
+  select(part, first, (start, row) => {
+    network.check_links(node_count, row, start)
+    subsets.word_of(row, (at, link) => should_keep(start + at, link))
+  })
 }
 
 // The links within a limit that are between two groups. None of those may be lighter than
@@ -89,53 +84,68 @@ pub fn between(
     first = block * grain.block_size()
     part = links.chunk_up_to(block, grain.block_size())
     heaviest = limit.heaviest(first)
-    passed = if largest is some(inside) {
-      select(part, link => not (inside.has(link.from) & inside.has(link.to)))
+    var found = if largest is some(inside) {
+      select_outside(part, first, lightest, inside)
     } else {
-      select(part, link => (lightest <= link.weight) & (link.weight <= heaviest))
+      select_within(part, first, lightest, heaviest)
     }
 
-    outgoing(part, first, passed, node => labels[node])
+    edges.regroup_block(edit found, node => labels[node])
+    found
   })
 
   Edges { blocks }
 }
 
-// The indexes of the links that pass a test. The test is hard to predict, so its results are
-// collected without a branch.
-simd fn select(links: [Link], should_keep: fn(Link) -> Bool) -> List<u32> {
-  var passed = List<u32>.filled(links.size, 0), count = 0
-  for at, link in links {
-    links.prefetch(at + lead)
-    passed[count] = u32(at)
-    count += Int(should_keep(link))
-  }
+simd fn select_outside(links: [Link], first: Size, lightest: F64, group: Subset) -> List<Edge> {
+  select(links, first, (_, row) => {
+    var word = subsets.word_of(row, (_, link) => lightest <= link.weight)
+    var left = word
+    while left != 0 {
+      at = masks.first_set_bit(left)
+      left = masks.clear_first_set_bit(left)
+      word ^= (group.bits_from(row[at].from) & group.bits_from(row[at].to) & 1) <<% at
+    }
 
-  passed.truncate(count)
-  passed
+    word
+  })
 }
 
-// Makes edges of the links at these indexes of a block, if their ends are in different groups.
-simd fn outgoing(
+simd fn select_within(links: [Link], first: Size, lightest: F64, heaviest: F64) -> List<Edge> {
+  select(links, first, (_, row) => {
+    subsets.word_of(row, (_, link) => (lightest <= link.weight) & (link.weight <= heaviest))
+  })
+}
+
+// Makes edges of some links of a block that starts at position `first`, apart from any from a node
+// to itself. `wanted` is given each row of 64 and its position, and returns a bit for each link.
+inline fn select<E>(
   links: [Link],
   first: Size,
-  indexes: [u32],
-  group_of: fn(u32) -> u32,
-) -> List<Edge> {
-  // The lookups have a short loop to themselves, so that many cache misses overlap.
-  ends = indexes.map(at => (group_of(links[at].from), group_of(links[at].to)))
-  var kept = List<u32>.filled(ends.size, 0), count = 0
-  for at, (from, to) in ends {
-    kept[count] = u32(at)
-    count += Int(from != to)
+  wanted: fn(Size, [Link]) -> u64 fails E,
+) -> List<Edge> fails E {
+  require first + links.size < 1 << 32
+
+  var found = List<Edge>()
+  found.reserve_exact(links.size / 4)
+  for start in 0..links.size by 64 {
+    prefetch_after(links, start)
+    var word = wanted(first + start, links[start..].first_items(64))
+    while word != 0 {
+      index = start + masks.first_set_bit(word)
+      word = masks.clear_first_set_bit(word)
+      link = links[index]
+      if link.from != link.to { found.push(Edge.from_link(link, u32(first + index))) }
+    }
   }
 
-  kept[..count].map(at => Edge {
-    key: network.key_of(links[indexes[at]].weight),
-    position: u32(first + indexes[at]),
-    from: ends[at].0,
-    to: ends[at].1,
-  })
+  found.shrink_to_fit()
+  found
+}
+
+// Asks for the row of links that's two after the one at `start`.
+inline fn prefetch_after(links: [Link], start: Size) {
+  for line in 0..16 { links.prefetch(start + 128 + 4 * line) }
 }
 
 // How many parts of the input each get a table of pairs.
@@ -163,19 +173,24 @@ simd fn cheapest_in(links: [Link], first: Size, labels: [u32], count: Size) -> L
 
   // No weight is at least NaN, so a pair's first link is always taken, even if it's infinite.
   var weights = List.filled(count * count, F64.nan()), indexes = List<u32>.filled(count * count, 0)
-  for at, link in links {
-    links.prefetch(at + lead)
-    pair = labels[link.from] * count + labels[link.to]
-    if not (link.weight >= weights[pair]) {
-      (weights[pair], indexes[pair]) = (link.weight, u32(at))
+  for start in 0..links.size by 64 {
+    prefetch_after(links, start)
+    for at, link in links[start..].first_items(64) {
+      pair = labels[link.from] * count + labels[link.to]
+      if not (link.weight >= weights[pair]) {
+        hint.cold_path()
+        (weights[pair], indexes[pair]) = (link.weight, u32(start + at))
+      }
     }
   }
 
-  var cheapest = List<u32>()
+  var cheapest = List<Edge>()
   for pair, weight in weights {
-    if not weight.is_nan() { cheapest.push(indexes[pair]) }
+    if weight.is_nan() { continue }
+    cheapest.push(Edge.from_link(links[indexes[pair]], u32(first + indexes[pair])))
   }
 
-  cheapest.sort()
-  outgoing(links, first, cheapest, node => labels[node])
+  edges.regroup_block(edit cheapest, node => labels[node])
+  cheapest.sort_by_int(edge => Int(edge.position))
+  cheapest
 }

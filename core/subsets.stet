@@ -36,7 +36,10 @@ pub fn Subset.empty(count: Size) -> Subset { Subset { words: List.filled(count.c
 
 pub fn Subset.add(edit self, number: u32) { @words[number / 64] |= u64(1) << (number % 64) }
 
-pub fn Subset.has(self, number: u32) -> Bool { (@words[number / 64] >> (number % 64)) & 1 == 1 }
+pub fn Subset.has(self, number: u32) -> Bool { @bits_from(number) & 1 == 1 }
+
+// The lowest bit is the number's own.
+pub fn Subset.bits_from(self, number: u32) -> u64 { @words[number / 64] >> (number % 64) }
 
 // A subset that can say at once how many of its members are below a number.
 pub type Ranked { pub readonly members: Subset, pub readonly count: Size, before: List<u32> }
