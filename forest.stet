@@ -34,7 +34,9 @@ pub fn connect(node_count: Size, links: [Link]) -> Forest fails Problem {
 }
 
 // The chosen links' positions in the input, in the order of `merges`.
-pub fn Forest.links(self) -> List<u32> { parallel.map(@merges, merge => merge.link) }
+pub fn Forest.links(self) -> List<u32> {
+  parallel.filled_by(@merges.size, at => history.read_ahead(@merges, at).link)
+}
 
 // The exact sum of the chosen links' weights, rounded once.
 pub fn Forest.total_weight(self) -> F64 {
@@ -44,7 +46,11 @@ pub fn Forest.total_weight(self) -> F64 {
     @merges.size.ceil_div(batch_size),
     256,
     math.ExactSum.new(),
-    (edit sum, batch) => sum.add_all(@merges.chunk_up_to(batch, batch_size).map(m => m.weight)),
+    (edit sum, batch) => {
+      first = batch * batch_size
+      size = min(batch_size, @merges.size - first)
+      sum.add_all(List.filled_by(size, at => history.read_ahead(@merges, first + at).weight))
+    },
     (edit sum, take later) => sum.merge(later),
   )
 

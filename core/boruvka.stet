@@ -89,7 +89,7 @@ fn run_stages(
 
 // A stage takes a pass over all the links, so it takes enough of them to be worth that.
 fn stage_size(group_count: Size, link_count: Size) -> Size {
-  max(light_count(group_count), min(link_count / 8, 64 * group_count))
+  max(light_count(group_count), min(link_count / 8, 32 * group_count))
 }
 
 // How many of the lightest edges to start with. If their ends are random, this many make one group

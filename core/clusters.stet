@@ -20,16 +20,17 @@ inline fn members_of(labels: [u32], count: Size, bits: Int) -> List<List<u32>> {
   require 0 <= bits <= 16
 
   span = 1 << bits
-  filed = parallel.filled_by(labels.size.ceil_div(span), chunk => {
-    part = labels.chunk_up_to(chunk, span)
-    Buckets.of(count.ceil_div(span), Member { node: 0, cluster: 0 }, add => {
-      for at, label in part {
-        add(Int(label) >> bits, Member { node: u16(at), cluster: u16(Int(label) % span) })
-      }
-    })
-  })
 
-  var members = parallel.filled_by(count, _ => List<u32>())
+  // Making the empty lists takes one thread, so the others file the nodes meanwhile.
+  (empty, filed) = parallel.both_complete(
+    () => List.filled_by(count, _ => List<u32>()),
+    () => parallel.filled_by(
+      labels.size.ceil_div(span),
+      chunk => file_members(labels.chunk_up_to(chunk, span), count, bits),
+    ),
+  )
+
+  var members = empty
   members.parallel_chunks(span, (first, edit lists) => {
     var sizes = List<u32>.filled(lists.size, 0)
     buckets.each_in(filed, first >> bits, (_, member) => { sizes[member.cluster] += 1 })
@@ -40,6 +41,15 @@ inline fn members_of(labels: [u32], count: Size, bits: Int) -> List<List<u32>> {
   })
 
   members
+}
+
+inline fn file_members(labels: [u32], count: Size, bits: Int) -> Buckets<Member> {
+  Buckets.of(count.ceil_div(1 << bits), Member { node: 0, cluster: 0 }, add => {
+    for at, label in labels {
+      labels.prefetch(at + 512)
+      add(Int(label) >> bits, Member { node: u16(at), cluster: u16(Int(label) % (1 << bits)) })
+    }
+  })
 }
 
 // A node whose cluster was absorbed, and the lower node that absorbed it.

@@ -28,7 +28,7 @@ pub data Grain {
   // A table of picks for 2^table_bits groups fits there too.
   table_bits: Int where 0 <= it <= 16 = 16,
   // A tile is a range of 2^tile_bits nodes, whose tables fit in one core's cache.
-  tile_bits: Int where 0 <= it <= 20 = 17,
+  tile_bits: Int where 0 <= it <= 20 = 18,
 }
 
 pub fn Grain.block_size(self) -> Size { 1 << @block_bits }

@@ -20,12 +20,24 @@ pub fn Merge.pending(link: Link, position: u32) -> Merge {
   Merge { weight: link.weight, link: position, kept: link.from, absorbed: link.to, size: 0 }
 }
 
+// Returns a merge, and asks early for one that a pass in order will soon come to.
+pub inline fn read_ahead(merges: [Merge], at: Size) -> Merge {
+  merges.prefetch(at + 96)
+  merges[at]
+}
+
 const blank = Merge { weight: 0.0, link: 0, kept: 0, absorbed: 0, size: 0 }
 const parts_in_wave = 16
 
 // Returns one merge for each chosen link, cheapest first, and by position where weights are equal.
-pub fn merges_of(node_count: Size, links: [Link], chosen: Chosen, grain: Grain) -> List<Merge> {
+pub fn merges_of(
+  node_count: Size,
+  links: [Link],
+  take chosen: Chosen,
+  grain: Grain,
+) -> List<Merge> {
   batches = chosen.in_tiles.map(batch => batch[..]) + chosen.others.map(batch => batch[..])
+  count = batches.sum(batch => batch.size)
   splitters = Splitters.of(links, batches, grain)
   var sets = DisjointSets.new(node_count)
   sorted_runs = if chosen.in_tiles.is_empty() {
@@ -36,7 +48,7 @@ pub fn merges_of(node_count: Size, links: [Link], chosen: Chosen, grain: Grain) 
   }
 
   part_starts = runs.part_starts(sorted_runs, splitters)
-  var merges = List.filled(batches.sum(batch => batch.size), blank)
+  var merges = List.filled(count, blank)
   var sorted = List<List<Pending>>(), replayed = List<List<Pending>>()
   for wave in 0..splitters.part_count().ceil_div(parts_in_wave) + 2 {
     first = min(wave * parts_in_wave, splitters.part_count())
@@ -65,7 +77,7 @@ pub fn merges_of(node_count: Size, links: [Link], chosen: Chosen, grain: Grain) 
 // affect. A link between two tiles goes in the run of its `from`.
 fn replay_tiles(
   links: [Link],
-  chosen: Chosen,
+  take chosen: Chosen,
   splitters: Splitters,
   shift: Size,
   edit entries: [u32],
@@ -88,20 +100,22 @@ fn replay_tiles(
     )
   })
 
-  bounds = List.filled_by(tile_count + 1, tile => min(tile << shift, entries.size))
-  parallel.map_parts(edit entries, bounds, (tile, edit own) => {
-    var positions = copy chosen.in_tiles[tile], border = List<u32>()
-    for buckets in filed {
-      for touch in buckets.get(tile) {
-        if touch.is_from { positions.push(touch.position) }
-        if touch.is_border { border.push(touch.node) }
-      }
-    }
+  var in_tiles = take chosen.in_tiles
+  var tile_runs = List.filled(tile_count, Run { merges: [], starts: [] })
+  parallel.each_index(tile_count, tile => {
+    var positions = in_tiles[tile].take(), border = List<u32>()
+    buckets.each_in(filed, tile, (_, touch) => {
+      if touch.is_from { positions.push(touch.position) }
+      if touch.is_border { border.push(touch.node) }
+    })
 
     var run = Run.of(links, positions, splitters)
-    replay.within_tile(edit run.merges, border, u32(bounds[tile]), edit own)
-    run
+    edit own = entries.chunk_up_to(tile, 1 << shift)
+    replay.within_tile(edit run.merges, border, u32(tile << shift), edit own)
+    tile_runs[tile] = run
   })
+
+  tile_runs
 }
 
 // One end of a chosen link. `is_border` says that the other end is in another tile.
