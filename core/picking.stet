@@ -41,9 +41,15 @@ pub fn pick_cheapest(edges: Edges, group_count: Size, grain: Grain) -> List<Pick
   range_count = group_count.ceil_div(1 << shift)
   var picks = parallel.filled_by(group_count, group => no_pick(group))
 
-  // The blocks go in waves, so that their offers take no more memory than the picks do.
+  // The blocks go in waves, so that their offers take no more memory than the picks do. A wave's
+  // blocks are far apart, since those that are close often share their ranges.
   wave_count = (2 * edges.count()).ceil_div(max(group_count, 64 * grain.block_size()))
-  for blocks in edges.blocks.chunks(edges.blocks.size / max(wave_count, 1) + 1) {
+  for wave in 0..min(wave_count, edges.blocks.size) {
+    blocks = List.filled_by(
+      (edges.blocks.size - wave).ceil_div(wave_count),
+      at => edges.blocks[wave + at * wave_count][..],
+    )
+
     filed = parallel.map(blocks, block => file_offers(block, shift, range_count))
     high_bits = blocks.map(block => u64((block.first()?.position else 0) >> 16) << 48)
     picks.parallel_chunks(1 << shift, (first, edit range) => {

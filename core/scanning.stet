@@ -101,6 +101,7 @@ simd fn select_outside(links: [Link], first: Size, lightest: F64, group: Subset)
   select(links, first, (_, row) => {
     var word = subsets.word_of(row, (_, link) => lightest <= link.weight)
     var left = word
+    for link in row { group.words.prefetch(link.to / 64) }
     while left != 0 {
       at = masks.first_set_bit(left)
       left = masks.clear_first_set_bit(left)
