@@ -1,6 +1,5 @@
 // Passes over the input, each of which copies just the links that the next rounds need.
 
-import hint
 import masks
 import parallel
 import ./edges { Edge, Edges, Grain }
@@ -179,7 +178,6 @@ simd fn cheapest_in(links: [Link], first: Size, labels: [u32], count: Size) -> L
     for at, link in links[start..].first_items(64) {
       pair = labels[link.from] * count + labels[link.to]
       if not (link.weight >= weights[pair]) {
-        hint.cold_path()
         (weights[pair], indexes[pair]) = (link.weight, u32(start + at))
       }
     }

@@ -33,6 +33,9 @@ pub fn Tiling.of(node_count: Size, links: [Link], grain: Grain) -> Tiling? {
   count = node_count.ceil_div(1 << shift)
   if count < 4 or not 0 < links.size <= max_links_per_node * node_count { return none }
 
+  // A tile numbers its links in 32 bits, and may have a stub for both ends of every stray.
+  if links.size >= 1 << 31 { return none }
+
   piece_bits = (shift - 6).clamp(0, grain.block_bits)
   homes = parallel.filled_by(links.size.ceil_div(1 << piece_bits), piece => {
     own = links.chunk_up_to(piece, 1 << piece_bits)
