@@ -27,7 +27,7 @@ pub type Forest { pub readonly node_count: Size, pub readonly merges: List<Merge
 // Finds the lightest links that connect all that can be connected, among nodes numbered from 0 to
 // `node_count - 1`. It uses every core, and gives the same answer on any number of them.
 pub fn connect(node_count: Size, links: [Link]) -> Forest fails Problem {
-  tested claim succeeds == network.is_acceptable(node_count, links)
+  claim succeeds == network.is_acceptable(node_count, links)
 
   chosen = boruvka.choose_links(node_count, links, Grain {})
   Forest { node_count, merges: history.merges_of(node_count, links, chosen, Grain {}) }

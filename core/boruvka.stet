@@ -19,6 +19,8 @@ pub data Chosen { in_tiles: List<List<u32>> = [], others: List<List<u32>> }
 
 // Fails with the network's first problem, if it has one.
 pub fn choose_links(node_count: Size, links: [Link], grain: Grain) -> Chosen fails Problem {
+  claim succeeds == network.is_acceptable(node_count, links)
+
   network.check_counts(node_count, links.size)
   tiled = Tiling.of(node_count, links, grain)
     else return Chosen { others: choose_in_stages(node_count, links, grain) }
@@ -32,6 +34,8 @@ pub fn choose_links(node_count: Size, links: [Link], grain: Grain) -> Chosen fai
 
 fn choose_in_stages(node_count: Size, links: [Link], grain: Grain) -> List<List<u32>>
     fails Problem {
+  claim succeeds == network.are_sound(node_count, links)
+
   var chosen = List<List<u32>>()
   wanted = stage_size(node_count, links.size)
   if not is_crowded(links.size, wanted) {

@@ -28,7 +28,11 @@ Problem is Shown {
 
 // The limits are written out, so that this doesn't share a slip with the code.
 pub spec fn is_acceptable(node_count: Int, links: [Link]) -> Bool {
-  node_count < 1 << 32 and links.size < 1 << 32 and every link in links {
+  node_count < 1 << 32 and links.size < 1 << 32 and are_sound(node_count, links)
+}
+
+pub spec fn are_sound(node_count: Int, links: [Link]) -> Bool {
+  every link in links {
     link.from < node_count and link.to < node_count and not link.weight.is_nan()
   }
 }
@@ -42,6 +46,8 @@ pub fn check_counts(node_count: Size, link_count: Size) fails Problem {
 
 // Fails with the first problem in some links, which start at position `first`.
 pub inline fn check_links(node_count: Size, links: [Link], first: Size) fails Problem {
+  claim succeeds == are_sound(node_count, links)
+
   if links.size == 64 and is_sound_row(node_count, links) { return }
   for at, link in links {
     if link.from >= node_count or link.to >= node_count { fail :unknown_node(first + at) }
@@ -52,6 +58,7 @@ pub inline fn check_links(node_count: Size, links: [Link], first: Size) fails Pr
 // The inner loop is unrolled, and the weights are tested by vector instructions.
 inline fn is_sound_row(node_count: Size, row: [Link]) -> Bool {
   require row.size == 64
+  claim if result { are_sound(node_count, row) }
 
   for start in 0..64 by 8 {
     for at in 0..8 {

@@ -2,6 +2,7 @@
 
 import ./edges { Edge }
 import ./network { key_of }
+import ./picking { Pick }
 
 // Of two different links, just one goes first. If they could tie, groups could pick a cycle, and
 // the answer could depend on which thread saw which link first.
@@ -18,4 +19,17 @@ pub proof fn order_is_transitive(a: Edge, b: Edge, c: Edge) {
 pub proof fn keys_compare_as_weights_do(a: F64, b: F64) {
   require not a.is_nan(), not b.is_nan()
   claim (key_of(a) < key_of(b)) == (a < b)
+}
+
+// Picks are compared by adding a carry to a key, which would wrap at the highest Int. The key below
+// that marks a group with no pick.
+pub proof fn keys_leave_room(weight: F64) {
+  require not weight.is_nan()
+  claim key_of(weight) < Int.max_value() - 1
+}
+
+pub proof fn picks_compare_as_edges_do(a: Edge, b: Edge) {
+  require a.position != b.position, b.key < Int.max_value()
+  claim Pick.of(a.key, a.position, a.to).is_before(Pick.of(b.key, b.position, b.to))
+    == a.is_before(b)
 }

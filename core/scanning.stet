@@ -30,6 +30,8 @@ fn Limit.heaviest(self, first: Size) -> F64 {
 // The links within a limit, apart from any from a node to itself. This is the first pass, so it
 // checks every link too.
 pub fn checked(node_count: Size, links: [Link], limit: Limit, grain: Grain) -> Edges fails Problem {
+  claim succeeds == network.are_sound(node_count, links)
+
   blocks = parallel.filled_by(links.size.ceil_div(grain.block_size()), block => {
     heaviest = limit.heaviest(block * grain.block_size())
     check_block(node_count, links, block, grain, (_, link) => link.weight <= heaviest)
@@ -45,6 +47,8 @@ pub inline fn checked_where(
   grain: Grain,
   should_keep: pure fn(Size, Link) -> Bool,
 ) -> Edges fails Problem {
+  claim succeeds == network.are_sound(node_count, links)
+
   blocks = parallel.filled_by(
     links.size.ceil_div(grain.block_size()),
     block => check_block(node_count, links, block, grain, should_keep),
@@ -60,6 +64,8 @@ simd fn check_block(
   grain: Grain,
   should_keep: fn(Size, Link) -> Bool,
 ) -> List<Edge> fails Problem {
+  claim succeeds == network.are_sound(node_count, links.chunk_up_to(block, grain.block_size()))
+
   first = block * grain.block_size()
   part = links.chunk_up_to(block, grain.block_size())
   select(part, first, (start, row) => {

@@ -66,6 +66,8 @@ pub data Remainder { edges: Edges, group_count: Size, chosen: List<List<u32>> }
 // This is the first pass over the links, so it checks them too.
 pub fn Tiling.contract(self, node_count: Size, links: [Link], grain: Grain) -> Remainder
     fails Problem {
+  claim succeeds == network.are_sound(node_count, links)
+
   var strays = scanning.checked_where(node_count, links, grain, (at, link) => @is_stray(at, link))
   stubs = parallel.map(strays.blocks, block => @stubs_of(block))
   var tiles = parallel.filled_by(@count, home => {
