@@ -8,7 +8,8 @@ trap 'rm -rf "$work"' EXIT
 stet build bench/main.stet -o "$work/bench"
 
 for shape in scattered tied mesh chain star dense_core; do
-  for size in "600000 500000" "200000 2000000"; do
+  # At the last size, the mesh and the chain are divided into tiles.
+  for size in "600000 500000" "200000 2000000" "1100000 2300000"; do
     echo "$shape $size"
     STET_CORES=4 "$work/bench" $shape $size check > "$work/expected"
     for threads in 1 2 3 8; do

@@ -1,0 +1,35 @@
+// Compares the whole way from links to clusters with the plain versions, on generated networks. The
+// work is divided finely, so that small networks take the paths that large ones do.
+
+import ./plain
+import ./samples { Shape, Weights }
+import ../core/boruvka
+import ../core/clusters
+import ../core/edges { Grain }
+import ../core/history
+
+type NodeCount = Int where 1 <= it <= 120
+type Density = Int where 0 <= it <= 5
+type Bits = Int where 0 <= it <= 7
+
+test "any shape of network gets the plain history and cut, however the work is divided" (
+  shape: Shape,
+  weights: Weights,
+  node_count: NodeCount,
+  density: Density,
+  seed: u16,
+  bits: (Bits, Bits, Bits),
+) {
+  links = samples.shaped(shape, weights, node_count, (node_count << density) / 2, seed)
+  grain = Grain { block_bits: bits.0, table_bits: bits.1, tile_bits: bits.2 }
+  merges =
+    history.merges_of(node_count, links, boruvka.choose_links(node_count, links, grain), grain)
+  expect merges.map(merge => (merge.link, merge.kept, merge.absorbed, merge.size))
+    == plain.history(node_count, links)
+
+  used = merges[..seed % (merges.size + 1)]
+  lowest = plain.lowest_joined(node_count, used.map(merge => links[merge.link]))
+  names = Set.of(lowest).keys()
+  cut = clusters.after(node_count, used, grain)
+  expect cut.count == names.size and cut.labels.map(label => names[label]) == lowest
+}
