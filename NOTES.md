@@ -4,9 +4,14 @@
 - SPEC.md has every group pick in every round, and each round be quicker than the last. Here, while
   there are more than three links for each group, the heavier links wait and rounds run on the
   lightest. A group that has only heavy links picks later, and the round that takes up what's left
-  of them can be longer than the one before. The answers are the same, and a dense random network
-  takes a quarter of the time. If the rounds have to be exactly as described, have `is_crowded` in
-  core/boruvka.stet return false.
+  of them can be longer than the one before. Also, in a local network such as a map, each thread
+  first runs rounds on its own range of nodes, where a group whose cheapest link may leave the range
+  picks later. The answers are the same, and come several times sooner. If the rounds have to be
+  exactly as described, have `is_crowded` in core/boruvka.stet return false, and `Tiling.of` in
+  core/tiling.stet return none.
+- May `Forest` get a private field? An index by node made cuts about twice as fast in a trial, for 5
+  bytes a node. It's left out, because a caller's `Forest { node_count, merges } = found` would then
+  need a `..` to compile.
 - SPEC.md doesn't say what a weight is. It's an F64 here, which holds distances, and whole numbers
   up to 2^53 exactly.
 - SPEC.md doesn't say how large "huge" is. Nodes and links are numbered in 32 bits, which allows

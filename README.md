@@ -50,35 +50,51 @@ The demo lays cable between six villages, and draws their hierarchy:
 ## How it works
 In each round every group picks its cheapest outgoing link (core/picking.stet), groups merge by
 pointer jumping (core/merging.stet), and threads discard the links that have become internal
-(core/edges.stet). There are no locks or atomics. In a dense network the rounds run on the lightest
-links first, so most of the others are discarded without entering a round (core/boruvka.stet). The
-chosen links are then sorted on all threads, and replayed on one to make the history.
+(core/edges.stet). There are no locks or atomics.
+- **In a dense network** the rounds run on the lightest links first, so most of the others are
+  discarded without being copied (core/boruvka.stet, core/scanning.stet).
+- **In a local network,** such as a map whose links are listed site by site, each thread first runs
+  rounds on a range of nodes by itself (core/tiling.stet, core/tile.stet).
+- **The history** is sorted on all threads, and replayed on one as it's sorted. In a local network,
+  each thread has already replayed most of its range's merges (core/history.stet).
 
 ## Speed
-These are times for `connect`, with its history, on a virtual machine with four 2 GHz cores. Each
-network has 10 million nodes and 100 million links. The plain Kruskal's algorithm beside it uses the
-standard library's sort and union-find, and makes no history.
+These times are from a virtual machine with four 2 GHz cores and AVX-512, where they vary by a
+quarter from run to run. `bench/load` connects three networks, and for each reads the links and their
+total, makes five cuts, and lists the members of one. The peak is 2.3 GB, of which 1.6 GB is input.
+
+| Network | `connect` | Links and total | Five cuts | Members |
+|-|-:|-:|-:|-:|
+| 10 million shuffled items, with 10 links each | 1.3 s | 0.02 s | 0.22 s | 0.05 s |
+| A grid of 25 million sites, with many ties | 1.0 s | 0.04 s | 0.42 s | 0.12 s |
+| Every pair of 14,000 points in 20 clumps | 0.11 s | under 1 ms | under 1 ms | under 1 ms |
+
+    stet build bench/load/main.stet -o tmp/load && tmp/load
+
+The next times are for `connect`, with its history, on 10 million nodes and 100 million links. The
+plain Kruskal's algorithm beside it uses the standard library's sort and union-find, and makes no
+history.
 
 | Network | 4 threads | 1 thread | Kruskal, 1 thread |
 |-|-:|-:|-:|
-| `scattered`: random ends | 2.2 s | 6.1 s | 14 s |
-| `mesh`: neighbors on a grid | 1.7 s | 3.7 s | 15 s |
-| `dense_core`: most links among a few nodes | 3.2 s | 8.9 s | 15 s |
-
-A cut of one of those takes about 0.1 s. The first peaks at 2.4 GB, of which 1.6 GB is the input.
-Allow up to about 50 bytes for each link and 30 for each node, besides the input. The largest
-network that has been run had 100 million nodes and 700 million links, and took 26 s and 20 GB.
+| `scattered`: random ends | 1.1 s | 3.7 s | 15 s |
+| `mesh`: neighbors on a grid | 1.0 s | 3.5 s | 15 s |
+| `dense_core`: most links among a few nodes | 2.0 s | 6.2 s | 13 s |
 
     stet build bench/main.stet -o tmp/bench && tmp/bench scattered 10000000 100000000
 
 Add `check` to that to time Kruskal's algorithm too, and compare the answers. That takes 6.5 GB.
 
+Allow up to about 50 bytes for each link and 30 for each node, besides the input. The largest
+network that has been run had 100 million nodes and 700 million links, and took 18 s and 18 GB.
+
 ## What's proved, and what's tested
 These are proved, for calls that return:
 - `connect` refuses a network exactly when it's over the limits, or a link names an unknown node or
   has a NaN weight. `cut` refuses only a NaN threshold.
-- The comparison that picks and sorts links goes by weight and then by position. It's transitive,
-  and no two links tie. That the rounds and the sort use it correctly is only tested.
+- The comparison that groups pick by, in rounds on the whole network, goes by weight and then by
+  position. It's transitive, and no two links tie. That those rounds use it correctly is only tested.
+  So are the packed forms of it that the sort and a local network's first rounds use.
 
 The rest is only tested:
 - **The least weight, no cycle, and ties by position.** The links are compared with Kruskal's, on
@@ -86,6 +102,7 @@ The rest is only tested:
   their links.
 - **The same answer on any number of threads.** test/threads.sh compares 1, 2, 3, 4 and 8 threads on
   six shapes of network. Other tests vary how the work is divided.
+- **The answers for `bench/load`.** test/load.sh compares them with an earlier, simpler version's.
 - **Exact cuts and a true history.** Both are compared with slow, obvious versions.
 - **Which bad link is reported.**
 

@@ -4,6 +4,8 @@
 // are many links for each group, the heavier ones wait, and rounds run on the lightest. That can't
 // change a pick, since every link that waits comes after every link that doesn't. By the time the
 // heavier links get their turn, most are inside a group, and one pass discards them.
+//
+// A local network goes another way, and has most of its rounds inside its tiles.
 
 import ./edges { Edge, Edges, Grain }
 import ./merging { Grouping, Merged }

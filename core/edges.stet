@@ -27,7 +27,7 @@ pub data Grain {
   block_bits: Int where 0 <= it <= 16 = 16,
   // A table of picks for 2^table_bits groups fits there too.
   table_bits: Int where 0 <= it <= 16 = 16,
-  // A tile is a range of 2^tile_bits nodes, whose tables fit in one core's cache.
+  // A tile is a range of 2^tile_bits nodes, which one thread works on by itself.
   tile_bits: Int where 0 <= it <= 20 = 18,
 }
 

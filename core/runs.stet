@@ -9,7 +9,8 @@ import ./history { Merge }
 import ./network { Link, key_of }
 import ./sorting
 
-pub const max_part_count = 2048
+// Every run notes where each part starts, so past this many the parts grow instead.
+const max_part_count = 2048
 
 // Each part after the first begins at one of these edges.
 pub data Splitters { edges: List<Edge> }

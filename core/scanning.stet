@@ -105,8 +105,10 @@ pub fn between(
 simd fn select_outside(links: [Link], first: Size, lightest: F64, group: Subset) -> List<Edge> {
   select(links, first, (_, row) => {
     var word = subsets.word_of(row, (_, link) => lightest <= link.weight)
-    var left = word
+
+    // Links are often listed by `from`, so it's the other end's bit that misses the cache.
     for link in row { group.words.prefetch(link.to / 64) }
+    var left = word
     while left != 0 {
       at = masks.first_set_bit(left)
       left = masks.clear_first_set_bit(left)
