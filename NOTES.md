@@ -9,8 +9,8 @@
   picks later. The answers are the same, and come several times sooner. If the rounds have to be
   exactly as described, have `is_crowded` in core/boruvka.stet return false, and `Tiling.of` in
   core/tiling.stet return none.
-- May `Forest` get a private field? An index by node made cuts about twice as fast in a trial, for 5
-  bytes a node. It's left out, because a caller's `Forest { node_count, merges } = found` would then
+- May `Forest` get a private field? An index by node made cuts nearly twice as fast in a trial, for
+  5 bytes a node. It's left out, because a caller's `Forest { node_count, merges } = found` would then
   need a `..` to compile.
 - SPEC.md doesn't say what a weight is. It's an F64 here, which holds distances, and whole numbers
   up to 2^53 exactly.

@@ -60,8 +60,9 @@ pointer jumping (core/merging.stet), and threads discard the links that have bec
 
 ## Speed
 These times are from a virtual machine with four 2 GHz cores and AVX-512, where they vary by a
-quarter from run to run. `bench/load` connects three networks, and for each reads the links and their
-total, makes five cuts, and lists the members of one. The peak is 2.3 GB, of which 1.6 GB is input.
+quarter from run to run. `bench/load` connects three networks, and for each reads the links and
+their total, makes five cuts, and lists the members of one. The peak is 2.3 GB, of which 1.6 GB is
+the input.
 
 | Network | `connect` | Links and total | Five cuts | Members |
 |-|-:|-:|-:|-:|
@@ -93,8 +94,8 @@ These are proved, for calls that return:
 - `connect` refuses a network exactly when it's over the limits, or a link names an unknown node or
   has a NaN weight. `cut` refuses only a NaN threshold.
 - The comparison that groups pick by, in rounds on the whole network, goes by weight and then by
-  position. It's transitive, and no two links tie. That those rounds use it correctly is only tested.
-  So are the packed forms of it that the sort and a local network's first rounds use.
+  position. It's transitive, and no two links tie. That those rounds use it correctly is only
+  tested. So are the packed forms of it that the sort and a local network's first rounds use.
 
 The rest is only tested:
 - **The least weight, no cycle, and ties by position.** The links are compared with Kruskal's, on
