@@ -1,5 +1,5 @@
 #!/bin/sh
-# Checks a network of ten million nodes against Kruskal's algorithm. It takes about 3 GB.
+# Checks a network of ten million nodes against the plain versions. It takes about 3 GB.
 set -e
 
 work=$(mktemp -d)

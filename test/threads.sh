@@ -1,6 +1,6 @@
 #!/bin/sh
-# Runs each shape of network through the built benchmark, since only a real build has threads. The
-# answers have to agree with Kruskal's algorithm, and be the same on any number of threads.
+# Runs each shape of network through the built benchmark, since only a real build has threads. Every
+# answer has to agree with a plain version's, and be the same on any number of threads.
 set -e
 
 work=$(mktemp -d)
