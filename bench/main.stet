@@ -33,7 +33,7 @@ fn main() -> u8 {
 }
 
 fn usage() -> u8 {
-  Log.line("usage: bench scattered|tied|mesh|chain|star|dense_core NODES LINKS [check]")
+  Log.line("usage: bench SHAPE NODES LINKS [check], where the shapes are {Shape.all}")
   2
 }
 
