@@ -28,6 +28,7 @@ pub type Forest { pub readonly node_count: Size, pub readonly merges: List<Merge
 // `node_count - 1`. It uses every core, and gives the same answer on any number of them.
 pub fn connect(node_count: Size, links: [Link]) -> Forest fails Problem {
   claim succeeds == network.is_acceptable(node_count, links)
+  claim if fails problem { network.is_first_problem(problem, node_count, links, 0) }
 
   chosen = boruvka.choose_links(node_count, links, Grain {})
   Forest { node_count, merges: history.merges_of(node_count, links, chosen, Grain {}) }

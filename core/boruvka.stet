@@ -22,6 +22,7 @@ pub data Chosen { in_tiles: List<List<u32>> = [], others: List<List<u32>> }
 // Fails with the network's first problem, if it has one.
 pub fn choose_links(node_count: Size, links: [Link], grain: Grain) -> Chosen fails Problem {
   claim succeeds == network.is_acceptable(node_count, links)
+  claim if fails problem { network.is_first_problem(problem, node_count, links, 0) }
 
   network.check_counts(node_count, links.size)
   tiled = Tiling.of(node_count, links, grain)
@@ -37,6 +38,7 @@ pub fn choose_links(node_count: Size, links: [Link], grain: Grain) -> Chosen fai
 fn choose_in_stages(node_count: Size, links: [Link], grain: Grain) -> List<List<u32>>
     fails Problem {
   claim succeeds == network.are_sound(node_count, links)
+  claim if fails problem { network.is_first_problem(problem, node_count, links, 0) }
 
   var chosen = List<List<u32>>()
   wanted = stage_size(node_count, links.size)

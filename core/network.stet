@@ -37,8 +37,29 @@ pub spec fn are_sound(node_count: Int, links: [Link]) -> Bool {
   }
 }
 
+// What the problem says is so, and no link before the one that it names is bad. `first` is the
+// position of `links[0]`.
+pub spec fn is_first_problem(problem: Problem, node_count: Int, links: [Link], first: Int) -> Bool {
+  match problem {
+    :too_many_nodes => node_count >= 1 << 32
+    :too_many_links => links.size >= 1 << 32
+    :unknown_node(link) => is_sound_before(node_count, links, link - first)
+      and max(links[link - first].from, links[link - first].to) >= node_count
+    :nan_weight(link) =>
+      is_sound_before(node_count, links, link - first) and links[link - first].weight.is_nan()
+  }
+}
+
+spec fn is_sound_before(node_count: Int, links: [Link], at: Int) -> Bool {
+  0 <= at < links.size and are_sound(node_count, links[..at])
+}
+
 pub fn check_counts(node_count: Size, link_count: Size) fails Problem {
   claim succeeds == (node_count < 1 << 32 and link_count < 1 << 32)
+  claim if fails problem {
+    (problem is :too_many_nodes and node_count >= 1 << 32)
+      or (problem is :too_many_links and link_count >= 1 << 32)
+  }
 
   if node_count > max_count { fail :too_many_nodes }
   if link_count > max_count { fail :too_many_links }
@@ -47,6 +68,7 @@ pub fn check_counts(node_count: Size, link_count: Size) fails Problem {
 // Fails with the first problem in some links, which start at position `first`.
 pub inline fn check_links(node_count: Size, links: [Link], first: Size) fails Problem {
   claim succeeds == are_sound(node_count, links)
+  claim if fails problem { is_first_problem(problem, node_count, links, first) }
 
   if links.size == 64 and is_sound_row(node_count, links) { return }
   for at, link in links {

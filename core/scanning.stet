@@ -31,6 +31,7 @@ fn Limit.heaviest(self, first: Size) -> F64 {
 // checks every link too.
 pub fn checked(node_count: Size, links: [Link], limit: Limit, grain: Grain) -> Edges fails Problem {
   claim succeeds == network.are_sound(node_count, links)
+  claim if fails problem { network.is_first_problem(problem, node_count, links, 0) }
 
   blocks = parallel.filled_by(links.size.ceil_div(grain.block_size()), block => {
     heaviest = limit.heaviest(block * grain.block_size())
@@ -48,6 +49,7 @@ pub inline fn checked_where(
   should_keep: pure fn(Size, Link) -> Bool,
 ) -> Edges fails Problem {
   claim succeeds == network.are_sound(node_count, links)
+  claim if fails problem { network.is_first_problem(problem, node_count, links, 0) }
 
   blocks = parallel.filled_by(
     links.size.ceil_div(grain.block_size()),
@@ -65,6 +67,14 @@ simd fn check_block(
   should_keep: fn(Size, Link) -> Bool,
 ) -> List<Edge> fails Problem {
   claim succeeds == network.are_sound(node_count, links.chunk_up_to(block, grain.block_size()))
+  claim if fails problem {
+    network.is_first_problem(
+      problem,
+      node_count,
+      links.chunk_up_to(block, grain.block_size()),
+      block * grain.block_size(),
+    )
+  }
 
   first = block * grain.block_size()
   part = links.chunk_up_to(block, grain.block_size())

@@ -67,6 +67,7 @@ pub data Remainder { edges: Edges, group_count: Size, chosen: List<List<u32>> }
 pub fn Tiling.contract(self, node_count: Size, links: [Link], grain: Grain) -> Remainder
     fails Problem {
   claim succeeds == network.are_sound(node_count, links)
+  claim if fails problem { network.is_first_problem(problem, node_count, links, 0) }
 
   var strays = scanning.checked_where(node_count, links, grain, (at, link) => @is_stray(at, link))
   stubs = parallel.map(strays.blocks, block => @stubs_of(block))
