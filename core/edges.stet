@@ -33,18 +33,37 @@ pub data Grain {
 
 pub fn Grain.block_size(self) -> Size { 1 << @block_bits }
 
+// A block of the input never spans two values of a position's high bits.
+pub proof fn input_block_is_block(grain: Grain, block: Int, edges: [Edge]) {
+  spec first = block * grain.block_size()
+
+  require block >= 0, every edge in edges { first <= edge.position < first + grain.block_size() }
+
+  claim every edge in edges { edge.position >> 16 == first >> 16 } by { cases grain.block_bits }
+}
+
 // Tiles are made larger if there would be over a thousand, since work is filed by tile.
 pub fn Grain.tile_shift(self, node_count: Size) -> Size {
   max(@tile_bits, node_count.bit_width() - 10)
 }
 
-// No edge has both ends in one group. The order of the edges means nothing, but those of a block
-// have to share the high 16 bits of their positions.
-pub data Edges { blocks: List<List<Edge>> }
+// Edges whose positions have the same high 16 bits, which picking leaves out of its offers.
+pub type Block { pub readonly high_bits: u16, pub readonly edges: List<Edge> }
+  claim every edge in @edges { edge.position >> 16 == @high_bits }
 
-// Divides edges into such blocks, which are few if the edges are in order of position.
-pub fn blocks_of(edges: [Edge]) -> List<List<Edge>> {
-  edges.chunks_by(edge => edge.position >> 16).map(block => copy block)
+// `position` is any that has the edges' high bits.
+pub fn Block.of(position: u32, take edges: List<Edge>) -> Block {
+  proved require every edge in edges { edge.position >> 16 == position >> 16 }
+
+  Block { high_bits: u16(position >> 16), edges }
+}
+
+// No edge has both ends in one group. The order of the edges means nothing.
+pub data Edges { blocks: List<Block> }
+
+// Divides edges into blocks, which are few if the edges are in order of position.
+pub fn blocks_of(edges: [Edge]) -> List<Block> {
+  edges.chunks_by(edge => edge.position >> 16).map(run => Block.of(run[0].position, copy run))
 }
 
 // Each node starts as a group of its own.
@@ -56,62 +75,65 @@ pub fn Edge.of(links: [Link], position: Size) -> Edge {
   Edge.from_link(links[position], u32(position))
 }
 
-fn Edge.is_outgoing(self) -> Bool { @from != @to }
-
-// Returns those of `edge_at(0..count)` that pass a test. The test is hard to predict, so its
-// results are collected without a branch.
-inline fn select(
-  count: Size,
-  edge_at: fn(Int) -> Edge,
-  should_keep: fn(Edge) -> Bool,
-) -> List<Edge> {
-  var passed = List<u32>.filled(count, 0), kept = 0
-  for at in 0..count {
-    passed[kept] = u32(at)
-    kept += Int(should_keep(edge_at(at)))
-  }
-
-  passed[..kept].map(at => edge_at(at))
+pub spec fn Edge.moved(self, group_of: fn(u32) -> u32) -> Edge {
+  Edge { ..self, from: group_of(@from), to: group_of(@to) }
 }
 
-pub fn Edges.count(self) -> Size { @blocks.sum(block => block.size) }
+fn Edge.is_outgoing(self) -> Bool { @from != @to }
+
+// Returns the edges that don't come after `last`. That's hard to predict, so the results are
+// collected without a branch.
+fn Block.up_to(self, last: Edge) -> Block {
+  var passed = List<u32>.filled(@edges.size, 0), kept = 0
+  for at, edge in @edges {
+    passed[kept] = u32(at)
+    kept += Int(not last.is_before(edge))
+  }
+
+  Block { high_bits: @high_bits, edges: passed[..kept].map(at => @edges[at]) }
+}
+
+pub fn Edges.count(self) -> Size { @blocks.sum(block => block.edges.size) }
 
 // Returns a copy of about the `wanted` lightest edges, and at least one.
 pub fn Edges.lightest(self, wanted: Size) -> Edges {
   var starts = List<Int>(), total = 0
   for block in @blocks {
     starts.push(total)
-    total += block.size
+    total += block.edges.size
   }
 
   pivot = sampling.pivot(total, wanted, at => {
     block = starts.partition_point(start => start <= at) - 1
-    @blocks[block][at - starts[block]]
+    @blocks[block].edges[at - starts[block]]
   })
 
-  blocks = parallel.map(
-    @blocks,
-    block => select(block.size, at => block[at], edge => not pivot.is_before(edge)),
-  )
-  Edges { blocks }
+  Edges { blocks: parallel.map(@blocks, block => block.up_to(pivot)) }
 }
 
 // Moves each edge's ends to their new groups, and discards the edges that are then inside one.
 pub fn Edges.relabel(edit self, labels: [u32]) { @regroup(group => labels[group]) }
 
 pub inline fn Edges.regroup(edit self, group_of: pure fn(u32) -> u32) {
-  @blocks.parallel_each((_, edit block) => regroup_block(edit block, group_of))
-  @blocks.retain(block => not block.is_empty())
+  @blocks.parallel_each((_, edit block) => regroup_block(edit block.edges, group_of))
+  @blocks.retain(block => not block.edges.is_empty())
 }
 
 pub simd fn regroup_block(edit block: List<Edge>, group_of: fn(u32) -> u32) {
+  claim block == (old block).map(edge => edge.moved(group_of)).filter(edge => edge.from != edge.to)
+
   // The lookups have a short loop to themselves, so that many cache misses overlap.
   for edit edge in block {
     (edge.from, edge.to) = (group_of(edge.from), group_of(edge.to))
   }
 
+  spec moved = block
+  prove moved == (old block).map(edge => edge.moved(group_of))
   var kept = 0
   for at in 0..block.size {
+    invariant kept <= at and block.size == moved.size and block[at..] == moved[at..]
+    invariant block[..kept] == moved[..at].filter(edge => edge.from != edge.to)
+
     edge = block[at]
     block[kept] = edge
     kept += Int(edge.is_outgoing())

@@ -8,7 +8,7 @@ fn chain(size: Size) -> Edges {
 }
 
 fn ends(edges: Edges) -> List<(u32, u32, u32)> {
-  edges.blocks.flatten().map(edge => (edge.position, edge.from, edge.to))
+  edges.blocks.flat_map(block => block.edges).map(edge => (edge.position, edge.from, edge.to))
 }
 
 test "relabeling discards just the edges inside a group" {
@@ -20,7 +20,7 @@ test "relabeling discards just the edges inside a group" {
 test "edges are divided where the high bits of their positions change" {
   positions: List<u32> = [3, 65_535, 65_536, 70_000, 200_000]
   blocks = blocks_of(positions.map(position => Edge { key: 0, position, from: 0, to: 1 }))
-  expect blocks.map(block => block.map(edge => edge.position))
+  expect blocks.map(block => block.edges.map(edge => edge.position))
     == [[3, 65_535], [65_536, 70_000], [200_000]]
 }
 

@@ -45,13 +45,11 @@ pub fn pick_cheapest(edges: Edges, group_count: Size, grain: Grain) -> List<Pick
   // blocks are far apart, since those that are close often share their ranges.
   wave_count = (2 * edges.count()).ceil_div(max(group_count, 64 * grain.block_size()))
   for wave in 0..min(wave_count, edges.blocks.size) {
-    blocks = List.filled_by(
-      (edges.blocks.size - wave).ceil_div(wave_count),
-      at => edges.blocks[wave + at * wave_count][..],
-    )
+    members =
+      List.filled_by((edges.blocks.size - wave).ceil_div(wave_count), at => wave + at * wave_count)
 
-    filed = parallel.map(blocks, block => file_offers(block, shift, range_count))
-    high_bits = blocks.map(block => u64((block.first()?.position else 0) >> 16) << 48)
+    filed = parallel.map(members, at => file_offers(edges.blocks[at].edges, shift, range_count))
+    high_bits = members.map(at => u64(edges.blocks[at].high_bits) << 48)
     picks.parallel_chunks(1 << shift, (first, edit range) => {
       accept(filed, high_bits, first >> shift, edit range)
     })
@@ -65,7 +63,10 @@ fn pick_among_few(edges: Edges, group_count: Size, grain: Grain) -> List<Pick> {
   part_count = (edges.count() / max(2 * group_count, grain.block_size().ceil_div(4))).clamp(1, 16)
   tables = parallel.filled_by(part_count, part => {
     var table = List.filled_by(group_count, group => no_pick(group))
-    for at in part..edges.blocks.size by part_count { offer_all(edges.blocks[at], edit table) }
+    for at in part..edges.blocks.size by part_count {
+      offer_all(edges.blocks[at].edges, edit table)
+    }
+
     table
   })
 

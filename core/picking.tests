@@ -1,3 +1,4 @@
+import ./edges { blocks_of }
 import ./network { Link }
 import ./scanning { no_limit }
 
@@ -39,9 +40,12 @@ test "an infinite weight is still picked" {
 test "a pick has all of its position, and ties go by all of it" {
   positions: List<u32> = [4_000_000_000, 65_536, 65_535, 4_294_967_294]
   edges = Edges {
-    blocks: List.filled_by(4, at => [
-      Edge { key: 7, position: positions[at], from: 199, to: u32(at) },
-    ]),
+    blocks: blocks_of(List.filled_by(4, at => Edge {
+      key: 7,
+      position: positions[at],
+      from: 199,
+      to: u32(at),
+    })),
   }
 
   picks = pick_cheapest(edges, 200, Grain { table_bits: each(2, 16) })

@@ -2,7 +2,7 @@
 
 import masks
 import parallel
-import ./edges { Edge, Edges, Grain }
+import ./edges { Block, Edge, Edges, Grain }
 import ./giant
 import ./merging { Grouping }
 import ./network { Link, Problem, weight_of }
@@ -65,7 +65,7 @@ simd fn check_block(
   block: Size,
   grain: Grain,
   should_keep: fn(Size, Link) -> Bool,
-) -> List<Edge> fails Problem {
+) -> Block fails Problem {
   claim succeeds == network.are_sound(node_count, links.chunk_up_to(block, grain.block_size()))
   claim if fails problem {
     network.is_first_problem(
@@ -78,10 +78,22 @@ simd fn check_block(
 
   first = block * grain.block_size()
   part = links.chunk_up_to(block, grain.block_size())
-  select(part, first, (start, row) => {
-    network.check_links(node_count, row, start)
-    subsets.word_of(row, (at, link) => should_keep(start + at, link))
-  })
+  var found = List<Edge>()
+  found.reserve_exact(part.size / 4)
+  for start in 0..part.size by 64 {
+    invariant network.are_sound(node_count, part.first_items(start))
+    invariant every edge in found { first <= edge.position < first + part.size }
+
+    prefetch_after(part, start)
+    row = part[start..].first_items(64)
+    network.check_links(node_count, row, first + start)
+    word = subsets.word_of(row, (at, link) => should_keep(first + start + at, link))
+    add_row(edit found, row, first + start, word)
+  }
+
+  found.shrink_to_fit()
+  proof edges.input_block_is_block(grain, block, found)
+  Block.of(u32(first), found)
 }
 
 // The links within a limit that are between two groups. None of those may be lighter than
@@ -106,14 +118,15 @@ pub fn between(
     }
 
     edges.regroup_block(edit found, node => labels[node])
-    found
+    proof edges.input_block_is_block(grain, block, found)
+    Block.of(u32(first), found)
   })
 
   Edges { blocks }
 }
 
 simd fn select_outside(links: [Link], first: Size, lightest: F64, group: Subset) -> List<Edge> {
-  select(links, first, (_, row) => {
+  select(links, first, row => {
     var word = subsets.word_of(row, (_, link) => lightest <= link.weight)
 
     // Links are often listed by `from`, so it's the other end's bit that misses the cache.
@@ -130,35 +143,63 @@ simd fn select_outside(links: [Link], first: Size, lightest: F64, group: Subset)
 }
 
 simd fn select_within(links: [Link], first: Size, lightest: F64, heaviest: F64) -> List<Edge> {
-  select(links, first, (_, row) => {
+  select(links, first, row => {
     subsets.word_of(row, (_, link) => (lightest <= link.weight) & (link.weight <= heaviest))
   })
 }
 
-// Makes edges of some links of a block that starts at position `first`, apart from any from a node
-// to itself. `wanted` is given each row of 64 and its position, and returns a bit for each link.
-inline fn select<E>(
-  links: [Link],
-  first: Size,
-  wanted: fn(Size, [Link]) -> u64 fails E,
-) -> List<Edge> fails E {
-  require first + links.size < 1 << 32
+// Makes edges of some links of a block that starts at position `first`. `wanted` is given each row
+// of 64, and returns a bit for each link.
+inline fn select(links: [Link], first: Size, wanted: fn([Link]) -> u64) -> List<Edge> {
+  claim every edge in result { first <= edge.position < first + links.size }
 
   var found = List<Edge>()
   found.reserve_exact(links.size / 4)
   for start in 0..links.size by 64 {
     prefetch_after(links, start)
-    var word = wanted(first + start, links[start..].first_items(64))
-    while word != 0 {
-      index = start + masks.first_set_bit(word)
-      word = masks.clear_first_set_bit(word)
-      link = links[index]
-      if link.from != link.to { found.push(Edge.from_link(link, u32(first + index))) }
-    }
+    row = links[start..].first_items(64)
+    add_row(edit found, row, first + start, wanted(row))
   }
 
   found.shrink_to_fit()
   found
+}
+
+// The edge is one of these links, which start at position `first`, and isn't from a node to itself.
+spec fn is_among(edge: Edge, links: [Link], first: Int) -> Bool {
+  first <= edge.position < first + links.size
+    and edge == Edge.from_link(links[edge.position - first], edge.position)
+    and edge.from != edge.to
+}
+
+// Adds the links whose bits are set in `wanted`, apart from any from a node to itself.
+inline fn add_row(edit found: List<Edge>, row: [Link], first: Size, wanted: u64) {
+  require first + row.size < 1 << 32
+  claim every edge: Edge {
+    found.has(edge)
+      == ((old found).has(edge)
+        or (is_among(edge, row, first) and has_bit(wanted, edge.position - first)))
+  }
+
+  var word = wanted
+  while word != 0 {
+    invariant every at in 0..64 {
+      if has_bit(word, at) { has_bit(wanted, at) }
+    }
+
+    invariant every edge: Edge {
+      found.has(edge)
+        == ((old found).has(edge)
+          or (is_among(edge, row, first)
+            and has_bit(wanted, edge.position - first)
+            and not has_bit(word, edge.position - first)))
+    }
+
+    at = masks.first_set_bit(word)
+    word = masks.clear_first_set_bit(word)
+    link = row[at]
+    if link.from != link.to { found.push(Edge.from_link(link, u32(first + at))) }
+  }
 }
 
 // Asks for the row of links that's two after the one at `start`.

@@ -5,7 +5,7 @@ fn chain(size: Size, weight: F64) -> List<Link> {
 }
 
 fn ends(found: Edges) -> List<(u32, u32, u32)> {
-  found.blocks.flatten().map(edge => (edge.position, edge.from, edge.to))
+  found.blocks.flat_map(block => block.edges).map(edge => (edge.position, edge.from, edge.to))
 }
 
 test "a link from a node to itself is left out, and the others keep their positions" {

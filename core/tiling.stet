@@ -70,7 +70,7 @@ pub fn Tiling.contract(self, node_count: Size, links: [Link], grain: Grain) -> R
   claim if fails problem { network.is_first_problem(problem, node_count, links, 0) }
 
   var strays = scanning.checked_where(node_count, links, grain, (at, link) => @is_stray(at, link))
-  stubs = parallel.map(strays.blocks, block => @stubs_of(block))
+  stubs = parallel.map(strays.blocks, block => @stubs_of(block.edges))
   var tiles = parallel.filled_by(@count, home => {
     first = home << @shift
     tile.contract(
