@@ -54,12 +54,17 @@ pub type Block { pub readonly high_bits: u16, pub readonly edges: List<Edge> }
 // `position` is any that has the edges' high bits.
 pub fn Block.of(position: u32, take edges: List<Edge>) -> Block {
   proved require every edge in edges { edge.position >> 16 == position >> 16 }
+  claim result.edges == edges
 
   Block { high_bits: u16(position >> 16), edges }
 }
 
 // No edge has both ends in one group. The order of the edges means nothing.
 pub data Edges { blocks: List<Block> }
+
+pub spec fn Edges.has(self, edge: Edge) -> Bool {
+  any block in @blocks { block.edges.has(edge) }
+}
 
 // Divides edges into blocks, which are few if the edges are in order of position.
 pub fn blocks_of(edges: [Edge]) -> List<Block> {

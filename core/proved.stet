@@ -1,8 +1,9 @@
 // Laws of the order that every choice is made by. This file is only here for its proofs.
 
-import ./edges { Edge }
-import ./network { key_of }
+import ./edges { Edge, Grain }
+import ./network { Link, key_of }
 import ./picking { Pick }
+import ./scanning { Limit, block_start }
 
 // Of two different links, just one goes first. If they could tie, groups could pick a cycle, and
 // the answer could depend on which thread saw which link first.
@@ -32,4 +33,25 @@ pub proof fn picks_compare_as_edges_do(a: Edge, b: Edge) {
   require a.position != b.position, b.key < Int.max_value()
   claim Pick.of(a.key, a.position, a.to).is_before(Pick.of(b.key, b.position, b.to))
     == a.is_before(b)
+}
+
+// A stage leaves out the links that are past its limit. That can't change a pick, because each of
+// them comes after every link that's within it.
+pub proof fn links_past_a_limit_come_later(
+  limit: Limit,
+  grain: Grain,
+  links: [Link],
+  within: u32,
+  past: u32,
+) {
+  require within < links.size, past < links.size, not links[past].weight.is_nan()
+  require limit.admits(links[within].weight, block_start(within, grain))
+  require not limit.admits(links[past].weight, block_start(past, grain))
+  claim Edge.of(links, within).is_before(Edge.of(links, past))
+}
+
+// So a stage always has a link to work on.
+pub proof fn a_limit_admits_its_last_link(grain: Grain, links: [Link], last: u32) {
+  require last < links.size, not links[last].weight.is_nan()
+  claim Limit { last: Edge.of(links, last) }.admits(links[last].weight, block_start(last, grain))
 }

@@ -14,8 +14,20 @@ pub data Limit { last: Edge? }
 
 pub const no_limit = Limit { last: none }
 
+// Whether the limit takes in a link of this weight, from the block that starts at position `first`.
+pub spec fn Limit.admits(self, weight: F64, first: Int) -> Bool {
+  last = @last else return not weight.is_nan()
+  weight < weight_of(last.key) or (weight == weight_of(last.key) and first <= last.position)
+}
+
+pub spec fn block_start(position: Int, grain: Grain) -> Int {
+  position / grain.block_size() * grain.block_size()
+}
+
 // A link of the block at `first` is within the limit if it's no heavier than this.
 fn Limit.heaviest(self, first: Size) -> F64 {
+  claim every weight: F64 { (weight <= result) == @admits(weight, first) }
+
   last = @last else return F64.infinity()
   weight = weight_of(last.key)
   if first <= last.position {
@@ -32,6 +44,13 @@ fn Limit.heaviest(self, first: Size) -> F64 {
 pub fn checked(node_count: Size, links: [Link], limit: Limit, grain: Grain) -> Edges fails Problem {
   claim succeeds == network.are_sound(node_count, links)
   claim if fails problem { network.is_first_problem(problem, node_count, links, 0) }
+  claim if succeeds {
+    every edge: Edge {
+      result.has(edge)
+        == (is_among(edge, links, 0)
+          and limit.admits(links[edge.position].weight, block_start(edge.position, grain)))
+    }
+  }
 
   blocks = parallel.filled_by(links.size.ceil_div(grain.block_size()), block => {
     heaviest = limit.heaviest(block * grain.block_size())
@@ -76,13 +95,27 @@ simd fn check_block(
     )
   }
 
+  claim if succeeds {
+    every edge: Edge {
+      result.edges.has(edge)
+        == (is_among(edge, links, 0)
+          and edge.position / grain.block_size() == block
+          and should_keep(edge.position, links[edge.position]))
+    }
+  }
+
   first = block * grain.block_size()
   part = links.chunk_up_to(block, grain.block_size())
   var found = List<Edge>()
   found.reserve_exact(part.size / 4)
   for start in 0..part.size by 64 {
     invariant network.are_sound(node_count, part.first_items(start))
-    invariant every edge in found { first <= edge.position < first + part.size }
+    invariant every edge: Edge {
+      found.has(edge)
+        == (is_among(edge, part, first)
+          and edge.position < first + start
+          and should_keep(edge.position, part[edge.position - first]))
+    }
 
     prefetch_after(part, start)
     row = part[start..].first_items(64)
@@ -166,7 +199,7 @@ inline fn select(links: [Link], first: Size, wanted: fn([Link]) -> u64) -> List<
 }
 
 // The edge is one of these links, which start at position `first`, and isn't from a node to itself.
-spec fn is_among(edge: Edge, links: [Link], first: Int) -> Bool {
+pub spec fn is_among(edge: Edge, links: [Link], first: Int) -> Bool {
   first <= edge.position < first + links.size
     and edge == Edge.from_link(links[edge.position - first], edge.position)
     and edge.from != edge.to

@@ -26,9 +26,18 @@ simd fn fill<T: Plain>(edit words: [u64], items: [T], has: pure fn(T) -> Bool) {
 
 // A bit for each of the first 64 items, which is set if it passes a test.
 pub inline fn word_of<T: Plain>(items: [T], has: fn(Int, T) -> Bool) -> u64 {
+  claim every at in 0..64 {
+    has_bit(result, at) == (at < items.size and has(at, items[at]))
+  }
+
   if items.size >= 64 { return masks.bitmask_x64(at => has(at, items[at])) }
   var word: u64 = 0
-  for at, item in items { word |= u64(has(at, item)) << at }
+  for at, item in items {
+    invariant every bit in 0..64 { has_bit(word, bit) == (bit < at and has(bit, items[bit])) }
+
+    word |= u64(has(at, item)) << at
+  }
+
   word
 }
 
