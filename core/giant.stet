@@ -4,9 +4,18 @@
 
 import ./subsets { Subset }
 
+pub spec fn is_one_group(group: Subset, labels: [u32]) -> Bool {
+  every a in 0..labels.size {
+    every b in 0..labels.size {
+      if group.contains(a) and group.contains(b) { labels[a] == labels[b] }
+    }
+  }
+}
+
 // Returns none unless a sample says that the group has a good share of the nodes.
 pub fn largest_group(labels: [u32]) -> Subset? {
   require labels.size > 0
+  claim if result is some(group) { is_one_group(group, labels) }
 
   sample = List.filled_by(101, at => labels[at * labels.size / 101])
   commonest =

@@ -5,7 +5,7 @@ import parallel
 import ./edges { Block, Edge, Edges, Grain }
 import ./giant
 import ./merging { Grouping }
-import ./network { Link, Problem, weight_of }
+import ./network { Link, Problem, key_of, weight_of }
 import ./subsets { Subset }
 
 // The links up to `last` in the order of edges, and any that tie with it in its block. Going to the
@@ -138,19 +138,22 @@ pub fn between(
   limit: Limit,
   grain: Grain,
 ) -> Edges {
+  claim if network.are_sound(groups.labels.size, links) {
+    every edge: Edge {
+      result.has(edge)
+        == (is_between(edge, links, 0, groups.labels)
+          and lightest <= links[edge.position].weight
+          and limit.admits(links[edge.position].weight, block_start(edge.position, grain)))
+    }
+  }
+
   labels = groups.labels[..]
   largest = if limit.last is none { giant.largest_group(labels) } else { none }
   blocks = parallel.filled_by(links.size.ceil_div(grain.block_size()), block => {
     first = block * grain.block_size()
     part = links.chunk_up_to(block, grain.block_size())
     heaviest = limit.heaviest(first)
-    var found = if largest is some(inside) {
-      select_outside(part, first, lightest, inside)
-    } else {
-      select_within(part, first, lightest, heaviest)
-    }
-
-    edges.regroup_block(edit found, node => labels[node])
+    found = between_in(part, first, labels, largest, lightest, heaviest)
     proof edges.input_block_is_block(grain, block, found)
     Block.of(u32(first), found)
   })
@@ -158,44 +161,136 @@ pub fn between(
   Edges { blocks }
 }
 
-simd fn select_outside(links: [Link], first: Size, lightest: F64, group: Subset) -> List<Edge> {
-  select(links, first, row => {
-    var word = subsets.word_of(row, (_, link) => lightest <= link.weight)
-
-    // Links are often listed by `from`, so it's the other end's bit that misses the cache.
-    for link in row { group.words.prefetch(link.to / 64) }
-    var left = word
-    while left != 0 {
-      at = masks.first_set_bit(left)
-      left = masks.clear_first_set_bit(left)
-      word ^= (group.bits_from(row[at].from) & group.bits_from(row[at].to) & 1) <<% at
-    }
-
-    word
-  })
+// The edge stands for one of the links, and is between two of the groups that `labels` gives.
+pub spec fn is_between(edge: Edge, links: [Link], first: Int, labels: [u32]) -> Bool {
+  if not first <= edge.position < first + links.size { return false }
+  link = links[edge.position - first]
+  edge.key == key_of(link.weight)
+    and labels.get(link.from) == edge.from
+    and labels.get(link.to) == edge.to
+    and edge.from != edge.to
 }
 
-simd fn select_within(links: [Link], first: Size, lightest: F64, heaviest: F64) -> List<Edge> {
-  select(links, first, row => {
-    subsets.word_of(row, (_, link) => (lightest <= link.weight) & (link.weight <= heaviest))
-  })
-}
+// One block's part of `between`. `largest` is one of the groups, if there's no limit.
+inline fn between_in(
+  links: [Link],
+  first: Size,
+  labels: [u32],
+  largest: Subset?,
+  lightest: F64,
+  heaviest: F64,
+) -> List<Edge> {
+  proved require if largest is some(group) {
+    heaviest == F64.infinity() and giant.is_one_group(group, labels)
+  }
 
-// Makes edges of some links of a block that starts at position `first`. `wanted` is given each row
-// of 64, and returns a bit for each link.
-inline fn select(links: [Link], first: Size, wanted: fn([Link]) -> u64) -> List<Edge> {
   claim every edge in result { first <= edge.position < first + links.size }
+  claim if network.are_sound(labels.size, links) {
+    every edge: Edge {
+      result.has(edge)
+        == (is_between(edge, links, first, labels)
+          and lightest <= links[edge.position - first].weight <= heaviest)
+    }
+  }
+
+  var found = select(links, first, largest, lightest, heaviest)
+  spec selected = found
+  edges.regroup_block(edit found, node => labels[node])
+  prove if network.are_sound(labels.size, links) {
+    every edge: Edge {
+      if is_between(edge, links, first, labels)
+          and lightest <= links[edge.position - first].weight <= heaviest {
+        selected.has(Edge.from_link(links[edge.position - first], edge.position))
+          and found.has(edge)
+      }
+    }
+  }
+
+  found
+}
+
+// Makes edges of the wanted links of a block that starts at position `first`.
+simd fn select(
+  links: [Link],
+  first: Size,
+  largest: Subset?,
+  lightest: F64,
+  heaviest: F64,
+) -> List<Edge> {
+  claim every edge: Edge {
+    result.has(edge)
+      == (is_among(edge, links, first)
+        and is_wanted(links[edge.position - first], largest, lightest, heaviest))
+  }
 
   var found = List<Edge>()
   found.reserve_exact(links.size / 4)
   for start in 0..links.size by 64 {
+    invariant every edge: Edge {
+      found.has(edge)
+        == (is_among(edge, links, first)
+          and edge.position < first + start
+          and is_wanted(links[edge.position - first], largest, lightest, heaviest))
+    }
+
     prefetch_after(links, start)
     row = links[start..].first_items(64)
-    add_row(edit found, row, first + start, wanted(row))
+    wanted = if largest is some(group) {
+      outside_in(row, lightest, group)
+    } else {
+      subsets.word_of(row, (_, link) => (lightest <= link.weight) & (link.weight <= heaviest))
+    }
+
+    add_row(edit found, row, first + start, wanted)
   }
 
   found.shrink_to_fit()
   found
+}
+
+spec fn is_wanted(link: Link, largest: Subset?, lightest: F64, heaviest: F64) -> Bool {
+  if largest is some(group) {
+    is_outside(link, lightest, group)
+  } else {
+    lightest <= link.weight <= heaviest
+  }
+}
+
+spec fn is_outside(link: Link, lightest: F64, group: Subset) -> Bool {
+  lightest <= link.weight and not (group.contains(link.from) and group.contains(link.to))
+}
+
+inline fn outside_in(row: [Link], lightest: F64, group: Subset) -> u64 {
+  claim every at in 0..64 {
+    has_bit(result, at) == (at < row.size and is_outside(row[at], lightest, group))
+  }
+
+  var word = subsets.word_of(row, (_, link) => lightest <= link.weight)
+
+  // Links are often listed by `from`, so it's the other end's bit that misses the cache.
+  for link in row { group.words.prefetch(link.to / 64) }
+  var left = word
+  while left != 0 {
+    invariant every at in 0..64 {
+      if has_bit(left, at) {
+        has_bit(word, at) and at < row.size and lightest <= row[at].weight
+      } else {
+        has_bit(word, at) == (at < row.size and is_outside(row[at], lightest, group))
+      }
+    }
+
+    at = masks.first_set_bit(left)
+    left = masks.clear_first_set_bit(left)
+    spec was = word
+    word ^= (group.bits_from(row[at].from) & group.bits_from(row[at].to) & 1) <<% at
+    prove every bit in 0..64 {
+      has_bit(word, bit)
+        == (has_bit(was, bit)
+          != (bit == at and group.contains(row[at].from) and group.contains(row[at].to)))
+    }
+  }
+
+  word
 }
 
 // The edge is one of these links, which start at position `first`, and isn't from a node to itself.

@@ -5,21 +5,39 @@ import masks
 
 pub data Subset { words: List<u64> }
 
+pub spec fn Subset.contains(self, number: Int) -> Bool {
+  0 <= number < 64 * @words.size and has_bit(@words[number / 64], number % 64)
+}
+
 // How many words a thread takes at a time.
 const chunk_size = 1 << 9
 
 // Those indexes of `items` whose item passes a test.
 pub inline fn Subset.of<T: Plain>(items: [T], has: pure fn(T) -> Bool) -> Subset {
+  claim every at in 0..items.size { result.contains(at) == has(items[at]) }
+
   var words = List<u64>.filled(items.size.ceil_div(64), 0)
-  words.parallel_chunks(
-    chunk_size,
-    (start, edit chunk) => fill(edit chunk, items[64 * start..], has),
-  )
+  words.parallel_chunks(chunk_size, (start, edit chunk) => {
+    invariant every at in 0..min(64 * start, items.size) {
+      has_bit(words[at / 64], at % 64) == has(items[at])
+    }
+
+    fill(edit chunk, items[64 * start..], has)
+  })
+
   Subset { words }
 }
 
 simd fn fill<T: Plain>(edit words: [u64], items: [T], has: pure fn(T) -> Bool) {
+  claim every at in 0..min(64 * words.size, items.size) {
+    has_bit(words[at / 64], at % 64) == has(items[at])
+  }
+
   for at in 0..words.size {
+    invariant every done in 0..min(64 * at, items.size) {
+      has_bit(words[done / 64], done % 64) == has(items[done])
+    }
+
     words[at] = word_of(items[64 * at..], (_, item) => has(item))
   }
 }
