@@ -15,6 +15,11 @@ pub fn Edge.is_before(self, other: Edge) -> Bool {
   (@key < other.key) | ((@key == other.key) & (@position < other.position))
 }
 
+// An edge between the same groups makes a later one needless.
+pub spec fn Edge.stands_in_for(self, other: Edge) -> Bool {
+  @from == other.from and @to == other.to and not other.is_before(self)
+}
+
 pub fn sorted(edges: [Edge]) -> List<Edge> {
   sorting.order_of(edges.map(edge => edge.key), edges.map(edge => edge.position))
     .map(at => edges[at])
@@ -66,8 +71,21 @@ pub spec fn Edges.has(self, edge: Edge) -> Bool {
   any block in @blocks { block.edges.has(edge) }
 }
 
+// Puts the edges of all the lists into blocks.
+pub fn Edges.of_lists(lists: [List<Edge>]) -> Edges {
+  claim every edge: Edge {
+    result.has(edge) == any list in lists { list.has(edge) }
+  }
+
+  Edges { blocks: lists.flat_map(list => blocks_of(list)) }
+}
+
 // Divides edges into blocks, which are few if the edges are in order of position.
 pub fn blocks_of(edges: [Edge]) -> List<Block> {
+  claim every edge: Edge {
+    edges.has(edge) == any block in result { block.edges.has(edge) }
+  }
+
   edges.chunks_by(edge => edge.position >> 16).map(run => Block.of(run[0].position, copy run))
 }
 

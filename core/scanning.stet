@@ -346,23 +346,69 @@ pub fn has_few_pairs(link_count: Size, group_count: Size) -> Bool {
 // Of the links between two groups, only the cheapest can be chosen. This returns those, and a few
 // others, since each part of the input keeps its own cheapest in each direction.
 pub fn cheapest_by_pair(links: [Link], groups: Grouping) -> Edges {
+  claim if fits(links, groups.labels, groups.count) {
+    every edge: Edge {
+      if result.has(edge) { is_between(edge, links, 0, groups.labels) }
+    }
+  }
+
+  claim if fits(links, groups.labels, groups.count) {
+    every edge: Edge {
+      if is_between(edge, links, 0, groups.labels) {
+        any kept: Edge { result.has(kept) and kept.stands_in_for(edge) }
+      }
+    }
+  }
+
   part_size = links.size.ceil_div(part_count)
   parts = parallel.map(
     List.filled_by(links.size.ceil_div(part_size), part => part * part_size),
     first => cheapest_in(links[first..].first_items(part_size), first, groups.labels, groups.count),
   )
 
-  Edges { blocks: parts.flat_map(part => edges.blocks_of(part)) }
+  prove if fits(links, groups.labels, groups.count) {
+    every edge: Edge {
+      if is_between(edge, links, 0, groups.labels) {
+        any kept in parts[edge.position / part_size] { kept.stands_in_for(edge) }
+      }
+    }
+  }
+
+  Edges.of_lists(parts)
+}
+
+// The links are between nodes that have labels, and those are below `count`.
+pub spec fn fits(links: [Link], labels: [u32], count: Int) -> Bool {
+  network.are_sound(labels.size, links) and every label in labels { label < count }
 }
 
 simd fn cheapest_in(links: [Link], first: Size, labels: [u32], count: Size) -> List<Edge> {
   require count <= 1024
+  claim if fits(links, labels, count) {
+    every kept in result { is_between(kept, links, first, labels) }
+  }
+
+  claim if fits(links, labels, count) {
+    every edge: Edge {
+      if is_between(edge, links, first, labels) {
+        any kept in result { kept.stands_in_for(edge) }
+      }
+    }
+  }
 
   // No weight is at least NaN, so a pair's first link is always taken, even if it's infinite.
   var weights = List.filled(count * count, F64.nan()), indexes = List<u32>.filled(count * count, 0)
   for start in 0..links.size by 64 {
+    invariant if fits(links, labels, count) {
+      is_table(weights, indexes, links.first_items(start), labels, count)
+    }
+
     prefetch_after(links, start)
     for at, link in links[start..].first_items(64) {
+      invariant if fits(links, labels, count) {
+        is_table(weights, indexes, links[..start + at], labels, count)
+      }
+
       pair = labels[link.from] * count + labels[link.to]
       if not (link.weight >= weights[pair]) {
         (weights[pair], indexes[pair]) = (link.weight, u32(start + at))
@@ -372,11 +418,51 @@ simd fn cheapest_in(links: [Link], first: Size, labels: [u32], count: Size) -> L
 
   var cheapest = List<Edge>()
   for pair, weight in weights {
+    invariant every edge in cheapest {
+      first <= edge.position < first + links.size
+        and edge == Edge.from_link(links[edge.position - first], edge.position)
+    }
+
+    invariant every done in 0..pair {
+      weights[done].is_nan()
+        or (indexes[done] < links.size
+          and first + indexes[done] < 1 << 32
+          and cheapest.has(Edge.from_link(links[indexes[done]], u32(first + indexes[done]))))
+    }
+
     if weight.is_nan() { continue }
     cheapest.push(Edge.from_link(links[indexes[pair]], u32(first + indexes[pair])))
   }
 
   edges.regroup_block(edit cheapest, node => labels[node])
+  prove if fits(links, labels, count) {
+    every edge: Edge {
+      if is_between(edge, links, first, labels) {
+        any kept in cheapest { kept.stands_in_for(edge) }
+      }
+    }
+  }
+
   cheapest.sort_by_int(edge => Int(edge.position))
   cheapest
+}
+
+spec fn pair_of(link: Link, labels: [u32], count: Int) -> Int {
+  (labels.get(link.from) else 0) * count + (labels.get(link.to) else 0)
+}
+
+// Each pair of groups has the weight and the index of the first of its cheapest links, or NaN.
+spec fn is_table(weights: [F64], indexes: [u32], links: [Link], labels: [u32], count: Int) -> Bool {
+  weights.size == indexes.size
+    and (every pair, weight in weights {
+      weight.is_nan()
+        or (indexes[pair] < links.size
+          and links[indexes[pair]].weight == weight
+          and pair_of(links[indexes[pair]], labels, count) == pair)
+    })
+    and (every at, link in links {
+      pair = pair_of(link, labels, count)
+      0 <= pair < weights.size
+        and (weights[pair] < link.weight or (weights[pair] == link.weight and indexes[pair] <= at))
+    })
 }
