@@ -1,28 +1,121 @@
 // Sorts one thread's items into buckets, so that another thread can collect each bucket. That's how
 // threads write to places that the data picks, with no locks or atomics.
 
+part proofs/buckets
+
 pub type Buckets<T: Plain> { items: List<T>, starts: List<u32> }
 
-// A counting sort, which keeps the items' order within each bucket. `visit` is called twice, and
-// has to pass its function the same items both times, each with a bucket below `count`. There have
-// to be fewer than 2^32 of them. `filler` is only used to make the list.
-pub inline fn Buckets.of(count: Size, filler: T, visit: fn(fn(Int, T))) -> Buckets<T> {
+pub data Entry<T: Plain> { bucket: Int, item: T }
+
+// How many entries each source makes.
+pub type Sides = Int where 1 <= it <= 2
+
+// The entries that some sources make, in order.
+pub spec fn entries_of<S: Plain, T: Plain>(
+  sources: [S],
+  sides: Sides,
+  entry: fn(Size, S, Size) -> Entry<T>,
+) -> [Entry<T>] {
+  opaque
+
+  require sources.size <= 1 << 48
+  claim result.size == sources.size * sides
+  claim every at, source in sources {
+    identical(result[at * sides], entry(at, source, 0))
+      and (sides == 1 or identical(result[at * sides + 1], entry(at, source, 1)))
+  }
+
+  last = sources.last() else return []
+  at = sources.size - 1
+  entries_of(sources[..at], sides, entry)
+    + [entry(at, last, 0)]
+    + if sides == 2 { [entry(at, last, 1)] } else { [] }
+}
+
+pub spec fn items_in<T: Plain>(entries: [Entry<T>], bucket: Int) -> [T] {
+  entries.filter(entry => entry.bucket == bucket).map(entry => entry.item)
+}
+
+pub spec fn Buckets.contents(self, bucket: Int) -> [T] {
+  if 0 <= bucket < @starts.size - 1 and @starts[bucket] <= @starts[bucket + 1] <= @items.size {
+    @items[@starts[bucket]..@starts[bucket + 1]]
+  } else {
+    []
+  }
+}
+
+// A counting sort, which keeps the items' order within each bucket. `entry` is given a source's
+// index, the source and a side, and has to return a bucket below `count`. There have to be fewer
+// than 2^32 entries. `filler` is only used to make the list.
+pub inline fn Buckets.of<T: Plain, S: Plain>(
+  count: Size,
+  filler: T,
+  sources: [S],
+  sides: Sides,
+  entry: pure fn(Size, S, Size) -> Entry<T>,
+) -> Buckets<T> {
+  spec entries = entries_of(sources, sides, entry)
+
+  claim every bucket in 0..count {
+    identical(result.contents(bucket), items_in(entries, bucket))
+  }
+
   // The entry after a bucket's own becomes its start, and then moves to its end as the bucket
   // fills.
   var starts = List<u32>.filled(count + 2, 0)
-  visit((bucket, _) => { starts[bucket + 2] += 1 })
-  for at in 2..starts.size { starts[at] += starts[at - 1] }
-  var items = List.filled(starts[count + 1], filler)
-  visit((bucket, item) => {
-    edit next = starts[bucket + 1]
-    items[next] = item
-    next += 1
-  })
+  for at, source in sources {
+    invariant are_counts(starts, entries[..at * sides], count)
 
+    for side in 0..sides {
+      invariant are_counts(starts, entries[..at * sides + side], count)
+
+      prove identical(entries[at * sides + side], entry(at, source, side))
+      starts[Size(entry(at, source, side).bucket) + 2] += 1
+    }
+  }
+
+  spec counts = starts
+  for at in 2..starts.size {
+    invariant starts.size == counts.size and starts[at..] == counts[at..] and starts[0] == 0
+    invariant every bucket in 0..at - 1 { starts[bucket + 1] == start_of(entries, bucket) }
+
+    starts[at] += starts[at - 1]
+  }
+
+  var items = List.filled(starts[count + 1], filler)
+  for at, source in sources {
+    invariant is_filled(items, starts, entries, at * sides, count)
+
+    for side in 0..sides {
+      invariant is_filled(items, starts, entries, at * sides + side, count)
+
+      Entry { bucket, item } = entry(at, source, side)
+      prove identical(entries[at * sides + side], Entry { bucket, item })
+      spec (items_before, starts_before) = (items, starts)
+      edit next = starts[bucket + 1]
+      items[next] = item
+      next += 1
+      proof one_more_is_filed(
+        items_before,
+        starts_before,
+        items,
+        starts,
+        entries,
+        at * sides + side,
+        count,
+      )
+    }
+  }
+
+  proof all_are_filed(items, starts, entries, count)
   Buckets { items, starts }
 }
 
-pub fn Buckets.get(self, bucket: Size) -> [T] { @items[@starts[bucket]..@starts[bucket + 1]] }
+pub fn Buckets.get(self, bucket: Size) -> [T] {
+  claim identical(result, @contents(bucket))
+
+  @items[@starts[bucket]..@starts[bucket + 1]]
+}
 
 // Visits the items that every one of `filed` has in a bucket, each with the index of its Buckets.
 pub inline fn each_in<T: Plain>(filed: [Buckets<T>], bucket: Size, visit: fn(Int, T)) {

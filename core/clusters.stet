@@ -1,8 +1,8 @@
 // Cuts a history of merges into clusters.
 
 import parallel
-import ./buckets { Buckets }
-import ./edges { Grain }
+import ./buckets { Buckets, Entry }
+import ./edges { Grain, Shift }
 import ./history { Merge }
 
 // `labels[node]` is the node's cluster. They're numbered from 0, in order of their lowest nodes.
@@ -43,13 +43,22 @@ inline fn members_of(labels: [u32], count: Size, bits: Int) -> List<List<u32>> {
   members
 }
 
-inline fn file_members(labels: [u32], count: Size, bits: Int) -> Buckets<Member> {
-  Buckets.of(count.ceil_div(1 << bits), Member { node: 0, cluster: 0 }, add => {
-    for at, label in labels {
+type Bits = Int where 0 <= it <= 16
+
+inline fn file_members(labels: [u32], count: Size, bits: Bits) -> Buckets<Member> {
+  Buckets.of(
+    count.ceil_div(1 << bits),
+    Member { node: 0, cluster: 0 },
+    labels,
+    1,
+    (at, label, _) => {
       labels.prefetch(at + 512)
-      add(Int(label) >> bits, Member { node: u16(at), cluster: u16(Int(label) % (1 << bits)) })
-    }
-  })
+      Entry {
+        bucket: Int(label) >> bits,
+        item: Member { node: u16.wrap(at), cluster: u16(Int(label) % (1 << bits)) },
+      }
+    },
+  )
 }
 
 // A node whose cluster was absorbed, and the lower node that absorbed it.
@@ -90,13 +99,12 @@ pub fn after(node_count: Size, merges: [Merge], grain: Grain) -> Clusters {
   Clusters { labels, count }
 }
 
-simd fn file(merges: [Merge], shift: Int, count: Size) -> Buckets<Absorption> {
-  require 0 <= shift < 32
-
-  Buckets.of(count, Absorption { node: 0, parent: 0 }, add => {
-    for at, merge in merges {
-      merges.prefetch(at + 96)
-      add(Int(merge.absorbed) >> shift, Absorption { node: merge.absorbed, parent: merge.kept })
+simd fn file(merges: [Merge], shift: Shift, count: Size) -> Buckets<Absorption> {
+  Buckets.of(count, Absorption { node: 0, parent: 0 }, merges, 1, (at, merge, _) => {
+    merges.prefetch(at + 96)
+    Entry {
+      bucket: Int(merge.absorbed) >> shift,
+      item: Absorption { node: merge.absorbed, parent: merge.kept },
     }
   })
 }

@@ -4,11 +4,11 @@ import ../tests/plain
 import ../tests/samples { Shape, Weights }
 
 type Label = u32 where it < 11
-type Bits = Int where 0 <= it <= 4
+type FewBits = Int where 0 <= it <= 4
 
 test "each cluster lists its nodes in order, however the work is divided" (
   drawn: List<Label>,
-  bits: Bits,
+  bits: FewBits,
 ) {
   labels = drawn.map(label => u32(label))
   var expected = List.filled(11, List<u32>())

@@ -47,8 +47,11 @@ pub proof fn input_block_is_block(grain: Grain, block: Int, edges: [Edge]) {
   claim every edge in edges { edge.position >> 16 == first >> 16 } by { cases grain.block_bits }
 }
 
+// A node's tile is its number without this many of its low bits.
+pub type Shift = Int where 0 <= it < 32
+
 // Tiles are made larger if there would be over a thousand, since work is filed by tile.
-pub fn Grain.tile_shift(self, node_count: Size) -> Size {
+pub fn Grain.tile_shift(self, node_count: Size) -> Shift {
   max(@tile_bits, node_count.bit_width() - 10)
 }
 

@@ -5,8 +5,8 @@
 
 import parallel
 import ./boruvka { Chosen }
-import ./buckets { Buckets }
-import ./edges { Grain }
+import ./buckets { Buckets, Entry }
+import ./edges { Grain, Shift }
 import ./network { Link }
 import ./replay { DisjointSets, Pending }
 import ./runs { Run, Splitters }
@@ -79,27 +79,11 @@ fn replay_tiles(
   links: [Link],
   take chosen: Chosen,
   splitters: Splitters,
-  shift: Size,
+  shift: Shift,
   edit entries: [u32],
 ) -> List<Run> {
   tile_count = chosen.in_tiles.size
-  filed = parallel.map(chosen.others, batch => {
-    ends = batch.map(at => (links[at].from, links[at].to))
-    Buckets.of(
-      tile_count,
-      Touch { position: 0, node: 0, is_from: false, is_border: false },
-      add => {
-        for at, (from, to) in ends {
-          is_border = from >> shift != to >> shift
-          add(from >> shift, Touch { position: batch[at], node: from, is_from: true, is_border })
-          if is_border {
-            add(to >> shift, Touch { position: batch[at], node: to, is_from: false, is_border })
-          }
-        }
-      },
-    )
-  })
-
+  filed = parallel.map(chosen.others, batch => file_touches(links, batch, shift, tile_count))
   var in_tiles = take chosen.in_tiles
   var tile_runs = List.filled(tile_count, Run { merges: [], starts: [] })
   parallel.each_index(tile_count, tile => {
@@ -120,6 +104,20 @@ fn replay_tiles(
 
 // One end of a chosen link. `is_border` says that the other end is in another tile.
 data Touch { position: u32, node: u32, is_from: Bool, is_border: Bool }
+
+// Files both ends of each link by tile, but leaves out a `to` that's in the tile of its `from`.
+fn file_touches(links: [Link], batch: [u32], shift: Shift, tile_count: Size) -> Buckets<Touch> {
+  ends = batch.map(at => (at, links[at].from, links[at].to))
+  filler = Touch { position: 0, node: 0, is_from: false, is_border: false }
+  Buckets.of(tile_count + 1, filler, ends, 2, (_, (position, from, to), side) => {
+    (node, is_from) = (if side == 0 { from } else { to }, side == 0)
+    is_border = from >> shift != to >> shift
+    Entry {
+      bucket: if is_from or is_border { Int(node >> shift) } else { tile_count },
+      item: Touch { position, node, is_from, is_border },
+    }
+  })
+}
 
 // Divides the batches into groups that each have about `size` links.
 fn joined(batches: [List<u32>], size: Size) -> List<[List<u32>]> {

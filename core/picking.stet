@@ -5,7 +5,7 @@
 // filed under it. So one thread alone writes each group's pick, and its table stays in the cache.
 
 import parallel
-import ./buckets { Buckets }
+import ./buckets { Buckets, Entry }
 import ./edges { Edge, Edges, Grain }
 
 // The cheapest edge that a group has been offered. `rest` has that edge's position, above the group
@@ -84,18 +84,16 @@ simd fn offer_all(block: [Edge], edit picks: [Pick]) {
   }
 }
 
+type RangeBits = Int where 0 <= it <= 16
+
 // An offer is a pick whose top 16 bits say which group of the range it's for. Those would be the
 // position's high bits, which all the edges of a block share.
-simd fn file_offers(block: [Edge], shift: Int, range_count: Size) -> Buckets<Pick> {
-  require 0 <= shift <= 16
-
+simd fn file_offers(block: [Edge], shift: RangeBits, range_count: Size) -> Buckets<Pick> {
   mask = (u32(1) << shift) - 1
-  Buckets.of(range_count, no_pick(0), add => {
-    for at, edge in block {
-      block.prefetch(at + 64)
-      add(Int(edge.from) >> shift, offer(edge, edge.from & mask, edge.to))
-      add(Int(edge.to) >> shift, offer(edge, edge.to & mask, edge.from))
-    }
+  Buckets.of(range_count, no_pick(0), block, 2, (at, edge, side) => {
+    if side == 0 { block.prefetch(at + 64) }
+    (group, target) = if side == 0 { (edge.from, edge.to) } else { (edge.to, edge.from) }
+    Entry { bucket: Int(group) >> shift, item: offer(edge, group & mask, target) }
   })
 }
 

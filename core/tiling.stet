@@ -6,8 +6,8 @@
 // itself, straight from the input. The other links are strays.
 
 import parallel
-import ./buckets { Buckets }
-import ./edges { Edge, Edges, Grain }
+import ./buckets { Buckets, Entry }
+import ./edges { Edge, Edges, Grain, Shift }
 import ./network { Link, Problem }
 import ./sampling
 import ./scanning
@@ -16,7 +16,7 @@ import ./tile { Stub }
 // The input is divided into pieces of 2^piece_bits links. Each has a home, which is the tile that
 // its links probably belong to, and `pieces` has them by their homes.
 pub type Tiling {
-  pub readonly shift: Int where 0 <= it < 32,
+  pub readonly shift: Shift,
   count: Size,
   piece_bits: Int where 0 <= it <= 16,
   homes: List<u32>,
@@ -42,8 +42,9 @@ pub fn Tiling.of(node_count: Size, links: [Link], grain: Grain) -> Tiling? {
     min(own[own.size / 2].from >> shift, u32(count - 1))
   })
 
-  pieces = Buckets.of(count, u32(0), add => {
-    for piece, home in homes { add(home, u32(piece)) }
+  pieces = Buckets.of(count, u32(0), homes, 1, (piece, home, _) => Entry {
+    bucket: home,
+    item: u32.wrap(piece),
   })
 
   for home in 0..count {
@@ -99,11 +100,8 @@ pub fn Tiling.contract(self, node_count: Size, links: [Link], grain: Grain) -> R
 }
 
 fn Tiling.stubs_of(self, strays: [Edge]) -> Buckets<Stub> {
-  Buckets.of(@count, Stub { node: 0, position: 0, key: 0 }, add => {
-    for edge in strays {
-      for node in [edge.from, edge.to] {
-        add(node >> @shift, Stub { node, position: edge.position, key: edge.key })
-      }
-    }
+  Buckets.of(@count, Stub { node: 0, position: 0, key: 0 }, strays, 2, (_, edge, side) => {
+    node = if side == 0 { edge.from } else { edge.to }
+    Entry { bucket: node >> @shift, item: Stub { node, position: edge.position, key: edge.key } }
   })
 }
