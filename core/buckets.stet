@@ -25,6 +25,13 @@ pub spec fn entries_of<S: Plain, T: Plain>(
       and (sides == 1 or identical(result[at * sides + 1], entry(at, source, 1)))
   }
 
+  claim every made in result {
+    any at, source in sources {
+      identical(made, entry(at, source, 0))
+        or (sides == 2 and identical(made, entry(at, source, 1)))
+    }
+  }
+
   last = sources.last() else return []
   at = sources.size - 1
   entries_of(sources[..at], sides, entry)
@@ -44,6 +51,10 @@ pub spec fn Buckets.contents(self, bucket: Int) -> [T] {
   }
 }
 
+pub spec fn Buckets.holds(self, entry: Entry<T>) -> Bool {
+  any item in @contents(entry.bucket) { identical(item, entry.item) }
+}
+
 // A counting sort, which keeps the items' order within each bucket. `entry` is given a source's
 // index, the source and a side, and has to return a bucket below `count`. There have to be fewer
 // than 2^32 entries. `filler` is only used to make the list.
@@ -58,6 +69,13 @@ pub inline fn Buckets.of<T: Plain, S: Plain>(
 
   claim every bucket in 0..count {
     identical(result.contents(bucket), items_in(entries, bucket))
+  }
+
+  claim every made in entries { 0 <= made.bucket < count and result.holds(made) }
+  claim every bucket in 0..count {
+    every item in result.contents(bucket) {
+      any made in entries { made.bucket == bucket and identical(made.item, item) }
+    }
   }
 
   // The entry after a bucket's own becomes its start, and then moves to its end as the bucket
@@ -128,4 +146,11 @@ pub inline fn each_in<T: Plain>(filed: [Buckets<T>], bucket: Size, visit: fn(Int
       visit(index, item)
     }
   }
+}
+
+// The bucket that a pass over `filed` reads after this one. A bucket is too short for the processor
+// to read ahead, so the pass should ask for each item of it early.
+pub inline fn next_in<T: Plain>(filed: [Buckets<T>], index: Size, bucket: Size) -> [T] {
+  filed[min(index + 4, filed.size - 1)].starts.prefetch(bucket)
+  filed[min(index + 1, filed.size - 1)].get(bucket)
 }

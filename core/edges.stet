@@ -119,7 +119,11 @@ fn Block.up_to(self, last: Edge) -> Block {
   Block { high_bits: @high_bits, edges: passed[..kept].map(at => @edges[at]) }
 }
 
-pub fn Edges.count(self) -> Size { @blocks.sum(block => block.edges.size) }
+pub fn Edges.count(self) -> Size {
+  claim (result == 0) == every block in @blocks { block.edges.is_empty() }
+
+  @blocks.sum(block => block.edges.size)
+}
 
 // Returns a copy of about the `wanted` lightest edges, and at least one.
 pub fn Edges.lightest(self, wanted: Size) -> Edges {
