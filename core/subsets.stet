@@ -1,6 +1,8 @@
 // A subset of the numbers below some count, in one bit for each. That fits in the cache where a
 // table of numbers wouldn't.
 
+part proofs/subsets
+
 import masks
 
 pub data Subset { words: List<u64> }
@@ -63,17 +65,56 @@ pub fn Subset.empty(count: Size) -> Subset { Subset { words: List.filled(count.c
 
 pub fn Subset.add(edit self, number: u32) { @words[number / 64] |= u64(1) << (number % 64) }
 
-pub fn Subset.has(self, number: u32) -> Bool { @bits_from(number) & 1 == 1 }
+pub fn Subset.has(self, number: u32) -> Bool {
+  claim result == @contains(number)
+
+  @bits_from(number) & 1 == 1
+}
 
 // The lowest bit is the number's own.
 pub fn Subset.bits_from(self, number: u32) -> u64 { @words[number / 64] >> (number % 64) }
 
 // A subset that can say at once how many of its members are below a number.
 pub type Ranked { pub readonly members: Subset, pub readonly count: Size, before: List<u32> }
+  claim @before.size == @members.words.size and @count == ones_before(@members.words, @before.size)
+  claim every at, ones in @before { ones == ones_before(@members.words, at) }
+
+spec fn ones_before(words: [u64], end: Int) -> Int {
+  if 0 < end <= words.size { ones_before(words, end - 1) + words[end - 1].count_ones() } else { 0 }
+}
+
+spec fn ones_below(word: u64, bit: Int) -> Int {
+  require 0 <= bit < 64
+
+  (word & ((u64(1) << bit) - 1)).count_ones()
+}
+
+// How many members are below a number.
+pub spec fn Ranked.place_of(self, number: Int) -> Int {
+  opaque
+  if not 0 <= number < 64 * @members.words.size { return 0 }
+  ones_before(@members.words, number / 64) + ones_below(@members.words[number / 64], number % 64)
+}
+
+// Members have different places, which are below the count.
+pub spec fn Ranked.has_places(self) -> Bool {
+  every number: u32 {
+    if @members.contains(number) {
+      0 <= @place_of(number) < @count and every lower: u32 {
+        if lower < number and @members.contains(lower) { @place_of(lower) < @place_of(number) }
+      }
+    }
+  }
+}
 
 pub simd fn Subset.ranked(take self) -> Ranked {
+  claim result.members == self
+
   var before = List<u32>.filled(@words.size, 0), count = 0
   for at, word in @words {
+    invariant before.size == @words.size and count == ones_before(@words, at)
+    invariant every done in 0..at { before[done] == ones_before(@words, done) }
+
     before[at] = u32(count)
     count += word.count_ones()
   }
@@ -82,6 +123,8 @@ pub simd fn Subset.ranked(take self) -> Ranked {
 }
 
 pub inline fn Ranked.rank(self, number: u32) -> u32 {
+  claim result == @place_of(number)
+
   below = @members.words[number / 64] & ((u64(1) << (number % 64)) - 1)
   @before[number / 64] + u32(below.count_ones())
 }

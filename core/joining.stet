@@ -1,0 +1,112 @@
+// What it means for links to join two nodes. This file has no code, and only claims use it.
+
+import ./network { Link }
+
+// The name of a node's cluster, which is the lowest node that the links join it to. Each link in
+// turn gives the clusters at its ends the lower of their names.
+pub spec fn name_of(links: [Link], node: u32) -> u32 {
+  opaque
+
+  claim result <= node
+
+  last = links.last() else return node
+  earlier = links[..links.size - 1]
+  (one, other) = (name_of(earlier, last.from), name_of(earlier, last.to))
+  if name_of(earlier, node) == max(one, other) { min(one, other) } else { name_of(earlier, node) }
+}
+
+pub spec fn are_joined(links: [Link], one: u32, other: u32) -> Bool {
+  name_of(links, one) == name_of(links, other)
+}
+
+// The links join the ends of every one of the others.
+pub spec fn spans(links: [Link], others: [Link]) -> Bool {
+  every other in others { are_joined(links, other.from, other.to) }
+}
+
+// The next two lemmas show that `are_joined` means what it says. A link's ends are joined, and no
+// nodes are joined that needn't be.
+pub proof fn links_join_their_ends(links: [Link]) {
+  claim spans(links, links)
+
+  if links.size > 0 { links_join_their_ends(links[..links.size - 1]) }
+}
+
+// Any coloring that gives each link's ends one color gives each cluster one color.
+pub proof fn clusters_have_one_color(links: [Link], color: fn(u32) -> Int) {
+  require every link in links { color(link.from) == color(link.to) }
+  claim every node: u32 { color(name_of(links, node)) == color(node) }
+
+  if links.size > 0 { clusters_have_one_color(links[..links.size - 1], color) }
+}
+
+pub proof fn names_name_themselves(links: [Link]) {
+  claim every node: u32 { name_of(links, name_of(links, node)) == name_of(links, node) }
+
+  if links.size > 0 { names_name_themselves(links[..links.size - 1]) }
+}
+
+pub proof fn spanning_joins_as_much(links: [Link], others: [Link]) {
+  require spans(links, others)
+  claim every node: u32 {
+    name_of(links, name_of(others, node)) == name_of(links, node)
+  }
+
+  clusters_have_one_color(others, node => Int(name_of(links, node)))
+}
+
+pub proof fn more_links_join_as_much(links: [Link], fewer: [Link]) {
+  require every link in fewer {
+    any other in links { other.from == link.from and other.to == link.to }
+  }
+
+  claim spans(links, fewer)
+  claim every node: u32 { name_of(links, name_of(fewer, node)) == name_of(links, node) }
+
+  links_join_their_ends(links)
+  spanning_joins_as_much(links, fewer)
+}
+
+// A list of parents, as links from each index to its parent.
+spec fn hooks_of(parents: [u32]) -> [Link] {
+  require parents.size <= 1 << 32
+  claim result.size == parents.size
+  claim every at, parent in parents { result[at].from == u32.wrap(at) and result[at].to == parent }
+
+  last = parents.last() else return []
+  hooks_of(parents[..parents.size - 1])
+    + [Link { from: u32(parents.size - 1), to: last, weight: 0.0 }]
+}
+
+// Names the tree of parents that a group is in.
+pub spec fn tree_of(parents: [u32], group: u32) -> u32 {
+  opaque
+  if parents.size > 1 << 32 { 0 } else { name_of(hooks_of(parents), group) }
+}
+
+pub proof fn parents_share_trees(parents: [u32]) {
+  require parents.size <= 1 << 32
+  claim every group, parent in parents { tree_of(parents, parent) == tree_of(parents, u32(group)) }
+
+  links_join_their_ends(hooks_of(parents))
+  prove every group, parent in parents {
+    are_joined(hooks_of(parents), hooks_of(parents)[group].from, parent)
+  }
+}
+
+pub proof fn trees_have_one_color(parents: [u32], color: fn(u32) -> Int) {
+  require parents.size <= 1 << 32,
+    every group, parent in parents { color(parent) == color(u32(group)) }
+  claim every group: u32 { color(tree_of(parents, group)) == color(group) }
+
+  clusters_have_one_color(hooks_of(parents), color)
+}
+
+// Groups only get the same label if they're in the same tree.
+pub spec fn stay_in_trees(labels: [u32], parents: [u32]) -> Bool {
+  labels.size == parents.size <= 1 << 32 and every one, label in labels {
+    every other in 0..labels.size {
+      label != labels[other] or tree_of(parents, u32(one)) == tree_of(parents, u32(other))
+    }
+  }
+}
