@@ -8,9 +8,11 @@
 // A local network goes another way, and has most of its rounds inside its tiles.
 
 import ./edges { Edge, Edges, Grain }
+import ./joining
 import ./merging { Grouping, Merged }
 import ./network { Link, Problem, weight_of }
 import ./picking
+import ./progress { View, positions_in }
 import ./sampling
 import ./scanning { Limit, no_limit }
 import ./tiling { Remainder, Tiling }
@@ -31,34 +33,40 @@ pub fn choose_links(node_count: Size, links: [Link], grain: Grain) -> Chosen fai
   Remainder { edges: left, group_count, chosen: in_tiles } =
     tiled.contract(node_count, links, grain)
   var others = List<List<u32>>()
-  _ = contract(left, group_count, grain, edit others)
+  _ = contract(left, group_count, grain, edit others, proof_only(View.of(node_count, links)))
   Chosen { in_tiles, others }
 }
 
 fn choose_in_stages(node_count: Size, links: [Link], grain: Grain) -> List<List<u32>>
     fails Problem {
+  proved require node_count < 1 << 32 and links.size < 1 << 32
   claim succeeds == network.are_sound(node_count, links)
   claim if fails problem { network.is_first_problem(problem, node_count, links, 0) }
+  claim if succeeds { joining.is_cheapest_forest(links, positions_in(result)) }
 
   var chosen = List<List<u32>>()
+  spec start = View.of(node_count, links)
+  proof progress.nothing_chosen_is_right(start, positions_in(chosen))
   wanted = stage_size(node_count, links.size)
   if not is_crowded(links.size, wanted) {
-    _ = contract(
-      scanning.checked(node_count, links, no_limit, grain),
-      node_count,
-      grain,
-      edit chosen,
-    )
+    all = scanning.checked(node_count, links, no_limit, grain)
+    proof progress.stage_fits(start, all, no_limit, grain)
+    finish(all, node_count, grain, edit chosen, proof_only(start))
     return chosen
   }
 
   // These stages are `contract`'s steps, but they read the input, so most links are never copied.
-  sample = sampling.sorted_sample(links.size, 4096, at => Edge.of(links, at))
+  sample = edges.sorted(sampling.indexes(links.size, 4096).map(at => Edge.of(links, at)))
   pivot = sample[wanted * sample.size / links.size]
   light = scanning.checked(node_count, links, Limit { last: pivot }, grain)
-  var groups = settle(light, node_count, grain, edit chosen)
+  prove every edge in sample { edge.has_weight() }
+  spec stage = light
+  proof progress.stage_fits(start, stage, Limit { last: pivot }, grain)
+  var groups = settle(light, node_count, grain, edit chosen, proof_only(start))
+  proof progress.stage_leaves_heavier(start, stage, pivot, grain, groups)
+  prove identical(start.after(groups), View { links, groups: groups.labels })
   last = run_stages(links, sample, pivot, edit groups, grain, edit chosen)
-  _ = contract(last, groups.count, grain, edit chosen)
+  finish(last, groups.count, grain, edit chosen, proof_only(View { links, groups: groups.labels }))
   chosen
 }
 
@@ -72,25 +80,53 @@ fn run_stages(
   grain: Grain,
   edit chosen: List<List<u32>>,
 ) -> Edges {
+  proved require View { links, groups: groups.labels }.is_whole() and groups.is_valid()
+  proved require View { links, groups: groups.labels }.is_right(positions_in(chosen))
+  proved require View { links, groups: groups.labels }.starts_at(weight_of(settled.key))
+  proved require every edge in sample { edge.has_weight() }
+  claim View { links, groups: groups.labels }.is_whole()
+  claim View { links, groups: groups.labels }.is_right(positions_in(chosen))
+  claim View { links, groups: groups.labels }.is_all_in(result)
+
   stride = links.size / sample.size
   var lightest = weight_of(settled.key), left_before = links.size, scale = 1
   loop {
+    spec view = View { links, groups: groups.labels }
+
+    invariant view.is_whole()
+      and groups.is_valid()
+      and view.is_right(positions_in(chosen))
+      and view.starts_at(lightest)
+
     outgoing = sample.filter(edge => groups.labels[edge.from] != groups.labels[edge.to])
     left = outgoing.size * stride
     if left > left_before / 2 and left_before < links.size { scale *= 2 }
     wanted = scale * stage_size(groups.count, links.size)
     if not is_crowded(left, wanted) {
-      return scanning.between(links, groups, lightest, no_limit, grain)
+      rest = scanning.between(links, groups, lightest, no_limit, grain)
+      proof progress.stage_fits(view, rest, no_limit, grain)
+      return rest
     }
 
     if scanning.has_few_pairs(links.size, groups.count) {
-      return scanning.cheapest_by_pair(links, groups)
+      rest = scanning.cheapest_by_pair(links, groups)
+      proof progress.pairs_cover_all(view, rest)
+      return rest
     }
 
     pivot = outgoing[wanted / stride]
     light = scanning.between(links, groups, lightest, Limit { last: pivot }, grain)
-    next = settle(light, groups.count, grain, edit chosen)
+    spec stage = light
+    proof progress.stage_fits(view, stage, Limit { last: pivot }, grain)
+    next = settle(light, groups.count, grain, edit chosen, proof_only(view))
+    proof progress.stage_leaves_heavier(view, stage, pivot, grain, next)
+    spec before = groups
     groups = groups.then(next)
+    prove every node, label in groups.labels {
+      label == groups.apply(u32(node)) and before.labels[node] == before.apply(u32(node))
+    }
+
+    prove identical(view.after(next), View { links, groups: groups.labels })
     (lightest, left_before) = (weight_of(pivot.key), left)
   }
 }
@@ -106,29 +142,70 @@ fn light_count(group_count: Size) -> Size { group_count + group_count / 2 }
 
 fn is_crowded(edge_count: Size, wanted: Size) -> Bool { edge_count > 2 * wanted }
 
+// Chooses the rest of the forest from the last edges that are left.
+fn finish(
+  take edges: Edges,
+  group_count: Size,
+  grain: Grain,
+  edit chosen: List<List<u32>>,
+  view: ProofOnly<View>,
+) {
+  proved require view.is_whole() and view.is_all_in(edges) and view.is_right(positions_in(chosen))
+  claim joining.is_cheapest_forest(view.links, positions_in(chosen))
+
+  spec all = edges
+  proof progress.all_edges_fit(view, all)
+  _steps = contract(edges, group_count, grain, edit chosen, view)
+  proof progress.forest_is_done(view, all, _steps, positions_in(chosen))
+}
+
 // Merges groups until no edge is left, and returns each step's merges.
 fn contract(
   take edges: Edges,
   start_count: Size,
   grain: Grain,
   edit chosen: List<List<u32>>,
+  view: ProofOnly<View>,
 ) -> List<Merged> {
+  proved require view.is_whole() and view.fits(edges) and view.is_right(positions_in(chosen))
+  claim merging.are_steps(result, start_count)
+  claim view.through(result).is_right(positions_in(chosen))
+    and view.through(result).has_absorbed(edges)
+
+  spec all = edges
   var steps = List<Merged>(), group_count = start_count, scale = 1
   while edges.count() > 0 {
+    spec now = view.through(steps)
+
+    invariant now.fits(edges) and now.is_right(positions_in(chosen))
+    invariant merging.are_steps(steps, start_count)
+      and group_count <= (steps.last()?.grouping.count else start_count)
+    invariant every edge: Edge {
+      if all.has(edge) and now.is_between_groups(edge.position) {
+        edges.has(now.edge_at(edge.position))
+      }
+    }
+
     edge_count = edges.count()
     wanted = scale * light_count(group_count)
     should_wait = is_crowded(edge_count, wanted)
     step = if should_wait {
+      light = edges.lightest(wanted)
+      proof progress.lightest_edges_fit(now, edges, light)
+
       // allow(may-not-terminate): `settle` at least halves the groups before it calls back.
-      grouping = settle(edges.lightest(wanted), group_count, grain, edit chosen)
+      grouping = settle(light, group_count, grain, edit chosen, proof_only(now))
       Merged { active_count: grouping.count, grouping }
     } else {
-      run_round(edges, group_count, grain, edit chosen)
+      run_round(edges, group_count, grain, edit chosen, proof_only(now))
     }
 
+    spec (before, next) = (edges, now.after(step.grouping))
     edges.relabel(step.grouping.labels)
+    proof progress.relabeled_edges_fit(now, before, edges, step.grouping)
     group_count = step.active_count
     steps.push(step)
+    prove identical(view.through(steps), next)
 
     // Light edges may do little, as when they repeat each other. Taking twice as many each time
     // keeps that from costing a pass over all the edges for every few of them.
@@ -145,11 +222,21 @@ fn settle(
   group_count: Size,
   grain: Grain,
   edit chosen: List<List<u32>>,
+  view: ProofOnly<View>,
 ) -> Grouping {
-  first = run_round(light, group_count, grain, edit chosen)
+  proved require view.is_whole() and view.fits(light) and view.is_right(positions_in(chosen))
+  claim result.is_valid() and result.labels.size == group_count
+  claim view.after(result).is_right(positions_in(chosen)) and view.after(result).has_absorbed(light)
+
+  first = run_round(light, group_count, grain, edit chosen, view)
+  spec (before, next) = (light, view.after(first.grouping))
   light.relabel(first.grouping.labels)
-  later = contract(light, first.active_count, grain, edit chosen)
-  merging.combine(first, later)
+  proof progress.relabeled_edges_fit(view, before, light, first.grouping)
+  later = contract(light, first.active_count, grain, edit chosen, proof_only(next))
+  spec last = next.through(later)
+  grouping = merging.combine(first, later)
+  prove identical(view.after(grouping), last)
+  grouping
 }
 
 fn run_round(
@@ -157,6 +244,23 @@ fn run_round(
   group_count: Size,
   grain: Grain,
   edit chosen: List<List<u32>>,
+  view: ProofOnly<View>,
 ) -> Merged {
-  merging.merge(picking.pick_cheapest(edges, group_count, grain), edit chosen)
+  proved require view.is_whole() and view.fits(edges) and view.is_right(positions_in(chosen))
+  claim result.grouping.is_valid()
+    and result.grouping.labels.size == group_count
+    and result.active_count <= result.grouping.count
+  claim view.after(result.grouping).is_right(positions_in(chosen))
+
+  picks = picking.pick_cheapest(edges, group_count, grain)
+  merged = merging.merge(picks, edit chosen)
+  proof progress.round_is_right(
+    view,
+    edges,
+    picks,
+    merged.grouping,
+    positions_in(old chosen),
+    positions_in(chosen),
+  )
+  merged
 }

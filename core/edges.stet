@@ -1,7 +1,7 @@
 // The links that are still in play, kept in blocks that each thread can filter by itself.
 
 import parallel
-import ./network { Link, key_of }
+import ./network { Link, key_of, weight_of }
 import ./sampling
 import ./sorting
 
@@ -20,7 +20,17 @@ pub spec fn Edge.stands_in_for(self, other: Edge) -> Bool {
   @from == other.from and @to == other.to and not other.is_before(self)
 }
 
+// Its key stands for a weight that isn't NaN.
+pub spec fn Edge.has_weight(self) -> Bool {
+  @key > Int.min_value() and not weight_of(@key).is_nan()
+}
+
 pub fn sorted(edges: [Edge]) -> List<Edge> {
+  claim every edge in result { edges.has(edge) }
+  claim every later, edge in result {
+    every at in 0..later { not edge.is_before(result[at]) }
+  }
+
   sorting.order_of(edges.map(edge => edge.key), edges.map(edge => edge.position))
     .map(at => edges[at])
 }
@@ -101,7 +111,7 @@ pub fn Edge.of(links: [Link], position: Size) -> Edge {
   Edge.from_link(links[position], u32(position))
 }
 
-pub spec fn Edge.moved(self, group_of: fn(u32) -> u32) -> Edge {
+pub inline fn Edge.moved(self, group_of: fn(u32) -> u32) -> Edge {
   Edge { ..self, from: group_of(@from), to: group_of(@to) }
 }
 
@@ -110,8 +120,18 @@ fn Edge.is_outgoing(self) -> Bool { @from != @to }
 // Returns the edges that don't come after `last`. That's hard to predict, so the results are
 // collected without a branch.
 fn Block.up_to(self, last: Edge) -> Block {
+  claim every edge: Edge {
+    result.edges.has(edge) == (@edges.has(edge) and not last.is_before(edge))
+  }
+
   var passed = List<u32>.filled(@edges.size, 0), kept = 0
   for at, edge in @edges {
+    invariant kept <= at and passed.size == @edges.size
+    invariant every index in passed[..kept] { index < at and not last.is_before(@edges[index]) }
+    invariant every done in 0..at {
+      last.is_before(@edges[done]) or any index in passed[..kept] { index == done }
+    }
+
     passed[kept] = u32(at)
     kept += Int(not last.is_before(edge))
   }
@@ -125,8 +145,21 @@ pub fn Edges.count(self) -> Size {
   @blocks.sum(block => block.edges.size)
 }
 
+// These are some of the edges, and those that are left out come later.
+pub spec fn Edges.is_start_of(self, all: Edges) -> Bool {
+  every edge: Edge {
+    if @has(edge) {
+      all.has(edge) and every other: Edge {
+        if all.has(other) and not edge.is_before(other) { @has(other) }
+      }
+    }
+  }
+}
+
 // Returns a copy of about the `wanted` lightest edges, and at least one.
 pub fn Edges.lightest(self, wanted: Size) -> Edges {
+  claim result.is_start_of(self)
+
   var starts = List<Int>(), total = 0
   for block in @blocks {
     starts.push(total)
@@ -138,24 +171,93 @@ pub fn Edges.lightest(self, wanted: Size) -> Edges {
     @blocks[block].edges[at - starts[block]]
   })
 
-  Edges { blocks: parallel.map(@blocks, block => block.up_to(pivot)) }
+  light = Edges { blocks: parallel.map(@blocks, block => block.up_to(pivot)) }
+  prove every edge: Edge {
+    light.has(edge) == (@has(edge) and not pivot.is_before(edge))
+  }
+
+  light
+}
+
+pub spec fn Edge.relabeled(self, labels: [u32]) -> Edge {
+  Edge { ..self, from: labels.get(@from) else 0, to: labels.get(@to) else 0 }
+}
+
+pub spec fn Edges.is_relabeling_of(self, before: Edges, labels: [u32]) -> Bool {
+  (every was: Edge {
+    if before.has(was) {
+      was.from < labels.size
+        and was.to < labels.size
+        and (labels[was.from] == labels[was.to] or @has(was.relabeled(labels)))
+    }
+  })
+    and every edge: Edge {
+      if @has(edge) {
+        edge.from != edge.to and any was: Edge { before.has(was) and edge == was.relabeled(labels) }
+      }
+    }
 }
 
 // Moves each edge's ends to their new groups, and discards the edges that are then inside one.
-pub fn Edges.relabel(edit self, labels: [u32]) { @regroup(group => labels[group]) }
+pub fn Edges.relabel(edit self, labels: [u32]) {
+  claim @is_relabeling_of(old self, labels)
+
+  @regroup(group => labels[group])
+}
 
 pub inline fn Edges.regroup(edit self, group_of: pure fn(u32) -> u32) {
-  @blocks.parallel_each((_, edit block) => regroup_block(edit block.edges, group_of))
+  claim every was: Edge {
+    if (old self).has(was) {
+      was.moved(group_of) returns _
+        and (not was.moved(group_of).is_outgoing() or @has(was.moved(group_of)))
+    }
+  }
+
+  claim every edge: Edge {
+    if @has(edge) {
+      edge.from != edge.to and any was: Edge { (old self).has(was) and edge == was.moved(group_of) }
+    }
+  }
+
+  spec before = @blocks
+  @blocks.parallel_each((at, edit block) => {
+    invariant every done in 0..at {
+      is_regrouped(@blocks[done].edges, before[done].edges, group_of)
+    }
+
+    invariant every later in at..before.size { @blocks[later] == before[later] }
+
+    regroup_block(edit block.edges, group_of)
+  })
+
+  spec regrouped = self
+  prove every at, block in @blocks {
+    every edge in block.edges {
+      any was in before[at].edges { (old self).has(was) and edge == was.moved(group_of) }
+    }
+  }
+
   @blocks.retain(block => not block.edges.is_empty())
+  prove every edge: Edge { @has(edge) == regrouped.has(edge) }
+}
+
+spec fn is_regrouped(edges: [Edge], before: [Edge], group_of: fn(u32) -> u32) -> Bool {
+  (every was in before {
+    was.moved(group_of) returns _
+      and (not was.moved(group_of).is_outgoing() or edges.has(was.moved(group_of)))
+  })
+    and every edge in edges {
+      edge.is_outgoing() and any was in before { edge == was.moved(group_of) }
+    }
 }
 
 pub simd fn regroup_block(edit block: List<Edge>, group_of: fn(u32) -> u32) {
   claim block == (old block).map(edge => edge.moved(group_of)).filter(edge => edge.from != edge.to)
 
+  claim is_regrouped(block, old block, group_of)
+
   // The lookups have a short loop to themselves, so that many cache misses overlap.
-  for edit edge in block {
-    (edge.from, edge.to) = (group_of(edge.from), group_of(edge.to))
-  }
+  for edit edge in block { edge = edge.moved(group_of) }
 
   spec moved = block
   prove moved == (old block).map(edge => edge.moved(group_of))

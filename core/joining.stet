@@ -24,6 +24,48 @@ pub spec fn spans(links: [Link], others: [Link]) -> Bool {
   every other in others { are_joined(links, other.from, other.to) }
 }
 
+// The link at a position. Past the end, it's one that joins nothing.
+pub spec fn link_at(links: [Link], position: u32) -> Link {
+  if position < links.size { links[position] } else { Link { from: 0, to: 0, weight: 0.0 } }
+}
+
+pub spec fn links_at(links: [Link], positions: [u32]) -> [Link] {
+  positions.map(position => link_at(links, position))
+}
+
+// Lighter links go first, and equal ones go by position.
+pub spec fn comes_before(links: [Link], one: u32, other: u32) -> Bool {
+  one < links.size
+    and other < links.size
+    and (links[one].weight < links[other].weight
+      or (links[one].weight == links[other].weight and one < other))
+}
+
+pub spec fn positions_before(links: [Link], position: u32) -> [u32] {
+  opaque
+
+  claim every other: u32 { result.has(other) == comes_before(links, other, position) }
+
+  range_list(0, 1 << 32)
+    .map(other => u32.wrap(other))
+    .filter(other => comes_before(links, other, position))
+}
+
+pub spec fn links_before(links: [Link], position: u32) -> [Link] {
+  links_at(links, positions_before(links, position))
+}
+
+// The links that come before this one don't join its ends. This is Kruskal's rule.
+pub spec fn is_needed(links: [Link], position: u32) -> Bool {
+  position < links.size
+    and not are_joined(links_before(links, position), links[position].from, links[position].to)
+}
+
+// The chosen links join all that the links do, and each of them is needed.
+pub spec fn is_cheapest_forest(links: [Link], chosen: [u32]) -> Bool {
+  spans(links_at(links, chosen), links) and every position in chosen { is_needed(links, position) }
+}
+
 // The next two lemmas show that `are_joined` means what it says. A link's ends are joined, and no
 // nodes are joined that needn't be.
 pub proof fn links_join_their_ends(links: [Link]) {
@@ -55,16 +97,27 @@ pub proof fn spanning_joins_as_much(links: [Link], others: [Link]) {
   clusters_have_one_color(others, node => Int(name_of(links, node)))
 }
 
-pub proof fn more_links_join_as_much(links: [Link], fewer: [Link]) {
-  require every link in fewer {
-    any other in links { other.from == link.from and other.to == link.to }
+pub proof fn positions_join_their_ends(links: [Link], positions: [u32]) {
+  claim every position in positions {
+    are_joined(
+      links_at(links, positions),
+      link_at(links, position).from,
+      link_at(links, position).to,
+    )
   }
 
-  claim spans(links, fewer)
-  claim every node: u32 { name_of(links, name_of(fewer, node)) == name_of(links, node) }
+  links_join_their_ends(links_at(links, positions))
+}
 
-  links_join_their_ends(links)
-  spanning_joins_as_much(links, fewer)
+pub proof fn more_positions_join_as_much(links: [Link], more: [u32], fewer: [u32]) {
+  require every position in fewer { more.has(position) }
+  claim every node: u32 {
+    name_of(links_at(links, more), name_of(links_at(links, fewer), node))
+      == name_of(links_at(links, more), node)
+  }
+
+  positions_join_their_ends(links, more)
+  spanning_joins_as_much(links_at(links, more), links_at(links, fewer))
 }
 
 // A list of parents, as links from each index to its parent.

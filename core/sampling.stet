@@ -7,13 +7,8 @@ import ./edges { Edge }
 pub fn pivot(count: Size, wanted: Size, edge_at: fn(Int) -> Edge) -> Edge {
   require wanted < count
 
-  sample = sorted_sample(count, 1024, edge_at)
+  sample = edges.sorted(indexes(count, 1024).map(at => edge_at(at)))
   sample[wanted * sample.size / count]
-}
-
-// Returns up to `most` of the edges `edge_at(0..count)`, lightest first.
-pub fn sorted_sample(count: Size, most: Size, edge_at: fn(Int) -> Edge) -> List<Edge> {
-  edges.sorted(indexes(count, most).map(at => edge_at(at)))
 }
 
 // Returns up to `most` different numbers below `count`. One comes from each stretch, at an
