@@ -21,20 +21,36 @@ import ./tiling { Remainder, Tiling }
 // local, `in_tiles` has a batch for each tile, of links that have both ends in it.
 pub data Chosen { in_tiles: List<List<u32>> = [], others: List<List<u32>> }
 
+pub spec fn Chosen.positions(self) -> [u32] { positions_in(@in_tiles + @others) }
+
+pub spec fn Chosen.fits_tiles(self, node_count: Size, links: [Link], grain: Grain) -> Bool {
+  shift = grain.tile_shift(node_count)
+  @in_tiles.is_empty()
+    or (node_count <= @in_tiles.size << shift and tiling.are_in_tiles(@in_tiles, links, shift))
+}
+
 // Fails with the network's first problem, if it has one.
 pub fn choose_links(node_count: Size, links: [Link], grain: Grain) -> Chosen fails Problem {
   claim succeeds == network.is_acceptable(node_count, links)
   claim if fails problem { network.is_first_problem(problem, node_count, links, 0) }
+  claim if succeeds {
+    joining.is_cheapest_forest(links, result.positions())
+      and result.fits_tiles(node_count, links, grain)
+  }
 
   network.check_counts(node_count, links.size)
   tiled = Tiling.of(node_count, links, grain)
     else return Chosen { others: choose_in_stages(node_count, links, grain) }
 
-  Remainder { edges: left, group_count, chosen: in_tiles } =
+  Remainder { edges: left, group_count, chosen: in_tiles, view } =
     tiled.contract(node_count, links, grain)
-  var others = List<List<u32>>()
-  _ = contract(left, group_count, grain, edit others, proof_only(View.of(node_count, links)))
-  Chosen { in_tiles, others }
+  tile_count = in_tiles.size
+  var chosen = in_tiles
+  finish(left, group_count, grain, edit chosen, view)
+  spec all = chosen
+  others = chosen.split_off(tile_count)
+  prove chosen + others == all
+  Chosen { in_tiles: chosen, others }
 }
 
 fn choose_in_stages(node_count: Size, links: [Link], grain: Grain) -> List<List<u32>>
@@ -151,6 +167,7 @@ fn finish(
   view: ProofOnly<View>,
 ) {
   proved require view.is_whole() and view.is_all_in(edges) and view.is_right(positions_in(chosen))
+  claim (old chosen).is_prefix_of(chosen)
   claim joining.is_cheapest_forest(view.links, positions_in(chosen))
 
   spec all = edges
@@ -168,6 +185,7 @@ fn contract(
   view: ProofOnly<View>,
 ) -> List<Merged> {
   proved require view.is_whole() and view.fits(edges) and view.is_right(positions_in(chosen))
+  claim (old chosen).is_prefix_of(chosen)
   claim merging.are_steps(result, start_count)
   claim view.through(result).is_right(positions_in(chosen))
     and view.through(result).has_absorbed(edges)
@@ -177,6 +195,7 @@ fn contract(
   while edges.count() > 0 {
     spec now = view.through(steps)
 
+    invariant (old chosen).is_prefix_of(chosen)
     invariant now.fits(edges) and now.is_right(positions_in(chosen))
     invariant merging.are_steps(steps, start_count)
       and group_count <= (steps.last()?.grouping.count else start_count)
@@ -225,6 +244,7 @@ fn settle(
   view: ProofOnly<View>,
 ) -> Grouping {
   proved require view.is_whole() and view.fits(light) and view.is_right(positions_in(chosen))
+  claim (old chosen).is_prefix_of(chosen)
   claim result.is_valid() and result.labels.size == group_count
   claim view.after(result).is_right(positions_in(chosen)) and view.after(result).has_absorbed(light)
 
@@ -247,6 +267,7 @@ fn run_round(
   view: ProofOnly<View>,
 ) -> Merged {
   proved require view.is_whole() and view.fits(edges) and view.is_right(positions_in(chosen))
+  claim (old chosen).is_prefix_of(chosen)
   claim result.grouping.is_valid()
     and result.grouping.labels.size == group_count
     and result.active_count <= result.grouping.count

@@ -93,6 +93,20 @@ pub fn Edges.of_lists(lists: [List<Edge>]) -> Edges {
   Edges { blocks: lists.flat_map(list => blocks_of(list)) }
 }
 
+pub fn Edges.add_all(edit self, take others: List<Edges>) {
+  claim every edge: Edge {
+    @has(edge) == ((old self).has(edge) or any other in others { other.has(edge) })
+  }
+
+  for at, other in take others {
+    invariant every edge: Edge {
+      @has(edge) == ((old self).has(edge) or any done in (old others)[..at] { done.has(edge) })
+    }
+
+    @blocks.append(take other.blocks)
+  }
+}
+
 // Divides edges into blocks, which are few if the edges are in order of position.
 pub fn blocks_of(edges: [Edge]) -> List<Block> {
   claim every edge: Edge {
@@ -257,7 +271,15 @@ pub simd fn regroup_block(edit block: List<Edge>, group_of: fn(u32) -> u32) {
   claim is_regrouped(block, old block, group_of)
 
   // The lookups have a short loop to themselves, so that many cache misses overlap.
-  for edit edge in block { edge = edge.moved(group_of) }
+  for at, edit edge in block {
+    invariant block.size == (old block).size and block[at..] == (old block)[at..]
+    invariant every done in 0..at {
+      (old block)[done].moved(group_of) returns _
+        and block[done] == (old block)[done].moved(group_of)
+    }
+
+    edge = edge.moved(group_of)
+  }
 
   spec moved = block
   prove moved == (old block).map(edge => edge.moved(group_of))
@@ -273,5 +295,6 @@ pub simd fn regroup_block(edit block: List<Edge>, group_of: fn(u32) -> u32) {
 
   should_shrink = kept < block.size / 2
   block.truncate(kept)
+  prove every edge: Edge { block.has(edge) == (moved.has(edge) and edge.is_outgoing()) }
   if should_shrink { block.shrink_to_fit() }
 }

@@ -66,6 +66,7 @@ pub fn merge(picks: [Pick], edit chosen: List<List<u32>>) -> Merged {
   claim result.grouping.labels.size == picks.size
     and result.grouping.is_valid()
     and result.active_count <= result.grouping.count
+  claim (old chosen).is_prefix_of(chosen)
   claim joining.stay_in_trees(result.grouping.labels, parents_of(picks))
   claim every position: u32 {
     is_chosen(chosen, position)

@@ -160,7 +160,8 @@ pub spec fn View.is_stage(self, edges: Edges, limit: Limit, grain: Grain) -> Boo
 }
 
 pub proof fn edges_compare_as_links_do(links: [Link], one: u32, other: u32) {
-  spec (a, b) = (key_of(link_at(links, one).weight), key_of(link_at(links, other).weight))
+  spec a = key_of(link_at(links, one).weight)
+  spec b = key_of(link_at(links, other).weight)
 
   require one < links.size,
     other < links.size,

@@ -60,25 +60,9 @@ pub fn checked(node_count: Size, links: [Link], limit: Limit, grain: Grain) -> E
   Edges { blocks }
 }
 
-// The same, for the links that pass a test, which is given each one's position too.
-pub inline fn checked_where(
-  node_count: Size,
-  links: [Link],
-  grain: Grain,
-  should_keep: pure fn(Size, Link) -> Bool,
-) -> Edges fails Problem {
-  claim succeeds == network.are_sound(node_count, links)
-  claim if fails problem { network.is_first_problem(problem, node_count, links, 0) }
-
-  blocks = parallel.filled_by(
-    links.size.ceil_div(grain.block_size()),
-    block => check_block(node_count, links, block, grain, should_keep),
-  )
-
-  Edges { blocks }
-}
-
-simd fn check_block(
+// Checks one block of the input, and returns its links that pass a test, which is given each one's
+// position too.
+pub simd fn check_block(
   node_count: Size,
   links: [Link],
   block: Size,

@@ -61,9 +61,19 @@ pub inline fn word_of<T: Plain>(items: [T], has: fn(Int, T) -> Bool) -> u64 {
   word
 }
 
-pub fn Subset.empty(count: Size) -> Subset { Subset { words: List.filled(count.ceil_div(64), 0) } }
+pub fn Subset.empty(count: Size) -> Subset {
+  claim every number: u32 { not result.contains(number) }
 
-pub fn Subset.add(edit self, number: u32) { @words[number / 64] |= u64(1) << (number % 64) }
+  Subset { words: List.filled(count.ceil_div(64), 0) }
+}
+
+pub fn Subset.add(edit self, number: u32) {
+  claim every other: u32 {
+    @contains(other) == (other == number or (old self).contains(other))
+  }
+
+  @words[number / 64] |= u64(1) << (number % 64)
+}
 
 pub fn Subset.has(self, number: u32) -> Bool {
   claim result == @contains(number)

@@ -5,13 +5,17 @@
 // and is listed among others of that tile. One thread can then run most of the tile's rounds by
 // itself, straight from the input. The other links are strays.
 
+part proofs/tiling
+
 import parallel
 import ./buckets { Buckets, Entry }
 import ./edges { Edge, Edges, Grain, Shift }
-import ./network { Link, Problem }
+import ./joining
+import ./network { Link, Problem, key_of }
+import ./progress { View, positions_in }
 import ./sampling
 import ./scanning
-import ./tile { Stub }
+import ./tile { Contracted, Stub }
 
 // The input is divided into pieces of 2^piece_bits links. Each has a home, which is the tile that
 // its links probably belong to, and `pieces` has them by their homes.
@@ -22,6 +26,27 @@ pub type Tiling {
   homes: List<u32>,
   pieces: Buckets<u32>,
 }
+  claim every piece, home in @homes {
+    home < @count and any listed in @pieces.contents(home) { listed == piece }
+  }
+  claim every home in 0..@count { is_rising(@pieces.contents(home)) }
+
+// It has a tile for every node, and a home for every link.
+pub spec fn Tiling.is_for(self, node_count: Int, link_count: Int) -> Bool {
+  (@count - 1) << @shift < node_count <= @count << @shift
+    and link_count <= @homes.size << @piece_bits
+}
+
+// Each tile has a batch, of links with both ends in that tile.
+pub spec fn are_in_tiles(batches: [List<u32>], links: [Link], shift: Shift) -> Bool {
+  every tile, batch in batches {
+    every position in batch {
+      position < links.size
+        and links[position].from >> shift == tile
+        and links[position].to >> shift == tile
+    }
+  }
+}
 
 // With more links for each node than this, it's quicker to let the heavy ones wait.
 const max_links_per_node = 6
@@ -29,6 +54,10 @@ const max_links_per_node = 6
 // Returns none if the network isn't local, or is too small or too dense for tiles to help. The
 // links needn't have been checked.
 pub fn Tiling.of(node_count: Size, links: [Link], grain: Grain) -> Tiling? {
+  claim if result is some(tiling) {
+    tiling.is_for(node_count, links.size) and tiling.shift == grain.tile_shift(node_count)
+  }
+
   shift = grain.tile_shift(node_count)
   count = node_count.ceil_div(1 << shift)
   if count < 4 or not 0 < links.size <= max_links_per_node * node_count { return none }
@@ -42,10 +71,7 @@ pub fn Tiling.of(node_count: Size, links: [Link], grain: Grain) -> Tiling? {
     min(own[own.size / 2].from >> shift, u32(count - 1))
   })
 
-  pieces = Buckets.of(count, u32(0), homes, 1, (piece, home, _) => Entry {
-    bucket: home,
-    item: u32.wrap(piece),
-  })
+  pieces = pieces_by_home(homes, count)
 
   for home in 0..count {
     if pieces.get(home).size << piece_bits > (2 * max_links_per_node) << shift { return none }
@@ -56,52 +82,197 @@ pub fn Tiling.of(node_count: Size, links: [Link], grain: Grain) -> Tiling? {
   if 4 * sample.count(at => tiling.is_stray(at, links[at])) > sample.size { none } else { tiling }
 }
 
+fn pieces_by_home(homes: [u32], count: Size) -> Buckets<u32> {
+  require homes.size < 1 << 32
+  claim every piece, home in homes {
+    home < count and any listed in result.contents(home) { listed == piece }
+  }
+
+  claim every home in 0..count { is_rising(result.contents(home)) }
+
+  proof buckets.buckets_keep_order(buckets.entries_of(homes, 1, piece_entry), piece => Int(piece))
+  Buckets.of(count, u32(0), homes, 1, piece_entry)
+}
+
+fn piece_entry(piece: Size, home: u32, _side: Size) -> Entry<u32> {
+  Entry { bucket: home, item: u32.wrap(piece) }
+}
+
+// A position that has no piece counts as a stray, so that claims can ask about any.
 inline fn Tiling.is_stray(self, position: Size, link: Link) -> Bool {
-  first = @homes[position >> @piece_bits] <<% @shift
+  home = @homes.get(position >> @piece_bits) else return true
+  first = home <<% @shift
   ((link.from ^ first) | (link.to ^ first)) >> @shift != 0
 }
 
 // What's left for rounds on the whole network, and the links that were chosen in each tile.
-pub data Remainder { edges: Edges, group_count: Size, chosen: List<List<u32>> }
+pub data Remainder {
+  edges: Edges,
+  group_count: Size,
+  chosen: List<List<u32>>,
+  view: ProofOnly<View>,
+}
 
 // This is the first pass over the links, so it checks them too.
 pub fn Tiling.contract(self, node_count: Size, links: [Link], grain: Grain) -> Remainder
     fails Problem {
+  proved require @is_for(node_count, links.size) and node_count < 1 << 32 and links.size < 1 << 32
   claim succeeds == network.are_sound(node_count, links)
   claim if fails problem { network.is_first_problem(problem, node_count, links, 0) }
+  claim if succeeds {
+    identical(result.view.links, links)
+      and result.view.is_whole()
+      and result.view.is_all_in(result.edges)
+      and result.view.is_right(positions_in(result.chosen))
+  }
 
-  var strays = scanning.checked_where(node_count, links, grain, (at, link) => @is_stray(at, link))
-  stubs = parallel.map(strays.blocks, block => @stubs_of(block.edges))
-  var tiles = parallel.filled_by(@count, home => {
-    first = home << @shift
-    tile.contract(
-      links,
-      u32(first),
-      min(1 << @shift, node_count - first),
-      stubs.flat_map(filed => copy filed.get(home)),
-      @pieces.get(home).map(piece => Int(piece) << @piece_bits),
-      1 << @piece_bits,
-    )
+  claim if succeeds {
+    are_in_tiles(result.chosen, links, @shift) and node_count <= result.chosen.size << @shift
+  }
+
+  strays = @checked_strays(node_count, links, grain)
+  proof strays_leave_home(self, node_count, links, strays)
+  tiles = @contract_tiles(node_count, links, strays)
+  gather(tiles, strays, @shift, proof_only(View.of(node_count, links)))
+}
+
+fn Tiling.checked_strays(self, node_count: Size, links: [Link], grain: Grain) -> Edges
+    fails Problem {
+  claim succeeds == network.are_sound(node_count, links)
+  claim if fails problem { network.is_first_problem(problem, node_count, links, 0) }
+  claim if succeeds {
+    every edge: Edge {
+      result.has(edge)
+        == (scanning.is_among(edge, links, 0) and @is_stray(edge.position, links[edge.position]))
+    }
+  }
+
+  blocks = parallel.filled_by(links.size.ceil_div(grain.block_size()), block => {
+    scanning.check_block(node_count, links, block, grain, (at, link) => @is_stray(at, link))
   })
+
+  Edges { blocks }
+}
+
+fn Tiling.contract_tiles(self, node_count: Size, links: [Link], strays: Edges) -> List<Contracted> {
+  proved require @has_strays(strays, node_count, links)
+  claim are_contracted(result, strays, @shift, node_count, links)
+
+  stubs = parallel.map(strays.blocks, block => stubs_of(block.edges, @shift, @count))
+  all: ProofOnly<Edges> = proof_only(strays)
+  tiles = parallel.filled_by(@count, home => @contract_tile(home, node_count, links, stubs, all))
+  proof tiles_cover_links(self, node_count, links, strays, tiles)
+  tiles
+}
+
+fn Tiling.contract_tile(
+  self,
+  home: Size,
+  node_count: Size,
+  links: [Link],
+  filed: [Buckets<Stub>],
+  strays: ProofOnly<Edges>,
+) -> Contracted {
+  proved require home < @count
+    and @has_strays(strays, node_count, links)
+    and filed.size == strays.blocks.size
+  proved require every at, own in filed {
+    are_stubs(own.contents(home), strays.blocks[at].edges, @shift, home)
+  }
+
+  claim @is_contracted(result, home, strays, node_count, links)
+
+  first = home << @shift
+  size = min(1 << @shift, node_count - first)
+  stubs = filed.flat_map(own => copy own.get(home))
+  prove every stub: Stub {
+    stubs.has(stub) == any own in filed { own.contents(home).has(stub) }
+  }
+
+  piece_starts = @pieces.get(home).map(piece => Int(piece) << @piece_bits)
+  proof stubs_of_all_blocks(filed, strays, @shift, home, stubs)
+  proof tile_has_its_links(self, home, node_count, links, strays, stubs, piece_starts)
+  tile.contract(links, u32(first), size, stubs, piece_starts, 1 << @piece_bits)
+}
+
+// Numbers all of the tiles' groups in one series, and collects the edges that are between them.
+// `start` has each node in a group of its own.
+fn gather(
+  take tiles: List<Contracted>,
+  take strays: Edges,
+  shift: Shift,
+  start: ProofOnly<View>,
+) -> Remainder {
+  proved require start.is_whole()
+    and are_contracted(tiles, strays, shift, start.groups.size, start.links)
+  claim identical(result.view.links, start.links)
+    and result.view.is_whole()
+    and result.view.is_all_in(result.edges)
+  claim result.view.is_right(positions_in(result.chosen))
+  claim are_in_tiles(result.chosen, start.links, shift)
+    and start.groups.size <= result.chosen.size << shift
 
   // Each tile has numbered its own groups from 0.
   var starts = List<u32>(), group_count = 0
-  for done in tiles {
+  for at, done in tiles {
+    invariant starts.size == at and are_starts(starts, tiles, group_count)
+
     starts.push(u32(group_count))
     group_count += done.group_count
   }
 
-  strays.regroup(node => starts[node >> @shift] + tiles[node >> @shift].group_of(node))
-  inner = parallel.filled_by(@count, home => edges.blocks_of(tiles[home].edges_from(starts[home])))
-  for blocks in take inner { strays.blocks.append(blocks) }
-  var chosen = List<List<u32>>()
-  for edit done in tiles { chosen.push(done.chosen.take()) }
-  Remainder { edges: strays, group_count, chosen }
+  if group_count > network.max_count { panic("there are no more groups than nodes") }
+  spec (all, between, view) =
+    (tiles, strays, view_of_all(start.links, start.groups.size, tiles, starts, shift))
+  proof view_agrees_with_tiles(
+    view, start.groups.size, start.links, all, between, starts, group_count, shift,
+  )
+
+  strays.regroup(node => group_in(tiles, starts, shift, node))
+  spec regrouped = strays
+  prove are_regrouped(regrouped, between, view)
+  inner = parallel.filled_by(tiles.size, home => left_in(tiles[home], starts[home]))
+
+  prove every home, left in inner { are_left(left, all[home], starts[home]) }
+  spec lefts = inner
+  strays.add_all(inner)
+  proof gathered_edges_are_all(view, all, between, starts, shift, regrouped, lefts, strays)
+
+  chosen = take_chosen(tiles)
+  proof gathered_links_are_right(view, all, between, starts, shift, chosen)
+  Remainder { edges: strays, group_count, chosen, view: proof_only(view) }
 }
 
-fn Tiling.stubs_of(self, strays: [Edge]) -> Buckets<Stub> {
-  Buckets.of(@count, Stub { node: 0, position: 0, key: 0 }, strays, 2, (_, edge, side) => {
+inline fn group_in(tiles: [Contracted], starts: [u32], shift: Shift, node: u32) -> u32 {
+  claim if tiles.get(node >> shift) is some(done) and done.knows(node) {
+    result == group_among(tiles, starts, shift, node)
+  }
+
+  starts[node >> shift] + tiles[node >> shift].group_of(node)
+}
+
+fn left_in(done: Contracted, start: u32) -> Edges {
+  claim are_left(result, done, start)
+
+  listed = done.edges_from(start)
+  left = Edges { blocks: edges.blocks_of(listed) }
+  prove every edge in listed { left.has(edge) }
+  left
+}
+
+inline fn take_chosen(take tiles: List<Contracted>) -> List<List<u32>> {
+  claim result.size == tiles.size and every at, batch in result { batch == tiles[at].chosen }
+
+  var chosen = List<List<u32>>()
+  for done in take tiles { chosen.push(take done.chosen) }
+  chosen
+}
+
+fn stubs_of(strays: [Edge], shift: Shift, tile_count: Size) -> Buckets<Stub> {
+  claim every home in 0..tile_count { are_stubs(result.contents(home), strays, shift, home) }
+
+  Buckets.of(tile_count, Stub { node: 0, position: 0, key: 0 }, strays, 2, (_, edge, side) => {
     node = if side == 0 { edge.from } else { edge.to }
-    Entry { bucket: node >> @shift, item: Stub { node, position: edge.position, key: edge.key } }
+    Entry { bucket: node >> shift, item: Stub { node, position: edge.position, key: edge.key } }
   })
 }

@@ -92,3 +92,18 @@ proof fn all_are_filed<T: Plain>(items: [T], ends: [u32], entries: [Entry<T>], c
   require is_filled(items, ends, entries, entries.size, count)
   claim every bucket in 0..count + 1 { ends[bucket] == start_of(entries, bucket) }
 }
+
+pub proof fn buckets_keep_order<T: Plain>(entries: [Entry<T>], rank: fn(T) -> Int) {
+  require every later, entry in entries {
+    every at in 0..later { rank(entries[at].item) < rank(entry.item) }
+  }
+
+  claim every bucket: Int {
+    items = items_in(entries, bucket)
+    every later, item in items {
+      every at in 0..later { rank(items[at]) < rank(item) }
+    }
+  }
+
+  if entries.size > 0 { buckets_keep_order(entries[..entries.size - 1], rank) }
+}
