@@ -6,14 +6,49 @@
 import parallel
 import ./edges { Edge, Grain }
 import ./history { Merge }
+import ./joining { comes_before, link_at }
 import ./network { Link, key_of }
+import ./progress
 import ./sorting
 
 // Every run notes where each part starts, so past this many the parts grow instead.
 const max_part_count = 2048
 
 // Each part after the first begins at one of these edges.
-pub data Splitters { edges: List<Edge> }
+pub type Splitters { edges: List<Edge> }
+  claim every later, edge in @edges {
+    every at in 0..later { not edge.is_before(@edges[at]) }
+  }
+
+pub spec fn edge_at(links: [Link], position: u32) -> Edge {
+  Edge.from_link(link_at(links, position), position)
+}
+
+// The link at this position belongs to one of the parts before `part`.
+pub spec fn Splitters.is_before(self, links: [Link], position: u32, part: Int) -> Bool {
+  part > @edges.size or (part > 0 and edge_at(links, position).is_before(@edges[part - 1]))
+}
+
+// The parts are in order, and so no link is in two of them.
+pub proof fn parts_follow_order(splitters: Splitters, links: [Link], part: Int, later: Int) {
+  require part <= later, every link in links { not link.weight.is_nan() }
+  claim every position: u32 {
+    if splitters.is_before(links, position, part) { splitters.is_before(links, position, later) }
+  }
+
+  claim every one: u32 {
+    every other: u32 {
+      if one < links.size
+          and other < links.size
+          and splitters.is_before(links, one, part)
+          and not splitters.is_before(links, other, part) {
+        comes_before(links, one, other)
+      }
+    }
+  } by {
+    progress.edges_compare_as_links_do(links, one, other)
+  }
+}
 
 pub fn Splitters.of(links: [Link], chosen: [[u32]], grain: Grain) -> Splitters {
   count = chosen.sum(batch => batch.size)
@@ -42,20 +77,68 @@ pub fn Splitters.part_count(self) -> Size { @edges.size + 1 }
 // Merges in order, and where each part of them starts.
 pub data Run { merges: List<Merge>, starts: List<u32> }
 
+pub spec fn is_of_link(merge: Merge, links: [Link]) -> Bool {
+  merge.link < links.size and identical(merge.weight, links[merge.link].weight)
+}
+
+pub spec fn has_link(merges: [Merge], position: u32) -> Bool {
+  any merge in merges { merge.link == position }
+}
+
+// Each part starts where the splitters say.
+pub spec fn Run.is_divided(self, links: [Link], splitters: Splitters) -> Bool {
+  @starts.size == splitters.part_count() + 1 and every part, start in @starts {
+    start <= @merges.size and every at, merge in @merges {
+      (at < start) == splitters.is_before(links, merge.link, part)
+    }
+  }
+}
+
+// The merges are the links at these positions, in order, and none has been replayed.
+pub spec fn are_fresh(merges: [Merge], links: [Link], positions: [u32]) -> Bool {
+  (every merge in merges {
+    merge.link < links.size
+      and positions.has(merge.link)
+      and identical(merge, Merge.pending(links[merge.link], merge.link))
+  })
+    and (every position in positions { has_link(merges, position) })
+    and every later, merge in merges {
+      every at in 0..later {
+        not edge_at(links, merge.link).is_before(edge_at(links, merges[at].link))
+      }
+    }
+}
+
 // Returns a sorted run for the links at these positions, none of them replayed yet.
 pub fn Run.of(links: [Link], positions: [u32], splitters: Splitters) -> Run {
+  claim are_fresh(result.merges, links, positions) and result.is_divided(links, splitters)
+
   // The lookups have a short loop to themselves, so that many cache misses overlap.
   batch = positions.map(at => links[at])
   keys = batch.map(link => key_of(link.weight))
   order = sorting.order_of(keys, positions)
   merges = order.map(at => Merge.pending(batch[at], positions[at]))
+  prove every at, position in positions {
+    position < links.size and keys[at] == edge_at(links, position).key
+  }
+
+  prove are_fresh(merges, links, positions)
 
   var starts: List<u32> = [0]
-  for splitter in splitters.edges {
+  for index, splitter in splitters.edges {
+    invariant starts.size == index + 1
+    invariant every part, start in starts {
+      start <= merges.size and every at, merge in merges {
+        (at < start) == splitters.is_before(links, merge.link, part)
+      }
+    }
+
     start = order.partition_point(at => {
       Edge { ..splitter, key: keys[at], position: positions[at] }.is_before(splitter)
     })
 
+    prove start == 0 or edge_at(links, merges[start - 1].link).is_before(splitter)
+    prove start == merges.size or not edge_at(links, merges[start].link).is_before(splitter)
     starts.push(u32(start))
   }
 
@@ -65,8 +148,16 @@ pub fn Run.of(links: [Link], positions: [u32], splitters: Splitters) -> Run {
 
 fn Run.piece(self, part: Size) -> [Merge] { @merges[@starts[part]..@starts[part + 1]] }
 
+pub spec fn Run.has_in_part(self, merge: Merge, part: Int) -> Bool {
+  0 <= part < @starts.size - 1 and any at, own in @merges {
+    @starts[part] <= at < @starts[part + 1] and identical(own, merge)
+  }
+}
+
 // Where each part starts in the whole history, and then where the last one ends.
 pub fn part_starts(runs: [Run], splitters: Splitters) -> List<Int> {
+  claim result.size == splitters.part_count() + 1
+
   var starts = List.filled(splitters.part_count() + 1, 0)
   for run in runs {
     for part, start in run.starts { starts[part] += start }
@@ -77,10 +168,51 @@ pub fn part_starts(runs: [Run], splitters: Splitters) -> List<Int> {
 
 // Fills `sorted` with all of the runs' merges that belong to this part.
 pub fn sort_part(runs: [Run], part: Size, edit sorted: [Merge]) {
+  claim every merge in sorted {
+    any run in runs { run.has_in_part(merge, part) }
+  }
+
+  claim every run in runs {
+    part + 1 < run.starts.size and every at, merge in run.merges {
+      if run.starts[part] <= at < run.starts[part + 1] { has_link(sorted, merge.link) }
+    }
+  }
+
+  claim every later, merge in sorted {
+    every at in 0..later { is_cheaper(sorted[at], merge) }
+  }
+
   var merges = List<Merge>()
   merges.reserve_exact(sorted.size)
-  for run in runs { merges.extend(run.piece(part)) }
-  order =
-    sorting.order_of(merges.map(merge => key_of(merge.weight)), merges.map(merge => merge.link))
-  for at, index in order { sorted[at] = merges[index] }
+  for index, run in runs {
+    invariant every merge in merges {
+      any done in runs { done.has_in_part(merge, part) }
+    }
+
+    invariant every done in runs[..index] {
+      part + 1 < done.starts.size and every at, merge in done.merges {
+        if done.starts[part] <= at < done.starts[part + 1] { has_link(merges, merge.link) }
+      }
+    }
+
+    merges.extend(run.piece(part))
+  }
+
+  if merges.size != sorted.size { panic("a part fills its place in the history") }
+  positions = merges.map(merge => merge.link)
+  order = sorting.order_of(merges.map(merge => key_of(merge.weight)), positions)
+  for at, index in order {
+    invariant every done in 0..at { identical(sorted[done], merges[order[done]]) }
+    invariant every done in 1..at { sorted[done - 1].link != sorted[done].link }
+
+    sorted[at] = merges[index]
+    if at > 0 and sorted[at - 1].link == sorted[at].link { panic("no link is chosen twice") }
+  }
+
+  prove every at in 1..sorted.size { is_cheaper(sorted[at - 1], sorted[at]) }
+}
+
+pub spec fn is_cheaper(merge: Merge, other: Merge) -> Bool {
+  key_of(merge.weight) < key_of(other.weight)
+    or (key_of(merge.weight) == key_of(other.weight) and merge.link < other.link)
 }
