@@ -3,17 +3,45 @@
 // The history is made in waves, each of several parts. Replaying a wave takes one thread, so
 // meanwhile another records the wave before it, and the rest sort the wave after it.
 
+part proofs/history
+
 import parallel
 import ./boruvka { Chosen }
 import ./buckets { Buckets, Entry }
 import ./edges { Grain, Shift }
+import ./joining { comes_before, link_at, links_at }
+import ./merging { is_chosen }
 import ./network { Link }
-import ./replay { DisjointSets, Pending }
+import ./progress
+import ./replay { DisjointSets, Pending, Span }
 import ./runs { Run, Splitters }
+import ./tiling
+import ./timeline { Choice, Model, Plan }
 
 // The link at position `link` joined two clusters into one of `size` nodes. A cluster is named by
 // its lowest node, so the new one keeps the lower name, `kept`, and `absorbed` is never used again.
 pub data Merge { weight: F64, link: u32, kept: u32, absorbed: u32, size: u32 }
+
+pub spec fn positions_of(merges: [Merge]) -> [u32] { merges.map(merge => merge.link) }
+
+// The merges' links are in order, and each merge says truly what its link joined after those before
+// it.
+pub spec fn is_history(node_count: Int, links: [Link], merges: [Merge]) -> Bool {
+  every at, merge in merges {
+    earlier = positions_of(merges[..at])
+    merge.link < links.size
+      and identical(merge.weight, links[merge.link].weight)
+      and (every position in earlier { comes_before(links, position, merge.link) })
+      and joining.is_joining(
+        links_at(links, earlier),
+        node_count,
+        links[merge.link],
+        merge.kept,
+        merge.absorbed,
+        merge.size,
+      )
+  }
+}
 
 // Till it's replayed, a merge has no size, and has its link's ends in place of the clusters' names.
 pub fn Merge.pending(link: Link, position: u32) -> Merge {
@@ -36,41 +64,185 @@ pub fn merges_of(
   take chosen: Chosen,
   grain: Grain,
 ) -> List<Merge> {
+  proved require network.is_acceptable(node_count, links)
+    and chosen.fits_tiles(node_count, links, grain)
+  proved require every position in chosen.positions() { position < links.size }
+  claim is_history(node_count, links, result)
+  claim every position: u32 {
+    positions_of(result).has(position) == chosen.positions().has(position)
+  }
+
+  choice: ProofOnly<Choice> = proof_only(Choice { node_count, links, chosen: chosen.positions() })
+  prove every position: u32 {
+    choice.chosen.has(position)
+      == (is_chosen(chosen.in_tiles, position) or is_chosen(chosen.others, position))
+  }
+
   batches = chosen.in_tiles.map(batch => batch[..]) + chosen.others.map(batch => batch[..])
-  count = batches.sum(batch => batch.size)
   splitters = Splitters.of(links, batches, grain)
   var sets = DisjointSets.new(node_count)
   sorted_runs = if chosen.in_tiles.is_empty() {
-    groups = joined(chosen.others, grain.block_size())
-    parallel.map(groups, group => Run.of(links, group.flatten(), splitters))
+    fresh = fresh_runs(links, chosen.others, splitters, grain, choice)
+    proof nothing_is_settled(choice, splitters, fresh, sets.entries)
+    fresh
   } else {
-    replay_tiles(links, chosen, splitters, grain.tile_shift(node_count), edit sets.entries)
+    replay_tiles(links, chosen, splitters, grain.tile_shift(node_count), edit sets.entries, choice)
   }
 
-  part_starts = runs.part_starts(sorted_runs, splitters)
-  var merges = List.filled(count, blank)
+  plan: ProofOnly<Plan> = proof_only(plan_for(choice, splitters, sorted_runs))
+  merges = run_waves(sorted_runs, runs.part_starts(sorted_runs, splitters), edit sets, plan)
+  proof whole_stretch_is_history(plan, merges)
+  merges
+}
+
+fn run_waves(
+  sorted_runs: [Run],
+  part_starts: [Int],
+  edit sets: DisjointSets,
+  plan: ProofOnly<Plan>,
+) -> List<Merge> {
+  require part_starts.size > 1, part_starts[0] == 0
+  proved require plan.is_sound()
+    and plan.are_runs(sorted_runs)
+    and plan.model_at(0).holds(sets.entries)
+  claim plan.is_stretch(result, 0, part_starts.size - 1)
+    and every merge in result { plan.choice.is_told(merge) }
+
+  part_count = part_starts.size - 1
+  var merges = List.filled(part_starts[part_count], blank)
   var sorted = List<List<Pending>>(), replayed = List<List<Pending>>()
-  for wave in 0..splitters.part_count().ceil_div(parts_in_wave) + 2 {
-    first = min(wave * parts_in_wave, splitters.part_count())
+  proof nothing_is_sorted(plan, 0, 0)
+  for wave in 0..part_count.ceil_div(parts_in_wave) + 2 {
+    spec done = min(wave * parts_in_wave, part_count)
+
+    invariant merges.size == part_starts[part_count] and 0 <= part_starts[done] <= merges.size
+    invariant is_between_waves(
+      plan,
+      merges[..part_starts[done]],
+      done,
+      sorted,
+      replayed,
+      sets.entries,
+    )
+    invariant (wave - 1) * parts_in_wave < part_count or sorted.is_empty()
+    invariant (wave - 2) * parts_in_wave < part_count or replayed.is_empty()
+
+    first = min(wave * parts_in_wave, part_count)
     bounds = part_starts[first..].first_items(parts_in_wave + 1)
-    next = merges.edit_split(bounds[0], (edit earlier, edit later) => {
-      (_, (_, pending)) = parallel.both_complete(
-        () => {
-          for edit part in sorted { sets.replay(edit part) }
-        },
-        () => parallel.both_complete(
-          () => record(replayed, edit earlier),
-          () => sort_wave(sorted_runs, first, bounds, edit later),
-        ),
-      )
-
-      pending
-    })
-
+    next = run_wave(sorted_runs, first, bounds, edit merges, edit sorted, replayed, edit sets, plan)
     replayed = replace(edit sorted, next)
   }
 
+  prove identical(merges[..part_starts[part_count]], merges)
+    and plan.choice.are_noted(merges, 0, [])
   merges
+}
+
+// Replays the parts that are `sorted` and records those that are `replayed`, while it sorts the
+// parts from `first` on. Returns their pending merges. `bounds` are their places in the history.
+inline fn run_wave(
+  sorted_runs: [Run],
+  first: Size,
+  bounds: [Int],
+  edit merges: [Merge],
+  edit sorted: [List<Pending>],
+  replayed: [List<Pending>],
+  edit sets: DisjointSets,
+  plan: ProofOnly<Plan>,
+) -> List<List<Pending>> {
+  require bounds.size > 0, 0 <= bounds[0] <= merges.size
+  proved require plan.is_sound()
+    and plan.are_runs(sorted_runs)
+    and is_between_waves(plan, merges[..bounds[0]], first, sorted, replayed, sets.entries)
+  claim result.size == bounds.size - 1 and bounds[0] <= bounds[bounds.size - 1] <= merges.size
+  claim is_between_waves(
+    plan,
+    merges[..bounds[bounds.size - 1]],
+    first + result.size,
+    result,
+    sorted,
+    sets.entries,
+  )
+
+  spec before = merges[..bounds[0]]
+  next = merges.edit_split(bounds[0], (edit earlier, edit later) => {
+    (_, (_, pending)) = parallel.both_complete(
+      () => replay_wave(edit sorted, first, edit sets, plan),
+      () => parallel.both_complete(
+        () => record(replayed, edit earlier),
+        () => sort_wave(sorted_runs, first, bounds, edit later, plan),
+      ),
+    )
+
+    pending
+  })
+
+  spec (recorded, added) =
+    (merges[..bounds[0]], merges[bounds[0]..][..bounds[bounds.size - 1] - bounds[0]])
+  proof wave_moves_on(
+    plan,
+    before,
+    recorded,
+    added,
+    first,
+    old sorted,
+    sorted,
+    replayed,
+    next,
+    old sets.entries,
+    sets.entries,
+  )
+  prove identical(merges[..bounds[bounds.size - 1]], recorded + added)
+  next
+}
+
+// Replays the parts that end before part `end`.
+fn replay_wave(
+  edit parts: [List<Pending>],
+  end: Size,
+  edit sets: DisjointSets,
+  plan: ProofOnly<Plan>,
+) {
+  require parts.size <= end
+  proved require plan.is_sound() and are_next(plan, parts, end, sets.entries)
+  claim plan.model_at(end).holds(sets.entries) and are_replays_of(plan.choice, parts, old parts)
+
+  first = end - parts.size
+  for at in 0..parts.size {
+    invariant plan.model_at(first + at).holds(sets.entries)
+      and are_replays_of(plan.choice, parts[..at], (old parts)[..at])
+    invariant every later in at..parts.size { parts[later] == (old parts)[later] }
+
+    sets.replay(edit parts[at], first + at, plan)
+  }
+}
+
+fn fresh_runs(
+  links: [Link],
+  batches: [List<u32>],
+  splitters: Splitters,
+  grain: Grain,
+  choice: ProofOnly<Choice>,
+) -> List<Run> {
+  proved require identical(choice.links, links)
+    and every position: u32 { choice.chosen.has(position) == is_chosen(batches, position) }
+  claim are_fresh_runs(choice, splitters, result)
+
+  groups = joined(batches, grain.block_size())
+  parallel.map(groups, group => fresh_run(links, group, splitters))
+}
+
+fn fresh_run(links: [Link], batches: [List<u32>], splitters: Splitters) -> Run {
+  claim result.is_divided(links, splitters)
+  claim every position: u32 {
+    runs.has_link(result.merges, position) == is_chosen(batches, position)
+  }
+
+  claim every merge in result.merges {
+    identical(merge, Merge.pending(link_at(links, merge.link), merge.link))
+  }
+
+  Run.of(links, batches.flatten(), splitters)
 }
 
 // Returns a run for each tile, and makes in `entries` those of its merges that no other tile can
@@ -81,25 +253,125 @@ fn replay_tiles(
   splitters: Splitters,
   shift: Shift,
   edit entries: [u32],
+  choice: ProofOnly<Choice>,
 ) -> List<Run> {
+  proved require identical(choice.links, links)
+    and is_tiled(choice, chosen, shift)
+    and entries.size == choice.node_count
+  claim is_start(plan_for(choice, splitters, result), result, entries)
+
   tile_count = chosen.in_tiles.size
   filed = parallel.map(chosen.others, batch => file_touches(links, batch, shift, tile_count))
+  all: ProofOnly<Chosen> = proof_only(chosen)
   var in_tiles = take chosen.in_tiles
   var tile_runs = List.filled(tile_count, Run { merges: [], starts: [] })
   parallel.each_index(tile_count, tile => {
-    var positions = in_tiles[tile].take(), border = List<u32>()
-    buckets.each_in(filed, tile, (_, touch) => {
-      if touch.is_from { positions.push(touch.position) }
-      if touch.is_border { border.push(touch.node) }
-    })
+    invariant every later in tile..tile_count { in_tiles[later] == all.in_tiles[later] }
+    invariant every done in 0..tile { is_tile_run(choice, splitters, shift, done, tile_runs[done]) }
+    invariant every node: u32 {
+      if node < entries.size and node >> shift < tile {
+        choice.is_entry(replay.settled_in(tile_runs[node >> shift].merges), node, entries[node])
+      }
+    }
 
-    var run = Run.of(links, positions, splitters)
+    proof tiling.high_bits_give_range(tile, shift)
     edit own = entries.chunk_up_to(tile, 1 << shift)
-    replay.within_tile(edit run.merges, border, u32(tile << shift), edit own)
-    tile_runs[tile] = run
+    tile_runs[tile] = replay_tile(
+      links,
+      in_tiles[tile].take(),
+      filed,
+      tile,
+      shift,
+      splitters,
+      edit own,
+      choice,
+      all,
+    )
   })
 
+  proof tiles_make_a_start(choice, splitters, shift, tile_runs, entries)
   tile_runs
+}
+
+// `positions` are the links that were chosen inside the tile, and `filed` has the ends of the rest.
+fn replay_tile(
+  links: [Link],
+  take positions: List<u32>,
+  filed: [Buckets<Touch>],
+  tile: Size,
+  shift: Shift,
+  splitters: Splitters,
+  edit entries: [u32],
+  choice: ProofOnly<Choice>,
+  chosen: ProofOnly<Chosen>,
+) -> Run {
+  proved require identical(choice.links, links)
+    and is_tiled(choice, chosen, shift)
+    and tile < chosen.in_tiles.size
+  proved require positions == chosen.in_tiles[tile] and filed.size == chosen.others.size
+  proved require every at, own in filed {
+    are_touches(own.contents(tile), links, chosen.others[at], shift, tile)
+  }
+
+  proved require entries.size == span_of(tile, shift, choice.node_count).size
+  claim is_tile_run(choice, splitters, shift, tile, result)
+  claim every at, entry in entries {
+    choice.is_entry(replay.settled_in(result.merges), u32((tile << shift) + at), entry)
+  }
+
+  border = add_touches(filed, tile, edit positions)
+  var run = Run.of(links, positions, splitters)
+  proof tile_run_is_whole(choice, chosen, filed, shift, tile, positions, border, run.merges)
+  spec fresh = run
+  replay.within_tile(edit run.merges, border, u32(tile << shift), edit entries, choice)
+  prove every position: u32 {
+    runs.has_link(run.merges, position) == runs.has_link(fresh.merges, position)
+  }
+
+  run
+}
+
+// Adds the links that start in a tile to `positions`, and returns the tile's border.
+inline fn add_touches(filed: [Buckets<Touch>], tile: Size, edit positions: List<u32>) -> List<u32> {
+  claim every position: u32 {
+    positions.has(position)
+      == ((old positions).has(position)
+        or any own in filed { starts_in(own.contents(tile), position) })
+  }
+
+  claim every own in filed {
+    every touch in own.contents(tile) { result.has(touch.node) or not touch.is_border }
+  }
+
+  var border = List<u32>()
+  for index, own in filed {
+    invariant every position: u32 {
+      positions.has(position)
+        == ((old positions).has(position)
+          or any done in filed[..index] { starts_in(done.contents(tile), position) })
+    }
+
+    invariant every done in filed[..index] {
+      every touch in done.contents(tile) { border.has(touch.node) or not touch.is_border }
+    }
+
+    spec (positions_before, border_before) = (positions, border)
+    touches = own.get(tile)
+    for at, touch in touches {
+      invariant every position: u32 {
+        positions.has(position)
+          == (positions_before.has(position) or starts_in(touches[..at], position))
+      }
+
+      invariant every node in border_before { border.has(node) }
+      invariant every done in touches[..at] { border.has(done.node) or not done.is_border }
+
+      if touch.is_from { positions.push(touch.position) }
+      if touch.is_border { border.push(touch.node) }
+    }
+  }
+
+  border
 }
 
 // One end of a chosen link. `is_border` says that the other end is in another tile.
@@ -107,7 +379,15 @@ data Touch { position: u32, node: u32, is_from: Bool, is_border: Bool }
 
 // Files both ends of each link by tile, but leaves out a `to` that's in the tile of its `from`.
 fn file_touches(links: [Link], batch: [u32], shift: Shift, tile_count: Size) -> Buckets<Touch> {
+  claim every tile in 0..tile_count {
+    are_touches(result.contents(tile), links, batch, shift, tile)
+  }
+
   ends = batch.map(at => (at, links[at].from, links[at].to))
+  prove every at, position in batch {
+    ends[at] == (position, link_at(links, position).from, link_at(links, position).to)
+  }
+
   filler = Touch { position: 0, node: 0, is_from: false, is_border: false }
   Buckets.of(tile_count + 1, filler, ends, 2, (_, (position, from, to), side) => {
     (node, is_from) = (if side == 0 { from } else { to }, side == 0)
@@ -121,8 +401,17 @@ fn file_touches(links: [Link], batch: [u32], shift: Shift, tile_count: Size) -> 
 
 // Divides the batches into groups that each have about `size` links.
 fn joined(batches: [List<u32>], size: Size) -> List<[List<u32>]> {
+  claim every position: u32 {
+    is_chosen(batches, position) == any group in result { is_chosen(group, position) }
+  }
+
   var groups = List<[List<u32>]>(), start = 0, count = 0
   for at, batch in batches {
+    invariant start <= at and (at < batches.size or start == at)
+    invariant every position: u32 {
+      is_chosen(batches[..start], position) == any group in groups { is_chosen(group, position) }
+    }
+
     count += batch.size
     if 8 * count >= 7 * size or at == batches.size - 1 {
       groups.push(batches[start..=at])
@@ -140,33 +429,81 @@ fn sort_wave(
   first: Size,
   bounds: [Int],
   edit merges: [Merge],
+  plan: ProofOnly<Plan>,
 ) -> List<List<Pending>> {
-  parallel.map_parts(edit merges, bounds.map(bound => bound - bounds[0]), (at, edit part) => {
-    runs.sort_part(sorted_runs, first + at, edit part)
-    pending_in(part, bounds[at])
+  spec size = bounds[bounds.size - 1] - bounds[0]
+
+  require bounds.size > 0
+  proved require plan.is_sound() and plan.are_runs(sorted_runs)
+  claim result.size == bounds.size - 1
+    and 0 <= size <= merges.size
+    and is_sorted(plan, merges[..size], bounds[0], first, result)
+
+  offsets = bounds.map(bound => bound - bounds[0])
+  pending = parallel.map_parts(edit merges, offsets, (at, edit part) => {
+    sort_one(sorted_runs, first + at, bounds[at], edit part, plan)
   })
+
+  proof parts_add_up(plan, merges, offsets, bounds[0], first, pending, pending.size)
+  prove identical(pending[..pending.size], pending)
+  pending
+}
+
+// Sorts one part, which is at place `start` of the history, and returns its pending merges.
+fn sort_one(
+  sorted_runs: [Run],
+  part: Size,
+  start: Size,
+  edit merges: [Merge],
+  plan: ProofOnly<Plan>,
+) -> List<Pending> {
+  proved require plan.is_sound() and plan.are_runs(sorted_runs)
+  claim is_sorted(plan, merges, start, part, [result])
+
+  runs.sort_part(sorted_runs, part, edit merges)
+  proof sorted_part_is_stretch(plan, sorted_runs, part, merges)
+  pending = pending_in(merges, start)
+  proof pending_merges_are_noted(plan, merges, start, part, pending)
+  pending
 }
 
 simd fn pending_in(merges: [Merge], start: Size) -> List<Pending> {
+  claim are_pending_in(result, merges, start)
+
   var found = List<u32>.filled(merges.size, 0), count = 0
   for at, merge in merges {
+    invariant count <= at and found.size == merges.size and are_unsized(found[..count], merges, at)
+
+    spec before = found[..count]
     found[count] = u32(at)
     count += Int(merge.size == 0)
+    prove found[..count] == if merge.size == 0 { before + [u32(at)] } else { before }
   }
 
-  found[..count].map(at => Pending {
-    at: u32(start + at),
-    kept: merges[at].kept,
-    absorbed: merges[at].absorbed,
-  })
+  found[..count].map(at => pending_at(u32(start + at), merges[at]))
+}
+
+inline fn pending_at(at: u32, merge: Merge) -> Pending {
+  Pending { at, kept: merge.kept, absorbed: merge.absorbed, link: proof_only(merge.link) }
 }
 
 fn record(replayed: [List<Pending>], edit merges: [Merge]) {
-  for part in replayed {
-    for done in part {
+  claim every at, merge in merges { is_recorded(merge, (old merges)[at], at, replayed) }
+
+  for index, part in replayed {
+    invariant every at, merge in merges {
+      is_recorded(merge, (old merges)[at], at, replayed[..index])
+    }
+
+    spec before = merges
+    for count, done in part {
+      invariant every at, merge in merges { is_recorded_from(merge, before[at], at, part[..count]) }
+
       edit merge = merges[done.at]
       (merge.kept, merge.absorbed, merge.size) = (done.kept, done.absorbed, done.size)
     }
+
+    prove identical(replayed[..index + 1], replayed[..index] + [part])
   }
 }
 

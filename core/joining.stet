@@ -66,6 +66,40 @@ pub spec fn is_cheapest_forest(links: [Link], chosen: [u32]) -> Bool {
   spans(links_at(links, chosen), links) and every position in chosen { is_needed(links, position) }
 }
 
+// How many nodes are in the cluster with this name.
+pub spec fn size_of(links: [Link], node_count: Int, name: u32) -> Int {
+  opaque
+  if node_count <= 0 { return 0 }
+  size_of(links, node_count - 1, name)
+    + if name_of(links, u32.wrap(node_count - 1)) == name { 1 } else { 0 }
+}
+
+// After the earlier links, this one joins two different clusters into one of `size` nodes. They're
+// named `kept` and `absorbed`, the lower first.
+pub spec fn is_joining(
+  earlier: [Link],
+  node_count: Int,
+  link: Link,
+  kept: u32,
+  absorbed: u32,
+  size: u32,
+) -> Bool {
+  (one, other) = (name_of(earlier, link.from), name_of(earlier, link.to))
+  one != other
+    and kept == min(one, other)
+    and absorbed == max(one, other)
+    and size == size_of(earlier, node_count, kept) + size_of(earlier, node_count, absorbed)
+}
+
+pub spec fn touches(links: [Link], link: Link, node: u32) -> Bool {
+  are_joined(links, link.from, node) or are_joined(links, link.to, node)
+}
+
+// The two links have ends in the same cluster.
+pub spec fn are_touching(links: [Link], one: Link, other: Link) -> Bool {
+  touches(links, one, other.from) or touches(links, one, other.to)
+}
+
 // The next two lemmas show that `are_joined` means what it says. A link's ends are joined, and no
 // nodes are joined that needn't be.
 pub proof fn links_join_their_ends(links: [Link]) {
@@ -118,6 +152,170 @@ pub proof fn more_positions_join_as_much(links: [Link], more: [u32], fewer: [u32
 
   positions_join_their_ends(links, more)
   spanning_joins_as_much(links_at(links, more), links_at(links, fewer))
+}
+
+pub proof fn lone_node_has_size_one(links: [Link], node_count: Int, node: u32) {
+  require links.is_empty(), node_count <= 1 << 32
+  claim name_of(links, node) == node
+    and size_of(links, node_count, node) == if node < node_count { 1 } else { 0 }
+
+  if node_count > 0 { lone_node_has_size_one(links, node_count - 1, node) }
+}
+
+proof fn same_nodes_have_one_size(links: [Link], others: [Link], node_count: Int, name: u32) {
+  require every node: u32 {
+    (name_of(links, node) == name) == (name_of(others, node) == name)
+  }
+
+  claim size_of(links, node_count, name) == size_of(others, node_count, name)
+
+  if node_count > 0 {
+    same_nodes_have_one_size(links, others, node_count - 1, name)
+  }
+}
+
+proof fn joined_sizes_add_up(links: [Link], next: [Link], node_count: Int, low: u32, high: u32) {
+  require low != high,
+    every node: u32 {
+      (name_of(next, node) == low) == (name_of(links, node) == low or name_of(links, node) == high)
+    }
+
+  claim size_of(next, node_count, low)
+    == size_of(links, node_count, low) + size_of(links, node_count, high)
+
+  if node_count > 0 { joined_sizes_add_up(links, next, node_count - 1, low, high) }
+}
+
+// What one more link does to the clusters' names and sizes.
+pub proof fn one_more_position(links: [Link], done: [u32], position: u32, node_count: Int) {
+  spec before = links_at(links, done)
+  spec after = links_at(links, done + [position])
+  spec low = min(
+    name_of(before, link_at(links, position).from),
+    name_of(before, link_at(links, position).to),
+  )
+  spec high = max(
+    name_of(before, link_at(links, position).from),
+    name_of(before, link_at(links, position).to),
+  )
+
+  claim every node: u32 {
+    name_of(after, node) == if name_of(before, node) == high { low } else { name_of(before, node) }
+  }
+
+  claim low == high
+    or size_of(after, node_count, low)
+      == size_of(before, node_count, low) + size_of(before, node_count, high)
+  claim every name: u32 {
+    name == low
+      or name == high
+      or size_of(after, node_count, name) == size_of(before, node_count, name)
+  }
+
+  prove identical(after, before + [link_at(links, position)])
+    and identical(after[..after.size - 1], before)
+  prove every node: u32 {
+    name_of(after, node) == if name_of(before, node) == high { low } else { name_of(before, node) }
+  } by {
+    unfold name_of(after, node)
+  }
+
+  if low != high { joined_sizes_add_up(before, after, node_count, low, high) }
+  prove every name: u32 {
+    name == low
+      or name == high
+      or size_of(after, node_count, name) == size_of(before, node_count, name)
+  } by {
+    same_nodes_have_one_size(after, before, node_count, name)
+  }
+}
+
+pub proof fn same_positions_join_alike(
+  links: [Link],
+  positions: [u32],
+  others: [u32],
+  node_count: Int,
+) {
+  spec one = links_at(links, positions)
+  spec other = links_at(links, others)
+
+  require every position: u32 { positions.has(position) == others.has(position) }
+
+  claim every node: u32 { name_of(one, node) == name_of(other, node) }
+  claim every name: u32 {
+    size_of(one, node_count, name) == size_of(other, node_count, name)
+  }
+
+  more_positions_join_as_much(links, positions, others)
+  more_positions_join_as_much(links, others, positions)
+  prove every node: u32 { name_of(one, node) == name_of(other, node) } by {
+    prove name_of(one, name_of(other, node)) == name_of(one, node)
+      and name_of(other, name_of(one, node)) == name_of(other, node)
+  }
+
+  prove every name: u32 {
+    size_of(one, node_count, name) == size_of(other, node_count, name)
+  } by {
+    same_nodes_have_one_size(one, other, node_count, name)
+  }
+}
+
+// More links leave a node's cluster as it is, if none of them touches it.
+pub proof fn far_links_change_no_cluster(
+  links: [Link],
+  more: [u32],
+  fewer: [u32],
+  node_count: Int,
+  node: u32,
+) {
+  spec all = links_at(links, more)
+  spec near = links_at(links, fewer)
+  spec name = name_of(near, node)
+
+  require every position in fewer { more.has(position) }
+  require every position in more {
+    fewer.has(position) or not touches(near, link_at(links, position), node)
+  }
+
+  claim every other: u32 {
+    (name_of(all, other) == name) == (name_of(near, other) == name)
+  }
+
+  claim size_of(all, node_count, name) == size_of(near, node_count, name)
+
+  more_positions_join_as_much(links, more, fewer)
+  positions_join_their_ends(links, fewer)
+  clusters_have_one_color(all, other => if are_joined(near, other, node) { 1 } else { 0 })
+  names_name_themselves(near)
+  prove name_of(near, name_of(all, node)) == name and name_of(all, name) == name_of(all, node)
+  prove name_of(all, node) == name
+  prove every other: u32 {
+    (name_of(all, other) == name) == (name_of(near, other) == name)
+  }
+
+  same_nodes_have_one_size(all, near, node_count, name)
+}
+
+pub proof fn far_links_change_no_join(
+  links: [Link],
+  more: [u32],
+  fewer: [u32],
+  node_count: Int,
+  link: Link,
+  kept: u32,
+  absorbed: u32,
+  size: u32,
+) {
+  require every position in fewer { more.has(position) }
+  require every position in more {
+    fewer.has(position) or not are_touching(links_at(links, fewer), link_at(links, position), link)
+  }
+
+  claim is_joining(links_at(links, more), node_count, link, kept, absorbed, size)
+    == is_joining(links_at(links, fewer), node_count, link, kept, absorbed, size)
+
+  far_links_change_no_cluster(links, more, fewer, node_count, link.from)
+  far_links_change_no_cluster(links, more, fewer, node_count, link.to)
 }
 
 // A list of parents, as links from each index to its parent.
