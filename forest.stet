@@ -12,6 +12,7 @@ import ./core/boruvka
 import ./core/clusters
 import ./core/edges { Grain }
 import ./core/history
+import ./core/joining
 import ./core/network
 
 pub type Link = network.Link
@@ -23,19 +24,38 @@ pub type Clusters = clusters.Clusters
 // `merges` has one merge for each chosen link, cheapest first, and by position among equal weights.
 // Callers may take a Forest apart by a pattern, which another field would break.
 pub type Forest { pub readonly node_count: Size, pub readonly merges: List<Merge> }
+  claim history.is_hierarchy(@node_count, @merges)
 
 // Finds the lightest links that connect all that can be connected, among nodes numbered from 0 to
 // `node_count - 1`. It uses every core, and gives the same answer on any number of them.
 pub fn connect(node_count: Size, links: [Link]) -> Forest fails Problem {
   claim succeeds == network.is_acceptable(node_count, links)
   claim if fails problem { network.is_first_problem(problem, node_count, links, 0) }
+  claim if succeeds {
+    joining.is_cheapest_forest(links, history.positions_of(result.merges))
+  }
+
+  claim if succeeds {
+    result.node_count == node_count and history.is_history(node_count, links, result.merges)
+  }
 
   chosen = boruvka.choose_links(node_count, links, Grain {})
-  Forest { node_count, merges: history.merges_of(node_count, links, chosen, Grain {}) }
+  spec positions = chosen.positions()
+  merges = history.merges_of(node_count, links, chosen, Grain {})
+  proof joining.same_positions_join_alike(
+    links,
+    positions,
+    history.positions_of(merges),
+    node_count,
+  )
+  proof history.history_is_hierarchy(node_count, links, merges)
+  Forest { node_count, merges }
 }
 
 // The chosen links' positions in the input, in the order of `merges`.
 pub fn Forest.links(self) -> List<u32> {
+  claim result == history.positions_of(@merges)
+
   parallel.filled_by(@merges.size, at => history.read_ahead(@merges, at).link)
 }
 
@@ -59,11 +79,21 @@ pub fn Forest.total_weight(self) -> F64 {
 }
 
 // How many separate parts the network has. A node with no link is a part by itself.
-pub fn Forest.tree_count(self) -> Size { @node_count - @merges.size }
+pub fn Forest.tree_count(self) -> Size {
+  claim result == joining.clusters_below(history.joins_of(@merges), @node_count)
+
+  proof history.merges_absorb_names(@node_count, @merges, @merges.size)
+  prove identical(@merges[..@merges.size], @merges)
+  @node_count - @merges.size
+}
 
 // The history as a tree, for drawing or walking it. Each merge has its two sides, the kept one
 // first, and a side that's `:merge(at)` is the cluster that `merges[at]` made.
-pub fn Forest.branches(self) -> List<(Branch, Branch)> { history.branches_of(@node_count, @merges) }
+pub fn Forest.branches(self) -> List<(Branch, Branch)> {
+  claim history.are_branches_of(result, @merges)
+
+  history.branches_of(@node_count, @merges)
+}
 
 pub data NanThreshold {}
 
@@ -74,15 +104,32 @@ NanThreshold is Shown {
 // Groups exactly the nodes that are joined by links no heavier than `threshold`.
 pub fn Forest.cut(self, threshold: F64) -> Clusters fails NanThreshold {
   claim fails == threshold.is_nan()
+  claim if succeeds {
+    result.are_made_by(
+      @node_count,
+      history.joins_of(@merges.filter(merge => merge.weight <= threshold)),
+    )
+  }
 
   if threshold.is_nan() { fail NanThreshold {} }
   merge_count = @merges.partition_point(merge => merge.weight <= threshold)
+  proof history.light_merges_come_first(@node_count, @merges, threshold, merge_count)
+  proof history.start_is_hierarchy(@node_count, @merges, merge_count)
   clusters.after(@node_count, @merges[..merge_count], Grain {})
 }
 
 // Stops the history where it has `count` clusters, which may be between two links of equal weight.
 // Returns none unless `count` is from `tree_count()` to `node_count`.
 pub fn Forest.cut_into(self, count: Int) -> Clusters? {
+  claim (result is not none) == (@node_count - @merges.size <= count <= @node_count)
+  claim if result is some(made) {
+    made.count == count
+      and made.are_made_by(@node_count, history.joins_of(@merges[..@node_count - count]))
+  }
+
+  proof history.merges_absorb_names(@node_count, @merges, @merges.size)
   if not @tree_count() <= count <= @node_count { return none }
+  proof history.merges_absorb_names(@node_count, @merges, @node_count - count)
+  proof history.start_is_hierarchy(@node_count, @merges, @node_count - count)
   clusters.after(@node_count, @merges[..@node_count - count], Grain {})
 }

@@ -1,12 +1,23 @@
 // Cuts a history of merges into clusters.
 
+part proofs/clusters
+
 import parallel
 import ./buckets { Buckets, Entry }
 import ./edges { Grain, Shift }
-import ./history { Merge }
+import ./history { Merge, is_hierarchy, joins_of }
+import ./joining { clusters_below, name_of }
+import ./network { Link }
 
 // `labels[node]` is the node's cluster. They're numbered from 0, in order of their lowest nodes.
 pub type Clusters { pub readonly labels: List<u32>, pub readonly count: Size }
+
+// These are the clusters that the links make.
+pub spec fn Clusters.are_made_by(self, node_count: Int, links: [Link]) -> Bool {
+  @labels.size == node_count < 1 << 32
+    and @count == clusters_below(links, node_count)
+    and every node, label in @labels { label == clusters_below(links, name_of(links, u32(node))) }
+}
 
 // Each cluster's nodes, in ascending order.
 pub fn Clusters.members(self) -> List<List<u32>> { members_of(@labels, @count, 16) }
@@ -69,37 +80,138 @@ const tiles_in_span = 6
 
 // Returns the clusters that there are after these merges, which have to be the start of a history.
 pub fn after(node_count: Size, merges: [Merge], grain: Grain) -> Clusters {
+  proved require is_hierarchy(node_count, merges)
+  claim result.are_made_by(node_count, joins_of(merges))
+
   shift = grain.tile_shift(node_count)
-  filed = parallel.map(
-    merges.chunks(grain.block_size().ceil_div(4)).list(),
-    block => file(block, shift, node_count.ceil_div(1 << shift)),
-  )
+  filed = file_all(merges, grain.block_size().ceil_div(4), shift, node_count.ceil_div(1 << shift))
+  joins: ProofOnly<List<Link>> = proof_only(joins_of(merges))
+  proof absorptions_give_parents(node_count, merges, filed, shift, node_count.ceil_div(1 << shift))
 
   // Each node first points to itself or to its parent, and then gets its label. One thread labels a
   // span while the others set the parents in the next. Sharing out the labeling too was slower
   // on four cores, since doing without the labels just before a node takes three times the work.
   var labels = parallel.filled_by(node_count, node => u32(node)), start = 0, end = 0, count = 0
   while start < node_count {
+    invariant labels.size == node_count
+      and 0 <= start <= end <= node_count
+      and count == clusters_below(joins, start)
+    invariant end == node_count or (end >> shift) << shift == end
+    invariant are_labeled(labels[..end], start, joins)
+      and every node in end..node_count { labels[node] == node }
+
     next_end = min(end + (tiles_in_span << shift), node_count)
+    prove next_end == node_count or (next_end >> shift) << shift == next_end by { cases shift }
     (count, _) = labels[..next_end].edit_split(end, (edit earlier, edit next) => {
       parallel.both_complete(
-        () => label(edit earlier, start, count),
-        () => next.parallel_chunks(1 << shift, (at, edit tile) => {
-          first = end + at
-          buckets.each_in(filed, first >> shift, (_, one) => {
-            tile[one.node - first] = one.parent
-          })
-        }),
+        () => label(edit earlier, start, count, joins),
+        () => set_parents(edit next, end, filed, shift, joins),
       )
     })
 
+    prove are_labeled(labels[..next_end], end, joins)
     (start, end) = (end, next_end)
   }
 
   Clusters { labels, count }
 }
 
+fn file_all(
+  merges: [Merge],
+  block_size: Size,
+  shift: Shift,
+  tile_count: Size,
+) -> List<Buckets<Absorption>> {
+  require block_size > 0
+  claim every tile in 0..tile_count {
+    every own in result {
+      every one in own.contents(tile) { is_among(one, merges) and one.node >> shift == tile }
+    }
+  }
+
+  claim every merge in merges {
+    any own in result { is_filed(merge, own, shift) }
+  }
+
+  filed = parallel.filled_by(
+    merges.size.ceil_div(block_size),
+    block => file(merges.chunk_up_to(block, block_size), shift, tile_count),
+  )
+  prove every at, merge in merges {
+    at / block_size < filed.size
+      and identical(merges.chunk_up_to(at / block_size, block_size)[at % block_size], merge)
+      and is_filed(merge, filed[at / block_size], shift)
+  }
+
+  filed
+}
+
+// Points each node from `first` on to its parent, if it has one.
+inline fn set_parents(
+  edit parents: [u32],
+  first: Size,
+  filed: [Buckets<Absorption>],
+  shift: Shift,
+  joins: ProofOnly<List<Link>>,
+) {
+  proved require parents.is_empty() or (first >> shift) << shift == first
+  proved require first + parents.size < 1 << 32
+    and every at, parent in parents { parent == first + at }
+  proved require every node in first..first + parents.size {
+    has_parents(filed, node >> shift, shift, joins)
+  }
+
+  claim every at, parent in parents { is_parent(u32(first + at), parent, joins) }
+
+  parents.parallel_chunks(1 << shift, (at, edit tile) => {
+    invariant every done in 0..min(at, parents.size) {
+      is_parent(u32(first + done), parents[done], joins)
+    }
+
+    invariant every later in at..parents.size { parents[later] == first + later }
+
+    prove every place in 0..tile.size {
+      (first + at + place) >> shift == (first + at) >> shift
+    } by {
+      cases shift
+    }
+
+    set_in_tile(edit tile, first + at, filed, (first + at) >> shift)
+  })
+}
+
+inline fn set_in_tile(edit parents: [u32], first: Size, filed: [Buckets<Absorption>], tile: Size) {
+  claim every at, parent in parents {
+    is_set_by(first + at, parent, (old parents)[at], filed, tile)
+  }
+
+  for index, own in filed {
+    invariant every at, parent in parents {
+      is_set_by(first + at, parent, (old parents)[at], filed[..index], tile)
+    }
+
+    spec before = parents
+    (absorptions, next) = (own.get(tile), buckets.next_in(filed, index, tile))
+    for count, one in absorptions {
+      invariant every at, parent in parents {
+        is_set(first + at, parent, before[at], absorptions[..count])
+      }
+
+      next.prefetch(count)
+      parents[one.node - first] = one.parent
+    }
+
+    prove identical(filed[..index + 1], filed[..index] + [own])
+  }
+}
+
 simd fn file(merges: [Merge], shift: Shift, count: Size) -> Buckets<Absorption> {
+  claim every tile in 0..count {
+    every one in result.contents(tile) { is_among(one, merges) and one.node >> shift == tile }
+  }
+
+  claim every merge in merges { is_filed(merge, result, shift) }
+
   Buckets.of(count, Absorption { node: 0, parent: 0 }, merges, 1, (at, merge, _) => {
     merges.prefetch(at + 96)
     Entry {
@@ -113,22 +225,40 @@ simd fn file(merges: [Merge], shift: Shift, count: Size) -> Buckets<Absorption> 
 const lead = 64
 
 // Labels the nodes from `start` on, after `counted` clusters, and returns the new count.
-simd fn label(edit labels: [u32], start: Size, counted: Size) -> Size {
+simd fn label(
+  edit labels: [u32],
+  start: Size,
+  counted: Size,
+  joins: ProofOnly<List<Link>>,
+) -> Size {
+  proved require start <= labels.size
+    and are_labeled(labels, start, joins)
+    and counted == clusters_below(joins, start)
+  claim are_labeled(labels, labels.size, joins) and result == clusters_below(joins, labels.size)
+
   var count: Int = counted
-  for node in start..labels.size - lead {
+  middle = max(start, labels.size - lead)
+  for node in start..middle {
+    invariant are_labeled(labels, node, joins) and count == clusters_below(joins, node)
+
     labels.prefetch(labels[node + lead])
-    label_one(edit labels, node, edit count)
+    label_one(edit labels, node, edit count, joins)
   }
 
-  for node in max(start, labels.size - lead)..labels.size {
-    label_one(edit labels, node, edit count)
+  for node in middle..labels.size {
+    invariant are_labeled(labels, node, joins) and count == clusters_below(joins, node)
+
+    label_one(edit labels, node, edit count, joins)
   }
 
   count
 }
 
 // A node that points to itself reads back the new label, so this needs no branch.
-inline fn label_one(edit labels: [u32], node: Size, edit count: Int) {
+inline fn label_one(edit labels: [u32], node: Size, edit count: Int, joins: ProofOnly<List<Link>>) {
+  proved require are_labeled(labels, node, joins) and count == clusters_below(joins, node)
+  claim are_labeled(labels, node + 1, joins) and count == clusters_below(joins, node + 1)
+
   parent = labels[node]
   labels[node] = u32(count)
   labels[node] = labels[parent]

@@ -3,13 +3,13 @@
 // The history is made in waves, each of several parts. Replaying a wave takes one thread, so
 // meanwhile another records the wave before it, and the rest sort the wave after it.
 
-part proofs/history
+part proofs/history, proofs/hierarchy
 
 import parallel
 import ./boruvka { Chosen }
 import ./buckets { Buckets, Entry }
 import ./edges { Grain, Shift }
-import ./joining { comes_before, link_at, links_at }
+import ./joining { comes_before, link_at, links_at, name_of }
 import ./merging { is_chosen }
 import ./network { Link }
 import ./progress
@@ -40,6 +40,24 @@ pub spec fn is_history(node_count: Int, links: [Link], merges: [Merge]) -> Bool 
         merge.absorbed,
         merge.size,
       )
+  }
+}
+
+// The merges, as links between the clusters that they joined.
+pub spec fn joins_of(merges: [Merge]) -> [Link] {
+  merges.map(merge => Link { from: merge.kept, to: merge.absorbed, weight: merge.weight })
+}
+
+// Each merge is of two clusters that there are by then, and none is lighter than one before it.
+pub spec fn is_hierarchy(node_count: Int, merges: [Merge]) -> Bool {
+  opaque
+  0 <= node_count < 1 << 32 and every at, merge in merges {
+    earlier = joins_of(merges[..at])
+    merge.kept < merge.absorbed < node_count
+      and name_of(earlier, merge.kept) == merge.kept
+      and name_of(earlier, merge.absorbed) == merge.absorbed
+      and not merge.weight.is_nan()
+      and every before in 0..at { merges[before].weight <= merge.weight }
   }
 }
 
@@ -510,11 +528,34 @@ fn record(replayed: [List<Pending>], edit merges: [Merge]) {
 // One side of a merge, which is either a single node or what an earlier merge made.
 pub type Branch = node(u32) | merge(u32)
 
+// The cluster with this name is what the last merge that kept the name made, or else a single node.
+pub spec fn is_branch_of(branch: Branch, earlier: [Merge], name: u32) -> Bool {
+  match branch {
+    :node(node) => node == name and every merge in earlier { merge.kept != name }
+    :merge(at) => at < earlier.size
+      and earlier[at].kept == name
+      and every later in at + 1..earlier.size { earlier[later].kept != name }
+  }
+}
+
+pub spec fn are_branches_of(branches: [(Branch, Branch)], merges: [Merge]) -> Bool {
+  branches.size == merges.size and every at, merge in merges {
+    is_branch_of(branches[at].0, merges[..at], merge.kept)
+      and is_branch_of(branches[at].1, merges[..at], merge.absorbed)
+  }
+}
+
 // For each merge, the clusters that it kept and absorbed.
 pub fn branches_of(node_count: Size, merges: [Merge]) -> List<(Branch, Branch)> {
+  claim are_branches_of(result, merges)
+
   var latest = List.filled_by(node_count, node => Branch.node(u32(node)))
   var branches = List<(Branch, Branch)>()
   for at, merge in merges {
+    invariant are_branches_of(branches, merges[..at])
+    invariant latest.size <= 1 << 32
+      and every name, branch in latest { is_branch_of(branch, merges[..at], u32(name)) }
+
     branches.push((latest[merge.kept], latest[merge.absorbed]))
     latest[merge.kept] = :merge(u32(at))
   }

@@ -74,6 +74,16 @@ pub spec fn size_of(links: [Link], node_count: Int, name: u32) -> Int {
     + if name_of(links, u32.wrap(node_count - 1)) == name { 1 } else { 0 }
 }
 
+// How many clusters have a name below `end`.
+pub spec fn clusters_below(links: [Link], end: Int) -> Int {
+  opaque
+
+  claim 0 <= result <= max(end, 0)
+
+  if end <= 0 { return 0 }
+  clusters_below(links, end - 1) + if name_of(links, u32.wrap(end - 1)) == end - 1 { 1 } else { 0 }
+}
+
 // After the earlier links, this one joins two different clusters into one of `size` nodes. They're
 // named `kept` and `absorbed`, the lower first.
 pub spec fn is_joining(
@@ -316,6 +326,24 @@ pub proof fn far_links_change_no_join(
 
   far_links_change_no_cluster(links, more, fewer, node_count, link.from)
   far_links_change_no_cluster(links, more, fewer, node_count, link.to)
+}
+
+pub proof fn lone_nodes_are_clusters(links: [Link], end: Int) {
+  require links.is_empty(), 0 <= end <= 1 << 32
+  claim clusters_below(links, end) == end
+
+  if end > 0 { lone_nodes_are_clusters(links, end - 1) }
+}
+
+pub proof fn one_cluster_fewer(before: [Link], after: [Link], end: Int, lost: u32) {
+  require end <= 1 << 32, name_of(before, lost) == lost
+  require every node: u32 {
+    (name_of(after, node) == node) == (name_of(before, node) == node and node != lost)
+  }
+
+  claim clusters_below(after, end) == clusters_below(before, end) - if lost < end { 1 } else { 0 }
+
+  if end > 0 { one_cluster_fewer(before, after, end - 1, lost) }
 }
 
 // A list of parents, as links from each index to its parent.

@@ -1,0 +1,98 @@
+// Why pointing each absorbed node to its parent, and then labeling the nodes in order, makes a cut.
+
+part of clusters
+
+// A cluster's lowest node points to itself, and any other to a lower node of its cluster.
+spec fn is_parent(node: u32, parent: u32, joins: [Link]) -> Bool {
+  if name_of(joins, node) == node {
+    parent == node
+  } else {
+    parent < node and joining.are_joined(joins, parent, node)
+  }
+}
+
+// The nodes before `end` have their labels, and the rest have their parents.
+spec fn are_labeled(labels: [u32], end: Int, joins: [Link]) -> Bool {
+  labels.size < 1 << 32 and every node, label in labels {
+    if node < end {
+      label == clusters_below(joins, name_of(joins, u32(node)))
+    } else {
+      is_parent(u32(node), label, joins)
+    }
+  }
+}
+
+spec fn is_among(one: Absorption, merges: [Merge]) -> Bool {
+  any merge in merges { merge.absorbed == one.node and merge.kept == one.parent }
+}
+
+spec fn is_filed(merge: Merge, filed: Buckets<Absorption>, shift: Shift) -> Bool {
+  any one in filed.contents(merge.absorbed >> shift) { one.node == merge.absorbed }
+}
+
+// What's filed under the tile is a parent for each of its nodes that isn't its cluster's lowest.
+spec fn has_parents(filed: [Buckets<Absorption>], tile: Int, shift: Shift, joins: [Link]) -> Bool {
+  (every own in filed {
+    every one in own.contents(tile) { is_parent(one.node, one.parent, joins) }
+  })
+    and every node: u32 {
+      if node >> shift == tile and name_of(joins, node) != node {
+        any own in filed {
+          any one in own.contents(tile) { one.node == node }
+        }
+      }
+    }
+}
+
+spec fn is_set(node: Int, parent: u32, before: u32, absorptions: [Absorption]) -> Bool {
+  (any one in absorptions { one.node == node and one.parent == parent })
+    or (parent == before and every one in absorptions { one.node != node })
+}
+
+spec fn is_set_by(
+  node: Int,
+  parent: u32,
+  before: u32,
+  filed: [Buckets<Absorption>],
+  tile: Int,
+) -> Bool {
+  (any own in filed {
+    any one in own.contents(tile) { one.node == node and one.parent == parent }
+  })
+    or (parent == before and every own in filed {
+      every one in own.contents(tile) { one.node != node }
+    })
+}
+
+proof fn absorptions_give_parents(
+  node_count: Int,
+  merges: [Merge],
+  filed: [Buckets<Absorption>],
+  shift: Shift,
+  tile_count: Int,
+) {
+  require is_hierarchy(node_count, merges), node_count <= tile_count << shift
+  require every tile in 0..tile_count {
+    every own in filed {
+      every one in own.contents(tile) { is_among(one, merges) }
+    }
+  }
+
+  require every merge in merges {
+    any own in filed { is_filed(merge, own, shift) }
+  }
+
+  claim node_count < 1 << 32
+    and every node in 0..node_count { has_parents(filed, node >> shift, shift, joins_of(merges)) }
+
+  history.merges_absorb_names(node_count, merges, merges.size)
+  joining.links_join_their_ends(joins_of(merges))
+  prove identical(merges[..merges.size], merges)
+  prove every at, merge in merges {
+    joins_of(merges)[at].from == merge.kept
+      and is_parent(merge.absorbed, merge.kept, joins_of(merges))
+  }
+
+  prove every tile in 0..tile_count { has_parents(filed, tile, shift, joins_of(merges)) }
+  prove every node in 0..node_count { 0 <= node >> shift < tile_count } by { cases shift }
+}
