@@ -135,19 +135,6 @@ pub fn Buckets.get(self, bucket: Size) -> [T] {
   @items[@starts[bucket]..@starts[bucket + 1]]
 }
 
-// Visits the items that every one of `filed` has in a bucket, each with the index of its Buckets.
-pub inline fn each_in<T: Plain>(filed: [Buckets<T>], bucket: Size, visit: fn(Int, T)) {
-  for index, own in filed {
-    // A bucket is too short for the processor to read ahead, so the next one is asked for here.
-    next = filed[min(index + 1, filed.size - 1)].get(bucket)
-    filed[min(index + 4, filed.size - 1)].starts.prefetch(bucket)
-    for at, item in own.get(bucket) {
-      next.prefetch(at)
-      visit(index, item)
-    }
-  }
-}
-
 // The bucket that a pass over `filed` reads after this one. A bucket is too short for the processor
 // to read ahead, so the pass should ask for each item of it early.
 pub inline fn next_in<T: Plain>(filed: [Buckets<T>], index: Size, bucket: Size) -> [T] {

@@ -19,16 +19,32 @@ pub spec fn Clusters.are_made_by(self, node_count: Int, links: [Link]) -> Bool {
     and every node, label in @labels { label == clusters_below(links, name_of(links, u32(node))) }
 }
 
+// These are just the nodes with this label, in ascending order.
+pub spec fn are_members(nodes: [u32], labels: [u32], cluster: Int) -> Bool {
+  (every later, node in nodes {
+    labels.get(node) == cluster and every at in 0..later { nodes[at] < node }
+  })
+    and every node, label in labels {
+      label != cluster or any member in nodes { member == node }
+    }
+}
+
 // Each cluster's nodes, in ascending order.
-pub fn Clusters.members(self) -> List<List<u32>> { members_of(@labels, @count, 16) }
+pub fn Clusters.members(self) -> List<List<u32>> {
+  claim result.size == @count
+    and every cluster, nodes in result { are_members(nodes, @labels, cluster) }
+
+  members_of(@labels, @count, 16)
+}
 
 // A node's place in its chunk of the nodes, and its cluster's place in a range of the clusters.
 data Member { node: u16, cluster: u16 }
 
 // Each chunk of 2^bits nodes is filed by ranges of as many clusters. Then one thread lists the
 // members for each range, and allocates each list once.
-inline fn members_of(labels: [u32], count: Size, bits: Int) -> List<List<u32>> {
-  require 0 <= bits <= 16
+inline fn members_of(labels: [u32], count: Size, bits: Bits) -> List<List<u32>> {
+  claim result.size == count
+    and every cluster, nodes in result { are_members(nodes, labels, cluster) }
 
   span = 1 << bits
 
@@ -41,35 +57,130 @@ inline fn members_of(labels: [u32], count: Size, bits: Int) -> List<List<u32>> {
     ),
   )
 
+  all: ProofOnly<List<u32>> = proof_only(labels)
   var members = empty
   members.parallel_chunks(span, (first, edit lists) => {
-    var sizes = List<u32>.filled(lists.size, 0)
-    buckets.each_in(filed, first >> bits, (_, member) => { sizes[member.cluster] += 1 })
-    for at, size in sizes { lists[at].reserve_exact(size) }
-    buckets.each_in(filed, first >> bits, (chunk, member) => {
-      lists[member.cluster].push(u32(chunk * span + member.node))
-    })
+    invariant every cluster in 0..min(first, count) {
+      are_members(members[cluster], labels, cluster)
+    }
+
+    invariant every cluster in first..count { members[cluster].is_empty() }
+
+    reserve(edit lists, filed, first >> bits)
+    list_members(edit lists, filed, first >> bits, bits, all)
   })
 
   members
 }
 
+inline fn reserve(edit lists: [List<u32>], filed: [Buckets<Member>], range: Size) {
+  claim lists == old lists
+
+  var sizes = List<u32>.filled(lists.size, 0)
+  for chunk, own in filed {
+    next = buckets.next_in(filed, chunk, range)
+    for at, member in own.get(range) {
+      next.prefetch(at)
+      sizes[member.cluster] += 1
+    }
+  }
+
+  for at, size in sizes { lists[at].reserve_exact(size) }
+}
+
+// Lists the nodes of each cluster in one range.
+inline fn list_members(
+  edit lists: [List<u32>],
+  filed: [Buckets<Member>],
+  range: Size,
+  bits: Bits,
+  labels: ProofOnly<List<u32>>,
+) {
+  spec span = 1 << bits
+
+  proved require lists.size <= span and labels.size <= Size.max_items()
+  proved require filed.size == labels.size.ceil_div(span)
+  proved require every chunk, own in filed {
+    are_filed(own.contents(range), labels.chunk_up_to(chunk, span), range, bits)
+  }
+
+  claim every place, nodes in lists {
+    not (old lists)[place].is_empty() or are_members(nodes, labels, range * span + place)
+  }
+
+  for chunk, own in filed {
+    invariant every place, nodes in lists {
+      not (old lists)[place].is_empty()
+        or are_members(nodes, labels.first_items(chunk * span), range * span + place)
+    }
+
+    spec before = lists
+    (found, next, first) = (own.get(range), buckets.next_in(filed, chunk, range), chunk << bits)
+    for at, member in found {
+      invariant every place, nodes in lists {
+        is_extended(nodes, before[place], found[..at], first, place)
+      }
+
+      next.prefetch(at)
+      lists[member.cluster].push(u32(first + member.node))
+    }
+
+    prove every place, nodes in lists {
+      not (old lists)[place].is_empty()
+        or are_members(nodes, labels.first_items((chunk + 1) * span), range * span + place)
+    } by {
+      chunk_extends_members(
+        nodes,
+        before[place],
+        found,
+        labels,
+        first,
+        labels.chunk_up_to(chunk, span),
+        range,
+        bits,
+        place,
+      )
+    }
+  }
+}
+
 type Bits = Int where 0 <= it <= 16
 
 inline fn file_members(labels: [u32], count: Size, bits: Bits) -> Buckets<Member> {
-  Buckets.of(
+  require labels.size <= 1 << 16
+  claim every range in 0..count.ceil_div(1 << bits) {
+    are_filed(result.contents(range), labels, range, bits)
+  }
+
+  filed = Buckets.of(
     count.ceil_div(1 << bits),
     Member { node: 0, cluster: 0 },
     labels,
     1,
     (at, label, _) => {
       labels.prefetch(at + 512)
-      Entry {
-        bucket: Int(label) >> bits,
-        item: Member { node: u16.wrap(at), cluster: u16(Int(label) % (1 << bits)) },
-      }
+      member_entry(at, label, bits)
     },
   )
+
+  proof buckets.buckets_keep_order(
+    buckets.entries_of(labels, 1, (at, label, _) => member_entry(at, label, bits)),
+    member => Int(member.node),
+  )
+  prove every at, label in labels {
+    is_member_entry(member_entry(at, label, bits), at, label, bits)
+  } by {
+    cases bits
+  }
+
+  filed
+}
+
+inline fn member_entry(node: Size, label: u32, bits: Bits) -> Entry<Member> {
+  Entry {
+    bucket: Int(label) >> bits,
+    item: Member { node: u16.wrap(node), cluster: u16(Int(label) % (1 << bits)) },
+  }
 }
 
 // A node whose cluster was absorbed, and the lower node that absorbed it.

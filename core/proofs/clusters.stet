@@ -96,3 +96,64 @@ proof fn absorptions_give_parents(
   prove every tile in 0..tile_count { has_parents(filed, tile, shift, joins_of(merges)) }
   prove every node in 0..node_count { 0 <= node >> shift < tile_count } by { cases shift }
 }
+
+spec fn is_member_entry(entry: Entry<Member>, node: Int, label: u32, bits: Bits) -> Bool {
+  entry.item.node == node
+    and entry.bucket == label >> bits
+    and entry.bucket * (1 << bits) + entry.item.cluster == label
+}
+
+// These are just the chunk's nodes whose clusters are in the range, in order.
+spec fn are_filed(found: [Member], labels: [u32], range: Int, bits: Bits) -> Bool {
+  (every later, member in found {
+    labels.get(member.node) == range * (1 << bits) + member.cluster
+      and every at in 0..later { found[at].node < member.node }
+  })
+    and every node, label in labels {
+      label >> bits != range or any member in found { member.node == node }
+    }
+}
+
+// The nodes are those `before`, and then those that were found for this place in the range.
+spec fn is_extended(nodes: [u32], before: [u32], found: [Member], first: Int, place: Int) -> Bool {
+  added = found.filter(member => member.cluster == place)
+  nodes.size == before.size + added.size
+    and before.is_prefix_of(nodes)
+    and every at, member in added { nodes[before.size + at] == first + member.node }
+}
+
+proof fn chunk_extends_members(
+  nodes: [u32],
+  before: [u32],
+  found: [Member],
+  labels: [u32],
+  first: Int,
+  chunk: [u32],
+  range: Int,
+  bits: Bits,
+  place: Int,
+) {
+  spec cluster = range * (1 << bits) + place
+
+  require 0 <= first,
+    first + chunk.size <= labels.size,
+    chunk == labels[first..first + chunk.size],
+    0 <= place < 1 << bits
+  require are_members(before, labels[..first], cluster),
+    are_filed(found, chunk, range, bits),
+    is_extended(nodes, before, found, first, place)
+
+  claim are_members(nodes, labels[..first + chunk.size], cluster)
+
+  spec added = found.filter(member => member.cluster == place)
+  prove every label: u32 { label != cluster or label >> bits == range } by { cases bits }
+  prove every later, member in added {
+    chunk.get(member.node) == cluster and every at in 0..later { added[at].node < member.node }
+  }
+
+  prove every node, label in chunk {
+    label != cluster or any member in added { member.node == node }
+  }
+
+  prove every at in before.size..nodes.size { nodes[at] == first + added[at - before.size].node }
+}
