@@ -1,0 +1,89 @@
+// The rules of NOTES.md, as laws about the package's own calls. This file is only here for its
+// proofs. core/joining.stet defines the words that they use.
+
+part proofs/laws
+
+import ./core/history { Merge, is_history, joins_of, positions_of }
+import ./core/joining {
+  are_joined, clusters_below, comes_before, link_at, links_at, name_of, spans,
+}
+import ./core/network { Link }
+import ./forest
+
+// No link's ends are joined by the others.
+pub spec fn has_no_cycle(links: [Link]) -> Bool {
+  every at, link in links { not are_joined(links.without(at), link.from, link.to) }
+}
+
+pub spec fn no_heavier(links: [Link], limit: F64) -> [Link] {
+  links.filter(link => link.weight <= limit)
+}
+
+// The chosen links join two nodes exactly when the input's links do.
+pub proof fn it_connects_all_that_it_can(node_count: Size, links: [Link], one: u32, other: u32) {
+  claim if forest.connect(node_count, links) returns found {
+    are_joined(links_at(links, found.links()), one, other) == are_joined(links, one, other)
+  }
+
+  if forest.connect(node_count, links) returns found {
+    forest_joins_as_input_does(links, found.links())
+  }
+}
+
+pub proof fn it_has_no_cycle(node_count: Size, links: [Link]) {
+  claim if forest.connect(node_count, links) returns found {
+    has_no_cycle(links_at(links, found.links()))
+  }
+
+  if forest.connect(node_count, links) returns found {
+    history_has_no_cycle(node_count, links, found.merges)
+  }
+}
+
+// Any other forest that connects as much has as many links, and has no more of them up to any
+// weight. So its lightest link is no lighter than this one's, nor is its second lightest, and so
+// on. That says that it weighs no less, without adding up floats.
+pub proof fn no_forest_is_lighter(node_count: Size, links: [Link], positions: [u32], limit: F64) {
+  spec rival = links_at(links, positions)
+
+  require every position in positions { position < links.size }
+  require has_no_cycle(rival), spans(rival, links)
+
+  claim if forest.connect(node_count, links) returns found {
+    chosen = links_at(links, found.links())
+    rival.size == chosen.size and no_heavier(rival, limit).size <= no_heavier(chosen, limit).size
+  }
+
+  if forest.connect(node_count, links) returns found {
+    rival_is_no_lighter(node_count, links, found.merges, positions, limit)
+  }
+}
+
+// A link is chosen exactly when its ends aren't joined by the links that are lighter, or are as
+// light and listed earlier. That leaves only one answer.
+pub proof fn ties_go_by_position(node_count: Size, links: [Link], position: u32) {
+  claim if forest.connect(node_count, links) returns found {
+    found.links().has(position) == joining.is_needed(links, position)
+  }
+
+  if forest.connect(node_count, links) returns found {
+    needed_link_is_chosen(node_count, links, found.merges, position)
+  }
+}
+
+// This is about all of the input's links, and not just the chosen ones.
+pub proof fn cuts_are_exact(node_count: Size, links: [Link], threshold: F64, one: u32, other: u32) {
+  require one < node_count, other < node_count
+  claim if forest.connect(node_count, links) returns found and found.cut(threshold) returns made {
+    (made.labels[one] == made.labels[other]) == are_joined(no_heavier(links, threshold), one, other)
+  }
+
+  if forest.connect(node_count, links) returns found {
+    light_merges_join_as_light_links_do(node_count, links, found.merges, threshold)
+    clusters_have_own_numbers(
+      joins_of(found.merges.filter(merge => merge.weight <= threshold)),
+      one,
+      other,
+    )
+  }
+}
