@@ -83,7 +83,6 @@ pub fn Forest.tree_count(self) -> Size {
   claim result == joining.clusters_below(history.joins_of(@merges), @node_count)
 
   proof history.merges_absorb_names(@node_count, @merges, @merges.size)
-  prove identical(@merges[..@merges.size], @merges)
   @node_count - @merges.size
 }
 
@@ -114,7 +113,6 @@ pub fn Forest.cut(self, threshold: F64) -> Clusters fails NanThreshold {
   if threshold.is_nan() { fail NanThreshold {} }
   merge_count = @merges.partition_point(merge => merge.weight <= threshold)
   proof history.light_merges_come_first(@node_count, @merges, threshold, merge_count)
-  proof history.start_is_hierarchy(@node_count, @merges, merge_count)
   clusters.after(@node_count, @merges[..merge_count], Grain {})
 }
 
@@ -127,9 +125,7 @@ pub fn Forest.cut_into(self, count: Int) -> Clusters? {
       and made.are_made_by(@node_count, history.joins_of(@merges[..@node_count - count]))
   }
 
-  proof history.merges_absorb_names(@node_count, @merges, @merges.size)
   if not @tree_count() <= count <= @node_count { return none }
   proof history.merges_absorb_names(@node_count, @merges, @node_count - count)
-  proof history.start_is_hierarchy(@node_count, @merges, @node_count - count)
   clusters.after(@node_count, @merges[..@node_count - count], Grain {})
 }

@@ -47,9 +47,7 @@ pub fn choose_links(node_count: Size, links: [Link], grain: Grain) -> Chosen fai
   tile_count = in_tiles.size
   var chosen = in_tiles
   finish(left, group_count, grain, edit chosen, view)
-  spec all = chosen
   others = chosen.split_off(tile_count)
-  prove chosen + others == all
   Chosen { in_tiles: chosen, others }
 }
 
@@ -62,11 +60,9 @@ fn choose_in_stages(node_count: Size, links: [Link], grain: Grain) -> List<List<
 
   var chosen = List<List<u32>>()
   spec start = View.of(node_count, links)
-  proof progress.nothing_chosen_is_right(start, positions_in(chosen))
   wanted = stage_size(node_count, links.size)
   if not is_crowded(links.size, wanted) {
     all = scanning.checked(node_count, links, no_limit, grain)
-    proof progress.stage_fits(start, all, no_limit, grain)
     finish(all, node_count, grain, edit chosen, proof_only(start))
     return chosen
   }
@@ -80,7 +76,6 @@ fn choose_in_stages(node_count: Size, links: [Link], grain: Grain) -> List<List<
   proof progress.stage_fits(start, stage, Limit { last: pivot }, grain)
   var groups = settle(light, node_count, grain, edit chosen, proof_only(start))
   proof progress.stage_leaves_heavier(start, stage, pivot, grain, groups)
-  prove identical(start.after(groups), View { links, groups: groups.labels })
   last = run_stages(links, sample, pivot, edit groups, grain, edit chosen)
   finish(last, groups.count, grain, edit chosen, proof_only(View { links, groups: groups.labels }))
   chosen
@@ -119,9 +114,7 @@ fn run_stages(
     if left > left_before / 2 and left_before < links.size { scale *= 2 }
     wanted = scale * stage_size(groups.count, links.size)
     if not is_crowded(left, wanted) {
-      rest = scanning.between(links, groups, lightest, no_limit, grain)
-      proof progress.stage_fits(view, rest, no_limit, grain)
-      return rest
+      return scanning.between(links, groups, lightest, no_limit, grain)
     }
 
     if scanning.has_few_pairs(links.size, groups.count) {
@@ -136,13 +129,7 @@ fn run_stages(
     proof progress.stage_fits(view, stage, Limit { last: pivot }, grain)
     next = settle(light, groups.count, grain, edit chosen, proof_only(view))
     proof progress.stage_leaves_heavier(view, stage, pivot, grain, next)
-    spec before = groups
     groups = groups.then(next)
-    prove every node, label in groups.labels {
-      label == groups.apply(u32(node)) and before.labels[node] == before.apply(u32(node))
-    }
-
-    prove identical(view.after(next), View { links, groups: groups.labels })
     (lightest, left_before) = (weight_of(pivot.key), left)
   }
 }
@@ -171,7 +158,6 @@ fn finish(
   claim joining.is_cheapest_forest(view.links, positions_in(chosen))
 
   spec all = edges
-  proof progress.all_edges_fit(view, all)
   _steps = contract(edges, group_count, grain, edit chosen, view)
   proof progress.forest_is_done(view, all, _steps, positions_in(chosen))
 }
@@ -195,7 +181,7 @@ fn contract(
   while edges.count() > 0 {
     spec now = view.through(steps)
 
-    invariant (old chosen).is_prefix_of(chosen)
+    // A group's cheapest edge is still its cheapest link, and no link has been chosen wrongly.
     invariant now.fits(edges) and now.is_right(positions_in(chosen))
     invariant merging.are_steps(steps, start_count)
       and group_count <= (steps.last()?.grouping.count else start_count)
@@ -219,12 +205,11 @@ fn contract(
       run_round(edges, group_count, grain, edit chosen, proof_only(now))
     }
 
-    spec (before, next) = (edges, now.after(step.grouping))
+    spec before = edges
     edges.relabel(step.grouping.labels)
     proof progress.relabeled_edges_fit(now, before, edges, step.grouping)
     group_count = step.active_count
     steps.push(step)
-    prove identical(view.through(steps), next)
 
     // Light edges may do little, as when they repeat each other. Taking twice as many each time
     // keeps that from costing a pass over all the edges for every few of them.
@@ -253,10 +238,7 @@ fn settle(
   light.relabel(first.grouping.labels)
   proof progress.relabeled_edges_fit(view, before, light, first.grouping)
   later = contract(light, first.active_count, grain, edit chosen, proof_only(next))
-  spec last = next.through(later)
-  grouping = merging.combine(first, later)
-  prove identical(view.after(grouping), last)
-  grouping
+  merging.combine(first, later)
 }
 
 fn run_round(

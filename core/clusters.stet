@@ -169,8 +169,6 @@ inline fn file_members(labels: [u32], count: Size, bits: Bits) -> Buckets<Member
   )
   prove every at, label in labels {
     is_member_entry(member_entry(at, label, bits), at, label, bits)
-  } by {
-    cases bits
   }
 
   filed
@@ -220,7 +218,6 @@ pub fn after(node_count: Size, merges: [Merge], grain: Grain) -> Clusters {
       )
     })
 
-    prove are_labeled(labels[..next_end], end, joins)
     (start, end) = (end, next_end)
   }
 
@@ -244,17 +241,10 @@ fn file_all(
     any own in result { is_filed(merge, own, shift) }
   }
 
-  filed = parallel.filled_by(
+  parallel.filled_by(
     merges.size.ceil_div(block_size),
     block => file(merges.chunk_up_to(block, block_size), shift, tile_count),
   )
-  prove every at, merge in merges {
-    at / block_size < filed.size
-      and identical(merges.chunk_up_to(at / block_size, block_size)[at % block_size], merge)
-      and is_filed(merge, filed[at / block_size], shift)
-  }
-
-  filed
 }
 
 // Points each node from `first` on to its parent, if it has one.
@@ -281,12 +271,6 @@ inline fn set_parents(
 
     invariant every later in at..parents.size { parents[later] == first + later }
 
-    prove every place in 0..tile.size {
-      (first + at + place) >> shift == (first + at) >> shift
-    } by {
-      cases shift
-    }
-
     set_in_tile(edit tile, first + at, filed, (first + at) >> shift)
   })
 }
@@ -297,10 +281,6 @@ inline fn set_in_tile(edit parents: [u32], first: Size, filed: [Buckets<Absorpti
   }
 
   for index, own in filed {
-    invariant every at, parent in parents {
-      is_set_by(first + at, parent, (old parents)[at], filed[..index], tile)
-    }
-
     spec before = parents
     (absorptions, next) = (own.get(tile), buckets.next_in(filed, index, tile))
     for count, one in absorptions {
@@ -311,8 +291,6 @@ inline fn set_in_tile(edit parents: [u32], first: Size, filed: [Buckets<Absorpti
       next.prefetch(count)
       parents[one.node - first] = one.parent
     }
-
-    prove identical(filed[..index + 1], filed[..index] + [own])
   }
 }
 
@@ -350,17 +328,11 @@ simd fn label(
   var count: Int = counted
   middle = max(start, labels.size - lead)
   for node in start..middle {
-    invariant are_labeled(labels, node, joins) and count == clusters_below(joins, node)
-
     labels.prefetch(labels[node + lead])
     label_one(edit labels, node, edit count, joins)
   }
 
-  for node in middle..labels.size {
-    invariant are_labeled(labels, node, joins) and count == clusters_below(joins, node)
-
-    label_one(edit labels, node, edit count, joins)
-  }
+  for node in middle..labels.size { label_one(edit labels, node, edit count, joins) }
 
   count
 }

@@ -54,7 +54,7 @@ pub proof fn input_block_is_block(grain: Grain, block: Int, edges: [Edge]) {
 
   require block >= 0, every edge in edges { first <= edge.position < first + grain.block_size() }
 
-  claim every edge in edges { edge.position >> 16 == first >> 16 } by { cases grain.block_bits }
+  claim every edge in edges { edge.position >> 16 == first >> 16 }
 }
 
 // A node's tile is its number without this many of its low bits.
@@ -98,13 +98,7 @@ pub fn Edges.add_all(edit self, take others: List<Edges>) {
     @has(edge) == ((old self).has(edge) or any other in others { other.has(edge) })
   }
 
-  for at, other in take others {
-    invariant every edge: Edge {
-      @has(edge) == ((old self).has(edge) or any done in (old others)[..at] { done.has(edge) })
-    }
-
-    @blocks.append(take other.blocks)
-  }
+  for other in take others { @blocks.append(take other.blocks) }
 }
 
 // Divides edges into blocks, which are few if the edges are in order of position.
@@ -140,7 +134,6 @@ fn Block.up_to(self, last: Edge) -> Block {
 
   var passed = List<u32>.filled(@edges.size, 0), kept = 0
   for at, edge in @edges {
-    invariant kept <= at and passed.size == @edges.size
     invariant every index in passed[..kept] { index < at and not last.is_before(@edges[index]) }
     invariant every done in 0..at {
       last.is_before(@edges[done]) or any index in passed[..kept] { index == done }
@@ -239,12 +232,9 @@ pub inline fn Edges.regroup(edit self, group_of: pure fn(u32) -> u32) {
       is_regrouped(@blocks[done].edges, before[done].edges, group_of)
     }
 
-    invariant every later in at..before.size { @blocks[later] == before[later] }
-
     regroup_block(edit block.edges, group_of)
   })
 
-  spec regrouped = self
   prove every at, block in @blocks {
     every edge in block.edges {
       any was in before[at].edges { (old self).has(was) and edge == was.moved(group_of) }
@@ -252,7 +242,6 @@ pub inline fn Edges.regroup(edit self, group_of: pure fn(u32) -> u32) {
   }
 
   @blocks.retain(block => not block.edges.is_empty())
-  prove every edge: Edge { @has(edge) == regrouped.has(edge) }
 }
 
 spec fn is_regrouped(edges: [Edge], before: [Edge], group_of: fn(u32) -> u32) -> Bool {

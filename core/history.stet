@@ -91,10 +91,6 @@ pub fn merges_of(
   }
 
   choice: ProofOnly<Choice> = proof_only(Choice { node_count, links, chosen: chosen.positions() })
-  prove every position: u32 {
-    choice.chosen.has(position)
-      == (is_chosen(chosen.in_tiles, position) or is_chosen(chosen.others, position))
-  }
 
   batches = chosen.in_tiles.map(batch => batch[..]) + chosen.others.map(batch => batch[..])
   splitters = Splitters.of(links, batches, grain)
@@ -129,10 +125,10 @@ fn run_waves(
   part_count = part_starts.size - 1
   var merges = List.filled(part_starts[part_count], blank)
   var sorted = List<List<Pending>>(), replayed = List<List<Pending>>()
-  proof nothing_is_sorted(plan, 0, 0)
   for wave in 0..part_count.ceil_div(parts_in_wave) + 2 {
     spec done = min(wave * parts_in_wave, part_count)
 
+    // A wave takes two more to be replayed and recorded, so by the end none is waiting.
     invariant merges.size == part_starts[part_count] and 0 <= part_starts[done] <= merges.size
     invariant is_between_waves(
       plan,
@@ -151,8 +147,6 @@ fn run_waves(
     replayed = replace(edit sorted, next)
   }
 
-  prove identical(merges[..part_starts[part_count]], merges)
-    and plan.choice.are_noted(merges, 0, [])
   merges
 }
 
@@ -210,7 +204,6 @@ inline fn run_wave(
     old sets.entries,
     sets.entries,
   )
-  prove identical(merges[..bounds[bounds.size - 1]], recorded + added)
   next
 }
 
@@ -226,13 +219,7 @@ fn replay_wave(
   claim plan.model_at(end).holds(sets.entries) and are_replays_of(plan.choice, parts, old parts)
 
   first = end - parts.size
-  for at in 0..parts.size {
-    invariant plan.model_at(first + at).holds(sets.entries)
-      and are_replays_of(plan.choice, parts[..at], (old parts)[..at])
-    invariant every later in at..parts.size { parts[later] == (old parts)[later] }
-
-    sets.replay(edit parts[at], first + at, plan)
-  }
+  for at in 0..parts.size { sets.replay(edit parts[at], first + at, plan) }
 }
 
 fn fresh_runs(
@@ -284,15 +271,6 @@ fn replay_tiles(
   var in_tiles = take chosen.in_tiles
   var tile_runs = List.filled(tile_count, Run { merges: [], starts: [] })
   parallel.each_index(tile_count, tile => {
-    invariant every later in tile..tile_count { in_tiles[later] == all.in_tiles[later] }
-    invariant every done in 0..tile { is_tile_run(choice, splitters, shift, done, tile_runs[done]) }
-    invariant every node: u32 {
-      if node < entries.size and node >> shift < tile {
-        choice.is_entry(replay.settled_in(tile_runs[node >> shift].merges), node, entries[node])
-      }
-    }
-
-    proof tiling.high_bits_give_range(tile, shift)
     edit own = entries.chunk_up_to(tile, 1 << shift)
     tile_runs[tile] = replay_tile(
       links,
@@ -340,11 +318,7 @@ fn replay_tile(
   border = add_touches(filed, tile, edit positions)
   var run = Run.of(links, positions, splitters)
   proof tile_run_is_whole(choice, chosen, filed, shift, tile, positions, border, run.merges)
-  spec fresh = run
   replay.within_tile(edit run.merges, border, u32(tile << shift), edit entries, choice)
-  prove every position: u32 {
-    runs.has_link(run.merges, position) == runs.has_link(fresh.merges, position)
-  }
 
   run
 }
@@ -362,27 +336,14 @@ inline fn add_touches(filed: [Buckets<Touch>], tile: Size, edit positions: List<
   }
 
   var border = List<u32>()
-  for index, own in filed {
-    invariant every position: u32 {
-      positions.has(position)
-        == ((old positions).has(position)
-          or any done in filed[..index] { starts_in(done.contents(tile), position) })
-    }
-
-    invariant every done in filed[..index] {
-      every touch in done.contents(tile) { border.has(touch.node) or not touch.is_border }
-    }
-
-    spec (positions_before, border_before) = (positions, border)
+  for own in filed {
+    spec positions_before = positions
     touches = own.get(tile)
     for at, touch in touches {
       invariant every position: u32 {
         positions.has(position)
           == (positions_before.has(position) or starts_in(touches[..at], position))
       }
-
-      invariant every node in border_before { border.has(node) }
-      invariant every done in touches[..at] { border.has(done.node) or not done.is_border }
 
       if touch.is_from { positions.push(touch.position) }
       if touch.is_border { border.push(touch.node) }
@@ -425,7 +386,6 @@ fn joined(batches: [List<u32>], size: Size) -> List<[List<u32>]> {
 
   var groups = List<[List<u32>]>(), start = 0, count = 0
   for at, batch in batches {
-    invariant start <= at and (at < batches.size or start == at)
     invariant every position: u32 {
       is_chosen(batches[..start], position) == any group in groups { is_chosen(group, position) }
     }
@@ -463,7 +423,6 @@ fn sort_wave(
   })
 
   proof parts_add_up(plan, merges, offsets, bounds[0], first, pending, pending.size)
-  prove identical(pending[..pending.size], pending)
   pending
 }
 
@@ -479,7 +438,6 @@ fn sort_one(
   claim is_sorted(plan, merges, start, part, [result])
 
   runs.sort_part(sorted_runs, part, edit merges)
-  proof sorted_part_is_stretch(plan, sorted_runs, part, merges)
   pending = pending_in(merges, start)
   proof pending_merges_are_noted(plan, merges, start, part, pending)
   pending
@@ -492,10 +450,8 @@ simd fn pending_in(merges: [Merge], start: Size) -> List<Pending> {
   for at, merge in merges {
     invariant count <= at and found.size == merges.size and are_unsized(found[..count], merges, at)
 
-    spec before = found[..count]
     found[count] = u32(at)
     count += Int(merge.size == 0)
-    prove found[..count] == if merge.size == 0 { before + [u32(at)] } else { before }
   }
 
   found[..count].map(at => pending_at(u32(start + at), merges[at]))
@@ -508,11 +464,7 @@ inline fn pending_at(at: u32, merge: Merge) -> Pending {
 fn record(replayed: [List<Pending>], edit merges: [Merge]) {
   claim every at, merge in merges { is_recorded(merge, (old merges)[at], at, replayed) }
 
-  for index, part in replayed {
-    invariant every at, merge in merges {
-      is_recorded(merge, (old merges)[at], at, replayed[..index])
-    }
-
+  for part in replayed {
     spec before = merges
     for count, done in part {
       invariant every at, merge in merges { is_recorded_from(merge, before[at], at, part[..count]) }
@@ -520,8 +472,6 @@ fn record(replayed: [List<Pending>], edit merges: [Merge]) {
       edit merge = merges[done.at]
       (merge.kept, merge.absorbed, merge.size) = (done.kept, done.absorbed, done.size)
     }
-
-    prove identical(replayed[..index + 1], replayed[..index] + [part])
   }
 }
 
@@ -552,7 +502,6 @@ pub fn branches_of(node_count: Size, merges: [Merge]) -> List<(Branch, Branch)> 
   var latest = List.filled_by(node_count, node => Branch.node(u32(node)))
   var branches = List<(Branch, Branch)>()
   for at, merge in merges {
-    invariant are_branches_of(branches, merges[..at])
     invariant latest.size <= 1 << 32
       and every name, branch in latest { is_branch_of(branch, merges[..at], u32(name)) }
 

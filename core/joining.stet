@@ -137,8 +137,6 @@ pub proof fn spanning_joins_as_much(links: [Link], others: [Link]) {
   claim every node: u32 {
     name_of(links, name_of(others, node)) == name_of(links, node)
   }
-
-  clusters_have_one_color(others, node => Int(name_of(links, node)))
 }
 
 pub proof fn positions_join_their_ends(links: [Link], positions: [u32]) {
@@ -149,8 +147,6 @@ pub proof fn positions_join_their_ends(links: [Link], positions: [u32]) {
       link_at(links, position).to,
     )
   }
-
-  links_join_their_ends(links_at(links, positions))
 }
 
 pub proof fn more_positions_join_as_much(links: [Link], more: [u32], fewer: [u32]) {
@@ -170,30 +166,6 @@ pub proof fn lone_node_has_size_one(links: [Link], node_count: Int, node: u32) {
     and size_of(links, node_count, node) == if node < node_count { 1 } else { 0 }
 
   if node_count > 0 { lone_node_has_size_one(links, node_count - 1, node) }
-}
-
-proof fn same_nodes_have_one_size(links: [Link], others: [Link], node_count: Int, name: u32) {
-  require every node: u32 {
-    (name_of(links, node) == name) == (name_of(others, node) == name)
-  }
-
-  claim size_of(links, node_count, name) == size_of(others, node_count, name)
-
-  if node_count > 0 {
-    same_nodes_have_one_size(links, others, node_count - 1, name)
-  }
-}
-
-proof fn joined_sizes_add_up(links: [Link], next: [Link], node_count: Int, low: u32, high: u32) {
-  require low != high,
-    every node: u32 {
-      (name_of(next, node) == low) == (name_of(links, node) == low or name_of(links, node) == high)
-    }
-
-  claim size_of(next, node_count, low)
-    == size_of(links, node_count, low) + size_of(links, node_count, high)
-
-  if node_count > 0 { joined_sizes_add_up(links, next, node_count - 1, low, high) }
 }
 
 // What one more link does to the clusters' names and sizes.
@@ -221,23 +193,6 @@ pub proof fn one_more_position(links: [Link], done: [u32], position: u32, node_c
       or name == high
       or size_of(after, node_count, name) == size_of(before, node_count, name)
   }
-
-  prove identical(after, before + [link_at(links, position)])
-    and identical(after[..after.size - 1], before)
-  prove every node: u32 {
-    name_of(after, node) == if name_of(before, node) == high { low } else { name_of(before, node) }
-  } by {
-    unfold name_of(after, node)
-  }
-
-  if low != high { joined_sizes_add_up(before, after, node_count, low, high) }
-  prove every name: u32 {
-    name == low
-      or name == high
-      or size_of(after, node_count, name) == size_of(before, node_count, name)
-  } by {
-    same_nodes_have_one_size(after, before, node_count, name)
-  }
 }
 
 pub proof fn same_positions_join_alike(
@@ -258,16 +213,6 @@ pub proof fn same_positions_join_alike(
 
   more_positions_join_as_much(links, positions, others)
   more_positions_join_as_much(links, others, positions)
-  prove every node: u32 { name_of(one, node) == name_of(other, node) } by {
-    prove name_of(one, name_of(other, node)) == name_of(one, node)
-      and name_of(other, name_of(one, node)) == name_of(other, node)
-  }
-
-  prove every name: u32 {
-    size_of(one, node_count, name) == size_of(other, node_count, name)
-  } by {
-    same_nodes_have_one_size(one, other, node_count, name)
-  }
 }
 
 // More links leave a node's cluster as it is, if none of them touches it.
@@ -296,14 +241,6 @@ pub proof fn far_links_change_no_cluster(
   more_positions_join_as_much(links, more, fewer)
   positions_join_their_ends(links, fewer)
   clusters_have_one_color(all, other => if are_joined(near, other, node) { 1 } else { 0 })
-  names_name_themselves(near)
-  prove name_of(near, name_of(all, node)) == name and name_of(all, name) == name_of(all, node)
-  prove name_of(all, node) == name
-  prove every other: u32 {
-    (name_of(all, other) == name) == (name_of(near, other) == name)
-  }
-
-  same_nodes_have_one_size(all, near, node_count, name)
 }
 
 pub proof fn far_links_change_no_join(
@@ -366,19 +303,12 @@ pub spec fn tree_of(parents: [u32], group: u32) -> u32 {
 pub proof fn parents_share_trees(parents: [u32]) {
   require parents.size <= 1 << 32
   claim every group, parent in parents { tree_of(parents, parent) == tree_of(parents, u32(group)) }
-
-  links_join_their_ends(hooks_of(parents))
-  prove every group, parent in parents {
-    are_joined(hooks_of(parents), hooks_of(parents)[group].from, parent)
-  }
 }
 
 pub proof fn trees_have_one_color(parents: [u32], color: fn(u32) -> Int) {
   require parents.size <= 1 << 32,
     every group, parent in parents { color(parent) == color(u32(group)) }
   claim every group: u32 { color(tree_of(parents, group)) == color(group) }
-
-  clusters_have_one_color(hooks_of(parents), color)
 }
 
 // Groups only get the same label if they're in the same tree.

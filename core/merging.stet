@@ -98,10 +98,6 @@ pub fn merge(picks: [Pick], edit chosen: List<List<u32>>) -> Merged {
     parent_of(picks, group) == group or links[group / chunk_size].has(picks[group].position())
   }
 
-  prove every position: u32 {
-    is_chosen(links, position) == is_hook(picks, 0, picks.size, position)
-  }
-
   chosen.append(links)
   roots = Subset { words: active }.ranked()
   jump_to_roots(edit parents, roots.members)
@@ -123,15 +119,12 @@ simd fn hook(picks: [Pick], first: Size, edit parents: [u32], edit active: [u64]
   // The lookups have a short loop to themselves, so that many cache misses overlap.
   returns = own.map(pick => picks[pick.target()].target())
   for at in 0..parents.size {
-    invariant every done in 0..at { parents[done] == parent_of(picks, first + done) }
-
     group = u32.wrap(first + at)
     parents[at] = if returns[at] == group { min(group, own[at].target()) } else { own[at].target() }
   }
 
   var links = List<u32>.filled(own.size, 0), count = 0
   for at, pick in own {
-    invariant count <= at and links.size == own.size
     invariant every position: u32 {
       links[..count].has(position) == is_hook(picks, first, first + at, position)
     }
@@ -168,18 +161,9 @@ fn jump_to_roots(edit parents: [u32], roots: Subset) {
   })
 
   while climbers.any(chunk => not chunk.is_empty()) {
-    invariant climbers.size == parents.size.ceil_div(chunk_size) and are_in_trees(parents, 0, start)
     invariant every at, chunk in climbers { are_climbing(chunk, at, parents, roots, start) }
 
-    spec before = climbers
-    climbers.parallel_each((at, edit chunk) => {
-      invariant every done in 0..at { have_climbed(climbers[done], before[done], start) }
-      invariant every later in at..climbers.size { climbers[later] == before[later] }
-
-      climb(edit chunk, parents, start)
-    })
-
-    prove every at, chunk in climbers { are_climbing(chunk, at, parents, roots, start) }
+    climbers.parallel_each((at, edit chunk) => { climb(edit chunk, parents, start) })
 
     land_all(edit climbers, edit parents, roots, start)
   }
@@ -195,11 +179,7 @@ inline fn climb(edit climbers: [Climber], parents: [u32], start: ProofOnly<List<
   for _ in 0..2 {
     invariant if are_in_trees(parents, 0, start) { have_climbed(climbers, old climbers, start) }
 
-    for edit climber in climbers {
-      invariant if are_in_trees(parents, 0, start) { have_climbed(climbers, old climbers, start) }
-
-      climber.ancestor = parents[climber.ancestor]
-    }
+    for edit climber in climbers { climber.ancestor = parents[climber.ancestor] }
   }
 }
 
@@ -218,9 +198,6 @@ fn land_all(
   claim every at, chunk in climbers { are_climbing(chunk, at, parents, roots, start) }
 
   parallel.each_index(climbers.size, at => {
-    invariant are_in_trees(parents, 0, start)
-    invariant every other, chunk in climbers { are_climbing(chunk, other, parents, roots, start) }
-
     edit chunk = parents.chunk_up_to(at, chunk_size)
     land(edit climbers[at], edit chunk, roots)
   })
@@ -238,9 +215,6 @@ simd fn climbers_in(parents: [u32], first: Size, roots: Subset) -> List<Climber>
 
   var found = List<u32>.filled(parents.size, 0), count = 0
   for at, parent in parents {
-    invariant count <= at
-      and found.size == parents.size
-      and every place in found[..count] { place < at }
     invariant every done in 0..at {
       is_home(first + done, parents[done], roots) or any place in found[..count] { place == done }
     }
@@ -264,10 +238,6 @@ simd fn land(edit climbers: List<Climber>, edit parents: [u32], roots: Subset) {
     invariant kept <= at
       and climbers.size == (old climbers).size
       and climbers[at..] == (old climbers)[at..]
-    invariant every climber in climbers[..kept] { (old climbers).has(climber) }
-    invariant every place, parent in parents {
-      has_landed(place, parent, (old parents)[place], (old climbers)[..at], climbers[..kept], roots)
-    }
 
     climber = climbers[at]
     parents[climber.group % chunk_size] = climber.ancestor
@@ -333,18 +303,6 @@ fn number(take labels: List<u32>, active: Ranked) -> Merged {
   })
 
   proof subsets.members_have_places(active)
-  prove every group, label in labels {
-    (active.members.contains(roots[group])
-        and label == active.place_of(roots[group])
-        and label < active.count)
-      or (active.count <= label < count
-        and is_idle_number(
-          label,
-          group % chunk_size,
-          idle[group / chunk_size],
-          starts[group / chunk_size],
-        ))
-  }
 
   Merged { grouping: Grouping { labels, count }, active_count: active.count }
 }
@@ -352,13 +310,7 @@ fn number(take labels: List<u32>, active: Ranked) -> Merged {
 inline fn number_idle(edit labels: [u32], idle: [u16], start: Int) {
   claim every place, label in labels { is_numbered(label, (old labels)[place], place, idle, start) }
 
-  for at, place in idle {
-    invariant every other, label in labels {
-      is_numbered(label, (old labels)[other], other, idle[..at], start)
-    }
-
-    labels[place] = u32(start + at)
-  }
+  for at, place in idle { labels[place] = u32(start + at) }
 }
 
 // Returns the places of the groups that had no link, whose numbers are still to be set.
@@ -371,12 +323,6 @@ simd fn number_active(edit roots: [u32], first: Size, active: Ranked) -> List<u1
 
   var idle = List<u16>()
   for start in 0..roots.size by 64 {
-    invariant every place in 0..min(start, roots.size) {
-      roots[place] != first + place
-        or active.members.contains(roots[place])
-        or has_place(idle, place)
-    }
-
     var word = subsets.word_of(roots[start..], (at, root) => root == first + start + at)
       & ~active.members.words[(first + start) / 64]
     while word != 0 {
@@ -410,8 +356,6 @@ pub fn combine(take first: Merged, take later: List<Merged>) -> Grouping {
   last = later.pop() else return take first.grouping
   var combined = take last.grouping
   while later.pop() is some(step) {
-    invariant later.size < steps.size and later == steps[..later.size]
-    invariant combined.is_valid() and combined.labels.size == steps[later.size].grouping.labels.size
     invariant every group: u32 {
       combined.apply(after_steps(later, group)) == after_steps(steps, group)
     }

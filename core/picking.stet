@@ -83,8 +83,6 @@ pub fn pick_cheapest(edges: Edges, group_count: Size, grain: Grain) -> List<Pick
   // blocks are far apart, since those that are close often share their ranges.
   wave_count = max((2 * edges.count()).ceil_div(max(group_count, 64 * grain.block_size())), 1)
   for wave in 0..min(wave_count, edges.blocks.size) {
-    invariant picks.size == group_count
-      and every group, pick in picks { pick.is_possible(group, edges) }
     invariant every at, block in edges.blocks {
       if at % wave_count < wave {
         every group, pick in picks { pick.beats(group, block.edges) }
@@ -116,10 +114,6 @@ fn run_wave(edges: Edges, members: [Int], shift: RangeBits, edit picks: [Pick]) 
   high_bits = members.map(at => edges.blocks[at].high_bits)
   spec before = picks
   picks.parallel_chunks(1 << shift, (first, edit range) => {
-    invariant every group in 0..min(first, picks.size) {
-      improves(picks[group], before[group], group, edges, members)
-    }
-
     invariant every group in first..picks.size { picks[group] == before[group] }
 
     spec was = range
@@ -182,12 +176,7 @@ inline fn lowest_in(tables: [List<Pick>], group: Size) -> Pick {
   claim every table in tables { result.is_at_most(table[group]) }
 
   var pick = copy tables[0][group]
-  for at in 1..tables.size {
-    invariant any table in tables { pick == table[group] }
-    invariant every table in tables[..at] { pick.is_at_most(table[group]) }
-
-    pick.keep_lower(tables[at][group])
-  }
+  for at in 1..tables.size { pick.keep_lower(tables[at][group]) }
 
   pick
 }
@@ -225,7 +214,6 @@ simd fn file_offers(block: Block, shift: RangeBits, range_count: Size) -> Bucket
 
   prove every edge in edges { offers_unpack(block, edge, shift) } by {
     offer_unpacks(edge, edge.from, edge.to, shift, block.high_bits)
-    offer_unpacks(edge, edge.to, edge.from, shift, block.high_bits)
   }
 
   filed

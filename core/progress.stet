@@ -159,18 +159,6 @@ pub spec fn View.is_stage(self, edges: Edges, limit: Limit, grain: Grain) -> Boo
   }
 }
 
-pub proof fn edges_compare_as_links_do(links: [Link], one: u32, other: u32) {
-  spec a = key_of(link_at(links, one).weight)
-  spec b = key_of(link_at(links, other).weight)
-
-  require one < links.size,
-    other < links.size,
-    not links[one].weight.is_nan(),
-    not links[other].weight.is_nan()
-
-  claim comes_before(links, one, other) == (a < b or (a == b and one < other))
-}
-
 pub proof fn keys_follow_links(view: View) {
   require every link in view.links { not link.weight.is_nan() }
   claim every one: u32 {
@@ -179,44 +167,13 @@ pub proof fn keys_follow_links(view: View) {
         comes_before(view.links, one, other) == view.edge_at(one).is_before(view.edge_at(other))
       }
     }
-  } by {
-    edges_compare_as_links_do(view.links, one, other)
   }
-}
-
-pub proof fn nothing_chosen_is_right(view: View, chosen: [u32]) {
-  require view.first + view.groups.size <= 1 << 32, every position: u32 { not chosen.has(position) }
-  require every high, group in view.groups {
-    every low in 0..high { view.groups[low] != group }
-  }
-
-  claim view.is_right(chosen)
 }
 
 pub proof fn stage_fits(view: View, edges: Edges, limit: Limit, grain: Grain) {
   require view.is_whole(), view.is_stage(edges, limit, grain)
   claim view.fits(edges)
   claim if limit.last is none { view.is_all_in(edges) }
-
-  prove every position: u32 {
-    if view.is_between_groups(position)
-        and limit.admits(view.links[position].weight, block_start(position, grain)) {
-      edges.has(view.edge_at(position)) and view.is_covered(position, edges)
-    }
-  }
-
-  prove every later: u32 {
-    every position: u32 {
-      if comes_before(view.links, position, later)
-          and limit.admits(view.links[later].weight, block_start(later, grain)) {
-        limit.admits(view.links[position].weight, block_start(position, grain))
-      }
-    }
-  } by {
-    prove if position < later { block_start(position, grain) <= block_start(later, grain) } by {
-      cases grain.block_bits
-    }
-  }
 }
 
 // Once a stage's links are inside groups, the next pass needn't look at any that are lighter.
@@ -251,29 +208,11 @@ pub proof fn pairs_cover_all(view: View, edges: Edges) {
   }
 
   claim view.is_all_in(edges)
-
-  keys_follow_links(view)
-  prove every edge: Edge {
-    scanning.is_between(edge, view.links, 0, view.groups) == view.is_true(edge)
-  }
-
-  prove every position: u32 {
-    if view.is_between_groups(position) {
-      view.is_true(view.edge_at(position)) and view.is_covered(position, edges)
-    }
-  }
-}
-
-pub proof fn all_edges_fit(view: View, edges: Edges) {
-  require view.is_all_in(edges)
-  claim view.fits(edges)
 }
 
 pub proof fn lightest_edges_fit(view: View, edges: Edges, light: Edges) {
   require view.is_whole(), view.fits(edges), light.is_start_of(edges)
   claim view.fits(light)
-
-  keys_follow_links(view)
 }
 
 pub proof fn relabeled_edges_fit(view: View, before: Edges, edges: Edges, grouping: Grouping) {
@@ -289,29 +228,8 @@ pub proof fn relabeled_edges_fit(view: View, before: Edges, edges: Edges, groupi
   }
 
   prove every edge: Edge {
-    if before.has(edge) {
-      next.edge_at(edge.position) == edge.relabeled(grouping.labels)
-    }
-  }
-
-  prove every edge: Edge {
     if edges.has(edge) {
       next.is_true(edge) and before.has(view.edge_at(edge.position))
-    }
-  }
-
-  prove every position: u32 {
-    if next.is_between_groups(position) { view.is_between_groups(position) }
-  }
-
-  prove every edge: Edge {
-    every position: u32 {
-      if before.has(edge)
-          and view.is_stand_in(edge, position)
-          and next.is_between_groups(position) {
-        edges.has(next.edge_at(edge.position))
-          and next.is_stand_in(next.edge_at(edge.position), position)
-      }
     }
   }
 }
@@ -386,7 +304,6 @@ pub proof fn merging_is_right(
 
   joining.more_positions_join_as_much(view.links, chosen, before)
   joining.positions_join_their_ends(view.links, chosen)
-  prove view.is_right(chosen)
   prove every node: u32 {
     if view.has(node) {
       color_of(view, chosen, view.group_of(node))
@@ -395,13 +312,6 @@ pub proof fn merging_is_right(
   }
 
   joining.trees_have_one_color(parents, group => color_of(view, chosen, group))
-  prove every one: u32 {
-    every other: u32 {
-      if grouping.apply(one) == grouping.apply(other) {
-        color_of(view, chosen, one) == color_of(view, chosen, other)
-      }
-    }
-  }
 }
 
 pub proof fn round_is_right(
@@ -446,13 +356,4 @@ pub proof fn forest_is_done(view: View, edges: Edges, steps: [Merged], chosen: [
   require view.is_whole(), view.is_all_in(edges), last.is_right(chosen), last.has_absorbed(edges)
 
   claim joining.is_cheapest_forest(view.links, chosen)
-
-  prove every position: u32 { not last.is_between_groups(position) } by {
-    prove view.is_between_groups(position)
-  }
-
-  prove every at, link in view.links {
-    last.edge_at(u32(at)).from == last.edge_at(u32(at)).to
-      and are_joined(links_at(view.links, chosen), link.from, link.to)
-  }
 }

@@ -41,12 +41,6 @@ pub fn DisjointSets.replay(edit self, edit merges: [Pending], part: Size, plan: 
   for at in 0..merges.size {
     invariant Model { choice: plan.choice, done }.holds(entries)
       and timeline.are_alike(merges, old merges)
-    invariant is_under_way(merges, at, plan.choice, done)
-    invariant every position: u32 {
-      done.has(position)
-        == (plan.model_at(part).done.has(position)
-          or any index in 0..at { (old merges)[index].link == position })
-    }
 
     model: ProofOnly<Model> = proof_only(Model { choice: plan.choice, done })
 
@@ -184,12 +178,7 @@ pub simd fn within_tile(
 
   var own = List.filled_by(entries.size, node => u32(node))
   var is_held = List.filled(entries.size, false)
-  for at, node in border {
-    invariant is_held.size == span.size
-      and every done in border[..at] { span.has(done) and is_held[done - first] }
-
-    is_held[node - first] = true
-  }
+  for node in border { is_held[node - first] = true }
 
   spec var model = Model { choice, first, done: [] }
   proof tile_starts_well(span, merges, border, model, own, is_held)
@@ -198,21 +187,15 @@ pub simd fn within_tile(
       and model.first == first
       and own.size == span.size
       and model.holds(own)
-    invariant is_partway(span, old merges, merges, at, model, is_held)
 
     spec (before, was_held) = (merges, is_held)
-    proof next_merge_is_fresh(span, old merges, border, merges, at, model, is_held)
     try_merge(edit merges[at], edit own, edit is_held, first, proof_only(model))
     proof tile_goes_on(span, old merges, border, before, merges, at, model, was_held, is_held)
     spec model = with_outcome(model, merges[at])
   }
 
   proof tile_ends_well(span, old merges, merges, model, own, is_held)
-  for node, entry in own {
-    invariant every done in 0..node { entries[done] == first + own[done] }
-
-    entries[node] = first + entry
-  }
+  for node, entry in own { entries[node] = first + entry }
 }
 
 // Replays a merge if both of its clusters are in the tile and neither is held, and else holds them.
@@ -280,8 +263,6 @@ inline fn find(edit entries: [u32], start: u32, model: ProofOnly<Model>) -> u32 
 
   var node = start
   while entries[node] < node {
-    invariant model.holds(entries) and model.root_of(node) == model.root_of(start)
-
     grandparent = parent(entries, entries[node], model)
     entries[node] = grandparent
     node = grandparent

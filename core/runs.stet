@@ -45,8 +45,6 @@ pub proof fn parts_follow_order(splitters: Splitters, links: [Link], part: Int, 
         comes_before(links, one, other)
       }
     }
-  } by {
-    progress.edges_compare_as_links_do(links, one, other)
   }
 }
 
@@ -118,27 +116,15 @@ pub fn Run.of(links: [Link], positions: [u32], splitters: Splitters) -> Run {
   keys = batch.map(link => key_of(link.weight))
   order = sorting.order_of(keys, positions)
   merges = order.map(at => Merge.pending(batch[at], positions[at]))
-  prove every at, position in positions {
-    position < links.size and keys[at] == edge_at(links, position).key
-  }
-
-  prove are_fresh(merges, links, positions)
 
   var starts: List<u32> = [0]
   for index, splitter in splitters.edges {
     invariant starts.size == index + 1
-    invariant every part, start in starts {
-      start <= merges.size and every at, merge in merges {
-        (at < start) == splitters.is_before(links, merge.link, part)
-      }
-    }
 
     start = order.partition_point(at => {
       Edge { ..splitter, key: keys[at], position: positions[at] }.is_before(splitter)
     })
 
-    prove start == 0 or edge_at(links, merges[start - 1].link).is_before(splitter)
-    prove start == merges.size or not edge_at(links, merges[start].link).is_before(splitter)
     starts.push(u32(start))
   }
 

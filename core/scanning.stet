@@ -57,6 +57,21 @@ pub fn checked(node_count: Size, links: [Link], limit: Limit, grain: Grain) -> E
     check_block(node_count, links, block, grain, (_, link) => link.weight <= heaviest)
   })
 
+  // Each link is in the block that its position says. This step keeps the proof short.
+  prove every at in 0..links.size {
+    block = at / grain.block_size()
+    block < blocks.size and block_start(at, grain) == block * grain.block_size()
+  }
+
+  prove every block, own in blocks {
+    every edge: Edge {
+      own.edges.has(edge)
+        == (is_among(edge, links, 0)
+          and edge.position / grain.block_size() == block
+          and limit.admits(links[edge.position].weight, block * grain.block_size()))
+    }
+  }
+
   Edges { blocks }
 }
 
@@ -210,13 +225,6 @@ simd fn select(
   var found = List<Edge>()
   found.reserve_exact(links.size / 4)
   for start in 0..links.size by 64 {
-    invariant every edge: Edge {
-      found.has(edge)
-        == (is_among(edge, links, first)
-          and edge.position < first + start
-          and is_wanted(links[edge.position - first], largest, lightest, heaviest))
-    }
-
     prefetch_after(links, start)
     row = links[start..].first_items(64)
     wanted = if largest is some(group) {
@@ -265,13 +273,7 @@ inline fn outside_in(row: [Link], lightest: F64, group: Subset) -> u64 {
 
     at = masks.first_set_bit(left)
     left = masks.clear_first_set_bit(left)
-    spec was = word
     word ^= (group.bits_from(row[at].from) & group.bits_from(row[at].to) & 1) <<% at
-    prove every bit in 0..64 {
-      has_bit(word, bit)
-        == (has_bit(was, bit)
-          != (bit == at and group.contains(row[at].from) and group.contains(row[at].to)))
-    }
   }
 
   word

@@ -50,8 +50,6 @@ pub fn order_of(keys: [Int], positions: [u32]) -> List<u32> {
   // Links that differ only in the bits that didn't fit are sorted again, by themselves.
   var start = 0
   for end in 1..codes.size + 1 {
-    invariant is_ordering(order, keys.size) and has_ranks(order, ranks, packing, keys, positions)
-    invariant 0 <= start < end and is_in_order(order[..start], keys, positions)
     invariant if end > codes.size { start == codes.size } else { ranks[start] == ranks[end - 1] }
     invariant start == 0 or start == codes.size or ranks[start - 1] < ranks[start]
 
@@ -124,9 +122,7 @@ simd fn Packing.of(keys: [Int], positions: [u32]) -> Packing {
   }
 
   var lowest_position = u32.max_value(), highest_position: u32 = 0
-  for at, position in positions {
-    invariant every done in positions[..at] { lowest_position <= done <= highest_position }
-
+  for position in positions {
     lowest_position = min(lowest_position, position)
     highest_position = max(highest_position, position)
   }
@@ -213,12 +209,7 @@ simd fn has_ties(codes: [u64], index_bits: Bits) -> Bool {
     or every at in 1..codes.size { codes[at - 1] >> index_bits != codes[at] >> index_bits }
 
   var ties = 0
-  for at in 1..codes.size {
-    invariant ties != 0
-      or every done in 1..at { codes[done - 1] >> index_bits != codes[done] >> index_bits }
-
-    ties |= Int(are_tied(codes[at - 1], codes[at], index_bits))
-  }
+  for at in 1..codes.size { ties |= Int(are_tied(codes[at - 1], codes[at], index_bits)) }
 
   ties != 0
 }

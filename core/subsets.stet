@@ -20,10 +20,6 @@ pub inline fn Subset.of<T: Plain>(items: [T], has: pure fn(T) -> Bool) -> Subset
 
   var words = List<u64>.filled(items.size.ceil_div(64), 0)
   words.parallel_chunks(chunk_size, (start, edit chunk) => {
-    invariant every at in 0..min(64 * start, items.size) {
-      has_bit(words[at / 64], at % 64) == has(items[at])
-    }
-
     fill(edit chunk, items[64 * start..], has)
   })
 
@@ -36,10 +32,6 @@ simd fn fill<T: Plain>(edit words: [u64], items: [T], has: pure fn(T) -> Bool) {
   }
 
   for at in 0..words.size {
-    invariant every done in 0..min(64 * at, items.size) {
-      has_bit(words[done / 64], done % 64) == has(items[done])
-    }
-
     words[at] = word_of(items[64 * at..], (_, item) => has(item))
   }
 }

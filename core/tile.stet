@@ -157,16 +157,12 @@ pub fn contract(
   // Once few groups can merge, most are waiting on strays.
   var chosen = List<u32>()
   chosen.reserve_exact(size)
-  proof progress.nothing_chosen_is_right(rounds.view, chosen)
   loop {
     invariant rounds.is_of(links, first, size)
       and rounds.is_true(stubs)
       and rounds.has_listed(piece_starts, piece_size)
-    invariant rounds.view.is_right(chosen)
-      and every position in chosen { rounds.view.has_ends_of(position) }
 
     before = rounds.group_count
-    proof every_way_out_is_there(rounds, links, first, size, stubs, piece_starts, piece_size)
     spec was = rounds
     rounds.run(links, edit chosen)
     proof relabeled_rounds_are_true(was, rounds, stubs, piece_starts, piece_size)
@@ -227,8 +223,6 @@ inline fn Rounds.new(
 
   spec head = inner
   for at, start in piece_starts {
-    invariant inner.size >= head.size and inner[..head.size] == head
-    invariant are_true(inner[head.size..], view, is_exact)
     invariant every link in inner[head.size..] {
       is_listed(link.position, piece_starts[..at], piece_size)
     }
@@ -239,12 +233,9 @@ inline fn Rounds.new(
       }
     }
 
-    spec (before, was_exact) = (inner, is_exact)
     is_piece_exact =
       add_piece(edit inner, links, start, min(start + piece_size, links.size), first, u32(size))
     is_exact = is_exact and is_piece_exact
-    prove inner[head.size..] == before[head.size..] + inner[before.size..]
-    proof pieces_add_up(before[head.size..], inner[before.size..], view, was_exact, is_piece_exact)
   }
 
   Rounds { inner, stub_count: stubs.size, group_count: size + 1, is_exact, view: proof_only(view) }
@@ -338,25 +329,16 @@ simd fn add_piece(
 
   var low_bits: u32 = 0
   for at, link in links[start..end] {
-    invariant inner.size >= count
-      and inner[..count] == old inner
-      and are_true(inner[count..], view, low_bits == 0)
     invariant every added in inner[count..] { start <= added.position < start + at }
-    invariant every position: u32 {
-      if start <= position < start + at { is_present(position, inner[count..], view) }
-    }
 
     links.prefetch(start + at + 128)
 
     // A node below the tile wraps to a number that's too large.
     (from, to) = (link.from -% first, link.to -% first)
-    prove view.has_ends_of(u32(start + at)) == (from < size and to < size)
     if from >= size or to >= size or from == to { continue }
     key = key_of(link.weight)
     low_bits |= u32.wrap(key)
-    spec before = inner
     inner.push(Inner { code: code_of(key), position: u32(start + at), from: from + 1, to: to + 1 })
-    prove inner[count..] == before[count..] + [inner[before.size]]
   }
 
   low_bits == 0
@@ -376,19 +358,13 @@ fn Rounds.run(edit self, links: [Link], edit chosen: List<u32>) {
   grouping = number_roots(edit parents)
   proof tile_round_is_right(self, picks, hooked, grouping, old chosen, chosen)
 
-  spec before = @inner
   head = 1 + @stub_count
   for edit stub in @inner[1..head] { stub.from = grouping.labels[stub.from] }
-  prove @inner.size == before.size and @inner[0] == before[0] and @inner[head..] == before[head..]
-  prove every at in 1..head {
-    @inner[at] == Inner { ..before[at], from: grouping.apply(before[at].from) }
-  }
 
   kept = relabel(edit @inner[head..], grouping.labels)
   @inner.truncate(head + kept)
   @group_count = grouping.count
   @view = proof_only(@view.after(grouping))
-  prove @follows_by(old self, grouping)
 }
 
 // Each group's lowest priority.
@@ -402,7 +378,6 @@ simd fn pick_cheapest(inner: [Inner], group_count: Size) -> List<u64> {
     invariant picks.size == group_count
       and every group, pick in picks { is_lowest(pick, group, inner, at) }
 
-    prove index_in(priority(link, at)) == at
     picks[link.from] = min(picks[link.from], priority(link, at))
     picks[link.to] = min(picks[link.to], priority(link, at))
   }
@@ -457,7 +432,6 @@ simd fn hook(inner: [Inner], picks: [u64], edit chosen: List<u32>) -> List<u32> 
   var parents = List<u32>.filled(picks.size, 0), count = chosen.size
   chosen.grow_by(picks.size, 0)
   for at in 1..picks.size {
-    invariant parents.size == picks.size and parents[0] == 0 and count <= chosen.size
     invariant are_hooked(parents[..at], inner, picks, old chosen, chosen[..count])
 
     group = u32.wrap(at)
@@ -465,12 +439,9 @@ simd fn hook(inner: [Inner], picks: [u64], edit chosen: List<u32>) -> List<u32> 
     other = link.from ^ link.to ^ group
     target = if other == 0 { group } else { other }
     parent = if picks[target] == picks[at] { min(group, target) } else { target }
-    spec (parents_before, before) = (parents[..at], chosen[..count])
     parents[at] = parent
     chosen[count] = link.position
     count += Int(parent != group)
-    prove parents[..at + 1] == parents_before + [parent]
-    prove chosen[..count] == if parent == group { before } else { before + [link.position] }
   }
 
   chosen.truncate(count)
@@ -491,7 +462,6 @@ simd fn number_roots(edit parents: [u32]) -> Grouping {
     invariant labels.size == start.size
       and count == roots.size <= group
       and are_in_trees(parents, start)
-    invariant every done in 0..group { is_label(labels[done], u32(done), roots, start) }
     invariant start.get(0) != 0 or (parents[0] == 0 and labels[0] == 0)
 
     is_root = parents[group] == group
@@ -503,7 +473,6 @@ simd fn number_roots(edit parents: [u32]) -> Grouping {
 
   // That has brought nearly all of them to a root, so this seldom has to climb.
   for group in 0..parents.size {
-    invariant labels.size == start.size and are_in_trees(parents, start)
     invariant every other, label in labels {
       is_label(label, u32(other), roots, start) and (other >= group or label < count)
     }
@@ -538,13 +507,10 @@ simd fn relabel(edit inner: [Inner], labels: [u32]) -> Size {
       and inner[at..] == (old inner)[at..]
       and is_relabeling(inner[..kept], (old inner)[..at], labels)
 
-    spec before = inner[..kept]
     link = inner[at]
     (from, to) = (labels[link.from], labels[link.to])
     inner[kept] = Inner { ..link, from, to }
     kept += Int(from != to)
-    prove inner[..kept] == if from == to { before } else { before + [Inner { ..link, from, to }] }
-    prove (old inner)[..at + 1] == (old inner)[..at] + [link]
   }
 
   kept

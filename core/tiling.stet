@@ -185,9 +185,6 @@ fn Tiling.contract_tile(
   first = home << @shift
   size = min(1 << @shift, node_count - first)
   stubs = filed.flat_map(own => copy own.get(home))
-  prove every stub: Stub {
-    stubs.has(stub) == any own in filed { own.contents(home).has(stub) }
-  }
 
   piece_starts = @pieces.get(home).map(piece => Int(piece) << @piece_bits)
   proof stubs_of_all_blocks(filed, strays, @shift, home, stubs)
@@ -214,9 +211,7 @@ fn gather(
 
   // Each tile has numbered its own groups from 0.
   var starts = List<u32>(), group_count = 0
-  for at, done in tiles {
-    invariant starts.size == at and are_starts(starts, tiles, group_count)
-
+  for done in tiles {
     starts.push(u32(group_count))
     group_count += done.group_count
   }
@@ -233,7 +228,6 @@ fn gather(
   prove are_regrouped(regrouped, between, view)
   inner = parallel.filled_by(tiles.size, home => left_in(tiles[home], starts[home]))
 
-  prove every home, left in inner { are_left(left, all[home], starts[home]) }
   spec lefts = inner
   strays.add_all(inner)
   proof gathered_edges_are_all(view, all, between, starts, shift, regrouped, lefts, strays)
@@ -254,10 +248,7 @@ inline fn group_in(tiles: [Contracted], starts: [u32], shift: Shift, node: u32) 
 fn left_in(done: Contracted, start: u32) -> Edges {
   claim are_left(result, done, start)
 
-  listed = done.edges_from(start)
-  left = Edges { blocks: edges.blocks_of(listed) }
-  prove every edge in listed { left.has(edge) }
-  left
+  Edges { blocks: edges.blocks_of(done.edges_from(start)) }
 }
 
 inline fn take_chosen(take tiles: List<Contracted>) -> List<List<u32>> {

@@ -203,7 +203,6 @@ pub proof fn nothing_done_holds(choice: Choice, done: [u32]) {
     if node < choice.node_count { choice.is_entry(done, node, node) }
   }
 
-  prove done.size == 0 or done.has(done[0])
   prove every node: u32 {
     if node < choice.node_count { choice.is_entry(done, node, node) }
   } by {
@@ -279,7 +278,6 @@ pub proof fn joining_holds(
 
   joining.names_name_themselves(joined)
   joining.one_more_position(model.choice.links, model.done, position, model.choice.node_count)
-  prove before[low] >= low and before[high] >= high
 }
 
 // A pending merge's clusters are what they'd be in order, though later merges have been settled.
@@ -311,7 +309,6 @@ pub proof fn replayed_merge_is_true(
   claim choice.is_true(position, kept, absorbed, size)
 
   joining.positions_join_their_ends(links, done)
-  prove not plan.settled.has(position)
   prove every later in done {
     choice.before(position).has(later)
       or not joining.are_touching(
@@ -321,11 +318,6 @@ pub proof fn replayed_merge_is_true(
       )
   } by {
     prove choice.before(later).has(position) and choice.rests_on(later, plan.settled)
-    prove not joining.are_touching(
-      links_at(links, choice.before(later)),
-      link_at(links, position),
-      link_at(links, later),
-    )
     joining.more_positions_join_as_much(links, choice.before(later), choice.before(position))
   }
 
@@ -354,19 +346,6 @@ pub proof fn turn_comes_in_order(plan: Plan, pending: [Pending], part: Int, at: 
   claim every other: u32 {
     done.has(other) == (plan.settled.has(other) or plan.choice.before(pending[at].link).has(other))
   }
-
-  runs.parts_follow_order(plan.splitters, plan.choice.links, part, part + 1)
-  runs.parts_follow_order(plan.splitters, plan.choice.links, part + 1, part + 1)
-  prove plan.is_within(pending[at].link, part, part + 1)
-  prove every other: u32 {
-    if done.has(other) {
-      plan.settled.has(other) or plan.choice.before(pending[at].link).has(other)
-    }
-  }
-
-  prove every other in plan.choice.before(pending[at].link) {
-    plan.is_within(other, 0, part) or plan.is_within(other, part, part + 1)
-  }
 }
 
 pub proof fn part_is_done(plan: Plan, pending: [Pending], part: Int, done: [u32], entries: [u32]) {
@@ -379,12 +358,6 @@ pub proof fn part_is_done(plan: Plan, pending: [Pending], part: Int, done: [u32]
   }
 
   claim plan.model_at(part + 1).holds(entries)
-
-  runs.parts_follow_order(plan.splitters, plan.choice.links, part, part + 1)
-  prove every position: u32 {
-    plan.is_within(position, 0, part + 1)
-      == (plan.is_within(position, 0, part) or plan.is_within(position, part, part + 1))
-  }
 
   same_links_hold(Model { choice: plan.choice, done }, plan.model_at(part + 1), entries)
 }
@@ -404,20 +377,6 @@ pub proof fn stretches_add_up(
   claim plan.is_stretch(earlier + later, low, high)
 
   runs.parts_follow_order(plan.splitters, plan.choice.links, low, middle)
-  runs.parts_follow_order(plan.splitters, plan.choice.links, middle, high)
-  prove every position: u32 {
-    plan.is_within(position, low, high)
-      == (plan.is_within(position, low, middle) or plan.is_within(position, middle, high))
-  }
-
-  prove every one in earlier {
-    every other in later { comes_before(plan.choice.links, one.link, other.link) }
-  }
-
-  prove every position: u32 {
-    runs.has_link(earlier + later, position)
-      == (runs.has_link(earlier, position) or runs.has_link(later, position))
-  }
 }
 
 pub proof fn notes_add_up(
@@ -431,12 +390,4 @@ pub proof fn notes_add_up(
   require choice.are_noted(earlier, start, lists),
     choice.are_noted(later, start + earlier.size, more)
   claim choice.are_noted(earlier + later, start, lists + more)
-
-  listed_in_either(lists, more)
-}
-
-pub proof fn listed_in_either(lists: [List<Pending>], more: [List<Pending>]) {
-  claim every place: Int {
-    is_listed(lists + more, place) == (is_listed(lists, place) or is_listed(more, place))
-  }
 }

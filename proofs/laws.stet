@@ -41,17 +41,7 @@ proof fn spanning_leaves_fewer_clusters(links: [Link], others: [Link], end: Int)
   claim clusters_below(links, end) <= clusters_below(others, end)
 
   joining.spanning_joins_as_much(links, others)
-  if end > 0 {
-    spanning_leaves_fewer_clusters(links, others, end - 1)
-    prove name_of(links, name_of(others, u32(end - 1))) == name_of(links, u32(end - 1))
-  }
-}
-
-proof fn same_names_count_alike(links: [Link], others: [Link], end: Int) {
-  require every node: u32 { name_of(links, node) == name_of(others, node) }
-  claim clusters_below(links, end) == clusters_below(others, end)
-
-  if end > 0 { same_names_count_alike(links, others, end - 1) }
+  if end > 0 { spanning_leaves_fewer_clusters(links, others, end - 1) }
 }
 
 // A link takes away one cluster, unless its ends were already joined.
@@ -65,17 +55,8 @@ proof fn one_more_link(links: [Link], link: Link, node_count: Int) {
     max(name_of(links, link.from), name_of(links, link.to)),
   )
   joining.names_name_themselves(links)
-  prove identical((links + [link])[..links.size], links)
-  prove every node: u32 {
-    name_of(links + [link], node)
-      == if name_of(links, node) == high { low } else { name_of(links, node) }
-  } by {
-    unfold name_of(links + [link], node)
-  }
 
-  if low == high {
-    same_names_count_alike(links + [link], links, node_count)
-  } else {
+  if low == high {} else {
     joining.one_cluster_fewer(links, links + [link], node_count, high)
   }
 }
@@ -84,14 +65,10 @@ proof fn links_take_one_cluster_at_most(links: [Link], node_count: Int) {
   require is_within(links, node_count), 0 <= node_count <= 1 << 32
   claim clusters_below(links, node_count) >= node_count - links.size
 
-  if links.size == 0 {
-    joining.lone_nodes_are_clusters(links, node_count)
-    return
-  }
+  if links.size == 0 { return }
 
   links_take_one_cluster_at_most(links[..links.size - 1], node_count)
   one_more_link(links[..links.size - 1], links[links.size - 1], node_count)
-  prove identical(links[..links.size - 1] + [links[links.size - 1]], links)
 }
 
 // With no cycle, each light link of the first `count` takes away a cluster.
@@ -103,20 +80,12 @@ proof fn forest_links_take_one_cluster(links: [Link], limit: F64, node_count: In
   claim clusters_below(no_heavier(links[..count], limit), node_count)
     == node_count - no_heavier(links[..count], limit).size
 
-  if count == 0 {
-    joining.lone_nodes_are_clusters(no_heavier(links[..count], limit), node_count)
-    return
-  }
+  if count == 0 { return }
 
   spec (earlier, link) = (no_heavier(links[..count - 1], limit), links[count - 1])
   forest_links_take_one_cluster(links, limit, node_count, count - 1)
-  prove every at in 0..count - 1 { identical(links.without(count - 1)[at], links[at]) }
   more_links_span(earlier, links.without(count - 1))
   one_more_link(earlier, link, node_count)
-  prove identical(
-    no_heavier(links[..count], limit),
-    if link.weight <= limit { earlier + [link] } else { earlier },
-  )
 }
 
 proof fn merges_take_one_cluster(node_count: Int, links: [Link], merges: [Merge], count: Int) {
@@ -126,7 +95,6 @@ proof fn merges_take_one_cluster(node_count: Int, links: [Link], merges: [Merge]
   history.history_is_hierarchy(node_count, links, merges)
   history.merges_absorb_names(node_count, merges, count)
   history.merges_join_as_links_do(node_count, links, merges, count)
-  same_names_count_alike(first_links(links, merges, count), joins_of(merges[..count]), node_count)
 }
 
 proof fn forest_joins_as_input_does(links: [Link], chosen: [u32]) {
@@ -150,13 +118,9 @@ proof fn history_has_no_cycle(node_count: Int, links: [Link], merges: [Merge]) {
   claim has_no_cycle(chosen)
 
   merges_take_one_cluster(node_count, links, merges, merges.size)
-  prove identical(merges[..merges.size], merges) and is_within(chosen, node_count)
   prove every at, link in chosen { not are_joined(chosen.without(at), link.from, link.to) } by {
     spec rest = chosen.without(at)
     joining.links_join_their_ends(rest)
-    prove every index, other in chosen {
-      index == at or identical(other, rest[if index < at { index } else { index - 1 }])
-    }
 
     spanning_leaves_fewer_clusters(rest, chosen, node_count)
     links_take_one_cluster_at_most(rest, node_count)
@@ -201,10 +165,7 @@ proof fn link_is_joined_in_time(
   decreases merges.size - count
   claim are_joined(first_links(links, merges, count), links[position].from, links[position].to)
 
-  if count == merges.size {
-    prove identical(merges[..count], merges)
-    return
-  }
+  if count == merges.size { return }
 
   link_is_joined_in_time(node_count, links, merges, count + 1, position)
   later_merge_joins_nothing(node_count, links, merges, count, position)
@@ -214,8 +175,6 @@ proof fn merges_are_in_order(node_count: Int, links: [Link], merges: [Merge]) {
   require is_history(node_count, links, merges)
   claim every later, merge in merges {
     every at in 0..later { comes_before(links, merges[at].link, merge.link) }
-  } by {
-    prove positions_of(merges[..later])[at] == merges[at].link
   }
 }
 
@@ -226,10 +185,6 @@ proof fn needed_link_is_chosen(node_count: Int, links: [Link], merges: [Merge], 
   if position >= links.size or positions_of(merges).has(position) { return }
   spec count =
     merges.find_where(merge => comes_before(links, position, merge.link)) else merges.size
-  merges_are_in_order(node_count, links, merges)
-  prove every at, merge in merges {
-    positions_of(merges)[at] == merge.link and merge.link != position
-  }
 
   link_is_joined_in_time(node_count, links, merges, count, position)
   joining.more_positions_join_as_much(
@@ -259,7 +214,6 @@ proof fn light_merges_span_light_links(
   claim spans(first_links(links, merges, count), no_heavier(links, limit))
 
   merges_are_in_order(node_count, links, merges)
-  prove every at, merge in merges { (merge.weight <= limit) == (at < count) }
   prove every position, link in links {
     if link.weight <= limit {
       are_joined(first_links(links, merges, count), link.from, link.to)
@@ -335,8 +289,6 @@ proof fn rival_is_no_lighter(
   claim rival.size == chosen.size
     and no_heavier(rival, limit).size <= no_heavier(chosen, limit).size
 
-  prove identical(rival[..rival.size], rival) and identical(merges[..merges.size], merges)
-  prove every at, link in rival { identical(link, links[positions[at]]) }
   prove every at, link in chosen {
     identical(link, links[merges[at].link]) and identical(link.weight, merges[at].weight)
   }

@@ -80,12 +80,6 @@ proof fn one_more_is_filed<T: Plain>(
   prove every bucket in 0..count {
     count_in(entries[..done + 1], bucket) <= count_in(entries, bucket)
   }
-
-  prove every bucket in 0..count {
-    start_of(entries, bucket)
-      <= new_ends[bucket + 1]
-      <= start_of(entries, bucket) + count_in(entries, bucket)
-  }
 }
 
 proof fn all_are_filed<T: Plain>(items: [T], ends: [u32], entries: [Entry<T>], count: Int) {

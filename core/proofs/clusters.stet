@@ -87,14 +87,8 @@ proof fn absorptions_give_parents(
 
   history.merges_absorb_names(node_count, merges, merges.size)
   joining.links_join_their_ends(joins_of(merges))
-  prove identical(merges[..merges.size], merges)
-  prove every at, merge in merges {
-    joins_of(merges)[at].from == merge.kept
-      and is_parent(merge.absorbed, merge.kept, joins_of(merges))
-  }
 
-  prove every tile in 0..tile_count { has_parents(filed, tile, shift, joins_of(merges)) }
-  prove every node in 0..node_count { 0 <= node >> shift < tile_count } by { cases shift }
+  prove every node in 0..node_count { 0 <= node >> shift < tile_count }
 }
 
 spec fn is_member_entry(entry: Entry<Member>, node: Int, label: u32, bits: Bits) -> Bool {
@@ -145,15 +139,5 @@ proof fn chunk_extends_members(
 
   claim are_members(nodes, labels[..first + chunk.size], cluster)
 
-  spec added = found.filter(member => member.cluster == place)
   prove every label: u32 { label != cluster or label >> bits == range } by { cases bits }
-  prove every later, member in added {
-    chunk.get(member.node) == cluster and every at in 0..later { added[at].node < member.node }
-  }
-
-  prove every node, label in chunk {
-    label != cluster or any member in added { member.node == node }
-  }
-
-  prove every at in before.size..nodes.size { nodes[at] == first + added[at - before.size].node }
 }

@@ -14,7 +14,6 @@ pub proof fn merges_join_as_links_do(node_count: Int, links: [Link], merges: [Me
   merges_join_as_links_do(node_count, links, merges, count - 1)
   joining.names_name_themselves(links_at(links, earlier))
   joining.one_more_position(links, earlier, merges[count - 1].link, node_count)
-  prove positions_of(merges[..count]) == earlier + [merges[count - 1].link]
   one_more_merge(merges, count - 1)
 }
 
@@ -32,9 +31,6 @@ proof fn one_more_merge(merges: [Merge], at: Int) {
       } else {
         name_of(earlier, node)
       }
-  } by {
-    prove identical(joins_of(merges[..at + 1])[..at], earlier)
-    unfold name_of(joins_of(merges[..at + 1]), node)
   }
 }
 
@@ -53,20 +49,6 @@ pub proof fn history_is_hierarchy(node_count: Int, links: [Link], merges: [Merge
     merges_join_as_links_do(node_count, links, merges, at)
     joining.names_name_themselves(joins_of(merges[..at]))
   }
-
-  prove every at, merge in merges {
-    every before in 0..at { merges[before].weight <= merge.weight }
-  } by {
-    prove positions_of(merges[..at])[before] == merges[before].link
-      and comes_before(links, merges[before].link, merge.link)
-  }
-}
-
-pub proof fn start_is_hierarchy(node_count: Int, merges: [Merge], count: Int) {
-  require is_hierarchy(node_count, merges), 0 <= count <= merges.size
-  claim is_hierarchy(node_count, merges[..count])
-
-  prove every at in 0..count { identical(merges[..count][..at], merges[..at]) }
 }
 
 // Each merge takes away one cluster, which is the one that it absorbed.
@@ -81,13 +63,9 @@ pub proof fn merges_absorb_names(node_count: Int, merges: [Merge], count: Int) {
 
   claim joining.clusters_below(joins, node_count) == node_count - count
 
-  if count == 0 {
-    joining.lone_nodes_are_clusters(joins, node_count)
-    return
-  }
+  if count == 0 { return }
 
   merges_absorb_names(node_count, merges, count - 1)
-  one_more_merge(merges, count - 1)
   joining.one_cluster_fewer(
     joins_of(merges[..count - 1]),
     joins,
@@ -102,7 +80,6 @@ pub proof fn light_merges_come_first(node_count: Int, merges: [Merge], threshold
     count == merges.size or not (merges[count].weight <= threshold)
   claim identical(merges.filter(merge => merge.weight <= threshold), merges[..count])
 
-  prove every at, merge in merges { (merge.weight <= threshold) == (at < count) }
   prove every end in 0..merges.size + 1 {
     identical(merges[..end].filter(merge => merge.weight <= threshold), merges[..min(end, count)])
   }

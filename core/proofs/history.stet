@@ -196,7 +196,6 @@ proof fn nothing_is_settled(
 
   claim is_start(plan, sorted_runs, entries)
 
-  prove every position: u32 { not plan.settled.has(position) }
   timeline.nothing_done_holds(choice, plan.model_at(0).done)
 }
 
@@ -234,11 +233,6 @@ proof fn tile_run_is_whole(
 
   claim span.is_run(merges, border, choice) and has_all_from(merges, choice, shift, tile)
 
-  tiling.high_bits_give_range(tile, shift)
-  prove every node: u32 {
-    span.has(node) == (node >> shift == tile and node < choice.node_count)
-  }
-
   prove every position in positions {
     choice.chosen.has(position) and link_at(choice.links, position).from >> shift == tile
   }
@@ -251,12 +245,6 @@ proof fn tile_run_is_whole(
     (from, to) = (link_at(choice.links, position).from, link_at(choice.links, position).to)
     from >> shift == to >> shift
       or ((from >> shift != tile or border.has(from)) and (to >> shift != tile or border.has(to)))
-  }
-
-  prove every later, merge in merges {
-    every at in 0..later { not comes_before(choice.links, merge.link, merges[at].link) }
-  } by {
-    progress.edges_compare_as_links_do(choice.links, merge.link, merges[at].link)
   }
 }
 
@@ -279,12 +267,6 @@ proof fn tiles_make_a_start(
 
   claim is_start(plan, tile_runs, entries)
 
-  prove every node: u32 {
-    if node < entries.size { node >> shift < tile_runs.size }
-  } by {
-    cases shift
-  }
-
   prove every run in tile_runs {
     (every merge in run.merges { choice.is_ready(merge, plan.settled) })
       and every position in replay.settled_in(run.merges) {
@@ -300,8 +282,6 @@ proof fn tiles_make_a_start(
 
   prove every tile, run in tile_runs {
     stays_in_tile(replay.settled_in(run.merges), choice, shift, tile)
-  } by {
-    tiling.high_bits_give_range(tile, shift)
   }
 
   prove every node: u32 {
@@ -348,40 +328,6 @@ proof fn other_tiles_change_no_entry(
   joining.far_links_change_no_cluster(choice.links, all, own, choice.node_count, node)
 }
 
-proof fn sorted_part_is_stretch(plan: Plan, sorted_runs: [Run], part: Int, merges: [Merge]) {
-  require plan.is_sound(), plan.are_runs(sorted_runs), 0 <= part
-  require every merge in merges {
-    any run in sorted_runs { run.has_in_part(merge, part) }
-  }
-
-  require every run in sorted_runs {
-    part + 1 < run.starts.size and every at, merge in run.merges {
-      if run.starts[part] <= at < run.starts[part + 1] { runs.has_link(merges, merge.link) }
-    }
-  }
-
-  require every later, merge in merges {
-    every at in 0..later { runs.is_cheaper(merges[at], merge) }
-  }
-
-  claim plan.is_stretch(merges, part, part + 1)
-    and every merge in merges { plan.choice.is_ready(merge, plan.settled) }
-
-  prove every merge in merges {
-    plan.choice.is_ready(merge, plan.settled) and plan.is_within(merge.link, part, part + 1)
-  }
-
-  prove every position: u32 {
-    if plan.is_within(position, part, part + 1) { runs.has_link(merges, position) }
-  }
-
-  prove every later, merge in merges {
-    every at in 0..later { comes_before(plan.choice.links, merges[at].link, merge.link) }
-  } by {
-    progress.edges_compare_as_links_do(plan.choice.links, merges[at].link, merge.link)
-  }
-}
-
 proof fn pending_merges_are_noted(
   plan: Plan,
   merges: [Merge],
@@ -393,14 +339,6 @@ proof fn pending_merges_are_noted(
     every merge in merges { plan.choice.is_ready(merge, plan.settled) }
   require are_pending_in(pending, merges, start)
   claim plan.are_pending(pending, part) and plan.choice.are_noted(merges, start, [pending])
-
-  prove every merge in merges {
-    merge.size > 0 or any one in pending { one.link == merge.link }
-  }
-}
-
-proof fn nothing_is_sorted(plan: Plan, start: Int, first: Int) {
-  claim is_sorted(plan, [], start, first, [])
 }
 
 proof fn parts_add_up(
@@ -426,21 +364,15 @@ proof fn parts_add_up(
   claim 0 <= offsets[count] <= merges.size
     and is_sorted(plan, merges[..offsets[count]], start, first, pending[..count])
 
-  if count == 0 {
-    nothing_is_sorted(plan, start, first)
-    return
-  }
+  if count == 0 { return }
 
   parts_add_up(plan, merges, offsets, start, first, pending, count - 1)
-  prove 0 <= offsets[count - 1] <= offsets[count] <= merges.size
   spec earlier = merges[..offsets[count - 1]]
   spec last = merges[offsets[count - 1]..offsets[count]]
   timeline.stretches_add_up(plan, earlier, last, first, first + count - 1, first + count)
   timeline.notes_add_up(plan.choice, earlier, last, start, pending[..count - 1], [
     pending[count - 1],
   ])
-  prove identical(merges[..offsets[count]], earlier + last)
-    and identical(pending[..count], pending[..count - 1] + [pending[count - 1]])
 }
 
 proof fn recording_keeps_notes(
@@ -457,21 +389,6 @@ proof fn recording_keeps_notes(
     every at, merge in merges { is_recorded(merge, before[at], at, replayed) }
   require are_replays_of(choice, sorted, waiting)
   claim choice.are_noted(merges, 0, sorted)
-
-  timeline.listed_in_either(replayed, waiting)
-  prove every at, part in replayed {
-    (replayed + waiting)[at] == part
-      and every one in part { one.at < before.size and before[one.at].link == one.link }
-  }
-
-  prove every at, part in waiting {
-    (replayed + waiting)[replayed.size + at] == part
-      and every one in part { one.at < before.size and before[one.at].link == one.link }
-  }
-
-  prove every place: Int {
-    if timeline.is_listed(waiting, place) { timeline.is_listed(sorted, place) }
-  }
 }
 
 proof fn wave_moves_on(
@@ -496,15 +413,8 @@ proof fn wave_moves_on(
   require is_sorted(plan, added, before.size, first, next)
   claim is_between_waves(plan, recorded + added, first + next.size, next, sorted, entries)
 
-  prove every position: u32 {
-    runs.has_link(recorded, position) == runs.has_link(before, position)
-  }
-
-  prove plan.is_stretch(recorded, 0, first)
-
   recording_keeps_notes(plan.choice, before, recorded, waiting, sorted, replayed)
   timeline.stretches_add_up(plan, recorded, added, 0, first, first + next.size)
-  timeline.notes_add_up(plan.choice, recorded, added, 0, sorted, next)
 }
 
 proof fn whole_stretch_is_history(plan: Plan, merges: [Merge]) {
@@ -519,12 +429,6 @@ proof fn whole_stretch_is_history(plan: Plan, merges: [Merge]) {
     positions_of(merges).has(position) == choice.chosen.has(position)
   }
 
-  prove every position: u32 {
-    runs.has_link(merges, position) == choice.chosen.has(position)
-  } by {
-    prove plan.is_within(position, 0, plan.splitters.part_count()) == choice.chosen.has(position)
-  }
-
   prove every at, merge in merges {
     joining.is_joining(
       links_at(choice.links, positions_of(merges[..at])),
@@ -535,10 +439,6 @@ proof fn whole_stretch_is_history(plan: Plan, merges: [Merge]) {
       merge.size,
     )
   } by {
-    prove every position: u32 {
-      positions_of(merges[..at]).has(position) == choice.before(merge.link).has(position)
-    }
-
     joining.same_positions_join_alike(
       choice.links,
       positions_of(merges[..at]),

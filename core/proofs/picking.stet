@@ -62,7 +62,7 @@ spec fn offers_unpack(block: Block, edge: Edge, shift: RangeBits) -> Bool {
 // This is the step that needs a block's edges to share their high bits.
 proof fn offer_unpacks(edge: Edge, group: u32, target: u32, shift: RangeBits, high_bits: u16) {
   require edge.position >> 16 == high_bits
-  claim unpacks(edge, group, target, shift, high_bits) by { cases shift }
+  claim unpacks(edge, group, target, shift, high_bits)
 }
 
 spec fn accepts_some(pick: Pick, before: Pick, place: Int, offers: [Pick], high_bits: u16) -> Bool {
@@ -129,11 +129,5 @@ proof fn accepted_offers_improve(
     if before[place].is_possible(first + place, edges) {
       improves(pick, before[place], first + place, edges, members)
     }
-  }
-
-  prove every group: u32 {
-    if first <= group < first + picks.size { group >> shift == range }
-  } by {
-    cases shift
   }
 }

@@ -110,12 +110,6 @@ pub proof fn names_stay_inside(span: Span, choice: Choice, done: [u32]) {
   claim every node: u32 {
     span.has(name_of(links_at(choice.links, done), node)) == span.has(node)
   }
-
-  joining.clusters_have_one_color(links_at(choice.links, done), node => if span.has(node) {
-    1
-  } else {
-    0
-  })
 }
 
 // Whatever holds with some links settled still does with more.
@@ -148,30 +142,6 @@ proof fn tile_starts_well(
   claim model.holds(own) and is_partway(span, merges, merges, 0, model, is_held)
 
   timeline.nothing_done_holds(model.choice, model.done)
-  prove every node: u32 {
-    name_of(links_at(model.choice.links, model.done), node) == node
-  }
-
-  prove are_accounted_for(span, merges, 0, model, is_held)
-}
-
-proof fn next_merge_is_fresh(
-  span: Span,
-  fresh: [Merge],
-  border: [u32],
-  merges: [Merge],
-  at: Int,
-  model: Model,
-  is_held: [Bool],
-) {
-  require span.is_run(fresh, border, model.choice),
-    is_partway(span, fresh, merges, at, model, is_held),
-    at < merges.size
-  claim 0 <= at and is_held.size == span.size and span.has(merges[at].kept)
-  claim identical(
-    merges[at],
-    Merge.pending(link_at(model.choice.links, merges[at].link), merges[at].link),
-  )
 }
 
 // A cluster that isn't held is just what it would be if every earlier link had been replayed.
@@ -211,19 +181,7 @@ proof fn free_merge_is_true(
   spec before = choice.before(merge.link)
   joining.positions_join_their_ends(choice.links, model.done)
   names_stay_inside(span, choice, model.done)
-  prove every position in model.done { before.has(position) }
-  prove every position in before {
-    model.done.has(position)
-      or not joining.are_touching(joined, link_at(choice.links, position), link)
-  } by {
-    prove is_end(choice, position, link_at(choice.links, position).from)
-      and is_end(choice, position, link_at(choice.links, position).to)
-  }
 
-  joining.far_links_change_no_join(
-    choice.links, before, model.done, choice.node_count, link, merge.kept, merge.absorbed,
-    merge.size,
-  )
   joining.far_links_change_no_cluster(
     choice.links, before, model.done, choice.node_count, link.from,
   )
@@ -263,12 +221,6 @@ proof fn tile_goes_on(
   prove every node: u32 {
     if holds_cluster(was_held, model, node) { holds_cluster(is_held, next, node) }
   }
-
-  prove are_accounted_for(span, fresh, at + 1, next, is_held)
-  prove choice.is_ready(merge, next.done)
-  prove every position in next.done {
-    any index in 0..at + 1 { merges[index].size > 0 and merges[index].link == position }
-  }
 }
 
 proof fn tile_ends_well(
@@ -284,8 +236,6 @@ proof fn tile_ends_well(
     and merges.size == fresh.size
     and every at, merge in merges { merge.link == fresh[at].link }
   claim Model { ..model, done: settled_in(merges) }.holds(own)
-
-  prove every position: u32 { model.done.has(position) == settled_in(merges).has(position) }
 
   more_may_be_settled(model.choice, model.done, settled_in(merges))
   timeline.same_links_hold(model, Model { ..model, done: settled_in(merges) }, own)

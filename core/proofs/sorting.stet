@@ -80,14 +80,6 @@ proof fn shared_bits_cancel(low: Int, key: Int, first: Int, differing: Int, zero
 
   prove ends_in_zeros(u64.wrap(differing), zeros) by { cases zeros }
   prove ends_in_zeros(u64.wrap(low) ^ u64.wrap(key), zeros) by bits
-
-  same_low_bits_cancel(u64.wrap(low), u64.wrap(key), zeros)
-  prove distance(low, key) == u64.wrap(key) -% u64.wrap(low)
-}
-
-proof fn same_low_bits_cancel(low: u64, high: u64, zeros: Bits) {
-  require ends_in_zeros(low ^ high, zeros)
-  claim ends_in_zeros(high -% low, zeros) by bits
 }
 
 proof fn joined_parts(high: u64, low: u64, bits: Bits, room: Int) {
@@ -107,15 +99,9 @@ proof fn joined_order(high: u64, low: u64, other_high: u64, other_low: u64, bits
   require fits_in(high, 64 - bits), fits_in(low, bits)
   require fits_in(other_high, 64 - bits), fits_in(other_low, bits)
 
-  claim (joined < other) == (high < other_high or (high == other_high and low < other_low)) by {
-    cases bits
-  }
+  claim (joined < other) == (high < other_high or (high == other_high and low < other_low))
 
-  claim (joined == other) == (high == other_high and low == other_low) by { cases bits }
-}
-
-proof fn shifted_order(number: u64, other: u64, shift: Bits) {
-  claim if number >> shift < other >> shift { number < other } by { cases shift }
+  claim (joined == other) == (high == other_high and low == other_low)
 }
 
 proof fn more_room_fits(number: u64, bits: Int, more: Int) {
@@ -168,27 +154,12 @@ proof fn ranks_keep_order(
     64 - packing.index_bits - packing.position_bits,
     64 - packing.position_bits,
   )
-  more_room_fits(
-    packing.key_part(other_key),
-    64 - packing.index_bits - packing.position_bits,
-    64 - packing.position_bits,
-  )
   joined_order(
     packing.key_part(key),
     packing.position_part(position),
     packing.key_part(other_key),
     packing.position_part(other_position),
     packing.position_bits,
-  )
-  shifted_order(
-    distance(packing.lowest_key, key),
-    distance(packing.lowest_key, other_key),
-    packing.key_shift,
-  )
-  shifted_order(
-    u64(position - packing.lowest_position),
-    u64(other_position - packing.lowest_position),
-    packing.position_shift,
   )
 }
 
@@ -225,7 +196,6 @@ proof fn sorted_codes_give_order(
   }
 
   prove is_ordering(order, keys.size)
-  prove has_ranks(order, ranks, packing, keys, positions)
   lower_ranks_go_first(packing, keys, positions, order, ranks)
 }
 
@@ -273,8 +243,6 @@ proof fn sorted_tie_extends_order(
     is_in_order(order[start..end], keys, positions)
   claim is_ordering(order, keys.size) and has_ranks(order, ranks, packing, keys, positions)
   claim is_in_order(order[..end], keys, positions)
-
-  prove has_ranks(order, ranks, packing, keys, positions)
 
   lower_ranks_go_first(packing, keys, positions, order, ranks)
 }

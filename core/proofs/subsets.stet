@@ -13,12 +13,6 @@ pub proof fn members_have_places(ranked: Ranked) {
   }
 
   prove every number: u32 {
-    if ranked.members.contains(number) { 0 <= ranked.place_of(number) < ranked.count }
-  } by {
-    a_set_bit_counts(words[number / 64], number % 64, 63)
-  }
-
-  prove every number: u32 {
     every lower: u32 {
       if lower < number and ranked.members.contains(lower) and ranked.members.contains(number) {
         ranked.place_of(lower) < ranked.place_of(number)
@@ -34,11 +28,10 @@ proof fn a_set_bit_counts(word: u64, bit: Int, higher: Int) {
   claim ones_below(word, bit) < word.count_ones()
   claim if bit < higher { ones_below(word, bit) < ones_below(word, higher) }
 
-  lower_bits_count_less(word, bit)
   if bit < higher { lower_bits_count_less(word & ((u64(1) << higher) - 1), bit) }
 }
 
 proof fn lower_bits_count_less(word: u64, bit: Int) {
   require has_bit(word, bit)
-  claim ones_below(word, bit) < word.count_ones() by { cases bit }
+  claim ones_below(word, bit) < word.count_ones()
 }

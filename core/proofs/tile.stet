@@ -268,51 +268,6 @@ proof fn priorities_keep_order(link: Inner, at: u32, other: Inner, other_at: u32
     == (link.code < other.code or (link.code == other.code and at <= other_at))
 }
 
-proof fn pieces_add_up(body: [Inner], added: [Inner], view: View, was_exact: Bool, is_exact: Bool) {
-  require are_true(body, view, was_exact), are_true(added, view, is_exact)
-  require every link in body {
-    every later in added { link.position < later.position }
-  }
-
-  claim are_true(body + added, view, was_exact and is_exact)
-  claim every position: u32 {
-    if is_present(position, body, view) or is_present(position, added, view) {
-      is_present(position, body + added, view)
-    }
-  }
-}
-
-proof fn every_way_out_is_there(
-  rounds: Rounds,
-  links: [Link],
-  first: u32,
-  size: Int,
-  stubs: [Stub],
-  piece_starts: [Int],
-  piece_size: Int,
-) {
-  require is_tile(links, first, size, stubs, piece_starts, piece_size),
-    rounds.is_of(links, first, size)
-  require rounds.is_true(stubs), rounds.has_listed(piece_starts, piece_size)
-  claim rounds.can_run()
-
-  prove every at in 1..1 + stubs.size { rounds.inner[at] == stub_in(rounds.view, stubs[at - 1]) }
-  prove every position: u32 {
-    every node: u32 {
-      if has_stub(stubs, position, node) {
-        any at in 1..rounds.inner.size {
-          rounds.inner[at].position == position
-            and rounds.inner[at].from == rounds.view.group_of(node)
-        }
-      }
-    }
-  }
-
-  prove every link in rounds.body() {
-    any at in 1..rounds.inner.size { rounds.inner[at] == link }
-  }
-}
-
 proof fn picks_are_cheapest(rounds: Rounds, rough: [u64], picks: [u64]) {
   require rounds.can_run(), rough.size == picks.size
   require every group, pick in rough { is_lowest(pick, group, rounds.inner, rounds.inner.size) }
@@ -350,10 +305,6 @@ proof fn pick_is_cheapest(rounds: Rounds, group: Int, rough: u64, pick: u64) {
   claim rounds.is_cheapest(pick, group)
 
   spec own = index_in(pick)
-  prove every at in 1 + rounds.stub_count..inner.size {
-    inner[at] == rounds.body()[at - 1 - rounds.stub_count]
-      and is_true(inner[at], rounds.view, rounds.is_exact)
-  }
 
   prove every at in 1..inner.size {
     if own > rounds.stub_count and touches(inner[at], group) {
@@ -374,10 +325,8 @@ proof fn hook_is_needed(rounds: Rounds, group: u32, pick: u64, parent: u32) {
   claim joining.is_needed(rounds.view.links, link.position)
   claim rounds.view.has_ends_of(link.position) and rounds.view.leads(link.position, group, parent)
 
-  prove index_in(pick) > rounds.stub_count
   prove link == rounds.body()[index_in(pick) - 1 - rounds.stub_count]
     and is_true(link, rounds.view, rounds.is_exact)
-  progress.keys_follow_links(rounds.view)
   progress.cheapest_way_out_is_needed(rounds.view, group, link.position)
 }
 
@@ -420,7 +369,6 @@ proof fn tile_round_is_right(
 
   // No group joins the rest of the network.
   joining.trees_have_one_color(parents, group => if group == 0 { 1 } else { 0 })
-  prove every group in 1..parents.size { grouping.labels[group] != 0 }
 }
 
 proof fn relabeled_rounds_are_true(
@@ -437,26 +385,6 @@ proof fn relabeled_rounds_are_true(
   require every stub in stubs { before.view.has(stub.node) }
   claim rounds.is_of(before.view.links, before.view.first, before.view.groups.size)
   claim rounds.is_true(stubs) and rounds.has_listed(piece_starts, piece_size)
-
-  prove every grouping: Grouping {
-    if rounds.follows_by(before, grouping) {
-      rounds.is_true(stubs) and rounds.has_listed(piece_starts, piece_size)
-    }
-  } by {
-    prove every node: u32 {
-      if before.view.has(node) {
-        grouping.labels.get(before.view.group_of(node)) == rounds.view.group_of(node)
-      }
-    }
-
-    prove every at, stub in stubs { rounds.inner[1 + at] == stub_in(rounds.view, stub) }
-    prove are_true(rounds.body(), rounds.view, rounds.is_exact)
-    prove every position: u32 {
-      if is_present(position, before.body(), before.view) {
-        is_present(position, rounds.body(), rounds.view)
-      }
-    }
-  }
 }
 
 proof fn repeats_are_replaced(
@@ -524,7 +452,6 @@ proof fn kept_links_cover_all(
     }
   }
 
-  progress.keys_follow_links(view)
   prove every link in rounds.body() {
     every at, other in kept {
       if replaces(other, link, rounds.is_exact) {

@@ -215,21 +215,16 @@ spec fn are_left(left: Edges, done: Contracted, start: u32) -> Bool {
 pub proof fn high_bits_give_range(home: Int, shift: Shift) {
   claim every number: u32 {
     (number >> shift == home) == (home << shift <= number < (home << shift) + (1 << shift))
-  } by {
-    cases shift
   }
 }
 
 proof fn stray_has_left_home(tiling: Tiling, node_count: Int, links: [Link], position: u32) {
   require tiling.is_for(node_count, links.size), node_count < 1 << 32, position < links.size
-  claim position >> tiling.piece_bits < tiling.homes.size by { cases tiling.piece_bits }
+  claim position >> tiling.piece_bits < tiling.homes.size
   claim tiling.is_stray(position, links[position])
     or tiling.is_at_home(position, links, links[position].from >> tiling.shift)
 
-  prove position >> tiling.piece_bits < tiling.homes.size by { cases tiling.piece_bits }
-
   spec home = tiling.homes[position >> tiling.piece_bits]
-  prove home << tiling.shift < 1 << 32 by { cases tiling.shift }
   same_high_bits(links[position].from, links[position].to, home, tiling.shift)
 }
 
@@ -325,21 +320,15 @@ proof fn tile_has_its_links(
     }
   }
 
-  prove first < node_count by { cases tiling.shift }
   high_bits_give_range(home, tiling.shift)
   prove every later, start in piece_starts {
     every at in 0..later { piece_starts[at] + piece_size <= start }
-  } by {
-    cases tiling.piece_bits
   }
 
   prove every position: u32 {
     if tiling.is_at_home(position, links, home) {
       tile.is_listed(position, piece_starts, piece_size)
     }
-  } by {
-    high_bits_give_range(position >> tiling.piece_bits, tiling.piece_bits)
-    prove tiling.pieces.contents(home).has(position >> tiling.piece_bits)
   }
 
   prove every position: u32 {
@@ -378,24 +367,11 @@ proof fn view_agrees_with_tiles(
 
   prove every node: u32 {
     if view.has(node) { node >> shift < tiles.size }
-  } by {
-    cases shift
   }
 
   prove every home, done in tiles {
     every node: u32 {
       done.view.has(node) == (view.has(node) and node >> shift == home)
-    }
-  } by {
-    high_bits_give_range(home, shift)
-  }
-
-  prove every node: u32 {
-    if view.has(node) {
-      starts[node >> shift]
-          <= group_among(tiles, starts, shift, node)
-          < starts[node >> shift] + tiles[node >> shift].group_count
-        and view.group_of(node) == group_among(tiles, starts, shift, node)
     }
   }
 }
@@ -440,9 +416,7 @@ proof fn gathered_edges_are_all(
     if view.is_between_groups(position) { view.is_covered(position, all) }
   } by {
     spec edge = edge_at(view.links, position)
-    if strays.has(edge) {
-      prove all.has(view.edge_at(position))
-    } else {
+    if strays.has(edge) {} else {
       prove tiles[edge.from >> shift].view.has_ends_of(position)
         and view.is_covered(position, lefts[edge.from >> shift])
     }
@@ -470,10 +444,6 @@ proof fn left_edges_are_true(view: View, done: Contracted, start: u32, left: Edg
       view.is_covered(position, left)
     }
   }
-
-  prove every edge: Edge {
-    if left.has(edge) { view.is_true(edge) and done.view.has_ends_of(edge.position) }
-  }
 }
 
 proof fn gathered_links_are_right(
@@ -488,10 +458,6 @@ proof fn gathered_links_are_right(
     agrees_with_tiles(view, tiles, starts, shift)
   require chosen.size == tiles.size, every home, batch in chosen { batch == tiles[home].chosen }
   claim view.is_right(positions_in(chosen)) and are_in_tiles(chosen, view.links, shift)
-
-  prove every done in tiles {
-    every position in done.chosen { joining.is_needed(view.links, position) }
-  }
 
   prove every one: u32 {
     every other: u32 {
