@@ -1,6 +1,7 @@
 // The links that are still in play, kept in blocks that each thread can filter by itself.
 
 import parallel
+import ./joining { link_at }
 import ./network { Link, key_of, weight_of }
 import ./sampling
 import ./sorting
@@ -117,6 +118,11 @@ pub inline fn Edge.from_link(link: Link, position: u32) -> Edge {
 
 pub fn Edge.of(links: [Link], position: Size) -> Edge {
   Edge.from_link(links[position], u32(position))
+}
+
+// The same, for claims, which may ask about any position.
+pub spec fn edge_at(links: [Link], position: u32) -> Edge {
+  Edge.from_link(link_at(links, position), position)
 }
 
 pub inline fn Edge.moved(self, group_of: fn(u32) -> u32) -> Edge {

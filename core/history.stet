@@ -12,11 +12,10 @@ import ./edges { Grain, Shift }
 import ./joining { comes_before, link_at, links_at, name_of }
 import ./merging { is_chosen }
 import ./network { Link }
-import ./progress
 import ./replay { DisjointSets, Pending, Span }
 import ./runs { Run, Splitters }
 import ./tiling
-import ./timeline { Choice, Model, Plan }
+import ./timeline { Choice, Plan }
 
 // The link at position `link` joined two clusters into one of `size` nodes. A cluster is named by
 // its lowest node, so the new one keeps the lower name, `kept`, and `absorbed` is never used again.
@@ -109,6 +108,7 @@ pub fn merges_of(
   merges
 }
 
+// Sorts the runs' parts into one history, and replays them. `part_starts` are their places in it.
 fn run_waves(
   sorted_runs: [Run],
   part_starts: [Int],
@@ -222,6 +222,7 @@ fn replay_wave(
   for at in 0..parts.size { sets.replay(edit parts[at], first + at, plan) }
 }
 
+// Returns sorted runs of about a block each, with none of their merges replayed.
 fn fresh_runs(
   links: [Link],
   batches: [List<u32>],

@@ -89,29 +89,29 @@ pub fn pick_cheapest(edges: Edges, group_count: Size, grain: Grain) -> List<Pick
       }
     }
 
-    members =
+    indexes =
       List.filled_by((edges.blocks.size - wave).ceil_div(wave_count), at => wave + at * wave_count)
     prove every at in 0..edges.blocks.size {
       if at % wave_count == wave {
-        at / wave_count < members.size and members[at / wave_count] == at
+        at / wave_count < indexes.size and indexes[at / wave_count] == at
       }
     }
 
-    run_wave(edges, members, shift, edit picks)
+    run_wave(edges, indexes, shift, edit picks)
   }
 
   picks
 }
 
-// Offers the edges of the blocks that `members` lists.
-fn run_wave(edges: Edges, members: [Int], shift: RangeBits, edit picks: [Pick]) {
+// Offers the edges of the blocks at these indexes.
+fn run_wave(edges: Edges, indexes: [Int], shift: RangeBits, edit picks: [Pick]) {
   proved require every group, pick in picks { pick.is_possible(group, edges) }
-  proved require every at in members { 0 <= at < edges.blocks.size }
-  claim every group, pick in picks { improves(pick, (old picks)[group], group, edges, members) }
+  proved require every at in indexes { 0 <= at < edges.blocks.size }
+  claim every group, pick in picks { improves(pick, (old picks)[group], group, edges, indexes) }
 
   range_count = picks.size.ceil_div(1 << shift)
-  filed = parallel.map(members, at => file_offers(edges.blocks[at], shift, range_count))
-  high_bits = members.map(at => edges.blocks[at].high_bits)
+  filed = parallel.map(indexes, at => file_offers(edges.blocks[at], shift, range_count))
+  high_bits = indexes.map(at => edges.blocks[at].high_bits)
   spec before = picks
   picks.parallel_chunks(1 << shift, (first, edit range) => {
     invariant every group in first..picks.size { picks[group] == before[group] }
@@ -119,7 +119,7 @@ fn run_wave(edges: Edges, members: [Int], shift: RangeBits, edit picks: [Pick]) 
     spec was = range
     accept(filed, high_bits, first >> shift, edit range)
     proof accepted_offers_improve(
-      edges, members, filed, high_bits, shift, range_count, first, was, range,
+      edges, indexes, filed, high_bits, shift, range_count, first, was, range,
     )
   })
 }

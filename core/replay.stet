@@ -4,12 +4,12 @@ part proofs/replay
 
 import parallel
 import ./history { Merge }
-import ./joining { are_joined, comes_before, link_at, links_at, name_of }
+import ./joining { comes_before, link_at, links_at, name_of }
 import ./runs
 import ./timeline { Choice, Model, Plan }
 
 // A merge whose clusters aren't known yet. `at` is its place in the history. Till it's replayed,
-// `kept` and `absorbed` are any two nodes of those clusters.
+// `kept` and `absorbed` are any two nodes of those clusters. Proofs know its `link` too.
 pub data Pending { at: u32, kept: u32, absorbed: u32, size: u32 = 0, link: ProofOnly<u32> }
 
 // A union-find in four bytes a node, whose roots are their sets' lowest nodes. An entry below its

@@ -4,11 +4,10 @@
 // into the same parts, and one thread sorts each part's pieces together, within its cache.
 
 import parallel
-import ./edges { Edge, Grain }
+import ./edges { Edge, Grain, edge_at }
 import ./history { Merge }
-import ./joining { comes_before, link_at }
+import ./joining { comes_before }
 import ./network { Link, key_of }
-import ./progress
 import ./sorting
 
 // Every run notes where each part starts, so past this many the parts grow instead.
@@ -19,10 +18,6 @@ pub type Splitters { edges: List<Edge> }
   claim every later, edge in @edges {
     every at in 0..later { not edge.is_before(@edges[at]) }
   }
-
-pub spec fn edge_at(links: [Link], position: u32) -> Edge {
-  Edge.from_link(link_at(links, position), position)
-}
 
 // The link at this position belongs to one of the parts before `part`.
 pub spec fn Splitters.is_before(self, links: [Link], position: u32, part: Int) -> Bool {

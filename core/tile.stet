@@ -5,8 +5,8 @@
 
 part proofs/tile
 
-import ./edges { Edge }
-import ./joining { comes_before, link_at, tree_of }
+import ./edges { Edge, edge_at }
+import ./joining { link_at, tree_of }
 import ./merging { Grouping }
 import ./network { Link, key_of }
 import ./progress { View }
@@ -26,7 +26,7 @@ const no_link = Inner { code: u32.max_value(), position: 0, from: 0, to: 0 }
 
 // `inner` has `no_link`, then the stubs, and then the rest in order of position. So a code and an
 // index together say which of two links is cheaper, if `is_exact` says that the codes lost nothing.
-// A stub wins its ties, but that only makes a group wait.
+// A stub wins its ties, but that only makes a group wait. `view` has each node's group, for proofs.
 type Rounds {
   inner: List<Inner>,
   stub_count: Size,
@@ -495,6 +495,7 @@ simd fn number_roots(edit parents: [u32]) -> Grouping {
   Grouping { labels, count }
 }
 
+// The label of a group that isn't a root, until it gets its root's.
 const unnumbered = u32.max_value()
 
 // Moves the links that are still between two groups to the front, and returns their count.

@@ -9,9 +9,9 @@ part proofs/tiling
 
 import parallel
 import ./buckets { Buckets, Entry }
-import ./edges { Edge, Edges, Grain, Shift }
+import ./edges { Edge, Edges, Grain, Shift, edge_at }
 import ./joining
-import ./network { Link, Problem, key_of }
+import ./network { Link, Problem }
 import ./progress { View, positions_in }
 import ./sampling
 import ./scanning
@@ -105,7 +105,8 @@ inline fn Tiling.is_stray(self, position: Size, link: Link) -> Bool {
   ((link.from ^ first) | (link.to ^ first)) >> @shift != 0
 }
 
-// What's left for rounds on the whole network, and the links that were chosen in each tile.
+// What's left for rounds on the whole network, and the links that were chosen in each tile. `view`
+// has each node's group, for proofs.
 pub data Remainder {
   edges: Edges,
   group_count: Size,

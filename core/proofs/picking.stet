@@ -9,8 +9,8 @@ spec fn takes_lowest(pick: Pick, before: Pick, group: Int, edges: [Edge]) -> Boo
     and (pick == before or any edge in edges { pick.is_of(group, edge) })
 }
 
-spec fn improves(pick: Pick, before: Pick, group: Int, edges: Edges, members: [Int]) -> Bool {
-  pick.is_at_most(before) and pick.is_possible(group, edges) and every at in members {
+spec fn improves(pick: Pick, before: Pick, group: Int, edges: Edges, indexes: [Int]) -> Bool {
+  pick.is_at_most(before) and pick.is_possible(group, edges) and every at in indexes {
     0 <= at < edges.blocks.size and pick.beats(group, edges.blocks[at].edges)
   }
 }
@@ -99,7 +99,7 @@ spec fn accepts(
 
 proof fn accepted_offers_improve(
   edges: Edges,
-  members: [Int],
+  indexes: [Int],
   filed: [Buckets<Pick>],
   high_bits: [u16],
   shift: RangeBits,
@@ -114,8 +114,8 @@ proof fn accepted_offers_improve(
     first == range << shift,
     range < range_count,
     before.size == picks.size <= 1 << shift
-  require filed.size == high_bits.size == members.size
-  require every block, at in members {
+  require filed.size == high_bits.size == indexes.size
+  require every block, at in indexes {
     0 <= at < edges.blocks.size
       and high_bits[block] == edges.blocks[at].high_bits
       and are_offers(filed[block].contents(range), edges.blocks[at], shift, range)
@@ -127,7 +127,7 @@ proof fn accepted_offers_improve(
 
   claim every place, pick in picks {
     if before[place].is_possible(first + place, edges) {
-      improves(pick, before[place], first + place, edges, members)
+      improves(pick, before[place], first + place, edges, indexes)
     }
   }
 }

@@ -16,9 +16,7 @@ spec fn view_of_tile(links: [Link], first: u32, size: Int) -> View {
 
 spec fn key_at(links: [Link], position: u32) -> Int { key_of(link_at(links, position).weight) }
 
-spec fn edge_of(links: [Link], link: Inner) -> Edge {
-  Edge.from_link(link_at(links, link.position), link.position)
-}
+spec fn edge_of(links: [Link], link: Inner) -> Edge { edge_at(links, link.position) }
 
 spec fn stub_in(view: View, stub: Stub) -> Inner {
   Inner { code: code_of(stub.key), position: stub.position, from: view.group_of(stub.node), to: 0 }

@@ -19,10 +19,6 @@ spec fn Tiling.is_at_home(self, position: u32, links: [Link], home: Int) -> Bool
     and links[position].to >> @shift == home
 }
 
-spec fn edge_at(links: [Link], position: u32) -> Edge {
-  Edge.from_link(joining.link_at(links, position), position)
-}
-
 spec fn are_links(strays: Edges, links: [Link]) -> Bool {
   every edge: Edge {
     if strays.has(edge) {
