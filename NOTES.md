@@ -34,3 +34,5 @@
 - A link of infinite weight is chosen if nothing lighter connects its ends. The total is then
   infinite, or NaN if the forest has infinite weights of both signs.
 - `cut_into` may stop between links of equal weight, and then uses the ones that were listed first.
+- A network that's over the limits is refused for that, before any link is looked at. A link with
+  both an unknown node and a NaN weight is reported for its node.

@@ -84,27 +84,60 @@ history.
 
     stet build bench/main.stet -o tmp/bench && tmp/bench scattered 10000000 100000000
 
-Add `check` to that to time Kruskal's algorithm too, and compare the answers. That takes 6.5 GB.
+Add `check` to that to time Kruskal's algorithm too, and compare all the answers. That takes 7 GB.
 
 Allow up to about 50 bytes for each link and 30 for each node, besides the input. The largest
 network that has been run had 100 million nodes and 700 million links, and took 18 s and 18 GB.
 
 ## What's proved, and what's tested
-These are proved, for calls that return:
-- `connect` refuses a network exactly when it's over the limits, or a link names an unknown node or
-  has a NaN weight. `cut` refuses only a NaN threshold.
-- The comparison that groups pick by, in rounds on the whole network, goes by weight and then by
-  position. It's transitive, and no two links tie. That those rounds use it correctly is only
-  tested. So are the packed forms of it that the sort and a local network's first rounds use.
+These are proved of the tuned code itself, for every input, **for calls that return.** The laws are
+in proved.stet and forest.stet, and core/joining.stet defines their words.
+- **The least weight.** The chosen links join two nodes exactly when your links do. Any other forest
+  that joins as much has as many links, and its lightest is no lighter than this one's, nor is its
+  second lightest, and so on.
+- **No cycle.** No chosen link's ends are joined by the other chosen links.
+- **Ties by position.** A link is chosen exactly when its ends aren't joined by the links that are
+  lighter, or are as light and listed earlier.
+- **A true history.** It has one merge for each chosen link, cheapest first and then by position.
+  Each has its link's weight, the names of the two clusters that it joined, and the sum of their
+  sizes. `links`, `branches` and `tree_count` agree with it.
+- **Exact cuts.** Two nodes get the same label exactly when your links that are no heavier than the
+  threshold join them. Clusters are numbered in order of their lowest nodes, and `members` lists
+  just each one's nodes, in order. `cut_into` gives that many clusters, from the start of the
+  history, and gives none only if the count is out of range.
+- **Refusals.** `connect` refuses a network exactly when it's over the limits, or a link names an
+  unknown node or has a NaN weight. What the problem says is true, and no link before the one that
+  it names is bad. `cut` refuses only a NaN threshold.
+
+Those leave only one forest, history and cut, however the work is divided. The proofs take it from
+Stet that a parallel loop gives a plain loop's result, and that its libraries' sorts are right.
+
+Some things that the proofs rely on are checked on every call, and would panic if they were false:
+- No link is chosen twice, and each merge is of two different clusters.
+- Each group in a tile reaches a root, and each part of the sorted history fills its place.
+- Indexes, counts and arithmetic are in range, where the compiler can't show that.
 
 The rest is only tested:
-- **The least weight, no cycle, and ties by position.** The links are compared with Kruskal's, on
-  generated networks and on one of 10 million nodes. Tiny networks are compared with every subset of
-  their links.
-- **The same answer on any number of threads.** test/threads.sh compares 1, 2, 3, 4 and 8 threads on
-  six shapes of network. Other tests vary how the work is divided.
+- **That a call returns,** and neither panics nor runs forever. Generated networks are compared with
+  slow, obvious versions, with the work divided in many ways, and tests/far.tests spreads them past
+  position 65,536. test/large.sh runs 10 million nodes.
+- **The same answer on real threads.** test/threads.sh runs nine shapes of network on 1, 2, 3, 4 and
+  8 threads. It compares the links, the total, the history, the branches, both kinds of cut and
+  their members with plain versions, and between thread counts. test/refusals.sh does so for several
+  bad links that are far apart.
+- **`total_weight`,** and the wording of a problem.
 - **The answers for `bench/load`.** test/load.sh compares them with an earlier, simpler version's.
-- **Exact cuts and a true history.** Both are compared with slow, obvious versions.
-- **Which bad link is reported.**
 
-Indexes and arithmetic that the compiler can't show to be safe are checked at run time.
+The times and memory above are only measured.
+
+### Changing the code
+Work against `stet test`, and run `stet prove` when the change works. From an empty cache that takes
+a few minutes. `stet doc FILE --code` prints a file without its proofs. A `ProofOnly` parameter or
+field is only there for them, and costs nothing.
+
+| To see why | Read |
+|-|-|
+| Each round only chooses links that the forest needs | core/progress.stet |
+| Merges that are replayed out of order are true | core/timeline.stet |
+| One module keeps its claims | Its file in core/proofs |
+| The laws follow from the claims of `connect` and `cut` | proofs/laws.stet |

@@ -17,6 +17,8 @@ test "the first bad link is the one that's reported" {
   expect check(3, [Link { ..good, from: 3 }]) fails :unknown_node(0)
   expect check(3, [good, good, nan, Link { ..good, to: 3 }]) fails :nan_weight(2)
   expect check(0, [Link { from: 0, to: 0, weight: 0.0 }]) fails :unknown_node(0)
+  expect check(3, [Link { ..nan, to: 3 }]) fails :unknown_node(0)
+  expect check(1 << 32, [nan]) fails :too_many_nodes
 }
 
 test "a bad link is found at any place among many" {
