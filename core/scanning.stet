@@ -57,7 +57,7 @@ pub fn checked(node_count: Size, links: [Link], limit: Limit, grain: Grain) -> E
     check_block(node_count, links, block, grain, (_, link) => link.weight <= heaviest)
   })
 
-  // Each link is in the block that its position says. This step keeps the proof short.
+  // Each link is in the block that its position says. These steps keep the proof short.
   prove every at in 0..links.size {
     block = at / grain.block_size()
     block < blocks.size and block_start(at, grain) == block * grain.block_size()
@@ -69,6 +69,13 @@ pub fn checked(node_count: Size, links: [Link], limit: Limit, grain: Grain) -> E
         == (is_among(edge, links, 0)
           and edge.position / grain.block_size() == block
           and limit.admits(links[edge.position].weight, block * grain.block_size()))
+    }
+  }
+
+  prove every edge: Edge {
+    if is_among(edge, links, 0)
+        and limit.admits(links[edge.position].weight, block_start(edge.position, grain)) {
+      blocks[edge.position / grain.block_size()].edges.has(edge)
     }
   }
 

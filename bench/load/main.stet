@@ -1,4 +1,4 @@
-// Times the load that TICKET.md describes. It runs the networks that are named, or else all three.
+// Times the load that README.md describes. It runs the networks that are named, or else all three.
 // The times go to standard error, and standard output has a digest of every answer.
 
 import forest { Link }

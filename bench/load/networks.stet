@@ -1,4 +1,4 @@
-// Makes the three networks of TICKET.md, which are the same on every run.
+// Makes the three networks of the load, which are the same on every run.
 
 import forest { Link }
 import random
