@@ -135,6 +135,9 @@ Work against `stet test`, and run `stet prove` when the change works. From an em
 a few minutes. `stet doc FILE --code` prints a file without its proofs. A `ProofOnly` parameter or
 field is only there for them, and costs nothing.
 
+Make a function with a `proved require` `internal`, and never `pub`, or every program that imports
+the package has to redo these proofs. test/importer.sh checks that.
+
 | To see why | Read |
 |-|-|
 | Each round only chooses links that the forest needs | core/progress.stet |

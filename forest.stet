@@ -8,7 +8,6 @@ pub module
 
 import math
 import parallel
-import ./core/boruvka
 import ./core/clusters
 import ./core/edges { Grain }
 import ./core/history
@@ -39,15 +38,7 @@ pub fn connect(node_count: Size, links: [Link]) -> Forest fails Problem {
     result.node_count == node_count and history.is_history(node_count, links, result.merges)
   }
 
-  chosen = boruvka.choose_links(node_count, links, Grain {})
-  spec positions = chosen.positions()
-  merges = history.merges_of(node_count, links, chosen, Grain {})
-  proof joining.same_positions_join_alike(
-    links,
-    positions,
-    history.positions_of(merges),
-    node_count,
-  )
+  merges = history.of_network(node_count, links, Grain {})
   proof history.history_is_hierarchy(node_count, links, merges)
   Forest { node_count, merges }
 }
@@ -113,7 +104,7 @@ pub fn Forest.cut(self, threshold: F64) -> Clusters fails NanThreshold {
   if threshold.is_nan() { fail NanThreshold {} }
   merge_count = @merges.partition_point(merge => merge.weight <= threshold)
   proof history.light_merges_come_first(@node_count, @merges, threshold, merge_count)
-  clusters.after(@node_count, @merges[..merge_count], Grain {})
+  clusters.of_forest(self, merge_count, Grain {})
 }
 
 // Stops the history where it has `count` clusters, which may be between two links of equal weight.
@@ -127,5 +118,5 @@ pub fn Forest.cut_into(self, count: Int) -> Clusters? {
 
   if not @tree_count() <= count <= @node_count { return none }
   proof history.merges_absorb_names(@node_count, @merges, @node_count - count)
-  clusters.after(@node_count, @merges[..@node_count - count], Grain {})
+  clusters.of_forest(self, @node_count - count, Grain {})
 }

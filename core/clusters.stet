@@ -8,6 +8,7 @@ import ./edges { Grain, Shift }
 import ./history { Merge, is_hierarchy, joins_of }
 import ./joining { clusters_below, name_of }
 import ./network { Link }
+import ../forest { Forest }
 
 // `labels[node]` is the node's cluster. They're numbered from 0, in order of their lowest nodes.
 pub type Clusters { pub readonly labels: List<u32>, pub readonly count: Size }
@@ -187,8 +188,16 @@ data Absorption { node: u32, parent: u32 }
 // How many tiles are given their parents at a time.
 const tiles_in_span = 6
 
+// Returns the clusters that there are after a forest's first merges.
+pub fn of_forest(found: Forest, merge_count: Size, grain: Grain) -> Clusters {
+  require merge_count <= found.merges.size
+  claim result.are_made_by(found.node_count, joins_of(found.merges[..merge_count]))
+
+  after(found.node_count, found.merges[..merge_count], grain)
+}
+
 // Returns the clusters that there are after these merges, which have to be the start of a history.
-pub fn after(node_count: Size, merges: [Merge], grain: Grain) -> Clusters {
+fn after(node_count: Size, merges: [Merge], grain: Grain) -> Clusters {
   proved require is_hierarchy(node_count, merges)
   claim result.are_made_by(node_count, joins_of(merges))
 

@@ -71,7 +71,7 @@ pub type Block { pub readonly high_bits: u16, pub readonly edges: List<Edge> }
   claim every edge in @edges { edge.position >> 16 == @high_bits }
 
 // `position` is any that has the edges' high bits.
-pub fn Block.of(position: u32, take edges: List<Edge>) -> Block {
+internal fn Block.of(position: u32, take edges: List<Edge>) -> Block {
   proved require every edge in edges { edge.position >> 16 == position >> 16 }
   claim result.edges == edges
 

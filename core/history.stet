@@ -11,7 +11,7 @@ import ./buckets { Buckets, Entry }
 import ./edges { Grain, Shift }
 import ./joining { comes_before, link_at, links_at, name_of }
 import ./merging { is_chosen }
-import ./network { Link }
+import ./network { Link, Problem }
 import ./replay { DisjointSets, Pending, Span }
 import ./runs { Run, Splitters }
 import ./tiling
@@ -74,8 +74,25 @@ pub inline fn read_ahead(merges: [Merge], at: Size) -> Merge {
 const blank = Merge { weight: 0.0, link: 0, kept: 0, absorbed: 0, size: 0 }
 const parts_in_wave = 16
 
+// Chooses a network's links, and returns their history. Fails with its first problem, if it has
+// one.
+pub fn of_network(node_count: Size, links: [Link], grain: Grain) -> List<Merge> fails Problem {
+  claim succeeds == network.is_acceptable(node_count, links)
+  claim if fails problem { network.is_first_problem(problem, node_count, links, 0) }
+  claim if succeeds {
+    joining.is_cheapest_forest(links, positions_of(result))
+      and is_history(node_count, links, result)
+  }
+
+  chosen = boruvka.choose_links(node_count, links, grain)
+  spec positions = chosen.positions()
+  merges = merges_of(node_count, links, chosen, grain)
+  proof joining.same_positions_join_alike(links, positions, positions_of(merges), node_count)
+  merges
+}
+
 // Returns one merge for each chosen link, cheapest first, and by position where weights are equal.
-pub fn merges_of(
+internal fn merges_of(
   node_count: Size,
   links: [Link],
   take chosen: Chosen,

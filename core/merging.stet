@@ -344,7 +344,7 @@ simd fn number_active(edit roots: [u32], first: Size, active: Ranked) -> List<u1
 
 // Returns what a series of merges did to the groups that there were at first. Each merge is of the
 // active groups that the one before it left.
-pub fn combine(take first: Merged, take later: List<Merged>) -> Grouping {
+internal fn combine(take first: Merged, take later: List<Merged>) -> Grouping {
   proved require first.grouping.is_valid() and are_steps(later, first.grouping.count)
   claim result.is_valid() and result.labels.size == first.grouping.labels.size
   claim every group: u32 {
@@ -380,7 +380,7 @@ pub spec fn after_steps(steps: [Merged], group: u32) -> u32 {
 }
 
 // The groups that `next` left out are numbered after those that it made.
-pub fn Grouping.then(take self, next: Grouping) -> Grouping {
+internal fn Grouping.then(take self, next: Grouping) -> Grouping {
   require next.labels.size <= @count
   proved require @is_valid() and next.is_valid()
   claim result.is_valid() and result.labels.size == @labels.size

@@ -27,7 +27,12 @@ pub fn DisjointSets.new(node_count: Size) -> DisjointSets {
 const lead = 16
 
 // Replays one part's pending merges, after those of all the parts before it.
-pub fn DisjointSets.replay(edit self, edit merges: [Pending], part: Size, plan: ProofOnly<Plan>) {
+internal fn DisjointSets.replay(
+  edit self,
+  edit merges: [Pending],
+  part: Size,
+  plan: ProofOnly<Plan>,
+) {
   proved require plan.is_sound()
     and plan.model_at(part).holds(@entries)
     and plan.are_pending(merges, part)
@@ -162,7 +167,7 @@ pub spec fn Span.is_replayed(self, merges: [Merge], choice: Choice) -> Bool {
 // A cluster with a node on the `border` may have merged with another tile's, so its merges have to
 // stay pending. Then so do all the later merges of a cluster that was to join it. Those clusters
 // are left as they stand, and replaying the pending merges later will find them so.
-pub simd fn within_tile(
+internal simd fn within_tile(
   edit merges: [Merge],
   border: [u32],
   first: u32,

@@ -137,7 +137,7 @@ pub spec fn Contracted.covers(self, position: u32) -> Bool {
 
 // The tile has `size` nodes from `first` on. Its links are among the `piece_size` that follow each
 // of `piece_starts`, and `stubs` has the end of every other link that touches it.
-pub fn contract(
+internal fn contract(
   links: [Link],
   first: u32,
   size: Size,

@@ -115,7 +115,7 @@ pub data Remainder {
 }
 
 // This is the first pass over the links, so it checks them too.
-pub fn Tiling.contract(self, node_count: Size, links: [Link], grain: Grain) -> Remainder
+internal fn Tiling.contract(self, node_count: Size, links: [Link], grain: Grain) -> Remainder
     fails Problem {
   proved require @is_for(node_count, links.size) and node_count < 1 << 32 and links.size < 1 << 32
   claim succeeds == network.are_sound(node_count, links)

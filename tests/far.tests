@@ -3,7 +3,6 @@
 
 import ./plain
 import ./samples { Shape, Weights }
-import ../core/boruvka
 import ../core/edges { Grain }
 import ../core/history
 import ../core/network { Link }
@@ -28,7 +27,7 @@ fn stretched(links: [Link], stride: u32, filler: Filler) -> List<Link> {
 
 fn expect_plain_history(links: [Link], stride: u32, filler: Filler, grain: Grain) {
   (count, far) = (node_count * stride, stretched(links, stride, filler))
-  merges = history.merges_of(count, far, boruvka.choose_links(count, far, grain), grain)
+  merges = history.of_network(count, far, grain)
   expect merges.map(merge => (merge.link, merge.kept, merge.absorbed, merge.size))
     == plain.history(node_count, links)
       .map(((link, kept, absorbed, size)) => (link * gap, kept * stride, absorbed * stride, size))

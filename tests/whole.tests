@@ -3,10 +3,10 @@
 
 import ./plain
 import ./samples { Shape, Weights }
-import ../core/boruvka
 import ../core/clusters
 import ../core/edges { Grain }
 import ../core/history
+import ../forest
 
 type NodeCount = Int where 1 <= it <= 120
 type Density = Int where 0 <= it <= 5
@@ -22,14 +22,13 @@ test "any shape of network gets the plain history and cut, however the work is d
 ) {
   links = samples.shaped(shape, weights, node_count, (node_count << density) / 2, seed)
   grain = Grain { block_bits: bits.0, table_bits: bits.1, tile_bits: bits.2 }
-  merges =
-    history.merges_of(node_count, links, boruvka.choose_links(node_count, links, grain), grain)
+  merges = history.of_network(node_count, links, grain)
   expect merges.map(merge => (merge.link, merge.kept, merge.absorbed, merge.size))
     == plain.history(node_count, links)
 
   used = merges[..seed % (merges.size + 1)]
   lowest = plain.lowest_joined(node_count, used.map(merge => links[merge.link]))
   names = Set.of(lowest).keys()
-  cut = clusters.after(node_count, used, grain)
+  cut = clusters.of_forest(forest.connect(node_count, links), used.size, grain)
   expect cut.count == names.size and cut.labels.map(label => names[label]) == lowest
 }

@@ -1,0 +1,27 @@
+#!/bin/sh
+# Adds the package to a new program, which then has to pass `stet prove` without redoing the
+# package's proofs. It would have to redo them if a `pub` function had a `proved require`, so such
+# functions are `internal`.
+set -e
+
+package=$(pwd)
+work=$(mktemp -d)
+trap 'rm -rf "$work"' EXIT
+cd "$work"
+mkdir src
+cp "$package/package.stet" .
+cat > src/main.stet <<'END'
+import local/forest { Forest, Link }
+
+fn main() {
+  found = forest.connect(3, [Link { from: 0, to: 2, weight: 4.0 }])
+  Console.print("{found.cut(4.0).members()}")
+  Forest { node_count, merges } = found
+  Console.print("{node_count} {merges.size}")
+}
+END
+
+stet add "$package" local/forest
+stet prove --time-limit 120
+test "$(stet run src/main.stet)" = "[[0, 2], [1]]
+3 1"
