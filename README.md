@@ -130,6 +130,9 @@ The rest is only tested:
 
 The times and memory above are only measured.
 
+Importing the package doesn't redo its proofs. `stet prove deps` does, in about three minutes on
+four cores, and so does a claim of your own that relies on them.
+
 ### Changing the code
 Work against `stet test`, and run `stet prove` when the change works. From an empty cache that takes
 a few minutes. `stet doc FILE --code` prints a file without its proofs. A `ProofOnly` parameter or
