@@ -108,7 +108,14 @@ pub fn blocks_of(edges: [Edge]) -> List<Block> {
     edges.has(edge) == any block in result { block.edges.has(edge) }
   }
 
-  edges.chunks_by(edge => edge.position >> 16).map(run => Block.of(run[0].position, copy run))
+  runs = edges.chunks_by(edge => edge.position >> 16)
+  prove every edge in edges {
+    any run in runs { run.has(edge) }
+  }
+
+  blocks = runs.map(run => Block.of(run[0].position, copy run))
+  prove every at, run in runs { blocks[at].edges == run }
+  blocks
 }
 
 // Each node starts as a group of its own.

@@ -2,6 +2,9 @@
 
 part of sorting
 
+// A lemma's Int may be any size, and an importer has to prove that it fits the code it's passed to.
+spec fn is_int(number: Int) -> Bool { Int.min_value() <= number <= Int.max_value() }
+
 spec fn agrees_outside(key: Int, first: Int, differing: Int) -> Bool {
   (key ^ first) | differing == differing
 }
@@ -15,7 +18,8 @@ spec fn fits_in(number: u64, bits: Int) -> Bool {
 // Nothing is lost from the top of the key or the position. The key only loses low bits if the
 // position is left out altogether, and neither does if the packing is exact.
 spec fn Packing.fits(self, key: Int, position: u32) -> Bool {
-  @lowest_key <= key
+  is_int(key)
+    and @lowest_key <= key
     and @lowest_position <= position
     and fits_in(@key_part(key), 64 - @index_bits - @position_bits)
     and fits_in(@position_part(position), @position_bits)
@@ -74,12 +78,36 @@ spec fn are_different(indexes: [u32]) -> Bool {
 }
 
 proof fn shared_bits_cancel(low: Int, key: Int, first: Int, differing: Int, zeros: Bits) {
+  require is_int(low), is_int(key), is_int(first), is_int(differing)
   require agrees_outside(low, first, differing), agrees_outside(key, first, differing)
   require zeros == if differing == 0 { 0 } else { u64.wrap(differing).trailing_zeros() }
   claim ends_in_zeros(distance(low, key), zeros)
 
-  prove ends_in_zeros(u64.wrap(differing), zeros) by { cases zeros }
-  prove ends_in_zeros(u64.wrap(low) ^ u64.wrap(key), zeros) by bits
+  trailing_zeros_are_zeros(differing, zeros)
+  agreeing_keys_differ_within(low, key, first, differing)
+  fewer_bits_end_in_zeros(u64.wrap(low) ^ u64.wrap(key), u64.wrap(differing), zeros)
+  like_endings_cancel(low, key, zeros)
+}
+
+proof fn trailing_zeros_are_zeros(number: Int, zeros: Bits) {
+  require zeros == if number == 0 { 0 } else { u64.wrap(number).trailing_zeros() }
+  claim ends_in_zeros(u64.wrap(number), zeros) by { cases zeros }
+}
+
+proof fn agreeing_keys_differ_within(low: Int, key: Int, first: Int, differing: Int) {
+  require is_int(low), is_int(key), is_int(first), is_int(differing)
+  require agrees_outside(low, first, differing), agrees_outside(key, first, differing)
+  claim (u64.wrap(low) ^ u64.wrap(key)) | u64.wrap(differing) == u64.wrap(differing) by bits
+}
+
+proof fn fewer_bits_end_in_zeros(fewer: u64, more: u64, zeros: Bits) {
+  require fewer | more == more, ends_in_zeros(more, zeros)
+  claim ends_in_zeros(fewer, zeros) by bits
+}
+
+proof fn like_endings_cancel(low: Int, key: Int, zeros: Bits) {
+  require is_int(low), is_int(key), ends_in_zeros(u64.wrap(low) ^ u64.wrap(key), zeros)
+  claim ends_in_zeros(distance(low, key), zeros) by bits
 }
 
 proof fn joined_parts(high: u64, low: u64, bits: Bits, room: Int) {
