@@ -107,7 +107,8 @@ in proved.stet and forest.stet, and core/joining.stet defines their words.
   history, and gives none only if the count is out of range.
 - **Refusals.** `connect` refuses a network exactly when it's over the limits, or a link names an
   unknown node or has a NaN weight. What the problem says is true, and no link before the one that
-  it names is bad. `cut` refuses only a NaN threshold.
+  it names is bad. A limit is reported before any link, and a link's node before its weight. `cut`
+  refuses only a NaN threshold.
 
 Those leave only one forest, history and cut, however the work is divided. The proofs take it from
 Stet that a parallel loop gives a plain loop's result, and that its libraries' sorts are right.

@@ -29,7 +29,7 @@ pub type Forest { pub readonly node_count: Size, pub readonly merges: List<Merge
 // `node_count - 1`. It uses every core, and gives the same answer on any number of them.
 pub fn connect(node_count: Size, links: [Link]) -> Forest fails Problem {
   claim succeeds == network.is_acceptable(node_count, links)
-  claim if fails problem { network.is_first_problem(problem, node_count, links, 0) }
+  claim if fails problem { network.is_refusal(problem, node_count, links) }
   claim if succeeds {
     joining.is_cheapest_forest(links, history.positions_of(result.merges))
   }

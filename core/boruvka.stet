@@ -32,7 +32,7 @@ pub spec fn Chosen.fits_tiles(self, node_count: Size, links: [Link], grain: Grai
 // Fails with the network's first problem, if it has one.
 pub fn choose_links(node_count: Size, links: [Link], grain: Grain) -> Chosen fails Problem {
   claim succeeds == network.is_acceptable(node_count, links)
-  claim if fails problem { network.is_first_problem(problem, node_count, links, 0) }
+  claim if fails problem { network.is_refusal(problem, node_count, links) }
   claim if succeeds {
     joining.is_cheapest_forest(links, result.positions())
       and result.fits_tiles(node_count, links, grain)

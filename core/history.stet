@@ -78,7 +78,7 @@ const parts_in_wave = 16
 // one.
 pub fn of_network(node_count: Size, links: [Link], grain: Grain) -> List<Merge> fails Problem {
   claim succeeds == network.is_acceptable(node_count, links)
-  claim if fails problem { network.is_first_problem(problem, node_count, links, 0) }
+  claim if fails problem { network.is_refusal(problem, node_count, links) }
   claim if succeeds {
     joining.is_cheapest_forest(links, positions_of(result))
       and is_history(node_count, links, result)

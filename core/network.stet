@@ -37,16 +37,24 @@ pub spec fn are_sound(node_count: Int, links: [Link]) -> Bool {
   }
 }
 
-// What the problem says is so, and no link before the one that it names is bad. `first` is the
-// position of `links[0]`.
+// The problem is the network's first, and a limit comes before any link.
+pub spec fn is_refusal(problem: Problem, node_count: Int, links: [Link]) -> Bool {
+  is_first_problem(problem, node_count, links, 0)
+    and (problem is :too_many_nodes | :too_many_links
+      or (node_count < 1 << 32 and links.size < 1 << 32))
+}
+
+// What the problem says is so, and no link before the one that it names is bad. A link's nodes come
+// before its weight. `first` is the position of `links[0]`.
 pub spec fn is_first_problem(problem: Problem, node_count: Int, links: [Link], first: Int) -> Bool {
   match problem {
     :too_many_nodes => node_count >= 1 << 32
     :too_many_links => links.size >= 1 << 32
     :unknown_node(link) => is_sound_before(node_count, links, link - first)
       and max(links[link - first].from, links[link - first].to) >= node_count
-    :nan_weight(link) =>
-      is_sound_before(node_count, links, link - first) and links[link - first].weight.is_nan()
+    :nan_weight(link) => is_sound_before(node_count, links, link - first)
+      and max(links[link - first].from, links[link - first].to) < node_count
+      and links[link - first].weight.is_nan()
   }
 }
 
