@@ -1,3 +1,4 @@
+import random
 import ./tests/plain
 import ./tests/samples { Shape, SmallLink, Weights, small_count }
 
@@ -52,6 +53,33 @@ test "the total is exact over many batches" {
   weights = List.filled_by(6000, at => [1e30, 0.25, -1e30][at % 3])
   links = List.filled_by(6000, at => Link { from: u32(at), to: u32(at + 1), weight: weights[at] })
   expect connect(6001, links).total_weight() == 500.0
+}
+
+// A path has all of its links chosen. Its weights are whole numbers, so an i128 adds them exactly.
+// Each large one is later canceled, apart from `rest`, so any small one that's lost shows.
+test "the total is the exact sum, rounded once" (seed: u16, rest: i32, rest_bits: Bits) {
+  var rng = random.new(seed), weights: List<i128> = [i128(rest) * (1 << rest_bits)]
+  for _ in 0..rng.below(1700) {
+    large = i128(rng.below(1 << 53)) * (1 << rng.below(50))
+    weights.extend([large, -large, rng.between(1, 1000)])
+  }
+
+  links = List.filled_by(weights.size, at => Link {
+    from: u32(at),
+    to: u32(at + 1),
+    weight: F64(weights[at]),
+  })
+
+  expect connect(links.size + 1, links).total_weight() == F64(weights.sum())
+}
+
+type Bits = Int where 0 <= it <= 40
+
+test "the total only overflows if the exact sum does" {
+  most = F64.max_value()
+  two = links_of([(0, 1, -most), (1, 2, -most)])
+  expect connect(3, two).total_weight() == -F64.infinity()
+  expect connect(4, two + links_of([(2, 3, most)])).total_weight() == -most
 }
 
 test "the total is infinite if a chosen weight is" {
