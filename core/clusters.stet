@@ -219,7 +219,7 @@ fn after(node_count: Size, merges: [Merge], grain: Grain) -> Clusters {
       and every node in end..node_count { labels[node] == node }
 
     next_end = min(end + (tiles_in_span << shift), node_count)
-    prove next_end == node_count or (next_end >> shift) << shift == next_end by { cases shift }
+    prove next_end == node_count or (next_end >> shift) << shift == next_end
     (count, _) = labels[..next_end].edit_split(end, (edit earlier, edit next) => {
       parallel.both_complete(
         () => label(edit earlier, start, count, joins),

@@ -145,8 +145,9 @@ fn run_waves(
   for wave in 0..part_count.ceil_div(parts_in_wave) + 2 {
     spec done = min(wave * parts_in_wave, part_count)
 
-    // A wave takes two more to be replayed and recorded, so by the end none is waiting.
     invariant merges.size == part_starts[part_count] and 0 <= part_starts[done] <= merges.size
+
+    // The parts so far are in order, and all but the last two waves of them are recorded.
     invariant is_between_waves(
       plan,
       merges[..part_starts[done]],
@@ -155,8 +156,10 @@ fn run_waves(
       replayed,
       sets.entries,
     )
-    invariant (wave - 1) * parts_in_wave < part_count or sorted.is_empty()
-    invariant (wave - 2) * parts_in_wave < part_count or replayed.is_empty()
+
+    // A wave takes two more to be replayed and recorded, so by the end none is waiting.
+    invariant ((wave - 1) * parts_in_wave < part_count or sorted.is_empty())
+      and ((wave - 2) * parts_in_wave < part_count or replayed.is_empty())
 
     first = min(wave * parts_in_wave, part_count)
     bounds = part_starts[first..].first_items(parts_in_wave + 1)

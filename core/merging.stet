@@ -93,7 +93,6 @@ pub fn merge(picks: [Pick], edit chosen: List<List<u32>>) -> Merged {
     links[at] = hook(picks, at * chunk_size, edit chunk, edit words)
   })
 
-  prove parents == parents_of(picks)
   prove every group in 0..picks.size {
     parent_of(picks, group) == group or links[group / chunk_size].has(picks[group].position())
   }
@@ -295,8 +294,6 @@ fn number(take labels: List<u32>, active: Ranked) -> Merged {
         starts[group / chunk_size],
       )
     }
-
-    invariant every group in at * chunk_size..roots.size { labels[group] == ranks[group] }
 
     edit chunk = labels.chunk_up_to(at, chunk_size)
     number_idle(edit chunk, idle[at], starts[at])

@@ -115,8 +115,6 @@ simd fn Packing.of(keys: [Int], positions: [u32]) -> Packing {
       lowest_key <= done <= highest_key and agrees_outside(done, first, differing)
     }
 
-    invariant lowest_key <= highest_key and agrees_outside(lowest_key, first, differing)
-
     (lowest_key, highest_key) = (min(lowest_key, key), max(highest_key, key))
     differing |= key ^ first
   }

@@ -416,8 +416,6 @@ inline fn settle_near_tie(inner: [Inner], links: [Link], at: Size, group: u32, e
 
   own = priority(inner[at], at)
   proof near_ties_share_codes(pick, inner[at], at)
-  proof priority_has_its_parts(inner[at], at)
-  proof if was < inner.size { priority_has_its_parts(inner[was], was) }
   if 0 < (pick ^ own) < 1 << 32 and group != 0 {
     picked = inner[index_in(pick)]
     if Edge.of(links, inner[at].position).is_before(Edge.of(links, picked.position)) { pick = own }

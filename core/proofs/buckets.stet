@@ -51,10 +51,6 @@ proof fn starts_rise<T: Plain>(entries: [Entry<T>], low: Int, high: Int) {
   claim 0 <= start_of(entries, low)
 }
 
-proof fn items_are_counted<T: Plain>(entries: [Entry<T>], bucket: Int) {
-  claim items_in(entries, bucket).size == count_in(entries, bucket)
-}
-
 proof fn end_follows_items<T: Plain>(
   items: [T],
   ends: [u32],
@@ -65,10 +61,6 @@ proof fn end_follows_items<T: Plain>(
 ) {
   require is_filled(items, ends, entries, done, count), 0 <= bucket < count
   claim ends[bucket + 1] == start_of(entries, bucket) + count_in(entries[..done], bucket)
-
-  items_are_counted(entries[..done], bucket)
-  prove items[start_of(entries, bucket)..ends[bucket + 1]].size
-    == items_in(entries[..done], bucket).size
 }
 
 proof fn one_more_is_filed<T: Plain>(
@@ -109,9 +101,6 @@ proof fn all_are_filed<T: Plain>(items: [T], ends: [u32], entries: [Entry<T>], c
   claim every bucket in 0..count + 1 { ends[bucket] == start_of(entries, bucket) } by {
     if bucket > 0 {
       end_follows_items(items, ends, entries, entries.size, count, bucket - 1)
-      prove identical(entries[..entries.size], entries)
-      prove ends[bucket] == start_of(entries, bucket - 1) + count_in(entries, bucket - 1)
-      unfold start_of(entries, bucket)
     }
   }
 }

@@ -87,8 +87,6 @@ proof fn absorptions_give_parents(
 
   history.merges_absorb_names(node_count, merges, merges.size)
   joining.links_join_their_ends(joins_of(merges))
-
-  prove every node in 0..node_count { 0 <= node >> shift < tile_count }
 }
 
 spec fn is_member_entry(entry: Entry<Member>, node: Int, label: u32, bits: Bits) -> Bool {
@@ -139,5 +137,5 @@ proof fn chunk_extends_members(
 
   claim are_members(nodes, labels[..first + chunk.size], cluster)
 
-  prove every label: u32 { label != cluster or label >> bits == range } by { cases bits }
+  prove every label: u32 { label != cluster or label >> bits == range }
 }

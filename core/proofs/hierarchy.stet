@@ -79,8 +79,4 @@ pub proof fn light_merges_come_first(node_count: Int, merges: [Merge], threshold
   require count == 0 or merges[count - 1].weight <= threshold,
     count == merges.size or not (merges[count].weight <= threshold)
   claim identical(merges.filter(merge => merge.weight <= threshold), merges[..count])
-
-  prove every end in 0..merges.size + 1 {
-    identical(merges[..end].filter(merge => merge.weight <= threshold), merges[..min(end, count)])
-  }
 }

@@ -212,10 +212,7 @@ proof fn tile_goes_on(
 
   spec merge = merges[at]
   spec next = with_outcome(model, merge)
-  if merge.size > 0 {
-    free_merge_is_true(span, fresh, at, model, was_held, merge)
-    joining.one_more_position(choice.links, model.done, merge.link, choice.node_count)
-  }
+  if merge.size > 0 { free_merge_is_true(span, fresh, at, model, was_held, merge) }
 
   more_may_be_settled(choice, model.done, next.done)
   prove every node: u32 {

@@ -86,12 +86,11 @@ proof fn shared_bits_cancel(low: Int, key: Int, first: Int, differing: Int, zero
   trailing_zeros_are_zeros(differing, zeros)
   agreeing_keys_differ_within(low, key, first, differing)
   fewer_bits_end_in_zeros(u64.wrap(low) ^ u64.wrap(key), u64.wrap(differing), zeros)
-  like_endings_cancel(low, key, zeros)
 }
 
 proof fn trailing_zeros_are_zeros(number: Int, zeros: Bits) {
   require zeros == if number == 0 { 0 } else { u64.wrap(number).trailing_zeros() }
-  claim ends_in_zeros(u64.wrap(number), zeros) by { cases zeros }
+  claim ends_in_zeros(u64.wrap(number), zeros)
 }
 
 proof fn agreeing_keys_differ_within(low: Int, key: Int, first: Int, differing: Int) {
@@ -103,11 +102,6 @@ proof fn agreeing_keys_differ_within(low: Int, key: Int, first: Int, differing: 
 proof fn fewer_bits_end_in_zeros(fewer: u64, more: u64, zeros: Bits) {
   require fewer | more == more, ends_in_zeros(more, zeros)
   claim ends_in_zeros(fewer, zeros) by bits
-}
-
-proof fn like_endings_cancel(low: Int, key: Int, zeros: Bits) {
-  require is_int(low), is_int(key), ends_in_zeros(u64.wrap(low) ^ u64.wrap(key), zeros)
-  claim ends_in_zeros(distance(low, key), zeros) by bits
 }
 
 proof fn joined_parts(high: u64, low: u64, bits: Bits, room: Int) {
@@ -130,11 +124,6 @@ proof fn joined_order(high: u64, low: u64, other_high: u64, other_low: u64, bits
   claim (joined < other) == (high < other_high or (high == other_high and low < other_low))
 
   claim (joined == other) == (high == other_high and low == other_low)
-}
-
-proof fn more_room_fits(number: u64, bits: Int, more: Int) {
-  require fits_in(number, bits), bits <= more
-  claim fits_in(number, more)
 }
 
 proof fn shift_fits(number: u64, most: u64, shift: Int, more: Int) {
@@ -177,11 +166,6 @@ proof fn ranks_keep_order(
     goes_first(key, position, other_key, other_position)
   }
 
-  more_room_fits(
-    packing.key_part(key),
-    64 - packing.index_bits - packing.position_bits,
-    64 - packing.position_bits,
-  )
   joined_order(
     packing.key_part(key),
     packing.position_part(position),

@@ -151,11 +151,6 @@ proof fn near_ties_share_codes(pick: u64, link: Inner, at: Size) {
   claim ((pick ^ own) == 0) == (pick == own) by bits
 }
 
-proof fn priority_has_its_parts(link: Inner, at: Size) {
-  require at < 1 << 32
-  claim priority(link, at) >> 32 == link.code and index_in(priority(link, at)) == at by bits
-}
-
 spec fn is_lowest(pick: u64, group: Int, inner: [Inner], count: Int) -> Bool {
   is_pick(pick, group, inner) and count <= inner.size <= 1 << 32 and every at in 0..count {
     not touches(inner[at], group) or pick <= priority(inner[at], at)

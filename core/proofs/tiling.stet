@@ -316,7 +316,6 @@ proof fn tile_has_its_links(
     }
   }
 
-  high_bits_give_range(home, tiling.shift)
   prove every later, start in piece_starts {
     every at in 0..later { piece_starts[at] + piece_size <= start }
   }
@@ -363,12 +362,6 @@ proof fn view_agrees_with_tiles(
 
   prove every node: u32 {
     if view.has(node) { node >> shift < tiles.size }
-  }
-
-  prove every home, done in tiles {
-    every node: u32 {
-      done.view.has(node) == (view.has(node) and node >> shift == home)
-    }
   }
 }
 
@@ -463,10 +456,6 @@ proof fn gathered_links_are_right(
     }
   } by {
     spec done = tiles[one >> shift]
-    prove done.view.has(one)
-      and done.view.has(other)
-      and done.view.group_of(one) == done.view.group_of(other)
-    prove joining.are_joined(joining.links_at(view.links, done.chosen), one, other)
     joining.more_positions_join_as_much(view.links, positions_in(chosen), done.chosen)
   }
 }
