@@ -40,8 +40,9 @@ fn main() {
 Links have no direction, and may repeat. Weights may be negative or infinite. Among equal weights,
 the link that's listed first wins. There can be up to 4,294,967,295 nodes, and as many links.
 
-`connect` uses every core, unless `STET_CORES` sets a number. Inside a server's request, Stet runs
-parallel loops on one thread, and the answer is the same.
+`connect` uses every core, unless `STET_CORES` sets a number. Inside a server's request or
+background work, `tasks.workers` or `tasks.isolated`, Stet runs parallel loops on one thread, and
+the answer is the same.
 
 The demo lays cable between six villages, and draws their hierarchy:
 
@@ -86,8 +87,9 @@ history.
 
 Add `check` to that to time Kruskal's algorithm too, and compare all the answers. That takes 7 GB.
 
-Allow up to about 50 bytes for each link and 30 for each node, besides the input. The largest
-network that has been run had 100 million nodes and 700 million links, and took 18 s and 18 GB.
+Besides the input, allow up to about 50 bytes for each link, 30 for each node, even one with no
+link, and 50 MB for each thread. A network of 100 million nodes and 700 million links took 18 s and
+18 GB.
 
 ## What's proved, and what's tested
 These are proved of the tuned code itself, for every input, **for calls that return.** The laws are
@@ -121,18 +123,19 @@ Some things that the proofs rely on are checked on every call, and would panic i
 The rest is only tested:
 - **That a call returns,** and neither panics nor runs forever. Generated networks are compared with
   slow, obvious versions, with the work divided in many ways, and tests/far.tests spreads them past
-  position 65,536. test/large.sh runs 10 million nodes.
+  position 65,536. test/large.sh runs 10 million nodes. Billions of linked nodes haven't been
+  tried, nor have 2^31 links or more, for lack of memory.
 - **The same answer on real threads.** test/threads.sh runs nine shapes of network on 1, 2, 3, 4 and
   8 threads. It compares the links, the total, the history, the branches, both kinds of cut and
   their members with plain versions, and between thread counts. test/refusals.sh does so for several
   bad links that are far apart.
-- **`total_weight`,** and the wording of a problem.
+- **`total_weight`,** which is compared with sums of whole numbers, and the wording of a problem.
 - **The answers for `bench/load`.** test/load.sh compares them with an earlier, simpler version's.
 
 The times and memory above are only measured.
 
-Importing the package doesn't redo its proofs. `stet prove deps` does, in about three minutes on
-four cores, and so does a claim of your own that relies on them.
+Importing the package doesn't redo its proofs. `stet prove deps` does, in about two minutes on four
+cores, and so does a claim of your own that relies on them.
 
 ### Changing the code
 Work against `stet test`, and run `stet prove` when the change works. From an empty cache that takes
@@ -141,6 +144,9 @@ field is only there for them, and costs nothing.
 
 Make a function with a `proved require` `internal`, and never `pub`, or every program that imports
 the package has to redo these proofs. test/importer.sh checks that.
+
+A proof can pass here and fail for an importer, which assumes less and has no proofs/found. So run
+slow/relying.sh after you change proved code or prune its proofs. The gate doesn't run it.
 
 | To see why | Read |
 |-|-|
