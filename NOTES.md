@@ -1,21 +1,9 @@
 # Notes
 
 ## Open questions
-- SPEC.md has every group pick in every round, and each round be quicker than the last. Here, while
-  there are more than three links for each group, the heavier links wait and rounds run on the
-  lightest. A group that has only heavy links picks later, and the round that takes up what's left
-  of them can be longer than the one before. Also, in a local network such as a map, each thread
-  first runs rounds on its own range of nodes, where a group whose cheapest link may leave the range
-  picks later. The answers are the same, and come several times sooner. If the rounds have to be
-  exactly as described, have `is_crowded` in core/boruvka.stet return false, and `Tiling.of` in
-  core/tiling.stet return none.
-- May `Forest` get a private field? An index by node made cuts nearly twice as fast in a trial, for
-  5 bytes a node. It's left out, because a caller's `Forest { node_count, merges } = found` would then
-  need a `..` to compile.
-- SPEC.md doesn't say what a weight is. It's an F64 here, which holds distances, and whole numbers
-  up to 2^53 exactly.
-- SPEC.md doesn't say how large "huge" is. Nodes and links are numbered in 32 bits, which allows
-  4,294,967,295 of each.
+- For lasting clusters, is a weight of minus infinity negative, and so refused, or infinite, and so
+  absent? It's refused here. The forest no longer has the links that such a link displaced, so it
+  couldn't give the answer that the network would have without it.
 
 ## Rules that must always hold
 1. Nodes that my links can connect are connected by the chosen links, and no other such set of links
@@ -27,8 +15,18 @@
 6. The history has one merge for each chosen link, cheapest first, and each says truly which two
    clusters it joined.
 7. A link that makes no sense is refused by its position, and is never skipped or guessed at.
+8. Every lasting cluster has at least the least size, is exactly a cluster of some ordinary cut, and
+   shares no node with another.
+9. No other choice of candidates that share no node has a greater total score, apart from rounding
+   and the one exception below.
+10. Neither the number of threads nor the order of my links changes the lasting clusters or their
+    scores at all.
 
 ## Other rules
+- The rounds needn't be just as SPEC.md describes them, so long as the answers are the same. Heavy
+  links may wait, and a thread may run rounds on its own range of nodes.
+- `Forest` may gain private fields, so a caller's pattern for one should end with `..`.
+- Weights are 64-bit floats.
 - A link from a node to itself is accepted, and is never chosen.
 - 0.0 and -0.0 are equal weights, so position settles them. A merge has its link's weight unchanged.
 - A link of infinite weight is chosen if nothing lighter connects its ends. The total is then
@@ -36,3 +34,22 @@
 - `cut_into` may stop between links of equal weight, and then uses the ones that were listed first.
 - A network that's over the limits is refused for that, before any link is looked at. A link with
   both an unknown node and a NaN weight is reported for its node.
+
+### Lasting clusters
+- Weights are distances. One below the resolution counts as the resolution, and an infinite one as
+  absent. A weight's closeness is the resolution divided by it. Links of equal weight act together.
+- A cluster is large if it has at least the least size. A candidate starts where a large cluster
+  forms out of small ones alone, or where large ones join, which ends theirs. Taking in only small
+  ones leaves it the same candidate. One that never ends has an infinite end, of closeness 0.
+- A candidate's members are the nodes that it has before its end. Its score is the sum, over them,
+  of the closeness of the member's entry minus that of the end.
+- Working upward, a candidate replaces those chosen inside it if its score is at least the sum of
+  theirs. The exception: if exactly one never ends, it's chosen only when it's the only candidate.
+  Rounding may settle a near tie.
+- A node in no chosen candidate is noise, which can't be taken for a cluster's number. Clusters are
+  numbered from 0 in order of their lowest nodes, and nodes are listed in order.
+- A refusal is for the first of these: a least size below 2, a resolution that isn't a finite number
+  above 0, and a link of the forest with a negative weight. It names the lightest such link, and the
+  first listed among equals. Minus zero isn't negative.
+- A forest can be asked many times, without its links. Ten million nodes take a few seconds at most,
+  however deep the hierarchy.
