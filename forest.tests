@@ -1,10 +1,6 @@
 import random
 import ./tests/plain
-import ./tests/samples { Shape, SmallLink, Weights, small_count }
-
-fn links_of(rows: [(u32, u32, F64)]) -> List<Link> {
-  rows.map(((from, to, weight)) => Link { from, to, weight })
-}
+import ./tests/samples { Shape, SmallLink, Weights, links_of, small_count }
 
 // Node 5 has no link.
 fn villages() -> Forest {

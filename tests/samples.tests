@@ -61,3 +61,37 @@ pub fn shaped(shape: Shape, weights: Weights, nodes: Size, count: Size, seed: In
     Link { from: u32(from), to: u32(to), weight }
   })
 }
+
+pub fn links_of(rows: [(u32, u32, F64)]) -> List<Link> {
+  rows.map(((from, to, weight)) => Link { from, to, weight })
+}
+
+// Scores that are made of these aren't rounded, so long as the resolution is a power of two as
+// well.
+const round_distances = [-0.0, 0.0, 0.25, 0.5, 1.0, 2.0, 4.0, 8.0, 16.0, 32.0, 64.0, F64.infinity()]
+
+pub type NodeCount = Int where 1 <= it <= 60
+pub type LeastSize = Int where 2 <= it <= 6
+
+// A network whose weights are distances, and the settings to find its lasting clusters with.
+pub data Survey { shape: Shape, node_count: NodeCount, least_size: LeastSize, seed: u16 }
+
+pub fn Survey.resolution(self) -> F64 { [0.125, 0.5, 2.0][@seed % 3] }
+
+// Ties are common, and scores are exact.
+pub fn Survey.round_links(self) -> List<Link> {
+  @links((edit rng) => round_distances[rng.below(round_distances.size)])
+}
+
+// The weights have from 5 to 500 values, and scores are rounded.
+pub fn Survey.rough_links(self) -> List<Link> {
+  values = [5, 12, 40, 100, 500][@seed % 5]
+  @links((edit rng) => 17.3 * F64(rng.below(values)) / F64(values))
+}
+
+fn Survey.links(self, draw_weight: fn(edit random.Rng) -> F64) -> List<Link> {
+  var rng = random.new(@seed)
+  var links = shaped(@shape, :equal, @node_count, @node_count * (1 + @seed % 2), rng.below(1000))
+  for edit link in links { link.weight = draw_weight(edit rng) }
+  links
+}

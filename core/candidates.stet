@@ -1,0 +1,156 @@
+// Finds the candidates for lasting clusters, and their scores, in one pass up a history.
+//
+// A merge's level is its weight, or the resolution if that's greater. The merges of one level act
+// together. Their order depends on the order of the links, so nothing here may depend on it, not
+// even a score's rounding.
+
+import math
+import ./history { Merge }
+
+// `last_merge` is the place in the history of the merge that gave it the last of its members.
+// `can_be_chosen` says that it replaces those chosen inside it, though it may be replaced in turn.
+pub data Candidate { start: F64, end: F64, score: F64, last_merge: u32, can_be_chosen: Bool }
+
+// What's kept for a candidate while the pass is under way.
+data Tally {
+  // The total score of those that are chosen inside it.
+  inner_score: F64,
+  size: u32,
+  // The candidates that a level brings into one cluster make a ring. Till then, each is its own.
+  next: u32,
+}
+
+// What's kept for a cluster's name: the last merge that named it, and one candidate of its ring.
+data Cluster { last_merge: u32, candidate: u32? }
+
+type Pass {
+  least_size: Int,
+  // Closeness is this divided by a level.
+  unit: F64,
+  clusters: List<Cluster>,
+  // Until a candidate ends, its `end` is the level that it has been scored up to.
+  candidates: List<Candidate> = [],
+  tallies: List<Tally> = [],
+}
+
+// Returns every candidate, each after those inside it.
+pub fn of_history(
+  node_count: Size,
+  merges: [Merge],
+  least_size: Int,
+  resolution: F64,
+) -> List<Candidate> {
+  scale = scale_for(resolution)
+  var pass = Pass {
+    least_size,
+    unit: resolution * scale,
+    clusters: List.filled(node_count, Cluster { last_merge: 0, candidate: none }),
+  }
+
+  var first = 0
+  for at, merge in merges {
+    if merge.weight == F64.infinity() { break }
+    pass.join(merges, at)
+
+    level = if merge.weight < resolution { resolution } else { merge.weight }
+    if merges.get(at + 1) is some(next) and next.weight <= level { continue }
+    for done in first..at + 1 { pass.settle(merges[done], u32(done), level) }
+    first = at + 1
+  }
+
+  pass.end_the_rest()
+  for edit candidate in pass.candidates { candidate.score /= scale }
+  pass.candidates
+}
+
+// Under a tiny resolution, scores would underflow to 0, and then all tie. So they're worked out
+// this many times too large. A power of two changes no other rounding, and this one leaves room for
+// 2^32 members.
+fn scale_for(resolution: F64) -> F64 {
+  if resolution < 1.0 { 2.0.powi(990) } else { 1.0 }
+}
+
+// Puts the candidates of a merge's two clusters in one ring.
+fn Pass.join(edit self, merges: [Merge], at: Size) {
+  merge = merges[at]
+  (kept, absorbed) = (@clusters[merge.kept].candidate, @clusters[merge.absorbed].candidate)
+  if kept is some(one) and absorbed is some(other) {
+    (@tallies[one].next, @tallies[other].next) = (@tallies[other].next, @tallies[one].next)
+  }
+
+  @clusters[merge.kept] = Cluster { last_merge: u32(at), candidate: kept else absorbed }
+  @clusters[merge.absorbed].last_merge = u32(at)
+}
+
+// Once a level's merges are all joined, starts or grows a candidate for the cluster that one made.
+fn Pass.settle(edit self, merge: Merge, at: u32, level: F64) {
+  cluster = @clusters[merge.kept]
+  if merge.size < @least_size or cluster.last_merge != at { return }
+
+  match cluster.candidate {
+    none => @start(merge, at, level, 0.0)
+    some(only) if @tallies[only].next == only => {
+      @score_up_to(only, level)
+      @candidates[only].last_merge = at
+      @tallies[only].size = merge.size
+    }
+    some(first) => @start(merge, at, level, @end_ring(first, level))
+  }
+}
+
+fn Pass.start(edit self, merge: Merge, at: u32, level: F64, inner_score: F64) {
+  index = u32(@candidates.size)
+  @clusters[merge.kept].candidate = index
+  @tallies.push(Tally { inner_score, size: merge.size, next: index })
+  @candidates.push(Candidate {
+    start: level,
+    end: level,
+    score: 0.0,
+    last_merge: at,
+    can_be_chosen: false,
+  })
+}
+
+// Each member so far scores the closeness that's lost on the way up to this level.
+fn Pass.score_up_to(edit self, index: u32, level: F64) {
+  edit candidate = @candidates[index]
+
+  // Subtracting one rounded closeness from another would leave no good digits if they were near.
+  lost_share = if level.is_finite() { (level - candidate.end) / level } else { 1.0 }
+  candidate.score += F64(@tallies[index].size) * (@unit / candidate.end) * lost_share
+  candidate.end = level
+}
+
+// Returns the total score of what's then chosen among its members.
+fn Pass.end(edit self, index: u32, level: F64) -> F64 {
+  @score_up_to(index, level)
+  (score, inner_score) = (@candidates[index].score, @tallies[index].inner_score)
+  @candidates[index].can_be_chosen = score >= inner_score
+  max(score, inner_score)
+}
+
+// Ends a ring of two or more, and returns their totals' exact sum, rounded once.
+fn Pass.end_ring(edit self, first: u32, level: F64) -> F64 {
+  second = @tallies[first].next
+  if @tallies[second].next == first { return @end(first, level) + @end(second, level) }
+
+  var total = math.ExactSum.new(), index = first
+  loop {
+    total.add(@end(index, level))
+    index = @tallies[index].next
+    if index == first { return total.value() }
+  }
+}
+
+// Gives an infinite end to the candidates that never joined another.
+fn Pass.end_the_rest(edit self) {
+  var count = 0
+  for index in 0..@tallies.size {
+    if @tallies[index].next != index { continue }
+    _ = @end(u32(index), F64.infinity())
+    count += 1
+  }
+
+  // If there's just one, it holds all the others, so it's the last.
+  if count == 1 and @candidates.size > 1 { @candidates[@candidates.size - 1].can_be_chosen = false }
+}
