@@ -3,6 +3,7 @@
 //     found = forest.connect(3, [Link { from: 0, to: 2, weight: 4.5 }])
 //     positions = found.links()
 //     labels = found.cut(5.0).labels
+//     strays = found.lasting_clusters(2, 0.5).noise
 
 pub module
 
@@ -12,6 +13,7 @@ import ./core/clusters
 import ./core/edges { Grain }
 import ./core/history
 import ./core/joining
+import ./core/lasting
 import ./core/network
 
 pub type Link = network.Link
@@ -19,9 +21,12 @@ pub type Problem = network.Problem
 pub type Merge = history.Merge
 pub type Branch = history.Branch
 pub type Clusters = clusters.Clusters
+pub type LastingClusters = lasting.LastingClusters
+pub type LastingCluster = lasting.LastingCluster
+pub type LastingProblem = lasting.LastingProblem
 
 // `merges` has one merge for each chosen link, cheapest first, and by position among equal weights.
-// Callers may take a Forest apart by a pattern, which another field would break.
+// It may gain private fields, so a pattern for it should end with `..`.
 pub type Forest { pub readonly node_count: Size, pub readonly merges: List<Merge> }
   claim history.is_hierarchy(@node_count, @merges)
 
@@ -119,4 +124,12 @@ pub fn Forest.cut_into(self, count: Int) -> Clusters? {
   if not @tree_count() <= count <= @node_count { return none }
   proof history.merges_absorb_names(@node_count, @merges, @node_count - count)
   clusters.of_forest(self, @node_count - count, Grain {})
+}
+
+// Finds the clusters that last over the widest ranges of thresholds, and calls the other nodes
+// noise. Each has at least `least_size` nodes. Weights are read as distances, and one that's below
+// `resolution` counts as that. README.md has the rules, and says how to choose the two settings.
+pub fn Forest.lasting_clusters(self, least_size: Int, resolution: F64) -> LastingClusters
+    fails LastingProblem {
+  lasting.of_forest(self, least_size, resolution)
 }
