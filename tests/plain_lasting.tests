@@ -61,3 +61,39 @@ fn add_large_cluster(edit all: List<Candidate>, nodes: [u32], threshold: F64) {
   for at in inside { all[at].end = threshold }
   all.push(Candidate { entries: Map.of(nodes, node => (node, threshold)), start: threshold })
 }
+
+// The candidates that the one exception leaves.
+pub fn eligible(all: [Candidate]) -> List<Candidate> {
+  ended = all.filter(one => one.end.is_finite())
+  if all.size > 1 and ended.size == all.size - 1 { ended } else { copy all }
+}
+
+// Returns the chosen candidates, in order of their lowest nodes.
+pub fn choose(all: [Candidate]) -> List<Candidate> {
+  var chosen = List<Candidate>()
+  for one in eligible(all) {
+    if one.score < total_score(chosen.filter(other => other.overlaps(one.members()))) { continue }
+    chosen.retain(other => not other.overlaps(one.members()))
+    chosen.push(one)
+  }
+
+  chosen.sorted_by(one => one.members()[0])
+}
+
+fn total_score(chosen: [Candidate]) -> F64 {
+  var total = 0.0
+  for one in chosen { total += one.score }
+  total
+}
+
+// Tries every choice of candidates that share no node.
+pub fn best_total(all: [Candidate]) -> F64 {
+  decreases all.size
+
+  last = all.last() else return 0.0
+  rest = all[..all.size - 1]
+  max(
+    best_total(rest),
+    last.score + best_total(rest.filter(one => not one.overlaps(last.members()))),
+  )
+}

@@ -1,0 +1,116 @@
+// Tries the rules for lasting clusters on generated networks.
+
+import math
+import random
+import ./plain_lasting
+import ./samples { Shape, SmallLink, Survey, small_count }
+import ../forest { LastingClusters, Link }
+
+fn lasting_of(survey: Survey, links: [Link]) -> LastingClusters {
+  forest.connect(survey.node_count, links).lasting_clusters(survey.least_size, survey.resolution())
+}
+
+fn expect_plain_answer(survey: Survey) {
+  links = survey.round_links()
+  made = lasting_of(survey, links)
+  chosen = plain_lasting.choose(
+    plain_lasting.candidates(survey.node_count, links, survey.least_size, survey.resolution())
+  )
+  expect made.clusters.map(one => (one.members, one.start, one.end, one.score))
+    == chosen.map(one => (one.members(), one.start, one.end, one.score))
+
+  nodes = List.filled_by(survey.node_count, node => u32(node))
+  labels = nodes.map(node => chosen.find_where(one => one.entries.has(node)).map(at => u32(at)))
+  expect made.count == chosen.size and made.labels == labels
+  expect made.noise == nodes.filter(node => labels[node] is none)
+}
+
+test "the answer is the plain version's" (survey: Survey) { expect_plain_answer(survey) }
+
+test "the answer is the plain version's for networks of every shape" {
+  expect_plain_answer(Survey {
+    shape: each(Shape.all),
+    node_count: 60,
+    least_size: each(2, 3, 5),
+    seed: u16(each(0..12)),
+  })
+}
+
+// Trying every choice takes twice as long for each candidate.
+type FewNodes = Int where 1 <= it <= 30
+
+test "no other choice has a greater total score" (shape: Shape, node_count: FewNodes, seed: u16) {
+  survey = Survey { shape, node_count, least_size: each(2, 3), seed }
+  links = survey.rough_links()
+  all = plain_lasting.candidates(node_count, links, survey.least_size, survey.resolution())
+  best = plain_lasting.best_total(plain_lasting.eligible(all))
+  total = math.sum_of(lasting_of(survey, links).clusters, one => one.score)
+  expect (total - best).abs() <= 1e-12 * best
+}
+
+fn expect_clusters_of_cuts(node_count: Size, links: [Link], least_size: Int, resolution: F64) {
+  found = forest.connect(node_count, links)
+  made = found.lasting_clusters(least_size, resolution)
+  for one in made.clusters {
+    just_before_end = F64.from_bits(one.end.bits() - 1)
+    expect one.members.size >= least_size and found.cut(just_before_end).members().has(one.members)
+    expect resolution <= one.start < one.end and one.score >= 0.0 and one.score.is_finite()
+  }
+
+  expect (made.clusters.flat_map(one => one.members) + made.noise).sorted()
+    == List.filled_by(node_count, node => u32(node))
+}
+
+test "each cluster is large, is one of a cut's, and shares no node" (survey: Survey) {
+  expect_clusters_of_cuts(
+    survey.node_count,
+    survey.rough_links(),
+    survey.least_size,
+    survey.resolution(),
+  )
+}
+
+test "that holds for extreme weights and resolutions too" (drawn: List<SmallLink>) {
+  links = samples.small(drawn).filter(link => link.weight >= 0.0)
+  for resolution in [F64.from_bits(1), 0.5, 1.0, F64.max_value()] {
+    expect_clusters_of_cuts(small_count, links, 2, resolution)
+  }
+}
+
+// The same links in another order, with some of them the other way around.
+fn reordered(links: [Link], edit rng: random.Rng) -> List<Link> {
+  var others = links.map(link => if rng.below(2) == 0 {
+    link
+  } else {
+    Link { ..link, from: link.to, to: link.from }
+  })
+
+  rng.shuffle(edit others)
+  others
+}
+
+test "the order of the links changes nothing" (survey: Survey) {
+  var rng = random.new(survey.seed)
+  links = survey.rough_links()
+  expect lasting_of(survey, reordered(links, edit rng)) == lasting_of(survey, links)
+}
+
+// Twelve pairs join at once, at a weight where the whole ties with them but for rounding. So the
+// choice would change if their scores were added up in the order of the links.
+test "the order of the links doesn't settle a near tie" (seed: u16) {
+  var rng = random.new(seed)
+  starts = List.filled_by(12, _ => 1.0 + rng.float() / 2.0)
+  end = 24.0 / math.sum_of(starts, start => 1.0 / start)
+
+  // A pair that's apart keeps the exception from applying.
+  var links: List<Link> = [Link { from: 24, to: 25, weight: 1.0 }]
+  for pair, start in starts {
+    links.push(Link { from: u32(2 * pair), to: u32(2 * pair + 1), weight: start })
+    links.push(Link { from: u32(2 * pair), to: u32((2 * pair + 2) % 24), weight: end })
+  }
+
+  expected = forest.connect(26, links).lasting_clusters(2, 1.0)
+  for _ in 0..8 {
+    expect forest.connect(26, reordered(links, edit rng)).lasting_clusters(2, 1.0) == expected
+  }
+}
