@@ -1,6 +1,6 @@
 // Everything that the package says about one network, to check or to compare between runs.
 
-import forest { Branch, Clusters, Forest, Link }
+import forest { Branch, Clusters, Forest, LastingClusters, Link }
 import math
 import ./plain
 
@@ -13,6 +13,7 @@ pub data Answers {
   at_threshold: Cut,
   wanted_count: Size,
   into_count: Cut,
+  lasting: LastingClusters,
 }
 
 pub data Cut { clusters: Clusters, members: List<List<u32>> }
@@ -20,7 +21,12 @@ pub data Cut { clusters: Clusters, members: List<List<u32>> }
 fn Cut.of(clusters: Clusters) -> Cut { Cut { clusters, members: clusters.members() } }
 
 // `cut` is the forest's cut at `threshold`. The cut into a count takes in most of the history.
-pub fn Answers.of(take found: Forest, threshold: F64, cut: Clusters) -> Answers {
+pub fn Answers.of(
+  take found: Forest,
+  threshold: F64,
+  cut: Clusters,
+  take lasting: LastingClusters,
+) -> Answers {
   wanted_count = found.tree_count() + found.merges.size / 8
   Answers {
     chosen: found.links(),
@@ -32,6 +38,7 @@ pub fn Answers.of(take found: Forest, threshold: F64, cut: Clusters) -> Answers 
     into_count: Cut.of(
       found.cut_into(wanted_count) else panic("the history has this many clusters")
     ),
+    lasting,
     found,
   }
 }
@@ -76,7 +83,17 @@ pub fn Answers.digest(self) -> u64 {
 
   @at_threshold.mix_into(edit hash)
   @into_count.mix_into(edit hash)
+  mix_lasting(edit hash, @lasting)
   hash
+}
+
+fn mix_lasting(edit hash: u64, lasting: LastingClusters) {
+  for label in lasting.labels { mix(edit hash, label else u32.max_value()) }
+  for node in lasting.noise { mix(edit hash, node) }
+  for one in lasting.clusters {
+    for number in [one.start, one.end, one.score] { mix(edit hash, number.bits()) }
+    for node in one.members { mix(edit hash, node) }
+  }
 }
 
 fn Cut.mix_into(self, edit hash: u64) {

@@ -1,6 +1,6 @@
-// Times the package on a large network, and checks all of its answers against plain versions on one
-// thread. The times go to standard error. Standard output has a digest of the answers, which has to
-// be the same on any number of threads.
+// Times the package on a large network, and checks the forest and its cuts against plain versions
+// on one thread. The times go to standard error. Standard output has a digest of those and of the
+// lasting clusters, which has to be the same on any number of threads.
 
 import forest
 import ./answers { Answers }
@@ -21,9 +21,11 @@ fn main() -> u8 {
   found = timed("connect", () => forest.connect(node_count, links))
   threshold = found.merges.get(found.merges.size / 2)?.weight else 0.0
   cut = timed("cut", () => found.cut(threshold))
+  lasting = timed("lasting", () => found.lasting_clusters(5, 1e-6))
   Console.print("{found.merges.size} links weigh {found.total_weight()}")
   Console.print("{cut.count} clusters at {threshold}")
-  given = Answers.of(found, threshold, cut)
+  Console.print("{lasting.count} lasting clusters, and {lasting.noise.size} nodes of noise")
+  given = Answers.of(found, threshold, cut, lasting)
   Console.print("digest {given.digest().hex(16)}")
   if not should_check { return 0 }
 

@@ -1,0 +1,59 @@
+// Finds the lasting clusters of ten million nodes in a chain, whose hierarchy is as deep or as wide
+// as one can be. The times go to standard error.
+
+import forest { LastingCluster, LastingClusters, Link }
+
+const node_count = 10_000_000
+
+fn main() -> u8 {
+  results = [
+    // The pairs join one at a time.
+    are_pairs(
+      of_chain("deep", at => if at % 2 == 0 { 1.0 } else { F64(at + 3) }),
+      pair => F64(2 * max(pair, 1) + 2),
+    ),
+    // The pairs all join at once.
+    are_pairs(of_chain("wide", at => if at % 2 == 0 { 1.0 } else { 4.0 }), _ => 4.0),
+    // One candidate takes in the nodes one at a time.
+    is_harmonic(of_chain("growing", at => F64(at + 1))),
+  ]
+
+  Log.line("right: {results}")
+  u8(results.has(false))
+}
+
+// Link `at` joins nodes `at` and `at + 1`.
+fn of_chain(name: Str, weight_of: fn(Size) -> F64) -> LastingClusters {
+  found = forest.connect(node_count, List.filled_by(node_count - 1, at => Link {
+    from: u32(at),
+    to: u32(at + 1),
+    weight: weight_of(at),
+  }))
+
+  start = Clock.monotonic()
+  made = found.lasting_clusters(2, 1.0)
+  Log.line("{name} took {(Clock.monotonic() - start).ms()} ms")
+  made
+}
+
+fn are_pairs(made: LastingClusters, end_of: fn(Size) -> F64) -> Bool {
+  if made.count != node_count / 2 or made.clusters.size != made.count { return false }
+  for pair, one in made.clusters {
+    is_right = one.members == [u32(2 * pair), u32(2 * pair + 1)]
+      and one.members.all(node => made.labels[node] == u32(pair))
+      and one.start == 1.0
+      and one.end == end_of(pair)
+      and (one.score - (2.0 - 2.0 / one.end)).abs() < 1e-15
+    if not is_right { return false }
+  }
+
+  made.noise.is_empty()
+    and made.clusters[0] == LastingCluster { members: [0, 1], start: 1.0, end: 4.0, score: 1.5 }
+}
+
+// Node 0 enters at 1, and every other node at its own number.
+fn is_harmonic(made: LastingClusters) -> Bool {
+  var score = 1.0
+  for node in 1..node_count { score += 1.0 / F64(node) }
+  made.clusters is [only] and only.members.size == node_count and (only.score - score).abs() < 1e-9
+}
