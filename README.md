@@ -2,7 +2,7 @@
 
 A parallel Borůvka package that finds the cheapest links joining a huge network, and turns them into
 a hierarchy of clusters. In other words, it finds a minimum spanning forest and its single-linkage
-dendrogram.
+dendrogram. It can also pick out the clusters that last, and call the rest noise.
 
 ## Using it
 Add this folder to your program with `stet add DIR local/forest`.
@@ -36,6 +36,7 @@ fn main() {
 | `found.cut(threshold)` | The `Clusters` that links no heavier than the threshold make. It fails if the threshold is NaN. |
 | `found.cut_into(count)` | Exactly that many clusters, or none unless `count` is from `tree_count()` to `node_count`. |
 | `clusters.labels`, `.count`, `.members()` | Each node's cluster, how many there are, and each one's nodes. They're numbered from 0, in order of their lowest nodes. |
+| `found.lasting_clusters(least_size, resolution)` | The clusters that last, and the nodes that are noise. See below. |
 
 Links have no direction, and may repeat. Weights may be negative or infinite. Among equal weights,
 the link that's listed first wins. There can be up to 4,294,967,295 nodes, and as many links.
@@ -48,6 +49,82 @@ The demo lays cable between six villages, and draws their hierarchy:
 
     stet build demo/main.stet -o tmp/demo && tmp/demo
 
+## Lasting clusters
+If you don't know a threshold, or strays spoil your cuts, ask for the clusters that last over a wide
+range of thresholds. They can be tight in one place and loose in another, and a node that's in none
+of them is noise.
+
+```stet
+import local/forest { Link }
+
+fn main() {
+  // A tight group, a looser one, and a stray.
+  found = forest.connect(7, [
+    Link { from: 0, to: 1, weight: 1.0 },
+    Link { from: 1, to: 2, weight: 1.0 },
+    Link { from: 3, to: 4, weight: 2.0 },
+    Link { from: 4, to: 5, weight: 2.0 },
+    Link { from: 2, to: 3, weight: 8.0 },
+    Link { from: 5, to: 6, weight: 16.0 },
+  ])
+
+  // A cluster needs at least 3 nodes, and a distance below 1.0 counts as 1.0.
+  lasting = found.lasting_clusters(3, 1.0)
+  Console.print("{lasting.clusters.map(one => one.members)}")  // [[0, 1, 2], [3, 4, 5]]
+  Console.print("{lasting.noise}")  // [6]
+  match lasting.labels[6] {
+    some(number) => Console.print("node 6 is in cluster {number}")
+    none => Console.print("node 6 is noise")
+  }
+}
+```
+
+| Field | What it holds |
+|-|-|
+| `lasting.labels` | Each node's cluster, or none if it's noise. |
+| `lasting.count` | How many clusters there are. They're numbered from 0, in order of their lowest nodes. |
+| `lasting.clusters` | Each one's `members`, in order, and its `start`, `end` and `score`. |
+| `lasting.noise` | The nodes that are in no cluster, in order. |
+
+The call fails with the first of these cases of `LastingProblem` that applies:
+1. `:least_size_too_small`, if that's below 2.
+2. `:bad_resolution`, unless that's a finite number above 0.
+3. `:negative_weight(link)`, with the position of the forest's lightest link, and of the first listed
+   among equals. Minus infinity is negative, and minus zero isn't.
+
+### Choosing the two settings
+**The least size** is the fewest items that you'd call a group, and it matters most. Start at about
+a fifth of the smallest group that you expect. If it's too low, groups shatter into chance knots of
+a few items. If it's too high, real groups are merged or become noise.
+
+**The resolution** is the smallest distance that means anything in your data, such as the precision
+of your measurements or the step that they were rounded to. If it's too fine, a heap of duplicates
+can outscore the group that it's in. If it's too coarse, groups that are within it of each other
+become one. If you have no duplicates, start with your lightest weight. Anything finer only scales
+the scores, so compare scores only at the same resolution.
+
+A forest can be asked many times, without its links. So try halving and doubling each setting, and
+trust an answer that holds steady. This demo has five clumps of 100 points among 60 strays. Least
+sizes of 2, 10, 20, 80 and 150 give it 160, 6, 5, 5 and 2 clusters.
+
+    stet build demo/strays/main.stet -o tmp/strays && tmp/strays
+
+A cluster keeps every stray that it takes in before it meets another large one, so its edge can be
+loose.
+
+### How they're chosen
+Weights are read as distances. One below the resolution counts as the resolution, and an infinite
+one as absent. A weight's *closeness* is the resolution divided by it. Think of cutting at every
+threshold from the resolution upward, and call a cluster *large* if it has the least size or more.
+- A *candidate* starts where a large cluster forms out of small ones, or where large ones join. It
+  ends where it joins another large one, or else at infinity.
+- Its members are the nodes that it has before its end. Each adds to its *score* the closeness at
+  which it entered, minus that of the end.
+- Working upward, a candidate replaces those chosen inside it if its score is at least the sum of
+  theirs. Rounding may settle a near tie.
+- The exception is that if exactly one candidate never ends, it's chosen only when there's no other
+  candidate at all.
+
 ## How it works
 In each round every group picks its cheapest outgoing link (core/picking.stet), groups merge by
 pointer jumping (core/merging.stet), and threads discard the links that have become internal
@@ -58,6 +135,8 @@ pointer jumping (core/merging.stet), and threads discard the links that have bec
   rounds on a range of nodes by itself (core/tiling.stet, core/tile.stet).
 - **The history** is sorted on all threads, and replayed on one as it's sorted. In a local network,
   each thread has already replayed most of its range's merges (core/history.stet).
+- **Lasting clusters** take one pass up the history to score the candidates (core/candidates.stet),
+  and one down it to find their members (core/lasting.stet). Both run on one thread.
 
 ## Speed
 These times are from a virtual machine with four 2 GHz cores and AVX-512, where they vary by a
@@ -90,6 +169,9 @@ Add `check` to that to time Kruskal's algorithm too, and compare all the answers
 Besides the input, allow up to about 50 bytes for each link, 30 for each node, even one with no
 link, and 50 MB for each thread. A network of 100 million nodes and 700 million links took 18 s and
 18 GB.
+
+On 10 million nodes, `lasting_clusters` takes 1.4 s for `scattered`, and 0.6 s for a hierarchy that's
+five million candidates deep. Allow it up to about 100 bytes for each node, with its answer.
 
 ## What's proved, and what's tested
 These are proved of the tuned code itself, for every input, **for calls that return.** The laws are

@@ -18,10 +18,13 @@ fn main() {
   Console.print("{found.cut(4.0).members()}")
   Forest { node_count, merges } = found
   Console.print("{node_count} {merges.size}")
+  lasting = found.lasting_clusters(2, 1.0)
+  Console.print("{lasting.clusters.map(one => one.members)} {lasting.noise}")
 }
 END
 
 stet add "$package" local/forest
 stet prove --time-limit 120
 test "$(stet run src/main.stet)" = "[[0, 2], [1]]
-3 1"
+3 1
+[[0, 2]] [1]"
