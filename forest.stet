@@ -29,6 +29,7 @@ pub type LastingProblem = lasting.LastingProblem
 // It may gain private fields, so a pattern for it should end with `..`.
 pub type Forest { pub readonly node_count: Size, pub readonly merges: List<Merge> }
   claim history.is_hierarchy(@node_count, @merges)
+  claim history.has_true_sizes(@node_count, @merges)
 
 // Finds the lightest links that connect all that can be connected, among nodes numbered from 0 to
 // `node_count - 1`. It uses every core, and gives the same answer on any number of them.
@@ -45,6 +46,7 @@ pub fn connect(node_count: Size, links: [Link]) -> Forest fails Problem {
 
   merges = history.of_network(node_count, links, Grain {})
   proof history.history_is_hierarchy(node_count, links, merges)
+  proof history.history_has_true_sizes(node_count, links, merges)
   Forest { node_count, merges }
 }
 

@@ -5,11 +5,25 @@
 // even a score's rounding.
 
 import math
-import ./history { Merge }
+import ./history { Merge, is_hierarchy }
 
 // `last_merge` is the place in the history of the merge that gave it the last of its members.
 // `can_be_chosen` says that it replaces those chosen inside it, though it may be replaced in turn.
 pub data Candidate { start: F64, end: F64, score: F64, last_merge: u32, can_be_chosen: Bool }
+
+// Each candidate's last merge makes a large cluster, which only heavier merges change.
+pub spec fn are_whole(all: [Candidate], merges: [Merge], least_size: Int) -> Bool {
+  every one in all {
+    is_whole(merges, one.last_merge) and merges[one.last_merge].size >= least_size
+  }
+}
+
+pub spec fn is_whole(merges: [Merge], at: Int) -> Bool {
+  0 <= at < merges.size and every later in at + 1..merges.size {
+    merges[later].weight > merges[at].weight
+      or (merges[later].kept != merges[at].kept and merges[later].absorbed != merges[at].kept)
+  }
+}
 
 // What's kept for a candidate while the pass is under way.
 data Tally {
@@ -33,6 +47,20 @@ type Pass {
   tallies: List<Tally> = [],
 }
 
+spec fn Pass.has_joined(self, merges: [Merge]) -> Bool {
+  every at, merge in merges {
+    merge.kept < @clusters.size
+      and merge.absorbed < @clusters.size
+      and @clusters[merge.kept].last_merge >= at
+      and @clusters[merge.absorbed].last_merge >= at
+  }
+}
+
+spec fn Pass.has_members_of(self, other: Pass) -> Bool {
+  @candidates.size == other.candidates.size
+    and every at, one in @candidates { one.last_merge == other.candidates[at].last_merge }
+}
+
 // Returns every candidate, each after those inside it.
 pub fn of_history(
   node_count: Size,
@@ -40,6 +68,8 @@ pub fn of_history(
   least_size: Int,
   resolution: F64,
 ) -> List<Candidate> {
+  claim if is_hierarchy(node_count, merges) { are_whole(result, merges, least_size) }
+
   scale = scale_for(resolution)
   var pass = Pass {
     least_size,
@@ -49,12 +79,29 @@ pub fn of_history(
 
   var first = 0
   for at, merge in merges {
+    invariant pass.has_joined(merges[..at]) and pass.least_size == least_size and 0 <= first
+    invariant if is_hierarchy(node_count, merges) { are_whole(pass.candidates, merges, least_size) }
+
     if merge.weight == F64.infinity() { break }
-    pass.join(merges, at)
+    pass.join(merge, u32(at))
 
     level = if merge.weight < resolution { resolution } else { merge.weight }
     if merges.get(at + 1) is some(next) and next.weight <= level { continue }
-    for done in first..at + 1 { pass.settle(merges[done], u32(done), level) }
+    prove if is_hierarchy(node_count, merges) {
+      every other, one in merges {
+        if other <= at { one.weight <= level } else { one.weight > level }
+      }
+    }
+
+    for done in first..at + 1 {
+      invariant pass.has_joined(merges[..at + 1]) and pass.least_size == least_size
+      invariant if is_hierarchy(node_count, merges) {
+        are_whole(pass.candidates, merges, least_size)
+      }
+
+      pass.settle(merges[done], u32(done), level)
+    }
+
     first = at + 1
   }
 
@@ -71,15 +118,14 @@ fn scale_for(resolution: F64) -> F64 {
 }
 
 // Puts the candidates of a merge's two clusters in one ring.
-fn Pass.join(edit self, merges: [Merge], at: Size) {
-  merge = merges[at]
+fn Pass.join(edit self, merge: Merge, at: u32) {
   (kept, absorbed) = (@clusters[merge.kept].candidate, @clusters[merge.absorbed].candidate)
   if kept is some(one) and absorbed is some(other) {
     (@tallies[one].next, @tallies[other].next) = (@tallies[other].next, @tallies[one].next)
   }
 
-  @clusters[merge.kept] = Cluster { last_merge: u32(at), candidate: kept else absorbed }
-  @clusters[merge.absorbed].last_merge = u32(at)
+  @clusters[merge.kept] = Cluster { last_merge: at, candidate: kept else absorbed }
+  @clusters[merge.absorbed].last_merge = at
 }
 
 // Once a level's merges are all joined, starts or grows a candidate for the cluster that one made.
@@ -131,11 +177,15 @@ fn Pass.end(edit self, index: u32, level: F64) -> F64 {
 
 // Ends a ring of two or more, and returns their totals' exact sum, rounded once.
 fn Pass.end_ring(edit self, first: u32, level: F64) -> F64 {
+  claim @has_members_of(old self)
+
   second = @tallies[first].next
   if @tallies[second].next == first { return @end(first, level) + @end(second, level) }
 
   var total = math.ExactSum.new(), index = first
   loop {
+    invariant @has_members_of(old self)
+
     total.add(@end(index, level))
     index = @tallies[index].next
     if index == first { return total.value() }
@@ -144,8 +194,12 @@ fn Pass.end_ring(edit self, first: u32, level: F64) -> F64 {
 
 // Gives an infinite end to the candidates that never joined another.
 fn Pass.end_the_rest(edit self) {
+  claim @has_members_of(old self)
+
   var count = 0
   for index in 0..@tallies.size {
+    invariant @has_members_of(old self)
+
     if @tallies[index].next != index { continue }
     _ = @end(u32(index), F64.infinity())
     count += 1

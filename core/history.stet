@@ -60,6 +60,14 @@ pub spec fn is_hierarchy(node_count: Int, merges: [Merge]) -> Bool {
   }
 }
 
+// Each merge's size is that of the cluster that it made.
+pub spec fn has_true_sizes(node_count: Int, merges: [Merge]) -> Bool {
+  opaque
+  every at, merge in merges {
+    merge.size == joining.size_of(joins_of(merges[..at + 1]), node_count, merge.kept)
+  }
+}
+
 // Till it's replayed, a merge has no size, and has its link's ends in place of the clusters' names.
 pub fn Merge.pending(link: Link, position: u32) -> Merge {
   Merge { weight: link.weight, link: position, kept: link.from, absorbed: link.to, size: 0 }
