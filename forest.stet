@@ -133,5 +133,15 @@ pub fn Forest.cut_into(self, count: Int) -> Clusters? {
 // `resolution` counts as that. README.md has the rules, and says how to choose the two settings.
 pub fn Forest.lasting_clusters(self, least_size: Int, resolution: F64) -> LastingClusters
     fails LastingProblem {
+  claim succeeds == lasting.is_acceptable(@merges, least_size, resolution)
+  claim if fails problem { lasting.is_refusal(problem, @merges, least_size, resolution) }
+  claim if succeeds { result.divide(@node_count) }
+  claim if succeeds {
+    every one in result.clusters {
+      one.members.size >= least_size
+        and lasting.is_cluster_of_a_cut(one.members, @node_count, @merges)
+    }
+  }
+
   lasting.of_forest(self, least_size, resolution)
 }

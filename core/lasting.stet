@@ -1,7 +1,11 @@
 // Turns the candidates that are chosen into lasting clusters, and the other nodes into noise.
 
+part proofs/lasting
+
 import ./candidates { Candidate }
-import ./history { Merge }
+import ./history { Merge, is_hierarchy, joins_of }
+import ./joining { are_joined, name_of }
+import ./network { Link }
 import ../forest { Forest }
 
 // The members are in ascending order. `start` is the weight at which it formed, and `end` is the
@@ -17,6 +21,52 @@ pub type LastingClusters {
   pub readonly noise: List<u32>,
 }
 
+// Each node is listed once, under its label, and everything is in order.
+pub spec fn LastingClusters.divide(self, node_count: Int) -> Bool {
+  @labels.size == node_count and @count == @clusters.size and are_listed(@labels, @clusters, @noise)
+}
+
+spec fn are_listed(labels: [u32?], clusters: [LastingCluster], noise: [u32]) -> Bool {
+  have_label(noise, labels, -1)
+    and (every label in labels { number_of(label) < clusters.size })
+    and (every number, one in clusters {
+      one.members.size > 0 and have_label(one.members, labels, number)
+    })
+    and every later, one in clusters {
+      every number in 0..later { clusters[number].members[0] < one.members[0] }
+    }
+}
+
+spec fn number_of(label: u32?) -> Int {
+  if label is some(number) { number } else { -1 }
+}
+
+// These are just the nodes whose label has this number, in ascending order.
+spec fn have_label(nodes: [u32], labels: [u32?], number: Int) -> Bool {
+  (every later, node in nodes {
+    node < labels.size
+      and number_of(labels[node]) == number
+      and every at in 0..later { nodes[at] < node }
+  })
+    and every node, label in labels {
+      number_of(label) != number or any member in nodes { member == node }
+    }
+}
+
+// These are just the nodes that the links join to the first of them.
+pub spec fn is_cluster(nodes: [u32], node_count: Int, links: [Link]) -> Bool {
+  nodes.size > 0 and every node: u32 {
+    nodes.has(node) == (node < node_count and are_joined(links, nodes[0], node))
+  }
+}
+
+// The nodes are a cluster of the cut at some merge's weight.
+pub spec fn is_cluster_of_a_cut(nodes: [u32], node_count: Int, merges: [Merge]) -> Bool {
+  any last in merges {
+    is_cluster(nodes, node_count, joins_of(merges.filter(merge => merge.weight <= last.weight)))
+  }
+}
+
 // `link` is a position in the list of links.
 pub type LastingProblem = least_size_too_small | bad_resolution | negative_weight(link: Size)
 
@@ -30,8 +80,41 @@ LastingProblem is Shown {
   }
 }
 
+pub spec fn is_acceptable(merges: [Merge], least_size: Int, resolution: F64) -> Bool {
+  least_size >= 2
+    and 0.0 < resolution < F64.infinity()
+    and every merge in merges { merge.weight >= 0.0 }
+}
+
+// What the problem says is so, and it's the first that applies.
+pub spec fn is_refusal(
+  problem: LastingProblem,
+  merges: [Merge],
+  least_size: Int,
+  resolution: F64,
+) -> Bool {
+  match problem {
+    :least_size_too_small => least_size < 2
+    :bad_resolution => least_size >= 2 and not 0.0 < resolution < F64.infinity()
+    :negative_weight(link) => is_acceptable([], least_size, resolution)
+      and merges.size > 0
+      and merges[0].link == link
+      and merges[0].weight < 0.0
+  }
+}
+
 pub fn of_forest(found: Forest, least_size: Int, resolution: F64) -> LastingClusters
     fails LastingProblem {
+  claim succeeds == is_acceptable(found.merges, least_size, resolution)
+  claim if fails problem { is_refusal(problem, found.merges, least_size, resolution) }
+  claim if succeeds { result.divide(found.node_count) }
+  claim if succeeds {
+    every one in result.clusters {
+      one.members.size >= least_size
+        and is_cluster_of_a_cut(one.members, found.node_count, found.merges)
+    }
+  }
+
   if least_size < 2 { fail :least_size_too_small }
   if not (resolution.is_finite() and resolution > 0.0) { fail :bad_resolution }
   if found.merges.first() is some(lightest) and lightest.weight < 0.0 {
@@ -40,17 +123,33 @@ pub fn of_forest(found: Forest, least_size: Int, resolution: F64) -> LastingClus
 
   var all = candidates.of_history(found.node_count, found.merges, least_size, resolution)
   all.retain(candidate => candidate.can_be_chosen)
-  gather(owners_of(found.node_count, found.merges, all), all)
+  owners = owners_of(found.node_count, found.merges, all)
+  spec given = owners
+  made = gather(owners, all)
+  proof owners_give_clusters(
+    found.node_count, found.merges, least_size, all, given, made.labels, made.clusters, made.noise,
+  )
+  made
 }
 
 // For each node, the outermost of the candidates that it's a member of. This undoes the history
 // from its end, and each cluster hands its owner down to the one that it had absorbed.
 fn owners_of(node_count: Size, merges: [Merge], all: [Candidate]) -> List<u32?> {
+  proved require is_hierarchy(node_count, merges)
+  claim result.size == node_count and are_owners(result, merges, 0, all)
+
   var completed = List<u32?>.filled(merges.size, none)
-  for index, candidate in all { completed[candidate.last_merge] = u32(index) }
+  for index, candidate in all {
+    invariant completed.size == merges.size and are_completed(completed, all)
+
+    completed[candidate.last_merge] = u32(index)
+  }
 
   var owners = List<u32?>.filled(node_count, none)
   for at, merge in reverse merges {
+    invariant owners.size == node_count and are_owners(owners, merges, at, all)
+
+    proof undoing_keeps_owners(owners, merges, at, all, completed[at])
     owner = owners[merge.kept] else completed[at]
     owners[merge.kept] = owner
     owners[merge.absorbed] = owner
@@ -61,9 +160,18 @@ fn owners_of(node_count: Size, merges: [Merge], all: [Candidate]) -> List<u32?> 
 
 // Numbers the owners in order of their lowest nodes, and lists the nodes.
 fn gather(take owners: List<u32?>, all: [Candidate]) -> LastingClusters {
+  claim result.divide(old owners.size) and are_alike(result.labels, old owners)
+
+  spec given = owners
   var labels = owners, numbers = List<u32?>.filled(all.size, none)
   var clusters = List<LastingCluster>(), noise = List<u32>()
   for node in 0..labels.size {
+    invariant labels.size == given.size
+      and every later in node..labels.size { labels[later] == given[later] }
+    invariant are_listed(labels[..node], clusters, noise)
+    invariant are_renumbered(labels[..node], given, numbers)
+      and are_distinct(numbers, clusters.size)
+
     owner = labels[node] else {
       noise.push(u32(node))
       continue

@@ -1,0 +1,202 @@
+// Why handing owners down the history, and then numbering them, makes large clusters of cuts.
+
+part of lasting
+
+// The name of a node's cluster after the first `count` merges.
+spec fn name_after(merges: [Merge], count: Int, node: u32) -> u32 {
+  if 0 <= count <= merges.size { name_of(joins_of(merges[..count]), node) } else { node }
+}
+
+// The node is in the cluster that this merge made.
+spec fn is_under(merges: [Merge], at: Int, node: u32) -> Bool {
+  0 <= at < merges.size and name_after(merges, at + 1, node) == merges[at].kept
+}
+
+spec fn are_completed(completed: [u32?], all: [Candidate]) -> Bool {
+  every at, entry in completed {
+    if entry is some(index) { index < all.size and all[index].last_merge == at }
+  }
+}
+
+// With `count` merges left to undo, a node's owner is kept under its cluster's name. A candidate
+// that owns any node owns just its members.
+spec fn are_owners(owners: [u32?], merges: [Merge], count: Int, all: [Candidate]) -> Bool {
+  every node: u32 {
+    if node < owners.size and owners[name_after(merges, count, node)] is some(index) {
+      index < all.size and every other: u32 {
+        other >= owners.size
+          or (owners[name_after(merges, count, other)] == index)
+            == is_under(merges, all[index].last_merge, other)
+      }
+    }
+  }
+}
+
+proof fn undoing_keeps_owners(
+  owners: [u32?],
+  merges: [Merge],
+  at: Int,
+  all: [Candidate],
+  completed: u32?,
+) {
+  require is_hierarchy(owners.size, merges),
+    0 <= at < merges.size,
+    are_owners(owners, merges, at + 1, all)
+  require if completed is some(index) { index < all.size and all[index].last_merge == at }
+
+  claim {
+    owner = owners[merges[at].kept] else completed
+    are_owners(
+      owners.with_item_at(merges[at].kept, owner).with_item_at(merges[at].absorbed, owner),
+      merges,
+      at,
+      all,
+    )
+  }
+
+  spec merge = merges[at]
+  spec owner = owners[merge.kept] else completed
+  spec after = owners.with_item_at(merge.kept, owner).with_item_at(merge.absorbed, owner)
+  history.one_more_merge(merges, at)
+  prove every node: u32 {
+    node >= owners.size
+      or after[name_after(merges, at, node)]
+        == if is_under(merges, at, node) { owner } else { owners[name_after(merges, at + 1, node)] }
+  }
+}
+
+spec fn are_renumbered(labels: [u32?], owners: [u32?], numbers: [u32?]) -> Bool {
+  labels.size <= owners.size and every node, label in labels {
+    if owners[node] is some(index) {
+      index < numbers.size and label == numbers[index] and label is not none
+    } else {
+      label is none
+    }
+  }
+}
+
+// The numbers that have been given out are below `count`, and all differ.
+spec fn are_distinct(numbers: [u32?], count: Int) -> Bool {
+  every index, entry in numbers {
+    if entry is some(number) {
+      number < count
+        and every other in 0..numbers.size { other == index or numbers[other] != entry }
+    }
+  }
+}
+
+// The labels group the nodes as the owners do.
+spec fn are_alike(labels: [u32?], owners: [u32?]) -> Bool {
+  labels.size == owners.size and every node, label in labels {
+    (label is none) == (owners[node] is none) and every other in 0..labels.size {
+      (labels[other] == label) == (owners[other] == owners[node])
+    }
+  }
+}
+
+// Merges that are no heavier leave a whole cluster as it is.
+proof fn whole_cluster_lasts(node_count: Int, merges: [Merge], at: Int, count: Int) {
+  require is_hierarchy(node_count, merges),
+    candidates.is_whole(merges, at),
+    at < count <= merges.size
+  require every done in 0..count { merges[done].weight <= merges[at].weight }
+  claim every node: u32 {
+    (name_after(merges, count, node) == merges[at].kept) == is_under(merges, at, node)
+  }
+
+  if count == at + 1 { return }
+
+  whole_cluster_lasts(node_count, merges, at, count - 1)
+  history.one_more_merge(merges, count - 1)
+}
+
+proof fn cluster_has_its_size(nodes: [u32], links: [Link], end: Int, name: u32) {
+  require 0 <= end < 1 << 32
+  require every later, node in nodes {
+    every at in 0..later { nodes[at] < node }
+  }
+
+  require every node: u32 {
+    nodes.has(node) == (node < end and name_of(links, node) == name)
+  }
+
+  decreases end
+  claim nodes.size == joining.size_of(links, end, name)
+
+  prove every node in nodes { nodes.has(node) and node < end }
+
+  if end == 0 { return }
+  if name_of(links, u32(end - 1)) == name {
+    prove nodes.has(u32(end - 1)) and nodes[nodes.size - 1] == end - 1
+    cluster_has_its_size(nodes[..nodes.size - 1], links, end - 1, name)
+  } else {
+    cluster_has_its_size(nodes, links, end - 1, name)
+  }
+}
+
+proof fn whole_cluster_is_of_a_cut(nodes: [u32], node_count: Int, merges: [Merge], at: Int) {
+  require is_hierarchy(node_count, merges),
+    history.has_true_sizes(node_count, merges),
+    candidates.is_whole(merges, at)
+  require nodes.size > 0,
+    every later, node in nodes {
+      every before in 0..later { nodes[before] < node }
+    }
+
+  require every node: u32 {
+    nodes.has(node) == (node < node_count and is_under(merges, at, node))
+  }
+
+  claim nodes.size == merges[at].size and is_cluster_of_a_cut(nodes, node_count, merges)
+
+  spec last = merges[at]
+  spec count = merges.find_where(merge => not (merge.weight <= last.weight)) else merges.size
+  history.light_merges_come_first(node_count, merges, last.weight, count)
+  whole_cluster_lasts(node_count, merges, at, count)
+  cluster_has_its_size(nodes, joins_of(merges[..at + 1]), node_count, last.kept)
+  prove nodes.has(nodes[0])
+  prove is_cluster(nodes, node_count, joins_of(merges[..count]))
+  prove is_cluster(nodes, node_count, joins_of(merges.filter(merge => merge.weight <= last.weight)))
+}
+
+proof fn owners_give_clusters(
+  node_count: Int,
+  merges: [Merge],
+  least_size: Int,
+  all: [Candidate],
+  owners: [u32?],
+  labels: [u32?],
+  clusters: [LastingCluster],
+  noise: [u32],
+) {
+  require is_hierarchy(node_count, merges),
+    history.has_true_sizes(node_count, merges),
+    candidates.are_whole(all, merges, least_size)
+  require owners.size == node_count,
+    are_owners(owners, merges, 0, all),
+    are_alike(labels, owners),
+    are_listed(labels, clusters, noise)
+  claim every one in clusters {
+    one.members.size >= least_size and is_cluster_of_a_cut(one.members, node_count, merges)
+  }
+
+  prove every node: u32 { name_after(merges, 0, node) == node }
+  prove every number, one in clusters {
+    one.members.size >= least_size and is_cluster_of_a_cut(one.members, node_count, merges)
+  } by {
+    prove have_label(one.members, labels, number)
+    spec lowest = one.members[0]
+    prove lowest < node_count and owners[name_after(merges, 0, lowest)] is not none
+    spec at = all[number_of(owners[lowest])].last_merge
+    prove every node: u32 {
+      one.members.has(node) == (node < node_count and labels[node] == labels[lowest])
+    }
+
+    prove every node: u32 {
+      one.members.has(node)
+        == (node < node_count and owners[name_after(merges, 0, node)] == owners[lowest])
+    }
+
+    whole_cluster_is_of_a_cut(one.members, node_count, merges, at)
+  }
+}
