@@ -175,7 +175,7 @@ five million candidates deep. Allow it up to about 100 bytes for each node, with
 
 ## What's proved, and what's tested
 These are proved of the tuned code itself, for every input, **for calls that return.** The laws are
-in proved.stet and forest.stet, and core/joining.stet defines their words.
+in proved.stet and forest.stet, and core/joining.stet and core/lasting.stet define their words.
 - **The least weight.** The chosen links join two nodes exactly when your links do. Any other forest
   that joins as much has as many links, and its lightest is no lighter than this one's, nor is its
   second lightest, and so on.
@@ -193,6 +193,10 @@ in proved.stet and forest.stet, and core/joining.stet defines their words.
   unknown node or has a NaN weight. What the problem says is true, and no link before the one that
   it names is bad. A limit is reported before any link, and a link's node before its weight. `cut`
   refuses only a NaN threshold.
+- **Lasting clusters.** Each has at least the least size, is exactly a cluster of some cut, and
+  shares no node with another or with the noise. Every node is listed under its label, and clusters
+  and nodes are in order. The call is refused exactly as listed above. Which clusters are chosen is
+  only tested, and so are their starts, ends and scores.
 
 Those leave only one forest, history and cut, however the work is divided. The proofs take it from
 Stet that a parallel loop gives a plain loop's result, and that its libraries' sorts are right.
@@ -211,6 +215,10 @@ The rest is only tested:
   8 threads. It compares the links, the total, the history, the branches, both kinds of cut and
   their members with plain versions, and between thread counts. test/refusals.sh does so for several
   bad links that are far apart.
+- **The choice of lasting clusters, and their scores.** On up to 60 nodes, they're compared with a
+  version that cuts at every threshold, and with the same links in another order. On up to 30, the
+  total is compared with that of every other choice. test/threads.sh compares them between thread
+  counts, and test/deep.sh checks three known answers on 10 million nodes.
 - **`total_weight`,** which is compared with sums of whole numbers, and the wording of a problem.
 - **The answers for `bench/load`.** test/load.sh compares them with an earlier, simpler version's.
 

@@ -7,6 +7,7 @@ import ./core/history { Merge, is_history, joins_of, positions_of }
 import ./core/joining {
   are_joined, clusters_below, comes_before, link_at, links_at, name_of, spans,
 }
+import ./core/lasting { is_cluster }
 import ./core/network { Link }
 import ./forest
 
@@ -85,5 +86,67 @@ pub proof fn cuts_are_exact(node_count: Size, links: [Link], threshold: F64, one
       one,
       other,
     )
+  }
+}
+
+// With `cuts_are_exact`, this says that some cut has just this cluster.
+pub proof fn lasting_clusters_come_from_cuts(
+  node_count: Size,
+  links: [Link],
+  least_size: Int,
+  resolution: F64,
+) {
+  claim if forest.connect(node_count, links) returns found
+      and found.lasting_clusters(least_size, resolution) returns made {
+    every one in made.clusters {
+      one.members.size >= least_size and any merge in found.merges {
+        is_cluster(one.members, node_count, no_heavier(links, merge.weight))
+      }
+    }
+  }
+
+  if forest.connect(node_count, links) returns found
+      and found.lasting_clusters(least_size, resolution) returns made {
+    prove every one in made.clusters {
+      any merge in found.merges {
+        is_cluster(one.members, node_count, no_heavier(links, merge.weight))
+      }
+    } by {
+      light_links_make_the_cluster(node_count, links, found.merges, one.members)
+    }
+  }
+}
+
+pub proof fn lasting_clusters_share_no_node(
+  found: forest.Forest,
+  least_size: Int,
+  resolution: F64,
+  node: u32,
+) {
+  claim if found.lasting_clusters(least_size, resolution) returns made {
+    every number, one in made.clusters {
+      if one.members.has(node) {
+        not made.noise.has(node)
+          and every at, other in made.clusters { at == number or not other.members.has(node) }
+      }
+    }
+  }
+}
+
+pub proof fn a_refusal_names_the_lightest_link(
+  node_count: Size,
+  links: [Link],
+  least_size: Int,
+  resolution: F64,
+) {
+  claim if forest.connect(node_count, links) returns found
+      and found.lasting_clusters(least_size, resolution) fails :negative_weight(link) {
+    links[link].weight < 0.0
+      and found.links().has(u32(link))
+      and every other in found.links() { other == link or comes_before(links, u32(link), other) }
+  }
+
+  if forest.connect(node_count, links) returns found {
+    merges_are_in_order(node_count, links, found.merges)
   }
 }

@@ -312,3 +312,28 @@ proof fn rival_is_no_lighter(
   )
   prove every end in 0..chosen.size + 1 { no_heavier(chosen[..end], limit).size == min(end, count) }
 }
+
+proof fn light_links_make_the_cluster(
+  node_count: Int,
+  links: [Link],
+  merges: [Merge],
+  nodes: [u32],
+) {
+  require is_answer(node_count, links, merges),
+    lasting.is_cluster_of_a_cut(nodes, node_count, merges)
+  claim any merge in merges {
+    is_cluster(nodes, node_count, no_heavier(links, merge.weight))
+  }
+
+  prove every last in merges {
+    if is_cluster(
+      nodes,
+      node_count,
+      joins_of(merges.filter(merge => merge.weight <= last.weight)),
+    ) {
+      is_cluster(nodes, node_count, no_heavier(links, last.weight))
+    }
+  } by {
+    light_merges_join_as_light_links_do(node_count, links, merges, last.weight)
+  }
+}

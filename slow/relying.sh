@@ -11,7 +11,7 @@ cd "$work"
 mkdir src
 cp "$package/package.stet" .
 cat > src/main.stet <<'END'
-import local/forest { Clusters, Forest, Link }
+import local/forest { Clusters, Forest, LastingClusters, Link }
 
 fn connected(node_count: Size, links: [Link]) -> Forest {
   claim succeeds
@@ -65,10 +65,21 @@ fn members(clusters: Clusters) -> List<List<u32>> {
   clusters.members()
 }
 
+fn lasting(found: Forest, least_size: Int, resolution: F64) -> LastingClusters {
+  claim if least_size < 2 { fails }
+  claim if succeeds {
+    result.labels.size == found.node_count
+      and every one in result.clusters { one.members.size >= least_size }
+  }
+
+  found.lasting_clusters(least_size, resolution)
+}
+
 fn main() {
   found = connected(3, [Link { from: 0, to: 2, weight: 4.0 }])
   Console.print("{chosen(found)} {tree_count(found)} {branch_count(found)}")
   Console.print("{members(cut(found, 4.0))} {cut_into(found, 2)?.count else 0}")
+  Console.print("{lasting(found, 2, 1.0).noise}")
 }
 END
 
