@@ -95,9 +95,6 @@ pub fn of_history(
 
     for done in first..at + 1 {
       invariant pass.has_joined(merges[..at + 1]) and pass.least_size == least_size
-      invariant if is_hierarchy(node_count, merges) {
-        are_whole(pass.candidates, merges, least_size)
-      }
 
       pass.settle(merges[done], u32(done), level)
     }
@@ -184,8 +181,6 @@ fn Pass.end_ring(edit self, first: u32, level: F64) -> F64 {
 
   var total = math.ExactSum.new(), index = first
   loop {
-    invariant @has_members_of(old self)
-
     total.add(@end(index, level))
     index = @tallies[index].next
     if index == first { return total.value() }
@@ -198,8 +193,6 @@ fn Pass.end_the_rest(edit self) {
 
   var count = 0
   for index in 0..@tallies.size {
-    invariant @has_members_of(old self)
-
     if @tallies[index].next != index { continue }
     _ = @end(u32(index), F64.infinity())
     count += 1

@@ -147,6 +147,7 @@ fn owners_of(node_count: Size, merges: [Merge], all: [Candidate]) -> List<u32?> 
 
   var owners = List<u32?>.filled(node_count, none)
   for at, merge in reverse merges {
+    // Each candidate that has been reached owns all of its members, or none.
     invariant owners.size == node_count and are_owners(owners, merges, at, all)
 
     proof undoing_keeps_owners(owners, merges, at, all, completed[at])
@@ -166,9 +167,10 @@ fn gather(take owners: List<u32?>, all: [Candidate]) -> LastingClusters {
   var labels = owners, numbers = List<u32?>.filled(all.size, none)
   var clusters = List<LastingCluster>(), noise = List<u32>()
   for node in 0..labels.size {
+    // The nodes so far are listed and have their labels. The rest still have their owners.
     invariant labels.size == given.size
+      and are_listed(labels[..node], clusters, noise)
       and every later in node..labels.size { labels[later] == given[later] }
-    invariant are_listed(labels[..node], clusters, noise)
     invariant are_renumbered(labels[..node], given, numbers)
       and are_distinct(numbers, clusters.size)
 

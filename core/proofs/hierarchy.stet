@@ -17,7 +17,7 @@ pub proof fn merges_join_as_links_do(node_count: Int, links: [Link], merges: [Me
   one_more_merge(merges, count - 1)
 }
 
-pub proof fn one_more_merge(merges: [Merge], at: Int) {
+proof fn one_more_merge(merges: [Merge], at: Int) {
   spec earlier = joins_of(merges[..at])
 
   require 0 <= at < merges.size, merges[at].kept < merges[at].absorbed
@@ -62,20 +62,7 @@ pub proof fn history_has_true_sizes(node_count: Int, links: [Link], merges: [Mer
     prove positions_of(merges[..at + 1]) == earlier + [merge.link]
     merges_join_as_links_do(node_count, links, merges, at + 1)
     joining.one_more_position(links, earlier, merge.link, node_count)
-    same_names_give_same_size(
-      joins_of(merges[..at + 1]),
-      links_at(links, earlier + [merge.link]),
-      node_count,
-      merge.kept,
-    )
   }
-}
-
-proof fn same_names_give_same_size(links: [Link], others: [Link], end: Int, name: u32) {
-  require every node: u32 { name_of(links, node) == name_of(others, node) }
-  claim joining.size_of(links, end, name) == joining.size_of(others, end, name)
-
-  if end > 0 { same_names_give_same_size(links, others, end - 1, name) }
 }
 
 // Each merge takes away one cluster, which is the one that it absorbed.

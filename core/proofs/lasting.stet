@@ -53,16 +53,6 @@ proof fn undoing_keeps_owners(
       all,
     )
   }
-
-  spec merge = merges[at]
-  spec owner = owners[merge.kept] else completed
-  spec after = owners.with_item_at(merge.kept, owner).with_item_at(merge.absorbed, owner)
-  history.one_more_merge(merges, at)
-  prove every node: u32 {
-    node >= owners.size
-      or after[name_after(merges, at, node)]
-        == if is_under(merges, at, node) { owner } else { owners[name_after(merges, at + 1, node)] }
-  }
 }
 
 spec fn are_renumbered(labels: [u32?], owners: [u32?], numbers: [u32?]) -> Bool {
@@ -107,7 +97,6 @@ proof fn whole_cluster_lasts(node_count: Int, merges: [Merge], at: Int, count: I
   if count == at + 1 { return }
 
   whole_cluster_lasts(node_count, merges, at, count - 1)
-  history.one_more_merge(merges, count - 1)
 }
 
 proof fn cluster_has_its_size(nodes: [u32], links: [Link], end: Int, name: u32) {
@@ -123,11 +112,8 @@ proof fn cluster_has_its_size(nodes: [u32], links: [Link], end: Int, name: u32) 
   decreases end
   claim nodes.size == joining.size_of(links, end, name)
 
-  prove every node in nodes { nodes.has(node) and node < end }
-
   if end == 0 { return }
   if name_of(links, u32(end - 1)) == name {
-    prove nodes.has(u32(end - 1)) and nodes[nodes.size - 1] == end - 1
     cluster_has_its_size(nodes[..nodes.size - 1], links, end - 1, name)
   } else {
     cluster_has_its_size(nodes, links, end - 1, name)
@@ -155,8 +141,6 @@ proof fn whole_cluster_is_of_a_cut(nodes: [u32], node_count: Int, merges: [Merge
   whole_cluster_lasts(node_count, merges, at, count)
   cluster_has_its_size(nodes, joins_of(merges[..at + 1]), node_count, last.kept)
   prove nodes.has(nodes[0])
-  prove is_cluster(nodes, node_count, joins_of(merges[..count]))
-  prove is_cluster(nodes, node_count, joins_of(merges.filter(merge => merge.weight <= last.weight)))
 }
 
 proof fn owners_give_clusters(
@@ -180,7 +164,6 @@ proof fn owners_give_clusters(
     one.members.size >= least_size and is_cluster_of_a_cut(one.members, node_count, merges)
   }
 
-  prove every node: u32 { name_after(merges, 0, node) == node }
   prove every number, one in clusters {
     one.members.size >= least_size and is_cluster_of_a_cut(one.members, node_count, merges)
   } by {
@@ -188,14 +171,6 @@ proof fn owners_give_clusters(
     spec lowest = one.members[0]
     prove lowest < node_count and owners[name_after(merges, 0, lowest)] is not none
     spec at = all[number_of(owners[lowest])].last_merge
-    prove every node: u32 {
-      one.members.has(node) == (node < node_count and labels[node] == labels[lowest])
-    }
-
-    prove every node: u32 {
-      one.members.has(node)
-        == (node < node_count and owners[name_after(merges, 0, node)] == owners[lowest])
-    }
 
     whole_cluster_is_of_a_cut(one.members, node_count, merges, at)
   }
