@@ -46,6 +46,8 @@
 - Working upward, a candidate replaces those chosen inside it if its score is at least the sum of
   theirs. The exception: if exactly one never ends, it's chosen only when it's the only candidate.
   Rounding may settle a near tie.
+- Under a very fine resolution, a score may be too small for a float, and is then given as 0. That
+  doesn't affect the choice, unless weights are above about 1e250.
 - A node in no chosen candidate is noise, which can't be taken for a cluster's number. Clusters are
   numbered from 0 in order of their lowest nodes, and nodes are listed in order.
 - A refusal is for the first of these: a least size below 2, a resolution that isn't a finite number

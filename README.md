@@ -89,8 +89,8 @@ fn main() {
 The call fails with the first of these cases of `LastingProblem` that applies:
 1. `:least_size_too_small`, if that's below 2.
 2. `:bad_resolution`, unless that's a finite number above 0.
-3. `:negative_weight(link)`, with the position of the forest's lightest link, and of the first listed
-   among equals. Minus infinity is negative, and minus zero isn't.
+3. `:negative_weight(link)`, with the position of the forest's lightest link, and of the first
+   listed among equals. Minus infinity is negative, and minus zero isn't.
 
 ### Choosing the two settings
 **The least size** is the fewest items that you'd call a group, and it matters most. Start at about
@@ -170,8 +170,9 @@ Besides the input, allow up to about 50 bytes for each link, 30 for each node, e
 link, and 50 MB for each thread. A network of 100 million nodes and 700 million links took 18 s and
 18 GB.
 
-On 10 million nodes, `lasting_clusters` takes 1.4 s for `scattered`, and 0.6 s for a hierarchy that's
-five million candidates deep. Allow it up to about 100 bytes for each node, with its answer.
+On 10 million nodes, `lasting_clusters` takes 0.9 to 1.4 s for `scattered`, and 0.6 s for a
+hierarchy that's five million candidates deep. Allow it up to about 100 bytes for each node, with its
+answer.
 
 ## What's proved, and what's tested
 These are proved of the tuned code itself, for every input, **for calls that return.** The laws are

@@ -47,6 +47,7 @@ type Pass {
   tallies: List<Tally> = [],
 }
 
+// None of these merges names a cluster after that cluster's `last_merge`.
 spec fn Pass.has_joined(self, merges: [Merge]) -> Bool {
   every at, merge in merges {
     merge.kept < @clusters.size
@@ -56,6 +57,7 @@ spec fn Pass.has_joined(self, merges: [Merge]) -> Bool {
   }
 }
 
+// Each candidate has the same members in both.
 spec fn Pass.has_members_of(self, other: Pass) -> Bool {
   @candidates.size == other.candidates.size
     and every at, one in @candidates { one.last_merge == other.candidates[at].last_merge }
@@ -176,6 +178,7 @@ fn Pass.end(edit self, index: u32, level: F64) -> F64 {
 fn Pass.end_ring(edit self, first: u32, level: F64) -> F64 {
   claim @has_members_of(old self)
 
+  // Most rings have two, and one addition is the same in either order.
   second = @tallies[first].next
   if @tallies[second].next == first { return @end(first, level) + @end(second, level) }
 
