@@ -1,9 +1,9 @@
 # Notes
 
 ## Open questions
-- For lasting clusters, is a weight of minus infinity negative, and so refused, or infinite, and so
-  absent? It's refused here. The forest no longer has the links that such a link displaced, so it
-  couldn't give the answer that the network would have without it.
+- Should a trim ever split members that entered at the same weight? Here they all stay unless they
+  can all go, so a cluster with many ties may lose far less than the percentage, or nothing. Picking
+  among them by node would break rule 8, and picking by link would break rule 10 too.
 
 ## Rules that must always hold
 1. Nodes that my links can connect are connected by the chosen links, and no other such set of links
@@ -21,6 +21,9 @@
    and the one exception below.
 10. Neither the number of threads nor the order of my links changes the lasting clusters or their
     scores at all.
+11. Under a trim, no cluster loses more than the percentage that I asked for, and none gains a
+    member. Rules 8 and 10 hold for what's left.
+12. No member that stays entered its cluster later than one that was trimmed from it.
 
 ## Other rules
 - The rounds needn't be just as SPEC.md describes them, so long as the answers are the same. Heavy
@@ -52,6 +55,16 @@
   numbered from 0 in order of their lowest nodes, and nodes are listed in order.
 - A refusal is for the first of these: a least size below 2, a resolution that isn't a finite number
   above 0, and a link of the forest with a negative weight. It names the lightest such link, and the
-  first listed among equals. Minus zero isn't negative.
+  first listed among equals. Minus infinity is negative, and minus zero isn't.
 - A forest can be asked many times, without its links. Ten million nodes take a few seconds at most,
-  however deep the hierarchy.
+  however deep the hierarchy, and with any trim.
+
+### Trimming
+- A trim is a whole percentage from 0 to 50. Any other is refused, after the three refusals above.
+- The clusters are chosen as without it. Each then gives up the members that entered it last, up to
+  that percentage of its size, rounded down. Those become noise. A trim of 0 changes nothing.
+- Members that entered at the same weight go or stay together, and trimming stops at the first such
+  group that doesn't fit. So those that a cluster started with always stay.
+- Each cluster keeps its start, end and score. They're numbered by the lowest nodes that they keep.
+- A caller's `match` on the three cases of `LastingProblem` has to keep compiling, so a bad trim is a
+  failure of its own, from a call of its own.
