@@ -115,14 +115,33 @@ pub fn of_forest(found: Forest, least_size: Int, resolution: F64) -> LastingClus
     }
   }
 
-  if least_size < 2 { fail :least_size_too_small }
-  if not (resolution.is_finite() and resolution > 0.0) { fail :bad_resolution }
-  if found.merges.first() is some(lightest) and lightest.weight < 0.0 {
-    fail :negative_weight(lightest.link)
-  }
-
+  check(found.merges, least_size, resolution)
   var all = candidates.of_history(found.node_count, found.merges, least_size, resolution)
   all.retain(candidate => candidate.can_be_chosen)
+  of_candidates(found, all, proof_only(least_size))
+}
+
+internal fn check(merges: [Merge], least_size: Int, resolution: F64) fails LastingProblem {
+  if least_size < 2 { fail :least_size_too_small }
+  if not (resolution.is_finite() and resolution > 0.0) { fail :bad_resolution }
+  if merges.first() is some(lightest) and lightest.weight < 0.0 {
+    fail :negative_weight(lightest.link)
+  }
+}
+
+// Makes a cluster of each candidate that's inside no other.
+internal fn of_candidates(
+  found: Forest,
+  all: [Candidate],
+  least_size: ProofOnly<Int>,
+) -> LastingClusters {
+  proved require candidates.are_whole(all, found.merges, least_size)
+  claim result.divide(found.node_count)
+  claim every one in result.clusters {
+    one.members.size >= least_size
+      and is_cluster_of_a_cut(one.members, found.node_count, found.merges)
+  }
+
   owners = owners_of(found.node_count, found.merges, all)
   spec given = owners
   made = gather(owners, all)
