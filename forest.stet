@@ -15,6 +15,7 @@ import ./core/history
 import ./core/joining
 import ./core/lasting
 import ./core/network
+import ./core/trimming
 
 pub type Link = network.Link
 pub type Problem = network.Problem
@@ -24,6 +25,7 @@ pub type Clusters = clusters.Clusters
 pub type LastingClusters = lasting.LastingClusters
 pub type LastingCluster = lasting.LastingCluster
 pub type LastingProblem = lasting.LastingProblem
+pub type BadTrim = trimming.BadTrim
 
 // `merges` has one merge for each chosen link, cheapest first, and by position among equal weights.
 // It may gain private fields, so a pattern for it should end with `..`.
@@ -144,4 +146,12 @@ pub fn Forest.lasting_clusters(self, least_size: Int, resolution: F64) -> Lastin
   }
 
   lasting.of_forest(self, least_size, resolution)
+}
+
+// Finds the lasting clusters, and then turns the members that entered each one last into noise, up
+// to `trim` percent of its size. `trim` is from 0 to 50. Members that entered at the same weight
+// stay unless they can all go. Each cluster keeps its start, end and score.
+pub fn Forest.trimmed_clusters(self, least_size: Int, resolution: F64, trim: Int) -> LastingClusters
+    fails LastingProblem | BadTrim {
+  trimming.of_forest(self, least_size, resolution, trim)
 }
