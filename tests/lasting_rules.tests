@@ -10,16 +10,33 @@ fn lasting_of(survey: Survey, links: [Link]) -> LastingClusters {
   forest.connect(survey.node_count, links).lasting_clusters(survey.least_size, survey.resolution())
 }
 
+fn trimmed_of(survey: Survey, links: [Link], trim: Int) -> LastingClusters {
+  forest.connect(survey.node_count, links)
+    .trimmed_clusters(survey.least_size, survey.resolution(), trim)
+}
+
+fn plain_candidates(survey: Survey, links: [Link]) -> List<plain_lasting.Candidate> {
+  plain_lasting.candidates(survey.node_count, links, survey.least_size, survey.resolution())
+}
+
 fn expect_plain_answer(survey: Survey) {
   links = survey.round_links()
-  made = lasting_of(survey, links)
-  chosen = plain_lasting.choose(
-    plain_lasting.candidates(survey.node_count, links, survey.least_size, survey.resolution())
-  )
+  chosen = plain_lasting.choose(plain_candidates(survey, links))
+  expect_answer(lasting_of(survey, links), survey.node_count, chosen)
+  for trim in 0..=50 {
+    expect_answer(
+      trimmed_of(survey, links, trim),
+      survey.node_count,
+      plain_lasting.trimmed(chosen, trim),
+    )
+  }
+}
+
+fn expect_answer(made: LastingClusters, node_count: Size, chosen: [plain_lasting.Candidate]) {
   expect made.clusters.map(one => (one.members, one.start, one.end, one.score))
     == chosen.map(one => (one.members(), one.start, one.end, one.score))
 
-  nodes = List.filled_by(survey.node_count, node => u32(node))
+  nodes = List.filled_by(node_count, node => u32(node))
   labels = nodes.map(node => chosen.find_where(one => one.entries.has(node)).map(at => u32(at)))
   expect made.count == chosen.size and made.labels == labels
   expect made.noise == nodes.filter(node => labels[node] is none)
@@ -42,7 +59,7 @@ type FewNodes = Int where 1 <= it <= 30
 test "no other choice has a greater total score" (shape: Shape, node_count: FewNodes, seed: u16) {
   survey = Survey { shape, node_count, least_size: each(2, 3), seed }
   links = survey.rough_links()
-  all = plain_lasting.candidates(node_count, links, survey.least_size, survey.resolution())
+  all = plain_candidates(survey, links)
   best = plain_lasting.best_total(plain_lasting.eligible(all))
   total = math.sum_of(lasting_of(survey, links).clusters, one => one.score)
   expect (total - best).abs() <= 1e-12 * best
@@ -112,5 +129,62 @@ test "the order of the links doesn't settle a near tie" (seed: u16) {
   expected = forest.connect(26, links).lasting_clusters(2, 1.0)
   for _ in 0..8 {
     expect forest.connect(26, reordered(links, edit rng)).lasting_clusters(2, 1.0) == expected
+  }
+}
+
+type Trim = Int where 0 <= it <= 50
+
+test "the order of the links changes nothing under a trim" (survey: Survey, trim: Trim) {
+  var rng = random.new(survey.seed)
+  links = survey.rough_links()
+  expect trimmed_of(survey, reordered(links, edit rng), trim) == trimmed_of(survey, links, trim)
+}
+
+fn expect_harmless_trim(
+  node_count: Size,
+  links: [Link],
+  least_size: Int,
+  resolution: F64,
+  trim: Trim,
+) {
+  found = forest.connect(node_count, links)
+  untrimmed = found.lasting_clusters(least_size, resolution)
+  made = found.trimmed_clusters(least_size, resolution, trim)
+  all = plain_lasting.candidates(node_count, links, least_size, resolution)
+  expect made.count == untrimmed.count
+  for whole in untrimmed.clusters {
+    one = made.clusters.first_where(other => other.members.all(node => whole.members.has(node)))
+      else panic("a cluster is lost, or has gained a member")
+    lost = whole.members.filter(node => not one.members.has(node))
+    expect 100 * lost.size <= trim * whole.members.size and lost.all(node => made.noise.has(node))
+    expect (one.start, one.end, one.score) == (whole.start, whole.end, whole.score)
+    expect one.members.size >= least_size
+    expect links.any(link => found.cut(link.weight).members().has(one.members))
+
+    entries = all.first_where(other => other.members() == whole.members)?.entries
+      else panic("a cluster isn't a candidate")
+    expect one.members.all(node => lost.all(other => entries[node] < entries[other]))
+  }
+}
+
+test "a trim takes only a few of the last to enter, and leaves large clusters of cuts" (
+  survey: Survey,
+  trim: Trim,
+) {
+  expect_harmless_trim(
+    survey.node_count,
+    survey.rough_links(),
+    survey.least_size,
+    survey.resolution(),
+    trim,
+  )
+}
+
+test "a trim does so for extreme weights and resolutions too" (drawn: List<SmallLink>) {
+  links = samples.small(drawn).filter(link => link.weight >= 0.0)
+  for resolution in [F64.from_bits(1), 0.5, 1.0, F64.max_value()] {
+    for trim in [25, 50] {
+      expect_harmless_trim(small_count, links, 2, resolution, trim)
+    }
   }
 }

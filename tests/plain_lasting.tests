@@ -97,3 +97,17 @@ pub fn best_total(all: [Candidate]) -> F64 {
     last.score + best_total(rest.filter(one => not one.overlaps(last.members()))),
   )
 }
+
+// A member goes if it and all that entered as late, or later, are within the percentage.
+pub fn trimmed(chosen: [Candidate], trim: Int) -> List<Candidate> {
+  chosen
+    .map(one => {
+      var entries = copy one.entries
+      entries.retain(
+        (_, entry) => 100 * one.entries.count((_, other) => other >= entry)
+          > trim * one.entries.size
+      )
+      Candidate { ..one, entries }
+    })
+    .sorted_by(one => one.members()[0])
+}
