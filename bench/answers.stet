@@ -14,6 +14,7 @@ pub data Answers {
   wanted_count: Size,
   into_count: Cut,
   lasting: LastingClusters,
+  trimmed: LastingClusters,
 }
 
 pub data Cut { clusters: Clusters, members: List<List<u32>> }
@@ -26,6 +27,7 @@ pub fn Answers.of(
   threshold: F64,
   cut: Clusters,
   take lasting: LastingClusters,
+  take trimmed: LastingClusters,
 ) -> Answers {
   wanted_count = found.tree_count() + found.merges.size / 8
   Answers {
@@ -39,6 +41,7 @@ pub fn Answers.of(
       found.cut_into(wanted_count) else panic("the history has this many clusters")
     ),
     lasting,
+    trimmed,
     found,
   }
 }
@@ -84,6 +87,7 @@ pub fn Answers.digest(self) -> u64 {
   @at_threshold.mix_into(edit hash)
   @into_count.mix_into(edit hash)
   mix_lasting(edit hash, @lasting)
+  mix_lasting(edit hash, @trimmed)
   hash
 }
 

@@ -22,10 +22,12 @@ fn main() -> u8 {
   threshold = found.merges.get(found.merges.size / 2)?.weight else 0.0
   cut = timed("cut", () => found.cut(threshold))
   lasting = timed("lasting", () => found.lasting_clusters(5, 1e-6))
+  trimmed = timed("trimmed", () => found.trimmed_clusters(5, 1e-6, 25))
   Console.print("{found.merges.size} links weigh {found.total_weight()}")
   Console.print("{cut.count} clusters at {threshold}")
   Console.print("{lasting.count} lasting clusters, and {lasting.noise.size} nodes of noise")
-  given = Answers.of(found, threshold, cut, lasting)
+  Console.print("{trimmed.noise.size} nodes of noise after a trim")
+  given = Answers.of(found, threshold, cut, lasting, trimmed)
   Console.print("digest {given.digest().hex(16)}")
   if not should_check { return 0 }
 

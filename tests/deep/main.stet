@@ -1,21 +1,25 @@
 // Finds the lasting clusters of ten million nodes in a chain, whose hierarchy is as deep or as wide
 // as one can be. The times go to standard error.
 
-import forest { LastingCluster, LastingClusters, Link }
+import forest { Forest, LastingCluster, LastingClusters, Link }
 
 const node_count = 10_000_000
 
 fn main() -> u8 {
+  // The pairs join one at a time.
+  deep = chain(at => if at % 2 == 0 { 1.0 } else { F64(at + 3) })
+
+  // The pairs all join at once.
+  wide = chain(at => if at % 2 == 0 { 1.0 } else { 4.0 })
+
+  // One candidate takes in the nodes one at a time.
+  growing = chain(at => F64(at + 1))
   results = [
-    // The pairs join one at a time.
-    are_pairs(
-      of_chain("deep", at => if at % 2 == 0 { 1.0 } else { F64(at + 3) }),
-      pair => F64(2 * max(pair, 1) + 2),
-    ),
-    // The pairs all join at once.
-    are_pairs(of_chain("wide", at => if at % 2 == 0 { 1.0 } else { 4.0 }), _ => 4.0),
-    // One candidate takes in the nodes one at a time.
-    is_harmonic(of_chain("growing", at => F64(at + 1))),
+    are_pairs(timed("deep", () => deep.lasting_clusters(2, 1.0)), deep_end),
+    are_pairs(timed("deep, trimmed", () => deep.trimmed_clusters(2, 1.0, 50)), deep_end),
+    are_pairs(timed("wide", () => wide.lasting_clusters(2, 1.0)), _ => 4.0),
+    is_harmonic(timed("growing", () => growing.lasting_clusters(2, 1.0)), node_count),
+    is_harmonic(timed("growing, trimmed", () => growing.trimmed_clusters(2, 1.0, 10)), 9_000_000),
   ]
 
   Log.line("right: {results}")
@@ -23,18 +27,22 @@ fn main() -> u8 {
 }
 
 // Link `at` joins nodes `at` and `at + 1`.
-fn of_chain(name: Str, weight_of: fn(Size) -> F64) -> LastingClusters {
-  found = forest.connect(node_count, List.filled_by(node_count - 1, at => Link {
+fn chain(weight_of: fn(Size) -> F64) -> Forest {
+  forest.connect(node_count, List.filled_by(node_count - 1, at => Link {
     from: u32(at),
     to: u32(at + 1),
     weight: weight_of(at),
   }))
+}
 
+fn timed<E>(name: Str, find: fn() -> LastingClusters fails E) -> LastingClusters fails E {
   start = Clock.monotonic()
-  made = found.lasting_clusters(2, 1.0)
+  made = find()
   Log.line("{name} took {(Clock.monotonic() - start).ms()} ms")
   made
 }
+
+fn deep_end(pair: Size) -> F64 { F64(2 * max(pair, 1) + 2) }
 
 fn are_pairs(made: LastingClusters, end_of: fn(Size) -> F64) -> Bool {
   if made.count != node_count / 2 or made.clusters.size != made.count { return false }
@@ -51,9 +59,13 @@ fn are_pairs(made: LastingClusters, end_of: fn(Size) -> F64) -> Bool {
     and made.clusters[0] == LastingCluster { members: [0, 1], start: 1.0, end: 4.0, score: 1.5 }
 }
 
-// Node 0 enters at 1, and every other node at its own number.
-fn is_harmonic(made: LastingClusters) -> Bool {
+// Node 0 enters at 1, and every other node at its own number. The first `size` are members.
+fn is_harmonic(made: LastingClusters, size: Size) -> Bool {
   var score = 1.0
   for node in 1..node_count { score += 1.0 / F64(node) }
-  made.clusters is [only] and only.members.size == node_count and (only.score - score).abs() < 1e-9
+  nodes = List.filled_by(node_count, node => u32(node))
+  made.clusters is [only]
+    and only.members == nodes[..size]
+    and made.noise == nodes[size..]
+    and (only.score - score).abs() < 1e-9
 }
