@@ -37,6 +37,7 @@ fn main() {
 | `found.cut_into(count)` | Exactly that many clusters, or none unless `count` is from `tree_count()` to `node_count`. |
 | `clusters.labels`, `.count`, `.members()` | Each node's cluster, how many there are, and each one's nodes. They're numbered from 0, in order of their lowest nodes. |
 | `found.lasting_clusters(least_size, resolution)` | The clusters that last, and the nodes that are noise. See below. |
+| `found.trimmed_clusters(least_size, resolution, trim)` | The same, after each cluster gives up its last members, up to `trim` percent of them. |
 
 Links have no direction, and may repeat. Weights may be negative or infinite. Among equal weights,
 the link that's listed first wins. There can be up to 4,294,967,295 nodes, and as many links.
@@ -110,9 +111,24 @@ sizes of 2, 10, 20, 80 and 150 give it 160, 6, 5, 5 and 2 clusters.
     stet build demo/strays/main.stet -o tmp/strays && tmp/strays
 
 A cluster keeps every stray that it takes in before it meets another large one, so its edge can be
-loose.
+loose. To trim it, ask for `trimmed_clusters` instead, with a whole percentage from 0 to 50:
 
-### How they're chosen
+    // Up to 10 percent of each cluster, the last to enter it, become noise.
+    lasting = found.trimmed_clusters(20, 0.01, 10)
+
+### Choosing a trim
+Start at about the share of your items that you think are strays. A trim can't tell a stray from a
+group's own outer members, so it costs some of those too. In the demo, trims of 0, 5, 10 and 20 leave
+30, 23, 5 and 2 strays in clusters, and make noise of 0, 9, 24 and 72 of the clumps' 500 points.
+- The clusters are chosen as before, and keep their `start`, `end` and `score`. They're numbered by
+  the lowest nodes that they keep, so a cluster's number may change.
+- Each loses at most that percentage of its size, rounded down. A trim of 0 changes nothing.
+- Members that entered at the same weight stay unless they can all go, and then so do all that
+  entered before them. So a cluster always keeps those that it started with, and if many weights
+  are equal or below the resolution, it may lose few members or none.
+- A trim outside 0 to 50 fails with `BadTrim`, unless one of the three problems above applies.
+
+### How the clusters are chosen
 Weights are read as distances. One below the resolution counts as the resolution, and an infinite
 one as absent. A weight's *closeness* is the resolution divided by it. Think of cutting at every
 threshold from the resolution upward, and call a cluster *large* if it has the least size or more.
@@ -137,6 +153,8 @@ pointer jumping (core/merging.stet), and threads discard the links that have bec
   each thread has already replayed most of its range's merges (core/history.stet).
 - **Lasting clusters** take one pass up the history to score the candidates (core/candidates.stet),
   and one down it to find their members (core/lasting.stet). Both run on one thread.
+- **A trim** takes one more pass up, to find the merge at which each cluster has enough members
+  (core/trimming.stet), and the same pass down again.
 
 ## Speed
 These times are from a virtual machine with four 2 GHz cores and AVX-512, where they vary by a

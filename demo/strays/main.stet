@@ -1,4 +1,4 @@
-// Finds five clumps of points among strays, and shows what the two settings do.
+// Finds five clumps of points among strays, and shows what the two settings and a trim do.
 
 import forest { Link }
 import random
@@ -62,5 +62,14 @@ fn main() {
   ] {
     count = found.lasting_clusters(least_size, resolution).count
     Console.print("  least size {least_size} and resolution {resolution} give {count}")
+  }
+
+  Console.print("\nWith a trim:")
+  for trim in [0, 5, 10, 20] {
+    noise = found.trimmed_clusters(20, 0.01, trim).noise
+    strays = noise.count(node => node >= 500)
+    Console.print(
+      "  {trim} percent makes noise of {strays} strays and {noise.size - strays} others"
+    )
   }
 }

@@ -22,5 +22,11 @@ test "it finds the five clumps that a cut misses" {
       least size 20 and resolution 1 give 5
       least size 20 and resolution 10 give 2
 
+    With a trim:
+      0 percent makes noise of 30 strays and 0 others
+      5 percent makes noise of 37 strays and 9 others
+      10 percent makes noise of 55 strays and 24 others
+      20 percent makes noise of 58 strays and 72 others
+
     """
 }
