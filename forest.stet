@@ -153,5 +153,24 @@ pub fn Forest.lasting_clusters(self, least_size: Int, resolution: F64) -> Lastin
 // stay unless they can all go. Each cluster keeps its start, end and score.
 pub fn Forest.trimmed_clusters(self, least_size: Int, resolution: F64, trim: Int) -> LastingClusters
     fails LastingProblem | BadTrim {
+  claim succeeds == (lasting.is_acceptable(@merges, least_size, resolution) and 0 <= trim <= 50)
+  claim if fails LastingProblem(problem) {
+    lasting.is_refusal(problem, @merges, least_size, resolution)
+  }
+
+  claim if fails BadTrim(_) { lasting.is_acceptable(@merges, least_size, resolution) }
+  claim if succeeds { result.divide(@node_count) }
+  claim if succeeds {
+    every one in result.clusters {
+      one.members.size >= least_size
+        and lasting.is_cluster_of_a_cut(one.members, @node_count, @merges)
+    }
+  }
+
+  claim if succeeds and @lasting_clusters(least_size, resolution) returns whole {
+    trimming.are_trimmed(result.clusters, whole.clusters, trim)
+      and (trim != 0 or identical(result, whole))
+  }
+
   trimming.of_forest(self, least_size, resolution, trim)
 }

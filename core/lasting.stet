@@ -37,7 +37,7 @@ spec fn are_listed(labels: [u32?], clusters: [LastingCluster], noise: [u32]) -> 
     }
 }
 
-spec fn number_of(label: u32?) -> Int {
+internal spec fn number_of(label: u32?) -> Int {
   if label is some(number) { number } else { -1 }
 }
 
@@ -112,6 +112,7 @@ pub fn of_forest(found: Forest, least_size: Int, resolution: F64) -> LastingClus
     every one in result.clusters {
       one.members.size >= least_size
         and is_cluster_of_a_cut(one.members, found.node_count, found.merges)
+        and is_whole_cluster(one.members, found.node_count, found.merges)
     }
   }
 
@@ -136,7 +137,7 @@ internal fn of_candidates(
   least_size: ProofOnly<Int>,
 ) -> LastingClusters {
   proved require candidates.are_whole(all, found.merges, least_size)
-  claim result.divide(found.node_count)
+  claim result.divide(found.node_count) and result.come_from(all, found.node_count, found.merges)
   claim every one in result.clusters {
     one.members.size >= least_size
       and is_cluster_of_a_cut(one.members, found.node_count, found.merges)
@@ -156,10 +157,12 @@ internal fn of_candidates(
 fn owners_of(node_count: Size, merges: [Merge], all: [Candidate]) -> List<u32?> {
   proved require is_hierarchy(node_count, merges)
   claim result.size == node_count and are_owners(result, merges, 0, all)
+  claim cover(result, merges, all)
 
   var completed = List<u32?>.filled(merges.size, none)
   for index, candidate in all {
     invariant completed.size == merges.size and are_completed(completed, all)
+    invariant every done in 0..index { is_set(completed, all[done].last_merge) }
 
     completed[candidate.last_merge] = u32(index)
   }
@@ -168,6 +171,9 @@ fn owners_of(node_count: Size, merges: [Merge], all: [Candidate]) -> List<u32?> 
   for at, merge in reverse merges {
     // Each candidate that has been reached owns all of its members, or none.
     invariant owners.size == node_count and are_owners(owners, merges, at, all)
+    invariant every done in at..merges.size {
+      completed[done] is none or is_set(owners, name_after(merges, at, merges[done].kept))
+    }
 
     proof undoing_keeps_owners(owners, merges, at, all, completed[at])
     owner = owners[merge.kept] else completed[at]
@@ -181,6 +187,7 @@ fn owners_of(node_count: Size, merges: [Merge], all: [Candidate]) -> List<u32?> 
 // Numbers the owners in order of their lowest nodes, and lists the nodes.
 fn gather(take owners: List<u32?>, all: [Candidate]) -> LastingClusters {
   claim result.divide(old owners.size) and are_alike(result.labels, old owners)
+  claim have_figures(result.labels, result.clusters, old owners, all)
 
   spec given = owners
   var labels = owners, numbers = List<u32?>.filled(all.size, none)
@@ -192,6 +199,9 @@ fn gather(take owners: List<u32?>, all: [Candidate]) -> LastingClusters {
       and every later in node..labels.size { labels[later] == given[later] }
     invariant are_renumbered(labels[..node], given, numbers)
       and are_distinct(numbers, clusters.size)
+    invariant numbers.size == all.size and every index, entry in numbers {
+      if entry is some(number) { has_figures_of(clusters[number], all[index]) }
+    }
 
     owner = labels[node] else {
       noise.push(u32(node))

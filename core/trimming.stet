@@ -3,9 +3,13 @@
 // So members that entered together go or stay together, and what's left is still a large cluster of
 // a cut, whatever the order of the links.
 
+part proofs/trimming
+
 import ./candidates { Candidate }
-import ./history { Merge }
-import ./lasting { LastingCluster, LastingClusters, LastingProblem }
+import ./history { Merge, is_hierarchy, joins_of }
+import ./joining { name_of }
+import ./lasting { LastingCluster, LastingClusters, LastingProblem, is_under, name_after }
+import ./network { Link }
 import ../forest { Forest }
 
 // This isn't a case of `LastingProblem`, since a new case would break a caller's `match`.
@@ -15,8 +19,52 @@ BadTrim is Shown {
   fn text(self) -> Text { "the trim isn't a percentage from 0 to 50" }
 }
 
+// Each cluster is what's left of an untrimmed one, and none of those is lost.
+pub spec fn are_trimmed(
+  clusters: [LastingCluster],
+  untrimmed: [LastingCluster],
+  trim: Int,
+) -> Bool {
+  (every one in clusters {
+    any whole in untrimmed { is_trimmed(one, whole, trim) }
+  })
+    and every whole in untrimmed {
+      any one in clusters { is_trimmed(one, whole, trim) }
+    }
+}
+
+spec fn is_trimmed(one: LastingCluster, whole: LastingCluster, trim: Int) -> Bool {
+  (every node in one.members { whole.members.has(node) })
+    and is_within(one.members.size, whole.members.size, trim)
+    and identical(one.start, whole.start)
+    and identical(one.end, whole.end)
+    and identical(one.score, whole.score)
+}
+
+// At most `trim` percent is lost.
+spec fn is_within(kept: Int, size: Int, trim: Int) -> Bool { 100 * (size - kept) <= size * trim }
+
 pub fn of_forest(found: Forest, least_size: Int, resolution: F64, trim: Int) -> LastingClusters
     fails LastingProblem | BadTrim {
+  claim succeeds
+    == (lasting.is_acceptable(found.merges, least_size, resolution) and 0 <= trim <= 50)
+  claim if fails LastingProblem(problem) {
+    lasting.is_refusal(problem, found.merges, least_size, resolution)
+  }
+
+  claim if fails BadTrim(_) { lasting.is_acceptable(found.merges, least_size, resolution) }
+  claim if succeeds { result.divide(found.node_count) }
+  claim if succeeds {
+    every one in result.clusters {
+      one.members.size >= least_size
+        and lasting.is_cluster_of_a_cut(one.members, found.node_count, found.merges)
+    }
+  }
+
+  claim if succeeds and lasting.of_forest(found, least_size, resolution) returns whole {
+    are_trimmed(result.clusters, whole.clusters, trim) and (trim != 0 or identical(result, whole))
+  }
+
   lasting.check(found.merges, least_size, resolution)
   if not 0 <= trim <= 50 { fail BadTrim {} }
 
@@ -30,14 +78,43 @@ pub fn of_forest(found: Forest, least_size: Int, resolution: F64, trim: Int) -> 
     Candidate { start, end, score, last_merge, can_be_chosen: true }
   })
 
-  lasting.of_candidates(found, trimmed, proof_only(least_size))
+  prove every number, one in untrimmed.clusters {
+    keeps_enough(
+      one.members,
+      found.node_count,
+      found.merges,
+      trimmed[number].last_merge,
+      least_size,
+      trim,
+    )
+  } by {
+    stop_keeps_enough(
+      found.node_count,
+      found.merges,
+      untrimmed,
+      least_size,
+      trim,
+      stops,
+      number,
+      trimmed[number].last_merge,
+    )
+  }
+
+  made = lasting.of_candidates(found, trimmed, proof_only(least_size))
+  proof stops_give_trims(found.node_count, found.merges, untrimmed, least_size, trim, trimmed, made)
+  made
 }
 
 // For each cluster, the place in the history of the last merge that it keeps. That's its last one
 // at the lowest weight, from its start upward, at which it has enough members.
 fn stops_of(merges: [Merge], untrimmed: LastingClusters, least_size: Int, trim: Int) -> List<u32?> {
+  require trim >= 0
+  claim are_stops(result, merges, untrimmed, least_size, trim)
+
   var stops = List<u32?>.filled(untrimmed.count, none)
   for at, merge in merges {
+    invariant are_stops(stops, merges[..at], untrimmed, least_size, trim)
+
     if merge.size < least_size { continue }
     number = untrimmed.labels[merge.kept] else continue
     if untrimmed.labels[merge.absorbed] != number { continue }

@@ -3,13 +3,65 @@
 part of lasting
 
 // The name of a node's cluster after the first `count` merges.
-spec fn name_after(merges: [Merge], count: Int, node: u32) -> u32 {
+internal spec fn name_after(merges: [Merge], count: Int, node: u32) -> u32 {
   if 0 <= count <= merges.size { name_of(joins_of(merges[..count]), node) } else { node }
 }
 
 // The node is in the cluster that this merge made.
-spec fn is_under(merges: [Merge], at: Int, node: u32) -> Bool {
+internal spec fn is_under(merges: [Merge], at: Int, node: u32) -> Bool {
   0 <= at < merges.size and name_after(merges, at + 1, node) == merges[at].kept
+}
+
+// These are just the nodes of the cluster that this merge made.
+internal spec fn are_under(nodes: [u32], node_count: Int, merges: [Merge], at: Int) -> Bool {
+  0 <= at < merges.size and nodes.size == merges[at].size and every node: u32 {
+    nodes.has(node) == (node < node_count and is_under(merges, at, node))
+  }
+}
+
+// Some merge made just this cluster, and only heavier ones change it.
+internal spec fn is_whole_cluster(nodes: [u32], node_count: Int, merges: [Merge]) -> Bool {
+  any at in 0..merges.size {
+    candidates.is_whole(merges, at) and are_under(nodes, node_count, merges, at)
+  }
+}
+
+internal spec fn has_figures_of(one: LastingCluster, candidate: Candidate) -> Bool {
+  identical(one.start, candidate.start)
+    and identical(one.end, candidate.end)
+    and identical(one.score, candidate.score)
+}
+
+internal spec fn is_of(
+  one: LastingCluster,
+  candidate: Candidate,
+  node_count: Int,
+  merges: [Merge],
+) -> Bool {
+  has_figures_of(one, candidate)
+    and are_under(one.members, node_count, merges, candidate.last_merge)
+}
+
+// Each cluster is one of the candidates, and no candidate's lowest node is noise.
+internal spec fn LastingClusters.come_from(
+  self,
+  all: [Candidate],
+  node_count: Int,
+  merges: [Merge],
+) -> Bool {
+  (every one in @clusters {
+    any candidate in all { is_of(one, candidate, node_count, merges) }
+  }) and cover(@labels, merges, all)
+}
+
+spec fn cover(labels: [u32?], merges: [Merge], all: [Candidate]) -> Bool {
+  every one in all {
+    one.last_merge < merges.size and is_set(labels, merges[one.last_merge].kept)
+  }
+}
+
+spec fn is_set(entries: [u32?], at: Int) -> Bool {
+  0 <= at < entries.size and entries[at] is not none
 }
 
 spec fn are_completed(completed: [u32?], all: [Candidate]) -> Bool {
@@ -80,6 +132,20 @@ spec fn are_alike(labels: [u32?], owners: [u32?]) -> Bool {
   labels.size == owners.size and every node, label in labels {
     (label is none) == (owners[node] is none) and every other in 0..labels.size {
       (labels[other] == label) == (owners[other] == owners[node])
+    }
+  }
+}
+
+// Each node's cluster has the start, end and score of the node's owner.
+spec fn have_figures(
+  labels: [u32?],
+  clusters: [LastingCluster],
+  owners: [u32?],
+  all: [Candidate],
+) -> Bool {
+  labels.size == owners.size and every node, label in labels {
+    if label is some(number) and owners[node] is some(index) {
+      number < clusters.size and index < all.size and has_figures_of(clusters[number], all[index])
     }
   }
 }
@@ -159,13 +225,18 @@ proof fn owners_give_clusters(
   require owners.size == node_count,
     are_owners(owners, merges, 0, all),
     are_alike(labels, owners),
-    are_listed(labels, clusters, noise)
+    are_listed(labels, clusters, noise),
+    have_figures(labels, clusters, owners, all)
   claim every one in clusters {
-    one.members.size >= least_size and is_cluster_of_a_cut(one.members, node_count, merges)
+    one.members.size >= least_size
+      and is_cluster_of_a_cut(one.members, node_count, merges)
+      and any candidate in all { is_of(one, candidate, node_count, merges) }
   }
 
   prove every number, one in clusters {
-    one.members.size >= least_size and is_cluster_of_a_cut(one.members, node_count, merges)
+    one.members.size >= least_size
+      and is_cluster_of_a_cut(one.members, node_count, merges)
+      and any candidate in all { is_of(one, candidate, node_count, merges) }
   } by {
     prove have_label(one.members, labels, number)
     spec lowest = one.members[0]
@@ -173,5 +244,6 @@ proof fn owners_give_clusters(
     spec at = all[number_of(owners[lowest])].last_merge
 
     whole_cluster_is_of_a_cut(one.members, node_count, merges, at)
+    prove is_of(one, all[number_of(owners[lowest])], node_count, merges)
   }
 }
