@@ -190,11 +190,12 @@ link, and 50 MB for each thread. A network of 100 million nodes and 700 million 
 
 On 10 million nodes, `lasting_clusters` takes 0.9 to 1.4 s for `scattered`, and 0.6 s for a
 hierarchy that's five million candidates deep. Allow it up to about 100 bytes for each node, with its
-answer.
+answer. `trimmed_clusters` takes up to about twice as long.
 
 ## What's proved, and what's tested
 These are proved of the tuned code itself, for every input, **for calls that return.** The laws are
-in proved.stet and forest.stet, and core/joining.stet and core/lasting.stet define their words.
+in proved.stet and forest.stet, and core/joining.stet, core/lasting.stet and core/trimming.stet
+define their words.
 - **The least weight.** The chosen links join two nodes exactly when your links do. Any other forest
   that joins as much has as many links, and its lightest is no lighter than this one's, nor is its
   second lightest, and so on.
@@ -216,6 +217,12 @@ in proved.stet and forest.stet, and core/joining.stet and core/lasting.stet defi
   shares no node with another or with the noise. Every node is listed under its label, and clusters
   and nodes are in order. The call is refused exactly as listed above. Which clusters are chosen is
   only tested, and so are their starts, ends and scores.
+- **Trimming.** Each trimmed cluster is part of an untrimmed one, and has its start, end and score.
+  None is lost, or loses more than the percentage, and a trim of 0 changes nothing. What's left has
+  the least size, is exactly a cluster of some cut, and is labeled and listed as above. So by the
+  time that a trimmed node reaches a member that stays, all that stay have reached each other. The
+  refusals are exact. It's only tested that a cluster keeps those that it started with, that the
+  trimmed members have the latest entries, and that as many go as may.
 
 Those leave only one forest, history and cut, however the work is divided. The proofs take it from
 Stet that a parallel loop gives a plain loop's result, and that its libraries' sorts are right.
@@ -238,6 +245,9 @@ The rest is only tested:
   version that cuts at every threshold, and with the same links in another order. On up to 30, the
   total is compared with that of every other choice. test/threads.sh compares them between thread
   counts, and test/deep.sh checks three known answers on 10 million nodes.
+- **Which members a trim takes.** On up to 60 nodes, every trim is compared with a version that
+  records each member's entry. Other orders of the links and thread counts are tried as above, and
+  test/deep.sh checks two trimmed answers.
 - **`total_weight`,** which is compared with sums of whole numbers, and the wording of a problem.
 - **The answers for `bench/load`.** test/load.sh compares them with an earlier, simpler version's.
 

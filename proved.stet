@@ -150,3 +150,78 @@ pub proof fn a_refusal_names_the_lightest_link(
     merges_are_in_order(node_count, links, found.merges)
   }
 }
+
+pub proof fn trimmed_clusters_come_from_cuts(
+  node_count: Size,
+  links: [Link],
+  least_size: Int,
+  resolution: F64,
+  trim: Int,
+) {
+  claim if forest.connect(node_count, links) returns found
+      and found.trimmed_clusters(least_size, resolution, trim) returns made {
+    every one in made.clusters {
+      one.members.size >= least_size and any merge in found.merges {
+        is_cluster(one.members, node_count, no_heavier(links, merge.weight))
+      }
+    }
+  }
+
+  if forest.connect(node_count, links) returns found
+      and found.trimmed_clusters(least_size, resolution, trim) returns made {
+    prove every one in made.clusters {
+      any merge in found.merges {
+        is_cluster(one.members, node_count, no_heavier(links, merge.weight))
+      }
+    } by {
+      light_links_make_the_cluster(node_count, links, found.merges, one.members)
+    }
+  }
+}
+
+// If the links join the outsider to any of the nodes, they join it to all of them.
+pub spec fn reaches_all_or_none(outsider: u32, nodes: [u32], links: [Link]) -> Bool {
+  every one in nodes {
+    every other in nodes {
+      are_joined(links, outsider, one) == are_joined(links, outsider, other)
+    }
+  }
+}
+
+// By any threshold at which a trimmed node has reached a member that stays, so have all that stay.
+pub proof fn trimmed_nodes_come_last(
+  node_count: Size,
+  links: [Link],
+  least_size: Int,
+  resolution: F64,
+  trim: Int,
+  node: u32,
+  threshold: F64,
+) {
+  require node < node_count
+  claim if forest.connect(node_count, links) returns found
+      and found.trimmed_clusters(least_size, resolution, trim) returns made {
+    every one in made.clusters {
+      one.members.has(node) or reaches_all_or_none(node, one.members, no_heavier(links, threshold))
+    }
+  }
+
+  if forest.connect(node_count, links) returns found
+      and found.trimmed_clusters(least_size, resolution, trim) returns made {
+    prove every one in made.clusters {
+      one.members.has(node) or reaches_all_or_none(node, one.members, no_heavier(links, threshold))
+    } by {
+      light_links_make_the_cluster(node_count, links, found.merges, one.members)
+      prove every merge in found.merges {
+        if is_cluster(one.members, node_count, no_heavier(links, merge.weight))
+            and not one.members.has(node) {
+          reaches_all_or_none(node, one.members, no_heavier(links, threshold))
+        }
+      } by {
+        cluster_forms_before_others_join(
+          node_count, links, one.members, merge.weight, node, threshold,
+        )
+      }
+    }
+  }
+}

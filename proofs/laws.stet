@@ -337,3 +337,42 @@ proof fn light_links_make_the_cluster(
     light_merges_join_as_light_links_do(node_count, links, merges, last.weight)
   }
 }
+
+proof fn cluster_forms_before_others_join(
+  node_count: Int,
+  links: [Link],
+  nodes: [u32],
+  weight: F64,
+  outsider: u32,
+  threshold: F64,
+) {
+  require is_cluster(nodes, node_count, no_heavier(links, weight))
+  require outsider < node_count, not nodes.has(outsider)
+  claim reaches_all_or_none(outsider, nodes, no_heavier(links, threshold))
+
+  prove every node in nodes { nodes.has(node) }
+
+  if weight <= threshold or weight.is_nan() {
+    heavier_cut_joins_as_much(links, weight, threshold)
+  } else {
+    heavier_cut_joins_as_much(links, threshold, weight)
+  }
+}
+
+proof fn heavier_cut_joins_as_much(links: [Link], low: F64, high: F64) {
+  require low <= high or low.is_nan()
+  claim every one: u32 {
+    every other: u32 {
+      if are_joined(no_heavier(links, low), one, other) {
+        are_joined(no_heavier(links, high), one, other)
+      }
+    }
+  }
+
+  prove every link in no_heavier(links, low) {
+    any other in no_heavier(links, high) { identical(link, other) }
+  }
+
+  joining.links_join_their_ends(no_heavier(links, high))
+  joining.spanning_joins_as_much(no_heavier(links, high), no_heavier(links, low))
+}

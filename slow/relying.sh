@@ -75,11 +75,18 @@ fn lasting(found: Forest, least_size: Int, resolution: F64) -> LastingClusters {
   found.lasting_clusters(least_size, resolution)
 }
 
+fn trimmed(found: Forest, least_size: Int, trim: Int) -> LastingClusters {
+  claim if trim > 50 { fails }
+  claim if succeeds { every one in result.clusters { one.members.size >= least_size } }
+
+  found.trimmed_clusters(least_size, 1.0, trim)
+}
+
 fn main() {
   found = connected(3, [Link { from: 0, to: 2, weight: 4.0 }])
   Console.print("{chosen(found)} {tree_count(found)} {branch_count(found)}")
   Console.print("{members(cut(found, 4.0))} {cut_into(found, 2)?.count else 0}")
-  Console.print("{lasting(found, 2, 1.0).noise}")
+  Console.print("{lasting(found, 2, 1.0).noise} {trimmed(found, 2, 50).noise}")
 }
 END
 
