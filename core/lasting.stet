@@ -199,9 +199,6 @@ fn gather(take owners: List<u32?>, all: [Candidate]) -> LastingClusters {
       and every later in node..labels.size { labels[later] == given[later] }
     invariant are_renumbered(labels[..node], given, numbers)
       and are_distinct(numbers, clusters.size)
-    invariant numbers.size == all.size and every index, entry in numbers {
-      if entry is some(number) { has_figures_of(clusters[number], all[index]) }
-    }
 
     owner = labels[node] else {
       noise.push(u32(node))

@@ -7,9 +7,8 @@ part proofs/trimming
 
 import ./candidates { Candidate }
 import ./history { Merge, is_hierarchy, joins_of }
-import ./joining { name_of }
+import ./joining
 import ./lasting { LastingCluster, LastingClusters, LastingProblem, is_under, name_after }
-import ./network { Link }
 import ../forest { Forest }
 
 // This isn't a case of `LastingProblem`, since a new case would break a caller's `match`.
@@ -113,6 +112,7 @@ fn stops_of(merges: [Merge], untrimmed: LastingClusters, least_size: Int, trim: 
 
   var stops = List<u32?>.filled(untrimmed.count, none)
   for at, merge in merges {
+    // The stops are right for the history so far.
     invariant are_stops(stops, merges[..at], untrimmed, least_size, trim)
 
     if merge.size < least_size { continue }

@@ -350,8 +350,6 @@ proof fn cluster_forms_before_others_join(
   require outsider < node_count, not nodes.has(outsider)
   claim reaches_all_or_none(outsider, nodes, no_heavier(links, threshold))
 
-  prove every node in nodes { nodes.has(node) }
-
   if weight <= threshold or weight.is_nan() {
     heavier_cut_joins_as_much(links, weight, threshold)
   } else {
@@ -367,10 +365,6 @@ proof fn heavier_cut_joins_as_much(links: [Link], low: F64, high: F64) {
         are_joined(no_heavier(links, high), one, other)
       }
     }
-  }
-
-  prove every link in no_heavier(links, low) {
-    any other in no_heavier(links, high) { identical(link, other) }
   }
 
   joining.links_join_their_ends(no_heavier(links, high))

@@ -244,6 +244,5 @@ proof fn owners_give_clusters(
     spec at = all[number_of(owners[lowest])].last_merge
 
     whole_cluster_is_of_a_cut(one.members, node_count, merges, at)
-    prove is_of(one, all[number_of(owners[lowest])], node_count, merges)
   }
 }

@@ -69,17 +69,6 @@ proof fn joined_nodes_stay_joined(merges: [Merge], count: Int, later: Int) {
   }
 }
 
-proof fn more_nodes_are_no_fewer(fewer: [Link], more: [Link], end: Int, inner: u32, outer: u32) {
-  require every node: u32 {
-    name_of(fewer, node) != inner or name_of(more, node) == outer
-  }
-
-  decreases end
-  claim joining.size_of(fewer, end, inner) <= joining.size_of(more, end, outer)
-
-  if end > 0 { more_nodes_are_no_fewer(fewer, more, end - 1, inner, outer) }
-}
-
 proof fn merge_holds_its_sides(node_count: Int, merges: [Merge], at: Int) {
   require is_hierarchy(node_count, merges), 0 <= at < merges.size
   claim is_under(merges, at, merges[at].kept) and is_under(merges, at, merges[at].absorbed)
@@ -99,13 +88,6 @@ proof fn clusters_nest(node_count: Int, merges: [Merge], at: Int, later: Int, co
   claim merges[at].size <= merges[later].size
 
   joined_nodes_stay_joined(merges, at + 1, later + 1)
-  more_nodes_are_no_fewer(
-    joins_of(merges[..at + 1]),
-    joins_of(merges[..later + 1]),
-    node_count,
-    merges[at].kept,
-    merges[later].kept,
-  )
 }
 
 proof fn stop_keeps_enough(
@@ -126,7 +108,6 @@ proof fn stop_keeps_enough(
 
   spec nodes = untrimmed.clusters[number].members
   spec name = merges[stop].kept
-  prove makes_enough(merges[stop], untrimmed, number, least_size, trim)
   prove every node: u32 {
     nodes.has(node) == (node < node_count and lasting.number_of(untrimmed.labels[node]) == number)
   }
@@ -137,7 +118,6 @@ proof fn stop_keeps_enough(
       keeps_enough(nodes, node_count, merges, stop, least_size, trim)
     }
   } by {
-    prove nodes.has(name) and nodes.has(merges[stop].absorbed)
     prove if stop > last { false } by { joined_nodes_stay_joined(merges, last + 1, stop) }
     clusters_nest(node_count, merges, stop, last, name)
     prove every later in stop + 1..merges.size {
@@ -150,11 +130,8 @@ proof fn stop_keeps_enough(
         // It makes enough too, so it would have been the stop if it were no heavier.
         clusters_nest(node_count, merges, stop, later, name)
         clusters_nest(node_count, merges, later, last, name)
-        prove nodes.has(merges[later].kept) and nodes.has(merges[later].absorbed)
-        prove makes_enough(merges[later], untrimmed, number, least_size, trim)
       } else {
         joined_nodes_stay_joined(merges, last + 1, later)
-        prove name == merges[last].kept
       }
     }
   }
@@ -190,15 +167,7 @@ proof fn stops_give_trims(
   } by {
     merge_holds_its_sides(node_count, merges, all[number].last_merge)
     spec name = merges[all[number].last_merge].kept
-    prove whole.members.has(name) and made.labels[name] is not none
     spec one = made.clusters[lasting.number_of(made.labels[name])]
     prove one.members.has(name)
-    prove every other, candidate in all {
-      if lasting.is_of(one, candidate, node_count, merges) { other == number }
-    } by {
-      prove untrimmed.clusters[other].members.has(name)
-    }
-
-    prove is_trimmed(one, whole, trim)
   }
 }
