@@ -190,7 +190,9 @@ link, and 50 MB for each thread. A network of 100 million nodes and 700 million 
 
 On 10 million nodes, `lasting_clusters` takes 0.9 to 1.4 s for `scattered`, and 0.6 s for a
 hierarchy that's five million candidates deep. Allow it up to about 100 bytes for each node, with its
-answer. `trimmed_clusters` takes up to about twice as long.
+answer. `trimmed_clusters` takes up to about twice as long, in about as much memory. The slowest case
+that's been measured is `scattered` with a least size of 2, whose 2.4 million clusters take 3 s, or
+4.5 s with a trim.
 
 ## What's proved, and what's tested
 These are proved of the tuned code itself, for every input, **for calls that return.** The laws are
