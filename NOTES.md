@@ -66,5 +66,5 @@
 - Members that entered at the same weight go or stay together, and trimming stops at the first such
   group that doesn't fit. So those that a cluster started with always stay.
 - Each cluster keeps its start, end and score. They're numbered by the lowest nodes that they keep.
-- A caller's `match` on the three cases of `LastingProblem` has to keep compiling, so a bad trim is a
-  failure of its own, from a call of its own.
+- A caller's `match` on the three cases of `LastingProblem` has to keep compiling, so a bad trim is
+  a failure of its own, from a call of its own.

@@ -118,12 +118,12 @@ loose. To trim it, ask for `trimmed_clusters` instead, with a whole percentage f
 
 ### Choosing a trim
 Start at about the share of your items that you think are strays. A trim can't tell a stray from a
-group's own outer members, so it costs some of those too. In the demo, trims of 0, 5, 10 and 20 leave
-30, 23, 5 and 2 strays in clusters, and make noise of 0, 9, 24 and 72 of the clumps' 500 points.
+group's own outer members, so it costs some of those too. In the demo, trims of 0, 5, 10 and 20
+leave 30, 23, 5 and 2 strays in clusters, and make noise of 0, 9, 24 and 72 of the 500 other points.
 - The clusters are chosen as before, and keep their `start`, `end` and `score`. They're numbered by
   the lowest nodes that they keep, so a cluster's number may change.
 - Each loses at most that percentage of its size, rounded down. A trim of 0 changes nothing.
-- Members that entered at the same weight stay unless they can all go, and then so do all that
+- Members that entered at the same weight stay unless they can all go. If they stay, so do all that
   entered before them. So a cluster always keeps those that it started with, and if many weights
   are equal or below the resolution, it may lose few members or none.
 - A trim outside 0 to 50 fails with `BadTrim`, unless one of the three problems above applies.
@@ -190,9 +190,9 @@ link, and 50 MB for each thread. A network of 100 million nodes and 700 million 
 
 On 10 million nodes, `lasting_clusters` takes 0.9 to 1.4 s for `scattered`, and 0.6 s for a
 hierarchy that's five million candidates deep. Allow it up to about 100 bytes for each node, with its
-answer. `trimmed_clusters` takes up to about twice as long, in about as much memory. The slowest case
-that's been measured is `scattered` with a least size of 2, whose 2.4 million clusters take 3 s, or
-4.5 s with a trim.
+answer. `trimmed_clusters` takes up to about twice as long, in about as much memory. The slowest
+case that's been measured is a sparse `scattered` with a least size of 2, whose 2.4 million clusters
+take 3 s, or 4.5 s with a trim.
 
 ## What's proved, and what's tested
 These are proved of the tuned code itself, for every input, **for calls that return.** The laws are
