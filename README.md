@@ -198,9 +198,9 @@ take 3 s, or 4.5 s with a trim.
 These are proved of the tuned code itself, for every input, **for calls that return.** The laws are
 in proved.stet and forest.stet, and core/joining.stet, core/lasting.stet and core/trimming.stet
 define their words.
-- **The least weight.** The chosen links join two nodes exactly when your links do. Any other forest
-  that joins as much has as many links, and its lightest is no lighter than this one's, nor is its
-  second lightest, and so on.
+- **The least weight.** The chosen links join two nodes exactly when your links do, and no other
+  forest that does so weighs less. Any such forest has as many links, and its lightest is no lighter
+  than this one's, nor is its second lightest, and so on.
 - **No cycle.** No chosen link's ends are joined by the other chosen links.
 - **Ties by position.** A link is chosen exactly when its ends aren't joined by the links that are
   lighter, or are as light and listed earlier.
@@ -209,25 +209,25 @@ define their words.
   sizes. `links`, `branches` and `tree_count` agree with it.
 - **Exact cuts.** Two nodes get the same label exactly when your links that are no heavier than the
   threshold join them. Clusters are numbered in order of their lowest nodes, and `members` lists
-  just each one's nodes, in order. `cut_into` gives that many clusters, from the start of the
-  history, and gives none only if the count is out of range.
+  just each one's nodes, in order. `cut_into(count)` follows the history until just that many
+  clusters are left, and gives none only if the count is out of range.
 - **Refusals.** `connect` refuses a network exactly when it's over the limits, or a link names an
   unknown node or has a NaN weight. What the problem says is true, and no link before the one that
   it names is bad. A limit is reported before any link, and a link's node before its weight. `cut`
   refuses only a NaN threshold.
 - **Lasting clusters.** Each has at least the least size, is exactly a cluster of some cut, and
   shares no node with another or with the noise. Every node is listed under its label, and clusters
-  and nodes are in order. The call is refused exactly as listed above. Which clusters are chosen is
-  only tested, and so are their starts, ends and scores.
+  and nodes are in order. All of that holds after a trim too.
 - **Trimming.** Each trimmed cluster is part of an untrimmed one, and has its start, end and score.
-  None is lost, or loses more than the percentage, and a trim of 0 changes nothing. What's left has
-  the least size, is exactly a cluster of some cut, and is labeled and listed as above. So by the
-  time that a trimmed node reaches a member that stays, all that stay have reached each other. The
-  refusals are exact. It's only tested that a cluster keeps those that it started with, that the
-  trimmed members have the latest entries, and that as many go as may.
+  No cluster disappears, or loses more than the percentage. A trim of 0 changes nothing.
+- **Refusals of lasting clusters and trims.** Both calls fail exactly as listed above.
 
-Those leave only one forest, history and cut, however the work is divided. The proofs take it from
-Stet that a parallel loop gives a plain loop's result, and that its libraries' sorts are right.
+These laws allow only one forest, one history and one cut at each threshold, however the work is
+divided. **They don't say which lasting clusters you get, or how much a trim takes.** An answer that
+called every node noise would meet them, and so would a trim that took nothing. Tests cover those.
+
+The proofs trust Stet that a parallel loop gives a plain loop's result, and that its libraries'
+sorts are right.
 
 Some things that the proofs rely on are checked on every call, and would panic if they were false:
 - No link is chosen twice, and each merge is of two different clusters.
@@ -243,11 +243,13 @@ The rest is only tested:
   8 threads. It compares the links, the total, the history, the branches, both kinds of cut and
   their members with plain versions, and between thread counts. test/refusals.sh does so for several
   bad links that are far apart.
-- **The choice of lasting clusters, and their scores.** On up to 60 nodes, they're compared with a
-  version that cuts at every threshold, and with the same links in another order. On up to 30, the
-  total is compared with that of every other choice. test/threads.sh compares them between thread
-  counts, and test/deep.sh checks three known answers on 10 million nodes.
-- **Which members a trim takes.** On up to 60 nodes, every trim is compared with a version that
+- **Which lasting clusters are chosen, and their starts, ends and scores.** On up to 60 nodes,
+  they're compared with a version that cuts at every threshold, and with the same links in another
+  order. On up to 30, the total score is compared with that of every other choice. test/threads.sh
+  compares them between thread counts, and test/deep.sh checks three known answers on 10 million
+  nodes.
+- **Which members a trim takes:** the last to enter, as many as the rules allow, and never those
+  that the cluster started with. On up to 60 nodes, every trim is compared with a version that
   records each member's entry. Other orders of the links and thread counts are tried as above, and
   test/deep.sh checks two trimmed answers.
 - **`total_weight`,** which is compared with sums of whole numbers, and the wording of a problem.
