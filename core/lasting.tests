@@ -1,7 +1,8 @@
 import ./network { Link }
-import ../tests/samples { links_of }
+import ../tests/samples { chain, links_of }
 
 const endless = F64.infinity()
+const finest = F64.from_bits(1)
 
 fn lasting_of(
   node_count: Size,
@@ -15,6 +16,17 @@ fn lasting_of(
 // Each cluster's members, start, end and score.
 fn LastingClusters.rows(self) -> List<(List<u32>, F64, F64, F64)> {
   @clusters.map(one => (one.members, one.start, one.end, one.score))
+}
+
+fn LastingClusters.members(self) -> List<List<u32>> { @clusters.map(one => one.members) }
+
+// The scores are these, apart from rounding.
+fn LastingClusters.has_scores(self, exact: [F64]) -> Bool {
+  for at, one in @clusters {
+    if not one.score.is_near(exact[at], 1e-15 * exact[at]) { return false }
+  }
+
+  @count == exact.size
 }
 
 test "the least size decides what can be a cluster" {
@@ -124,4 +136,22 @@ test "the greatest and the least resolutions give exact scores" {
   resolution = each(F64.max_value(), 1.0 - F64.epsilon(), F64.from_bits(1))
   made = lasting_of(3, links_of([(0, 1, 0.0), (1, 2, resolution)]), resolution: resolution)
   expect made.rows() == [([0, 1, 2], resolution, endless, 3.0)]
+}
+
+test "huge weights give the same clusters under a tiny resolution" {
+  resolution = each(finest, 1e-300, 1.0, 1e300)
+  made = lasting_of(6, chain([1e300, 2e300, 1e300, 2.1e300, 1e300]), resolution: resolution)
+  expect made.members() == [[0, 1], [2, 3], [4, 5]]
+
+  // This is 0 at the first two resolutions.
+  closeness = resolution / 1e300
+  expect made.has_scores([closeness, closeness, closeness * 22.0 / 21.0])
+}
+
+test "light links elsewhere don't change the choice among huge ones" {
+  (light, score) = each((1.0, 2.0 * finest), (0.0, 2.0))
+  links = links_of([(0, 1, 1e300), (2, 3, 1e300), (1, 2, 1e305), (4, 5, light)])
+  made = lasting_of(6, links, resolution: finest)
+  expect made.members() == [[0, 1], [2, 3], [4, 5]]
+  expect made.has_scores([0.0, 0.0, score])
 }

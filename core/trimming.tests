@@ -1,5 +1,5 @@
 import ./network { Link }
-import ../tests/samples { links_of }
+import ../tests/samples { chain, links_of }
 
 const endless = F64.infinity()
 
@@ -10,11 +10,6 @@ fn trimmed_of(node_count: Size, links: [Link], trim: Int, least_size: Int = 2) -
 // Each cluster's members, start, end and score.
 fn rows(made: LastingClusters) -> List<(List<u32>, F64, F64, F64)> {
   made.clusters.map(one => (one.members, one.start, one.end, one.score))
-}
-
-// Link `at` joins nodes `at` and `at + 1`.
-fn chain(weights: [F64]) -> List<Link> {
-  List.filled_by(weights.size, at => Link { from: u32(at), to: u32(at + 1), weight: weights[at] })
 }
 
 const doubling = [1.0, 1.0, 1.0, 2.0, 4.0, 8.0, 16.0]
