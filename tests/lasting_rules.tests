@@ -3,7 +3,7 @@
 import math
 import random
 import ./plain_lasting
-import ./samples { Shape, SmallLink, Survey, small_count }
+import ./samples { Exponent, Shape, SmallLink, Survey, small_count }
 import ../forest { LastingClusters, Link }
 
 fn lasting_of(survey: Survey, links: [Link]) -> LastingClusters {
@@ -187,4 +187,36 @@ test "a trim does so for extreme weights and resolutions too" (drawn: List<Small
       expect_harmless_trim(small_count, links, 2, resolution, trim)
     }
   }
+}
+
+// Each cluster's members, start and end.
+fn outlines(made: LastingClusters) -> List<(List<u32>, F64, F64)> {
+  made.clusters.map(one => (one.members, one.start, one.end))
+}
+
+fn expect_same_at_finer_resolutions(node_count: Size, links: [Link], least_size: Int, trim: Trim) {
+  found = forest.connect(node_count, links)
+  lightest = links.map(link => link.weight).min() else panic("there's a link")
+  expected = outlines(found.trimmed_clusters(least_size, lightest, trim))
+  for resolution in [lightest.nextafter(0.0), 1.0, 0.1, 0.01, 0.001, 1e-300, F64.from_bits(1)] {
+    if resolution > lightest { continue }
+    expect outlines(found.trimmed_clusters(least_size, resolution, trim)) == expected
+  }
+}
+
+test "all resolutions up to the lightest weight give the same clusters" (
+  survey: Survey,
+  one: Exponent,
+  other: Exponent,
+  trim: Trim,
+) {
+  links = survey.whole_links([one, each(one, other)])
+  expect_same_at_finer_resolutions(survey.node_count, links, survey.least_size, trim)
+}
+
+test "they do so in large grids with whole weights" {
+  seed = each(0..4)
+  var rng = random.new(seed), links = samples.shaped(:grid, :equal, 10_000, 20_000, seed)
+  for edit link in links { link.weight = F64(1 + rng.below(30)) }
+  expect_same_at_finer_resolutions(10_000, links, 2, each(0, 30))
 }

@@ -94,6 +94,16 @@ pub fn Survey.rough_links(self) -> List<Link> {
   @links((edit rng) => 17.3 * F64(rng.below(values)) / F64(values))
 }
 
+// Two to this power is a float, and so is 30 times that.
+pub type Exponent = Int where -1074 <= it <= 1019
+
+// Each weight is a small whole number times two to one of these powers. Scores that are made of
+// those are rounded, and yet often tie exactly.
+pub fn Survey.whole_links(self, exponents: [Exponent]) -> List<Link> {
+  wholes = [2.0, 3.0, 4.0, 5.0, 6.0, 10.0, 12.0, 15.0, 20.0, 30.0]
+  @links((edit rng) => wholes[rng.below(wholes.size)].ldexp(exponents[rng.below(exponents.size)]))
+}
+
 fn Survey.links(self, draw_weight: fn(edit random.Rng) -> F64) -> List<Link> {
   var rng = random.new(@seed)
   var links = shaped(@shape, :equal, @node_count, @node_count * (1 + @seed % 2), rng.below(1000))
