@@ -24,6 +24,8 @@
 11. Under a trim, no cluster loses more than the percentage that I asked for, and none gains a
     member. Rules 8 and 10 hold for what's left.
 12. No member that stays entered its cluster later than one that was trimmed from it.
+13. All resolutions that are no greater than my lightest weight give the same clusters, with the
+    same starts and ends, at any trim. Only the scores differ.
 
 ## Other rules
 - The rounds needn't be just as SPEC.md describes them, so long as the answers are the same. Heavy
@@ -50,7 +52,7 @@
   theirs. The exception: if exactly one never ends, it's chosen only when it's the only candidate.
   Rounding may settle a near tie.
 - Under a very fine resolution, a score may be too small for a float, and is then given as 0. That
-  doesn't affect the choice, unless weights are above about 1e250.
+  never affects the choice.
 - A node in no chosen candidate is noise, which can't be taken for a cluster's number. Clusters are
   numbered from 0 in order of their lowest nodes, and nodes are listed in order.
 - A refusal is for the first of these: a least size below 2, a resolution that isn't a finite number

@@ -26,9 +26,14 @@ pub spec fn is_whole(merges: [Merge], at: Int) -> Bool {
 }
 
 // What's kept for a candidate while the pass is under way.
+//
+// Choices go by merit, which is what a score would be if closeness were `unit_at` the candidate's
+// start divided by a level. Unlike a score, it's never too small for a float, and its rounding
+// doesn't depend on the resolution.
 data Tally {
-  // The total score of those that are chosen inside it.
-  inner_score: F64,
+  merit: F64,
+  // The total of those that are chosen inside it, in the same unit.
+  inner_merit: F64,
   size: u32,
   // The candidates that a level brings into one cluster make a ring. Till then, each is its own.
   next: u32,
@@ -39,8 +44,7 @@ data Cluster { last_merge: u32, candidate: u32? }
 
 type Pass {
   least_size: Int,
-  // Closeness is this divided by a level.
-  unit: F64,
+  scaled_resolution: F64,
   clusters: List<Cluster>,
   // Until a candidate ends, its `end` is the level that it has been scored up to.
   candidates: List<Candidate> = [],
@@ -75,7 +79,7 @@ pub fn of_history(
   scale = scale_for(resolution)
   var pass = Pass {
     least_size,
-    unit: resolution * scale,
+    scaled_resolution: resolution * scale,
     clusters: List.filled(node_count, Cluster { last_merge: 0, candidate: none }),
   }
 
@@ -109,11 +113,17 @@ pub fn of_history(
   pass.candidates
 }
 
-// Under a tiny resolution, scores would underflow to 0, and then all tie. So they're worked out
-// this many times too large. A power of two changes no other rounding, and this one leaves room for
-// 2^32 members.
+// The parts of a score could underflow where their sum doesn't. So they're worked out this many
+// times too large. A power of two changes no other rounding.
 fn scale_for(resolution: F64) -> F64 {
-  if resolution < 1.0 { 2.0.powi(990) } else { 1.0 }
+  if resolution < 1e100 { 2.0.powi(500) } else { 1.0 }
+}
+
+// Rounds a level down to a power of two, or up to the least normal float. So changing units rounds
+// nothing, and a candidate's own merit is always between 2^-54 and 2^84.
+fn unit_at(level: F64) -> F64 {
+  exponent_bits: u64 = 0x7ff << 52
+  F64.from_bits(max(level.bits() & exponent_bits, F64.smallest_normal().bits()))
 }
 
 // Puts the candidates of a merge's two clusters in one ring.
@@ -143,10 +153,10 @@ fn Pass.settle(edit self, merge: Merge, at: u32, level: F64) {
   }
 }
 
-fn Pass.start(edit self, merge: Merge, at: u32, level: F64, inner_score: F64) {
+fn Pass.start(edit self, merge: Merge, at: u32, level: F64, inner_merit: F64) {
   index = u32(@candidates.size)
   @clusters[merge.kept].candidate = index
-  @tallies.push(Tally { inner_score, size: merge.size, next: index })
+  @tallies.push(Tally { merit: 0.0, inner_merit, size: merge.size, next: index })
   @candidates.push(Candidate {
     start: level,
     end: level,
@@ -159,19 +169,22 @@ fn Pass.start(edit self, merge: Merge, at: u32, level: F64, inner_score: F64) {
 // Each member so far scores the closeness that's lost on the way up to this level.
 fn Pass.score_up_to(edit self, index: u32, level: F64) {
   edit candidate = @candidates[index]
+  edit tally = @tallies[index]
 
   // Subtracting one rounded closeness from another would leave no good digits if they were near.
   lost_share = if level.is_finite() { (level - candidate.end) / level } else { 1.0 }
-  candidate.score += F64(@tallies[index].size) * (@unit / candidate.end) * lost_share
+  candidate.score += F64(tally.size) * (@scaled_resolution / candidate.end) * lost_share
+  tally.merit += F64(tally.size) * (unit_at(candidate.start) / candidate.end) * lost_share
   candidate.end = level
 }
 
-// Returns the total score of what's then chosen among its members.
+// Returns the total merit of what's then chosen among its members, in this level's unit. That may
+// overflow to infinity, but only where no candidate from here up could have matched it.
 fn Pass.end(edit self, index: u32, level: F64) -> F64 {
   @score_up_to(index, level)
-  (score, inner_score) = (@candidates[index].score, @tallies[index].inner_score)
-  @candidates[index].can_be_chosen = score >= inner_score
-  max(score, inner_score)
+  Tally { merit, inner_merit, .. } = @tallies[index]
+  @candidates[index].can_be_chosen = merit >= inner_merit
+  max(merit, inner_merit) * (unit_at(level) / unit_at(@candidates[index].start))
 }
 
 // Ends a ring of two or more, and returns their totals' exact sum, rounded once.
