@@ -155,3 +155,39 @@ test "light links elsewhere don't change the choice among huge ones" {
   expect made.members() == [[0, 1], [2, 3], [4, 5]]
   expect made.has_scores([0.0, 0.0, score])
 }
+
+// Each cluster's members, start and end.
+fn LastingClusters.outlines(self) -> List<(List<u32>, F64, F64)> {
+  @clusters.map(one => (one.members, one.start, one.end))
+}
+
+test "a candidate wins an exact tie of scores that have to be rounded" {
+  resolution = each(1.0, 0.1, 0.01, 0.001)
+  found = forest.connect(6, chain([5.0, 8.0, 5.0, 20.0, 1.0]))
+  made = found.lasting_clusters(2, resolution)
+  expect made.outlines() == [([0, 1, 2, 3], 8.0, 20.0), ([4, 5], 1.0, 20.0)]
+  expect made.has_scores([0.3 * resolution, 1.9 * resolution])
+  expect found.trimmed_clusters(2, resolution, 50) == made
+}
+
+test "it wins such a tie when the resolution is the lightest weight" {
+  resolution = each(3.0, 1.0, 0.1, 0.01, 0.001)
+  made = lasting_of(6, chain([3.0, 4.0, 3.0, 6.0, 3.0]), resolution: resolution)
+  expect made.outlines() == [([0, 1, 2, 3], 4.0, 6.0), ([4, 5], 3.0, 6.0)]
+  expect made.has_scores([resolution / 3.0, resolution / 3.0])
+}
+
+test "it wins such a tie when a weight elsewhere is below the resolution" {
+  resolution = each(1.0, 0.001, finest)
+  made = lasting_of(6, chain([5.0, 8.0, 5.0, 20.0, 0.0]), resolution: resolution)
+  expect made.outlines() == [([0, 1, 2, 3], 8.0, 20.0), ([4, 5], resolution, 20.0)]
+  expect made.has_scores([0.3 * resolution, 2.0 - resolution / 10.0])
+}
+
+test "scores that are only close aren't tied" {
+  resolution = each(1.0, 0.01)
+  expect lasting_of(6, chain([3.0, 4.00001, 3.0, 6.0, 3.0]), resolution: resolution).members()
+    == [[0, 1], [2, 3], [4, 5]]
+  expect lasting_of(6, chain([3.0, 3.99999, 3.0, 6.0, 3.0]), resolution: resolution).members()
+    == [[0, 1, 2, 3], [4, 5]]
+}
