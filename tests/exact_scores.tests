@@ -3,6 +3,7 @@
 import big { Integer }
 import ./plain_lasting
 import ./samples { Exponent, Shape, SmallLink, Survey, small_count }
+import ./ties { Inside }
 import ../core/candidates
 import ../forest { Link }
 
@@ -69,7 +70,7 @@ fn expect_right_choices(node_count: Size, links: [Link], least_size: Int, resolu
       if all[other].overlaps(members) { inner = inner.add(scores[other]) }
     }
 
-    if is_clearly_less(inner, scores[at]) { expect made.can_be_chosen }
+    if scores[at].compare(inner) >= 0 { expect made.can_be_chosen }
     if is_clearly_less(scores[at], inner) { expect not made.can_be_chosen }
     if made.can_be_chosen {
       chosen.retain(other => not all[other].overlaps(members))
@@ -106,5 +107,25 @@ test "choices follow the exact scores for extreme weights" (drawn: List<SmallLin
   links = samples.small(drawn).filter(link => link.weight >= 0.0)
   for resolution in [F64.from_bits(1), 0.5, 1.0, F64.max_value()] {
     expect_right_choices(small_count, links, 2, resolution)
+  }
+}
+
+test "choices follow the exact scores wherever two pairs join, at whole weights up to 20" {
+  end = each(3..21)
+  join = each(2..end)
+  for one in 1..join {
+    for other in one..join {
+      weights = [one, join, other, end, 1].map(weight => F64(weight))
+      expect_right_choices(6, samples.chain(weights), 2, 0.01)
+    }
+  }
+}
+
+test "a tie of long sums goes to the outer candidate, and a slight shortfall doesn't" {
+  (inside, count, seed) = (each(Inside.all), each(3, 300, 30_000), each(0..4))
+  inner_count = if inside is :growing { 2 } else { count }
+  for (shortfall, expected) in [(0.0, 2), (2e-14, inner_count + 1)] {
+    links = ties.chain(inside, count, seed, shortfall)
+    expect forest.connect(links.size + 1, links).lasting_clusters(2, 0.001).count == expected
   }
 }

@@ -2,6 +2,7 @@
 // as one can be. The times go to standard error.
 
 import forest { Forest, LastingCluster, LastingClusters, Link }
+import ../ties { Inside }
 
 const node_count = 10_000_000
 
@@ -20,6 +21,7 @@ fn main() -> u8 {
     are_pairs(timed("wide", () => wide.lasting_clusters(2, 1.0)), _ => 4.0),
     is_harmonic(timed("growing", () => growing.lasting_clusters(2, 1.0)), node_count),
     is_harmonic(timed("growing, trimmed", () => growing.trimmed_clusters(2, 1.0, 10)), 9_000_000),
+    Inside.all.all(inside => outer_wins_tie(inside)),
   ]
 
   Log.line("right: {results}")
@@ -40,6 +42,13 @@ fn timed<E>(name: Str, find: fn() -> LastingClusters fails E) -> LastingClusters
   made = find()
   Log.line("{name} took {(Clock.monotonic() - start).ms()} ms")
   made
+}
+
+// Each of these chains has six or ten million nodes.
+fn outer_wins_tie(inside: Inside) -> Bool {
+  links = ties.chain(inside, node_count / 10, 1, 0.0)
+  found = forest.connect(links.size + 1, links)
+  timed("{inside}, tied", () => found.lasting_clusters(2, 1.0)).count == 2
 }
 
 fn deep_end(pair: Size) -> F64 { F64(2 * max(pair, 1) + 2) }
