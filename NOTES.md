@@ -26,6 +26,9 @@
 12. No member that stays entered its cluster later than one that was trimmed from it.
 13. All resolutions that are no greater than my lightest weight give the same clusters, with the
     same starts and ends, at any trim. Only the scores differ.
+14. A candidate whose exact score is at least the sum of those chosen inside it replaces them, apart
+    from the exception. One that falls short by a part in 10^14 or more never does, however large or
+    small my weights, resolution and network are.
 
 ## Other rules
 - The rounds needn't be just as SPEC.md describes them, so long as the answers are the same. Heavy
@@ -50,7 +53,6 @@
   of the closeness of the member's entry minus that of the end.
 - Working upward, a candidate replaces those chosen inside it if its score is at least the sum of
   theirs. The exception: if exactly one never ends, it's chosen only when it's the only candidate.
-  Rounding may settle a near tie.
 - Under a very fine resolution, a score may be too small for a float, and is then given as 0. That
   never affects the choice.
 - A node in no chosen candidate is noise, which can't be taken for a cluster's number. Clusters are

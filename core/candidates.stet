@@ -6,6 +6,7 @@
 
 import math
 import ./history { Merge, is_hierarchy }
+import ./merit { Merit, unit_at }
 
 // `last_merge` is the place in the history of the merge that gave it the last of its members.
 // `can_be_chosen` says that it replaces those chosen inside it, though it may be replaced in turn.
@@ -26,14 +27,10 @@ pub spec fn is_whole(merges: [Merge], at: Int) -> Bool {
 }
 
 // What's kept for a candidate while the pass is under way.
-//
-// Choices go by merit, which is what a score would be if closeness were `unit_at` the candidate's
-// start divided by a level. Unlike a score, it's never too small for a float, and its rounding
-// doesn't depend on the resolution.
 data Tally {
-  merit: F64,
+  own_merit: Merit,
   // The total of those that are chosen inside it, in the same unit.
-  inner_merit: F64,
+  inner_merit: Merit,
   size: u32,
   // The candidates that a level brings into one cluster make a ring. Till then, each is its own.
   next: u32,
@@ -119,13 +116,6 @@ fn scale_for(resolution: F64) -> F64 {
   if resolution < 1e100 { 2.0.powi(500) } else { 1.0 }
 }
 
-// Rounds a level down to a power of two, or up to the least normal float. So changing units rounds
-// nothing, and a candidate's own merit is always between 2^-54 and 2^84.
-fn unit_at(level: F64) -> F64 {
-  exponent_bits: u64 = 0x7ff << 52
-  F64.from_bits(max(level.bits() & exponent_bits, F64.smallest_normal().bits()))
-}
-
 // Puts the candidates of a merge's two clusters in one ring.
 fn Pass.join(edit self, merge: Merge, at: u32) {
   (kept, absorbed) = (@clusters[merge.kept].candidate, @clusters[merge.absorbed].candidate)
@@ -143,7 +133,7 @@ fn Pass.settle(edit self, merge: Merge, at: u32, level: F64) {
   if merge.size < @least_size or cluster.last_merge != at { return }
 
   match cluster.candidate {
-    none => @start(merge, at, level, 0.0)
+    none => @start(merge, at, level, Merit {})
     some(only) if @tallies[only].next == only => {
       @score_up_to(only, level)
       @candidates[only].last_merge = at
@@ -153,10 +143,10 @@ fn Pass.settle(edit self, merge: Merge, at: u32, level: F64) {
   }
 }
 
-fn Pass.start(edit self, merge: Merge, at: u32, level: F64, inner_merit: F64) {
+fn Pass.start(edit self, merge: Merge, at: u32, level: F64, inner_merit: Merit) {
   index = u32(@candidates.size)
   @clusters[merge.kept].candidate = index
-  @tallies.push(Tally { merit: 0.0, inner_merit, size: merge.size, next: index })
+  @tallies.push(Tally { own_merit: Merit {}, inner_merit, size: merge.size, next: index })
   @candidates.push(Candidate {
     start: level,
     end: level,
@@ -174,32 +164,38 @@ fn Pass.score_up_to(edit self, index: u32, level: F64) {
   // Subtracting one rounded closeness from another would leave no good digits if they were near.
   lost_share = if level.is_finite() { (level - candidate.end) / level } else { 1.0 }
   candidate.score += F64(tally.size) * (@scaled_resolution / candidate.end) * lost_share
-  tally.merit += F64(tally.size) * (unit_at(candidate.start) / candidate.end) * lost_share
+
+  // `merit.tie_margin` allows for each rounding here and in `lost_share`.
+  gained = F64(tally.size) * (unit_at(candidate.start) / candidate.end) * lost_share
+  tally.own_merit = tally.own_merit.plus(Merit { high: gained })
   candidate.end = level
 }
 
-// Returns the total merit of what's then chosen among its members, in this level's unit. That may
-// overflow to infinity, but only where no candidate from here up could have matched it.
-fn Pass.end(edit self, index: u32, level: F64) -> F64 {
+// Returns the total merit of what's then chosen among its members, in this level's unit.
+fn Pass.end(edit self, index: u32, level: F64) -> Merit {
   @score_up_to(index, level)
-  Tally { merit, inner_merit, .. } = @tallies[index]
-  @candidates[index].can_be_chosen = merit >= inner_merit
-  max(merit, inner_merit) * (unit_at(level) / unit_at(@candidates[index].start))
+  Tally { own_merit, inner_merit, .. } = @tallies[index]
+  edit candidate = @candidates[index]
+  candidate.can_be_chosen = own_merit.is_at_least(inner_merit)
+  chosen = if candidate.can_be_chosen { own_merit } else { inner_merit }
+  chosen.moved_up(candidate.start, level)
 }
 
-// Ends a ring of two or more, and returns their totals' exact sum, rounded once.
-fn Pass.end_ring(edit self, first: u32, level: F64) -> F64 {
+// Ends a ring of two or more, and returns the sum of their totals, which their order can't change.
+fn Pass.end_ring(edit self, first: u32, level: F64) -> Merit {
   claim @has_members_of(old self)
 
   // Most rings have two, and one addition is the same in either order.
   second = @tallies[first].next
-  if @tallies[second].next == first { return @end(first, level) + @end(second, level) }
+  if @tallies[second].next == first { return @end(first, level).plus(@end(second, level)) }
 
   var total = math.ExactSum.new(), index = first
   loop {
-    total.add(@end(index, level))
+    Merit { high, low } = @end(index, level)
+    total.add(high)
+    total.add(low)
     index = @tallies[index].next
-    if index == first { return total.value() }
+    if index == first { return Merit.of(total) }
   }
 }
 

@@ -112,12 +112,13 @@ test "the order of the links changes nothing" (survey: Survey) {
   expect lasting_of(survey, reordered(links, edit rng)) == lasting_of(survey, links)
 }
 
-// Twelve pairs join at once, at a weight where the whole ties with them but for rounding. So the
-// choice would change if their scores were added up in the order of the links.
+// Twelve pairs join at once, at weights from where the whole ties with them to where it just loses.
+// So some choice would change if their scores were added up in the order of the links.
 test "the order of the links doesn't settle a near tie" (seed: u16) {
   var rng = random.new(seed)
   starts = List.filled_by(12, _ => 1.0 + rng.float() / 2.0)
-  end = 24.0 / math.sum_of(starts, start => 1.0 / start)
+  tie = 24.0 / math.sum_of(starts, start => 1.0 / start)
+  end = F64.from_bits(tie.bits() + u64(each(0..24)))
 
   // A pair that's apart keeps the exception from applying.
   var links: List<Link> = [Link { from: 24, to: 25, weight: 1.0 }]
