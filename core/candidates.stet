@@ -41,6 +41,8 @@ data Cluster { last_merge: u32, candidate: u32? }
 
 type Pass {
   least_size: Int,
+  // Until a candidate ends, its score is this many times too large.
+  scale: F64,
   scaled_resolution: F64,
   clusters: List<Cluster>,
   // Until a candidate ends, its `end` is the level that it has been scored up to.
@@ -76,6 +78,7 @@ pub fn of_history(
   scale = scale_for(resolution)
   var pass = Pass {
     least_size,
+    scale,
     scaled_resolution: resolution * scale,
     clusters: List.filled(node_count, Cluster { last_merge: 0, candidate: none }),
   }
@@ -86,6 +89,7 @@ pub fn of_history(
     invariant if is_hierarchy(node_count, merges) { are_whole(pass.candidates, merges, least_size) }
 
     if merge.weight == F64.infinity() { break }
+    pass.prefetch_after(merges, at)
     pass.join(merge, u32(at))
 
     level = if merge.weight < resolution { resolution } else { merge.weight }
@@ -106,7 +110,6 @@ pub fn of_history(
   }
 
   pass.end_the_rest()
-  for edit candidate in pass.candidates { candidate.score /= scale }
   pass.candidates
 }
 
@@ -114,6 +117,21 @@ pub fn of_history(
 // times too large. A power of two changes no other rounding.
 fn scale_for(resolution: F64) -> F64 {
   if resolution < 1e100 { 2.0.powi(500) } else { 1.0 }
+}
+
+// Asks early for what later merges will need: first their clusters, and then the candidates.
+fn Pass.prefetch_after(self, merges: [Merge], at: Size) {
+  lead = 8
+  if at + 2 * lead >= merges.size { return }
+
+  (near, far) = (merges[at + lead], merges[at + 2 * lead])
+  @clusters.prefetch(far.kept)
+  @clusters.prefetch(far.absorbed)
+  for name in [near.kept, near.absorbed] {
+    index = @clusters[name].candidate else continue
+    @candidates.prefetch(index)
+    @tallies.prefetch(index)
+  }
 }
 
 // Puts the candidates of a merge's two clusters in one ring.
@@ -176,6 +194,7 @@ fn Pass.end(edit self, index: u32, level: F64) -> Merit {
   @score_up_to(index, level)
   Tally { own_merit, inner_merit, .. } = @tallies[index]
   edit candidate = @candidates[index]
+  candidate.score /= @scale
   candidate.can_be_chosen = own_merit.is_at_least(inner_merit)
   chosen = if candidate.can_be_chosen { own_merit } else { inner_merit }
   chosen.moved_up(candidate.start, level)
