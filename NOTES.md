@@ -1,10 +1,5 @@
 # Notes
 
-## Open questions
-- Should a trim ever split members that entered at the same weight? Here they all stay unless they
-  can all go, so a cluster with many ties may lose far less than the percentage, or nothing. Picking
-  among them by node would break rule 8, and picking by link would break rule 10 too.
-
 ## Rules that must always hold
 1. Nodes that my links can connect are connected by the chosen links, and no other such set of links
    weighs less.
@@ -17,8 +12,8 @@
 7. A link that makes no sense is refused by its position, and is never skipped or guessed at.
 8. Every lasting cluster has at least the least size, is exactly a cluster of some ordinary cut, and
    shares no node with another.
-9. No other choice of candidates that share no node has a greater total score, apart from rounding
-   and the one exception below.
+9. No other choice of candidates that share no node has a greater total score, apart from rounding,
+   which may count a near tie as a tie (rule 14), and the one exception below.
 10. Neither the number of threads nor the order of my links changes the lasting clusters or their
     scores at all.
 11. Under a trim, no cluster loses more than the percentage that I asked for, and none gains a

@@ -101,8 +101,8 @@ a few items. If it's too high, real groups are merged or become noise.
 **The resolution** is the smallest distance that means anything in your data, such as the precision
 of your measurements or the step that they were rounded to. If it's too fine, a heap of duplicates
 can outscore the group that it's in. If it's too coarse, groups that are within it of each other
-become one. If you have no duplicates, start with your lightest weight. Anything finer only scales
-the scores, so compare scores only at the same resolution.
+become one. If you have no duplicates, start with your lightest weight. Anything finer gives the
+same clusters and only scales the scores, so compare scores only at the same resolution.
 
 A forest can be asked many times, without its links. So try halving and doubling each setting, and
 trust an answer that holds steady. This demo has five clumps of 100 points among 60 strays. Least
@@ -137,7 +137,9 @@ threshold from the resolution upward, and call a cluster *large* if it has the l
 - Its members are the nodes that it has before its end. Each adds to its *score* the closeness at
   which it entered, minus that of the end.
 - Working upward, a candidate replaces those chosen inside it if its score is at least the sum of
-  theirs. Rounding may settle a near tie.
+  theirs, so it always wins an exact tie. A score that falls short by less than one part in 10^14
+  may count as tied too. One that's too small for a float is given as 0, which never affects the
+  choice.
 - The exception is that if exactly one candidate never ends, it's chosen only when there's no other
   candidate at all.
 
@@ -152,7 +154,8 @@ pointer jumping (core/merging.stet), and threads discard the links that have bec
 - **The history** is sorted on all threads, and replayed on one as it's sorted. In a local network,
   each thread has already replayed most of its range's merges (core/history.stet).
 - **Lasting clusters** take one pass up the history to score the candidates (core/candidates.stet),
-  and one down it to find their members (core/lasting.stet). Both run on one thread.
+  and one down it to find their members (core/lasting.stet). Both run on one thread. Choices are
+  made with extra digits, and without the resolution (core/merit.stet).
 - **A trim** takes one more pass up, to find the merge at which each cluster has enough members
   (core/trimming.stet), and the same pass down again.
 
@@ -188,7 +191,7 @@ Besides the input, allow up to about 50 bytes for each link, 30 for each node, e
 link, and 50 MB for each thread. A network of 100 million nodes and 700 million links took 18 s and
 18 GB.
 
-On 10 million nodes, `lasting_clusters` takes 0.9 to 1.4 s for `scattered`, and 0.6 s for a
+On 10 million nodes, `lasting_clusters` takes 0.9 to 1.4 s for `scattered`, and 0.8 s for a
 hierarchy that's five million candidates deep. Allow it up to about 100 bytes for each node, with its
 answer. `trimmed_clusters` takes up to about twice as long, in about as much memory. The slowest
 case that's been measured is a sparse `scattered` with a least size of 2, whose 2.4 million clusters
@@ -248,6 +251,10 @@ The rest is only tested:
   order. On up to 30, the total score is compared with that of every other choice. test/threads.sh
   compares them between thread counts, and test/deep.sh checks three known answers on 10 million
   nodes.
+- **Ties, and that a finer resolution gives the same clusters.** On up to 60 nodes, each choice and
+  score is judged by exact arithmetic, with weights and resolutions from the least float to the
+  greatest. Resolutions are compared on up to 10,000 nodes, and test/deep.sh checks exact ties on
+  up to 10 million.
 - **Which members a trim takes:** the last to enter, as many as the rules allow, and never those
   that the cluster started with. On up to 60 nodes, every trim is compared with a version that
   records each member's entry. Other orders of the links and thread counts are tried as above, and
