@@ -40,7 +40,15 @@ fn main() {
 | `found.trimmed_clusters(least_size, resolution, trim)` | The same, after each cluster gives up its last members, up to `trim` percent of them. |
 
 Links have no direction, and may repeat. Weights may be negative or infinite. Among equal weights,
-the link that's listed first wins. There can be up to 4,294,967,295 nodes, and as many links.
+the link that's listed first wins.
+
+**Leave out links that don't exist.** An infinite weight doesn't mean "no route". Such a link is
+chosen if nothing else connects its ends, and then it joins two trees into one and makes the total
+infinite. Only lasting clusters take it as absent.
+
+There can be up to 4,294,967,295 nodes, and as many links. But **unused node numbers cost memory
+too:** one link between nodes 0 and 99,999,999 takes 2.2 GB. If your ids are sparse, as a database's
+often are, renumber them from 0.
 
 `connect` uses every core, unless `STET_CORES` sets a number. Inside a server's request or
 background work, `tasks.workers` or `tasks.isolated`, Stet runs parallel loops on one thread, and
@@ -103,6 +111,13 @@ of your measurements or the step that they were rounded to. If it's too fine, a 
 can outscore the group that it's in. If it's too coarse, groups that are within it of each other
 become one. If you have no duplicates, start with your lightest weight. Anything finer gives the
 same clusters and only scales the scores, so compare scores only at the same resolution.
+
+**Data that's really one group can be split, with no warning.** If your network has only one part of
+the least size or more, that part is a cluster only when it has no two knots of that size. That's
+the exception under "How the clusters are chosen". So one clump of 900 points, with a least size of
+90, gave two clusters and 551 points of noise. An unconnected group elsewhere can change the answer,
+since it lifts the exception if it has the least size. A chain of four nodes with weights 1, 1.1 and
+1 gives two pairs by itself, and one cluster of four beside a separate pair.
 
 A forest can be asked many times, without its links. So try halving and doubling each setting, and
 trust an answer that holds steady. This demo has five clumps of 100 points among 60 strays. Least

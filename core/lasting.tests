@@ -66,6 +66,12 @@ test "a candidate wins a tie with those inside it, unless it's the only one that
     and alone.noise == [4, 5]
 }
 
+test "one group is split by itself, and kept whole beside an unconnected one" {
+  links = chain([1.0, 1.1, 1.0])
+  expect lasting_of(4, links).members() == [[0, 1], [2, 3]]
+  expect lasting_of(6, links + links_of([(4, 5, 1.0)])).members() == [[0, 1, 2, 3], [4, 5]]
+}
+
 // Runs the test once for each order of the links.
 fn in_each_order(take links: List<Link>) -> List<Link> {
   var ordered = links
@@ -94,6 +100,13 @@ test "a weight below the resolution counts as the resolution" {
 test "a link of infinite weight counts as absent" {
   made = lasting_of(4, links_of([(0, 1, 1.0), (1, 2, 4.0), (2, 3, F64.infinity())]))
   expect made.rows() == [([0, 1, 2], 1.0, endless, 2.25)] and made.noise == [3]
+}
+
+test "it counts as absent even though it's chosen, and joins two trees" {
+  found = forest.connect(4, chain([1.0, F64.infinity(), 1.0]))
+  expect found.links() == [0, 2, 1] and found.tree_count() == 1
+  expect found.total_weight() == F64.infinity()
+  expect found.lasting_clusters(4, 1.0).noise == [0, 1, 2, 3]
 }
 
 test "a network of no nodes has no cluster and no noise" {
