@@ -142,21 +142,24 @@ leave 30, 23, 5 and 2 strays in clusters, and make noise of 0, 9, 24 and 72 of t
   entered before them. So a cluster always keeps those that it started with, and if many weights
   are equal or below the resolution, it may lose few members or none.
 - A trim outside 0 to 50 fails with `BadTrim`, unless one of the three problems above applies.
+  That's a failure of its own, and not a fourth case of `LastingProblem`.
 
 ### How the clusters are chosen
 Weights are read as distances. One below the resolution counts as the resolution, and an infinite
 one as absent. A weight's *closeness* is the resolution divided by it. Think of cutting at every
-threshold from the resolution upward, and call a cluster *large* if it has the least size or more.
+threshold from the resolution upward, so that links of equal weight act together. Call a cluster
+*large* if it has the least size or more.
 - A *candidate* starts where a large cluster forms out of small ones, or where large ones join. It
-  ends where it joins another large one, or else at infinity.
+  stays the same candidate while it takes in only small ones. It ends where it joins another large
+  one, or else at infinity, whose closeness is 0.
 - Its members are the nodes that it has before its end. Each adds to its *score* the closeness at
   which it entered, minus that of the end.
 - Working upward, a candidate replaces those chosen inside it if its score is at least the sum of
   theirs, so it always wins an exact tie. A score that falls short by less than one part in 10^14
   may count as tied too. One that's too small for a float is given as 0, which never affects the
   choice.
-- The exception is that if exactly one candidate never ends, it's chosen only when there's no other
-  candidate at all.
+- There's an exception for a lone part. If exactly one candidate never ends, it's chosen only when
+  there's no other candidate at all.
 
 ## How it works
 In each round every group picks its cheapest outgoing link (core/picking.stet), groups merge by

@@ -1,4 +1,4 @@
-// A slow and obvious version of the lasting clusters, written from the rules in NOTES.md. It cuts
+// A slow and obvious version of the lasting clusters, written from the rules in README.md. It cuts
 // the input's links at every threshold, and calls nothing of the package's.
 
 import ./plain
