@@ -1,4 +1,5 @@
 import random
+import ./tests/chains { chain }
 import ./tests/plain
 import ./tests/samples { Shape, SmallLink, Weights, links_of, small_count }
 
@@ -47,8 +48,7 @@ test "the total doesn't lose small weights beside large ones" {
 
 test "the total is exact over many batches" {
   weights = List.filled_by(6000, at => [1e30, 0.25, -1e30][at % 3])
-  links = List.filled_by(6000, at => Link { from: u32(at), to: u32(at + 1), weight: weights[at] })
-  expect connect(6001, links).total_weight() == 500.0
+  expect connect(6001, chain(weights)).total_weight() == 500.0
 }
 
 // A path has all of its links chosen. Its weights are whole numbers, so an i128 adds them exactly.
@@ -60,12 +60,7 @@ test "the total is the exact sum, rounded once" (seed: u16, rest: i32, rest_bits
     weights.extend([large, -large, rng.between(1, 1000)])
   }
 
-  links = List.filled_by(weights.size, at => Link {
-    from: u32(at),
-    to: u32(at + 1),
-    weight: F64(weights[at]),
-  })
-
+  links = chain(weights.map(weight => F64(weight)))
   expect connect(links.size + 1, links).total_weight() == F64(weights.sum())
 }
 

@@ -6,6 +6,7 @@ import forest
 import ./answers { Answers }
 import ./networks { Shape }
 import ./plain
+import ./timing { logged }
 
 fn main() -> u8 {
   args = Env.args()
@@ -18,11 +19,11 @@ fn main() -> u8 {
   if args.size > 3 and not should_check { return usage() }
 
   links = networks.make(shape, node_count, link_count)
-  found = timed("connect", () => forest.connect(node_count, links))
+  found = logged("connect", () => forest.connect(node_count, links))
   threshold = found.merges.get(found.merges.size / 2)?.weight else 0.0
-  cut = timed("cut", () => found.cut(threshold))
-  lasting = timed("lasting", () => found.lasting_clusters(5, 1e-6))
-  trimmed = timed("trimmed", () => found.trimmed_clusters(5, 1e-6, 25))
+  cut = logged("cut", () => found.cut(threshold))
+  lasting = logged("lasting", () => found.lasting_clusters(5, 1e-6))
+  trimmed = logged("trimmed", () => found.trimmed_clusters(5, 1e-6, 25))
   Console.print("{found.merges.size} links weigh {found.total_weight()}")
   Console.print("{cut.count} clusters at {threshold}")
   Console.print("{lasting.count} lasting clusters, and {lasting.noise.size} nodes of noise")
@@ -31,7 +32,7 @@ fn main() -> u8 {
   Console.print("digest {given.digest().hex(16)}")
   if not should_check { return 0 }
 
-  mistakes = given.mistakes(node_count, links, timed("Kruskal", () => plain.chosen_links(links)))
+  mistakes = given.mistakes(node_count, links, logged("Kruskal", () => plain.chosen_links(links)))
   for mistake in mistakes { Log.line("wrong: {mistake}") }
   u8(not mistakes.is_empty())
 }
@@ -39,11 +40,4 @@ fn main() -> u8 {
 fn usage() -> u8 {
   Log.line("usage: bench SHAPE NODES LINKS [check], where the shapes are {Shape.all}")
   2
-}
-
-fn timed<T, E>(name: Str, work: fn() -> T fails E) -> T fails E {
-  start = Clock.monotonic()
-  answer = work()
-  Log.line("{name} took {(Clock.monotonic() - start).ms()} ms")
-  answer
 }

@@ -1,10 +1,10 @@
 import ./scanning { no_limit }
+import ../tests/chains { chain }
 
 const fine = Grain { block_bits: 2 }
 
-fn chain(size: Size) -> Edges {
-  links = List.filled_by(size, at => Link { from: u32(at), to: u32(at + 1), weight: 1.0 })
-  scanning.checked(size + 1, links, no_limit, fine)
+fn edges_in_a_row(count: Size) -> Edges {
+  scanning.checked(count + 1, chain(List.filled(count, 1.0)), no_limit, fine)
 }
 
 fn ends(edges: Edges) -> List<(u32, u32, u32)> {
@@ -12,7 +12,7 @@ fn ends(edges: Edges) -> List<(u32, u32, u32)> {
 }
 
 test "relabeling discards just the edges inside a group" {
-  var edges = chain(6)
+  var edges = edges_in_a_row(6)
   edges.relabel([1, 1, 0, 0, 0, 2, 1])
   expect ends(edges) == [(1, 1, 0), (4, 0, 2), (5, 2, 1)] and edges.count() == 3
 }
@@ -25,5 +25,5 @@ test "edges are divided where the high bits of their positions change" {
 }
 
 test "the lightest edges are the first by position when their weights are equal" {
-  expect ends(chain(10).lightest(2)) == [(0, 0, 1), (1, 1, 2), (2, 2, 3)]
+  expect ends(edges_in_a_row(10).lightest(2)) == [(0, 0, 1), (1, 1, 2), (2, 2, 3)]
 }

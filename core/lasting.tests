@@ -1,5 +1,6 @@
 import ./network { Link }
-import ../tests/samples { chain, links_of }
+import ../tests/chains { chain }
+import ../tests/samples { links_of }
 
 const endless = F64.infinity()
 const finest = F64.from_bits(1)

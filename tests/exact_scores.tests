@@ -1,6 +1,7 @@
 // Judges scores, and the choices that they decide, by arithmetic that never rounds.
 
 import big { Integer }
+import ./chains { chain }
 import ./plain_lasting
 import ./samples { Exponent, Shape, SmallLink, Survey, small_count }
 import ./ties { Inside }
@@ -116,7 +117,7 @@ test "choices follow the exact scores wherever two pairs join, at whole weights 
   for one in 1..join {
     for other in one..join {
       weights = [one, join, other, end, 1].map(weight => F64(weight))
-      expect_right_choices(6, samples.chain(weights), 2, 0.01)
+      expect_right_choices(6, chain(weights), 2, 0.01)
     }
   }
 }
@@ -125,7 +126,7 @@ test "a tie of long sums goes to the outer candidate, and a slight shortfall doe
   (inside, count, seed) = (each(Inside.all), each(3, 300, 30_000), each(0..4))
   inner_count = if inside is :growing { 2 } else { count }
   for (shortfall, expected) in [(0.0, 2), (2e-14, inner_count + 1)] {
-    links = ties.chain(inside, count, seed, shortfall)
+    links = ties.links(inside, count, seed, shortfall)
     expect forest.connect(links.size + 1, links).lasting_clusters(2, 0.001).count == expected
   }
 }

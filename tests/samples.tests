@@ -66,11 +66,6 @@ pub fn links_of(rows: [(u32, u32, F64)]) -> List<Link> {
   rows.map(((from, to, weight)) => Link { from, to, weight })
 }
 
-// Link `at` joins nodes `at` and `at + 1`.
-pub fn chain(weights: [F64]) -> List<Link> {
-  List.filled_by(weights.size, at => Link { from: u32(at), to: u32(at + 1), weight: weights[at] })
-}
-
 // Scores that are made of these aren't rounded, so long as the resolution is a power of two as
 // well.
 const round_distances = [-0.0, 0.0, 0.25, 0.5, 1.0, 2.0, 4.0, 8.0, 16.0, 32.0, 64.0, F64.infinity()]

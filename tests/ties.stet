@@ -2,6 +2,7 @@
 // different fractions, so their rounding errors would grow with the chain.
 
 import random
+import ./chains { chain }
 import ../forest { Link }
 
 // What's inside the candidate, which starts at 4.
@@ -15,7 +16,7 @@ pub type Inside =
 
 // The candidate has every node but the last two. It ties if `shortfall` is 0, and otherwise its
 // score falls short by over half of that share.
-pub fn chain(inside: Inside, count: Size, seed: Int, shortfall: F64) -> List<Link> {
+pub fn links(inside: Inside, count: Size, seed: Int, shortfall: F64) -> List<Link> {
   var rng = random.new(seed)
   var entries = List.filled_by(count, _ => 1.0 + rng.float()).sorted()
   entries[0] = entries[1]
@@ -32,5 +33,5 @@ pub fn chain(inside: Inside, count: Size, seed: Int, shortfall: F64) -> List<Lin
   (copies, end) = if inside is :deep { (4, 12.0) } else { (8, 10.0) }
   for entry in entries { weights.grow_by(copies, 4.0 * entry) }
   weights.extend([end * (1.0 - shortfall), 1.0])
-  List.filled_by(weights.size, at => Link { from: u32(at), to: u32(at + 1), weight: weights[at] })
+  chain(weights)
 }

@@ -3,6 +3,7 @@
 
 import forest { Link }
 import ./networks { Network }
+import ../timing { timed }
 
 // How much of the history each cut takes in, from fine to coarse.
 const cut_shares = [0.25, 0.5, 0.75, 0.9, 0.99]
@@ -48,13 +49,6 @@ fn run(network: Network, links: [Link]) -> Duration {
   Log.line("{network}: connect {connecting.ms()} ms, links and total {reading.ms()} ms")
   Log.line("  five cuts {cutting.ms()} ms, members {listing.ms()} ms")
   connecting + reading + cutting + listing
-}
-
-fn timed<T, E>(edit spent: Duration, work: fn() -> T fails E) -> T fails E {
-  start = Clock.monotonic()
-  answer = work()
-  spent += Clock.monotonic() - start
-  answer
 }
 
 fn digest(numbers: [u32]) -> u64 {

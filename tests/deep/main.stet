@@ -1,26 +1,28 @@
 // Finds the lasting clusters of ten million nodes in a chain, whose hierarchy is as deep or as wide
 // as one can be. The times go to standard error.
 
-import forest { Forest, LastingCluster, LastingClusters, Link }
+import forest { Forest, LastingCluster, LastingClusters }
+import ../chains { chain }
 import ../ties { Inside }
+import ../../bench/timing { logged }
 
 const node_count = 10_000_000
 
 fn main() -> u8 {
   // The pairs join one at a time.
-  deep = chain(at => if at % 2 == 0 { 1.0 } else { F64(at + 3) })
+  deep = forest_of(at => if at % 2 == 0 { 1.0 } else { F64(at + 3) })
 
   // The pairs all join at once.
-  wide = chain(at => if at % 2 == 0 { 1.0 } else { 4.0 })
+  wide = forest_of(at => if at % 2 == 0 { 1.0 } else { 4.0 })
 
   // One candidate takes in the nodes one at a time.
-  growing = chain(at => F64(at + 1))
+  growing = forest_of(at => F64(at + 1))
   results = [
-    are_pairs(timed("deep", () => deep.lasting_clusters(2, 1.0)), deep_end),
-    are_pairs(timed("deep, trimmed", () => deep.trimmed_clusters(2, 1.0, 50)), deep_end),
-    are_pairs(timed("wide", () => wide.lasting_clusters(2, 1.0)), _ => 4.0),
-    is_harmonic(timed("growing", () => growing.lasting_clusters(2, 1.0)), node_count),
-    is_harmonic(timed("growing, trimmed", () => growing.trimmed_clusters(2, 1.0, 10)), 9_000_000),
+    are_pairs(logged("deep", () => deep.lasting_clusters(2, 1.0)), deep_end),
+    are_pairs(logged("deep, trimmed", () => deep.trimmed_clusters(2, 1.0, 50)), deep_end),
+    are_pairs(logged("wide", () => wide.lasting_clusters(2, 1.0)), _ => 4.0),
+    is_harmonic(logged("growing", () => growing.lasting_clusters(2, 1.0)), node_count),
+    is_harmonic(logged("growing, trimmed", () => growing.trimmed_clusters(2, 1.0, 10)), 9_000_000),
     Inside.all.all(inside => outer_wins_tie(inside)),
   ]
 
@@ -28,27 +30,16 @@ fn main() -> u8 {
   u8(results.has(false))
 }
 
-// Link `at` joins nodes `at` and `at + 1`.
-fn chain(weight_of: fn(Size) -> F64) -> Forest {
-  forest.connect(node_count, List.filled_by(node_count - 1, at => Link {
-    from: u32(at),
-    to: u32(at + 1),
-    weight: weight_of(at),
-  }))
-}
-
-fn timed<E>(name: Str, find: fn() -> LastingClusters fails E) -> LastingClusters fails E {
-  start = Clock.monotonic()
-  made = find()
-  Log.line("{name} took {(Clock.monotonic() - start).ms()} ms")
-  made
+// Connects a chain of all the nodes, whose weights go by their positions.
+fn forest_of(weight_at: fn(Size) -> F64) -> Forest {
+  forest.connect(node_count, chain(List.filled_by(node_count - 1, at => weight_at(at))))
 }
 
 // Each of these chains has six or ten million nodes.
 fn outer_wins_tie(inside: Inside) -> Bool {
-  links = ties.chain(inside, node_count / 10, 1, 0.0)
+  links = ties.links(inside, node_count / 10, 1, 0.0)
   found = forest.connect(links.size + 1, links)
-  timed("{inside}, tied", () => found.lasting_clusters(2, 1.0)).count == 2
+  logged("{inside}, tied", () => found.lasting_clusters(2, 1.0)).count == 2
 }
 
 fn deep_end(pair: Size) -> F64 { F64(2 * max(pair, 1) + 2) }
