@@ -1,14 +1,11 @@
 import ./scanning { no_limit }
 import ../tests/chains { chain }
+import ../tests/readings { ends }
 
 const fine = Grain { block_bits: 2 }
 
 fn edges_in_a_row(count: Size) -> Edges {
   scanning.checked(count + 1, chain(List.filled(count, 1.0)), no_limit, fine)
-}
-
-fn ends(edges: Edges) -> List<(u32, u32, u32)> {
-  edges.blocks.flat_map(block => block.edges).map(edge => (edge.position, edge.from, edge.to))
 }
 
 test "relabeling discards just the edges inside a group" {

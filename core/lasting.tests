@@ -1,8 +1,8 @@
 import ./network { Link }
 import ../tests/chains { chain }
+import ../tests/readings { endless, member_lists, outlines, rows }
 import ../tests/samples { links_of }
 
-const endless = F64.infinity()
 const finest = F64.from_bits(1)
 
 fn lasting_of(
@@ -13,13 +13,6 @@ fn lasting_of(
 ) -> LastingClusters {
   forest.connect(node_count, links).lasting_clusters(least_size, resolution)
 }
-
-// Each cluster's members, start, end and score.
-fn LastingClusters.rows(self) -> List<(List<u32>, F64, F64, F64)> {
-  @clusters.map(one => (one.members, one.start, one.end, one.score))
-}
-
-fn LastingClusters.members(self) -> List<List<u32>> { @clusters.map(one => one.members) }
 
 // The scores are these, apart from rounding.
 fn LastingClusters.has_scores(self, exact: [F64]) -> Bool {
@@ -40,37 +33,36 @@ test "the least size decides what can be a cluster" {
     (5, 6, 16.0),
   ]))
   two = found.lasting_clusters(3, 1.0)
-  expect two.rows() == [([0, 1, 2], 1.0, 8.0, 2.625), ([3, 4, 5], 2.0, 8.0, 1.125)]
+  expect rows(two) == [([0, 1, 2], 1.0, 8.0, 2.625), ([3, 4, 5], 2.0, 8.0, 1.125)]
   expect two.count == 2 and two.noise == [6] and two.labels == [0, 0, 0, 1, 1, 1, none]
 
   one = found.lasting_clusters(4, 1.0)
-  expect one.rows() == [([0, 1, 2, 3, 4, 5, 6], 8.0, endless, 0.8125)] and one.noise == []
+  expect rows(one) == [([0, 1, 2, 3, 4, 5, 6], 8.0, endless, 0.8125)] and one.noise == []
 
   zero = found.lasting_clusters(each(8, Int.max_value()), 1.0)
-  expect zero.count == 0 and zero.rows() == [] and zero.noise == [0, 1, 2, 3, 4, 5, 6]
+  expect zero.count == 0 and rows(zero) == [] and zero.noise == [0, 1, 2, 3, 4, 5, 6]
 }
 
 test "the clusters needn't come from one cut, and are in order of their lowest nodes" {
   made = lasting_of(6, links_of([(2, 3, 1.0), (4, 5, 1.0), (3, 4, 4.0), (0, 1, 8.0), (1, 2, 16.0)]))
-  expect made.rows()
+  expect rows(made)
     == [([0, 1], 8.0, 16.0, 0.125), ([2, 3], 1.0, 4.0, 1.5), ([4, 5], 1.0, 4.0, 1.5)]
   expect made.noise == []
 }
 
 test "a candidate wins a tie with those inside it, unless it's the only one that never ends" {
   links = links_of([(0, 1, 2.0), (2, 3, 2.0), (1, 2, 4.0), (4, 5, 1.0)])
-  expect lasting_of(6, links).rows()
+  expect rows(lasting_of(6, links))
     == [([0, 1, 2, 3], 4.0, endless, 1.0), ([4, 5], 1.0, endless, 2.0)]
 
   alone = lasting_of(6, links[..3])
-  expect alone.rows() == [([0, 1], 2.0, 4.0, 0.5), ([2, 3], 2.0, 4.0, 0.5)]
-    and alone.noise == [4, 5]
+  expect rows(alone) == [([0, 1], 2.0, 4.0, 0.5), ([2, 3], 2.0, 4.0, 0.5)] and alone.noise == [4, 5]
 }
 
 test "one group is split by itself, and kept whole beside an unconnected one" {
   links = chain([1.0, 1.1, 1.0])
-  expect lasting_of(4, links).members() == [[0, 1], [2, 3]]
-  expect lasting_of(6, links + links_of([(4, 5, 1.0)])).members() == [[0, 1, 2, 3], [4, 5]]
+  expect member_lists(lasting_of(4, links)) == [[0, 1], [2, 3]]
+  expect member_lists(lasting_of(6, links + links_of([(4, 5, 1.0)]))) == [[0, 1, 2, 3], [4, 5]]
 }
 
 // Runs the test once for each order of the links.
@@ -83,24 +75,24 @@ fn in_each_order(take links: List<Link>) -> List<Link> {
 test "a node that's reached only as two clusters join is noise" {
   made =
     lasting_of(5, in_each_order(links_of([(0, 1, 1.0), (3, 4, 1.0), (1, 2, 4.0), (2, 3, 4.0)])))
-  expect made.rows() == [([0, 1], 1.0, 4.0, 1.5), ([3, 4], 1.0, 4.0, 1.5)] and made.noise == [2]
+  expect rows(made) == [([0, 1], 1.0, 4.0, 1.5), ([3, 4], 1.0, 4.0, 1.5)] and made.noise == [2]
 }
 
 test "links of equal weight act together" {
   made = lasting_of(4, in_each_order(links_of([(0, 1, 2.0), (2, 3, 2.0), (1, 2, 2.0)])))
-  expect made.rows() == [([0, 1, 2, 3], 2.0, endless, 2.0)]
+  expect rows(made) == [([0, 1, 2, 3], 2.0, endless, 2.0)]
 }
 
 test "a weight below the resolution counts as the resolution" {
   links = links_of([(0, 1, 0.0), (2, 3, -0.0), (1, 2, 1.0), (4, 5, 2.0), (3, 4, 8.0)])
-  expect lasting_of(6, links).rows() == [([0, 1, 2, 3], 1.0, 8.0, 3.5), ([4, 5], 2.0, 8.0, 0.75)]
-  expect lasting_of(6, links, resolution: 0.25).rows()
+  expect rows(lasting_of(6, links)) == [([0, 1, 2, 3], 1.0, 8.0, 3.5), ([4, 5], 2.0, 8.0, 0.75)]
+  expect rows(lasting_of(6, links, resolution: 0.25))
     == [([0, 1], 0.25, 1.0, 1.5), ([2, 3], 0.25, 1.0, 1.5), ([4, 5], 2.0, 8.0, 0.1875)]
 }
 
 test "a link of infinite weight counts as absent" {
   made = lasting_of(4, links_of([(0, 1, 1.0), (1, 2, 4.0), (2, 3, F64.infinity())]))
-  expect made.rows() == [([0, 1, 2], 1.0, endless, 2.25)] and made.noise == [3]
+  expect rows(made) == [([0, 1, 2], 1.0, endless, 2.25)] and made.noise == [3]
 }
 
 test "it counts as absent even though it's chosen, and joins two trees" {
@@ -112,7 +104,7 @@ test "it counts as absent even though it's chosen, and joins two trees" {
 
 test "a network of no nodes has no cluster and no noise" {
   made = lasting_of(0, [])
-  expect made.count == 0 and made.rows() == [] and made.noise == [] and made.labels == []
+  expect made.count == 0 and rows(made) == [] and made.noise == [] and made.labels == []
 }
 
 test "a refusal is for the least size, then the resolution, then the lightest link" {
@@ -143,19 +135,19 @@ test "a refusal says what's wrong" {
 test "a resolution so fine that the scores underflow gives the same clusters" {
   links = links_of([(0, 1, 1e20), (2, 3, 1e20), (1, 2, 8e20), (4, 5, 1e20)])
   made = lasting_of(6, links, resolution: each(1.0, 1e-300, F64.from_bits(1)))
-  expect made.clusters.map(one => one.members) == [[0, 1], [2, 3], [4, 5]]
+  expect member_lists(made) == [[0, 1], [2, 3], [4, 5]]
 }
 
 test "the greatest and the least resolutions give exact scores" {
   resolution = each(F64.max_value(), 1.0 - F64.epsilon(), F64.from_bits(1))
   made = lasting_of(3, links_of([(0, 1, 0.0), (1, 2, resolution)]), resolution: resolution)
-  expect made.rows() == [([0, 1, 2], resolution, endless, 3.0)]
+  expect rows(made) == [([0, 1, 2], resolution, endless, 3.0)]
 }
 
 test "huge weights give the same clusters under a tiny resolution" {
   resolution = each(finest, 1e-300, 1.0, 1e300)
   made = lasting_of(6, chain([1e300, 2e300, 1e300, 2.1e300, 1e300]), resolution: resolution)
-  expect made.members() == [[0, 1], [2, 3], [4, 5]]
+  expect member_lists(made) == [[0, 1], [2, 3], [4, 5]]
 
   // This is 0 at the first two resolutions.
   closeness = resolution / 1e300
@@ -166,20 +158,15 @@ test "light links elsewhere don't change the choice among huge ones" {
   (light, score) = each((1.0, 2.0 * finest), (0.0, 2.0))
   links = links_of([(0, 1, 1e300), (2, 3, 1e300), (1, 2, 1e305), (4, 5, light)])
   made = lasting_of(6, links, resolution: finest)
-  expect made.members() == [[0, 1], [2, 3], [4, 5]]
+  expect member_lists(made) == [[0, 1], [2, 3], [4, 5]]
   expect made.has_scores([0.0, 0.0, score])
-}
-
-// Each cluster's members, start and end.
-fn LastingClusters.outlines(self) -> List<(List<u32>, F64, F64)> {
-  @clusters.map(one => (one.members, one.start, one.end))
 }
 
 test "a candidate wins an exact tie of scores that have to be rounded" {
   resolution = each(1.0, 0.1, 0.01, 0.001)
   found = forest.connect(6, chain([5.0, 8.0, 5.0, 20.0, 1.0]))
   made = found.lasting_clusters(2, resolution)
-  expect made.outlines() == [([0, 1, 2, 3], 8.0, 20.0), ([4, 5], 1.0, 20.0)]
+  expect outlines(made) == [([0, 1, 2, 3], 8.0, 20.0), ([4, 5], 1.0, 20.0)]
   expect made.has_scores([0.3 * resolution, 1.9 * resolution])
   expect found.trimmed_clusters(2, resolution, 50) == made
 }
@@ -187,21 +174,21 @@ test "a candidate wins an exact tie of scores that have to be rounded" {
 test "it wins such a tie when the resolution is the lightest weight" {
   resolution = each(3.0, 1.0, 0.1, 0.01, 0.001)
   made = lasting_of(6, chain([3.0, 4.0, 3.0, 6.0, 3.0]), resolution: resolution)
-  expect made.outlines() == [([0, 1, 2, 3], 4.0, 6.0), ([4, 5], 3.0, 6.0)]
+  expect outlines(made) == [([0, 1, 2, 3], 4.0, 6.0), ([4, 5], 3.0, 6.0)]
   expect made.has_scores([resolution / 3.0, resolution / 3.0])
 }
 
 test "it wins such a tie when a weight elsewhere is below the resolution" {
   resolution = each(1.0, 0.001, finest)
   made = lasting_of(6, chain([5.0, 8.0, 5.0, 20.0, 0.0]), resolution: resolution)
-  expect made.outlines() == [([0, 1, 2, 3], 8.0, 20.0), ([4, 5], resolution, 20.0)]
+  expect outlines(made) == [([0, 1, 2, 3], 8.0, 20.0), ([4, 5], resolution, 20.0)]
   expect made.has_scores([0.3 * resolution, 2.0 - resolution / 10.0])
 }
 
 test "scores that are only close aren't tied" {
   resolution = each(1.0, 0.01)
-  expect lasting_of(6, chain([3.0, 4.00001, 3.0, 6.0, 3.0]), resolution: resolution).members()
+  expect member_lists(lasting_of(6, chain([3.0, 4.00001, 3.0, 6.0, 3.0]), resolution: resolution))
     == [[0, 1], [2, 3], [4, 5]]
-  expect lasting_of(6, chain([3.0, 3.99999, 3.0, 6.0, 3.0]), resolution: resolution).members()
+  expect member_lists(lasting_of(6, chain([3.0, 3.99999, 3.0, 6.0, 3.0]), resolution: resolution))
     == [[0, 1, 2, 3], [4, 5]]
 }

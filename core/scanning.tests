@@ -1,11 +1,8 @@
 import ../tests/chains { chain }
+import ../tests/readings { ends }
 import ../tests/samples { links_of }
 
 const fine = Grain { block_bits: 2 }
-
-fn ends(found: Edges) -> List<(u32, u32, u32)> {
-  found.blocks.flat_map(block => block.edges).map(edge => (edge.position, edge.from, edge.to))
-}
 
 test "a link from a node to itself is left out, and the others keep their positions" {
   var links = chain(List.filled(6, 1.0))

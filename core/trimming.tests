@@ -1,16 +1,10 @@
 import ./network { Link }
 import ../tests/chains { chain }
+import ../tests/readings { endless, member_lists, rows }
 import ../tests/samples { links_of }
-
-const endless = F64.infinity()
 
 fn trimmed_of(node_count: Size, links: [Link], trim: Int, least_size: Int = 2) -> LastingClusters {
   forest.connect(node_count, links).trimmed_clusters(least_size, 1.0, trim)
-}
-
-// Each cluster's members, start, end and score.
-fn rows(made: LastingClusters) -> List<(List<u32>, F64, F64, F64)> {
-  made.clusters.map(one => (one.members, one.start, one.end, one.score))
 }
 
 const doubling = [1.0, 1.0, 1.0, 2.0, 4.0, 8.0, 16.0]
@@ -96,7 +90,7 @@ test "a cluster keeps the members that it started with, so it stays large" {
 test "the members of clusters that joined all enter where they joined" {
   // The pair that's apart keeps the exception from applying.
   made = trimmed_of(8, chain([3.0, 3.5, 4.0, 3.0, 8.0, endless, 1.0]), 50)
-  expect made.clusters.map(one => one.members) == [[0, 1, 2, 3, 4], [6, 7]]
+  expect member_lists(made) == [[0, 1, 2, 3, 4], [6, 7]]
 }
 
 test "members that are within the resolution all enter at the resolution" {

@@ -3,6 +3,7 @@
 import big { Integer }
 import ./chains { chain }
 import ./plain_lasting
+import ./readings { member_lists }
 import ./samples { Exponent, Shape, SmallLink, Survey, small_count }
 import ./ties { Inside }
 import ../core/candidates
@@ -79,7 +80,7 @@ fn expect_right_choices(node_count: Size, links: [Link], least_size: Int, resolu
     }
   }
 
-  expect found.lasting_clusters(least_size, resolution).clusters.map(one => one.members)
+  expect member_lists(found.lasting_clusters(least_size, resolution))
     == chosen.map(at => all[at].members()).sorted()
 }
 

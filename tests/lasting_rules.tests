@@ -3,29 +3,29 @@
 import math
 import random
 import ./plain_lasting
+import ./readings { outlines, rows }
 import ./samples { Exponent, Shape, SmallLink, Survey, small_count }
 import ../forest { LastingClusters, Link }
 
-fn lasting_of(survey: Survey, links: [Link]) -> LastingClusters {
-  forest.connect(survey.node_count, links).lasting_clusters(survey.least_size, survey.resolution())
+fn Survey.lasting_clusters(self, links: [Link]) -> LastingClusters {
+  forest.connect(@node_count, links).lasting_clusters(@least_size, @resolution())
 }
 
-fn trimmed_of(survey: Survey, links: [Link], trim: Int) -> LastingClusters {
-  forest.connect(survey.node_count, links)
-    .trimmed_clusters(survey.least_size, survey.resolution(), trim)
+fn Survey.trimmed_clusters(self, links: [Link], trim: Int) -> LastingClusters {
+  forest.connect(@node_count, links).trimmed_clusters(@least_size, @resolution(), trim)
 }
 
-fn plain_candidates(survey: Survey, links: [Link]) -> List<plain_lasting.Candidate> {
-  plain_lasting.candidates(survey.node_count, links, survey.least_size, survey.resolution())
+fn Survey.plain_candidates(self, links: [Link]) -> List<plain_lasting.Candidate> {
+  plain_lasting.candidates(@node_count, links, @least_size, @resolution())
 }
 
 fn expect_plain_answer(survey: Survey) {
   links = survey.round_links()
-  chosen = plain_lasting.choose(plain_candidates(survey, links))
-  expect_answer(lasting_of(survey, links), survey.node_count, chosen)
+  chosen = plain_lasting.choose(survey.plain_candidates(links))
+  expect_answer(survey.lasting_clusters(links), survey.node_count, chosen)
   for trim in 0..=50 {
     expect_answer(
-      trimmed_of(survey, links, trim),
+      survey.trimmed_clusters(links, trim),
       survey.node_count,
       plain_lasting.trimmed(chosen, trim),
     )
@@ -33,8 +33,7 @@ fn expect_plain_answer(survey: Survey) {
 }
 
 fn expect_answer(made: LastingClusters, node_count: Size, chosen: [plain_lasting.Candidate]) {
-  expect made.clusters.map(one => (one.members, one.start, one.end, one.score))
-    == chosen.map(one => (one.members(), one.start, one.end, one.score))
+  expect rows(made) == chosen.map(one => (one.members(), one.start, one.end, one.score))
 
   nodes = List.filled_by(node_count, node => u32(node))
   labels = nodes.map(node => chosen.find_where(one => one.entries.has(node)).map(at => u32(at)))
@@ -59,9 +58,9 @@ type FewNodes = Int where 1 <= it <= 30
 test "no other choice has a greater total score" (shape: Shape, node_count: FewNodes, seed: u16) {
   survey = Survey { shape, node_count, least_size: each(2, 3), seed }
   links = survey.rough_links()
-  all = plain_candidates(survey, links)
+  all = survey.plain_candidates(links)
   best = plain_lasting.best_total(plain_lasting.eligible(all))
-  total = math.sum_of(lasting_of(survey, links).clusters, one => one.score)
+  total = math.sum_of(survey.lasting_clusters(links).clusters, one => one.score)
   expect (total - best).abs() <= 1e-12 * best
 }
 
@@ -109,7 +108,7 @@ fn reordered(links: [Link], edit rng: random.Rng) -> List<Link> {
 test "the order of the links changes nothing" (survey: Survey) {
   var rng = random.new(survey.seed)
   links = survey.rough_links()
-  expect lasting_of(survey, reordered(links, edit rng)) == lasting_of(survey, links)
+  expect survey.lasting_clusters(reordered(links, edit rng)) == survey.lasting_clusters(links)
 }
 
 // Twelve pairs join at once, at weights from where the whole ties with them to where it just loses.
@@ -138,7 +137,8 @@ type Trim = Int where 0 <= it <= 50
 test "the order of the links changes nothing under a trim" (survey: Survey, trim: Trim) {
   var rng = random.new(survey.seed)
   links = survey.rough_links()
-  expect trimmed_of(survey, reordered(links, edit rng), trim) == trimmed_of(survey, links, trim)
+  expect survey.trimmed_clusters(reordered(links, edit rng), trim)
+    == survey.trimmed_clusters(links, trim)
 }
 
 fn expect_harmless_trim(
@@ -188,11 +188,6 @@ test "a trim does so for extreme weights and resolutions too" (drawn: List<Small
       expect_harmless_trim(small_count, links, 2, resolution, trim)
     }
   }
-}
-
-// Each cluster's members, start and end.
-fn outlines(made: LastingClusters) -> List<(List<u32>, F64, F64)> {
-  made.clusters.map(one => (one.members, one.start, one.end))
 }
 
 fn expect_same_at_finer_resolutions(node_count: Size, links: [Link], least_size: Int, trim: Trim) {
