@@ -1,5 +1,6 @@
 import random
 import ./tests/chains { chain }
+import ./tests/comparing { expect_plain_cut }
 import ./tests/plain
 import ./tests/samples { Shape, SmallLink, Weights, links_of, small_count }
 
@@ -120,11 +121,8 @@ test "a threshold has to be a number" {
 
 // The model is given all of the input's links, and not just the chosen ones.
 fn expect_exact_cut(found: Forest, links: [Link], threshold: F64) {
-  lowest = plain.lowest_joined(found.node_count, links.filter(link => link.weight <= threshold))
-  names = Set.of(lowest).keys()
-  cut = found.cut(threshold)
-  expect cut.count == names.size
-  expect cut.labels.map(label => names[label]) == lowest
+  light = links.filter(link => link.weight <= threshold)
+  expect_plain_cut(found.cut(threshold), found.node_count, light)
 }
 
 test "a cut groups exactly the nodes that light enough links join" (drawn: List<SmallLink>) {
@@ -145,9 +143,8 @@ test "a cut into a count of clusters uses the cheapest links" (drawn: List<Small
   chosen = plain.chosen_links(small_count, links).map(at => links[at])
   for used in 0..=chosen.size {
     cut = found.cut_into(small_count - used) else panic("the history has this many clusters")
-    lowest = plain.lowest_joined(small_count, chosen[..used])
-    names = Set.of(lowest).keys()
-    expect cut.count == small_count - used and cut.labels.map(label => names[label]) == lowest
+    expect cut.count == small_count - used
+    expect_plain_cut(cut, small_count, chosen[..used])
   }
 
   for count in [Int.min_value(), small_count - chosen.size - 1, small_count + 1, Int.max_value()] {

@@ -1,3 +1,4 @@
+import ../tests/comparing { expect_plain_links }
 import ../tests/plain
 import ../tests/samples { Shape, SmallLink, Weights, small_count }
 
@@ -15,13 +16,13 @@ test "small networks get Kruskal's links, however the work is divided" (
 ) {
   links = samples.small(drawn)
   chosen = chosen_links(small_count, links, Grain { block_bits, table_bits })
-  expect chosen.sorted() == plain.chosen_links(small_count, links).sorted()
+  expect_plain_links(chosen, small_count, links)
 }
 
 test "networks of every shape and density get Kruskal's links" {
   links = samples.shaped(each(Shape.all), each(Weights.all), 150, each(100, 400, 3000), 1)
   chosen = chosen_links(150, links, Grain { block_bits: 6, table_bits: 3 })
-  expect chosen.sorted() == plain.chosen_links(150, links).sorted()
+  expect_plain_links(chosen, 150, links)
 }
 
 // Each clump takes in all of the light links, so the heavy ones are left for later stages.
@@ -36,7 +37,7 @@ test "every pair of some points in clumps gets Kruskal's links" {
   }
 
   chosen = chosen_links(90, links, Grain { block_bits: 7 })
-  expect chosen.sorted() == plain.chosen_links(90, links).sorted()
+  expect_plain_links(chosen, 90, links)
 }
 
 type TinyNode = u32 where it < 5
@@ -63,7 +64,7 @@ test "light links that all repeat each other don't hide the heavy ones" {
   repeats = List.filled_by(20_000, at => Link { from: 0, to: 1, weight: -F64(at) })
   links = repeats + samples.shaped(:scattered, :rising, 40, 100, 1)
   chosen = chosen_links(40, links, Grain { block_bits: 9 })
-  expect chosen.sorted() == plain.chosen_links(40, links).sorted()
+  expect_plain_links(chosen, 40, links)
 }
 
 test "links from nodes to themselves may be all of the light ones" {

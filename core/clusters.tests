@@ -1,5 +1,6 @@
 import ./boruvka { Chosen }
 import ./network { Link }
+import ../tests/comparing { expect_plain_cut }
 import ../tests/plain
 import ../tests/samples { Shape, Weights }
 
@@ -21,10 +22,8 @@ fn expect_exact_cuts(node_count: Size, links: [Link]) {
   chosen = plain.chosen_links(node_count, links)
   merges = history.merges_of(node_count, links, Chosen { others: [chosen] }, grain)
   for used in [0, 1, chosen.size / 2, chosen.size - 1, chosen.size] {
-    lowest = plain.lowest_joined(node_count, chosen[..used].map(at => links[at]))
-    names = Set.of(lowest).keys()
     cut = after(node_count, merges[..used], grain)
-    expect cut.count == names.size and cut.labels.map(label => names[label]) == lowest
+    expect_plain_cut(cut, node_count, chosen[..used].map(at => links[at]))
   }
 }
 

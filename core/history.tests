@@ -1,3 +1,4 @@
+import ../tests/comparing { expect_plain_history }
 import ../tests/plain
 import ../tests/samples { Shape, Weights }
 
@@ -5,8 +6,7 @@ test "the history is the plain one, in one part or in many waves" {
   links = samples.shaped(each(Shape.all), each(Weights.all), 200, 400, 6)
   chosen = plain.chosen_links(200, links).reversed().chunks(7).map(batch => copy batch)
   merges = merges_of(200, links, Chosen { others: chosen }, Grain { block_bits: each(2, 5, 12) })
-  expect merges.map(merge => (merge.link, merge.kept, merge.absorbed, merge.size))
-    == plain.history(200, links)
+  expect_plain_history(merges, 200, links)
 }
 
 test "the history is the plain one when tiles replay what they can" {
@@ -15,6 +15,5 @@ test "the history is the plain one when tiles replay what they can" {
   chosen = boruvka.choose_links(300, links, grain)
   expect not chosen.in_tiles.is_empty()
   merges = merges_of(300, links, chosen, grain)
-  expect merges.map(merge => (merge.link, merge.kept, merge.absorbed, merge.size))
-    == plain.history(300, links)
+  expect_plain_history(merges, 300, links)
 }

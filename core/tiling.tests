@@ -1,5 +1,5 @@
 import ./boruvka
-import ../tests/plain
+import ../tests/comparing { expect_plain_links }
 import ../tests/samples { SmallLink, Weights }
 
 const fine = Grain { block_bits: 6, table_bits: 3, tile_bits: 6 }
@@ -7,8 +7,7 @@ const fine = Grain { block_bits: 6, table_bits: 3, tile_bits: 6 }
 fn expect_tiles_choose_rightly(node_count: Size, links: [Link], grain: Grain) {
   expect Tiling.of(node_count, links, grain) is not none
   chosen = boruvka.choose_links(node_count, links, grain)
-  expect (chosen.in_tiles + chosen.others).flatten().sorted()
-    == plain.chosen_links(node_count, links).sorted()
+  expect_plain_links((chosen.in_tiles + chosen.others).flatten(), node_count, links)
 }
 
 test "a local network gets Kruskal's links" {

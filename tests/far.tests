@@ -1,7 +1,7 @@
 // Stretches small networks over more than 2^17 positions, where the high bits of a position matter.
 // The plain versions still only have to solve the small one.
 
-import ./plain
+import ./comparing { expect_plain_history }
 import ./samples { Shape, Weights }
 import ../core/edges { Grain }
 import ../core/history
@@ -25,12 +25,10 @@ fn stretched(links: [Link], stride: u32, filler: Filler) -> List<Link> {
   })
 }
 
-fn expect_plain_history(links: [Link], stride: u32, filler: Filler, grain: Grain) {
+fn expect_same_history_far_apart(links: [Link], stride: u32, filler: Filler, grain: Grain) {
   (count, far) = (node_count * stride, stretched(links, stride, filler))
   merges = history.of_network(count, far, grain)
-  expect merges.map(merge => (merge.link, merge.kept, merge.absorbed, merge.size))
-    == plain.history(node_count, links)
-      .map(((link, kept, absorbed, size)) => (link * gap, kept * stride, absorbed * stride, size))
+  expect_plain_history(merges, node_count, links, stride, gap)
 }
 
 // With tables this small, even a few groups pick from offers, which leave out those high bits.
@@ -46,7 +44,7 @@ test "any shape of network gets the plain history, with its links far apart" (
 ) {
   set_time_limit(120s)
   links = samples.shaped(shape, weights, node_count, link_count, seed)
-  expect_plain_history(links, 1, filler, Grain { block_bits: bits.0, table_bits: bits.1 })
+  expect_same_history_far_apart(links, 1, filler, Grain { block_bits: bits.0, table_bits: bits.1 })
 }
 
 test "a local network gets the plain history, with its links far apart" {
@@ -55,5 +53,5 @@ test "a local network gets the plain history, with its links far apart" {
   (stride, filler) = (u32(300), each(Filler.all))
   grain = Grain { table_bits: 1, tile_bits: 13 }
   expect Tiling.of(node_count * stride, stretched(links, stride, filler), grain) is not none
-  expect_plain_history(links, stride, filler, grain)
+  expect_same_history_far_apart(links, stride, filler, grain)
 }

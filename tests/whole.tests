@@ -1,7 +1,7 @@
 // Compares the whole way from links to clusters with the plain versions, on generated networks. The
 // work is divided finely, so that small networks take the paths that large ones do.
 
-import ./plain
+import ./comparing { expect_plain_cut, expect_plain_history }
 import ./samples { Shape, Weights }
 import ../core/clusters
 import ../core/edges { Grain }
@@ -23,12 +23,9 @@ test "any shape of network gets the plain history and cut, however the work is d
   links = samples.shaped(shape, weights, node_count, (node_count << density) / 2, seed)
   grain = Grain { block_bits: bits.0, table_bits: bits.1, tile_bits: bits.2 }
   merges = history.of_network(node_count, links, grain)
-  expect merges.map(merge => (merge.link, merge.kept, merge.absorbed, merge.size))
-    == plain.history(node_count, links)
+  expect_plain_history(merges, node_count, links)
 
   used = merges[..seed % (merges.size + 1)]
-  lowest = plain.lowest_joined(node_count, used.map(merge => links[merge.link]))
-  names = Set.of(lowest).keys()
   cut = clusters.of_forest(forest.connect(node_count, links), used.size, grain)
-  expect cut.count == names.size and cut.labels.map(label => names[label]) == lowest
+  expect_plain_cut(cut, node_count, used.map(merge => links[merge.link]))
 }
