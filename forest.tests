@@ -9,7 +9,7 @@ fn villages() -> Forest {
   connect(6, links_of([(0, 1, 4.0), (1, 2, 1.0), (0, 2, 3.0), (4, 3, 2.0), (2, 3, 7.0)]))
 }
 
-test "it returns the chosen links and their history" {
+test "connect returns the chosen links and their history" {
   found = villages()
   expect found.links() == [1, 3, 2, 4] and found.total_weight() == 13.0 and found.tree_count() == 2
   expect found.merges == [

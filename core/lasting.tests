@@ -95,14 +95,14 @@ test "a link of infinite weight counts as absent" {
   expect rows(made) == [([0, 1, 2], 1.0, endless, 2.25)] and made.noise == [3]
 }
 
-test "it counts as absent even though it's chosen, and joins two trees" {
+test "an infinite link counts as absent even though it's chosen, and joins two trees" {
   found = forest.connect(4, chain([1.0, F64.infinity(), 1.0]))
   expect found.links() == [0, 2, 1] and found.tree_count() == 1
   expect found.total_weight() == F64.infinity()
   expect found.lasting_clusters(4, 1.0).noise == [0, 1, 2, 3]
 }
 
-test "a network of no nodes has no cluster and no noise" {
+test "a network of no nodes has no lasting cluster and no noise" {
   made = lasting_of(0, [])
   expect made.count == 0 and rows(made) == [] and made.noise == [] and made.labels == []
 }
@@ -125,7 +125,7 @@ test "minus infinity is negative, and a link that isn't in the forest doesn't co
   expect lasting_of(2, links_of([(0, 0, -9.0), (0, 1, 1.0)])).count == 1
 }
 
-test "a refusal says what's wrong" {
+test "a refusal of lasting clusters says what's wrong" {
   expect "{LastingProblem.least_size_too_small}" == "the least size is below 2"
   expect "{LastingProblem.bad_resolution}" == "the resolution isn't a finite number above 0"
   expect "{LastingProblem.negative_weight(2)}"
@@ -171,14 +171,14 @@ test "a candidate wins an exact tie of scores that have to be rounded" {
   expect found.trimmed_clusters(2, resolution, 50) == made
 }
 
-test "it wins such a tie when the resolution is the lightest weight" {
+test "a candidate wins an exact tie when the resolution is the lightest weight" {
   resolution = each(3.0, 1.0, 0.1, 0.01, 0.001)
   made = lasting_of(6, chain([3.0, 4.0, 3.0, 6.0, 3.0]), resolution: resolution)
   expect outlines(made) == [([0, 1, 2, 3], 4.0, 6.0), ([4, 5], 3.0, 6.0)]
   expect made.has_scores([resolution / 3.0, resolution / 3.0])
 }
 
-test "it wins such a tie when a weight elsewhere is below the resolution" {
+test "a candidate wins an exact tie when a weight elsewhere is below the resolution" {
   resolution = each(1.0, 0.001, finest)
   made = lasting_of(6, chain([5.0, 8.0, 5.0, 20.0, 0.0]), resolution: resolution)
   expect outlines(made) == [([0, 1, 2, 3], 8.0, 20.0), ([4, 5], resolution, 20.0)]

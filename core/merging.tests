@@ -19,7 +19,7 @@ test "groups with no link are numbered after those that merged" {
   expect merged([0, 3, 5, 1, 4, 2, 5]) == Merged { grouping, active_count: 2 }
 }
 
-test "there may be no groups" {
+test "merging no groups gives no groups" {
   expect merged([]) == Merged { grouping: Grouping { labels: [], count: 0 }, active_count: 0 }
 }
 
@@ -31,7 +31,7 @@ test "a chain of any length becomes one group" {
   expect merged(down).grouping == one and merged(up).grouping == one
 }
 
-test "numbers carry on from one chunk to the next" {
+test "the groups' numbers carry on from one chunk to the next" {
   // Of each three groups, the first two pick each other and the third has no link.
   triples = chunk_size
   result = merged(List.filled_by(3 * triples, group => u32(group + [1, -1, 0][group % 3])))

@@ -51,7 +51,7 @@ test "clusters that never end are trimmed too, each by its own size" {
   expect rows(empty) == [] and empty.noise == [0, 1, 2, 3, 4, 5, 6]
 }
 
-test "a network of no nodes has no cluster and no noise" {
+test "a network of no nodes has no trimmed cluster and no noise" {
   made = trimmed_of(0, [], 50)
   expect made.count == 0 and rows(made) == [] and made.noise == [] and made.labels == []
 }
@@ -63,7 +63,7 @@ test "a trim outside 0 to 50 is refused" {
   expect "{BadTrim {}}" == "the trim isn't a percentage from 0 to 50"
 }
 
-test "the other three refusals come first" {
+test "a bad least size, resolution or weight is reported before a bad trim" {
   found = forest.connect(3, chain([1.0, -F64.infinity()]))
   expect found.trimmed_clusters(2, 1.0, 51) fails :negative_weight(1)
   expect found.trimmed_clusters(2, 0.0, 51) fails :bad_resolution

@@ -1,6 +1,6 @@
 import system { FakeLog, FakeStdout }
 
-test "it prints the cable, the groups and the hierarchy" {
+test "the demo prints the cable, the groups and the hierarchy" {
   var stdout = FakeStdout.new()
   code = with Console = edit stdout, Log = FakeLog.new() { main() }
   expect code == 0

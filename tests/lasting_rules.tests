@@ -41,9 +41,11 @@ fn expect_answer(made: LastingClusters, node_count: Size, chosen: [plain_lasting
   expect made.noise == nodes.filter(node => labels[node] is none)
 }
 
-test "the answer is the plain version's" (survey: Survey) { expect_plain_answer(survey) }
+test "lasting clusters are the plain version's, at every trim" (survey: Survey) {
+  expect_plain_answer(survey)
+}
 
-test "the answer is the plain version's for networks of every shape" {
+test "lasting clusters are the plain version's for networks of every shape" {
   expect_plain_answer(Survey {
     shape: each(Shape.all),
     node_count: 60,
@@ -55,7 +57,11 @@ test "the answer is the plain version's for networks of every shape" {
 // Trying every choice takes twice as long for each candidate.
 type FewNodes = Int where 1 <= it <= 30
 
-test "no other choice has a greater total score" (shape: Shape, node_count: FewNodes, seed: u16) {
+test "no other choice of candidates has a greater total score" (
+  shape: Shape,
+  node_count: FewNodes,
+  seed: u16,
+) {
   survey = Survey { shape, node_count, least_size: each(2, 3), seed }
   links = survey.rough_links()
   all = survey.plain_candidates(links)
@@ -77,7 +83,7 @@ fn expect_clusters_of_cuts(node_count: Size, links: [Link], least_size: Int, res
     == List.filled_by(node_count, node => u32(node))
 }
 
-test "each cluster is large, is one of a cut's, and shares no node" (survey: Survey) {
+test "each lasting cluster is large, is one of a cut's, and shares no node" (survey: Survey) {
   expect_clusters_of_cuts(
     survey.node_count,
     survey.rough_links(),
@@ -86,7 +92,9 @@ test "each cluster is large, is one of a cut's, and shares no node" (survey: Sur
   )
 }
 
-test "that holds for extreme weights and resolutions too" (drawn: List<SmallLink>) {
+test "lasting clusters are large, separate clusters of cuts at extreme weights and resolutions" (
+  drawn: List<SmallLink>,
+) {
   links = samples.small(drawn).filter(link => link.weight >= 0.0)
   for resolution in [F64.from_bits(1), 0.5, 1.0, F64.max_value()] {
     expect_clusters_of_cuts(small_count, links, 2, resolution)
@@ -105,7 +113,7 @@ fn reordered(links: [Link], edit rng: random.Rng) -> List<Link> {
   others
 }
 
-test "the order of the links changes nothing" (survey: Survey) {
+test "the order of the links doesn't change the lasting clusters" (survey: Survey) {
   var rng = random.new(survey.seed)
   links = survey.rough_links()
   expect survey.lasting_clusters(reordered(links, edit rng)) == survey.lasting_clusters(links)
@@ -181,7 +189,9 @@ test "a trim takes only a few of the last to enter, and leaves large clusters of
   )
 }
 
-test "a trim does so for extreme weights and resolutions too" (drawn: List<SmallLink>) {
+test "a trim takes only a few of the last to enter, at extreme weights and resolutions" (
+  drawn: List<SmallLink>,
+) {
   links = samples.small(drawn).filter(link => link.weight >= 0.0)
   for resolution in [F64.from_bits(1), 0.5, 1.0, F64.max_value()] {
     for trim in [25, 50] {
@@ -210,7 +220,7 @@ test "all resolutions up to the lightest weight give the same clusters" (
   expect_same_at_finer_resolutions(survey.node_count, links, survey.least_size, trim)
 }
 
-test "they do so in large grids with whole weights" {
+test "finer resolutions give the same clusters in large grids with whole weights" {
   seed = each(0..4)
   var rng = random.new(seed), links = samples.shaped(:grid, :equal, 10_000, 20_000, seed)
   for edit link in links { link.weight = F64(1 + rng.below(30)) }

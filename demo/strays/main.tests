@@ -1,6 +1,6 @@
 import system { FakeLog, FakeStdout }
 
-test "it finds the five clumps that a cut misses" {
+test "the demo finds the five clumps that a cut misses" {
   var stdout = FakeStdout.new()
   code = with Console = edit stdout, Log = FakeLog.new() { main() }
   expect code == 0
