@@ -114,6 +114,14 @@ test "a cut includes the links that weigh just as much as the threshold" {
   expect connect(0, []).cut(1.0).count == 0
 }
 
+test "a threshold may be infinite, or minus zero" {
+  infinite = F64.infinity()
+  found = connect(4, chain([-infinite, 0.0, infinite]))
+  expect found.cut(-infinite).members() == [[0, 1], [2], [3]]
+  expect found.cut(each(-0.0, 1e308)).members() == [[0, 1, 2], [3]]
+  expect found.cut(infinite).members() == [[0, 1, 2, 3]]
+}
+
 test "a threshold has to be a number" {
   expect villages().cut(F64.nan()) fails NanThreshold {}
   expect "{NanThreshold {}}" == "the threshold isn't a number"
@@ -150,6 +158,21 @@ test "a cut into a count of clusters uses the cheapest links" (drawn: List<Small
   for count in [Int.min_value(), small_count - chosen.size - 1, small_count + 1, Int.max_value()] {
     expect found.cut_into(count) is none
   }
+}
+
+test "cuts into a count, and the branches, follow equal links in the order that they're listed" {
+  found = connect(4, links_of([(2, 3, 5.0), (0, 1, 5.0), (1, 2, 5.0)]))
+  expect found.cut_into(3) is some(three) and three.members() == [[0], [1], [2, 3]]
+  expect found.cut_into(2) is some(two) and two.members() == [[0, 1], [2, 3]]
+  expect found.cut(5.0).members() == [[0, 1, 2, 3]]
+  expect found.branches()[2] == (:merge(1), :merge(0))
+}
+
+test "a network of no nodes has no branches, and can only be cut into no clusters" {
+  found = connect(0, [])
+  expect found.branches() == [] and found.cut_into(1) is none
+  cut = found.cut_into(0) else panic("the history has this many clusters")
+  expect cut.count == 0 and cut.labels == [] and cut.members() == []
 }
 
 test "the history can be read as a tree" {

@@ -59,6 +59,31 @@ test "a candidate wins a tie with those inside it, unless it's the only one that
   expect rows(alone) == [([0, 1], 2.0, 4.0, 0.5), ([2, 3], 2.0, 4.0, 0.5)] and alone.noise == [4, 5]
 }
 
+test "a candidate is compared with all the pairs that joined at once to make it" {
+  tied = lasting_of(8, chain([2.0, 4.0, 2.0, 4.0, 2.0, F64.infinity(), 1.0]))
+  expect rows(tied) == [([0, 1, 2, 3, 4, 5], 4.0, endless, 1.5), ([6, 7], 1.0, endless, 2.0)]
+
+  beaten = lasting_of(8, chain([2.0, 4.0, 2.0, 4.0, 1.0, F64.infinity(), 1.0]))
+  expect rows(beaten) == [
+    ([0, 1], 2.0, 4.0, 0.5),
+    ([2, 3], 2.0, 4.0, 0.5),
+    ([4, 5], 1.0, 4.0, 1.5),
+    ([6, 7], 1.0, endless, 2.0),
+  ]
+}
+
+// The first six nodes score 0.75, as much as the two candidates that joined to make them. But those
+// that are chosen inside them score 3.25.
+test "a candidate is compared with those chosen inside it, and not those that joined to make it" {
+  made = lasting_of(8, chain([1.0, 4.0, 1.0, 8.0, 4.0, F64.infinity(), 1.0]))
+  expect rows(made) == [
+    ([0, 1], 1.0, 4.0, 1.5),
+    ([2, 3], 1.0, 4.0, 1.5),
+    ([4, 5], 4.0, 8.0, 0.25),
+    ([6, 7], 1.0, endless, 2.0),
+  ]
+}
+
 test "one group is split by itself, and kept whole beside an unconnected one" {
   links = chain([1.0, 1.1, 1.0])
   expect member_lists(lasting_of(4, links)) == [[0, 1], [2, 3]]

@@ -70,6 +70,13 @@ test "a bad least size, resolution or weight is reported before a bad trim" {
   expect found.trimmed_clusters(1, 0.0, 51) fails :least_size_too_small
 }
 
+test "of several negative links, the chosen one is refused, with a trim or without one" {
+  found = forest.connect(3, links_of([(0, 1, -1.0), (1, 0, -3.0), (0, 1, -3.0), (2, 2, -9.0)]))
+  expect found.links() == [1] and found.total_weight() == -3.0 and found.tree_count() == 2
+  expect found.lasting_clusters(2, 1.0) fails :negative_weight(1)
+  expect found.trimmed_clusters(2, 1.0, 10) fails :negative_weight(1)
+}
+
 test "members that entered together stay unless all can go, and so do those before them" {
   // Node 4 enters at 2, nodes 5 and 6 at 4, and node 7 at 8.
   links = chain([1.0, 1.0, 1.0, 2.0, 4.0, 4.0, 8.0])
@@ -95,4 +102,22 @@ test "the members of clusters that joined all enter where they joined" {
 
 test "members that are within the resolution all enter at the resolution" {
   expect trimmed_of(6, chain([0.0, 0.25, 0.5, 1.0, 2.0]), 50).noise == [5]
+}
+
+test "groups within the resolution of each other are one cluster, which no trim changes" {
+  found = forest.connect(7, chain([1.0, 1.0, 8.0, 2.0, 2.0, F64.infinity()]))
+  made = found.lasting_clusters(3, 16.0)
+  expect rows(made) == [([0, 1, 2, 3, 4, 5], 16.0, endless, 6.0)] and made.noise == [6]
+  expect found.trimmed_clusters(3, 16.0, 50) == made
+}
+
+test "a cluster that two others joined to make gives up only the member that entered later" {
+  links = chain([8.0, 3.0, 4.0, 3.0, F64.infinity(), 1.0])
+  untrimmed = forest.connect(7, links).lasting_clusters(2, 1.0)
+  expect rows(untrimmed) == [([0, 1, 2, 3, 4], 4.0, endless, 1.125), ([5, 6], 1.0, endless, 2.0)]
+  expect trimmed_of(7, links, 19) == untrimmed
+
+  made = trimmed_of(7, links, each(20, 50))
+  expect rows(made) == [([1, 2, 3, 4], 4.0, endless, 1.125), ([5, 6], 1.0, endless, 2.0)]
+  expect made.noise == [0]
 }
