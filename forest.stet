@@ -9,6 +9,7 @@ pub module
 
 import math
 import parallel
+import ./core/branches
 import ./core/clusters
 import ./core/edges { Grain }
 import ./core/history
@@ -20,7 +21,7 @@ import ./core/trimming
 pub type Link = network.Link
 pub type Problem = network.Problem
 pub type Merge = history.Merge
-pub type Branch = history.Branch
+pub type Branch = branches.Branch
 pub type Clusters = clusters.Clusters
 pub type LastingClusters = lasting.LastingClusters
 pub type LastingCluster = lasting.LastingCluster
@@ -89,9 +90,9 @@ pub fn Forest.tree_count(self) -> Size {
 // The history as a tree, for drawing or walking it. Each merge has its two sides, the kept one
 // first, and a side that's `:merge(at)` is the cluster that `merges[at]` made.
 pub fn Forest.branches(self) -> List<(Branch, Branch)> {
-  claim history.are_branches_of(result, @merges)
+  claim branches.are_branches_of(result, @merges)
 
-  history.branches_of(@node_count, @merges)
+  branches.of_history(@node_count, @merges)
 }
 
 pub data NanThreshold {}
