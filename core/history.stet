@@ -4,15 +4,14 @@ part proofs/history, proofs/hierarchy
 
 import parallel
 import ./boruvka { Chosen }
-import ./buckets { Buckets, Entry }
-import ./edges { Grain, Shift }
+import ./edges { Grain }
 import ./joining { comes_before, link_at, links_at, name_of }
 import ./merging { is_chosen }
 import ./network { Link, Problem }
-import ./replay { DisjointSets, Span }
+import ./replay { DisjointSets }
 import ./runs { Run, Splitters }
-import ./tiling
-import ./timeline { Choice, Plan }
+import ./tile_replay
+import ./timeline { Choice, Plan, is_start, plan_for }
 import ./waves
 
 // The link at position `link` joined two clusters into one of `size` nodes. A cluster is named by
@@ -119,7 +118,14 @@ internal fn merges_of(
     proof nothing_is_settled(choice, splitters, fresh, sets.entries)
     fresh
   } else {
-    replay_tiles(links, chosen, splitters, grain.tile_shift(node_count), edit sets.entries, choice)
+    tile_replay.replay_tiles(
+      links,
+      chosen,
+      splitters,
+      grain.tile_shift(node_count),
+      edit sets.entries,
+      choice,
+    )
   }
 
   plan: ProofOnly<Plan> = proof_only(plan_for(choice, splitters, sorted_runs))
@@ -156,134 +162,6 @@ fn fresh_run(links: [Link], batches: [List<u32>], splitters: Splitters) -> Run {
   }
 
   Run.of(links, batches.flatten(), splitters)
-}
-
-// Returns a run for each tile, and makes in `entries` those of its merges that no other tile can
-// affect. A link between two tiles goes in the run of its `from`.
-fn replay_tiles(
-  links: [Link],
-  take chosen: Chosen,
-  splitters: Splitters,
-  shift: Shift,
-  edit entries: [u32],
-  choice: ProofOnly<Choice>,
-) -> List<Run> {
-  proved require identical(choice.links, links)
-    and is_tiled(choice, chosen, shift)
-    and entries.size == choice.node_count
-  claim is_start(plan_for(choice, splitters, result), result, entries)
-
-  tile_count = chosen.in_tiles.size
-  filed = parallel.map(chosen.others, batch => file_touches(links, batch, shift, tile_count))
-  all: ProofOnly<Chosen> = proof_only(chosen)
-  var in_tiles = take chosen.in_tiles
-  var tile_runs = List.filled(tile_count, Run { merges: [], starts: [] })
-  parallel.each_index(tile_count, tile => {
-    edit own = entries.chunk_up_to(tile, 1 << shift)
-    tile_runs[tile] = replay_tile(
-      links,
-      in_tiles[tile].take(),
-      filed,
-      tile,
-      shift,
-      splitters,
-      edit own,
-      choice,
-      all,
-    )
-  })
-
-  proof tiles_make_a_start(choice, splitters, shift, tile_runs, entries)
-  tile_runs
-}
-
-// `positions` are the links that were chosen inside the tile, and `filed` has the ends of the rest.
-fn replay_tile(
-  links: [Link],
-  take positions: List<u32>,
-  filed: [Buckets<Touch>],
-  tile: Size,
-  shift: Shift,
-  splitters: Splitters,
-  edit entries: [u32],
-  choice: ProofOnly<Choice>,
-  chosen: ProofOnly<Chosen>,
-) -> Run {
-  proved require identical(choice.links, links)
-    and is_tiled(choice, chosen, shift)
-    and tile < chosen.in_tiles.size
-  proved require positions == chosen.in_tiles[tile] and filed.size == chosen.others.size
-  proved require every at, own in filed {
-    are_touches(own.contents(tile), links, chosen.others[at], shift, tile)
-  }
-
-  proved require entries.size == span_of(tile, shift, choice.node_count).size
-  claim is_tile_run(choice, splitters, shift, tile, result)
-  claim every at, entry in entries {
-    choice.is_entry(replay.settled_in(result.merges), u32((tile << shift) + at), entry)
-  }
-
-  border = add_touches(filed, tile, edit positions)
-  var run = Run.of(links, positions, splitters)
-  proof tile_run_is_whole(choice, chosen, filed, shift, tile, positions, border, run.merges)
-  replay.within_tile(edit run.merges, border, u32(tile << shift), edit entries, choice)
-
-  run
-}
-
-// Adds the links that start in a tile to `positions`, and returns the tile's border.
-inline fn add_touches(filed: [Buckets<Touch>], tile: Size, edit positions: List<u32>) -> List<u32> {
-  claim every position: u32 {
-    positions.has(position)
-      == ((old positions).has(position)
-        or any own in filed { starts_in(own.contents(tile), position) })
-  }
-
-  claim every own in filed {
-    every touch in own.contents(tile) { result.has(touch.node) or not touch.is_border }
-  }
-
-  var border = List<u32>()
-  for own in filed {
-    spec positions_before = positions
-    touches = own.get(tile)
-    for at, touch in touches {
-      invariant every position: u32 {
-        positions.has(position)
-          == (positions_before.has(position) or starts_in(touches[..at], position))
-      }
-
-      if touch.is_from { positions.push(touch.position) }
-      if touch.is_border { border.push(touch.node) }
-    }
-  }
-
-  border
-}
-
-// One end of a chosen link. `is_border` says that the other end is in another tile.
-data Touch { position: u32, node: u32, is_from: Bool, is_border: Bool }
-
-// Files both ends of each link by tile, but leaves out a `to` that's in the tile of its `from`.
-fn file_touches(links: [Link], batch: [u32], shift: Shift, tile_count: Size) -> Buckets<Touch> {
-  claim every tile in 0..tile_count {
-    are_touches(result.contents(tile), links, batch, shift, tile)
-  }
-
-  ends = batch.map(at => (at, links[at].from, links[at].to))
-  prove every at, position in batch {
-    ends[at] == (position, link_at(links, position).from, link_at(links, position).to)
-  }
-
-  filler = Touch { position: 0, node: 0, is_from: false, is_border: false }
-  Buckets.of(tile_count + 1, filler, ends, 2, (_, (position, from, to), side) => {
-    (node, is_from) = (if side == 0 { from } else { to }, side == 0)
-    is_border = from >> shift != to >> shift
-    Entry {
-      bucket: if is_from or is_border { Int(node >> shift) } else { tile_count },
-      item: Touch { position, node, is_from, is_border },
-    }
-  })
 }
 
 // Divides the batches into groups that each have about `size` links.

@@ -1,11 +1,7 @@
 // Works out which clusters each merge joined, by making the merges in order in a union-find.
 
-part proofs/replay
-
 import parallel
-import ./history { Merge }
-import ./joining { comes_before, link_at, links_at, name_of }
-import ./runs
+import ./joining { link_at, links_at }
 import ./timeline { Choice, Model, Plan }
 
 // A merge whose clusters aren't known yet. `at` is its place in the history. Till it's replayed,
@@ -79,6 +75,17 @@ internal fn DisjointSets.replay(
   proof timeline.part_is_done(plan, old merges, part, done, entries)
 }
 
+// The merges before `at` are true, and the rest still name their links' clusters.
+spec fn is_under_way(merges: [Pending], at: Int, choice: Choice, done: [u32]) -> Bool {
+  every index, one in merges {
+    if index < at {
+      choice.is_true(one.link, one.kept, one.absorbed, one.size)
+    } else {
+      choice.are_ends(done, one.link, one.kept, one.absorbed)
+    }
+  }
+}
+
 inline fn replay_one(edit entries: [u32], edit merge: Pending, model: ProofOnly<Model>) {
   spec choice = model.choice
 
@@ -106,142 +113,7 @@ inline fn replay_one(edit entries: [u32], edit merge: Pending, model: ProofOnly<
   )
 }
 
-// The links of the merges that have been replayed.
-pub spec fn settled_in(merges: [Merge]) -> [u32] {
-  opaque
-
-  claim every position: u32 {
-    result.has(position) == any merge in merges { merge.size > 0 and merge.link == position }
-  }
-
-  merges.filter(merge => merge.size > 0).map(merge => merge.link)
-}
-
-// The `size` nodes from `first` on.
-pub spec data Span { first: u32, size: Int }
-
-pub spec fn Span.has(self, node: u32) -> Bool { @first <= node < @first + @size }
-
-pub spec fn Span.has_ends(self, choice: Choice, position: u32) -> Bool {
-  @has(link_at(choice.links, position).from) and @has(link_at(choice.links, position).to)
-}
-
-pub spec fn is_end(choice: Choice, position: u32, node: u32) -> Bool {
-  link_at(choice.links, position).from == node or link_at(choice.links, position).to == node
-}
-
-// The merges are fresh and in order, and start in the tile. Any chosen link that touches the tile
-// is among them and stays inside it, or else its end is on the border.
-pub spec fn Span.is_run(self, merges: [Merge], border: [u32], choice: Choice) -> Bool {
-  opaque
-  choice.is_sound()
-    and @first + @size <= choice.node_count
-    and (every merge in merges {
-      choice.chosen.has(merge.link)
-        and @has(merge.kept)
-        and identical(merge, Merge.pending(link_at(choice.links, merge.link), merge.link))
-    })
-    and (every later, merge in merges {
-      every at in 0..later { not comes_before(choice.links, merge.link, merges[at].link) }
-    })
-    and every position in choice.chosen {
-      every node: u32 {
-        if is_end(choice, position, node) and @has(node) {
-          border.has(node) or (@has_ends(choice, position) and runs.has_link(merges, position))
-        }
-      }
-    }
-}
-
-// Each merge is ready for the history, and those that were replayed only rest on each other.
-pub spec fn Span.is_replayed(self, merges: [Merge], choice: Choice) -> Bool {
-  (every merge in merges { choice.is_ready(merge, settled_in(merges)) })
-    and every position in settled_in(merges) {
-      @has_ends(choice, position) and choice.rests_on(position, settled_in(merges))
-    }
-}
-
-// Replays what it can of one tile's pending merges, which are in order. `entries` are the tile's
-// part of a new DisjointSets, from node `first` on.
-//
-// A cluster with a node on the `border` may have merged with another tile's, so its merges have to
-// stay pending. Then so do all the later merges of a cluster that was to join it. Those clusters
-// are left as they stand, and replaying the pending merges later will find them so.
-internal simd fn within_tile(
-  edit merges: [Merge],
-  border: [u32],
-  first: u32,
-  edit entries: [u32],
-  choice: ProofOnly<Choice>,
-) {
-  spec span = Span { first, size: old entries.size }
-
-  proved require span.is_run(merges, border, choice)
-  claim span.is_replayed(merges, choice)
-    and every at, merge in merges { merge.link == (old merges)[at].link }
-  claim every at, entry in entries { choice.is_entry(settled_in(merges), u32(first + at), entry) }
-
-  var own = List.filled_by(entries.size, node => u32(node))
-  var is_held = List.filled(entries.size, false)
-  for node in border { is_held[node - first] = true }
-
-  spec var model = Model { choice, first, done: [] }
-  proof tile_starts_well(span, merges, border, model, own, is_held)
-  for at in 0..merges.size {
-    invariant identical(model.choice, choice)
-      and model.first == first
-      and own.size == span.size
-      and model.holds(own)
-
-    spec (before, was_held) = (merges, is_held)
-    try_merge(edit merges[at], edit own, edit is_held, first, proof_only(model))
-    proof tile_goes_on(span, old merges, border, before, merges, at, model, was_held, is_held)
-    spec model = with_outcome(model, merges[at])
-  }
-
-  proof tile_ends_well(span, old merges, merges, model, own, is_held)
-  for node, entry in own { entries[node] = first + entry }
-}
-
-// Replays a merge if both of its clusters are in the tile and neither is held, and else holds them.
-inline fn try_merge(
-  edit merge: Merge,
-  edit own: [u32],
-  edit is_held: [Bool],
-  first: u32,
-  model: ProofOnly<Model>,
-) {
-  spec span = Span { first, size: old own.size }
-
-  proved require model.first == first
-    and model.holds(own)
-    and is_held.size == own.size
-    and span.has(merge.kept)
-  proved require identical(
-    merge,
-    Merge.pending(link_at(model.choice.links, merge.link), merge.link),
-  )
-  claim with_outcome(model, merge).holds(own)
-    and is_outcome(span, merge, old merge, model, is_held, old is_held)
-
-  if not first <= merge.absorbed < first + own.size { return }
-
-  // Two steps without a branch reach most roots.
-  one = find(edit own, parent(own, parent(own, merge.kept - first, model), model), model)
-  other = find(edit own, parent(own, parent(own, merge.absorbed - first, model), model), model)
-  (low, high) = (min(one, other), max(one, other))
-  (merge.kept, merge.absorbed) = (first + low, first + high)
-  proof joining.names_name_themselves(links_at(model.choice.links, model.done))
-  if is_held[low] | is_held[high] {
-    (is_held[low], is_held[high]) = (true, true)
-  } else {
-    spec before = own
-    merge.size = join(edit own, low, high)
-    proof timeline.joining_holds(model, merge.link, before, own, low, high, merge.size)
-  }
-}
-
-fn parent(entries: [u32], node: u32, model: ProofOnly<Model>) -> u32 {
+internal fn parent(entries: [u32], node: u32, model: ProofOnly<Model>) -> u32 {
   claim result <= node < entries.size
     and if model.holds(entries) { model.root_of(result) == model.root_of(node) }
 
@@ -262,7 +134,7 @@ inline fn climb(entries: [u32], edit merge: Pending, model: ProofOnly<Model>) {
 }
 
 // Halves the path as it goes, which keeps a find to O(log n) on average for any input.
-inline fn find(edit entries: [u32], start: u32, model: ProofOnly<Model>) -> u32 {
+internal inline fn find(edit entries: [u32], start: u32, model: ProofOnly<Model>) -> u32 {
   proved require model.holds(entries)
   claim model.holds(entries) and result == model.root_of(start) and result < entries.size
 
@@ -277,7 +149,7 @@ inline fn find(edit entries: [u32], start: u32, model: ProofOnly<Model>) -> u32 
 }
 
 // Joins two roots, and returns the size of the new set.
-inline fn join(edit entries: [u32], low: u32, high: u32) -> u32 {
+internal inline fn join(edit entries: [u32], low: u32, high: u32) -> u32 {
   require low < high
   claim timeline.is_join(entries, old entries, low, high) and result == entries[low] - low + 1
 

@@ -139,6 +139,36 @@ pub spec fn Plan.are_runs(self, sorted_runs: [Run]) -> Bool {
     }
 }
 
+// The links of the merges that have been replayed.
+pub spec fn settled_in(merges: [Merge]) -> [u32] {
+  opaque
+
+  claim every position: u32 {
+    result.has(position) == any merge in merges { merge.size > 0 and merge.link == position }
+  }
+
+  merges.filter(merge => merge.size > 0).map(merge => merge.link)
+}
+
+pub spec fn settled_among(sorted_runs: [Run]) -> [u32] {
+  opaque
+
+  claim every position: u32 {
+    result.has(position) == any run in sorted_runs { settled_in(run.merges).has(position) }
+  }
+
+  sorted_runs.flat_map(run => settled_in(run.merges))
+}
+
+pub spec fn plan_for(choice: Choice, splitters: Splitters, sorted_runs: [Run]) -> Plan {
+  Plan { choice, settled: settled_among(sorted_runs), splitters }
+}
+
+// The runs and the union-find are ready for the first wave.
+pub spec fn is_start(plan: Plan, sorted_runs: [Run], entries: [u32]) -> Bool {
+  plan.is_sound() and plan.are_runs(sorted_runs) and plan.model_at(0).holds(entries)
+}
+
 // The merges have just the links of the parts from `low` up to `high`, in order.
 pub spec fn Plan.is_stretch(self, merges: [Merge], low: Int, high: Int) -> Bool {
   opaque
@@ -234,6 +264,20 @@ pub proof fn ends_stay_ends(choice: Choice, done: [u32], more: [u32]) {
   }
 
   joining.more_positions_join_as_much(choice.links, more, done)
+}
+
+// Whatever holds with some links settled still does with more.
+pub proof fn more_may_be_settled(choice: Choice, settled: [u32], more: [u32]) {
+  require every position in settled { more.has(position) }
+  claim every merge: Merge {
+    if choice.is_ready(merge, settled) { choice.is_ready(merge, more) }
+  }
+
+  claim every position: u32 {
+    if choice.rests_on(position, settled) { choice.rests_on(position, more) }
+  }
+
+  ends_stay_ends(choice, settled, more)
 }
 
 // The entries are those `before`, with two roots joined.
