@@ -2,7 +2,6 @@
 
 part proofs/history, proofs/hierarchy
 
-import parallel
 import ./boruvka { Chosen }
 import ./edges { Grain }
 import ./joining { comes_before, link_at, links_at, name_of }
@@ -114,8 +113,8 @@ internal fn merges_of(
   splitters = Splitters.of(links, batches, grain)
   var sets = DisjointSets.new(node_count)
   sorted_runs = if chosen.in_tiles.is_empty() {
-    fresh = fresh_runs(links, chosen.others, splitters, grain, choice)
-    proof nothing_is_settled(choice, splitters, fresh, sets.entries)
+    fresh = runs.of_batches(links, chosen.others, splitters, grain)
+    proof nothing_is_settled(choice, chosen.others, splitters, fresh, sets.entries)
     fresh
   } else {
     tile_replay.replay_tiles(
@@ -133,55 +132,4 @@ internal fn merges_of(
     waves.sort_and_replay(sorted_runs, runs.part_starts(sorted_runs, splitters), edit sets, plan)
   proof whole_stretch_is_history(plan, merges)
   merges
-}
-
-// Returns sorted runs of about a block each, with none of their merges replayed.
-fn fresh_runs(
-  links: [Link],
-  batches: [List<u32>],
-  splitters: Splitters,
-  grain: Grain,
-  choice: ProofOnly<Choice>,
-) -> List<Run> {
-  proved require identical(choice.links, links)
-    and every position: u32 { choice.chosen.has(position) == is_chosen(batches, position) }
-  claim are_fresh_runs(choice, splitters, result)
-
-  groups = joined(batches, grain.block_size())
-  parallel.map(groups, group => fresh_run(links, group, splitters))
-}
-
-fn fresh_run(links: [Link], batches: [List<u32>], splitters: Splitters) -> Run {
-  claim result.is_divided(links, splitters)
-  claim every position: u32 {
-    runs.has_link(result.merges, position) == is_chosen(batches, position)
-  }
-
-  claim every merge in result.merges {
-    identical(merge, Merge.pending(link_at(links, merge.link), merge.link))
-  }
-
-  Run.of(links, batches.flatten(), splitters)
-}
-
-// Divides the batches into groups that each have about `size` links.
-fn joined(batches: [List<u32>], size: Size) -> List<[List<u32>]> {
-  claim every position: u32 {
-    is_chosen(batches, position) == any group in result { is_chosen(group, position) }
-  }
-
-  var groups = List<[List<u32>]>(), start = 0, count = 0
-  for at, batch in batches {
-    invariant every position: u32 {
-      is_chosen(batches[..start], position) == any group in groups { is_chosen(group, position) }
-    }
-
-    count += batch.size
-    if 8 * count >= 7 * size or at == batches.size - 1 {
-      groups.push(batches[start..=at])
-      (start, count) = (at + 1, 0)
-    }
-  }
-
-  groups
 }

@@ -6,7 +6,8 @@
 import parallel
 import ./edges { Edge, Grain, edge_at }
 import ./history { Merge }
-import ./joining { comes_before }
+import ./joining { comes_before, link_at }
+import ./merging { is_chosen }
 import ./network { Link, key_of }
 import ./sorting
 
@@ -125,6 +126,74 @@ pub fn Run.of(links: [Link], positions: [u32], splitters: Splitters) -> Run {
 
   starts.push(u32(merges.size))
   Run { merges, starts }
+}
+
+// Between them the runs have just the batches' links, and none of those has been replayed.
+pub spec fn are_fresh_runs(
+  runs: [Run],
+  links: [Link],
+  batches: [List<u32>],
+  splitters: Splitters,
+) -> Bool {
+  (every run in runs {
+    run.is_divided(links, splitters) and every merge in run.merges {
+      is_chosen(batches, merge.link)
+        and identical(merge, Merge.pending(link_at(links, merge.link), merge.link))
+    }
+  })
+    and every position: u32 {
+      if is_chosen(batches, position) {
+        any run in runs { has_link(run.merges, position) }
+      }
+    }
+}
+
+// Returns sorted runs of about a block each, for the links at the batches' positions.
+pub fn of_batches(
+  links: [Link],
+  batches: [List<u32>],
+  splitters: Splitters,
+  grain: Grain,
+) -> List<Run> {
+  claim are_fresh_runs(result, links, batches, splitters)
+
+  bundles = bundled(batches, grain.block_size())
+  parallel.map(bundles, bundle => fresh_run(links, bundle, splitters))
+}
+
+fn fresh_run(links: [Link], batches: [List<u32>], splitters: Splitters) -> Run {
+  claim result.is_divided(links, splitters)
+  claim every position: u32 {
+    has_link(result.merges, position) == is_chosen(batches, position)
+  }
+
+  claim every merge in result.merges {
+    identical(merge, Merge.pending(link_at(links, merge.link), merge.link))
+  }
+
+  Run.of(links, batches.flatten(), splitters)
+}
+
+// Divides the batches into bundles that each have about `size` links.
+fn bundled(batches: [List<u32>], size: Size) -> List<[List<u32>]> {
+  claim every position: u32 {
+    is_chosen(batches, position) == any bundle in result { is_chosen(bundle, position) }
+  }
+
+  var bundles = List<[List<u32>]>(), start = 0, count = 0
+  for at, batch in batches {
+    invariant every position: u32 {
+      is_chosen(batches[..start], position) == any bundle in bundles { is_chosen(bundle, position) }
+    }
+
+    count += batch.size
+    if 8 * count >= 7 * size or at == batches.size - 1 {
+      bundles.push(batches[start..=at])
+      (start, count) = (at + 1, 0)
+    }
+  }
+
+  bundles
 }
 
 fn Run.piece(self, part: Size) -> [Merge] { @merges[@starts[part]..@starts[part + 1]] }

@@ -2,27 +2,17 @@
 
 part of history
 
-spec fn are_fresh_runs(choice: Choice, splitters: Splitters, sorted_runs: [Run]) -> Bool {
-  (every run in sorted_runs {
-    run.is_divided(choice.links, splitters) and every merge in run.merges {
-      choice.chosen.has(merge.link)
-        and identical(merge, Merge.pending(link_at(choice.links, merge.link), merge.link))
-    }
-  })
-    and every position in choice.chosen {
-      any run in sorted_runs { runs.has_link(run.merges, position) }
-    }
-}
-
 proof fn nothing_is_settled(
   choice: Choice,
+  batches: [List<u32>],
   splitters: Splitters,
   sorted_runs: [Run],
   entries: [u32],
 ) {
   spec plan = plan_for(choice, splitters, sorted_runs)
 
-  require choice.is_sound(), are_fresh_runs(choice, splitters, sorted_runs)
+  require choice.is_sound(), runs.are_fresh_runs(sorted_runs, choice.links, batches, splitters)
+  require every position: u32 { choice.chosen.has(position) == is_chosen(batches, position) }
   require entries.size == choice.node_count, every node, entry in entries { entry == node }
 
   claim is_start(plan, sorted_runs, entries)
