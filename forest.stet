@@ -11,6 +11,7 @@ import math
 import parallel
 import ./core/branches
 import ./core/clusters
+import ./core/connecting
 import ./core/edges { Grain }
 import ./core/history
 import ./core/joining
@@ -47,7 +48,7 @@ pub fn connect(node_count: Size, links: [Link]) -> Forest fails Problem {
     result.node_count == node_count and history.is_history(node_count, links, result.merges)
   }
 
-  merges = history.of_network(node_count, links, Grain {})
+  merges = connecting.history_of(node_count, links, Grain {})
   proof history.history_is_hierarchy(node_count, links, merges)
   proof history.history_has_true_sizes(node_count, links, merges)
   Forest { node_count, merges }

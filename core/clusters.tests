@@ -1,4 +1,5 @@
 import ./boruvka { Chosen }
+import ./connecting
 import ./network { Link }
 import ../tests/comparing { expect_plain_cut }
 import ../tests/plain
@@ -20,7 +21,7 @@ test "each cluster lists its nodes in order, however the work is divided" (
 fn expect_exact_cuts(node_count: Size, links: [Link]) {
   grain = Grain { block_bits: 7, tile_bits: 6 }
   chosen = plain.chosen_links(node_count, links)
-  merges = history.merges_of(node_count, links, Chosen { others: [chosen] }, grain)
+  merges = connecting.history_of_chosen(node_count, links, Chosen { others: [chosen] }, grain)
   for used in [0, 1, chosen.size / 2, chosen.size - 1, chosen.size] {
     cut = after(node_count, merges[..used], grain)
     expect_plain_cut(cut, node_count, chosen[..used].map(at => links[at]))

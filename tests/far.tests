@@ -3,8 +3,8 @@
 
 import ./comparing { expect_plain_history }
 import ./samples { Shape, Weights }
+import ../core/connecting
 import ../core/edges { Grain }
-import ../core/history
 import ../core/network { Link }
 import ../core/tiling { Tiling }
 
@@ -27,7 +27,7 @@ fn stretched(links: [Link], stride: u32, filler: Filler) -> List<Link> {
 
 fn expect_same_history_far_apart(links: [Link], stride: u32, filler: Filler, grain: Grain) {
   (count, far) = (node_count * stride, stretched(links, stride, filler))
-  merges = history.of_network(count, far, grain)
+  merges = connecting.history_of(count, far, grain)
   expect_plain_history(merges, node_count, links, stride, gap)
 }
 

@@ -4,8 +4,8 @@
 import ./comparing { expect_plain_cut, expect_plain_history }
 import ./samples { Shape, Weights }
 import ../core/clusters
+import ../core/connecting
 import ../core/edges { Grain }
-import ../core/history
 import ../forest
 
 type NodeCount = Int where 1 <= it <= 120
@@ -22,7 +22,7 @@ test "any shape of network gets the plain history and cut, however the work is d
 ) {
   links = samples.shaped(shape, weights, node_count, (node_count << density) / 2, seed)
   grain = Grain { block_bits: bits.0, table_bits: bits.1, tile_bits: bits.2 }
-  merges = history.of_network(node_count, links, grain)
+  merges = connecting.history_of(node_count, links, grain)
   expect_plain_history(merges, node_count, links)
 
   used = merges[..seed % (merges.size + 1)]

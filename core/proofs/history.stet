@@ -1,52 +1,96 @@
-// Why the tiles and the waves between them leave every merge in its place, and true.
+// Why a history's merges make the same clusters as its links do, without the links.
 
 part of history
 
-proof fn nothing_is_settled(
-  choice: Choice,
-  batches: [List<u32>],
-  splitters: Splitters,
-  sorted_runs: [Run],
-  entries: [u32],
-) {
-  spec plan = plan_for(choice, splitters, sorted_runs)
+pub proof fn merges_join_as_links_do(node_count: Int, links: [Link], merges: [Merge], count: Int) {
+  require is_history(node_count, links, merges), 0 <= count <= merges.size
+  claim every node: u32 {
+    name_of(joins_of(merges[..count]), node)
+      == name_of(links_at(links, positions_of(merges[..count])), node)
+  }
 
-  require choice.is_sound(), runs.are_fresh_runs(sorted_runs, choice.links, batches, splitters)
-  require every position: u32 { choice.chosen.has(position) == is_chosen(batches, position) }
-  require entries.size == choice.node_count, every node, entry in entries { entry == node }
-
-  claim is_start(plan, sorted_runs, entries)
-
-  timeline.nothing_done_holds(choice, plan.model_at(0).done)
+  if count == 0 { return }
+  spec earlier = positions_of(merges[..count - 1])
+  merges_join_as_links_do(node_count, links, merges, count - 1)
+  joining.names_name_themselves(links_at(links, earlier))
+  joining.one_more_position(links, earlier, merges[count - 1].link, node_count)
+  one_more_merge(merges, count - 1)
 }
 
-proof fn whole_stretch_is_history(plan: Plan, merges: [Merge]) {
-  spec choice = plan.choice
+proof fn one_more_merge(merges: [Merge], at: Int) {
+  spec earlier = joins_of(merges[..at])
 
-  require choice.is_sound(),
-    plan.is_stretch(merges, 0, plan.splitters.part_count()),
-    every merge in merges { choice.is_told(merge) }
+  require 0 <= at < merges.size, merges[at].kept < merges[at].absorbed
+  require name_of(earlier, merges[at].kept) == merges[at].kept,
+    name_of(earlier, merges[at].absorbed) == merges[at].absorbed
 
-  claim is_history(choice.node_count, choice.links, merges)
-  claim every position: u32 {
-    positions_of(merges).has(position) == choice.chosen.has(position)
+  claim every node: u32 {
+    name_of(joins_of(merges[..at + 1]), node)
+      == if name_of(earlier, node) == merges[at].absorbed {
+        merges[at].kept
+      } else {
+        name_of(earlier, node)
+      }
   }
+}
+
+pub proof fn history_is_hierarchy(node_count: Int, links: [Link], merges: [Merge]) {
+  require 0 <= node_count,
+    network.is_acceptable(node_count, links),
+    is_history(node_count, links, merges)
+  claim is_hierarchy(node_count, merges)
 
   prove every at, merge in merges {
-    joining.is_joining(
-      links_at(choice.links, positions_of(merges[..at])),
-      choice.node_count,
-      link_at(choice.links, merge.link),
-      merge.kept,
-      merge.absorbed,
-      merge.size,
-    )
+    earlier = joins_of(merges[..at])
+    merge.kept < merge.absorbed < node_count
+      and name_of(earlier, merge.kept) == merge.kept
+      and name_of(earlier, merge.absorbed) == merge.absorbed
   } by {
-    joining.same_positions_join_alike(
-      choice.links,
-      positions_of(merges[..at]),
-      choice.before(merge.link),
-      choice.node_count,
-    )
+    merges_join_as_links_do(node_count, links, merges, at)
+    joining.names_name_themselves(joins_of(merges[..at]))
   }
+}
+
+pub proof fn history_has_true_sizes(node_count: Int, links: [Link], merges: [Merge]) {
+  require is_history(node_count, links, merges)
+  claim has_true_sizes(node_count, merges)
+
+  prove every at, merge in merges {
+    merge.size == joining.size_of(joins_of(merges[..at + 1]), node_count, merge.kept)
+  } by {
+    spec earlier = positions_of(merges[..at])
+    prove positions_of(merges[..at + 1]) == earlier + [merge.link]
+    merges_join_as_links_do(node_count, links, merges, at + 1)
+    joining.one_more_position(links, earlier, merge.link, node_count)
+  }
+}
+
+// Each merge takes away one cluster, which is the one that it absorbed.
+pub proof fn merges_absorb_names(node_count: Int, merges: [Merge], count: Int) {
+  spec joins = joins_of(merges[..count])
+
+  require is_hierarchy(node_count, merges), 0 <= count <= merges.size
+
+  claim every node: u32 {
+    (name_of(joins, node) != node) == any at in 0..count { merges[at].absorbed == node }
+  }
+
+  claim joining.clusters_below(joins, node_count) == node_count - count
+
+  if count == 0 { return }
+
+  merges_absorb_names(node_count, merges, count - 1)
+  joining.one_cluster_fewer(
+    joins_of(merges[..count - 1]),
+    joins,
+    node_count,
+    merges[count - 1].absorbed,
+  )
+}
+
+pub proof fn light_merges_come_first(node_count: Int, merges: [Merge], threshold: F64, count: Int) {
+  require is_hierarchy(node_count, merges), 0 <= count <= merges.size
+  require count == 0 or merges[count - 1].weight <= threshold,
+    count == merges.size or not (merges[count].weight <= threshold)
+  claim identical(merges.filter(merge => merge.weight <= threshold), merges[..count])
 }
