@@ -7,47 +7,78 @@
 import math
 import ./history { Merge, is_hierarchy }
 import ./merit { Merit, unit_at }
+import ./summary { Summary, are_whole, is_whole }
 
-// `last_merge` is the place in the history of the merge that gave it the last of its members.
-// `can_be_chosen` says that it replaces those chosen inside it, though it may be replaced in turn.
-pub data Candidate { start: F64, end: F64, score: F64, last_merge: u32, can_be_chosen: Bool }
+// Candidates that have ended. A winner replaces those chosen inside it, though a later winner may
+// replace it in turn. A loser is never chosen.
+pub data Candidates { winners: List<Summary> = [], losers: List<Summary> = [] }
 
-// Each candidate's last merge makes a large cluster, which only heavier merges change.
-pub spec fn are_whole(all: [Candidate], merges: [Merge], least_size: Int) -> Bool {
-  every one in all {
-    is_whole(merges, one.last_merge) and merges[one.last_merge].size >= least_size
-  }
+// The parts of a score could underflow where their sum doesn't. So they're worked out `factor`
+// times too large, from a `resolution` that's as many times the true one.
+data Scale { factor: F64, resolution: F64 }
+
+fn Scale.of(resolution: F64) -> Scale {
+  // A power of two changes no other rounding.
+  factor = if resolution < 1e100 { 2.0.powi(500) } else { 1.0 }
+  Scale { factor, resolution: resolution * factor }
 }
 
-pub spec fn is_whole(merges: [Merge], at: Int) -> Bool {
-  0 <= at < merges.size and every later in at + 1..merges.size {
-    merges[later].weight > merges[at].weight
-      or (merges[later].kept != merges[at].kept and merges[later].absorbed != merges[at].kept)
-  }
-}
-
-// What's kept for a candidate while the pass is under way.
+// A candidate that hasn't ended yet. It has the `size` members that `last_merge` gave it, and
+// they've been scored from its `start` up to the level `scored_to`.
 data Tally {
-  own_merit: Merit,
+  start: F64,
+  scored_to: F64,
+  last_merge: u32,
+  size: u32,
+  scaled_score: F64 = 0.0,
+  own_merit: Merit = Merit {},
   // The total of those that are chosen inside it, in the same unit.
   inner_merit: Merit,
-  size: u32,
-  // The candidates that a level brings into one cluster make a ring. Till then, each is its own.
-  next: u32,
 }
 
-// What's kept for a cluster's name: the last merge that named it, and one candidate of its ring.
-data Cluster { last_merge: u32, candidate: u32? }
+// Starts a candidate with the cluster that the merge at place `at` made.
+fn Tally.new(merge: Merge, at: u32, level: F64, inner_merit: Merit) -> Tally {
+  Tally { start: level, scored_to: level, last_merge: at, size: merge.size, inner_merit }
+}
+
+// Each member so far scores the closeness that's lost on the way up to this level.
+//
+// That gain is added up twice, in two units. The score is what the caller is given, so it's in
+// terms of the resolution. The merit decides the choice, so its rounding mustn't depend on the
+// resolution.
+fn Tally.score_up_to(edit self, level: F64, scale: Scale) {
+  // Subtracting one rounded closeness from another would leave no good digits if they were near.
+  lost_share = if level.is_finite() { (level - @scored_to) / level } else { 1.0 }
+  @scaled_score += F64(@size) * (scale.resolution / @scored_to) * lost_share
+
+  // `merit.tie_margin` allows for each rounding here and in `lost_share`.
+  gained = F64(@size) * (unit_at(@start) / @scored_to) * lost_share
+  @own_merit = @own_merit.plus(Merit { high: gained })
+  @scored_to = level
+}
+
+// Describes a candidate that has been scored up to its end.
+fn Tally.summary(self, scale: Scale) -> Summary {
+  Summary {
+    start: @start,
+    end: @scored_to,
+    score: @scaled_score / scale.factor,
+    last_merge: @last_merge,
+  }
+}
+
+// What's kept for a cluster's name: the last merge that named it, and one tally of its ring.
+data Cluster { last_merge: u32, tally: u32? }
 
 type Pass {
   least_size: Int,
-  // Until a candidate ends, its score is this many times too large.
-  scale: F64,
-  scaled_resolution: F64,
+  scale: Scale,
   clusters: List<Cluster>,
-  // Until a candidate ends, its `end` is the level that it has been scored up to.
-  candidates: List<Candidate> = [],
   tallies: List<Tally> = [],
+  // The tallies that a level brings into one cluster make a ring, and this has each one's next.
+  // Till then, each is its own.
+  next: List<u32> = [],
+  ended: Candidates = Candidates {},
 }
 
 // None of these merges names a cluster after that cluster's `last_merge`.
@@ -60,33 +91,47 @@ spec fn Pass.has_joined(self, merges: [Merge]) -> Bool {
   }
 }
 
-// Each candidate has the same members in both.
-spec fn Pass.has_members_of(self, other: Pass) -> Bool {
-  @candidates.size == other.candidates.size
-    and every at, one in @candidates { one.last_merge == other.candidates[at].last_merge }
+// Some candidate, ended or not, has its last merge at this place.
+spec fn Pass.has_last_merge(self, at: u32) -> Bool {
+  (any one in @tallies { one.last_merge == at })
+    or (any one in @ended.winners { one.last_merge == at })
+    or any one in @ended.losers { one.last_merge == at }
 }
 
-// Returns every candidate, each after those inside it.
+// Each candidate has the members of one of the other's.
+spec fn Pass.has_members_of(self, other: Pass) -> Bool {
+  every at: u32 {
+    if @has_last_merge(at) { other.has_last_merge(at) }
+  }
+}
+
+spec fn Pass.is_whole(self, merges: [Merge]) -> Bool {
+  every at: u32 {
+    if @has_last_merge(at) { is_whole(merges, at) and merges[at].size >= @least_size }
+  }
+}
+
+// Returns every candidate.
 pub fn of_history(
   node_count: Size,
   merges: [Merge],
   least_size: Int,
   resolution: F64,
-) -> List<Candidate> {
-  claim if is_hierarchy(node_count, merges) { are_whole(result, merges, least_size) }
+) -> Candidates {
+  claim if is_hierarchy(node_count, merges) {
+    are_whole(result.winners, merges, least_size) and are_whole(result.losers, merges, least_size)
+  }
 
-  scale = scale_for(resolution)
   var pass = Pass {
     least_size,
-    scale,
-    scaled_resolution: resolution * scale,
-    clusters: List.filled(node_count, Cluster { last_merge: 0, candidate: none }),
+    scale: Scale.of(resolution),
+    clusters: List.filled(node_count, Cluster { last_merge: 0, tally: none }),
   }
 
   var first = 0
   for at, merge in merges {
     invariant pass.has_joined(merges[..at]) and pass.least_size == least_size and 0 <= first
-    invariant if is_hierarchy(node_count, merges) { are_whole(pass.candidates, merges, least_size) }
+    invariant if is_hierarchy(node_count, merges) { pass.is_whole(merges) }
 
     if merge.weight == F64.infinity() { break }
     pass.prefetch_after(merges, at)
@@ -110,16 +155,10 @@ pub fn of_history(
   }
 
   pass.end_the_rest()
-  pass.candidates
+  pass.ended
 }
 
-// The parts of a score could underflow where their sum doesn't. So they're worked out this many
-// times too large. A power of two changes no other rounding.
-fn scale_for(resolution: F64) -> F64 {
-  if resolution < 1e100 { 2.0.powi(500) } else { 1.0 }
-}
-
-// Asks early for what later merges will need: first their clusters, and then the candidates.
+// Asks early for what later merges will need: first their clusters, and then the tallies.
 fn Pass.prefetch_after(self, merges: [Merge], at: Size) {
   lead = 8
   if at + 2 * lead >= merges.size { return }
@@ -128,20 +167,20 @@ fn Pass.prefetch_after(self, merges: [Merge], at: Size) {
   @clusters.prefetch(far.kept)
   @clusters.prefetch(far.absorbed)
   for name in [near.kept, near.absorbed] {
-    index = @clusters[name].candidate else continue
-    @candidates.prefetch(index)
+    index = @clusters[name].tally else continue
+    @next.prefetch(index)
     @tallies.prefetch(index)
   }
 }
 
 // Puts the candidates of a merge's two clusters in one ring.
 fn Pass.join(edit self, merge: Merge, at: u32) {
-  (kept, absorbed) = (@clusters[merge.kept].candidate, @clusters[merge.absorbed].candidate)
+  (kept, absorbed) = (@clusters[merge.kept].tally, @clusters[merge.absorbed].tally)
   if kept is some(one) and absorbed is some(other) {
-    (@tallies[one].next, @tallies[other].next) = (@tallies[other].next, @tallies[one].next)
+    (@next[one], @next[other]) = (@next[other], @next[one])
   }
 
-  @clusters[merge.kept] = Cluster { last_merge: at, candidate: kept else absorbed }
+  @clusters[merge.kept] = Cluster { last_merge: at, tally: kept else absorbed }
   @clusters[merge.absorbed].last_merge = at
 }
 
@@ -150,54 +189,38 @@ fn Pass.settle(edit self, merge: Merge, at: u32, level: F64) {
   cluster = @clusters[merge.kept]
   if merge.size < @least_size or cluster.last_merge != at { return }
 
-  match cluster.candidate {
-    none => @start(merge, at, level, Merit {})
-    some(only) if @tallies[only].next == only => {
-      @score_up_to(only, level)
-      @candidates[only].last_merge = at
-      @tallies[only].size = merge.size
+  match cluster.tally {
+    none => {
+      index = u32(@tallies.size)
+      @clusters[merge.kept].tally = index
+      @tallies.push(Tally.new(merge, at, level, Merit {}))
+      @next.push(index)
     }
-    some(first) => @start(merge, at, level, @end_ring(first, level))
+    some(only) if @is_alone(only) => {
+      edit tally = @tallies[only]
+      tally.score_up_to(level, @scale)
+      (tally.last_merge, tally.size) = (at, merge.size)
+    }
+    some(first) => {
+      // The new candidate takes the place of one that it ends, which saves memory.
+      inner_merit = @end_ring(first, level)
+      @tallies[first] = Tally.new(merge, at, level, inner_merit)
+      @next[first] = first
+    }
   }
 }
 
-fn Pass.start(edit self, merge: Merge, at: u32, level: F64, inner_merit: Merit) {
-  index = u32(@candidates.size)
-  @clusters[merge.kept].candidate = index
-  @tallies.push(Tally { own_merit: Merit {}, inner_merit, size: merge.size, next: index })
-  @candidates.push(Candidate {
-    start: level,
-    end: level,
-    score: 0.0,
-    last_merge: at,
-    can_be_chosen: false,
-  })
-}
-
-// Each member so far scores the closeness that's lost on the way up to this level.
-fn Pass.score_up_to(edit self, index: u32, level: F64) {
-  edit candidate = @candidates[index]
+// Ends a candidate. Returns the total merit of what's then chosen among its members, in this
+// level's unit.
+fn Pass.end(edit self, index: u32, level: F64, may_win: Bool = true) -> Merit {
   edit tally = @tallies[index]
+  tally.score_up_to(level, @scale)
+  wins = may_win and tally.own_merit.is_at_least(tally.inner_merit)
+  edit list = if wins { @ended.winners } else { @ended.losers }
+  list.push(tally.summary(@scale))
 
-  // Subtracting one rounded closeness from another would leave no good digits if they were near.
-  lost_share = if level.is_finite() { (level - candidate.end) / level } else { 1.0 }
-  candidate.score += F64(tally.size) * (@scaled_resolution / candidate.end) * lost_share
-
-  // `merit.tie_margin` allows for each rounding here and in `lost_share`.
-  gained = F64(tally.size) * (unit_at(candidate.start) / candidate.end) * lost_share
-  tally.own_merit = tally.own_merit.plus(Merit { high: gained })
-  candidate.end = level
-}
-
-// Returns the total merit of what's then chosen among its members, in this level's unit.
-fn Pass.end(edit self, index: u32, level: F64) -> Merit {
-  @score_up_to(index, level)
-  Tally { own_merit, inner_merit, .. } = @tallies[index]
-  edit candidate = @candidates[index]
-  candidate.score /= @scale
-  candidate.can_be_chosen = own_merit.is_at_least(inner_merit)
-  chosen = if candidate.can_be_chosen { own_merit } else { inner_merit }
-  chosen.moved_up(candidate.start, level)
+  chosen = if wins { tally.own_merit } else { tally.inner_merit }
+  chosen.moved_up(tally.start, level)
 }
 
 // Ends a ring of two or more, and returns the sum of their totals, which their order can't change.
@@ -205,15 +228,15 @@ fn Pass.end_ring(edit self, first: u32, level: F64) -> Merit {
   claim @has_members_of(old self)
 
   // Most rings have two, and one addition is the same in either order.
-  second = @tallies[first].next
-  if @tallies[second].next == first { return @end(first, level).plus(@end(second, level)) }
+  second = @next[first]
+  if @next[second] == first { return @end(first, level).plus(@end(second, level)) }
 
   var total = math.ExactSum.new(), index = first
   loop {
     Merit { high, low } = @end(index, level)
     total.add(high)
     total.add(low)
-    index = @tallies[index].next
+    index = @next[index]
     if index == first { return Merit.of(total) }
   }
 }
@@ -222,13 +245,19 @@ fn Pass.end_ring(edit self, first: u32, level: F64) -> Merit {
 fn Pass.end_the_rest(edit self) {
   claim @has_members_of(old self)
 
-  var count = 0
-  for index in 0..@tallies.size {
-    if @tallies[index].next != index { continue }
-    _ = @end(u32(index), F64.infinity())
-    count += 1
+  may_win = not @must_split_lone_part()
+  for index in 0..@next.size {
+    if @is_alone(u32(index)) { _ = @end(u32(index), F64.infinity(), may_win) }
   }
-
-  // If there's just one, it holds all the others, so it's the last.
-  if count == 1 and @candidates.size > 1 { @candidates[@candidates.size - 1].can_be_chosen = false }
 }
+
+// README.md's exception for a lone part: if exactly one candidate never ends, it can't be chosen
+// when there's any other. Otherwise a connected network would often be just one cluster.
+fn Pass.must_split_lone_part(self) -> Bool {
+  var endless_count = 0
+  for index in 0..@next.size { endless_count += Int(@is_alone(u32(index))) }
+  endless_count == 1 and @ended.winners.size + @ended.losers.size > 0
+}
+
+// The tally's candidate hasn't joined another. One that has stays in its ring, even once it ends.
+fn Pass.is_alone(self, index: u32) -> Bool { @next[index] == index }

@@ -2,10 +2,11 @@
 
 part proofs/lasting
 
-import ./candidates { Candidate }
+import ./candidates
 import ./history { Merge, is_hierarchy, joins_of }
 import ./joining { are_joined, name_of }
 import ./network { Link }
+import ./summary { Summary }
 import ../forest { Forest }
 
 // The members are in ascending order. `start` is the weight at which it formed, and `end` is the
@@ -117,9 +118,8 @@ pub fn of_forest(found: Forest, least_size: Int, resolution: F64) -> LastingClus
   }
 
   check(found.merges, least_size, resolution)
-  var all = candidates.of_history(found.node_count, found.merges, least_size, resolution)
-  all.retain(candidate => candidate.can_be_chosen)
-  of_candidates(found, all, proof_only(least_size))
+  winners = candidates.of_history(found.node_count, found.merges, least_size, resolution).winners
+  of_summaries(found, winners, proof_only(least_size))
 }
 
 internal fn check(merges: [Merge], least_size: Int, resolution: F64) fails LastingProblem {
@@ -130,13 +130,13 @@ internal fn check(merges: [Merge], least_size: Int, resolution: F64) fails Lasti
   }
 }
 
-// Makes a cluster of each candidate that's inside no other.
-internal fn of_candidates(
+// Makes a cluster of each summary that's inside no other.
+internal fn of_summaries(
   found: Forest,
-  all: [Candidate],
+  all: [Summary],
   least_size: ProofOnly<Int>,
 ) -> LastingClusters {
-  proved require candidates.are_whole(all, found.merges, least_size)
+  proved require summary.are_whole(all, found.merges, least_size)
   claim result.divide(found.node_count) and result.come_from(all, found.node_count, found.merges)
   claim every one in result.clusters {
     one.members.size >= least_size
@@ -152,24 +152,24 @@ internal fn of_candidates(
   made
 }
 
-// For each node, the outermost of the candidates that it's a member of. This undoes the history
+// For each node, the outermost of the summaries that it's a member of. This undoes the history
 // from its end, and each cluster hands its owner down to the one that it had absorbed.
-fn owners_of(node_count: Size, merges: [Merge], all: [Candidate]) -> List<u32?> {
+fn owners_of(node_count: Size, merges: [Merge], all: [Summary]) -> List<u32?> {
   proved require is_hierarchy(node_count, merges)
   claim result.size == node_count and are_owners(result, merges, 0, all)
   claim cover(result, merges, all)
 
   var completed = List<u32?>.filled(merges.size, none)
-  for index, candidate in all {
+  for index, source in all {
     invariant completed.size == merges.size and are_completed(completed, all)
     invariant every done in 0..index { is_set(completed, all[done].last_merge) }
 
-    completed[candidate.last_merge] = u32(index)
+    completed[source.last_merge] = u32(index)
   }
 
   var owners = List<u32?>.filled(node_count, none)
   for at, merge in reverse merges {
-    // Each candidate that has been reached owns all of its members, or none.
+    // Each summary that has been reached owns all of its members, or none.
     invariant owners.size == node_count and are_owners(owners, merges, at, all)
     invariant every done in at..merges.size {
       completed[done] is none or is_set(owners, name_after(merges, at, merges[done].kept))
@@ -185,7 +185,7 @@ fn owners_of(node_count: Size, merges: [Merge], all: [Candidate]) -> List<u32?> 
 }
 
 // Numbers the owners in order of their lowest nodes, and lists the nodes.
-fn gather(take owners: List<u32?>, all: [Candidate]) -> LastingClusters {
+fn gather(take owners: List<u32?>, all: [Summary]) -> LastingClusters {
   claim result.divide(old owners.size) and are_alike(result.labels, old owners)
   claim have_figures(result.labels, result.clusters, old owners, all)
 
@@ -209,7 +209,7 @@ fn gather(take owners: List<u32?>, all: [Candidate]) -> LastingClusters {
       clusters[number].members.push(u32(node))
     } else {
       numbers[owner] = u32(clusters.size)
-      Candidate { start, end, score, .. } = all[owner]
+      Summary { start, end, score, .. } = all[owner]
       clusters.push(LastingCluster { members: [u32(node)], start, end, score })
     }
 

@@ -5,10 +5,10 @@
 
 part proofs/trimming
 
-import ./candidates { Candidate }
 import ./history { Merge, is_hierarchy, joins_of }
 import ./joining
 import ./lasting { LastingCluster, LastingClusters, LastingProblem, is_under, name_after }
+import ./summary { Summary }
 import ../forest { Forest }
 
 // This isn't a case of `LastingProblem`, since a new case would break a caller's `match`.
@@ -74,7 +74,7 @@ pub fn of_forest(found: Forest, least_size: Int, resolution: F64, trim: Int) -> 
   trimmed = List.filled_by(untrimmed.count, number => {
     LastingCluster { start, end, score, .. } = untrimmed.clusters[number]
     last_merge = stops[number] else panic("a cluster's own last merge keeps enough of it")
-    Candidate { start, end, score, last_merge, can_be_chosen: true }
+    Summary { start, end, score, last_merge }
   })
 
   prove every number, one in untrimmed.clusters {
@@ -99,7 +99,7 @@ pub fn of_forest(found: Forest, least_size: Int, resolution: F64, trim: Int) -> 
     )
   }
 
-  made = lasting.of_candidates(found, trimmed, proof_only(least_size))
+  made = lasting.of_summaries(found, trimmed, proof_only(least_size))
   proof stops_give_trims(found.node_count, found.merges, untrimmed, least_size, trim, trimmed, made)
   made
 }

@@ -61,7 +61,7 @@ fn expect_right_choices(node_count: Size, links: [Link], least_size: Int, resolu
   var chosen = List<Size>()
   for at, one in plain_lasting.eligible(all) {
     members = one.members()
-    made = given.first_where(
+    made = (given.winners + given.losers).first_where(
       other => other.start == one.start and found.merges[other.last_merge].kept == members[0]
     ) else panic("a candidate is missing")
     score = scores[at].divide_to_float(parts) else panic("a score fits a float")
@@ -72,9 +72,10 @@ fn expect_right_choices(node_count: Size, links: [Link], least_size: Int, resolu
       if all[other].overlaps(members) { inner = inner.add(scores[other]) }
     }
 
-    if scores[at].compare(inner) >= 0 { expect made.can_be_chosen }
-    if is_clearly_less(scores[at], inner) { expect not made.can_be_chosen }
-    if made.can_be_chosen {
+    wins = given.winners.has(made)
+    if scores[at].compare(inner) >= 0 { expect wins }
+    if is_clearly_less(scores[at], inner) { expect not wins }
+    if wins {
       chosen.retain(other => not all[other].overlaps(members))
       chosen.push(at)
     }

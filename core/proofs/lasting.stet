@@ -22,39 +22,38 @@ internal spec fn are_under(nodes: [u32], node_count: Int, merges: [Merge], at: I
 // Some merge made just this cluster, and only heavier ones change it.
 internal spec fn is_whole_cluster(nodes: [u32], node_count: Int, merges: [Merge]) -> Bool {
   any at in 0..merges.size {
-    candidates.is_whole(merges, at) and are_under(nodes, node_count, merges, at)
+    summary.is_whole(merges, at) and are_under(nodes, node_count, merges, at)
   }
 }
 
-internal spec fn has_figures_of(one: LastingCluster, candidate: Candidate) -> Bool {
-  identical(one.start, candidate.start)
-    and identical(one.end, candidate.end)
-    and identical(one.score, candidate.score)
+internal spec fn has_figures_of(one: LastingCluster, source: Summary) -> Bool {
+  identical(one.start, source.start)
+    and identical(one.end, source.end)
+    and identical(one.score, source.score)
 }
 
 internal spec fn is_of(
   one: LastingCluster,
-  candidate: Candidate,
+  source: Summary,
   node_count: Int,
   merges: [Merge],
 ) -> Bool {
-  has_figures_of(one, candidate)
-    and are_under(one.members, node_count, merges, candidate.last_merge)
+  has_figures_of(one, source) and are_under(one.members, node_count, merges, source.last_merge)
 }
 
-// Each cluster is one of the candidates, and no candidate's lowest node is noise.
+// Each cluster is one of the summaries, and no summary's lowest node is noise.
 internal spec fn LastingClusters.come_from(
   self,
-  all: [Candidate],
+  all: [Summary],
   node_count: Int,
   merges: [Merge],
 ) -> Bool {
   (every one in @clusters {
-    any candidate in all { is_of(one, candidate, node_count, merges) }
+    any source in all { is_of(one, source, node_count, merges) }
   }) and cover(@labels, merges, all)
 }
 
-spec fn cover(labels: [u32?], merges: [Merge], all: [Candidate]) -> Bool {
+spec fn cover(labels: [u32?], merges: [Merge], all: [Summary]) -> Bool {
   every one in all {
     one.last_merge < merges.size and is_set(labels, merges[one.last_merge].kept)
   }
@@ -64,7 +63,7 @@ spec fn is_set(entries: [u32?], at: Int) -> Bool {
   0 <= at < entries.size and entries[at] is not none
 }
 
-spec fn are_completed(completed: [u32?], all: [Candidate]) -> Bool {
+spec fn are_completed(completed: [u32?], all: [Summary]) -> Bool {
   every at, entry in completed {
     if entry is some(index) { index < all.size and all[index].last_merge == at }
   }
@@ -72,7 +71,7 @@ spec fn are_completed(completed: [u32?], all: [Candidate]) -> Bool {
 
 // With `count` merges left to undo, a node's owner is kept under its cluster's name. A candidate
 // that owns any node owns just its members.
-spec fn are_owners(owners: [u32?], merges: [Merge], count: Int, all: [Candidate]) -> Bool {
+spec fn are_owners(owners: [u32?], merges: [Merge], count: Int, all: [Summary]) -> Bool {
   every node: u32 {
     if node < owners.size and owners[name_after(merges, count, node)] is some(index) {
       index < all.size and every other: u32 {
@@ -88,7 +87,7 @@ proof fn undoing_keeps_owners(
   owners: [u32?],
   merges: [Merge],
   at: Int,
-  all: [Candidate],
+  all: [Summary],
   completed: u32?,
 ) {
   require is_hierarchy(owners.size, merges),
@@ -141,7 +140,7 @@ spec fn have_figures(
   labels: [u32?],
   clusters: [LastingCluster],
   owners: [u32?],
-  all: [Candidate],
+  all: [Summary],
 ) -> Bool {
   labels.size == owners.size and every node, label in labels {
     if label is some(number) and owners[node] is some(index) {
@@ -152,9 +151,7 @@ spec fn have_figures(
 
 // Merges that are no heavier leave a whole cluster as it is.
 proof fn whole_cluster_lasts(node_count: Int, merges: [Merge], at: Int, count: Int) {
-  require is_hierarchy(node_count, merges),
-    candidates.is_whole(merges, at),
-    at < count <= merges.size
+  require is_hierarchy(node_count, merges), summary.is_whole(merges, at), at < count <= merges.size
   require every done in 0..count { merges[done].weight <= merges[at].weight }
   claim every node: u32 {
     (name_after(merges, count, node) == merges[at].kept) == is_under(merges, at, node)
@@ -189,7 +186,7 @@ proof fn cluster_has_its_size(nodes: [u32], links: [Link], end: Int, name: u32) 
 proof fn whole_cluster_is_of_a_cut(nodes: [u32], node_count: Int, merges: [Merge], at: Int) {
   require is_hierarchy(node_count, merges),
     history.has_true_sizes(node_count, merges),
-    candidates.is_whole(merges, at)
+    summary.is_whole(merges, at)
   require nodes.size > 0,
     every later, node in nodes {
       every before in 0..later { nodes[before] < node }
@@ -213,7 +210,7 @@ proof fn owners_give_clusters(
   node_count: Int,
   merges: [Merge],
   least_size: Int,
-  all: [Candidate],
+  all: [Summary],
   owners: [u32?],
   labels: [u32?],
   clusters: [LastingCluster],
@@ -221,7 +218,7 @@ proof fn owners_give_clusters(
 ) {
   require is_hierarchy(node_count, merges),
     history.has_true_sizes(node_count, merges),
-    candidates.are_whole(all, merges, least_size)
+    summary.are_whole(all, merges, least_size)
   require owners.size == node_count,
     are_owners(owners, merges, 0, all),
     are_alike(labels, owners),
@@ -230,13 +227,13 @@ proof fn owners_give_clusters(
   claim every one in clusters {
     one.members.size >= least_size
       and is_cluster_of_a_cut(one.members, node_count, merges)
-      and any candidate in all { is_of(one, candidate, node_count, merges) }
+      and any source in all { is_of(one, source, node_count, merges) }
   }
 
   prove every number, one in clusters {
     one.members.size >= least_size
       and is_cluster_of_a_cut(one.members, node_count, merges)
-      and any candidate in all { is_of(one, candidate, node_count, merges) }
+      and any source in all { is_of(one, source, node_count, merges) }
   } by {
     prove have_label(one.members, labels, number)
     spec lowest = one.members[0]

@@ -48,7 +48,7 @@ spec fn keeps_enough(
   least_size: Int,
   trim: Int,
 ) -> Bool {
-  candidates.is_whole(merges, stop)
+  summary.is_whole(merges, stop)
     and merges[stop].size >= least_size
     and is_within(merges[stop].size, nodes.size, trim)
     and every node: u32 {
@@ -114,7 +114,7 @@ proof fn stop_keeps_enough(
 
   merge_holds_its_sides(node_count, merges, stop)
   prove every last in 0..merges.size {
-    if candidates.is_whole(merges, last) and lasting.are_under(nodes, node_count, merges, last) {
+    if summary.is_whole(merges, last) and lasting.are_under(nodes, node_count, merges, last) {
       keeps_enough(nodes, node_count, merges, stop, least_size, trim)
     }
   } by {
@@ -143,7 +143,7 @@ proof fn stops_give_trims(
   untrimmed: LastingClusters,
   least_size: Int,
   trim: Int,
-  all: [Candidate],
+  all: [Summary],
   made: LastingClusters,
 ) {
   require is_hierarchy(node_count, merges), untrimmed.divide(node_count), made.divide(node_count)
