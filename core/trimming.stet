@@ -64,8 +64,11 @@ pub fn of_forest(found: Forest, least_size: Int, resolution: F64, trim: Int) -> 
     are_trimmed(result.clusters, whole.clusters, trim) and (trim != 0 or identical(result, whole))
   }
 
-  lasting.check(found.merges, least_size, resolution)
-  if not 0 <= trim <= 50 { fail BadTrim {} }
+  if not 0 <= trim <= 50 {
+    // Any other problem is reported first.
+    lasting.check(found.merges, least_size, resolution)
+    fail BadTrim {}
+  }
 
   untrimmed = lasting.of_forest(found, least_size, resolution)
   if trim == 0 { return untrimmed }
