@@ -141,10 +141,7 @@ pub fn Forest.lasting_clusters(self, least_size: Int, resolution: F64) -> Lastin
   claim if fails problem { lasting.is_refusal(problem, @merges, least_size, resolution) }
   claim if succeeds { result.divide(@node_count) }
   claim if succeeds {
-    every one in result.clusters {
-      one.members.size >= least_size
-        and lasting.is_cluster_of_a_cut(one.members, @node_count, @merges)
-    }
+    lasting.are_large_cut_clusters(result.clusters, least_size, @node_count, @merges)
   }
 
   lasting.of_forest(self, least_size, resolution)
@@ -163,10 +160,7 @@ pub fn Forest.trimmed_clusters(self, least_size: Int, resolution: F64, trim: Int
   claim if fails BadTrim(_) { lasting.is_acceptable(@merges, least_size, resolution) }
   claim if succeeds { result.divide(@node_count) }
   claim if succeeds {
-    every one in result.clusters {
-      one.members.size >= least_size
-        and lasting.is_cluster_of_a_cut(one.members, @node_count, @merges)
-    }
+    lasting.are_large_cut_clusters(result.clusters, least_size, @node_count, @merges)
   }
 
   claim if succeeds and @lasting_clusters(least_size, resolution) returns whole {

@@ -68,6 +68,18 @@ pub spec fn is_cluster_of_a_cut(nodes: [u32], node_count: Int, merges: [Merge]) 
   }
 }
 
+// Each has at least the least size, and is a cluster of some cut.
+pub spec fn are_large_cut_clusters(
+  clusters: [LastingCluster],
+  least_size: Int,
+  node_count: Int,
+  merges: [Merge],
+) -> Bool {
+  every one in clusters {
+    one.members.size >= least_size and is_cluster_of_a_cut(one.members, node_count, merges)
+  }
+}
+
 // `link` is a position in the list of links.
 pub type LastingProblem = least_size_too_small | bad_resolution | negative_weight(link: Size)
 
@@ -110,10 +122,12 @@ pub fn of_forest(found: Forest, least_size: Int, resolution: F64) -> LastingClus
   claim if fails problem { is_refusal(problem, found.merges, least_size, resolution) }
   claim if succeeds { result.divide(found.node_count) }
   claim if succeeds {
+    are_large_cut_clusters(result.clusters, least_size, found.node_count, found.merges)
+  }
+
+  claim if succeeds {
     every one in result.clusters {
-      one.members.size >= least_size
-        and is_cluster_of_a_cut(one.members, found.node_count, found.merges)
-        and is_whole_cluster(one.members, found.node_count, found.merges)
+      is_whole_cluster(one.members, found.node_count, found.merges)
     }
   }
 
@@ -138,10 +152,7 @@ internal fn of_summaries(
 ) -> LastingClusters {
   proved require summary.are_whole(all, found.merges, least_size)
   claim result.divide(found.node_count) and result.come_from(all, found.node_count, found.merges)
-  claim every one in result.clusters {
-    one.members.size >= least_size
-      and is_cluster_of_a_cut(one.members, found.node_count, found.merges)
-  }
+  claim are_large_cut_clusters(result.clusters, least_size, found.node_count, found.merges)
 
   owners = owners_of(found.node_count, found.merges, all)
   spec given = owners

@@ -54,10 +54,7 @@ pub fn of_forest(found: Forest, least_size: Int, resolution: F64, trim: Int) -> 
   claim if fails BadTrim(_) { lasting.is_acceptable(found.merges, least_size, resolution) }
   claim if succeeds { result.divide(found.node_count) }
   claim if succeeds {
-    every one in result.clusters {
-      one.members.size >= least_size
-        and lasting.is_cluster_of_a_cut(one.members, found.node_count, found.merges)
-    }
+    lasting.are_large_cut_clusters(result.clusters, least_size, found.node_count, found.merges)
   }
 
   claim if succeeds and lasting.of_forest(found, least_size, resolution) returns whole {

@@ -224,10 +224,9 @@ proof fn owners_give_clusters(
     are_alike(labels, owners),
     are_listed(labels, clusters, noise),
     have_figures(labels, clusters, owners, all)
+  claim are_large_cut_clusters(clusters, least_size, node_count, merges)
   claim every one in clusters {
-    one.members.size >= least_size
-      and is_cluster_of_a_cut(one.members, node_count, merges)
-      and any source in all { is_of(one, source, node_count, merges) }
+    any source in all { is_of(one, source, node_count, merges) }
   }
 
   prove every number, one in clusters {
