@@ -1,5 +1,7 @@
-// The rules of NOTES.md, as laws about the package's own calls. This file is only here for its
-// proofs. core/joining.stet defines the words that they use.
+// Laws about the package's own calls, which follow from the claims in forest.stet. They cover only
+// some of the rules in NOTES.md, and README.md says which others are just tested.
+//
+// This file is only here for its proofs. core/joining.stet defines most of the words that they use.
 
 part proofs/laws
 

@@ -9,11 +9,25 @@ import ./sorting
 // A link between two groups. `key` stands for its weight, and `position` is its place in the input.
 pub data Edge { key: Int, position: u32, from: u32, to: u32 }
 
-// Lighter edges go first, and equal ones go by position, so no two links ever tie.
+// Lighter edges go first, and equal ones go by position. Every choice is made by this order, which
+// `no_two_links_tie` and `order_is_transitive` show to be a total one.
 pub fn Edge.is_before(self, other: Edge) -> Bool {
   claim result == (@key < other.key or (@key == other.key and @position < other.position))
 
   (@key < other.key) | ((@key == other.key) & (@position < other.position))
+}
+
+// Of two different links, just one goes first. If they could tie, groups could pick a cycle, and
+// the answer could depend on which thread saw which link first.
+pub proof fn no_two_links_tie(a: Edge, b: Edge) {
+  require a.position != b.position
+  claim a.is_before(b) != b.is_before(a)
+}
+
+// So any set of edges has one first edge, in whatever order they're compared.
+pub proof fn order_is_transitive(a: Edge, b: Edge, c: Edge) {
+  require a.is_before(b), b.is_before(c)
+  claim a.is_before(c)
 }
 
 // An edge between the same groups makes a later one needless.

@@ -9,9 +9,10 @@ part proofs/picking
 import parallel
 import ./buckets { Buckets, Entry }
 import ./edges { Block, Edge, Edges, Grain }
+import ./network { key_of }
 
 // The cheapest edge that a group has been offered. `rest` has that edge's position, above the group
-// at its other end, so picks compare as their edges do.
+// at its other end, which is what `picks_compare_as_edges_do` needs.
 pub data Pick { key: Int, rest: u64 }
 
 pub fn Pick.of(key: Int, position: u32, target: u32) -> Pick {
@@ -23,9 +24,22 @@ pub fn Pick.target(self) -> u32 { u32.wrap(@rest) }
 
 pub fn Pick.position(self) -> u32 { u32(@rest >> 32) }
 
-// No key is the highest Int, so this can't wrap. It compiles to an add with carry and no branch.
+// By `keys_leave_room`, this can't wrap. It compiles to an add with carry and no branch.
 pub inline fn Pick.is_before(self, other: Pick) -> Bool {
   @key < other.key +% Int(@rest < other.rest)
+}
+
+// Picks are compared by adding a carry to a key, which would wrap at the highest Int. The key below
+// that marks a group with no pick.
+pub proof fn keys_leave_room(weight: F64) {
+  require not weight.is_nan()
+  claim key_of(weight) < Int.max_value() - 1
+}
+
+pub proof fn picks_compare_as_edges_do(a: Edge, b: Edge) {
+  require a.position != b.position, b.key < Int.max_value()
+  claim Pick.of(a.key, a.position, a.to).is_before(Pick.of(b.key, b.position, b.to))
+    == a.is_before(b)
 }
 
 pub spec fn Pick.is_at_most(self, other: Pick) -> Bool {

@@ -9,7 +9,8 @@ import ./network { Link, Problem, key_of, weight_of }
 import ./subsets { Subset }
 
 // The links up to `last` in the order of edges, and any that tie with it in its block. Going to the
-// block's end lets each link be tested by its weight alone.
+// block's end lets each link be tested by its weight alone. `links_past_a_limit_come_later` and
+// `a_limit_admits_its_last_link` say why a stage can stop there.
 pub data Limit { last: Edge? }
 
 pub const no_limit = Limit { last: none }
@@ -22,6 +23,27 @@ pub spec fn Limit.admits(self, weight: F64, first: Int) -> Bool {
 
 pub spec fn block_start(position: Int, grain: Grain) -> Int {
   position / grain.block_size() * grain.block_size()
+}
+
+// A stage leaves out the links that are past its limit. That can't change a pick, because each of
+// them comes after every link that's within it.
+pub proof fn links_past_a_limit_come_later(
+  limit: Limit,
+  grain: Grain,
+  links: [Link],
+  within: u32,
+  past: u32,
+) {
+  require within < links.size, past < links.size, not links[past].weight.is_nan()
+  require limit.admits(links[within].weight, block_start(within, grain))
+  require not limit.admits(links[past].weight, block_start(past, grain))
+  claim Edge.of(links, within).is_before(Edge.of(links, past))
+}
+
+// This gives every stage a link to work on.
+pub proof fn a_limit_admits_its_last_link(grain: Grain, links: [Link], last: u32) {
+  require last < links.size, not links[last].weight.is_nan()
+  claim Limit { last: Edge.of(links, last) }.admits(links[last].weight, block_start(last, grain))
 }
 
 // A link of the block at `first` is within the limit if it's no heavier than this.
