@@ -111,6 +111,10 @@ fn run_stages(
 
     outgoing = sample.filter(edge => groups.labels[edge.from] != groups.labels[edge.to])
     left = outgoing.size * stride
+
+    // A stage may do little, as when its links repeat each other, and yet it costs a pass over the
+    // input. So after one that didn't halve what's left, the stages take twice as many links, which
+    // keeps the passes few. The first time here, there's no earlier estimate to compare with.
     if left > left_before / 2 and left_before < links.size { scale *= 2 }
     wanted = scale * stage_size(groups.count, links.size)
     if not is_crowded(left, wanted) {

@@ -187,6 +187,9 @@ fn bundled(batches: [List<u32>], size: Size) -> List<[List<u32>]> {
     }
 
     count += batch.size
+
+    // The last batch overshoots, by up to a quarter of a block at the usual grain. Stopping an
+    // eighth short keeps a bundle within an eighth of `size` either way.
     if 8 * count >= 7 * size or at == batches.size - 1 {
       bundles.push(batches[start..=at])
       (start, count) = (at + 1, 0)

@@ -55,8 +55,10 @@ fn Limit.heaviest(self, first: Size) -> F64 {
   if first <= last.position {
     weight
   } else if weight > -F64.infinity() {
+    // A later block only has its lighter links taken, and this is the next float down.
     weight_of(last.key - 1)
   } else {
+    // Nothing is lighter than minus infinity. NaN takes no link, since every `<=` with it is false.
     F64.nan()
   }
 }

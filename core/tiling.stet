@@ -65,6 +65,8 @@ pub fn Tiling.of(node_count: Size, links: [Link], grain: Grain) -> Tiling? {
   // A tile numbers its links in 32 bits, and may have a stub for both ends of every stray.
   if links.size >= 1 << 31 { return none }
 
+  // A piece has a 64th as many links as a tile has nodes. One that spans two tiles has just one
+  // home, so larger pieces would make more strays. Smaller ones would cost more to list and visit.
   piece_bits = (shift - 6).clamp(0, grain.block_bits)
   homes = parallel.filled_by(links.size.ceil_div(1 << piece_bits), piece => {
     own = links.chunk_up_to(piece, 1 << piece_bits)

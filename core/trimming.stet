@@ -121,8 +121,13 @@ fn stops_of(merges: [Merge], untrimmed: LastingClusters, least_size: Int, trim: 
 
     one = untrimmed.clusters[number]
     if merge.size < fewest_to_keep(one.members.size, trim) { continue }
+
+    // All that a cluster started with entered at its start, though lighter merges may have joined
+    // them, in smaller candidates or below the resolution. Stopping at one of those would part
+    // them.
+    is_part_of_start = merge.weight <= one.start
     has_stopped = stops[number] is some(stop) and merge.weight > merges[stop].weight
-    if merge.weight <= one.start or not has_stopped { stops[number] = u32(at) }
+    if is_part_of_start or not has_stopped { stops[number] = u32(at) }
   }
 
   stops
