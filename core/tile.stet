@@ -1,6 +1,6 @@
 // Runs Borůvka's rounds inside one tile, on one thread.
 //
-// A group whose cheapest link is a stray doesn't pick, though others may join it. So each link
+// A group whose cheapest link is remote doesn't pick, though others may join it. So each link
 // that's picked here is its group's cheapest in the whole network.
 
 part proofs/tile
@@ -12,7 +12,7 @@ import ./network { Link, key_of }
 import ./progress { View }
 import ./subsets { Ranked, Subset }
 
-// One end of a stray link.
+// One end of a remote link.
 pub data Stub { node: u32, position: u32, key: Int }
 
 // A link between two of the tile's groups, which are numbered from 1. A stub is a link to group 0,
@@ -154,7 +154,7 @@ internal fn contract(
 
   var rounds = Rounds.new(links, first, size, stubs, piece_starts, piece_size)
 
-  // Once few groups can merge, most are waiting on strays.
+  // Once few groups can merge, most are waiting on remote links.
   var chosen = List<u32>()
   chosen.reserve_exact(size)
   loop {

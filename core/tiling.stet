@@ -3,7 +3,8 @@
 //
 // A tile is a range of nodes. In a local network, nearly every link is between two nodes of a tile,
 // and is listed among others of that tile. One thread can then run most of the tile's rounds by
-// itself, straight from the input. The other links are strays.
+// itself, straight from the input. The other links are remote: each is between two tiles, or is
+// listed among another tile's links.
 
 part proofs/tiling
 
@@ -66,7 +67,8 @@ pub fn Tiling.of(node_count: Size, links: [Link], grain: Grain) -> Tiling? {
   if links.size >= 1 << 31 { return none }
 
   // A piece has a 64th as many links as a tile has nodes. One that spans two tiles has just one
-  // home, so larger pieces would make more strays. Smaller ones would cost more to list and visit.
+  // home, so larger pieces would make more remote links. Smaller ones would cost more to list and
+  // visit.
   piece_bits = (shift - 6).clamp(0, grain.block_bits)
   homes = parallel.filled_by(links.size.ceil_div(1 << piece_bits), piece => {
     own = links.chunk_up_to(piece, 1 << piece_bits)
@@ -81,7 +83,7 @@ pub fn Tiling.of(node_count: Size, links: [Link], grain: Grain) -> Tiling? {
 
   tiling = Tiling { shift, count, piece_bits, homes, pieces }
   sample = sampling.indexes(links.size, 512)
-  if 4 * sample.count(at => tiling.is_stray(at, links[at])) > sample.size { none } else { tiling }
+  if 4 * sample.count(at => tiling.is_remote(at, links[at])) > sample.size { none } else { tiling }
 }
 
 fn pieces_by_home(homes: [u32], count: Size) -> Buckets<u32> {
@@ -100,8 +102,8 @@ fn piece_entry(piece: Size, home: u32, _side: Size) -> Entry<u32> {
   Entry { bucket: home, item: u32.wrap(piece) }
 }
 
-// A position that has no piece counts as a stray, so that claims can ask about any.
-inline fn Tiling.is_stray(self, position: Size, link: Link) -> Bool {
+// A position that has no piece counts as remote, so that claims can ask about any.
+inline fn Tiling.is_remote(self, position: Size, link: Link) -> Bool {
   home = @homes.get(position >> @piece_bits) else return true
   first = home <<% @shift
   ((link.from ^ first) | (link.to ^ first)) >> @shift != 0
@@ -133,38 +135,43 @@ internal fn Tiling.contract(self, node_count: Size, links: [Link], grain: Grain)
     are_in_tiles(result.chosen, links, @shift) and node_count <= result.chosen.size << @shift
   }
 
-  strays = @checked_strays(node_count, links, grain)
-  proof strays_leave_home(self, node_count, links, strays)
-  tiles = @contract_tiles(node_count, links, strays)
-  gather(tiles, strays, @shift, proof_only(View.of(node_count, links)))
+  remotes = @checked_remotes(node_count, links, grain)
+  proof remotes_leave_home(self, node_count, links, remotes)
+  tiles = @contract_tiles(node_count, links, remotes)
+  gather(tiles, remotes, @shift, proof_only(View.of(node_count, links)))
 }
 
-fn Tiling.checked_strays(self, node_count: Size, links: [Link], grain: Grain) -> Edges
+fn Tiling.checked_remotes(self, node_count: Size, links: [Link], grain: Grain) -> Edges
     fails Problem {
   claim succeeds == network.are_sound(node_count, links)
   claim if fails problem { network.is_first_problem(problem, node_count, links, 0) }
   claim if succeeds {
     every edge: Edge {
       result.has(edge)
-        == (scanning.is_among(edge, links, 0) and @is_stray(edge.position, links[edge.position]))
+        == (scanning.is_among(edge, links, 0) and @is_remote(edge.position, links[edge.position]))
     }
   }
 
   blocks = parallel.filled_by(links.size.ceil_div(grain.block_size()), block => {
-    scanning.check_block(node_count, links, block, grain, (at, link) => @is_stray(at, link))
+    scanning.check_block(node_count, links, block, grain, (at, link) => @is_remote(at, link))
   })
 
   Edges { blocks }
 }
 
-fn Tiling.contract_tiles(self, node_count: Size, links: [Link], strays: Edges) -> List<Contracted> {
-  proved require @has_strays(strays, node_count, links)
-  claim are_contracted(result, strays, @shift, node_count, links)
+fn Tiling.contract_tiles(
+  self,
+  node_count: Size,
+  links: [Link],
+  remotes: Edges,
+) -> List<Contracted> {
+  proved require @has_remotes(remotes, node_count, links)
+  claim are_contracted(result, remotes, @shift, node_count, links)
 
-  stubs = parallel.map(strays.blocks, block => stubs_of(block.edges, @shift, @count))
-  all: ProofOnly<Edges> = proof_only(strays)
+  stubs = parallel.map(remotes.blocks, block => stubs_of(block.edges, @shift, @count))
+  all: ProofOnly<Edges> = proof_only(remotes)
   tiles = parallel.filled_by(@count, home => @contract_tile(home, node_count, links, stubs, all))
-  proof tiles_cover_links(self, node_count, links, strays, tiles)
+  proof tiles_cover_links(self, node_count, links, remotes, tiles)
   tiles
 }
 
@@ -174,24 +181,24 @@ fn Tiling.contract_tile(
   node_count: Size,
   links: [Link],
   filed: [Buckets<Stub>],
-  strays: ProofOnly<Edges>,
+  remotes: ProofOnly<Edges>,
 ) -> Contracted {
   proved require home < @count
-    and @has_strays(strays, node_count, links)
-    and filed.size == strays.blocks.size
+    and @has_remotes(remotes, node_count, links)
+    and filed.size == remotes.blocks.size
   proved require every at, own in filed {
-    are_stubs(own.contents(home), strays.blocks[at].edges, @shift, home)
+    are_stubs(own.contents(home), remotes.blocks[at].edges, @shift, home)
   }
 
-  claim @is_contracted(result, home, strays, node_count, links)
+  claim @is_contracted(result, home, remotes, node_count, links)
 
   first = home << @shift
   size = min(1 << @shift, node_count - first)
   stubs = filed.flat_map(own => copy own.get(home))
 
   piece_starts = @pieces.get(home).map(piece => Int(piece) << @piece_bits)
-  proof stubs_of_all_blocks(filed, strays, @shift, home, stubs)
-  proof tile_has_its_links(self, home, node_count, links, strays, stubs, piece_starts)
+  proof stubs_of_all_blocks(filed, remotes, @shift, home, stubs)
+  proof tile_has_its_links(self, home, node_count, links, remotes, stubs, piece_starts)
   tile.contract(links, u32(first), size, stubs, piece_starts, 1 << @piece_bits)
 }
 
@@ -199,12 +206,12 @@ fn Tiling.contract_tile(
 // `start` has each node in a group of its own.
 fn gather(
   take tiles: List<Contracted>,
-  take strays: Edges,
+  take remotes: Edges,
   shift: Shift,
   start: ProofOnly<View>,
 ) -> Remainder {
   proved require start.is_whole()
-    and are_contracted(tiles, strays, shift, start.groups.size, start.links)
+    and are_contracted(tiles, remotes, shift, start.groups.size, start.links)
   claim identical(result.view.links, start.links)
     and result.view.is_whole()
     and result.view.is_all_in(result.edges)
@@ -221,23 +228,23 @@ fn gather(
 
   if group_count > network.max_count { panic("there are no more groups than nodes") }
   spec (all, between, view) =
-    (tiles, strays, view_of_all(start.links, start.groups.size, tiles, starts, shift))
+    (tiles, remotes, view_of_all(start.links, start.groups.size, tiles, starts, shift))
   proof view_agrees_with_tiles(
     view, start.groups.size, start.links, all, between, starts, group_count, shift,
   )
 
-  strays.regroup(node => group_in(tiles, starts, shift, node))
-  spec regrouped = strays
+  remotes.regroup(node => group_in(tiles, starts, shift, node))
+  spec regrouped = remotes
   prove are_regrouped(regrouped, between, view)
   inner = parallel.filled_by(tiles.size, home => left_in(tiles[home], starts[home]))
 
   spec lefts = inner
-  strays.add_all(inner)
-  proof gathered_edges_are_all(view, all, between, starts, shift, regrouped, lefts, strays)
+  remotes.add_all(inner)
+  proof gathered_edges_are_all(view, all, between, starts, shift, regrouped, lefts, remotes)
 
   chosen = take_chosen(tiles)
   proof gathered_links_are_right(view, all, between, starts, shift, chosen)
-  Remainder { edges: strays, group_count, chosen, view: proof_only(view) }
+  Remainder { edges: remotes, group_count, chosen, view: proof_only(view) }
 }
 
 inline fn group_in(tiles: [Contracted], starts: [u32], shift: Shift, node: u32) -> u32 {
@@ -262,10 +269,10 @@ inline fn take_chosen(take tiles: List<Contracted>) -> List<List<u32>> {
   chosen
 }
 
-fn stubs_of(strays: [Edge], shift: Shift, tile_count: Size) -> Buckets<Stub> {
-  claim every home in 0..tile_count { are_stubs(result.contents(home), strays, shift, home) }
+fn stubs_of(remotes: [Edge], shift: Shift, tile_count: Size) -> Buckets<Stub> {
+  claim every home in 0..tile_count { are_stubs(result.contents(home), remotes, shift, home) }
 
-  Buckets.of(tile_count, Stub { node: 0, position: 0, key: 0 }, strays, 2, (_, edge, side) => {
+  Buckets.of(tile_count, Stub { node: 0, position: 0, key: 0 }, remotes, 2, (_, edge, side) => {
     node = if side == 0 { edge.from } else { edge.to }
     Entry { bucket: node >> shift, item: Stub { node, position: edge.position, key: edge.key } }
   })

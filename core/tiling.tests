@@ -21,8 +21,8 @@ test "weights that differ only in their low bits are told apart" {
   expect_tiles_choose_rightly(300, links, fine)
 }
 
-// A self-loop only pads the network, so that the drawn links are few enough to be strays.
-test "any links may be inside a tile or stray from it" (drawn: List<SmallLink>, stride: Stride) {
+// A self-loop only pads the network, so that the drawn links are few enough to be remote.
+test "any links may be inside a tile or remote from it" (drawn: List<SmallLink>, stride: Stride) {
   var links = samples.small(drawn.first_items(40))
   for edit link in links {
     (link.from, link.to) = (link.from * stride, link.to * stride)

@@ -1,4 +1,4 @@
-// Why the tiles and the strays have every link between them, and add up to one network.
+// Why the tiles and the remote links have every link between them, and add up to one network.
 
 part of tiling
 
@@ -19,61 +19,61 @@ spec fn Tiling.is_at_home(self, position: u32, links: [Link], home: Int) -> Bool
     and links[position].to >> @shift == home
 }
 
-spec fn are_links(strays: Edges, links: [Link]) -> Bool {
+spec fn are_links(remotes: Edges, links: [Link]) -> Bool {
   every edge: Edge {
-    if strays.has(edge) {
+    if remotes.has(edge) {
       edge.position < links.size and edge == edge_at(links, edge.position)
     }
   }
 }
 
-// Each link is a stray, or is in its piece's home, or leads nowhere.
-spec fn Tiling.has_strays(self, strays: Edges, node_count: Int, links: [Link]) -> Bool {
+// Each link is remote, or is in its piece's home, or leads nowhere.
+spec fn Tiling.has_remotes(self, remotes: Edges, node_count: Int, links: [Link]) -> Bool {
   opaque
   @is_for(node_count, links.size)
     and network.is_acceptable(node_count, links)
-    and are_links(strays, links)
+    and are_links(remotes, links)
     and every position: u32 {
       edge = edge_at(links, position)
-      edge.from == edge.to or strays.has(edge) or @is_at_home(position, links, edge.from >> @shift)
+      edge.from == edge.to or remotes.has(edge) or @is_at_home(position, links, edge.from >> @shift)
     }
 }
 
-// These are just the ends of the strays that are in one tile.
-spec fn are_stubs(stubs: [Stub], strays: [Edge], shift: Shift, home: Int) -> Bool {
+// These are just the ends of the remote links that are in one tile.
+spec fn are_stubs(stubs: [Stub], remotes: [Edge], shift: Shift, home: Int) -> Bool {
   (every stub in stubs {
-    stub.node >> shift == home and any edge in strays {
+    stub.node >> shift == home and any edge in remotes {
       edge.position == stub.position
         and edge.key == stub.key
         and (stub.node == edge.from or stub.node == edge.to)
     }
   })
-    and every edge in strays {
+    and every edge in remotes {
       (edge.from >> shift != home or tile.has_stub(stubs, edge.position, edge.from))
         and (edge.to >> shift != home or tile.has_stub(stubs, edge.position, edge.to))
     }
 }
 
-spec fn are_all_stubs(stubs: [Stub], strays: Edges, shift: Shift, home: Int) -> Bool {
+spec fn are_all_stubs(stubs: [Stub], remotes: Edges, shift: Shift, home: Int) -> Bool {
   (every stub in stubs {
     stub.node >> shift == home and any edge: Edge {
-      strays.has(edge)
+      remotes.has(edge)
         and edge.position == stub.position
         and edge.key == stub.key
         and (stub.node == edge.from or stub.node == edge.to)
     }
   })
     and every edge: Edge {
-      if strays.has(edge) {
+      if remotes.has(edge) {
         (edge.from >> shift != home or tile.has_stub(stubs, edge.position, edge.from))
           and (edge.to >> shift != home or tile.has_stub(stubs, edge.position, edge.to))
       }
     }
 }
 
-spec fn knows_strays(done: Contracted, strays: Edges, shift: Shift, home: Int) -> Bool {
+spec fn knows_remotes(done: Contracted, remotes: Edges, shift: Shift, home: Int) -> Bool {
   every edge: Edge {
-    if strays.has(edge) {
+    if remotes.has(edge) {
       (edge.from >> shift != home or done.knows(edge.from))
         and (edge.to >> shift != home or done.knows(edge.to))
     }
@@ -84,21 +84,21 @@ spec fn Tiling.is_contracted(
   self,
   done: Contracted,
   home: Int,
-  strays: Edges,
+  remotes: Edges,
   node_count: Int,
   links: [Link],
 ) -> Bool {
   done.is_sound(links, home << @shift, tile_size(home, @shift, node_count))
-    and knows_strays(done, strays, @shift, home)
+    and knows_remotes(done, remotes, @shift, home)
     and every position: u32 {
       if @is_at_home(position, links, home) { done.covers(position) }
     }
 }
 
-// Each tile is sound, and each link is a stray, or is covered by its tile, or leads nowhere.
+// Each tile is sound, and each link is remote, or is covered by its tile, or leads nowhere.
 spec fn are_contracted(
   tiles: [Contracted],
-  strays: Edges,
+  remotes: Edges,
   shift: Shift,
   node_count: Int,
   links: [Link],
@@ -106,15 +106,15 @@ spec fn are_contracted(
   opaque
   node_count <= tiles.size << shift
     and network.is_acceptable(node_count, links)
-    and are_links(strays, links)
+    and are_links(remotes, links)
     and (every home, done in tiles {
       done.is_sound(links, home << shift, tile_size(home, shift, node_count))
-        and knows_strays(done, strays, shift, home)
+        and knows_remotes(done, remotes, shift, home)
     })
     and every position: u32 {
       edge = edge_at(links, position)
       edge.from == edge.to
-        or strays.has(edge)
+        or remotes.has(edge)
         or (edge.from >> shift == edge.to >> shift < tiles.size
           and tiles[edge.from >> shift].covers(position))
     }
@@ -180,12 +180,12 @@ spec fn agrees_with_tiles(view: View, tiles: [Contracted], starts: [u32], shift:
     }
 }
 
-spec fn are_regrouped(regrouped: Edges, strays: Edges, view: View) -> Bool {
+spec fn are_regrouped(regrouped: Edges, remotes: Edges, view: View) -> Bool {
   (every edge: Edge {
     if regrouped.has(edge) { view.is_true(edge) }
   })
     and every edge: Edge {
-      if strays.has(edge) and view.is_between_groups(edge.position) {
+      if remotes.has(edge) and view.is_between_groups(edge.position) {
         regrouped.has(view.edge_at(edge.position))
       }
     }
@@ -214,10 +214,10 @@ pub proof fn high_bits_give_range(home: Int, shift: Shift) {
   }
 }
 
-proof fn stray_has_left_home(tiling: Tiling, node_count: Int, links: [Link], position: u32) {
+proof fn remote_link_has_left_home(tiling: Tiling, node_count: Int, links: [Link], position: u32) {
   require tiling.is_for(node_count, links.size), node_count < 1 << 32, position < links.size
   claim position >> tiling.piece_bits < tiling.homes.size
-  claim tiling.is_stray(position, links[position])
+  claim tiling.is_remote(position, links[position])
     or tiling.is_at_home(position, links, links[position].from >> tiling.shift)
 
   spec home = tiling.homes[position >> tiling.piece_bits]
@@ -233,54 +233,54 @@ proof fn same_high_bits(from: u32, to: u32, home: u32, shift: Shift) {
   }
 }
 
-proof fn strays_leave_home(tiling: Tiling, node_count: Int, links: [Link], strays: Edges) {
+proof fn remotes_leave_home(tiling: Tiling, node_count: Int, links: [Link], remotes: Edges) {
   require tiling.is_for(node_count, links.size), network.is_acceptable(node_count, links)
   require every edge: Edge {
-    if strays.has(edge) { scanning.is_among(edge, links, 0) }
+    if remotes.has(edge) { scanning.is_among(edge, links, 0) }
   }
 
   require every edge: Edge {
-    if scanning.is_among(edge, links, 0) and tiling.is_stray(edge.position, links[edge.position]) {
-      strays.has(edge)
+    if scanning.is_among(edge, links, 0) and tiling.is_remote(edge.position, links[edge.position]) {
+      remotes.has(edge)
     }
   }
 
-  claim tiling.has_strays(strays, node_count, links)
+  claim tiling.has_remotes(remotes, node_count, links)
 
   prove every position: u32 {
     edge = edge_at(links, position)
     edge.from == edge.to
-      or strays.has(edge)
+      or remotes.has(edge)
       or tiling.is_at_home(position, links, edge.from >> tiling.shift)
   } by {
-    stray_has_left_home(tiling, node_count, links, position)
+    remote_link_has_left_home(tiling, node_count, links, position)
   }
 }
 
 proof fn stubs_of_all_blocks(
   filed: [Buckets<Stub>],
-  strays: Edges,
+  remotes: Edges,
   shift: Shift,
   home: Int,
   stubs: [Stub],
 ) {
-  require filed.size == strays.blocks.size,
+  require filed.size == remotes.blocks.size,
     every at, own in filed {
-      are_stubs(own.contents(home), strays.blocks[at].edges, shift, home)
+      are_stubs(own.contents(home), remotes.blocks[at].edges, shift, home)
     }
 
   require every stub: Stub {
     stubs.has(stub) == any own in filed { own.contents(home).has(stub) }
   }
 
-  claim are_all_stubs(stubs, strays, shift, home)
+  claim are_all_stubs(stubs, remotes, shift, home)
 
   prove every own in filed {
     every stub in own.contents(home) { stubs.has(stub) }
   }
 
-  prove every block in strays.blocks {
-    every edge in block.edges { strays.has(edge) }
+  prove every block in remotes.blocks {
+    every edge in block.edges { remotes.has(edge) }
   }
 }
 
@@ -289,7 +289,7 @@ proof fn tile_has_its_links(
   home: Int,
   node_count: Int,
   links: [Link],
-  strays: Edges,
+  remotes: Edges,
   stubs: [Stub],
   piece_starts: [Int],
 ) {
@@ -297,8 +297,8 @@ proof fn tile_has_its_links(
   spec piece_size = 1 << tiling.piece_bits
 
   require 0 <= home < tiling.count,
-    tiling.has_strays(strays, node_count, links),
-    are_all_stubs(stubs, strays, tiling.shift, home)
+    tiling.has_remotes(remotes, node_count, links),
+    are_all_stubs(stubs, remotes, tiling.shift, home)
   require piece_starts == tiling.pieces.contents(home).map(piece => Int(piece) << tiling.piece_bits)
 
   claim first < node_count
@@ -336,12 +336,12 @@ proof fn tiles_cover_links(
   tiling: Tiling,
   node_count: Int,
   links: [Link],
-  strays: Edges,
+  remotes: Edges,
   tiles: [Contracted],
 ) {
-  require tiling.has_strays(strays, node_count, links), tiles.size == tiling.count
-  require every home, done in tiles { tiling.is_contracted(done, home, strays, node_count, links) }
-  claim are_contracted(tiles, strays, tiling.shift, node_count, links)
+  require tiling.has_remotes(remotes, node_count, links), tiles.size == tiling.count
+  require every home, done in tiles { tiling.is_contracted(done, home, remotes, node_count, links) }
+  claim are_contracted(tiles, remotes, tiling.shift, node_count, links)
 }
 
 proof fn view_agrees_with_tiles(
@@ -349,12 +349,12 @@ proof fn view_agrees_with_tiles(
   node_count: Int,
   links: [Link],
   tiles: [Contracted],
-  strays: Edges,
+  remotes: Edges,
   starts: [u32],
   group_count: Int,
   shift: Shift,
 ) {
-  require are_contracted(tiles, strays, shift, node_count, links),
+  require are_contracted(tiles, remotes, shift, node_count, links),
     0 <= node_count,
     identical(view, view_of_all(links, node_count, tiles, starts, shift))
   require starts.size == tiles.size, are_starts(starts, tiles, group_count), group_count < 1 << 32
@@ -368,16 +368,16 @@ proof fn view_agrees_with_tiles(
 proof fn gathered_edges_are_all(
   view: View,
   tiles: [Contracted],
-  strays: Edges,
+  remotes: Edges,
   starts: [u32],
   shift: Shift,
   regrouped: Edges,
   lefts: [Edges],
   all: Edges,
 ) {
-  require are_contracted(tiles, strays, shift, view.groups.size, view.links),
+  require are_contracted(tiles, remotes, shift, view.groups.size, view.links),
     agrees_with_tiles(view, tiles, starts, shift)
-  require are_regrouped(regrouped, strays, view),
+  require are_regrouped(regrouped, remotes, view),
     lefts.size == tiles.size,
     every home, left in lefts { are_left(left, tiles[home], starts[home]) }
   require every edge: Edge {
@@ -405,7 +405,7 @@ proof fn gathered_edges_are_all(
     if view.is_between_groups(position) { view.is_covered(position, all) }
   } by {
     spec edge = edge_at(view.links, position)
-    if strays.has(edge) {} else {
+    if remotes.has(edge) {} else {
       prove tiles[edge.from >> shift].view.has_ends_of(position)
         and view.is_covered(position, lefts[edge.from >> shift])
     }
@@ -438,12 +438,12 @@ proof fn left_edges_are_true(view: View, done: Contracted, start: u32, left: Edg
 proof fn gathered_links_are_right(
   view: View,
   tiles: [Contracted],
-  strays: Edges,
+  remotes: Edges,
   starts: [u32],
   shift: Shift,
   chosen: [List<u32>],
 ) {
-  require are_contracted(tiles, strays, shift, view.groups.size, view.links),
+  require are_contracted(tiles, remotes, shift, view.groups.size, view.links),
     agrees_with_tiles(view, tiles, starts, shift)
   require chosen.size == tiles.size, every home, batch in chosen { batch == tiles[home].chosen }
   claim view.is_right(positions_in(chosen)) and are_in_tiles(chosen, view.links, shift)
