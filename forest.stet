@@ -163,9 +163,9 @@ pub fn Forest.trimmed_clusters(self, least_size: Int, resolution: F64, trim: Int
     lasting.are_large_cut_clusters(result.clusters, least_size, @node_count, @merges)
   }
 
-  claim if succeeds and @lasting_clusters(least_size, resolution) returns whole {
-    trimming.are_trimmed(result.clusters, whole.clusters, trim)
-      and (trim != 0 or identical(result, whole))
+  claim if succeeds and @lasting_clusters(least_size, resolution) returns original {
+    trimming.are_trimmed(result.clusters, original.clusters, trim)
+      and (trim != 0 or identical(result, original))
   }
 
   trimming.of_forest(self, least_size, resolution, trim)

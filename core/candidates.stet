@@ -7,7 +7,7 @@
 import math
 import ./history { Merge, is_hierarchy }
 import ./merit { Merit, unit_at }
-import ./summary { Summary, are_whole, is_whole }
+import ./summary { Summary, are_sealed, is_sealed }
 
 // Candidates that have ended. A winner replaces those chosen inside it, though a later winner may
 // replace it in turn. A loser is never chosen.
@@ -105,9 +105,10 @@ spec fn Pass.has_members_of(self, other: Pass) -> Bool {
   }
 }
 
-spec fn Pass.is_whole(self, merges: [Merge]) -> Bool {
+// Each candidate's members so far make a large cluster that's sealed.
+spec fn Pass.are_all_sealed(self, merges: [Merge]) -> Bool {
   every at: u32 {
-    if @has_last_merge(at) { is_whole(merges, at) and merges[at].size >= @least_size }
+    if @has_last_merge(at) { is_sealed(merges, at) and merges[at].size >= @least_size }
   }
 }
 
@@ -119,7 +120,7 @@ pub fn of_history(
   resolution: F64,
 ) -> Candidates {
   claim if is_hierarchy(node_count, merges) {
-    are_whole(result.winners, merges, least_size) and are_whole(result.losers, merges, least_size)
+    are_sealed(result.winners, merges, least_size) and are_sealed(result.losers, merges, least_size)
   }
 
   var pass = Pass {
@@ -131,7 +132,7 @@ pub fn of_history(
   var first = 0
   for at, merge in merges {
     invariant pass.has_joined(merges[..at]) and pass.least_size == least_size and 0 <= first
-    invariant if is_hierarchy(node_count, merges) { pass.is_whole(merges) }
+    invariant if is_hierarchy(node_count, merges) { pass.are_all_sealed(merges) }
 
     if merge.weight == F64.infinity() { break }
     pass.prefetch_after(merges, at)

@@ -127,7 +127,7 @@ pub fn of_forest(found: Forest, least_size: Int, resolution: F64) -> LastingClus
 
   claim if succeeds {
     every one in result.clusters {
-      is_whole_cluster(one.members, found.node_count, found.merges)
+      is_sealed_cluster(one.members, found.node_count, found.merges)
     }
   }
 
@@ -150,7 +150,7 @@ internal fn of_summaries(
   all: [Summary],
   least_size: ProofOnly<Int>,
 ) -> LastingClusters {
-  proved require summary.are_whole(all, found.merges, least_size)
+  proved require summary.are_sealed(all, found.merges, least_size)
   claim result.divide(found.node_count) and result.come_from(all, found.node_count, found.merges)
   claim are_large_cut_clusters(result.clusters, least_size, found.node_count, found.merges)
 

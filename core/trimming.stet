@@ -25,19 +25,19 @@ pub spec fn are_trimmed(
   trim: Int,
 ) -> Bool {
   (every one in clusters {
-    any whole in untrimmed { is_trimmed(one, whole, trim) }
+    any original in untrimmed { is_trimmed(one, original, trim) }
   })
-    and every whole in untrimmed {
-      any one in clusters { is_trimmed(one, whole, trim) }
+    and every original in untrimmed {
+      any one in clusters { is_trimmed(one, original, trim) }
     }
 }
 
-spec fn is_trimmed(one: LastingCluster, whole: LastingCluster, trim: Int) -> Bool {
-  (every node in one.members { whole.members.has(node) })
-    and is_within(one.members.size, whole.members.size, trim)
-    and identical(one.start, whole.start)
-    and identical(one.end, whole.end)
-    and identical(one.score, whole.score)
+spec fn is_trimmed(one: LastingCluster, original: LastingCluster, trim: Int) -> Bool {
+  (every node in one.members { original.members.has(node) })
+    and is_within(one.members.size, original.members.size, trim)
+    and identical(one.start, original.start)
+    and identical(one.end, original.end)
+    and identical(one.score, original.score)
 }
 
 // At most `trim` percent is lost.
@@ -57,8 +57,9 @@ pub fn of_forest(found: Forest, least_size: Int, resolution: F64, trim: Int) -> 
     lasting.are_large_cut_clusters(result.clusters, least_size, found.node_count, found.merges)
   }
 
-  claim if succeeds and lasting.of_forest(found, least_size, resolution) returns whole {
-    are_trimmed(result.clusters, whole.clusters, trim) and (trim != 0 or identical(result, whole))
+  claim if succeeds and lasting.of_forest(found, least_size, resolution) returns original {
+    are_trimmed(result.clusters, original.clusters, trim)
+      and (trim != 0 or identical(result, original))
   }
 
   if not 0 <= trim <= 50 {

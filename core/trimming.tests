@@ -28,9 +28,9 @@ test "clusters are numbered by the lowest nodes that they keep" {
     (3, 4, 8.0),
     (1, 7, 16.0),
   ])
-  whole = trimmed_of(8, links, 0)
-  expect rows(whole) == [([0, 4, 5, 6], 1.0, 8.0, 2.75), ([1, 2, 3], 1.0, 8.0, 2.125)]
-  expect whole.noise == [7]
+  original = trimmed_of(8, links, 0)
+  expect rows(original) == [([0, 4, 5, 6], 1.0, 8.0, 2.75), ([1, 2, 3], 1.0, 8.0, 2.125)]
+  expect original.noise == [7]
 
   quarter = trimmed_of(8, links, 25)
   expect rows(quarter) == [([1, 2, 3], 1.0, 8.0, 2.125), ([4, 5, 6], 1.0, 8.0, 2.75)]

@@ -161,16 +161,17 @@ fn expect_harmless_trim(
   made = found.trimmed_clusters(least_size, resolution, trim)
   all = plain_lasting.candidates(node_count, links, least_size, resolution)
   expect made.count == untrimmed.count
-  for whole in untrimmed.clusters {
-    one = made.clusters.first_where(other => other.members.all(node => whole.members.has(node)))
+  for original in untrimmed.clusters {
+    one = made.clusters.first_where(other => other.members.all(node => original.members.has(node)))
       else panic("a cluster is lost, or has gained a member")
-    lost = whole.members.filter(node => not one.members.has(node))
-    expect 100 * lost.size <= trim * whole.members.size and lost.all(node => made.noise.has(node))
-    expect (one.start, one.end, one.score) == (whole.start, whole.end, whole.score)
+    lost = original.members.filter(node => not one.members.has(node))
+    expect 100 * lost.size <= trim * original.members.size
+      and lost.all(node => made.noise.has(node))
+    expect (one.start, one.end, one.score) == (original.start, original.end, original.score)
     expect one.members.size >= least_size
     expect links.any(link => found.cut(link.weight).members().has(one.members))
 
-    entries = all.first_where(other => other.members() == whole.members)?.entries
+    entries = all.first_where(other => other.members() == original.members)?.entries
       else panic("a cluster isn't a candidate")
     expect one.members.all(node => lost.all(other => entries[node] < entries[other]))
   }

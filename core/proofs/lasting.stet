@@ -20,9 +20,9 @@ internal spec fn are_under(nodes: [u32], node_count: Int, merges: [Merge], at: I
 }
 
 // Some merge made just this cluster, and only heavier ones change it.
-internal spec fn is_whole_cluster(nodes: [u32], node_count: Int, merges: [Merge]) -> Bool {
+internal spec fn is_sealed_cluster(nodes: [u32], node_count: Int, merges: [Merge]) -> Bool {
   any at in 0..merges.size {
-    summary.is_whole(merges, at) and are_under(nodes, node_count, merges, at)
+    summary.is_sealed(merges, at) and are_under(nodes, node_count, merges, at)
   }
 }
 
@@ -149,9 +149,9 @@ spec fn have_figures(
   }
 }
 
-// Merges that are no heavier leave a whole cluster as it is.
-proof fn whole_cluster_lasts(node_count: Int, merges: [Merge], at: Int, count: Int) {
-  require is_hierarchy(node_count, merges), summary.is_whole(merges, at), at < count <= merges.size
+// Merges that are no heavier leave a sealed cluster as it is.
+proof fn sealed_cluster_lasts(node_count: Int, merges: [Merge], at: Int, count: Int) {
+  require is_hierarchy(node_count, merges), summary.is_sealed(merges, at), at < count <= merges.size
   require every done in 0..count { merges[done].weight <= merges[at].weight }
   claim every node: u32 {
     (name_after(merges, count, node) == merges[at].kept) == is_under(merges, at, node)
@@ -159,7 +159,7 @@ proof fn whole_cluster_lasts(node_count: Int, merges: [Merge], at: Int, count: I
 
   if count == at + 1 { return }
 
-  whole_cluster_lasts(node_count, merges, at, count - 1)
+  sealed_cluster_lasts(node_count, merges, at, count - 1)
 }
 
 proof fn cluster_has_its_size(nodes: [u32], links: [Link], end: Int, name: u32) {
@@ -183,10 +183,10 @@ proof fn cluster_has_its_size(nodes: [u32], links: [Link], end: Int, name: u32) 
   }
 }
 
-proof fn whole_cluster_is_of_a_cut(nodes: [u32], node_count: Int, merges: [Merge], at: Int) {
+proof fn sealed_cluster_is_of_a_cut(nodes: [u32], node_count: Int, merges: [Merge], at: Int) {
   require is_hierarchy(node_count, merges),
     history.has_true_sizes(node_count, merges),
-    summary.is_whole(merges, at)
+    summary.is_sealed(merges, at)
   require nodes.size > 0,
     every later, node in nodes {
       every before in 0..later { nodes[before] < node }
@@ -201,7 +201,7 @@ proof fn whole_cluster_is_of_a_cut(nodes: [u32], node_count: Int, merges: [Merge
   spec last = merges[at]
   spec count = merges.find_where(merge => not (merge.weight <= last.weight)) else merges.size
   history.light_merges_come_first(node_count, merges, last.weight, count)
-  whole_cluster_lasts(node_count, merges, at, count)
+  sealed_cluster_lasts(node_count, merges, at, count)
   cluster_has_its_size(nodes, joins_of(merges[..at + 1]), node_count, last.kept)
   prove nodes.has(nodes[0])
 }
@@ -218,7 +218,7 @@ proof fn owners_give_clusters(
 ) {
   require is_hierarchy(node_count, merges),
     history.has_true_sizes(node_count, merges),
-    summary.are_whole(all, merges, least_size)
+    summary.are_sealed(all, merges, least_size)
   require owners.size == node_count,
     are_owners(owners, merges, 0, all),
     are_alike(labels, owners),
@@ -239,6 +239,6 @@ proof fn owners_give_clusters(
     prove lowest < node_count and owners[name_after(merges, 0, lowest)] is not none
     spec at = all[number_of(owners[lowest])].last_merge
 
-    whole_cluster_is_of_a_cut(one.members, node_count, merges, at)
+    sealed_cluster_is_of_a_cut(one.members, node_count, merges, at)
   }
 }

@@ -48,7 +48,7 @@ spec fn keeps_enough(
   least_size: Int,
   trim: Int,
 ) -> Bool {
-  summary.is_whole(merges, stop)
+  summary.is_sealed(merges, stop)
     and merges[stop].size >= least_size
     and is_within(merges[stop].size, nodes.size, trim)
     and every node: u32 {
@@ -103,7 +103,7 @@ proof fn stop_keeps_enough(
   require is_hierarchy(node_count, merges), history.has_true_sizes(node_count, merges)
   require untrimmed.divide(node_count), are_stops(stops, merges, untrimmed, least_size, trim)
   require 0 <= number < stops.size, stops[number] == stop
-  require lasting.is_whole_cluster(untrimmed.clusters[number].members, node_count, merges)
+  require lasting.is_sealed_cluster(untrimmed.clusters[number].members, node_count, merges)
   claim keeps_enough(untrimmed.clusters[number].members, node_count, merges, stop, least_size, trim)
 
   spec nodes = untrimmed.clusters[number].members
@@ -114,7 +114,7 @@ proof fn stop_keeps_enough(
 
   merge_holds_its_sides(node_count, merges, stop)
   prove every last in 0..merges.size {
-    if summary.is_whole(merges, last) and lasting.are_under(nodes, node_count, merges, last) {
+    if summary.is_sealed(merges, last) and lasting.are_under(nodes, node_count, merges, last) {
       keeps_enough(nodes, node_count, merges, stop, least_size, trim)
     }
   } by {
@@ -155,15 +155,15 @@ proof fn stops_give_trims(
 
   claim are_trimmed(made.clusters, untrimmed.clusters, trim)
 
-  prove every number, whole in untrimmed.clusters {
+  prove every number, original in untrimmed.clusters {
     every one in made.clusters {
-      if lasting.is_of(one, all[number], node_count, merges) { is_trimmed(one, whole, trim) }
+      if lasting.is_of(one, all[number], node_count, merges) { is_trimmed(one, original, trim) }
     }
   }
 
   // A stop's name is in some cluster, and no other stop's can hold it.
-  prove every number, whole in untrimmed.clusters {
-    any one in made.clusters { is_trimmed(one, whole, trim) }
+  prove every number, original in untrimmed.clusters {
+    any one in made.clusters { is_trimmed(one, original, trim) }
   } by {
     merge_holds_its_sides(node_count, merges, all[number].last_merge)
     spec name = merges[all[number].last_merge].kept
