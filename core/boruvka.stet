@@ -74,33 +74,33 @@ fn choose_in_stages(node_count: Size, links: [Link], grain: Grain) -> List<List<
   prove every edge in sample { edge.has_weight() }
   spec stage = light
   proof progress.stage_fits(start, stage, Limit { last: pivot }, grain)
-  var groups = settle(light, node_count, grain, edit chosen, proof_only(start))
+  var groups = join_light(light, node_count, grain, edit chosen, proof_only(start))
   proof progress.stage_leaves_heavier(start, stage, pivot, grain, groups)
   last = run_stages(links, sample, pivot, edit groups, grain, edit chosen)
   finish(last, groups.count, grain, edit chosen, proof_only(View { links, groups: groups.labels }))
   chosen
 }
 
-// Settles the lightest links that are left until the rest are few, and returns those.
-// `groups` are what the links up to `settled` join.
+// Runs rounds on the lightest links that are left until the rest are few, and returns those.
+// `groups` are what the links up to `last_joined` join.
 fn run_stages(
   links: [Link],
   sample: [Edge],
-  settled: Edge,
+  last_joined: Edge,
   edit groups: Grouping,
   grain: Grain,
   edit chosen: List<List<u32>>,
 ) -> Edges {
   proved require View { links, groups: groups.labels }.is_whole() and groups.is_valid()
   proved require View { links, groups: groups.labels }.is_right(positions_in(chosen))
-  proved require View { links, groups: groups.labels }.starts_at(weight_of(settled.key))
+  proved require View { links, groups: groups.labels }.starts_at(weight_of(last_joined.key))
   proved require every edge in sample { edge.has_weight() }
   claim View { links, groups: groups.labels }.is_whole()
   claim View { links, groups: groups.labels }.is_right(positions_in(chosen))
   claim View { links, groups: groups.labels }.is_all_in(result)
 
   stride = links.size / sample.size
-  var lightest = weight_of(settled.key), left_before = links.size, scale = 1
+  var lightest = weight_of(last_joined.key), left_before = links.size, scale = 1
   loop {
     spec view = View { links, groups: groups.labels }
 
@@ -131,7 +131,7 @@ fn run_stages(
     light = scanning.between(links, groups, lightest, Limit { last: pivot }, grain)
     spec stage = light
     proof progress.stage_fits(view, stage, Limit { last: pivot }, grain)
-    next = settle(light, groups.count, grain, edit chosen, proof_only(view))
+    next = join_light(light, groups.count, grain, edit chosen, proof_only(view))
     proof progress.stage_leaves_heavier(view, stage, pivot, grain, next)
     groups = groups.then(next)
     (lightest, left_before) = (weight_of(pivot.key), left)
@@ -202,8 +202,8 @@ fn contract(
       light = edges.lightest(wanted)
       proof progress.lightest_edges_fit(now, edges, light)
 
-      // allow(may-not-terminate): `settle` at least halves the groups before it calls back.
-      grouping = settle(light, group_count, grain, edit chosen, proof_only(now))
+      // allow(may-not-terminate): `join_light` at least halves the groups before it calls back.
+      grouping = join_light(light, group_count, grain, edit chosen, proof_only(now))
       Merged { active_count: grouping.count, grouping }
     } else {
       run_round(edges, group_count, grain, edit chosen, proof_only(now))
@@ -225,7 +225,7 @@ fn contract(
 
 // Returns the groups that some light edges join. It always begins with a round, which at least
 // halves the groups that have an edge, so the recursion is at most 32 deep whatever was sampled.
-fn settle(
+fn join_light(
   take light: Edges,
   group_count: Size,
   grain: Grain,

@@ -149,7 +149,7 @@ pub fn of_history(
     for done in first..at + 1 {
       invariant pass.has_joined(merges[..at + 1]) and pass.least_size == least_size
 
-      pass.settle(merges[done], u32(done), level)
+      pass.start_or_grow(merges[done], u32(done), level)
     }
 
     first = at + 1
@@ -186,7 +186,7 @@ fn Pass.join(edit self, merge: Merge, at: u32) {
 }
 
 // Once a level's merges are all joined, starts or grows a candidate for the cluster that one made.
-fn Pass.settle(edit self, merge: Merge, at: u32, level: F64) {
+fn Pass.start_or_grow(edit self, merge: Merge, at: u32, level: F64) {
   cluster = @clusters[merge.kept]
   if merge.size < @least_size or cluster.last_merge != at { return }
 

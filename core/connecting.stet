@@ -56,7 +56,7 @@ internal fn history_of_chosen(
   var sets = DisjointSets.new(node_count)
   sorted_runs = if chosen.in_tiles.is_empty() {
     fresh = runs.of_batches(links, chosen.others, splitters, grain)
-    proof nothing_is_settled(choice, chosen.others, splitters, fresh, sets.entries)
+    proof nothing_is_early(choice, chosen.others, splitters, fresh, sets.entries)
     fresh
   } else {
     tile_replay.replay_tiles(

@@ -38,7 +38,7 @@ internal fn DisjointSets.replay(
 
   edit entries = @entries[..]
   spec var done = plan.model_at(part).done
-  proof timeline.ends_stay_ends(plan.choice, plan.settled, done)
+  proof timeline.ends_stay_ends(plan.choice, plan.early, done)
   for at in 0..merges.size {
     invariant Model { choice: plan.choice, done }.holds(entries)
       and timeline.are_alike(merges, old merges)

@@ -351,7 +351,7 @@ fn Rounds.run(edit self, links: [Link], edit chosen: List<u32>) {
 
   var picks = pick_cheapest(@inner, @group_count)
   spec rough = picks
-  if not @is_exact { settle_near_ties(@inner, links, edit picks) }
+  if not @is_exact { refine_picks(@inner, links, edit picks) }
   proof picks_are_cheapest(self, rough, picks)
   var parents = hook(@inner, picks, edit chosen)
   spec hooked = parents
@@ -386,25 +386,25 @@ simd fn pick_cheapest(inner: [Inner], group_count: Size) -> List<u64> {
 }
 
 // Compares the whole weights of links that have the same code as their group's pick.
-simd fn settle_near_ties(inner: [Inner], links: [Link], edit picks: [u64]) {
+simd fn refine_picks(inner: [Inner], links: [Link], edit picks: [u64]) {
   proved require inner.size < 1 << 32 and every group, pick in picks { is_pick(pick, group, inner) }
   claim every group in 1..picks.size {
-    is_settled(picks[group], (old picks)[group], group, inner, links, inner.size)
+    is_refined(picks[group], (old picks)[group], group, inner, links, inner.size)
   }
 
   for at, link in inner {
     invariant every group in 1..picks.size {
-      is_settled(picks[group], (old picks)[group], group, inner, links, at)
+      is_refined(picks[group], (old picks)[group], group, inner, links, at)
     }
 
     prove index_in(priority(link, at)) == at
-    settle_near_tie(inner, links, at, link.from, edit picks[link.from])
-    settle_near_tie(inner, links, at, link.to, edit picks[link.to])
+    refine_pick(inner, links, at, link.from, edit picks[link.from])
+    refine_pick(inner, links, at, link.to, edit picks[link.to])
   }
 }
 
 // Offers a group the link at index `at`, if its code is that of the group's pick.
-inline fn settle_near_tie(inner: [Inner], links: [Link], at: Size, group: u32, edit pick: u64) {
+inline fn refine_pick(inner: [Inner], links: [Link], at: Size, group: u32, edit pick: u64) {
   spec was = index_in(old pick)
 
   proved require at < inner.size < 1 << 32
@@ -415,7 +415,7 @@ inline fn settle_near_tie(inner: [Inner], links: [Link], at: Size, group: u32, e
   }
 
   own = priority(inner[at], at)
-  proof near_ties_share_codes(pick, inner[at], at)
+  proof close_priorities_share_codes(pick, inner[at], at)
   if 0 < (pick ^ own) < 1 << 32 and group != 0 {
     picked = inner[index_in(pick)]
     if Edge.of(links, inner[at].position).is_before(Edge.of(links, picked.position)) { pick = own }

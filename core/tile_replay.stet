@@ -16,7 +16,7 @@ import ./network { Link }
 import ./replay { find, join, parent }
 import ./runs { Run, Splitters }
 import ./tiling
-import ./timeline { Choice, Model, is_start, more_may_be_settled, plan_for, settled_in }
+import ./timeline { Choice, Model, is_start, more_may_be_early, plan_for, early_in }
 
 // Returns a run for each tile, and makes in `entries` those of its merges that no other tile can
 // affect. A link between two tiles goes in the run of its `from`.
@@ -105,7 +105,7 @@ fn replay_tile(
   proved require entries.size == span_of(tile, shift, choice.node_count).size
   claim is_tile_run(choice, splitters, shift, tile, result)
   claim every at, entry in entries {
-    choice.is_entry(settled_in(result.merges), u32((tile << shift) + at), entry)
+    choice.is_entry(early_in(result.merges), u32((tile << shift) + at), entry)
   }
 
   border = add_touches(filed, tile, edit positions)
@@ -164,7 +164,7 @@ simd fn replay_inner_merges(
   proved require span.is_run(merges, border, choice)
   claim span.is_replayed(merges, choice)
     and every at, merge in merges { merge.link == (old merges)[at].link }
-  claim every at, entry in entries { choice.is_entry(settled_in(merges), u32(first + at), entry) }
+  claim every at, entry in entries { choice.is_entry(early_in(merges), u32(first + at), entry) }
 
   var own = List.filled_by(entries.size, node => u32(node))
   var is_held = List.filled(entries.size, false)

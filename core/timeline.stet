@@ -51,10 +51,10 @@ pub spec fn Choice.are_ends(self, done: [u32], position: u32, one: u32, other: u
 }
 
 // The clusters that the link joins were made by these links alone, so it can be replayed early.
-pub spec fn Choice.rests_on(self, position: u32, settled: [u32]) -> Bool {
+pub spec fn Choice.rests_on(self, position: u32, early: [u32]) -> Bool {
   opaque
   every other in @before(position) {
-    settled.has(other)
+    early.has(other)
       or not joining.are_touching(
         links_at(@links, @before(position)),
         link_at(@links, other),
@@ -86,12 +86,12 @@ pub spec fn Model.root_of(self, node: u32) -> Int {
   name_of(links_at(@choice.links, @done), u32.wrap(@first + node)) - @first
 }
 
-// `settled` are the links that tiles have replayed, and `splitters` divide the history into parts.
-pub spec data Plan { choice: Choice, settled: List<u32>, splitters: Splitters }
+// `early` are the links that tiles have replayed, and `splitters` divide the history into parts.
+pub spec data Plan { choice: Choice, early: List<u32>, splitters: Splitters }
 
 pub spec fn Plan.is_sound(self) -> Bool {
-  @choice.is_sound() and every position in @settled {
-    @choice.chosen.has(position) and @choice.rests_on(position, @settled)
+  @choice.is_sound() and every position in @early {
+    @choice.chosen.has(position) and @choice.rests_on(position, @early)
   }
 }
 
@@ -108,23 +108,23 @@ pub spec fn Plan.model_at(self, part: Int) -> Model {
 
   claim identical(result.choice, @choice) and result.first == 0
   claim every position: u32 {
-    result.done.has(position) == (@settled.has(position) or @is_within(position, 0, part))
+    result.done.has(position) == (@early.has(position) or @is_within(position, 0, part))
   }
 
   Model {
     choice: @choice,
-    done: @settled + @choice.chosen.filter(position => @is_within(position, 0, part)),
+    done: @early + @choice.chosen.filter(position => @is_within(position, 0, part)),
   }
 }
 
 // The merge was replayed in its tile, or else has no size and names its link's clusters.
-pub spec fn Choice.is_ready(self, merge: Merge, settled: [u32]) -> Bool {
+pub spec fn Choice.is_ready(self, merge: Merge, early: [u32]) -> Bool {
   @chosen.has(merge.link)
     and runs.is_of_link(merge, @links)
     and if merge.size == 0 {
-      @are_ends(settled, merge.link, merge.kept, merge.absorbed)
+      @are_ends(early, merge.link, merge.kept, merge.absorbed)
     } else {
-      settled.has(merge.link) and @is_told(merge)
+      early.has(merge.link) and @is_told(merge)
     }
 }
 
@@ -132,15 +132,15 @@ pub spec fn Plan.are_runs(self, sorted_runs: [Run]) -> Bool {
   opaque
   (every run in sorted_runs {
     run.is_divided(@choice.links, @splitters)
-      and every merge in run.merges { @choice.is_ready(merge, @settled) }
+      and every merge in run.merges { @choice.is_ready(merge, @early) }
   })
     and every position in @choice.chosen {
       any run in sorted_runs { runs.has_link(run.merges, position) }
     }
 }
 
-// The links of the merges that have been replayed.
-pub spec fn settled_in(merges: [Merge]) -> [u32] {
+// The links of a run's merges that were replayed early, by its tile.
+pub spec fn early_in(merges: [Merge]) -> [u32] {
   opaque
 
   claim every position: u32 {
@@ -150,18 +150,18 @@ pub spec fn settled_in(merges: [Merge]) -> [u32] {
   merges.filter(merge => merge.size > 0).map(merge => merge.link)
 }
 
-pub spec fn settled_among(sorted_runs: [Run]) -> [u32] {
+pub spec fn early_among(sorted_runs: [Run]) -> [u32] {
   opaque
 
   claim every position: u32 {
-    result.has(position) == any run in sorted_runs { settled_in(run.merges).has(position) }
+    result.has(position) == any run in sorted_runs { early_in(run.merges).has(position) }
   }
 
-  sorted_runs.flat_map(run => settled_in(run.merges))
+  sorted_runs.flat_map(run => early_in(run.merges))
 }
 
 pub spec fn plan_for(choice: Choice, splitters: Splitters, sorted_runs: [Run]) -> Plan {
-  Plan { choice, settled: settled_among(sorted_runs), splitters }
+  Plan { choice, early: early_among(sorted_runs), splitters }
 }
 
 // The runs and the union-find are ready for the first wave.
@@ -188,11 +188,11 @@ pub spec fn Plan.are_pending(self, pending: [Pending], part: Int) -> Bool {
   opaque
   (every one in pending {
     @is_within(one.link, part, part + 1)
-      and @choice.are_ends(@settled, one.link, one.kept, one.absorbed)
+      and @choice.are_ends(@early, one.link, one.kept, one.absorbed)
   })
     and (every position: u32 {
       if @is_within(position, part, part + 1) {
-        @settled.has(position) or any one in pending { one.link == position }
+        @early.has(position) or any one in pending { one.link == position }
       }
     })
     and every later, one in pending {
@@ -266,18 +266,18 @@ pub proof fn ends_stay_ends(choice: Choice, done: [u32], more: [u32]) {
   joining.more_positions_join_as_much(choice.links, more, done)
 }
 
-// Whatever holds with some links settled still does with more.
-pub proof fn more_may_be_settled(choice: Choice, settled: [u32], more: [u32]) {
-  require every position in settled { more.has(position) }
+// Whatever holds with some links replayed early still does with more.
+pub proof fn more_may_be_early(choice: Choice, early: [u32], more: [u32]) {
+  require every position in early { more.has(position) }
   claim every merge: Merge {
-    if choice.is_ready(merge, settled) { choice.is_ready(merge, more) }
+    if choice.is_ready(merge, early) { choice.is_ready(merge, more) }
   }
 
   claim every position: u32 {
-    if choice.rests_on(position, settled) { choice.rests_on(position, more) }
+    if choice.rests_on(position, early) { choice.rests_on(position, more) }
   }
 
-  ends_stay_ends(choice, settled, more)
+  ends_stay_ends(choice, early, more)
 }
 
 // The entries are those `before`, with two roots joined.
@@ -324,7 +324,7 @@ pub proof fn joining_holds(
   joining.one_more_position(model.choice.links, model.done, position, model.choice.node_count)
 }
 
-// A pending merge's clusters are what they'd be in order, though later merges have been settled.
+// A pending merge's clusters are what they'd be in order, though tiles have replayed later ones.
 pub proof fn replayed_merge_is_true(
   plan: Plan,
   done: [u32],
@@ -338,7 +338,7 @@ pub proof fn replayed_merge_is_true(
 
   require plan.is_sound(), choice.chosen.has(position)
   require every other: u32 {
-    done.has(other) == (plan.settled.has(other) or choice.before(position).has(other))
+    done.has(other) == (plan.early.has(other) or choice.before(position).has(other))
   }
 
   require is_joining(
@@ -361,7 +361,7 @@ pub proof fn replayed_merge_is_true(
         link_at(links, position),
       )
   } by {
-    prove choice.before(later).has(position) and choice.rests_on(later, plan.settled)
+    prove choice.before(later).has(position) and choice.rests_on(later, plan.early)
     joining.more_positions_join_as_much(links, choice.before(later), choice.before(position))
   }
 
@@ -388,7 +388,7 @@ pub proof fn turn_comes_in_order(plan: Plan, pending: [Pending], part: Int, at: 
 
   claim plan.choice.chosen.has(pending[at].link)
   claim every other: u32 {
-    done.has(other) == (plan.settled.has(other) or plan.choice.before(pending[at].link).has(other))
+    done.has(other) == (plan.early.has(other) or plan.choice.before(pending[at].link).has(other))
   }
 }
 

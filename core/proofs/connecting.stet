@@ -2,7 +2,7 @@
 
 part of connecting
 
-proof fn nothing_is_settled(
+proof fn nothing_is_early(
   choice: Choice,
   batches: [List<u32>],
   splitters: Splitters,

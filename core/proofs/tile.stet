@@ -142,7 +142,7 @@ spec fn is_pick(pick: u64, group: Int, inner: [Inner]) -> Bool {
   at < inner.size and pick == priority(inner[at], at) and (at == 0 or touches(inner[at], group))
 }
 
-proof fn near_ties_share_codes(pick: u64, link: Inner, at: Size) {
+proof fn close_priorities_share_codes(pick: u64, link: Inner, at: Size) {
   spec own = priority(link, at)
 
   require at < 1 << 32
@@ -159,7 +159,7 @@ spec fn is_lowest(pick: u64, group: Int, inner: [Inner], count: Int) -> Bool {
 
 // The pick has the code that it had `before`, and none of the group's first `count` links with that
 // code comes before it.
-spec fn is_settled(
+spec fn is_refined(
   pick: u64,
   before: u64,
   group: Int,
@@ -282,7 +282,7 @@ proof fn picks_are_cheapest(rounds: Rounds, rough: [u64], picks: [u64]) {
     if rounds.is_exact {
       picks[group] == rough[group]
     } else {
-      is_settled(
+      is_refined(
         picks[group],
         rough[group],
         group,
@@ -306,7 +306,7 @@ proof fn pick_is_cheapest(rounds: Rounds, group: Int, rough: u64, pick: u64) {
   require if rounds.is_exact {
     pick == rough
   } else {
-    is_settled(pick, rough, group, inner, links, inner.size)
+    is_refined(pick, rough, group, inner, links, inner.size)
   }
 
   claim rounds.is_cheapest(pick, group)

@@ -41,9 +41,9 @@ spec fn Span.is_run(self, merges: [Merge], border: [u32], choice: Choice) -> Boo
 
 // Each merge is ready for the history, and those that were replayed only rest on each other.
 spec fn Span.is_replayed(self, merges: [Merge], choice: Choice) -> Bool {
-  (every merge in merges { choice.is_ready(merge, settled_in(merges)) })
-    and every position in settled_in(merges) {
-      @has_ends(choice, position) and choice.rests_on(position, settled_in(merges))
+  (every merge in merges { choice.is_ready(merge, early_in(merges)) })
+    and every position in early_in(merges) {
+      @has_ends(choice, position) and choice.rests_on(position, early_in(merges))
     }
 }
 
@@ -234,7 +234,7 @@ proof fn tile_goes_on(
   spec next = with_outcome(model, merge)
   if merge.size > 0 { free_merge_is_true(span, fresh, at, model, was_held, merge) }
 
-  more_may_be_settled(choice, model.done, next.done)
+  more_may_be_early(choice, model.done, next.done)
   prove every node: u32 {
     if holds_cluster(was_held, model, node) { holds_cluster(is_held, next, node) }
   }
@@ -252,10 +252,10 @@ proof fn tile_ends_well(
   claim span.is_replayed(merges, model.choice)
     and merges.size == fresh.size
     and every at, merge in merges { merge.link == fresh[at].link }
-  claim Model { ..model, done: settled_in(merges) }.holds(own)
+  claim Model { ..model, done: early_in(merges) }.holds(own)
 
-  more_may_be_settled(model.choice, model.done, settled_in(merges))
-  timeline.same_links_hold(model, Model { ..model, done: settled_in(merges) }, own)
+  more_may_be_early(model.choice, model.done, early_in(merges))
+  timeline.same_links_hold(model, Model { ..model, done: early_in(merges) }, own)
 }
 
 spec fn is_tiled(choice: Choice, chosen: Chosen, shift: Shift) -> Bool {
@@ -381,26 +381,26 @@ proof fn tiles_make_a_start(
   require every tile, run in tile_runs { is_tile_run(choice, splitters, shift, tile, run) }
   require every node: u32 {
     if node < entries.size and node >> shift < tile_runs.size {
-      choice.is_entry(settled_in(tile_runs[node >> shift].merges), node, entries[node])
+      choice.is_entry(early_in(tile_runs[node >> shift].merges), node, entries[node])
     }
   }
 
   claim is_start(plan, tile_runs, entries)
 
   prove every run in tile_runs {
-    (every merge in run.merges { choice.is_ready(merge, plan.settled) })
-      and every position in settled_in(run.merges) {
-        choice.chosen.has(position) and choice.rests_on(position, plan.settled)
+    (every merge in run.merges { choice.is_ready(merge, plan.early) })
+      and every position in early_in(run.merges) {
+        choice.chosen.has(position) and choice.rests_on(position, plan.early)
       }
   } by {
-    more_may_be_settled(choice, settled_in(run.merges), plan.settled)
+    more_may_be_early(choice, early_in(run.merges), plan.early)
   }
 
   prove every position in choice.chosen {
     runs.has_link(tile_runs[link_at(choice.links, position).from >> shift].merges, position)
   }
 
-  prove every tile, run in tile_runs { stays_in_tile(settled_in(run.merges), choice, shift, tile) }
+  prove every tile, run in tile_runs { stays_in_tile(early_in(run.merges), choice, shift, tile) }
 
   prove every node: u32 {
     if node < entries.size { choice.is_entry(plan.model_at(0).done, node, entries[node]) }
@@ -409,7 +409,7 @@ proof fn tiles_make_a_start(
       choice,
       shift,
       plan.model_at(0).done,
-      settled_in(tile_runs[node >> shift].merges),
+      early_in(tile_runs[node >> shift].merges),
       node,
       entries[node],
     )

@@ -99,7 +99,7 @@ proof fn pending_merges_are_noted(
   pending: [Pending],
 ) {
   require plan.is_stretch(merges, part, part + 1),
-    every merge in merges { plan.choice.is_ready(merge, plan.settled) }
+    every merge in merges { plan.choice.is_ready(merge, plan.early) }
   require are_pending_in(pending, merges, start)
   claim plan.are_pending(pending, part) and plan.choice.are_noted(merges, start, [pending])
 }
