@@ -63,7 +63,7 @@ pub fn Tiling.of(node_count: Size, links: [Link], grain: Grain) -> Tiling? {
   count = node_count.ceil_div(1 << shift)
   if count < 4 or not 0 < links.size <= max_links_per_node * node_count { return none }
 
-  // A tile numbers its links in 32 bits, and may have a stub for both ends of every stray.
+  // A tile numbers its links in 32 bits, and may have a stub for both ends of every remote link.
   if links.size >= 1 << 31 { return none }
 
   // A piece has a 64th as many links as a tile has nodes. One that spans two tiles has just one
