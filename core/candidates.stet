@@ -140,6 +140,8 @@ pub fn of_history(
 
     level = if merge.weight < resolution { resolution } else { merge.weight }
     if merges.get(at + 1) is some(next) and next.weight <= level { continue }
+
+    // The level is over, so all the later merges are heavier.
     prove if is_hierarchy(node_count, merges) {
       every other, one in merges {
         if other <= at { one.weight <= level } else { one.weight > level }
@@ -147,7 +149,15 @@ pub fn of_history(
     }
 
     for done in first..at + 1 {
+      // An importer's proofs need these spelled out.
       invariant pass.has_joined(merges[..at + 1]) and pass.least_size == least_size
+      invariant if is_hierarchy(node_count, merges) { pass.are_all_sealed(merges) }
+
+      // The level's last merge to name a cluster seals it.
+      prove if is_hierarchy(node_count, merges)
+          and pass.clusters[merges[done].kept].last_merge == done {
+        is_sealed(merges, done)
+      }
 
       pass.start_or_grow(merges[done], u32(done), level)
     }
@@ -187,6 +197,13 @@ fn Pass.join(edit self, merge: Merge, at: u32) {
 
 // Once a level's merges are all joined, starts or grows a candidate for the cluster that one made.
 fn Pass.start_or_grow(edit self, merge: Merge, at: u32, level: F64) {
+  spec is_taken =
+    merge.size >= (old @least_size) and (old @clusters).get(merge.kept)?.last_merge == at
+
+  claim every last: u32 {
+    if @has_last_merge(last) { (old self).has_last_merge(last) or (last == at and is_taken) }
+  }
+
   cluster = @clusters[merge.kept]
   if merge.size < @least_size or cluster.last_merge != at { return }
 
