@@ -34,8 +34,6 @@ internal fn sort_and_replay(
   for wave in 0..part_count.ceil_div(parts_in_wave) + 2 {
     spec done = min(wave * parts_in_wave, part_count)
 
-    invariant merges.size == part_starts[part_count] and 0 <= part_starts[done] <= merges.size
-
     // The parts so far are in order, and all but the last two waves of them are recorded.
     invariant is_between_waves(
       plan,

@@ -83,14 +83,8 @@ proof fn shared_bits_cancel(low: Int, key: Int, first: Int, differing: Int, zero
   require zeros == if differing == 0 { 0 } else { u64.wrap(differing).trailing_zeros() }
   claim ends_in_zeros(distance(low, key), zeros)
 
-  trailing_zeros_are_zeros(differing, zeros)
   agreeing_keys_differ_within(low, key, first, differing)
   fewer_bits_end_in_zeros(u64.wrap(low) ^ u64.wrap(key), u64.wrap(differing), zeros)
-}
-
-proof fn trailing_zeros_are_zeros(number: Int, zeros: Bits) {
-  require zeros == if number == 0 { 0 } else { u64.wrap(number).trailing_zeros() }
-  claim ends_in_zeros(u64.wrap(number), zeros)
 }
 
 proof fn agreeing_keys_differ_within(low: Int, key: Int, first: Int, differing: Int) {

@@ -325,11 +325,6 @@ proof fn tile_has_its_links(
       tile.is_listed(position, piece_starts, piece_size)
     }
   }
-
-  prove every position: u32 {
-    edge_at(links, position).from == joining.link_at(links, position).from
-      and edge_at(links, position).to == joining.link_at(links, position).to
-  }
 }
 
 proof fn tiles_cover_links(
